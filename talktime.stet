@@ -1,0 +1,1 @@
+// Turns two microphones' samples into speaking turns.
