@@ -1,0 +1,35 @@
+// Divides the lesson's time by who was speaking.
+
+import ./timeline { Ms, Span }
+
+// How the first `length_ms` of the lesson were spent. The other four fields add up to it exactly.
+pub data TalkTime {
+  length_ms: Ms = 0,
+  tutor_only_ms: Ms = 0,
+  student_only_ms: Ms = 0,
+  shared_ms: Ms = 0,
+  silent_ms: Ms = 0,
+}
+
+pub spec fn TalkTime.adds_up(self) -> Bool {
+  @tutor_only_ms + @student_only_ms + @shared_ms + @silent_ms == @length_ms
+}
+
+// Counts the time from `length_ms` up to `end_ms`, in which each person spoke only during their
+// span.
+pub fn TalkTime.count_until(edit self, end_ms: Ms, tutor: Span, student: Span) {
+  require end_ms >= @length_ms
+  claim @length_ms == end_ms
+  claim if (old self).adds_up() { @adds_up() }
+
+  added = Span { start_ms: @length_ms, end_ms }
+  tutor_ms = added.overlap(tutor).length_ms()
+  student_ms = added.overlap(student).length_ms()
+  shared_ms = added.overlap(tutor).overlap(student).length_ms()
+
+  @tutor_only_ms += tutor_ms - shared_ms
+  @student_only_ms += student_ms - shared_ms
+  @shared_ms += shared_ms
+  @silent_ms += added.length_ms() - (tutor_ms + student_ms - shared_ms)
+  @length_ms = end_ms
+}

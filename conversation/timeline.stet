@@ -1,0 +1,22 @@
+// Who speaks, and when.
+
+pub type Speaker = tutor | student
+
+// A length of time, or a time since the lesson began, in milliseconds.
+pub type Ms = Int where it >= 0
+
+// A stretch of the lesson. It includes its start and not its end.
+pub data Span { start_ms: Ms, end_ms: Ms } where start_ms <= end_ms
+
+pub const empty_span = Span { start_ms: 0, end_ms: 0 }
+
+pub fn Span.length_ms(self) -> Ms { @end_ms - @start_ms }
+
+// Returns the part that both spans cover, which may be empty.
+pub fn Span.overlap(self, other: Span) -> Span {
+  start_ms = max(@start_ms, other.start_ms)
+  Span { start_ms, end_ms: max(start_ms, min(@end_ms, other.end_ms)) }
+}
+
+// Speech by one person, with no gap longer than those between words.
+pub data Utterance { speaker: Speaker, span: Span }
