@@ -2,6 +2,10 @@
 
 pub type Speaker = tutor | student
 
+pub fn Speaker.other(self) -> Speaker {
+  if self is :tutor { :student } else { :tutor }
+}
+
 // A length of time, or a time since the lesson began, in milliseconds.
 pub type Ms = Int where it >= 0
 

@@ -1,0 +1,113 @@
+// Groups utterances into turns, and tells replies from murmurs.
+
+import ./timeline { Ms, Span, Speaker, Utterance }
+
+// Where the lines are drawn between one kind of speech or pause and another.
+pub data Settings {
+  // Speech that's no longer than this can't take the turn from the other person.
+  longest_murmur_ms: Ms = 700,
+  // A pause inside a turn is a hesitation if it's at least this long.
+  shortest_hesitation_ms: Ms = 500,
+  // A turn ends when its speaker pauses for longer than this.
+  longest_pause_ms: Ms = 3000,
+}
+
+// How a turn began.
+pub type Opening =
+  // It's the lesson's first turn, or it follows the same speaker's last turn.
+  | unprompted
+  // It began this many milliseconds after the other person's turn ended. The delay is negative if
+  // they hadn't finished.
+  | reply(Int)
+  // It began and ended while the other person talked on, so their turn continued.
+  | interjection
+
+// One person's go at speaking, from their first sound to their last.
+pub data Turn {
+  speaker: Speaker,
+  span: Span,
+  opening: Opening,
+  // The length of the span, less the speaker's pauses.
+  speech_ms: Ms,
+  // The speaker's longer pauses.
+  hesitations: List<Span> = [],
+  // The listener's brief sounds during the turn, such as "mm-hm".
+  murmurs: List<Span> = [],
+}
+
+pub type Conversation {
+  pub readonly settings: Settings,
+  pub readonly current: Turn? = none,
+  // Brief sounds that the listener has made since the speaker fell silent. They're murmurs if the
+  // speaker carries on, and otherwise they begin the listener's reply.
+  undecided: List<Span> = [],
+  // Who had the last turn, and when it ended. Interjections don't count.
+  previous: (Speaker, Ms)? = none,
+}
+
+pub fn Conversation.new(settings: Settings) -> Conversation { Conversation { settings } }
+
+// Takes the next utterance, and adds any turns that are now over to `ended`. Utterances have to
+// come in the order that they began.
+pub fn Conversation.hear(edit self, utterance: Utterance, edit ended: List<Turn>) {
+  Utterance { speaker, span } = utterance
+  @wait_until(span.start_ms, edit ended)
+
+  edit turn = @current else return @add_speech(speaker, span)
+  is_brief = span.length_ms() <= @settings.longest_murmur_ms
+  is_talked_over = span.end_ms <= turn.span.end_ms
+  if speaker == turn.speaker {
+    turn.murmurs.append(replace(edit @undecided, []))
+    @add_speech(speaker, span)
+  } else if is_brief and is_talked_over {
+    turn.murmurs.push(span)
+  } else if is_brief {
+    @undecided.push(span)
+  } else if is_talked_over {
+    ended.push(Turn { speaker, span, opening: :interjection, speech_ms: span.length_ms() })
+  } else {
+    @end_turn(edit ended)
+    @add_speech(speaker, span)
+  }
+}
+
+// Ends any turn whose speaker has paused for too long. Every utterance that began before `now_ms`
+// has to have been heard.
+pub fn Conversation.wait_until(edit self, now_ms: Ms, edit ended: List<Turn>) {
+  while @current is some(turn) and now_ms - turn.span.end_ms > @settings.longest_pause_ms {
+    @end_turn(edit ended)
+  }
+}
+
+// Ends the turns that are still open when the lesson is over.
+pub fn Conversation.finish(edit self, edit ended: List<Turn>) {
+  while @current is not none { @end_turn(edit ended) }
+}
+
+// Ends the current turn. If the listener has made any sounds since, those begin the next one.
+fn Conversation.end_turn(edit self, edit ended: List<Turn>) {
+  turn = @current.take() else return
+  listener = turn.speaker.other()
+  @previous = (turn.speaker, turn.span.end_ms)
+  ended.push(turn)
+  for span in replace(edit @undecided, []) { @add_speech(listener, span) }
+}
+
+// Adds speech to its speaker's current turn, or begins one if nobody has the turn.
+fn Conversation.add_speech(edit self, speaker: Speaker, span: Span) {
+  edit turn = @current else {
+    opening = @opening_of(speaker, span.start_ms)
+    @current = Turn { speaker, span, opening, speech_ms: span.length_ms() }
+    return
+  }
+
+  pause = Span { start_ms: turn.span.end_ms, end_ms: span.start_ms }
+  if pause.length_ms() >= @settings.shortest_hesitation_ms { turn.hesitations.push(pause) }
+  turn.span.end_ms = span.end_ms
+  turn.speech_ms += span.length_ms()
+}
+
+fn Conversation.opening_of(self, speaker: Speaker, start_ms: Ms) -> Opening {
+  (previous_speaker, end_ms) = @previous else return :unprompted
+  if previous_speaker == speaker { :unprompted } else { :reply(start_ms - end_ms) }
+}

@@ -1,0 +1,127 @@
+fn span(start_ms: Ms, end_ms: Ms) -> Span { Span { start_ms, end_ms } }
+fn tutor(from: Ms, to: Ms) -> Utterance { Utterance { speaker: :tutor, span: span(from, to) } }
+fn student(from: Ms, to: Ms) -> Utterance { Utterance { speaker: :student, span: span(from, to) } }
+
+fn turns_of(utterances: [Utterance], settings: Settings = Settings {}) -> List<Turn> {
+  var conversation = Conversation.new(settings), ended = List<Turn>()
+  for utterance in utterances { conversation.hear(utterance, edit ended) }
+  conversation.finish(edit ended)
+  ended
+}
+
+fn outline(turns: [Turn]) -> Text {
+  turns.map(turn => "{turn.speaker.name} {turn.span.start_ms}-{turn.span.end_ms}").join(", ")
+}
+
+test "a reply's delay runs from the end of the other's turn" {
+  turns =
+    turns_of([tutor(0, 2000), student(2800, 5000), tutor(4700, 6000), student(20_000, 21_000)])
+  expect turns.map(turn => turn.opening) == [:unprompted, :reply(800), :reply(-300), :reply(14_000)]
+}
+
+test "a long pause inside a turn is a hesitation, and a longer one ends it" {
+  turns = turns_of([
+    student(0, 1000),
+    student(1499, 2000),
+    student(2500, 3000),
+    student(6000, 7000),
+    student(10_001, 11_000),
+  ])
+
+  expect outline(turns) == "student 0-7000, student 10001-11000"
+  expect turns[0].hesitations == [span(2000, 2500), span(3000, 6000)]
+  expect turns[0].speech_ms == 3001 and turns[1].opening == :unprompted
+}
+
+test "murmurs over speech and in pauses leave the turn with its speaker" {
+  turns = turns_of([
+    student(0, 3000),
+    tutor(1000, 1400),
+    tutor(3200, 3900),
+    tutor(4200, 4900),
+    student(5500, 7000),
+  ])
+
+  expect outline(turns) == "student 0-7000"
+  expect turns[0].murmurs == [span(1000, 1400), span(3200, 3900), span(4200, 4900)]
+  expect turns[0].hesitations == [span(3000, 5500)]
+}
+
+test "speech that's just longer than a murmur takes the turn" {
+  expect outline(turns_of([student(0, 3000), tutor(3200, 3901), student(4500, 7000)]))
+    == "student 0-3000, tutor 3200-3901, student 4500-7000"
+}
+
+test "a short answer is a reply if the asker doesn't carry on" {
+  turns = turns_of([tutor(0, 2000), student(2600, 2900), tutor(each(5001, 9000), 10_000)])
+  expect outline(turns[..2]) == "tutor 0-2000, student 2600-2900"
+  expect turns[1].opening == :reply(600) and turns[2].opening is :reply(_)
+  expect outline(turns_of([tutor(0, 2000), student(2600, 2900)])) == outline(turns[..2])
+}
+
+test "a reply begins at its first word, however brief" {
+  turns = turns_of([tutor(0, 2000), student(2400, 2700), student(3500, 6000)])
+  expect outline(turns) == "tutor 0-2000, student 2400-6000"
+  expect turns[0].murmurs.is_empty()
+  expect turns[1].opening == :reply(400) and turns[1].hesitations == [span(2700, 3500)]
+}
+
+test "longer speech that's talked over is an interjection" {
+  turns = turns_of([tutor(0, 5000), student(1000, 2500), tutor(5300, 6000), student(6500, 8000)])
+  expect outline(turns) == "student 1000-2500, tutor 0-6000, student 6500-8000"
+  expect turns.map(turn => turn.opening) == [:interjection, :unprompted, :reply(500)]
+}
+
+test "the settings move each line" {
+  settings = Settings { longest_murmur_ms: 200, shortest_hesitation_ms: 300, longest_pause_ms: 900 }
+  turns = turns_of(
+    [tutor(0, 1000), tutor(1300, 2000), student(2100, 2400), student(3400, 4000)],
+    settings,
+  )
+
+  expect outline(turns) == "tutor 0-2000, student 2100-2400, student 3400-4000"
+  expect turns[0].hesitations == [span(1000, 1300)]
+}
+
+// Times are in tenths of a second, so that ties and exact limits come up often.
+type Tenths = Int where 1 <= it <= 40
+data Line { speaker: Speaker, pause: Tenths, is_brief: Bool, length: Tenths }
+
+fn utterances_of(lines: [Line]) -> List<Utterance> {
+  var ends = [0, 0], utterances = List<Utterance>()
+  for line in lines {
+    start_ms = ends[Int(line.speaker)] + 100 * line.pause
+    end_ms = start_ms + 100 * if line.is_brief { 1 + line.length % 7 } else { line.length }
+    ends[Int(line.speaker)] = end_ms
+    utterances.push(Utterance { speaker: line.speaker, span: span(start_ms, end_ms) })
+  }
+
+  utterances.sorted_by(utterance => utterance.span.start_ms)
+}
+
+fn is_murmur(utterance: Utterance, turns: [Turn]) -> Bool {
+  turns.any(turn => turn.speaker != utterance.speaker and turn.murmurs.has(utterance.span))
+}
+
+test "the turns would be the same if nobody had murmured" (lines: List<Line>) {
+  utterances = utterances_of(lines)
+  turns = turns_of(utterances)
+  expect turns_of(utterances.filter(utterance => not is_murmur(utterance, turns)))
+    == turns.map(turn => Turn { ..turn, murmurs: [] })
+}
+
+test "each utterance is in one of its speaker's turns, or is a brief murmur" (lines: List<Line>) {
+  utterances = utterances_of(lines)
+  turns = turns_of(utterances)
+  for utterance in utterances {
+    holders = turns.count(turn => {
+      turn.speaker == utterance.speaker and turn.span.overlap(utterance.span) == utterance.span
+    })
+
+    expect holders + Int(is_murmur(utterance, turns)) == 1
+    expect utterance.span.length_ms() <= 700 or not is_murmur(utterance, turns)
+  }
+
+  expect utterances.sum(utterance => utterance.span.length_ms())
+    == turns.sum(turn => turn.speech_ms + turn.murmurs.sum(murmur => murmur.length_ms()))
+}
