@@ -1,0 +1,91 @@
+// Joins moments of voice into utterances, and counts the talk time that they make up.
+
+import ./talk_time { TalkTime }
+import ./timeline { Ms, Span, Speaker, Utterance, empty_span }
+
+// A shorter sound is a click or a tap.
+const shortest_sound_ms = 60
+
+// A gap that's no longer than this is part of the speech around it.
+const longest_word_gap_ms = 240
+
+// It takes this long to be sure that a quiet moment isn't a gap between words.
+pub const counting_lag_ms = longest_word_gap_ms + shortest_sound_ms
+
+// One person's progress.
+type Talker {
+  // When the sound that's going on began, or the present time if they're quiet.
+  sound_start_ms: Ms = 0,
+  latest: Span = empty_span,
+  // Whether `latest` may still grow.
+  is_speaking: Bool = false,
+}
+
+// Moves on to `now_ms`, and returns the utterance that's now known to be complete, if there is one.
+fn Talker.advance(edit self, now_ms: Ms, is_voiced: Bool) -> Span? {
+  if not is_voiced { @sound_start_ms = now_ms }
+  if now_ms - @sound_start_ms >= shortest_sound_ms {
+    start_ms = if @is_speaking { @latest.start_ms } else { @sound_start_ms }
+    @latest = Span { start_ms, end_ms: now_ms }
+    @is_speaking = true
+  }
+
+  if not @is_speaking or @sound_start_ms - @latest.end_ms <= longest_word_gap_ms { return none }
+  @is_speaking = false
+  @latest
+}
+
+// Returns the earliest time at which an utterance that isn't complete yet could have begun.
+fn Talker.unfinished_from_ms(self) -> Ms {
+  if @is_speaking { @latest.start_ms } else { @sound_start_ms }
+}
+
+pub type Speech {
+  pub readonly now_ms: Ms = 0,
+  pub readonly talk_time: TalkTime = TalkTime {},
+  tutor: Talker = Talker {},
+  student: Talker = Talker {},
+  // Complete utterances, held until any that began before them are complete too.
+  held: List<Utterance> = [],
+}
+
+pub fn Speech.new() -> Speech { Speech {} }
+
+// Whose own voice could be heard.
+pub data Voices { tutor: Bool, student: Bool }
+
+// Moves on by one frame, which ends at `now_ms`. Returns the utterances that are ready, in the
+// order that they began.
+pub fn Speech.advance(edit self, now_ms: Ms, voices: Voices) -> List<Utterance> {
+  @now_ms = now_ms
+  if @tutor.advance(now_ms, voices.tutor) is some(span) { @hold(:tutor, span) }
+  if @student.advance(now_ms, voices.student) is some(span) { @hold(:student, span) }
+
+  // A talker's next utterance takes at least the lag to appear, so their last one has been counted
+  // by the time that it's replaced.
+  @talk_time.count_until(max(now_ms - counting_lag_ms, 0), @tutor.latest, @student.latest)
+
+  released_ms = @released_until_ms()
+  ready = @held.filter(utterance => utterance.span.start_ms < released_ms)
+  @held.remove_range(0, ready.size)
+  ready
+}
+
+// Every utterance that began before this time has been returned.
+pub fn Speech.released_until_ms(self) -> Ms {
+  min(@tutor.unfinished_from_ms(), @student.unfinished_from_ms())
+}
+
+// Counts the time that's left, and returns the remaining utterances.
+pub fn Speech.finish(edit self) -> List<Utterance> {
+  if @tutor.is_speaking { @hold(:tutor, @tutor.latest) }
+  if @student.is_speaking { @hold(:student, @student.latest) }
+  @talk_time.count_until(@now_ms, @tutor.latest, @student.latest)
+  replace(edit @held, [])
+}
+
+// Of two utterances that begin together the longer goes first, so that it gets the turn.
+fn Speech.hold(edit self, speaker: Speaker, span: Span) {
+  @held.push(Utterance { speaker, span })
+  @held.sort_by(utterance => (utterance.span.start_ms, -utterance.span.end_ms))
+}
