@@ -1,0 +1,78 @@
+// Reduces one channel's samples to a level for each frame. It keeps none of the samples.
+
+import math { pi }
+
+pub const frame_ms = 20
+pub const frames_per_second = 1000 / frame_ms
+
+// Samples per second, from a telephone's rate to a studio's.
+pub type SampleRate = Int where 8000 <= it <= 384_000
+
+// Decibels above one step of a 16-bit sample, so full scale is 90. Zero means that there's no
+// signal at all, as when the microphone is muted or a packet was lost.
+pub type Level = Int where 0 <= it <= 120
+
+// Rumble and mains hum lie below this frequency, and little of speech does.
+const cutoff_hz = 150.0
+
+// A one-pole high-pass filter, which subtracts a running average from its input. The average moves
+// half of its step before that and half after, so that speech is as loud at any sample rate.
+type HighPass { weight: F64, average: F64 = 0.0 }
+
+fn HighPass.new(sample_rate: SampleRate) -> HighPass {
+  slope = (pi * cutoff_hz / F64(sample_rate)).tan()
+  HighPass { weight: slope / (1.0 + slope) }
+}
+
+fn HighPass.apply(edit self, sample: F64) -> F64 {
+  difference = sample - @average
+  @average += 2.0 * @weight * difference
+  (1.0 - @weight) * difference
+}
+
+// In silence the average would decay to a subnormal float, which is very slow to work with.
+fn HighPass.drop_residue(edit self) {
+  if @average.abs() < 1.0e-9 { @average = 0.0 }
+}
+
+// Sums over the part of a frame that has arrived.
+type Frame { energy: F64 = 0.0, samples: Size = 0, zeros: Size = 0 }
+
+fn Frame.level(self) -> Level {
+  // What's left of a frame that a dropout cut into would pass for a quieter room.
+  if 2 * @zeros > @samples { return 0 }
+  (10.0 * (@energy / F64(@samples)).log10()).round().to_int_clamped(0, 120)
+}
+
+pub type Meter {
+  pub readonly sample_rate: SampleRate,
+  // How many samples have arrived.
+  pub readonly received: Size = 0,
+  // How many of those made up whole frames.
+  pub readonly frames: Size = 0,
+  filters: [HighPass; 2],
+  frame: Frame = Frame {},
+}
+
+pub fn Meter.new(sample_rate: SampleRate) -> Meter {
+  Meter { sample_rate, filters: [HighPass.new(sample_rate); 2] }
+}
+
+// Adds the level of each frame that these samples complete to `levels`.
+pub fn Meter.push(edit self, samples: [i16], edit levels: Deque<Level>) {
+  for sample in samples {
+    filtered = @filters[1].apply(@filters[0].apply(F64(sample)))
+    @frame.energy += filtered * filtered
+    @frame.samples += 1
+    @frame.zeros += Int(sample == 0)
+    @received += 1
+
+    // Frames are measured from the lesson's start, so they don't drift at a rate such as 11,025,
+    // where a frame isn't a whole number of samples.
+    if @received * frames_per_second >= (@frames + 1) * @sample_rate {
+      levels.push_back(replace(edit @frame, Frame {}).level())
+      @frames += 1
+      for edit filter in @filters { filter.drop_residue() }
+    }
+  }
+}

@@ -1,0 +1,53 @@
+fn tone(hz: F64, peak: F64, rate: SampleRate, size: Size) -> List<i16> {
+  List.filled_by(size, at => {
+    i16(
+      (peak * (2.0 * pi * hz * F64(at) / F64(rate)).sin()).round().to_int_clamped(-32_768, 32_767)
+    )
+  })
+}
+
+fn levels_of(samples: [i16], rate: SampleRate = 8000) -> List<Level> {
+  var meter = Meter.new(rate), levels = Deque<Level>()
+  meter.push(samples, edit levels)
+  levels.into_list()
+}
+
+test "a tone has the same level at any sample rate" {
+  rate = each(8000, 11_025, 48_000, 384_000)
+  levels = levels_of(tone(1000.0, 1500.0, rate, rate.ceil_div(10)), rate)
+  expect levels == [60, 60, 60, 60, 60]
+}
+
+test "mains hum is turned down, and a constant offset is ignored" {
+  expect levels_of(tone(50.0, 1500.0, 8000, 480))[2] == 40
+  expect levels_of(List.filled(480, each(i16(-32_768), 0, 900)))[2] == 0
+}
+
+test "the loudest possible signal has a level" {
+  samples = List.filled_by(320, at => if at % 2 == 0 { i16(32_767) } else { -32_768 })
+  expect levels_of(samples) == [90, 90]
+}
+
+test "a frame that's mostly a dropout has no signal" {
+  var samples = tone(1000.0, 1500.0, 8000, 640)
+  samples[170..340].fill(0)
+  expect levels_of(samples) == [60, 0, 60, 60]
+}
+
+test "frames don't drift when they aren't a whole number of samples" {
+  expect levels_of(List.filled(110_250, i16(0)), 11_025).size == 500
+  expect levels_of(List.filled(110_249, i16(0)), 11_025).size == 499
+}
+
+test "chunks make no difference" (pattern: List<i16>, sizes: List<u8>) {
+  samples = List.filled(40, pattern).join([])
+  var meter = Meter.new(8000), levels = Deque<Level>(), at = 0
+  for size in sizes {
+    end = min(at + size, samples.size)
+    meter.push(samples[at..end], edit levels)
+    at = end
+  }
+
+  meter.push(samples[at..], edit levels)
+  expect levels.into_list() == levels_of(samples)
+}
