@@ -1,0 +1,69 @@
+// Turns frames of voice into finished turns, and keeps the running totals.
+
+import ./speech { Speech, Voices }
+import ./talk_time { TalkTime }
+import ./timeline { Ms }
+import ./turns { Conversation, Settings, Turn }
+
+// One person's totals over the turns that have ended.
+pub data SpeakerTotals {
+  turns: Size = 0,
+  hesitations: Size = 0,
+  hesitation_ms: Ms = 0,
+  // The murmurs that this person made while the other had the turn.
+  murmurs: Size = 0,
+  murmur_ms: Ms = 0,
+  replies: Size = 0,
+  // The sum of their replies' delays. An early reply adds nothing, so it can't hide a slow one.
+  reply_delay_ms: Ms = 0,
+}
+
+// The totals for the lesson so far.
+pub data Totals { time: TalkTime, tutor: SpeakerTotals, student: SpeakerTotals }
+
+pub type Review {
+  pub readonly speech: Speech,
+  conversation: Conversation,
+  speakers: [SpeakerTotals; 2] = [SpeakerTotals {}; 2],
+}
+
+pub fn Review.new(settings: Settings) -> Review {
+  Review { speech: Speech.new(), conversation: Conversation.new(settings) }
+}
+
+pub fn Review.totals(self) -> Totals {
+  Totals { time: @speech.talk_time, tutor: @speakers[0], student: @speakers[1] }
+}
+
+// Moves on by one frame, which ends at `now_ms`, and returns the turns that are now over.
+pub fn Review.advance(edit self, now_ms: Ms, voices: Voices) -> List<Turn> {
+  var ended = List<Turn>()
+  for utterance in @speech.advance(now_ms, voices) { @conversation.hear(utterance, edit ended) }
+  @conversation.wait_until(@speech.released_until_ms(), edit ended)
+  for turn in ended { count_turn(edit @speakers, turn) }
+  ended
+}
+
+// Returns the turns that were still open.
+pub fn Review.finish(edit self) -> List<Turn> {
+  var ended = List<Turn>()
+  for utterance in @speech.finish() { @conversation.hear(utterance, edit ended) }
+  @conversation.finish(edit ended)
+  for turn in ended { count_turn(edit @speakers, turn) }
+  ended
+}
+
+fn count_turn(edit speakers: [SpeakerTotals; 2], turn: Turn) {
+  edit speaker = speakers[Int(turn.speaker)]
+  speaker.turns += 1
+  speaker.hesitations += turn.hesitations.size
+  for pause in turn.hesitations { speaker.hesitation_ms += pause.length_ms() }
+  if turn.opening is :reply(delay_ms) {
+    speaker.replies += 1
+    speaker.reply_delay_ms += max(delay_ms, 0)
+  }
+
+  edit listener = speakers[Int(turn.speaker.other())]
+  listener.murmurs += turn.murmurs.size
+  for murmur in turn.murmurs { listener.murmur_ms += murmur.length_ms() }
+}
