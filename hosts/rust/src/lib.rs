@@ -1,0 +1,102 @@
+//! A small caller of the talktime library, which reviews a lesson from its two audio streams.
+
+use std::{error::Error, fmt, io::Read};
+use stet_talktime::{Lesson, Opening, Settings, Speaker, SpeakerTotals, Totals, Turn};
+
+pub struct Review {
+    /// In the order that they began.
+    pub turns: Vec<Turn>,
+    pub totals: Totals,
+}
+
+/// Reviews two streams of mono, 16-bit, little-endian samples, which have to be equally long.
+pub fn review(
+    sample_rate: i64,
+    mut tutor: impl Read,
+    mut student: impl Read,
+) -> Result<Review, Box<dyn Error>> {
+    let mut lesson = Lesson::new(sample_rate, &Settings::with_defaults())?;
+    let mut turns = Vec::new();
+    loop {
+        // A live call would push each packet as it arrives, and the sides needn't keep in step.
+        let tutor_chunk = read_chunk(&mut tutor, 960)?;
+        let student_chunk = read_chunk(&mut student, 1024)?;
+        if tutor_chunk.is_empty() && student_chunk.is_empty() {
+            break;
+        }
+        turns.extend(lesson.push(Speaker::Tutor, &tutor_chunk)?.turns);
+        turns.extend(lesson.push(Speaker::Student, &student_chunk)?.turns);
+    }
+
+    let last = lesson.finish()?;
+    turns.extend(last.turns);
+    turns.sort_by_key(|turn| turn.span.start_ms);
+    Ok(Review { turns, totals: last.totals })
+}
+
+fn read_chunk(stream: impl Read, samples: u64) -> Result<Vec<i16>, Box<dyn Error>> {
+    let mut bytes = Vec::new();
+    stream.take(2 * samples).read_to_end(&mut bytes)?;
+    if bytes.len() % 2 != 0 {
+        return Err("the audio ends in the middle of a sample".into());
+    }
+    Ok(bytes.chunks(2).map(|pair| i16::from_le_bytes([pair[0], pair[1]])).collect())
+}
+
+impl fmt::Display for Review {
+    fn fmt(&self, out: &mut fmt::Formatter) -> fmt::Result {
+        for turn in &self.turns {
+            writeln!(out, "{}", describe_turn(turn))?;
+        }
+
+        let time = &self.totals.time;
+        writeln!(out)?;
+        for (name, ms) in [
+            ("tutor only", time.tutor_only_ms),
+            ("student only", time.student_only_ms),
+            ("shared", time.shared_ms),
+            ("silent", time.silent_ms),
+            ("lesson", time.length_ms),
+        ] {
+            writeln!(out, "{name:<12} {:>9}", seconds(ms))?;
+        }
+
+        writeln!(out, "\nTutor    {}", describe_speaker(&self.totals.tutor))?;
+        writeln!(out, "Student  {}", describe_speaker(&self.totals.student))?;
+        let student_ms = time.student_only_ms + time.shared_ms;
+        let both_ms = student_ms + time.tutor_only_ms + time.shared_ms;
+        match (100 * student_ms).checked_div(both_ms) {
+            Some(share) => writeln!(out, "The student did {share}% of the talking."),
+            None => writeln!(out, "Nobody spoke."),
+        }
+    }
+}
+
+fn describe_turn(turn: &Turn) -> String {
+    let mut notes = vec![match turn.opening {
+        Opening::Unprompted => "speaks".to_string(),
+        Opening::Reply(ms) if ms < 0 => format!("cuts in {} early", seconds(-ms)),
+        Opening::Reply(ms) => format!("replies after {}", seconds(ms)),
+        Opening::Interjection => "interjects".to_string(),
+    }];
+    for pause in &turn.hesitations {
+        notes.push(format!("hesitates for {}", seconds(pause.end_ms - pause.start_ms)));
+    }
+    for murmur in &turn.murmurs {
+        notes.push(format!("gets a murmur at {}", seconds(murmur.start_ms)));
+    }
+
+    let (start, end) = (seconds(turn.span.start_ms), seconds(turn.span.end_ms));
+    format!("{start:>9} to {end:>9}  {:?} {}", turn.speaker, notes.join(", "))
+}
+
+fn describe_speaker(totals: &SpeakerTotals) -> String {
+    let SpeakerTotals { turns, hesitations, murmurs, .. } = totals;
+    let mean_delay = totals.reply_delay_ms.checked_div(totals.replies as i64);
+    let delay = mean_delay.map_or("none".to_string(), seconds);
+    format!("turns: {turns}, hesitations: {hesitations}, murmurs: {murmurs}, mean delay: {delay}")
+}
+
+fn seconds(ms: i64) -> String {
+    format!("{:.2} s", ms as f64 / 1000.0)
+}
