@@ -1,5 +1,7 @@
 //! A small caller of the talktime library, which reviews a lesson from its two audio streams.
 
+pub mod synthetic;
+
 use std::{error::Error, fmt, io::Read};
 use stet_talktime::{Lesson, Opening, Settings, Speaker, SpeakerTotals, Totals, Turn};
 

@@ -1,0 +1,107 @@
+//! Whole lessons of synthetic speech, compared with the scripts that they were made from.
+
+use lesson_review::synthetic::{review_of, sample_lesson, Microphone, Rng};
+use lesson_review::Review;
+use stet_talktime::{Opening, Speaker};
+
+const SEEDS: std::ops::Range<u64> = 0..10;
+
+fn is_near(ms: i64, seconds: f64, tolerance_s: f64) -> bool {
+    (ms as f64 / 1000.0 - seconds).abs() <= tolerance_s
+}
+
+/// Whether the review has the sample lesson's turns, with each time within the tolerance.
+fn follows_the_script(review: &Review, tolerance_s: f64) -> bool {
+    // Speaker, start, end, reply delay, hesitations and murmurs.
+    let script = [
+        (Speaker::Tutor, 1.0, 5.0, None, 0, 0),
+        (Speaker::Student, 6.2, 18.5, Some(1.2), 1, 1),
+        (Speaker::Tutor, 19.0, 27.0, Some(0.5), 0, 1),
+        (Speaker::Student, 28.0, 36.0, Some(1.0), 0, 0),
+        (Speaker::Tutor, 35.6, 38.0, Some(-0.4), 0, 0),
+    ];
+
+    let time = &review.totals.time;
+    assert_eq!(time.tutor_only_ms + time.student_only_ms + time.shared_ms + time.silent_ms, 40_000);
+    review.turns.len() == script.len()
+        && is_near(time.tutor_only_ms + time.shared_ms, 14.4, 5.0 * tolerance_s)
+        && is_near(time.student_only_ms + time.shared_ms, 19.2, 5.0 * tolerance_s)
+        && review.turns.iter().zip(script).all(|(turn, expected)| {
+            let (speaker, start, end, delay, hesitations, murmurs) = expected;
+            let opens_right = match (&turn.opening, delay) {
+                (Opening::Reply(ms), Some(delay)) => is_near(*ms, delay, 2.0 * tolerance_s),
+                (opening, delay) => *opening == Opening::Unprompted && delay.is_none(),
+            };
+            opens_right
+                && turn.speaker == speaker
+                && is_near(turn.span.start_ms, start, tolerance_s)
+                && is_near(turn.span.end_ms, end, tolerance_s)
+                && (turn.hesitations.len(), turn.murmurs.len()) == (hesitations, murmurs)
+        })
+}
+
+/// Changes the sample lesson's audio, and expects the same review for each seed.
+fn check(
+    rate: usize,
+    tolerance_s: f64,
+    change: impl Fn(&mut Microphone, &mut Microphone, &mut Rng),
+) {
+    for seed in SEEDS {
+        let mut rng = Rng::new(seed);
+        let (mut tutor, mut student) = sample_lesson(rate, &mut rng);
+        change(&mut tutor, &mut student, &mut rng);
+        let review = review_of(&tutor, &student).unwrap();
+        assert!(follows_the_script(&review, tolerance_s), "seed {seed} gave\n{review}");
+    }
+}
+
+#[test]
+fn a_clean_lesson_at_any_sample_rate() {
+    for rate in [8000, 11_025, 44_100] {
+        check(rate, 0.04, |_, _, _| {});
+    }
+}
+
+#[test]
+fn a_fan_starts_and_stops() {
+    check(16_000, 0.1, |_, student, rng| student.add_noise(3.0..26.0, -46.0, rng));
+}
+
+#[test]
+fn one_microphone_is_very_quiet() {
+    check(16_000, 0.1, |_, student, _| student.samples.iter_mut().for_each(|x| *x *= 0.1));
+}
+
+#[test]
+fn packets_are_lost_and_a_side_mutes() {
+    check(16_000, 0.1, |tutor, student, rng| {
+        for second in 0..39 {
+            let start = second as f64 + rng.between(0.0, 0.9);
+            let lost = student.indexes(start..start + 0.02);
+            student.samples[lost].fill(0.0);
+        }
+        let muted = tutor.indexes(12.0..18.0);
+        tutor.samples[muted].fill(0.0);
+    });
+}
+
+#[test]
+fn the_sender_cuts_out_all_but_speech() {
+    check(16_000, 0.1, |_, student, _| {
+        for packet in student.samples.chunks_mut(160) {
+            if packet.iter().all(|x| x.abs() < 0.01) {
+                packet.fill(0.0);
+            }
+        }
+    });
+}
+
+#[test]
+fn typing_is_not_speech() {
+    check(16_000, 0.04, |tutor, _, rng| {
+        for key in 0..30 {
+            let start = 11.0 + 0.2 * key as f64 + rng.between(0.0, 0.05);
+            tutor.add_noise(start..start + 0.01, -30.0, rng);
+        }
+    });
+}
