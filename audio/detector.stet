@@ -1,12 +1,42 @@
 // Decides whose own voice is in each frame.
 
 import ../conversation/speech { Voices }
+import ./echo { Echo, Sound }
 import ./meter { Level }
-import ./track { Track, steady_frames }
+import ./track { Track, kept_frames, steady_frames }
+
+// Echoes are measured once in this many frames. That takes in the frames that are still waiting, so
+// even the lesson's first sentence has its echo discounted.
+const fit_interval = 10
+
+// It goes back this far too. Any earlier frame could be an echo of one that's no longer kept.
+const fit_history = kept_frames - steady_frames - echo.longest_echo
+
+// One channel, and how the other leaks into it.
+type Side { track: Track = Track.new(), echo: Echo? = none }
+
+fn Side.has_own_voice(self, other: Side, at: Size) -> Bool {
+  frame = @track.frames[at]
+  if not frame.is_audible() { return false }
+  not (@echo is some(leak) and leak.explains(frame.level, other.track.frames, at))
+}
+
+// Only the other's own voice is compared with this channel. When both sides leak, the rest of what
+// they send is an echo of this side, which would spoil the match.
+fn Side.measure_echo(edit self, other: Side, at: Size) {
+  var sounds = List<Sound>()
+  for near in max(at - fit_history, 0)..other.track.frames.size {
+    level = other.track.frames[near].level
+    if other.has_own_voice(self, near) { sounds.push(Sound { at: near, level }) }
+  }
+
+  @echo = echo.revise(@echo, sounds, @track.frames, at)
+}
 
 pub type Detector {
-  tutor: Track = Track.new(),
-  student: Track = Track.new(),
+  tutor: Side = Side {},
+  student: Side = Side {},
+  pub readonly judged: Size = 0,
   // How many of the newest frames haven't been judged, since that depends on what follows them.
   pub readonly waiting: Size = 0,
 }
@@ -15,23 +45,29 @@ pub fn Detector.new() -> Detector { Detector {} }
 
 // Adds both channels' levels for one frame, and judges the oldest waiting frame if it's ready.
 pub fn Detector.add(edit self, tutor: Level, student: Level) -> Voices? {
-  @tutor.add(tutor)
-  @student.add(student)
+  @tutor.track.add(tutor)
+  @student.track.add(student)
   @waiting += 1
   if @waiting < steady_frames { none } else { @judge_next() }
 }
 
 // Judges the frames that are still waiting.
 pub fn Detector.finish(edit self) -> List<Voices> {
-  @tutor.finish()
-  @student.finish()
-  var judged = List<Voices>()
-  while @waiting > 0 { judged.push(@judge_next()) }
-  judged
+  @tutor.track.finish()
+  @student.track.finish()
+  var voices = List<Voices>()
+  while @waiting > 0 { voices.push(@judge_next()) }
+  voices
 }
 
 fn Detector.judge_next(edit self) -> Voices {
-  at = @tutor.frames.size - @waiting
+  at = @tutor.track.frames.size - @waiting
+  if @judged % fit_interval == 0 {
+    @tutor.measure_echo(@student, at)
+    @student.measure_echo(@tutor, at)
+  }
+
   @waiting -= 1
-  Voices { tutor: @tutor.frames[at].is_audible(), student: @student.frames[at].is_audible() }
+  @judged += 1
+  Voices { tutor: @tutor.has_own_voice(@student, at), student: @student.has_own_voice(@tutor, at) }
 }

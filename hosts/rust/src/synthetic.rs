@@ -17,6 +17,16 @@ impl Rng {
     }
 }
 
+/// How one side's sound reaches the other's microphone: late, quieter, and through a small
+/// loudspeaker in a room.
+#[derive(Clone, Copy, Debug)]
+pub struct Leak {
+    pub delay_s: f64,
+    pub loss_db: f64,
+    /// How long the room takes to fade by 60 dB.
+    pub reverb_s: f64,
+}
+
 /// What one microphone hears. Times are in seconds, and levels in dB of full scale.
 #[derive(Clone)]
 pub struct Microphone {
@@ -69,6 +79,28 @@ impl Microphone {
             *sample *= (0.5 * TAU * at as f64 / size as f64).sin().powf(0.7);
         }
         self.mix(indexes.start, &vowel, level_db);
+    }
+
+    /// Adds the echo of what `source` heard during `time`.
+    pub fn add_echo(&mut self, source: &Microphone, time: Range<f64>, leak: Leak) {
+        let (indexes, rate) = (source.indexes(time), self.rate as f64);
+        let original = &source.samples[indexes.clone()];
+        let mut played = resonate(original, 900.0 / rate, 900.0 / rate);
+        played.resize(played.len() + self.rate, 0.0);
+
+        let mut heard = played.clone();
+        for bounce_s in [0.0231, 0.0297, 0.0371, 0.0437] {
+            let (lag, gain) =
+                ((bounce_s * rate) as usize, amplitude(-60.0 * bounce_s / leak.reverb_s));
+            let mut reflected = vec![0.0; played.len()];
+            for at in lag..played.len() {
+                reflected[at] = gain * (played[at - lag] + reflected[at - lag]);
+                heard[at] += 0.4 * reflected[at];
+            }
+        }
+
+        let scale = amplitude(-leak.loss_db) * (energy(original) / energy(&heard)).sqrt();
+        self.add_scaled(indexes.start + (leak.delay_s * rate) as usize, &heard, scale);
     }
 
     fn mix(&mut self, start: usize, sound: &[f64], level_db: f64) {

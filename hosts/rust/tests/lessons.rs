@@ -1,6 +1,6 @@
 //! Whole lessons of synthetic speech, compared with the scripts that they were made from.
 
-use lesson_review::synthetic::{review_of, sample_lesson, Microphone, Rng};
+use lesson_review::synthetic::{review_of, sample_lesson, Leak, Microphone, Rng};
 use lesson_review::Review;
 use stet_talktime::{Opening, Speaker};
 
@@ -104,4 +104,64 @@ fn typing_is_not_speech() {
             tutor.add_noise(start..start + 0.01, -30.0, rng);
         }
     });
+}
+
+fn leak(delay_s: f64, loss_db: f64) -> Leak {
+    Leak { delay_s, loss_db, reverb_s: 0.3 }
+}
+
+#[test]
+fn both_sides_echo() {
+    for delay_s in [0.003, 0.13, 0.41, 0.95] {
+        check(8000, 0.2, |tutor, student, _| {
+            let students_own = student.clone();
+            student.add_echo(tutor, 0.0..40.0, leak(delay_s, 20.0));
+            tutor.add_echo(&students_own, 0.0..40.0, leak(delay_s, 22.0));
+        });
+    }
+}
+
+#[test]
+fn the_delay_changes_and_then_headphones_go_on() {
+    check(8000, 0.15, |tutor, student, _| {
+        student.add_echo(tutor, 0.0..15.0, leak(0.15, 18.0));
+        student.add_echo(tutor, 15.0..30.0, leak(0.6, 24.0));
+    });
+}
+
+#[test]
+fn a_listener_is_not_credited_with_an_echo_of_any_strength() {
+    for loss_db in (4..44).step_by(2) {
+        let mut rng = Rng::new(loss_db);
+        let (tutor, _) = sample_lesson(8000, &mut rng);
+        let mut student = Microphone::new(8000, 40.0);
+        student.add_noise(0.0..40.0, -60.0, &mut rng);
+        student.add_echo(&tutor, 0.0..40.0, leak(0.3, loss_db as f64));
+        let review = review_of(&tutor, &student).unwrap();
+        let time = &review.totals.time;
+        assert_eq!(time.student_only_ms + time.shared_ms, 0, "{loss_db} dB gave\n{review}");
+    }
+}
+
+#[test]
+fn a_quiet_student_is_not_taken_for_an_echo() {
+    for seed in SEEDS {
+        // They ignore each other for two minutes, so the student is often talked over.
+        let mut rng = Rng::new(seed);
+        let [(tutor, _), (student, spoken_s)] = [-20.0, -36.0].map(|level_db| {
+            let (mut microphone, mut at, mut spoken_s) = (Microphone::new(8000, 120.0), 0.5, 0.0);
+            microphone.add_noise(0.0..120.0, -66.0, &mut rng);
+            while at < 115.0 {
+                let length = rng.between(0.3, 3.0);
+                microphone.add_speech(at..at + length, level_db, &mut rng);
+                spoken_s += length;
+                at += length + rng.between(0.4, 3.0);
+            }
+            (microphone, spoken_s)
+        });
+
+        let time = review_of(&tutor, &student).unwrap().totals.time;
+        let heard_ms = time.student_only_ms + time.shared_ms;
+        assert!(is_near(heard_ms, spoken_s, 0.02 * spoken_s), "{heard_ms} ms of {spoken_s} s");
+    }
 }

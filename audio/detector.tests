@@ -1,0 +1,71 @@
+import random
+
+const room: Level = 25
+
+// Returns levels for syllables of random length and loudness, in the frames `from..to` of `size`.
+fn speech(from: Size, to: Size, size: Size, seed: u64, peak: Level = 70) -> List<Level> {
+  var rng = random.new(seed), levels = List.filled(from, room)
+  while levels.size < to {
+    top = peak - rng.below(8)
+    levels.push(top - 12)
+    levels.grow_by(2 + rng.below(8), top)
+    levels.extend([top - 8, top - 20])
+  }
+
+  levels.truncate(to)
+  levels.grow_to(size, room)
+  levels
+}
+
+fn with_echo(own: [Level], source: [Level], delay: Size, loss_db: Int) -> List<Level> {
+  List.filled_by(own.size, at => {
+    if at < delay { own[at] } else { max(own[at], source[at - delay] - loss_db) }
+  })
+}
+
+fn detect(tutor: [Level], student: [Level]) -> List<Voices> {
+  var detector = Detector.new(), voices = List<Voices>()
+  for at, level in tutor {
+    if detector.add(level, student[at]) is some(judged) { voices.push(judged) }
+  }
+
+  voices + detector.finish()
+}
+
+test "an echo is discounted from its first frame, in either direction" {
+  voice = speech(20, 120, 200, 1)
+  leak = with_echo(List.filled(200, room), voice, each(0, 1, 17, 50), each(3, 15, 28))
+  heard = List.filled_by(200, at => 20 <= at < 120)
+  expect detect(voice, leak) == heard.map(tutor => Voices { tutor, student: false })
+  expect detect(leak, voice) == heard.map(student => Voices { tutor: false, student })
+}
+
+test "speech on top of an echo is heard" {
+  tutor = speech(0, 400, 400, 1)
+  voices = detect(tutor, with_echo(speech(250, 300, 400, 2), tutor, 12, 30))
+  expect voices.map(each => each.student) == List.filled_by(400, at => 250 <= at < 300)
+}
+
+test "an echo is remembered through a long silence, for a word too short to measure it by" {
+  tutor = speech(0, 100, 500, 1) + speech(0, 12, 50, 2)
+  voices = detect(tutor, with_echo(List.filled(550, room), tutor, 12, 15))
+  expect not voices.any(each => each.student)
+}
+
+test "an echo is forgotten once it stops, so quiet speech is heard again" {
+  tutor = speech(0, 600, 600, 1)
+  leaking = with_echo(List.filled(150, room), tutor, 12, 8)
+  voices = detect(tutor, leaking + speech(350, 380, 450, 2, 62))
+  expect voices.map(each => each.student) == List.filled_by(600, at => 500 <= at < 530)
+}
+
+test "two people talking at once are both heard" {
+  seed = u64(each(0..5))
+  voices = detect(speech(10, 140, 200, seed), speech(10, 140, 200, seed + 10, 62))
+  expect voices[10..140].all(each => each.tutor and each.student)
+}
+
+test "identical channels are both heard, since neither is the quieter copy" {
+  voice = speech(10, 140, 200, 1)
+  expect detect(voice, voice)[10..140].all(each => each.tutor and each.student)
+}
