@@ -5,8 +5,9 @@
 
 import ./audio/detector { Detector }
 import ./audio/meter { Level, Meter, SampleRate, frame_ms }
+import ./audio/track { steady_frames }
 import ./conversation/review { Review, Totals }
-import ./conversation/speech { Voices }
+import ./conversation/speech { Voices, counting_lag_ms }
 import ./conversation/timeline { Speaker }
 import ./conversation/turns { Settings, Turn }
 
@@ -49,9 +50,33 @@ pub type Lesson {
   review: Review,
   is_finished: Bool = false,
 }
+  claim @tutor.meter.sample_rate == @student.meter.sample_rate
+  // No frame is lost or repeated. Each has been reviewed, or waits in the detector or its channel.
+  claim if not @is_finished {
+    paired = @detector.judged + @detector.waiting
+    @review.speech.now_ms == frame_ms * @detector.judged
+      and @tutor.meter.frames == paired + @tutor.levels.size
+      and @student.meter.frames == paired + @student.levels.size
+      and @detector.waiting < steady_frames
+      and @review.speech.talk_time.length_ms == max(@review.speech.now_ms - counting_lag_ms, 0)
+  }
+
+// How many samples this side has pushed.
+spec fn Lesson.pushed(self, speaker: Speaker) -> Int {
+  if speaker is :tutor { @tutor.meter.received } else { @student.meter.received }
+}
+
+// How much of the lesson has arrived from both sides, in whole milliseconds.
+spec fn Lesson.arrived_ms(self) -> Int {
+  rate = @tutor.meter.sample_rate
+  min(@pushed(:tutor) * 1000 / rate, @pushed(:student) * 1000 / rate)
+}
 
 // Begins a lesson. Both sides' audio has to have this sample rate, and start at the same moment.
 export fn Lesson.new(sample_rate: SampleRate, settings: Settings) -> Lesson {
+  claim result.pushed(:tutor) == 0 and result.pushed(:student) == 0
+  claim result.tutor.meter.sample_rate == sample_rate and not result.is_finished
+
   Lesson {
     tutor: Channel { meter: Meter.new(sample_rate) },
     student: Channel { meter: Meter.new(sample_rate) },
@@ -64,6 +89,21 @@ export fn Lesson.new(sample_rate: SampleRate, settings: Settings) -> Lesson {
 // to be silent, such as a mute, push zeros. The totals stay about 3.3 seconds behind whichever side
 // has pushed less.
 export fn Lesson.push(edit self, speaker: Speaker, samples: [i16]) -> Update fails Refusal {
+  claim fails == old @is_finished
+  claim if fails { identical(self, old self) }
+  claim if succeeds {
+    @pushed(speaker) == (old self).pushed(speaker) + samples.size
+      and @pushed(speaker.other()) == (old self).pushed(speaker.other())
+      and @tutor.meter.sample_rate == old @tutor.meter.sample_rate
+      and not @is_finished
+  }
+
+  // The totals add up, and keep close behind the slower side without ever passing it.
+  claim if succeeds { result.totals == @totals() and result.totals.time.adds_up() }
+  claim if succeeds {
+    @arrived_ms() - 3300 < result.totals.time.length_ms <= @arrived_ms()
+  }
+
   if @is_finished { fail :already_finished }
 
   match speaker {
@@ -80,6 +120,8 @@ export fn Lesson.push(edit self, speaker: Speaker, samples: [i16]) -> Update fai
     }
   }
 
+  proof meter.whole_frames(@tutor.meter)
+  proof meter.whole_frames(@student.meter)
   Update { turns, totals: @totals() }
 }
 
@@ -96,12 +138,22 @@ export fn Lesson.shortfall(self) -> Shortfall? {
 // Ends the lesson, and returns its last turns and final totals. It's refused while one side is
 // behind. Then push what's missing, or call `finish_at_shorter`.
 export fn Lesson.finish(edit self) -> Update fails Refusal {
+  claim fails == old (@is_finished or @pushed(:tutor) != @pushed(:student))
+  claim if fails { identical(self, old self) }
+  claim if succeeds { result.totals.time.adds_up() }
+  claim if succeeds { result.totals.time.length_ms == old @arrived_ms() }
+
   if not @is_finished and @shortfall() is some(shortfall) { fail :missing_audio(shortfall) }
   @finish_at_shorter()
 }
 
 // Ends the lesson where the shorter side's audio ends, and leaves out the rest of the other's.
 export fn Lesson.finish_at_shorter(edit self) -> Update fails Refusal {
+  claim fails == old @is_finished
+  claim if fails { identical(self, old self) }
+  claim if succeeds { result.totals == @totals() and result.totals.time.adds_up() }
+  claim if succeeds { result.totals.time.length_ms == old @arrived_ms() }
+
   if @is_finished { fail :already_finished }
 
   var turns = List<Turn>()

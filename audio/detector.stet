@@ -45,6 +45,10 @@ pub fn Detector.new() -> Detector { Detector {} }
 
 // Adds both channels' levels for one frame, and judges the oldest waiting frame if it's ready.
 pub fn Detector.add(edit self, tutor: Level, student: Level) -> Voices? {
+  claim (result is not none) == (old @waiting + 1 >= steady_frames)
+  claim @judged == old @judged + Int(result is not none)
+  claim @judged + @waiting == old (@judged + @waiting) + 1
+
   @tutor.track.add(tutor)
   @student.track.add(student)
   @waiting += 1
@@ -53,6 +57,8 @@ pub fn Detector.add(edit self, tutor: Level, student: Level) -> Voices? {
 
 // Judges the frames that are still waiting.
 pub fn Detector.finish(edit self) -> List<Voices> {
+  claim result.size == old @waiting
+
   @tutor.track.finish()
   @student.track.finish()
   var voices = List<Voices>()

@@ -53,6 +53,7 @@ pub type Meter {
   filters: [HighPass; 2],
   frame: Frame = Frame {},
 }
+  claim @frames * @sample_rate <= @received * frames_per_second < (@frames + 1) * @sample_rate
 
 pub fn Meter.new(sample_rate: SampleRate) -> Meter {
   Meter { sample_rate, filters: [HighPass.new(sample_rate); 2] }
@@ -60,6 +61,9 @@ pub fn Meter.new(sample_rate: SampleRate) -> Meter {
 
 // Adds the level of each frame that these samples complete to `levels`.
 pub fn Meter.push(edit self, samples: [i16], edit levels: Deque<Level>) {
+  claim @sample_rate == old @sample_rate and @received == old @received + samples.size
+  claim levels.size - old levels.size == @frames - old @frames
+
   for sample in samples {
     filtered = @filters[1].apply(@filters[0].apply(F64(sample)))
     @frame.energy += filtered * filtered
@@ -75,4 +79,10 @@ pub fn Meter.push(edit self, samples: [i16], edit levels: Deque<Level>) {
       for edit filter in @filters { filter.drop_residue() }
     }
   }
+}
+
+// The frames cover all that has arrived, but for less than one more.
+pub proof fn whole_frames(meter: Meter) {
+  spec received_ms = meter.received * 1000 / meter.sample_rate
+  claim frame_ms * meter.frames <= received_ms < frame_ms * (meter.frames + 1)
 }

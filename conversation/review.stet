@@ -37,6 +37,9 @@ pub fn Review.totals(self) -> Totals {
 
 // Moves on by one frame, which ends at `now_ms`, and returns the turns that are now over.
 pub fn Review.advance(edit self, now_ms: Ms, voices: Voices) -> List<Turn> {
+  claim @speech.now_ms == now_ms
+  claim @speech.talk_time.length_ms == max(now_ms - speech.counting_lag_ms, 0)
+
   var ended = List<Turn>()
   for utterance in @speech.advance(now_ms, voices) { @conversation.hear(utterance, edit ended) }
   @conversation.wait_until(@speech.released_until_ms(), edit ended)
@@ -46,6 +49,8 @@ pub fn Review.advance(edit self, now_ms: Ms, voices: Voices) -> List<Turn> {
 
 // Returns the turns that were still open.
 pub fn Review.finish(edit self) -> List<Turn> {
+  claim @speech.talk_time.length_ms == old @speech.now_ms
+
   var ended = List<Turn>()
   for utterance in @speech.finish() { @conversation.hear(utterance, edit ended) }
   @conversation.finish(edit ended)

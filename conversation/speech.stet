@@ -48,6 +48,7 @@ pub type Speech {
   // Complete utterances, held until any that began before them are complete too.
   held: List<Utterance> = [],
 }
+  claim @talk_time.adds_up() and @talk_time.length_ms <= @now_ms
 
 pub fn Speech.new() -> Speech { Speech {} }
 
@@ -57,6 +58,8 @@ pub data Voices { tutor: Bool, student: Bool }
 // Moves on by one frame, which ends at `now_ms`. Returns the utterances that are ready, in the
 // order that they began.
 pub fn Speech.advance(edit self, now_ms: Ms, voices: Voices) -> List<Utterance> {
+  require now_ms >= @now_ms
+
   @now_ms = now_ms
   if @tutor.advance(now_ms, voices.tutor) is some(span) { @hold(:tutor, span) }
   if @student.advance(now_ms, voices.student) is some(span) { @hold(:student, span) }
