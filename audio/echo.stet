@@ -33,6 +33,11 @@ pub data Echo { delay: Size, loss_db: Int } where delay <= max_delay and loss_db
 
 // Returns whether the echo of the source could by itself be as loud as this level in frame `at`.
 pub fn Echo.explains(self, level: Level, source: [Frame], at: Size) -> Bool {
+  // Nobody is silenced unless the other side has just been louder.
+  claim if result {
+    any near in 0..source.size { at - 75 <= near <= at + 2 and source[near].level > level }
+  }
+
   direct = at - @delay
   for earlier in max(direct - tail_frames, 0)..min(direct + jitter + 1, source.size) {
     faded_db = fade_db * max(direct - jitter - earlier, 0)

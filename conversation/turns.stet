@@ -50,6 +50,34 @@ pub fn Conversation.new(settings: Settings) -> Conversation { Conversation { set
 // Takes the next utterance, and adds any turns that are now over to `ended`. Utterances have to
 // come in the order that they began.
 pub fn Conversation.hear(edit self, utterance: Utterance, edit ended: List<Turn>) {
+  spec limits = old @settings
+  spec is_short = utterance.span.end_ms - utterance.span.start_ms <= limits.longest_murmur_ms
+
+  claim @settings == limits
+  claim if old @current is some(held) {
+    if utterance.span.start_ms - held.span.end_ms <= limits.longest_pause_ms {
+      if utterance.speaker == held.speaker {
+        // The speaker carries on with the same turn, whatever the listener has murmured meanwhile.
+        ended == old ended
+          and @current is some(now)
+          and now.speaker == held.speaker
+          and now.span == Span { ..held.span, end_ms: utterance.span.end_ms }
+          and now.murmurs == held.murmurs + old @undecided
+      } else if is_short {
+        // A brief sound ends no turn, and changes nothing about this one but its murmurs.
+        ended == old ended
+          and @current is some(now)
+          and now == Turn { ..held, murmurs: now.murmurs }
+      } else {
+        // Anything longer is a real turn.
+        (@current is some(now) and now.speaker == utterance.speaker)
+          or (ended.last() is some(last)
+            and last.speaker == utterance.speaker
+            and last.span == utterance.span)
+      }
+    }
+  }
+
   Utterance { speaker, span } = utterance
   @wait_until(span.start_ms, edit ended)
 
@@ -74,6 +102,15 @@ pub fn Conversation.hear(edit self, utterance: Utterance, edit ended: List<Turn>
 // Ends any turn whose speaker has paused for too long. Every utterance that began before `now_ms`
 // has to have been heard.
 pub fn Conversation.wait_until(edit self, now_ms: Ms, edit ended: List<Turn>) {
+  // Only the speaker's own pause counts, so a murmur can't make their turn end sooner.
+  claim if old @current is some(held) {
+    if now_ms - held.span.end_ms <= @settings.longest_pause_ms {
+      identical(self, old self) and ended == old ended
+    } else {
+      ended.get(old ended.size) == held
+    }
+  }
+
   while @current is some(turn) and now_ms - turn.span.end_ms > @settings.longest_pause_ms {
     @end_turn(edit ended)
   }
