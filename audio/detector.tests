@@ -69,3 +69,8 @@ test "identical channels are both heard, since neither is the quieter copy" {
   voice = speech(10, 140, 200, 1)
   expect detect(voice, voice)[10..140].all(each => each.tutor and each.student)
 }
+
+test "each frame is judged once, whatever the levels" (pattern: List<(Level, Level)>) {
+  pairs = List.filled(40, pattern).join([]).first_items(400)
+  expect detect(pairs.map(pair => pair.0), pairs.map(pair => pair.1)).size == pairs.size
+}

@@ -45,3 +45,22 @@ test "a turn stays open while its speaker's next utterance is still going" {
   expect review.totals().time.length_ms == 10_700
   expect review.finish().map(turn => turn.span.end_ms) == [11_000]
 }
+
+type Frames = Int where 1 <= it <= 200
+
+test "all talk time is in a turn or a murmur" (settings: Settings, runs: List<(Voices, Frames)>) {
+  var review = Review.new(settings), turns = List<Turn>()
+  for (voices, frames) in runs {
+    for _ in 0..frames {
+      turns.append(review.advance(review.speech.now_ms + 20, voices))
+    }
+  }
+
+  turns.append(review.finish())
+  Totals { time, tutor, student } = review.totals()
+  expect time.tutor_only_ms + time.shared_ms
+    == tutor.murmur_ms + turns.sum(turn => if turn.speaker is :tutor { turn.speech_ms } else { 0 })
+  expect time.student_only_ms + time.shared_ms
+    == student.murmur_ms
+      + turns.sum(turn => if turn.speaker is :student { turn.speech_ms } else { 0 })
+}

@@ -114,9 +114,13 @@ impl Microphone {
         }
     }
 
-    /// Returns 16-bit, little-endian samples, clipped as a real converter's would be.
+    /// Returns 16-bit samples, clipped as a real converter's would be.
+    pub fn quantized(&self) -> Vec<i16> {
+        self.samples.iter().map(|x| (x * 32768.0).round() as i16).collect()
+    }
+
     pub fn pcm(&self) -> Vec<u8> {
-        self.samples.iter().flat_map(|x| ((x * 32768.0).round() as i16).to_le_bytes()).collect()
+        self.quantized().into_iter().flat_map(i16::to_le_bytes).collect()
     }
 }
 

@@ -2,7 +2,7 @@
 
 use lesson_review::synthetic::{review_of, sample_lesson, Leak, Microphone, Rng};
 use lesson_review::Review;
-use stet_talktime::{Opening, Speaker};
+use stet_talktime::{Lesson, Opening, Settings, Speaker};
 
 const SEEDS: std::ops::Range<u64> = 0..10;
 
@@ -164,4 +164,24 @@ fn a_quiet_student_is_not_taken_for_an_echo() {
         let heard_ms = time.student_only_ms + time.shared_ms;
         assert!(is_near(heard_ms, spoken_s, 0.02 * spoken_s), "{heard_ms} ms of {spoken_s} s");
     }
+}
+
+#[test]
+fn an_hour_at_48_khz_with_one_side_arriving_only_at_the_end() {
+    let (tutor, mut student) = sample_lesson(48_000, &mut Rng::new(1));
+    student.add_echo(&tutor, 0.0..40.0, leak(0.25, 18.0));
+
+    let mut lesson = Lesson::new(48_000, &Settings::with_defaults()).unwrap();
+    for (speaker, microphone) in [(Speaker::Tutor, tutor), (Speaker::Student, student)] {
+        assert_eq!(lesson.totals().unwrap().time.length_ms, 0);
+        let samples = microphone.quantized();
+        for _ in 0..90 {
+            lesson.push(speaker, &samples).unwrap();
+        }
+    }
+
+    let totals = lesson.finish().unwrap().totals;
+    assert_eq!(totals.time.length_ms, 3_600_000);
+    assert_eq!((totals.student.turns, totals.student.hesitations), (180, 90));
+    assert_eq!((totals.tutor.murmurs, totals.student.murmurs), (90, 90));
 }
