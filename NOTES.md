@@ -13,3 +13,13 @@
 5. Nobody is credited with their room's steady noise, or with the echo of the other's voice once it has been recognized.
 6. Nothing that a person says is lost or counted twice: it's in one of their turns, or it's a murmur.
 7. No audio is kept beyond a short working window.
+
+## Other rules
+- A voice has to be 10 dB above its room's noise, and at least -60 dBFS. A level that's held for three seconds is noise.
+- A sound shorter than 60 ms is ignored, and a gap of up to 240 ms counts as part of the speech around it. Longer pauses, including hesitations, aren't their speaker's talk time.
+- Speech is timed in steps of 20 ms. The last part of a step, at the lesson's end, continues the step before it.
+- Speech that's longer than a murmur takes the turn, unless the other person talks on past its end. Then it's an interjection, which counts as a turn and has no reply delay.
+- A turn is returned once it's known to be over, so an interjection comes before the turn around it. Each speaker's totals only cover turns that have been returned.
+- A reply's delay runs from the end of the other's turn to the reply's first sound, however long that is. It's negative if they overlap, and then adds nothing to the total delay.
+- A pause is a hesitation even if the listener murmurs during it, and a murmur doesn't make the longest pause any longer.
+- A finished lesson refuses more audio and a second finish, but still gives its totals.

@@ -5,6 +5,11 @@ pub mod synthetic;
 use std::{error::Error, fmt, io::Read};
 use stet_talktime::{Lesson, Opening, Settings, Speaker, SpeakerTotals, Totals, Turn};
 
+/// Runs the README's example as a test.
+#[cfg(doctest)]
+#[doc = include_str!("../../../README.md")]
+struct Readme;
+
 pub struct Review {
     /// In the order that they began.
     pub turns: Vec<Turn>,
