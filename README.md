@@ -81,7 +81,7 @@ Hearing speech over noise, recognizing echoes, which of the four totals each mom
 **The tests use synthetic voices, and no recordings of people,** so try it on real lessons before relying on its thresholds. It goes by loudness alone, which has limits:
 
 - A cough, music or a third person counts as speech, and a steady tone counts as noise.
-- An echo has to be quieter than its source and at most a second late. It takes about a sentence to recognize, so until then a lone word's echo may count as speech.
+- An echo has to be quieter than its source and at most a second late. It takes about a sentence to recognize, so until then a lone word's echo may count as speech. So may up to two seconds of it when its delay or loudness suddenly changes.
 - Speech that's hardly louder than the echo that it overlaps is missed.
 
 ## Layout

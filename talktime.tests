@@ -73,6 +73,8 @@ test "finishing at the shorter side leaves out the rest of the longer" {
   (tutor, student) = (audio(tutor_script, 1)[..20_100], audio(student_script, 2))
   _ = lesson.push(:tutor, tutor)
   _ = lesson.push(:student, student)
+  expect lesson.shortfall() == Shortfall { speaker: :tutor, samples: 39_100 }
+
   update = lesson.finish_at_shorter()
   expect update == review_of(tutor, student[..20_100])
   expect update.totals.time.length_ms == 2512 and update.turns[1].span.end_ms == 2512

@@ -74,3 +74,12 @@ test "each frame is judged once, whatever the levels" (pattern: List<(Level, Lev
   pairs = List.filled(40, pattern).join([]).first_items(400)
   expect detect(pairs.map(pair => pair.0), pairs.map(pair => pair.1)).size == pairs.size
 }
+
+test "an echo that changes in mid-sentence is only mistaken for speech near the change" {
+  tutor = speech(0, 600, 600, u64(each(0..3)))
+  quiet = List.filled(600, room)
+  (delay, loss_db) = each((30, 20), (10, 8), (10, 30))
+  leak = with_echo(quiet, tutor, 10, 20)[..300] + with_echo(quiet, tutor, delay, loss_db)[300..]
+  voices = detect(tutor, leak)
+  expect not (voices[..200] + voices[400..]).any(each => each.student)
+}
