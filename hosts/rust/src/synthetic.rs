@@ -103,6 +103,12 @@ impl Microphone {
         self.add_scaled(indexes.start + (leak.delay_s * rate) as usize, &heard, scale);
     }
 
+    /// Replaces the sound with zeros, as a mute or a dropout does.
+    pub fn mute(&mut self, time: Range<f64>) {
+        let indexes = self.indexes(time);
+        self.samples[indexes].fill(0.0);
+    }
+
     fn mix(&mut self, start: usize, sound: &[f64], level_db: f64) {
         let scale = amplitude(level_db) * (sound.len() as f64 / energy(sound)).sqrt();
         self.add_scaled(start, sound, scale);

@@ -1,0 +1,150 @@
+//! Lessons in which one side's audio is cut by zeros, as it is by mutes and dropouts.
+
+use lesson_review::synthetic::{review_of, Microphone, Rng};
+use std::ops::Range;
+use stet_talktime::{Opening, Speaker};
+
+const RATE: usize = 8000;
+
+/// A turn that the script calls for, with its times in seconds.
+struct Expected {
+    speaker: Speaker,
+    time: Range<f64>,
+    delay_s: Option<f64>,
+    hesitations: Vec<Range<f64>>,
+}
+
+fn unprompted(speaker: Speaker, time: Range<f64>) -> Expected {
+    Expected { speaker, time, delay_s: None, hesitations: vec![] }
+}
+
+fn reply(speaker: Speaker, time: Range<f64>, delay_s: f64) -> Expected {
+    Expected { delay_s: Some(delay_s), ..unprompted(speaker, time) }
+}
+
+fn is_near(ms: i64, seconds: f64) -> bool {
+    (ms as f64 / 1000.0 - seconds).abs() <= 0.06
+}
+
+/// Expects just these turns, no murmurs, and no other talk time for the student. It tries several
+/// seeds, and then the same with the two sides swapped.
+fn check(
+    seconds: f64,
+    tutor_speaks: &[Range<f64>],
+    make_student: impl Fn(&mut Microphone, &Microphone, &mut Rng),
+    script: &[Expected],
+) {
+    for (seed, is_swapped) in (0..10).flat_map(|seed| [(seed, false), (seed, true)]) {
+        let mut rng = Rng::new(seed);
+        let [mut tutor, mut student] = [(); 2].map(|_| Microphone::new(RATE, seconds));
+        for time in tutor_speaks {
+            tutor.add_speech(time.clone(), -24.0, &mut rng);
+        }
+        tutor.add_noise(0.0..seconds, -64.0, &mut rng);
+        make_student(&mut student, &tutor, &mut rng);
+
+        let (first, second) = if is_swapped { (&student, &tutor) } else { (&tutor, &student) };
+        let review = review_of(first, second).unwrap();
+        let context = format!("seed {seed}, swapped {is_swapped}, gave\n{review}");
+        assert_eq!(review.turns.len(), script.len(), "{context}");
+
+        let mut student_ms = 0;
+        for (turn, expected) in review.turns.iter().zip(script) {
+            let opens_right = match (&turn.opening, expected.delay_s) {
+                (Opening::Reply(ms), Some(delay_s)) => is_near(*ms, delay_s),
+                (opening, delay_s) => *opening == Opening::Unprompted && delay_s.is_none(),
+            };
+            assert!(opens_right && turn.murmurs.is_empty(), "{context}");
+            assert_eq!(turn.speaker != expected.speaker, is_swapped, "{context}");
+            assert_eq!(turn.hesitations.len(), expected.hesitations.len(), "{context}");
+
+            let pauses = turn.hesitations.iter().zip(&expected.hesitations);
+            for (span, time) in pauses.chain([(&turn.span, &expected.time)]) {
+                assert!(is_near(span.start_ms, time.start), "{context}");
+                assert!(is_near(span.end_ms, time.end), "{context}");
+            }
+            if expected.speaker == Speaker::Student {
+                student_ms += turn.speech_ms;
+            }
+        }
+
+        let time = &review.totals.time;
+        let alone_ms = if is_swapped { time.tutor_only_ms } else { time.student_only_ms };
+        assert_eq!(alone_ms + time.shared_ms, student_ms, "{context}");
+    }
+}
+
+#[test]
+fn hiss_between_two_mutes_is_not_an_interjection() {
+    let student = |student: &mut Microphone, _: &Microphone, rng: &mut Rng| {
+        student.add_noise(0.0..30.0, -50.0, rng);
+        student.mute(10.0..12.0);
+        student.mute(13.0..15.0);
+    };
+    check(30.0, &[1.0..28.0], student, &[unprompted(Speaker::Tutor, 1.0..28.0)]);
+}
+
+#[test]
+fn unmuting_in_silence_does_not_end_the_others_turn() {
+    let student = |student: &mut Microphone, _: &Microphone, rng: &mut Rng| {
+        student.add_noise(0.0..15.0, -50.0, rng);
+        student.mute(4.0..5.5);
+        student.mute(7.0..15.0);
+    };
+    let turn = Expected { hesitations: vec![5.0..7.5], ..unprompted(Speaker::Tutor, 1.0..12.0) };
+    check(15.0, &[1.0..5.0, 7.5..12.0], student, &[turn]);
+}
+
+#[test]
+fn a_word_on_push_to_talk_is_timed_by_the_word() {
+    let student = |student: &mut Microphone, _: &Microphone, rng: &mut Rng| {
+        student.add_noise(0.0..80.0, -50.0, rng);
+        student.add_speech(67.0..67.5, -28.0, rng);
+        student.mute(4.0..66.4);
+        student.mute(68.2..80.0);
+    };
+    let script = [
+        unprompted(Speaker::Tutor, 1.0..3.0),
+        unprompted(Speaker::Tutor, 61.0..65.0),
+        reply(Speaker::Student, 67.0..67.5, 2.0),
+        reply(Speaker::Tutor, 72.0..76.0, 4.5),
+    ];
+    check(80.0, &[1.0..3.0, 61.0..65.0, 72.0..76.0], student, &script);
+}
+
+#[test]
+fn hiss_on_a_bad_line_is_not_talk() {
+    let student = |student: &mut Microphone, _: &Microphone, rng: &mut Rng| {
+        student.add_noise(0.0..30.0, -50.0, rng);
+        for dropout in 0..50 {
+            let start = 5.0 + 0.4 * dropout as f64;
+            student.mute(start..start + 0.2);
+        }
+    };
+    check(30.0, &[1.0..28.0], student, &[unprompted(Speaker::Tutor, 1.0..28.0)]);
+}
+
+#[test]
+fn a_sender_that_cuts_out_all_but_speech_is_heard() {
+    let student = |student: &mut Microphone, _: &Microphone, rng: &mut Rng| {
+        student.add_speech(4.0..4.4, -28.0, rng);
+        student.add_speech(9.0..12.0, -28.0, rng);
+    };
+    let script = [
+        unprompted(Speaker::Tutor, 1.0..3.0),
+        reply(Speaker::Student, 4.0..4.4, 1.0),
+        unprompted(Speaker::Student, 9.0..12.0),
+    ];
+    check(15.0, &[1.0..3.0], student, &script);
+}
+
+#[test]
+fn a_room_that_is_quieter_after_a_mute_is_followed() {
+    let student = |student: &mut Microphone, _: &Microphone, rng: &mut Rng| {
+        student.add_noise(0.0..5.0, -42.0, rng);
+        student.add_noise(10.0..18.0, -68.0, rng);
+        student.add_speech(11.0..13.0, -44.0, rng);
+    };
+    let script = [unprompted(Speaker::Tutor, 1.0..3.0), reply(Speaker::Student, 11.0..13.0, 8.0)];
+    check(18.0, &[1.0..3.0], student, &script);
+}
