@@ -1,7 +1,8 @@
-// Plays each level for a number of frames, and returns the runs of audible frames.
-fn audible_runs(parts: [(Level, Size)]) -> List<(Int, Int)> {
+import random
+
+// Returns each frame as it is when its background is final.
+fn final_frames(levels: [Level]) -> List<Frame> {
   var track = Track.new(), frames = List<Frame>()
-  levels = parts.flat_map(((level, count)) => List.filled(count, level))
   for at, level in levels {
     track.add(level)
     expect track.frames.size <= 300
@@ -10,9 +11,14 @@ fn audible_runs(parts: [(Level, Size)]) -> List<(Int, Int)> {
 
   track.finish()
   frames.extend(track.frames.last_items(levels.size - frames.size))
+  frames
+}
 
+// Plays each level for a number of frames, and returns the runs of audible frames.
+fn audible_runs(parts: [(Level, Size)]) -> List<(Int, Int)> {
+  levels = parts.flat_map(((level, count)) => List.filled(count, level))
   var runs = List<(Int, Int)>()
-  for at, frame in frames {
+  for at, frame in final_frames(levels) {
     if not frame.is_audible() { continue }
     if edit runs.last() is some(run) and run.1 == at { run.1 += 1 } else { runs.push((at, at + 1)) }
   }
@@ -50,4 +56,73 @@ test "muting and lost packets don't make the room's noise audible" {
 
 test "a word is heard on a channel that's cut to zero around it" {
   expect audible_runs([(0, 200), (60, 30), (0, 200)]) == [(200, 230)]
+}
+
+type RoomLevel = Int where 20 <= it <= 80
+type WordLength = Int where 0 <= it <= 40
+type Length = Int where 1 <= it <= 200
+
+// Some zeros, and then the room, in which a word may be said. The lengths are in frames.
+data Opening { zeros: Length, before: WordLength, word: WordLength, after: Length }
+type Openings = List<Opening> where it.size <= 12
+
+// A channel's levels, and whether a word is being said in each.
+type Script { room: RoomLevel, rng: random.Rng, levels: List<Level> = [], is_word: List<Bool> = [] }
+
+// The room's noise wavers by up to 2 dB.
+fn Script.add_noise(edit self, frames: Size) {
+  for _ in 0..frames { @levels.push(@room + @rng.below(3)) }
+  @is_word.grow_by(frames, false)
+}
+
+// This word is only just loud enough to be heard over all of that noise.
+fn Script.add_word(edit self, frames: Size) {
+  @levels.grow_by(frames, @room + 12)
+  @is_word.grow_by(frames, true)
+}
+
+// Zeros can take half of the frame before them, and so make it 3 dB quieter.
+fn Script.add_zeros(edit self, frames: Size) {
+  if edit @levels.last() is some(level) { level -= @rng.below(4) }
+  @levels.grow_by(frames, 0)
+  @is_word.grow_by(frames, false)
+}
+
+test "once a room has been heard, just the words are audible, wherever the zeros fall" (
+  room: RoomLevel,
+  first_stretch: Length,
+  openings: Openings,
+  seed: u64,
+) {
+  // The room's first three seconds may be broken up too.
+  var script = Script { room, rng: random.new(seed) }
+  for heard in 0..150 by first_stretch {
+    if heard > 0 { script.add_zeros(first_stretch) }
+    script.add_noise(min(first_stretch, 150 - heard))
+  }
+
+  from = script.levels.size
+  for opening in openings {
+    script.add_zeros(opening.zeros)
+    script.add_noise(opening.before)
+    script.add_word(opening.word)
+    script.add_noise(opening.after)
+  }
+
+  audible = final_frames(script.levels).map(frame => frame.is_audible())
+  expect audible[from..] == script.is_word[from..]
+}
+
+type Signal = Int where 1 <= it <= 120
+type Parts = List<(Signal, Length)> where it.size <= 6
+
+test "without zeros, a background is the highest level that's held for three seconds" (
+  parts: Parts,
+) {
+  levels = parts.flat_map(((level, count)) => List<Level>.filled(count, level))
+  width = min(150, levels.size)
+  held = List.filled_by(levels.size - width + 1, start => levels[start..start + width].min() else 0)
+  for at, frame in final_frames(levels) {
+    expect frame.background == held[max(at - width + 1, 0)..min(at + 1, held.size)].max()
+  }
 }
