@@ -55,7 +55,7 @@ fn main() -> Result<(), Box<dyn std::error::Error>> {
 }
 ```
 
-- Both sides use one sample rate, from 8 to 384 kHz, and start at the same moment. For a mute or a gap that you know was silent, push zeros.
+- Both sides use one sample rate, from 8 to 384 kHz, and start at the same moment. For a mute or a gap that you know was silent, push zeros. A room that has been heard for three seconds is remembered through them, so its noise isn't speech when it comes back.
 - Results wait for the slower side, and trail it by about 3.3 seconds. `shortfall` says who's behind.
 - `finish` is refused while one side is short. Push the rest, or call `finish_at_shorter` to end the lesson where that side's audio does.
 
@@ -65,7 +65,7 @@ fn main() -> Result<(), Box<dyn std::error::Error>> {
 | `shortest_hesitation_ms` | 500 | A pause this long inside a turn is a hesitation. |
 | `longest_pause_ms` | 3000 | A longer pause ends the turn. |
 
-Samples aren't stored. Each 20 ms becomes one loudness number, and the last six seconds of those are kept, along with any that are waiting for the other side. An hour at 48 kHz takes about 5 seconds to process, in about 3 MB.
+Samples aren't stored. Each 20 ms becomes one loudness number, and the last six seconds of those are kept, along with three seconds' worth from before a mute, and any that are waiting for the other side. An hour at 48 kHz takes about 5 seconds to process, in about 3 MB.
 
 ## What's proved
 
@@ -76,11 +76,13 @@ Samples aren't stored. Each 20 ms becomes one loudness number, and the last six 
 
 ## What's only tested
 
-Hearing speech over noise, recognizing echoes, which of the four totals each moment goes to, hesitations, reply delays, each speaker's totals, and that chunking makes no difference. Indexes and arithmetic are checked at run time where they aren't proved.
+Hearing speech over noise, remembering a room through zeros, recognizing echoes, which of the four totals each moment goes to, hesitations, reply delays, each speaker's totals, and that chunking makes no difference. Indexes and arithmetic are checked at run time where they aren't proved.
 
 **The tests use synthetic voices, and no recordings of people,** so try it on real lessons before relying on its thresholds. It goes by loudness alone, which has limits:
 
 - A cough, music or a third person counts as speech, and a steady tone counts as noise.
+- Where a room hasn't been heard yet, or got louder while muted, its noise between zeros counts as speech unless it fills two seconds of some three. That ends once the new room has been heard for three seconds in all.
+- If a room got quieter while muted, and someone speaks from the very moment that they unmute, their first half second or so may be measured against the old room.
 - An echo has to be quieter than its source and at most a second late. It takes about a sentence to recognize, so until then a lone word's echo may count as speech. So may up to two seconds of it when its delay or loudness suddenly changes.
 - Speech that's hardly louder than the echo that it overlaps is missed.
 

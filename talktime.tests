@@ -1,17 +1,24 @@
 import random
 import ./conversation/talk_time { TalkTime }
 
-// Makes 8 kHz audio, in which each character is 200 ms: # is loud, and the rest is a quiet room.
+// Makes 8 kHz audio, in which each character is 200 ms: # is loud, _ is zeros, and the rest is a
+// quiet room.
 fn audio(script: Str, seed: u64) -> List<i16> {
   var rng = random.new(seed)
   List.filled_by(1600 * script.size, at => {
-    peak = if script[at / 1600] == '#' { 1000 } else { 60 }
+    peak = match script[at / 1600] {
+      '#' => 1000
+      '_' => 0
+      else => 60
+    }
+
     i16(rng.below(2 * peak + 1) - peak)
   })
 }
 
 const tutor_script = "..######.........##.............#####"
 const student_script = "...........##########....#####......."
+const muting_script = "...............__.._____.##._.___...."
 
 fn new_lesson() -> Lesson { Lesson.new(8000, Settings {}) }
 
@@ -38,7 +45,7 @@ test "samples become turns and totals" {
 }
 
 test "the size and order of chunks make no difference" (chunks: List<(Speaker, u16)>) {
-  sides = [audio(tutor_script, 1), audio(student_script, 2)]
+  sides = [audio(tutor_script, 1), audio(each(student_script, muting_script), 2)]
   var lesson = new_lesson(), turns = List<Turn>(), sent = [0, 0]
   for (speaker, size) in chunks + [(:student, 65_535), (:tutor, 65_535)] {
     chunk = sides[Int(speaker)][sent[Int(speaker)]..].first_items(size)

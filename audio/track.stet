@@ -4,8 +4,12 @@
 // seconds around it. Speech dips to the room's level more often than that, and steady noise
 // doesn't. Since this looks ahead as well as back, a fan that starts or stops is followed from
 // that very frame.
+//
+// Mutes and dropouts cut the signal into stretches, which may be too brief for that. So the room's
+// level is also remembered, and is the background of such a stretch unless it's now quieter.
 
 import ./meter { Level, frames_per_second }
+import ./room { Room, is_resting }
 
 // A frame's background is final once this many frames, including itself, have been added.
 pub const steady_frames = 3 * frames_per_second
@@ -19,19 +23,30 @@ const voice_margin_db = 10
 // Nothing below -60 dBFS is a voice, however clean the channel is.
 const quietest_voice = 30
 
+// A stretch shows its room once it has rested for this many frames, or for all of its first few.
+const rest_frames = 10
+const first_rest_frames = 3
+
 pub data Frame { level: Level, background: Level = 0 }
 
 pub fn Frame.is_audible(self) -> Bool {
   @level >= max(@background + voice_margin_db, quietest_voice)
 }
 
-pub type Track { pub readonly frames: List<Frame> = [] }
+pub type Track {
+  pub readonly frames: List<Frame> = [],
+  room: Room = Room.new(),
+  // How many of the newest frames in a row have a signal.
+  stretch: Size = 0,
+}
 
 pub fn Track.new() -> Track { Track {} }
 
 pub fn Track.add(edit self, level: Level) {
+  if level == 0 { @end_stretch() }
   if @frames.size == kept_frames { @frames.remove(0) }
   @frames.push(Frame { level })
+  if level > 0 { @extend_stretch(level) }
   if @frames.size >= steady_frames {
     raise_background(edit @frames[@frames.size - steady_frames..])
   }
@@ -39,12 +54,52 @@ pub fn Track.add(edit self, level: Level) {
 
 // Makes every frame's background final. A lesson that's shorter than three seconds is taken whole.
 pub fn Track.finish(edit self) {
+  @end_stretch()
   if @frames.size < steady_frames { raise_background(edit @frames) }
 }
 
+fn Track.extend_stretch(edit self, level: Level) {
+  @stretch += 1
+  @room.hear(level, is_unbroken: @stretch >= steady_frames)
+
+  // This can't wait for the stretch's end, since a fan may have stopped by then.
+  if first_rest_frames <= @stretch < steady_frames {
+    levels = @frames.last_items(@stretch).map(frame => frame.level)
+    if is_resting(levels, rest_frames) { @raise_stretch(@room_now()) }
+  }
+}
+
+fn Track.end_stretch(edit self) {
+  if 0 < @stretch < steady_frames {
+    // A level that's quieter than the room, and didn't rest, may only be a dip in a word.
+    level = @room_now()
+    if not @room.is_above(level) { @raise_stretch(level) }
+  }
+
+  @stretch = 0
+}
+
+// Returns the room's remembered level, or any quieter signal from the last three seconds.
+fn Track.room_now(self) -> Level {
+  var level = @room.level
+  for frame in @frames.last_items(steady_frames) {
+    if frame.level > 0 { level = min(level, frame.level) }
+  }
+
+  level
+}
+
+fn Track.raise_stretch(edit self, level: Level) {
+  raise_to(edit @frames[@frames.size - @stretch..], level)
+}
+
 fn raise_background(edit frames: [Frame]) {
-  quietest = steady_level(frames)
-  for edit frame in frames { frame.background = max(frame.background, quietest) }
+  level = steady_level(frames)
+  raise_to(edit frames, level)
+}
+
+fn raise_to(edit frames: [Frame], level: Level) {
+  for edit frame in frames { frame.background = max(frame.background, level) }
 }
 
 // Frames with no signal are passed over, or each lost packet would make the room's noise sound like

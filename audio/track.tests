@@ -126,3 +126,45 @@ test "without zeros, a background is the highest level that's held for three sec
     expect frame.background == held[max(at - width + 1, 0)..min(at + 1, held.size)].max()
   }
 }
+
+test "a quieter room is followed in a brief stretch, and doesn't replace the one that was heard" {
+  quieter = [(Level(35), Size(30)), (46, 20), (35, 30)]
+  expect audible_runs([(50, 150), (0, 200)] + quieter + [(0, 200), (50, 60), (0, 200)])
+    == [(380, 400)]
+}
+
+test "a fan that stops soon after a mute isn't speech" {
+  expect audible_runs([(50, 150), (0, 200), (50, each(3, 20, 149)), (20, each(10, 200))]).is_empty()
+}
+
+test "a soft word is heard from its start when a fan stopped during the mute" {
+  expect audible_runs([(50, 150), (0, 200), (36, 1), (46, 20), (36, 1), (each(0, 20), 200)])
+    == [(350, 372)]
+}
+
+test "a room is heard under unbroken speech" {
+  expect audible_runs([(65, 70), (40, 5), (65, 75), (0, 200), (40, 20), (0, 200)])
+    == [(0, 70), (75, 150)]
+}
+
+test "a room is heard in a pause, when speech is broken by lost packets" {
+  expect audible_runs([(65, 60), (0, 2), (40, 5), (65, 60), (40, 25), (0, 200), (40, 20), (0, 200)])
+    == [(0, 60), (67, 127)]
+}
+
+test "a sender that cuts out all but speech has no room, so its soft words are heard" {
+  syllables =
+    List.filled(30, [(Level(45), Size(2)), (62, 8), (45, 2), (0, 2)]).flat_map(parts => parts)
+  expect audible_runs(syllables + [(0, 180), (46, 20), (0, 200)]).last() == (600, 620)
+}
+
+test "a steady sound that's new is speech unless it fills two seconds of three" {
+  before = each(Level(0), 30)
+  expect audible_runs([(before, 150), (0, 200), (50, 99), (0, 200)]) == [(350, 449)]
+  expect audible_runs([(before, 150), (0, 200), (50, 100), (0, 200)]).is_empty()
+}
+
+test "a louder room is remembered once it has been heard for three seconds in all" {
+  pieces = List.filled(5, [(Level(0), Size(200)), (50, 50)]).flat_map(parts => parts)
+  expect audible_runs([(30, 150)] + pieces) == [(350, 400), (600, 650)]
+}

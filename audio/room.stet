@@ -1,0 +1,44 @@
+// Remembers how loud one side's room is, through mutes and dropouts of any length.
+
+import ./meter { Level, frames_per_second }
+import ./track { steady_frames }
+
+// A bare room's frames are less than this far apart, even if a dropout took half of one.
+const spread_db = 6
+
+// Speech doesn't stay at its quietest for this long.
+const pause_frames = frames_per_second / 2
+
+pub type Room {
+  // This is 0 until a room has been heard.
+  pub readonly level: Level = 0,
+  // The latest levels that had a signal, up to three seconds' worth.
+  signal: List<Level> = [],
+}
+
+pub fn Room.new() -> Room { Room {} }
+
+// Takes the level of a frame that has a signal, and whether all of the last three seconds had one.
+pub fn Room.hear(edit self, level: Level, is_unbroken: Bool) {
+  // A quieter room needs three seconds of its own, so that a lull doesn't replace the one we know.
+  if @is_above(level) and not @signal.any(earlier => @is_above(earlier)) { @signal.clear() }
+  if @signal.size == steady_frames { @signal.remove(0) }
+  @signal.push(level)
+
+  // Unbroken speech dips to the room's level. But zeros may be a sender cutting those dips out, so
+  // among them it takes a pause to show that there's a room at all.
+  if @signal.size == steady_frames and (is_unbroken or is_resting(@signal, pause_frames)) {
+    @level = quietest(@signal)
+  }
+}
+
+// Returns whether the room is too loud for this level to be its noise.
+pub fn Room.is_above(self, level: Level) -> Bool { level <= @level - spread_db }
+
+// Returns whether the last few of these levels are all close to the quietest, as a bare room's are.
+pub fn is_resting(levels: [Level], last: Size) -> Bool {
+  ceiling = quietest(levels) + spread_db
+  levels.last_items(last).all(level => level < ceiling)
+}
+
+fn quietest(levels: [Level]) -> Level { levels.min() else panic("no levels have been heard") }
