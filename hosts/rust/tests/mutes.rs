@@ -1,6 +1,6 @@
 //! Lessons in which one side's audio is cut by zeros, as it is by mutes and dropouts.
 
-use lesson_review::synthetic::{review_of, Microphone, Rng};
+use lesson_review::synthetic::{review_of, Leak, Microphone, Rng};
 use std::ops::Range;
 use stet_talktime::{Opening, Speaker};
 
@@ -147,4 +147,17 @@ fn a_room_that_is_quieter_after_a_mute_is_followed() {
     };
     let script = [unprompted(Speaker::Tutor, 1.0..3.0), reply(Speaker::Student, 11.0..13.0, 8.0)];
     check(18.0, &[1.0..3.0], student, &script);
+}
+
+#[test]
+fn an_echo_that_was_recognized_before_a_mute_is_not_speech_after_it() {
+    let student = |student: &mut Microphone, tutor: &Microphone, rng: &mut Rng| {
+        student.add_noise(0.0..20.0, -60.0, rng);
+        student.add_echo(tutor, 0.0..20.0, Leak { delay_s: 0.2, loss_db: 15.0, reverb_s: 0.3 });
+        student.add_speech(16.0..16.5, -28.0, rng);
+        student.mute(8.0..14.8);
+        student.mute(17.0..20.0);
+    };
+    let script = [unprompted(Speaker::Tutor, 1.0..15.0), reply(Speaker::Student, 16.0..16.5, 1.0)];
+    check(20.0, &[1.0..15.0], student, &script);
 }
