@@ -83,3 +83,25 @@ test "an echo that changes in mid-sentence is only mistaken for speech near the 
   voices = detect(tutor, leak)
   expect not (voices[..200] + voices[400..]).any(each => each.student)
 }
+
+type Length = Int where 1 <= it <= 150
+type Mutes = List<(Length, Length)> where it.size <= 4
+
+test "a known echo is discounted wherever the zeros fall" (mutes: Mutes, seed: u64) {
+  tutor = speech(0, 500, 500, seed)
+  var leak = with_echo(List.filled(500, room), tutor, 12, 15), at = 150
+  for (open, muted) in mutes {
+    leak[min(at + open, 500)..min(at + open + muted, 500)].fill(0)
+    at += open + muted
+  }
+
+  expect not detect(tutor, leak).any(each => each.student)
+}
+
+test "an echo is forgotten once it stops, on a sender that cuts out all but speech" {
+  tutor = speech(0, 600, 600, 1)
+  own = with_echo(List.filled(150, room), tutor[..100] + List.filled(50, room), 12, 8)
+    + speech(350, 380, 450, 2, 62)
+  voices = detect(tutor, own.map(level => if level > room { level } else { 0 }))
+  expect voices.map(each => each.student) == List.filled_by(600, at => 500 <= at < 530)
+}
