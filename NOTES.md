@@ -4,13 +4,14 @@
 - **Is a quick "Yes." a reply or a murmur?** Loudness can't tell it from "mm-hm". The spec says that a murmur never ends a turn, so a brief sound is a murmur whenever the other person carries on within the longest pause, and a reply otherwise. A beginner's first few separate words are murmurs too if the tutor speaks again that soon. Talk time is the same either way.
 - **Do murmurs count as talk time?** They do here, so "mm-hm" over the other's voice is shared time. Their length is also reported by itself.
 - **How long is a lesson whose channels end at different points?** The library doesn't guess. It refuses to finish until the caller supplies the rest, or asks to end where the shorter channel does.
+- **Do zeros show that an echo has stopped?** Not once that side's room has been heard, since they're then taken for a mute. So if such a side puts on headphones and only sends audio while they speak, their old echo may still be expected, and speech that's hardly louder than it may be missed.
 
 ## Rules that always hold
 1. Tutor-only, student-only, shared and silent time add up exactly to the lesson's length.
 2. A brief murmur never ends the other person's turn.
 3. A channel whose samples haven't arrived yet is never assumed to be silent.
 4. The same audio gives the same review, however it's cut into chunks and whichever side arrives first.
-5. Nobody is credited with their room's steady noise, or with the echo of the other's voice once it has been recognized. Once a room has been heard, no mute or dropout changes that.
+5. Nobody is credited with their room's steady noise, or with the echo of the other's voice once it has been recognized. Once a room has been heard, no mute or dropout changes either.
 6. Nothing that a person says is lost or counted twice: it's in one of their turns, or it's a murmur.
 7. No audio is kept beyond a short working window.
 

@@ -112,7 +112,7 @@ fn Echo.is_gone(self, sounds: [Sound], target: [Frame]) -> Bool {
   for sound in sounds {
     heard = target.get(sound.at + @delay) else break
     faintest = sound.level - @loss_db - margin_db
-    if faintest <= heard.background { continue }
+    if heard.is_muted or faintest <= heard.background { continue }
     due += 1
     missing += Int(heard.level < faintest)
   }

@@ -27,7 +27,12 @@ const quietest_voice = 30
 const rest_frames = 10
 const first_rest_frames = 3
 
-pub data Frame { level: Level, background: Level = 0 }
+pub data Frame {
+  level: Level,
+  background: Level = 0,
+  // It has no signal though a room has been heard, so it says nothing about what was there.
+  is_muted: Bool = false,
+}
 
 pub fn Frame.is_audible(self) -> Bool {
   @level >= max(@background + voice_margin_db, quietest_voice)
@@ -45,7 +50,7 @@ pub fn Track.new() -> Track { Track {} }
 pub fn Track.add(edit self, level: Level) {
   if level == 0 { @end_stretch() }
   if @frames.size == kept_frames { @frames.remove(0) }
-  @frames.push(Frame { level })
+  @frames.push(Frame { level, is_muted: level == 0 and @room.level > 0 })
   if level > 0 { @extend_stretch(level) }
   if @frames.size >= steady_frames {
     raise_background(edit @frames[@frames.size - steady_frames..])
