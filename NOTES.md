@@ -11,7 +11,7 @@
 2. A brief murmur never ends the other person's turn.
 3. A channel whose samples haven't arrived yet is never assumed to be silent.
 4. The same audio gives the same review, however it's cut into chunks and whichever side arrives first.
-5. Nobody is credited with their room's steady noise, or with the echo of the other's voice once it has been recognized. Once a room has been heard, no mute or dropout changes either.
+5. Nobody is credited with their room's steady noise, or with the echo of the other's voice once it has been recognized. That holds through mutes and dropouts, once the room has been heard.
 6. Nothing that a person says is lost or counted twice: it's in one of their turns, or it's a murmur.
 7. No audio is kept beyond a short working window.
 

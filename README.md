@@ -81,7 +81,7 @@ Hearing speech over noise, remembering a room through zeros, recognizing echoes,
 **The tests use synthetic voices, and no recordings of people,** so try it on real lessons before relying on its thresholds. It goes by loudness alone, which has limits:
 
 - A cough, music or a third person counts as speech, and a steady tone counts as noise.
-- Where a room hasn't been heard yet, or got louder while muted, its noise between zeros counts as speech unless it fills two seconds of some three. That ends once the new room has been heard for three seconds in all.
+- Where a room hasn't been heard yet, or got louder while muted, its noise between zeros counts as speech unless it fills two seconds of some three. That ends once the new room has been heard for three seconds in all. The same rule applies for three seconds after a known room was briefly quieter.
 - If a room got quieter while muted, and someone speaks from the very moment that they unmute, their first half second or so may be measured against the old room.
 - An echo has to be quieter than its source and at most a second late. It takes about a sentence to recognize, so until then a lone word's echo may count as speech. So may up to two seconds of it when its delay or loudness suddenly changes.
 - Speech that's hardly louder than the echo that it overlaps is missed.
