@@ -72,6 +72,10 @@ spec fn Lesson.arrived_ms(self) -> Int {
   min(@pushed(:tutor) * 1000 / rate, @pushed(:student) * 1000 / rate)
 }
 
+spec fn Lesson.has_same_audio(self, other: Lesson) -> Bool {
+  identical(@tutor.meter, other.tutor.meter) and identical(@student.meter, other.student.meter)
+}
+
 // Begins a lesson. Both sides' audio has to have this sample rate, and start at the same moment.
 export fn Lesson.new(sample_rate: SampleRate, settings: Settings) -> Lesson {
   claim result.pushed(:tutor) == 0 and result.pushed(:student) == 0
@@ -90,6 +94,7 @@ export fn Lesson.new(sample_rate: SampleRate, settings: Settings) -> Lesson {
 // has pushed less.
 export fn Lesson.push(edit self, speaker: Speaker, samples: [i16]) -> Update fails Refusal {
   claim fails == old @is_finished
+  claim if old @is_finished { fails Refusal.already_finished }
   claim if fails { identical(self, old self) }
   claim if succeeds {
     @pushed(speaker) == (old self).pushed(speaker) + samples.size
@@ -126,10 +131,19 @@ export fn Lesson.push(edit self, speaker: Speaker, samples: [i16]) -> Update fai
 }
 
 // Returns the totals so far. Once the lesson is finished, they cover all of it.
-export fn Lesson.totals(self) -> Totals { @review.totals() }
+export fn Lesson.totals(self) -> Totals {
+  claim result.time == @review.speech.talk_time and result.time.adds_up()
+
+  @review.totals()
+}
 
 // Returns which side is behind and by how much, or none if they're level.
 export fn Lesson.shortfall(self) -> Shortfall? {
+  claim (result is none) == (@pushed(:tutor) == @pushed(:student))
+  claim if result is some(short) {
+    short.samples > 0 and @pushed(short.speaker) + short.samples == @pushed(short.speaker.other())
+  }
+
   lead = @tutor.meter.received - @student.meter.received
   if lead == 0 { return none }
   Shortfall { speaker: if lead > 0 { :student } else { :tutor }, samples: lead.abs() }
@@ -139,8 +153,14 @@ export fn Lesson.shortfall(self) -> Shortfall? {
 // behind. Then push what's missing, or call `finish_at_shorter`.
 export fn Lesson.finish(edit self) -> Update fails Refusal {
   claim fails == old (@is_finished or @pushed(:tutor) != @pushed(:student))
+  claim if old @is_finished { fails Refusal.already_finished }
+  claim if not old @is_finished and (old self).shortfall() is some(short) {
+    fails Refusal.missing_audio(short)
+  }
+
   claim if fails { identical(self, old self) }
-  claim if succeeds { result.totals.time.adds_up() }
+  claim if succeeds { @is_finished and @has_same_audio(old self) }
+  claim if succeeds { result.totals == @totals() and result.totals.time.adds_up() }
   claim if succeeds { result.totals.time.length_ms == old @arrived_ms() }
 
   if not @is_finished and @shortfall() is some(shortfall) { fail :missing_audio(shortfall) }
@@ -150,7 +170,9 @@ export fn Lesson.finish(edit self) -> Update fails Refusal {
 // Ends the lesson where the shorter side's audio ends, and leaves out the rest of the other's.
 export fn Lesson.finish_at_shorter(edit self) -> Update fails Refusal {
   claim fails == old @is_finished
+  claim if old @is_finished { fails Refusal.already_finished }
   claim if fails { identical(self, old self) }
+  claim @is_finished and @has_same_audio(old self)
   claim if succeeds { result.totals == @totals() and result.totals.time.adds_up() }
   claim if succeeds { result.totals.time.length_ms == old @arrived_ms() }
 

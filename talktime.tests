@@ -103,5 +103,7 @@ test "a finished lesson takes nothing more" {
   expect lesson.finish_at_shorter() fails :already_finished
 }
 
+expect "{Refusal.already_finished}" == "the lesson has already finished"
+
 expect "{Refusal.missing_audio(Shortfall { speaker: :tutor, samples: 5 })}"
   == "the tutor's audio is 5 samples short"

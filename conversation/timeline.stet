@@ -3,6 +3,8 @@
 pub type Speaker = tutor | student
 
 pub fn Speaker.other(self) -> Speaker {
+  claim result != self
+
   if self is :tutor { :student } else { :tutor }
 }
 
@@ -14,7 +16,11 @@ pub data Span { start_ms: Ms, end_ms: Ms } where start_ms <= end_ms
 
 pub const empty_span = Span { start_ms: 0, end_ms: 0 }
 
-pub fn Span.length_ms(self) -> Ms { @end_ms - @start_ms }
+pub fn Span.length_ms(self) -> Ms {
+  claim @start_ms + result == @end_ms
+
+  @end_ms - @start_ms
+}
 
 // Returns the part that both spans cover, which may be empty.
 pub fn Span.overlap(self, other: Span) -> Span {
