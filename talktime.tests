@@ -22,8 +22,8 @@ const muting_script = "...............__.._____.##._.___...."
 
 fn new_lesson() -> Lesson { Lesson.new(8000, Settings {}) }
 
-fn review_of(tutor: [i16], student: [i16]) -> Update {
-  var lesson = new_lesson()
+fn review_of(tutor: [i16], student: [i16], rate: SampleRate = 8000) -> Update {
+  var lesson = Lesson.new(rate, Settings {})
   turns = lesson.push(:tutor, tutor).turns + lesson.push(:student, student).turns
   last = lesson.finish()
   Update { turns: turns + last.turns, totals: last.totals }
@@ -55,6 +55,90 @@ test "the size and order of chunks make no difference" (chunks: List<(Speaker, u
 
   last = lesson.finish()
   expect Update { turns: turns + last.turns, totals: last.totals } == review_of(sides[0], sides[1])
+}
+
+// Times are in tenths of a second.
+type Tenths = Int where 0 <= it <= 25
+type Delay = Int where 0 <= it <= 10
+type Divisor = Int where 2 <= it <= 10
+
+// A pause, which may be muted, and then speech.
+data Phrase { pause: Tenths, is_muted: Bool = false, speech: Tenths }
+type Phrases = List<Phrase> where it.size <= 3
+
+// The other side comes through this much later, with its samples divided by the divisor.
+data Leak { delay: Delay, divisor: Divisor }
+data Part { phrases: Phrases, leak: Leak? = none }
+
+const tenths_per_lesson = 100
+
+// Returns the peak of a speaker's own voice in each tenth, or none where they're muted. Each is
+// another syllable, since an echo is recognized by their rise and fall.
+fn peaks_of(phrases: [Phrase], edit rng: random.Rng) -> List<Int?> {
+  var peaks = List<Int?>()
+  for phrase in phrases {
+    peaks.grow_by(phrase.pause, if phrase.is_muted { none } else { 0 })
+    for _ in 0..phrase.speech { peaks.push(1000 << rng.below(4)) }
+  }
+
+  peaks.grow_to(tenths_per_lesson, 0)
+  peaks
+}
+
+// Makes both sides of a ten-second lesson. The tutor opens it with a sentence, so that any echo of
+// theirs can be recognized.
+fn record(tutor: Part, student: Part, rate: SampleRate, seed: u64) -> List<List<i16>> {
+  var rng = random.new(seed), sides = List<List<i16>>()
+  opening = Phrase { pause: 2, speech: 20 }
+  peaks = [peaks_of([opening] + tutor.phrases, edit rng), peaks_of(student.phrases, edit rng)]
+  for side, leak in [tutor.leak, student.leak] {
+    sides.push(List.filled_by(tenths_per_lesson * rate / 10, at => {
+      tenth = 10 * at / rate
+      var peak = 30 + (peaks[side][tenth] else return 0)
+      if leak is some(Leak { delay, divisor }) and tenth >= delay {
+        peak += (peaks[1 - side][tenth - delay] else 0) / divisor
+      }
+
+      i16(rng.below(2 * peak + 1) - peak)
+    }))
+  }
+
+  sides
+}
+
+test "a recorded echo would be speech, but for the voice that it came from" {
+  student = Part { phrases: [], leak: Leak { delay: each(0, 10), divisor: each(2, 10) } }
+  sides = record(Part { phrases: [] }, student, 8000, 1)
+  expect review_of(sides[0], sides[1]).turns.map(turn => turn.speaker) == [:tutor]
+  expect review_of(List.filled(80_000, 0), sides[1]).turns.map(turn => turn.speaker) == [:student]
+}
+
+test "chunks make no difference to any lesson, whether or not it has echoes" (
+  parts: (Part, Part),
+  chunks: List<(Speaker, u16)>,
+  has_uneven_frames: Bool,
+  seed: u64,
+) {
+  rate = if has_uneven_frames { 11_025 } else { 8000 }
+  sides = record(parts.0, parts.1, rate, seed)
+  var lesson = Lesson.new(rate, Settings {}), turns = List<Turn>(), sent = [0, 0]
+  for (speaker, size) in chunks {
+    chunk = sides[Int(speaker)][sent[Int(speaker)]..].first_items(size)
+    sent[Int(speaker)] += chunk.size
+    turns.append(lesson.push(speaker, chunk).turns)
+  }
+
+  // So far it has said just what it would if the side that's ahead had waited for the other.
+  both = min(sent[0], sent[1])
+  var level = Lesson.new(rate, Settings {})
+  _ = level.push(:tutor, sides[0][..both])
+  expect level.push(:student, sides[1][..both]) == Update { turns, totals: lesson.totals() }
+
+  turns.append(lesson.push(:student, sides[1][sent[1]..]).turns)
+  turns.append(lesson.push(:tutor, sides[0][sent[0]..]).turns)
+  last = lesson.finish()
+  expect Update { turns: turns + last.turns, totals: last.totals }
+    == review_of(sides[0], sides[1], rate)
 }
 
 test "nothing is counted while one side's audio hasn't arrived" {
