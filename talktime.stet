@@ -60,6 +60,9 @@ pub type Lesson {
       and @detector.waiting < steady_frames
       and @review.speech.talk_time.length_ms == max(@review.speech.now_ms - counting_lag_ms, 0)
   }
+  // Levels are only kept in a channel while they wait for the other side.
+  claim @tutor.levels.is_empty() or @student.levels.is_empty()
+  claim if @is_finished { @tutor.levels.is_empty() and @student.levels.is_empty() }
 
 // How many samples this side has pushed.
 spec fn Lesson.pushed(self, speaker: Speaker) -> Int {
@@ -191,6 +194,8 @@ export fn Lesson.finish_at_shorter(edit self) -> Update fails Refusal {
   turns.append(@review.advance(length_ms, voices))
 
   turns.append(@review.finish())
+  @tutor.levels = Deque()
+  @student.levels = Deque()
   @is_finished = true
   Update { turns, totals: @totals() }
 }

@@ -171,6 +171,13 @@ test "finishing at the shorter side leaves out the rest of the longer" {
   expect update.totals.time.length_ms == 2512 and update.turns[1].span.end_ms == 2512
 }
 
+test "finishing lets go of the levels that were waiting for the other side" {
+  var lesson = new_lesson()
+  _ = lesson.push(each(Speaker.all), audio(tutor_script, 1))
+  _ = lesson.finish_at_shorter()
+  expect lesson.tutor.levels.is_empty() and lesson.student.levels.is_empty()
+}
+
 test "a lesson may be empty or shorter than a frame" {
   size = each(0, 7, 8, 159, 160, 161)
   samples = audio(".", 1)[..size]

@@ -15,6 +15,8 @@ pub type Room {
   // The latest levels that had a signal, up to three seconds' worth.
   signal: List<Level> = [],
 }
+  // No more than three seconds are kept.
+  claim @signal.size <= 3000 / meter.frame_ms
 
 pub fn Room.new() -> Room { Room {} }
 

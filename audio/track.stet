@@ -44,6 +44,8 @@ pub type Track {
   // How many of the newest frames in a row have a signal.
   stretch: Size = 0,
 }
+  // No more than six seconds are kept.
+  claim @frames.size <= 6000 / meter.frame_ms
 
 pub fn Track.new() -> Track { Track {} }
 
