@@ -60,6 +60,7 @@ pub type Lesson {
       and @detector.waiting < steady_frames
       and @review.speech.talk_time.length_ms == max(@review.speech.now_ms - counting_lag_ms, 0)
   }
+  claim @is_finished or @review.is_running()
   // Levels are only kept in a channel while they wait for the other side.
   claim @tutor.levels.is_empty() or @student.levels.is_empty()
   claim if @is_finished { @tutor.levels.is_empty() and @student.levels.is_empty() }

@@ -27,7 +27,17 @@ pub type Review {
   speakers: [SpeakerTotals; 2] = [SpeakerTotals {}; 2],
 }
 
+// What holds between frames, until the lesson is finished. The conversation has heard just the
+// utterances that were released, and its clock doesn't run past any that's still to come.
+pub spec fn Review.is_running(self) -> Bool {
+  @speech.is_running()
+    and @conversation.heard == @speech.released
+    and @conversation.heard_until_ms == @speech.released_until_ms()
+}
+
 pub fn Review.new(settings: Settings) -> Review {
+  claim result.is_running()
+
   Review { speech: Speech.new(), conversation: Conversation.new(settings) }
 }
 
@@ -37,11 +47,12 @@ pub fn Review.totals(self) -> Totals {
 
 // Moves on by one frame, which ends at `now_ms`, and returns the turns that are now over.
 pub fn Review.advance(edit self, now_ms: Ms, voices: Voices) -> List<Turn> {
+  proved require @is_running()
+  claim @is_running()
   claim @speech.now_ms == now_ms
   claim @speech.talk_time.length_ms == max(now_ms - speech.counting_lag_ms, 0)
 
-  var ended = List<Turn>()
-  for utterance in @speech.advance(now_ms, voices) { @conversation.hear(utterance, edit ended) }
+  var ended = @conversation.hear_all(@speech.advance(now_ms, voices))
   @conversation.wait_until(@speech.released_until_ms(), edit ended)
   for turn in ended { count_turn(edit @speakers, turn) }
   ended
@@ -49,10 +60,11 @@ pub fn Review.advance(edit self, now_ms: Ms, voices: Voices) -> List<Turn> {
 
 // Returns the turns that were still open.
 pub fn Review.finish(edit self) -> List<Turn> {
+  proved require @is_running()
+  claim @conversation.heard == @speech.released
   claim @speech.talk_time.length_ms == old @speech.now_ms
 
-  var ended = List<Turn>()
-  for utterance in @speech.finish() { @conversation.hear(utterance, edit ended) }
+  var ended = @conversation.hear_all(@speech.finish())
   @conversation.finish(edit ended)
   for turn in ended { count_turn(edit @speakers, turn) }
   ended

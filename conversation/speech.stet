@@ -1,7 +1,7 @@
 // Joins moments of voice into utterances, and counts the talk time that they make up.
 
 import ./talk_time { TalkTime }
-import ./timeline { Ms, Span, Speaker, Utterance, empty_span }
+import ./timeline { Ms, Span, Speaker, Utterance, empty_span, in_order }
 
 // A shorter sound is a click or a tap.
 const shortest_sound_ms = 60
@@ -40,6 +40,16 @@ fn Talker.unfinished_from_ms(self) -> Ms {
   if @is_speaking { @latest.start_ms } else { @sound_start_ms }
 }
 
+spec fn Talker.is_valid_at(self, now_ms: Int) -> Bool {
+  @sound_start_ms <= now_ms
+    and @latest.end_ms <= now_ms
+    and if @is_speaking {
+      @latest.start_ms < @latest.end_ms and @latest.start_ms <= @sound_start_ms
+    } else {
+      @latest.end_ms <= @sound_start_ms
+    }
+}
+
 pub type Speech {
   pub readonly now_ms: Ms = 0,
   pub readonly talk_time: TalkTime = TalkTime {},
@@ -47,10 +57,43 @@ pub type Speech {
   student: Talker = Talker {},
   // Complete utterances, held until any that began before them are complete too.
   held: List<Utterance> = [],
+  // Every utterance that has been returned.
+  pub readonly released: ProofOnly<List<Utterance>> = proof_only([]),
 }
   claim @talk_time.adds_up() and @talk_time.length_ms <= @now_ms
 
-pub fn Speech.new() -> Speech { Speech {} }
+spec fn Speech.talker(self, speaker: Speaker) -> Talker {
+  if speaker is :tutor { @tutor } else { @student }
+}
+
+// Returns whether this is an utterance that's over, so that its speaker's next has to come later.
+spec fn Speech.is_complete(self, utterance: Utterance) -> Bool {
+  utterance.span.start_ms < utterance.span.end_ms
+    and utterance.span.end_ms <= @talker(utterance.speaker).unfinished_from_ms()
+}
+
+// What holds between frames, until the lesson is finished.
+pub spec fn Speech.is_running(self) -> Bool {
+  @tutor.is_valid_at(@now_ms)
+    and @student.is_valid_at(@now_ms)
+    and in_order(@released)
+    and in_order(@held)
+    and (every early in @released {
+      @is_complete(early) and early.span.start_ms < @released_until_ms()
+    })
+    and (every late in @held {
+      @is_complete(late) and late.span.start_ms >= @released_until_ms()
+    })
+    and (every early in @released {
+      every late in @held { late.follows(early) }
+    })
+}
+
+pub fn Speech.new() -> Speech {
+  claim result.is_running()
+
+  Speech {}
+}
 
 // Whose own voice could be heard.
 pub data Voices { tutor: Bool, student: Bool }
@@ -59,6 +102,14 @@ pub data Voices { tutor: Bool, student: Bool }
 // order that they began.
 pub fn Speech.advance(edit self, now_ms: Ms, voices: Voices) -> List<Utterance> {
   require now_ms >= @now_ms
+  proved require @is_running()
+  claim @is_running()
+  claim @released == old @released + result and in_order(@released)
+  claim old @released_until_ms() <= @released_until_ms() <= now_ms
+  claim every utterance in result {
+    old @released_until_ms() <= utterance.span.start_ms < @released_until_ms()
+      and utterance.span.start_ms < utterance.span.end_ms <= now_ms
+  }
 
   @now_ms = now_ms
   if @tutor.advance(now_ms, voices.tutor) is some(span) { @hold(:tutor, span) }
@@ -70,7 +121,9 @@ pub fn Speech.advance(edit self, now_ms: Ms, voices: Voices) -> List<Utterance> 
 
   released_ms = @released_until_ms()
   ready = @held.filter(utterance => utterance.span.start_ms < released_ms)
+  proof early_ones_come_first(@held, released_ms)
   @held.remove_range(0, ready.size)
+  @released = proof_only(@released + ready)
   ready
 }
 
@@ -81,14 +134,37 @@ pub fn Speech.released_until_ms(self) -> Ms {
 
 // Counts the time that's left, and returns the remaining utterances.
 pub fn Speech.finish(edit self) -> List<Utterance> {
+  proved require @is_running()
+  claim @released == old @released + result and in_order(@released)
+  claim every utterance in result {
+    old @released_until_ms() <= utterance.span.start_ms < utterance.span.end_ms <= old @now_ms
+  }
+
   if @tutor.is_speaking { @hold(:tutor, @tutor.latest) }
   if @student.is_speaking { @hold(:student, @student.latest) }
   @talk_time.count_until(@now_ms, @tutor.latest, @student.latest)
+  @released = proof_only(@released + @held)
   replace(edit @held, [])
 }
 
 // Of two utterances that begin together the longer goes first, so that it gets the turn.
 fn Speech.hold(edit self, speaker: Speaker, span: Span) {
+  proved require in_order(@held) and span.start_ms < span.end_ms
+  proved require every earlier in @held {
+    earlier.span.start_ms < earlier.span.end_ms
+      and (earlier.speaker != speaker or earlier.span.end_ms <= span.start_ms)
+  }
+
+  claim in_order(@held) and is_permutation(@held, old @held + [Utterance { speaker, span }])
+
   @held.push(Utterance { speaker, span })
   @held.sort_by(utterance => (utterance.span.start_ms, -utterance.span.end_ms))
+}
+
+proof fn early_ones_come_first(held: [Utterance], ms: Int) {
+  require in_order(held)
+
+  spec early = held.filter(utterance => utterance.span.start_ms < ms)
+  claim early.size <= held.size and early == held[..early.size]
+  claim every at, utterance in held { (utterance.span.start_ms < ms) == (at < early.size) }
 }

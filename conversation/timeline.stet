@@ -30,3 +30,16 @@ pub fn Span.overlap(self, other: Span) -> Span {
 
 // Speech by one person, with no gap longer than those between words.
 pub data Utterance { speaker: Speaker, span: Span }
+
+// Returns whether this utterance may come after the earlier one: it didn't begin sooner, and nobody
+// talks over themselves.
+pub spec fn Utterance.follows(self, earlier: Utterance) -> Bool {
+  earlier.span.start_ms <= @span.start_ms
+    and (earlier.speaker != @speaker or earlier.span.end_ms <= @span.start_ms)
+}
+
+pub spec fn in_order(utterances: [Utterance]) -> Bool {
+  every later in 0..utterances.size {
+    every earlier in 0..later { utterances[later].follows(utterances[earlier]) }
+  }
+}

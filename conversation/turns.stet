@@ -1,6 +1,6 @@
 // Groups utterances into turns, and tells replies from murmurs.
 
-import ./timeline { Ms, Span, Speaker, Utterance }
+import ./timeline { Ms, Span, Speaker, Utterance, in_order }
 
 // Where the lines are drawn between one kind of speech or pause and another.
 pub data Settings {
@@ -43,13 +43,42 @@ pub type Conversation {
   undecided: List<Span> = [],
   // Who had the last turn, and when it ended. Interjections don't count.
   previous: (Speaker, Ms)? = none,
+  // Every utterance so far. No other will begin before `heard_until_ms`.
+  pub readonly heard: ProofOnly<List<Utterance>> = proof_only([]),
+  pub readonly heard_until_ms: ProofOnly<Ms> = proof_only(0),
 }
 
 pub fn Conversation.new(settings: Settings) -> Conversation { Conversation { settings } }
 
+// Takes the next few utterances, and returns any turns that are now over.
+pub fn Conversation.hear_all(edit self, utterances: [Utterance]) -> List<Turn> {
+  proved require in_order(@heard + utterances)
+  proved require every utterance in utterances {
+    @heard_until_ms <= utterance.span.start_ms < utterance.span.end_ms
+  }
+
+  claim @heard == old @heard + utterances
+  claim @heard_until_ms == (utterances.last()?.span.start_ms else old @heard_until_ms)
+
+  var ended = List<Turn>()
+  for at, utterance in utterances {
+    invariant @heard == old @heard + utterances[..at]
+    invariant @heard_until_ms
+      == if at == 0 { old @heard_until_ms } else { utterances[at - 1].span.start_ms }
+
+    @hear(utterance, edit ended)
+  }
+
+  ended
+}
+
 // Takes the next utterance, and adds any turns that are now over to `ended`. Utterances have to
 // come in the order that they began.
 pub fn Conversation.hear(edit self, utterance: Utterance, edit ended: List<Turn>) {
+  proved require @heard_until_ms <= utterance.span.start_ms < utterance.span.end_ms
+  proved require every earlier in @heard { utterance.follows(earlier) }
+  claim @heard == old @heard + [utterance] and @heard_until_ms == utterance.span.start_ms
+
   spec limits = old @settings
   spec is_short = utterance.span.end_ms - utterance.span.start_ms <= limits.longest_murmur_ms
 
@@ -80,6 +109,7 @@ pub fn Conversation.hear(edit self, utterance: Utterance, edit ended: List<Turn>
 
   Utterance { speaker, span } = utterance
   @wait_until(span.start_ms, edit ended)
+  @heard = proof_only(@heard + [utterance])
 
   edit turn = @current else return @add_speech(speaker, span)
   is_brief = span.length_ms() <= @settings.longest_murmur_ms
@@ -102,15 +132,20 @@ pub fn Conversation.hear(edit self, utterance: Utterance, edit ended: List<Turn>
 // Ends any turn whose speaker has paused for too long. Every utterance that began before `now_ms`
 // has to have been heard.
 pub fn Conversation.wait_until(edit self, now_ms: Ms, edit ended: List<Turn>) {
+  proved require now_ms >= @heard_until_ms
+  claim @heard == old @heard and @heard_until_ms == now_ms
+
   // Only the speaker's own pause counts, so a murmur can't make their turn end sooner.
   claim if old @current is some(held) {
     if now_ms - held.span.end_ms <= @settings.longest_pause_ms {
-      identical(self, old self) and ended == old ended
+      identical(self, Conversation { ..old self, heard_until_ms: @heard_until_ms })
+        and ended == old ended
     } else {
       ended.get(old ended.size) == held
     }
   }
 
+  @heard_until_ms = proof_only(now_ms)
   while @current is some(turn) and now_ms - turn.span.end_ms > @settings.longest_pause_ms {
     @end_turn(edit ended)
   }
