@@ -113,6 +113,16 @@ export fn Lesson.push(edit self, speaker: Speaker, samples: [i16]) -> Update fai
     @arrived_ms() - 3300 < result.totals.time.length_ms <= @arrived_ms()
   }
 
+  // No turn reaches into audio that one side has yet to push, and running further ahead of the
+  // other side tells the caller nothing new.
+  claim if succeeds {
+    every turn in result.turns { turn.is_over_by(@arrived_ms()) }
+  }
+
+  claim if succeeds and (old self).pushed(speaker) >= (old self).pushed(speaker.other()) {
+    result.turns.is_empty() and result.totals == (old self).totals()
+  }
+
   if @is_finished { fail :already_finished }
 
   match speaker {
@@ -122,6 +132,8 @@ export fn Lesson.push(edit self, speaker: Speaker, samples: [i16]) -> Update fai
 
   var turns = List<Turn>()
   while @tutor.levels.first() is some(tutor) and @student.levels.first() is some(student) {
+    invariant every turn in turns { turn.is_over_by(@review.speech.now_ms) }
+
     @tutor.levels.pop_front()
     @student.levels.pop_front()
     if @detector.add(tutor, student) is some(voices) {
@@ -166,6 +178,9 @@ export fn Lesson.finish(edit self) -> Update fails Refusal {
   claim if succeeds { @is_finished and @has_same_audio(old self) }
   claim if succeeds { result.totals == @totals() and result.totals.time.adds_up() }
   claim if succeeds { result.totals.time.length_ms == old @arrived_ms() }
+  claim if succeeds {
+    every turn in result.turns { turn.is_over_by(old @arrived_ms()) }
+  }
 
   if not @is_finished and @shortfall() is some(shortfall) { fail :missing_audio(shortfall) }
   @finish_at_shorter()
@@ -179,12 +194,17 @@ export fn Lesson.finish_at_shorter(edit self) -> Update fails Refusal {
   claim @is_finished and @has_same_audio(old self)
   claim if succeeds { result.totals == @totals() and result.totals.time.adds_up() }
   claim if succeeds { result.totals.time.length_ms == old @arrived_ms() }
+  claim if succeeds {
+    every turn in result.turns { turn.is_over_by(old @arrived_ms()) }
+  }
 
   if @is_finished { fail :already_finished }
 
   var turns = List<Turn>()
   judged = @detector.finish()
   for voices in judged {
+    invariant every turn in turns { turn.is_over_by(@review.speech.now_ms) }
+
     turns.append(@review.advance(@review.speech.now_ms + frame_ms, voices))
   }
 

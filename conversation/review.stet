@@ -31,6 +31,7 @@ pub type Review {
 // utterances that were released, and its clock doesn't run past any that's still to come.
 pub spec fn Review.is_running(self) -> Bool {
   @speech.is_running()
+    and @conversation.is_valid()
     and @conversation.heard == @speech.released
     and @conversation.heard_until_ms == @speech.released_until_ms()
 }
@@ -49,6 +50,7 @@ pub fn Review.totals(self) -> Totals {
 pub fn Review.advance(edit self, now_ms: Ms, voices: Voices) -> List<Turn> {
   proved require @is_running()
   claim @is_running()
+  claim every turn in result { turn.is_over_by(now_ms) }
   claim @speech.now_ms == now_ms
   claim @speech.talk_time.length_ms == max(now_ms - speech.counting_lag_ms, 0)
 
@@ -62,6 +64,7 @@ pub fn Review.advance(edit self, now_ms: Ms, voices: Voices) -> List<Turn> {
 pub fn Review.finish(edit self) -> List<Turn> {
   proved require @is_running()
   claim @conversation.heard == @speech.released
+  claim every turn in result { turn.is_over_by(old @speech.now_ms) }
   claim @speech.talk_time.length_ms == old @speech.now_ms
 
   var ended = @conversation.hear_all(@speech.finish())

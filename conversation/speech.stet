@@ -106,9 +106,10 @@ pub fn Speech.advance(edit self, now_ms: Ms, voices: Voices) -> List<Utterance> 
   claim @is_running()
   claim @released == old @released + result and in_order(@released)
   claim old @released_until_ms() <= @released_until_ms() <= now_ms
+  claim every utterance in @released { utterance.span.end_ms <= now_ms }
   claim every utterance in result {
     old @released_until_ms() <= utterance.span.start_ms < @released_until_ms()
-      and utterance.span.start_ms < utterance.span.end_ms <= now_ms
+      and utterance.span.start_ms < utterance.span.end_ms
   }
 
   @now_ms = now_ms
@@ -136,8 +137,9 @@ pub fn Speech.released_until_ms(self) -> Ms {
 pub fn Speech.finish(edit self) -> List<Utterance> {
   proved require @is_running()
   claim @released == old @released + result and in_order(@released)
+  claim every utterance in @released { utterance.span.end_ms <= old @now_ms }
   claim every utterance in result {
-    old @released_until_ms() <= utterance.span.start_ms < utterance.span.end_ms <= old @now_ms
+    old @released_until_ms() <= utterance.span.start_ms < utterance.span.end_ms
   }
 
   if @tutor.is_speaking { @hold(:tutor, @tutor.latest) }

@@ -35,6 +35,13 @@ pub data Turn {
   murmurs: List<Span> = [],
 }
 
+// Returns whether nothing in the turn is later than this time.
+pub spec fn Turn.is_over_by(self, ms: Int) -> Bool {
+  @span.end_ms <= ms
+    and (every pause in @hesitations { pause.end_ms <= ms })
+    and (every murmur in @murmurs { murmur.end_ms <= ms })
+}
+
 pub type Conversation {
   pub readonly settings: Settings,
   pub readonly current: Turn? = none,
@@ -48,20 +55,60 @@ pub type Conversation {
   pub readonly heard_until_ms: ProofOnly<Ms> = proof_only(0),
 }
 
+pub spec fn Settings.is_brief(self, span: Span) -> Bool {
+  span.end_ms - span.start_ms <= @longest_murmur_ms
+}
+
+pub spec fn Conversation.has_heard(self, speaker: Speaker, span: Span) -> Bool {
+  any utterance in @heard { utterance.speaker == speaker and utterance.span == span }
+}
+
+// Returns whether the turn is made of what has been heard: it ends with one of its speaker's
+// utterances, and its murmurs are brief ones of the listener's.
+pub spec fn Conversation.bears_out(self, turn: Turn) -> Bool {
+  (any last in @heard {
+    last.speaker == turn.speaker and last.span.end_ms == turn.span.end_ms
+  })
+    and (every pause in turn.hesitations { pause.end_ms <= turn.span.end_ms })
+    and (every murmur in turn.murmurs {
+      @has_heard(turn.speaker.other(), murmur) and @settings.is_brief(murmur)
+    })
+}
+
+// Returns whether the speaker has said nothing from this time on.
+spec fn Conversation.is_done_by(self, speaker: Speaker, ms: Int) -> Bool {
+  every utterance in @heard { utterance.speaker != speaker or utterance.span.end_ms <= ms }
+}
+
+// What holds between calls.
+pub spec fn Conversation.is_valid(self) -> Bool {
+  turn = @current else return @undecided.is_empty()
+  listener = turn.speaker.other()
+  @bears_out(turn)
+    and @is_done_by(turn.speaker, turn.span.end_ms)
+    and (every span in @undecided { @has_heard(listener, span) and @settings.is_brief(span) })
+    and (every span in @undecided { span.end_ms > turn.span.end_ms })
+    and (@undecided.is_empty() or @is_done_by(listener, @undecided[@undecided.size - 1].end_ms))
+}
+
 pub fn Conversation.new(settings: Settings) -> Conversation { Conversation { settings } }
 
 // Takes the next few utterances, and returns any turns that are now over.
 pub fn Conversation.hear_all(edit self, utterances: [Utterance]) -> List<Turn> {
-  proved require in_order(@heard + utterances)
+  proved require @is_valid() and in_order(@heard + utterances)
   proved require every utterance in utterances {
     @heard_until_ms <= utterance.span.start_ms < utterance.span.end_ms
   }
 
   claim @heard == old @heard + utterances
   claim @heard_until_ms == (utterances.last()?.span.start_ms else old @heard_until_ms)
+  claim @is_valid() and @settings == old @settings
+  claim every turn in result { @bears_out(turn) }
 
   var ended = List<Turn>()
   for at, utterance in utterances {
+    invariant @is_valid() and @settings == old @settings
+    invariant every turn in ended { @bears_out(turn) }
     invariant @heard == old @heard + utterances[..at]
     invariant @heard_until_ms
       == if at == 0 { old @heard_until_ms } else { utterances[at - 1].span.start_ms }
@@ -77,6 +124,8 @@ pub fn Conversation.hear_all(edit self, utterances: [Utterance]) -> List<Turn> {
 pub fn Conversation.hear(edit self, utterance: Utterance, edit ended: List<Turn>) {
   proved require @heard_until_ms <= utterance.span.start_ms < utterance.span.end_ms
   proved require every earlier in @heard { utterance.follows(earlier) }
+  proved require @is_valid() and every turn in ended { @bears_out(turn) }
+  claim @is_valid() and every turn in ended { @bears_out(turn) }
   claim @heard == old @heard + [utterance] and @heard_until_ms == utterance.span.start_ms
 
   spec limits = old @settings
@@ -107,10 +156,16 @@ pub fn Conversation.hear(edit self, utterance: Utterance, edit ended: List<Turn>
     }
   }
 
-  Utterance { speaker, span } = utterance
-  @wait_until(span.start_ms, edit ended)
+  @wait_until(utterance.span.start_ms, edit ended)
+  @place(utterance, edit ended)
   @heard = proof_only(@heard + [utterance])
+}
 
+// Decides what an utterance is, once any turn that lapsed before it has been ended.
+fn Conversation.place(edit self, utterance: Utterance, edit ended: List<Turn>) {
+  proved require @is_valid()
+
+  Utterance { speaker, span } = utterance
   edit turn = @current else return @add_speech(speaker, span)
   is_brief = span.length_ms() <= @settings.longest_murmur_ms
   is_talked_over = span.end_ms <= turn.span.end_ms
@@ -133,7 +188,9 @@ pub fn Conversation.hear(edit self, utterance: Utterance, edit ended: List<Turn>
 // has to have been heard.
 pub fn Conversation.wait_until(edit self, now_ms: Ms, edit ended: List<Turn>) {
   proved require now_ms >= @heard_until_ms
-  claim @heard == old @heard and @heard_until_ms == now_ms
+  proved require @is_valid() and every turn in ended { @bears_out(turn) }
+  claim @is_valid() and every turn in ended { @bears_out(turn) }
+  claim @heard == old @heard and @heard_until_ms == now_ms and @settings == old @settings
 
   // Only the speaker's own pause counts, so a murmur can't make their turn end sooner.
   claim if old @current is some(held) {
@@ -147,22 +204,53 @@ pub fn Conversation.wait_until(edit self, now_ms: Ms, edit ended: List<Turn>) {
 
   @heard_until_ms = proof_only(now_ms)
   while @current is some(turn) and now_ms - turn.span.end_ms > @settings.longest_pause_ms {
+    invariant @is_valid() and every each in ended { @bears_out(each) }
+
     @end_turn(edit ended)
   }
 }
 
 // Ends the turns that are still open when the lesson is over.
 pub fn Conversation.finish(edit self, edit ended: List<Turn>) {
-  while @current is not none { @end_turn(edit ended) }
+  proved require @is_valid() and every turn in ended { @bears_out(turn) }
+  claim every turn in ended { @bears_out(turn) }
+  claim @heard == old @heard and @settings == old @settings
+
+  while @current is not none {
+    invariant @is_valid() and every turn in ended { @bears_out(turn) }
+
+    @end_turn(edit ended)
+  }
 }
 
 // Ends the current turn. If the listener has made any sounds since, those begin the next one.
 fn Conversation.end_turn(edit self, edit ended: List<Turn>) {
+  proved require @is_valid()
+  claim @is_valid() and @undecided.is_empty()
+  claim @heard == old @heard and @heard_until_ms == old @heard_until_ms
+  claim @settings == old @settings
+  claim if old @current is some(held) {
+    ended == old ended + [held]
+      and (@current is none) == (old @undecided).is_empty()
+      and (@current is none or @current?.speaker == held.speaker.other())
+  }
+
   turn = @current.take() else return
   listener = turn.speaker.other()
   @previous = (turn.speaker, turn.span.end_ms)
   ended.push(turn)
-  for span in replace(edit @undecided, []) { @add_speech(listener, span) }
+  sounds = replace(edit @undecided, [])
+  for at, span in sounds {
+    invariant (@current is none) == (at == 0)
+    invariant if @current is some(reply) {
+      reply.speaker == listener
+        and reply.span.end_ms == sounds[at - 1].end_ms
+        and reply.murmurs.is_empty()
+        and every pause in reply.hesitations { pause.end_ms <= reply.span.end_ms }
+    }
+
+    @add_speech(listener, span)
+  }
 }
 
 // Adds speech to its speaker's current turn, or begins one if nobody has the turn.
