@@ -70,6 +70,9 @@ spec fn Lesson.pushed(self, speaker: Speaker) -> Int {
   if speaker is :tutor { @tutor.meter.received } else { @student.meter.received }
 }
 
+// Every turn that its calls have returned.
+spec fn Lesson.returned(self) -> [Turn] { @review.returned }
+
 // How much of the lesson has arrived from both sides, in whole milliseconds.
 spec fn Lesson.arrived_ms(self) -> Int {
   rate = @tutor.meter.sample_rate
@@ -84,6 +87,7 @@ spec fn Lesson.has_same_audio(self, other: Lesson) -> Bool {
 export fn Lesson.new(sample_rate: SampleRate, settings: Settings) -> Lesson {
   claim result.pushed(:tutor) == 0 and result.pushed(:student) == 0
   claim result.tutor.meter.sample_rate == sample_rate and not result.is_finished
+  claim result.returned().is_empty()
 
   Lesson {
     tutor: Channel { meter: Meter.new(sample_rate) },
@@ -106,6 +110,8 @@ export fn Lesson.push(edit self, speaker: Speaker, samples: [i16]) -> Update fai
       and @tutor.meter.sample_rate == old @tutor.meter.sample_rate
       and not @is_finished
   }
+
+  claim if succeeds { @returned() == (old self).returned() + result.turns }
 
   // The totals add up, and keep close behind the slower side without ever passing it.
   claim if succeeds { result.totals == @totals() and result.totals.time.adds_up() }
@@ -132,6 +138,7 @@ export fn Lesson.push(edit self, speaker: Speaker, samples: [i16]) -> Update fai
 
   var turns = List<Turn>()
   while @tutor.levels.first() is some(tutor) and @student.levels.first() is some(student) {
+    invariant @returned() == (old self).returned() + turns
     invariant every turn in turns { turn.is_over_by(@review.speech.now_ms) }
 
     @tutor.levels.pop_front()
@@ -149,6 +156,7 @@ export fn Lesson.push(edit self, speaker: Speaker, samples: [i16]) -> Update fai
 // Returns the totals so far. Once the lesson is finished, they cover all of it.
 export fn Lesson.totals(self) -> Totals {
   claim result.time == @review.speech.talk_time and result.time.adds_up()
+  claim result.tutor.are_of(:tutor, @returned()) and result.student.are_of(:student, @returned())
 
   @review.totals()
 }
@@ -176,6 +184,7 @@ export fn Lesson.finish(edit self) -> Update fails Refusal {
 
   claim if fails { identical(self, old self) }
   claim if succeeds { @is_finished and @has_same_audio(old self) }
+  claim if succeeds { @returned() == (old self).returned() + result.turns }
   claim if succeeds { result.totals == @totals() and result.totals.time.adds_up() }
   claim if succeeds { result.totals.time.length_ms == old @arrived_ms() }
   claim if succeeds {
@@ -192,6 +201,7 @@ export fn Lesson.finish_at_shorter(edit self) -> Update fails Refusal {
   claim if old @is_finished { fails Refusal.already_finished }
   claim if fails { identical(self, old self) }
   claim @is_finished and @has_same_audio(old self)
+  claim if succeeds { @returned() == (old self).returned() + result.turns }
   claim if succeeds { result.totals == @totals() and result.totals.time.adds_up() }
   claim if succeeds { result.totals.time.length_ms == old @arrived_ms() }
   claim if succeeds {
@@ -203,6 +213,7 @@ export fn Lesson.finish_at_shorter(edit self) -> Update fails Refusal {
   var turns = List<Turn>()
   judged = @detector.finish()
   for voices in judged {
+    invariant @returned() == (old self).returned() + turns
     invariant every turn in turns { turn.is_over_by(@review.speech.now_ms) }
 
     turns.append(@review.advance(@review.speech.now_ms + frame_ms, voices))

@@ -2,7 +2,7 @@
 
 import ./speech { Speech, Voices }
 import ./talk_time { TalkTime }
-import ./timeline { Ms }
+import ./timeline { Ms, Speaker, total_ms }
 import ./turns { Conversation, Settings, Turn }
 
 // One person's totals over the turns that have ended.
@@ -21,11 +21,31 @@ pub data SpeakerTotals {
 // The totals for the lesson so far.
 pub data Totals { time: TalkTime, tutor: SpeakerTotals, student: SpeakerTotals }
 
+// Returns whether these are the person's totals over just these turns.
+pub spec fn SpeakerTotals.are_of(self, person: Speaker, turns: [Turn]) -> Bool {
+  own = turns.filter(turn => turn.speaker == person)
+  others = turns.filter(turn => turn.speaker != person)
+  @turns == own.size
+    and @hesitations == own.sum(turn => turn.hesitations.size)
+    and @hesitation_ms == own.sum(turn => total_ms(turn.hesitations))
+    and @murmurs == others.sum(turn => turn.murmurs.size)
+    and @murmur_ms == others.sum(turn => total_ms(turn.murmurs))
+    and @replies == own.count(turn => turn.opening is :reply(_))
+    and @reply_delay_ms == own.sum(turn => if turn.opening is :reply(delay_ms) and delay_ms > 0 {
+      delay_ms
+    } else {
+      0
+    })
+}
+
 pub type Review {
   pub readonly speech: Speech,
   conversation: Conversation,
   speakers: [SpeakerTotals; 2] = [SpeakerTotals {}; 2],
+  // Every turn that has been returned.
+  pub readonly returned: ProofOnly<List<Turn>> = proof_only([]),
 }
+  claim @speakers[0].are_of(:tutor, @returned) and @speakers[1].are_of(:student, @returned)
 
 // What holds between frames, until the lesson is finished. The conversation has heard just the
 // utterances that were released, and its clock doesn't run past any that's still to come.
@@ -37,7 +57,7 @@ pub spec fn Review.is_running(self) -> Bool {
 }
 
 pub fn Review.new(settings: Settings) -> Review {
-  claim result.is_running()
+  claim result.is_running() and result.returned.is_empty()
 
   Review { speech: Speech.new(), conversation: Conversation.new(settings) }
 }
@@ -49,35 +69,52 @@ pub fn Review.totals(self) -> Totals {
 // Moves on by one frame, which ends at `now_ms`, and returns the turns that are now over.
 pub fn Review.advance(edit self, now_ms: Ms, voices: Voices) -> List<Turn> {
   proved require @is_running()
-  claim @is_running()
+  claim @is_running() and @returned == old @returned + result
   claim every turn in result { turn.is_over_by(now_ms) }
   claim @speech.now_ms == now_ms
   claim @speech.talk_time.length_ms == max(now_ms - speech.counting_lag_ms, 0)
 
   var ended = @conversation.hear_all(@speech.advance(now_ms, voices))
   @conversation.wait_until(@speech.released_until_ms(), edit ended)
-  for turn in ended { count_turn(edit @speakers, turn) }
+  @count_turns(ended)
   ended
 }
 
 // Returns the turns that were still open.
 pub fn Review.finish(edit self) -> List<Turn> {
   proved require @is_running()
-  claim @conversation.heard == @speech.released
+  claim @conversation.heard == @speech.released and @returned == old @returned + result
   claim every turn in result { turn.is_over_by(old @speech.now_ms) }
   claim @speech.talk_time.length_ms == old @speech.now_ms
 
   var ended = @conversation.hear_all(@speech.finish())
   @conversation.finish(edit ended)
-  for turn in ended { count_turn(edit @speakers, turn) }
+  @count_turns(ended)
   ended
 }
 
-fn count_turn(edit speakers: [SpeakerTotals; 2], turn: Turn) {
+fn Review.count_turns(edit self, ended: [Turn]) {
+  claim @returned == old @returned + ended
+  claim identical(@speech, old @speech) and identical(@conversation, old @conversation)
+
+  for at, turn in ended {
+    invariant @returned == old @returned + ended[..at]
+    invariant @speakers[0].are_of(:tutor, @returned) and @speakers[1].are_of(:student, @returned)
+
+    count_turn(edit @speakers, turn, @returned)
+    @returned = proof_only(@returned + [turn])
+  }
+}
+
+fn count_turn(edit speakers: [SpeakerTotals; 2], turn: Turn, earlier: ProofOnly<List<Turn>>) {
+  proved require speakers[0].are_of(:tutor, earlier) and speakers[1].are_of(:student, earlier)
+  claim speakers[0].are_of(:tutor, earlier + [turn])
+  claim speakers[1].are_of(:student, earlier + [turn])
+
   edit speaker = speakers[Int(turn.speaker)]
   speaker.turns += 1
   speaker.hesitations += turn.hesitations.size
-  for pause in turn.hesitations { speaker.hesitation_ms += pause.length_ms() }
+  speaker.hesitation_ms += turn.hesitations.sum(pause => pause.length_ms())
   if turn.opening is :reply(delay_ms) {
     speaker.replies += 1
     speaker.reply_delay_ms += max(delay_ms, 0)
@@ -85,5 +122,5 @@ fn count_turn(edit speakers: [SpeakerTotals; 2], turn: Turn) {
 
   edit listener = speakers[Int(turn.speaker.other())]
   listener.murmurs += turn.murmurs.size
-  for murmur in turn.murmurs { listener.murmur_ms += murmur.length_ms() }
+  listener.murmur_ms += turn.murmurs.sum(murmur => murmur.length_ms())
 }

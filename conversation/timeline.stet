@@ -22,6 +22,8 @@ pub fn Span.length_ms(self) -> Ms {
   @end_ms - @start_ms
 }
 
+pub spec fn total_ms(spans: [Span]) -> Int { spans.sum(span => span.end_ms - span.start_ms) }
+
 // Returns the part that both spans cover, which may be empty.
 pub fn Span.overlap(self, other: Span) -> Span {
   start_ms = max(@start_ms, other.start_ms)
