@@ -61,6 +61,12 @@ pub type Lesson {
       and @review.speech.talk_time.length_ms == max(@review.speech.now_ms - counting_lag_ms, 0)
   }
   claim @is_finished or @review.is_running()
+  // A brief murmur never ends a turn. That stays true of each one as more audio arrives, so none
+  // was ended on a guess that its speaker would stay silent.
+  claim @review.has_whole_turns()
+  claim every pub method {
+    @review.conversation.settings == old @review.conversation.settings
+  }
   // Levels are only kept in a channel while they wait for the other side.
   claim @tutor.levels.is_empty() or @student.levels.is_empty()
   claim if @is_finished { @tutor.levels.is_empty() and @student.levels.is_empty() }
@@ -87,7 +93,7 @@ spec fn Lesson.has_same_audio(self, other: Lesson) -> Bool {
 export fn Lesson.new(sample_rate: SampleRate, settings: Settings) -> Lesson {
   claim result.pushed(:tutor) == 0 and result.pushed(:student) == 0
   claim result.tutor.meter.sample_rate == sample_rate and not result.is_finished
-  claim result.returned().is_empty()
+  claim result.returned().is_empty() and result.review.conversation.settings == settings
 
   Lesson {
     tutor: Channel { meter: Meter.new(sample_rate) },
@@ -125,11 +131,16 @@ export fn Lesson.push(edit self, speaker: Speaker, samples: [i16]) -> Update fai
     every turn in result.turns { turn.is_over_by(@arrived_ms()) }
   }
 
-  claim if succeeds and (old self).pushed(speaker) >= (old self).pushed(speaker.other()) {
+  spec is_ahead = (old self).pushed(speaker) >= (old self).pushed(speaker.other())
+  claim if succeeds and is_ahead {
     result.turns.is_empty() and result.totals == (old self).totals()
   }
 
   if @is_finished { fail :already_finished }
+
+  prove if is_ahead {
+    (if speaker is :tutor { @student.levels } else { @tutor.levels }).is_empty()
+  }
 
   match speaker {
     :tutor => @tutor.push(samples)
@@ -138,6 +149,12 @@ export fn Lesson.push(edit self, speaker: Speaker, samples: [i16]) -> Update fai
 
   var turns = List<Turn>()
   while @tutor.levels.first() is some(tutor) and @student.levels.first() is some(student) {
+    invariant if is_ahead {
+      (@tutor.levels.is_empty() or @student.levels.is_empty())
+        and turns.is_empty()
+        and identical(@review, old @review)
+    }
+
     invariant @returned() == (old self).returned() + turns
     invariant every turn in turns { turn.is_over_by(@review.speech.now_ms) }
 

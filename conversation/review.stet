@@ -40,7 +40,7 @@ pub spec fn SpeakerTotals.are_of(self, person: Speaker, turns: [Turn]) -> Bool {
 
 pub type Review {
   pub readonly speech: Speech,
-  conversation: Conversation,
+  pub readonly conversation: Conversation,
   speakers: [SpeakerTotals; 2] = [SpeakerTotals {}; 2],
   // Every turn that has been returned.
   pub readonly returned: ProofOnly<List<Turn>> = proof_only([]),
@@ -50,14 +50,25 @@ pub type Review {
 // What holds between frames, until the lesson is finished. The conversation has heard just the
 // utterances that were released, and its clock doesn't run past any that's still to come.
 pub spec fn Review.is_running(self) -> Bool {
+  opaque
   @speech.is_running()
     and @conversation.is_valid()
     and @conversation.heard == @speech.released
     and @conversation.heard_until_ms == @speech.released_until_ms()
+    and every turn in @returned { @conversation.is_over(turn) }
+}
+
+// Returns whether no murmur has ended any of the turns that were returned.
+pub spec fn Review.has_whole_turns(self) -> Bool {
+  opaque
+  every turn in @returned {
+    @conversation.bears_out(turn) and @conversation.is_whole(turn)
+  }
 }
 
 pub fn Review.new(settings: Settings) -> Review {
   claim result.is_running() and result.returned.is_empty()
+  claim result.conversation.settings == settings
 
   Review { speech: Speech.new(), conversation: Conversation.new(settings) }
 }
@@ -70,6 +81,7 @@ pub fn Review.totals(self) -> Totals {
 pub fn Review.advance(edit self, now_ms: Ms, voices: Voices) -> List<Turn> {
   proved require @is_running()
   claim @is_running() and @returned == old @returned + result
+  claim @conversation.settings == old @conversation.settings and @has_whole_turns()
   claim every turn in result { turn.is_over_by(now_ms) }
   claim @speech.now_ms == now_ms
   claim @speech.talk_time.length_ms == max(now_ms - speech.counting_lag_ms, 0)
@@ -84,6 +96,7 @@ pub fn Review.advance(edit self, now_ms: Ms, voices: Voices) -> List<Turn> {
 pub fn Review.finish(edit self) -> List<Turn> {
   proved require @is_running()
   claim @conversation.heard == @speech.released and @returned == old @returned + result
+  claim @conversation.settings == old @conversation.settings and @has_whole_turns()
   claim every turn in result { turn.is_over_by(old @speech.now_ms) }
   claim @speech.talk_time.length_ms == old @speech.now_ms
 

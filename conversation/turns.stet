@@ -75,6 +75,46 @@ pub spec fn Conversation.bears_out(self, turn: Turn) -> Bool {
     })
 }
 
+// Returns whether the utterance is the listener's, is no murmur, and lasts as long as the turn
+// does.
+pub spec fn Conversation.can_take(self, utterance: Utterance, turn: Turn) -> Bool {
+  utterance.speaker != turn.speaker
+    and not @settings.is_brief(utterance.span)
+    and utterance.span.end_ms >= turn.span.end_ms
+}
+
+// Returns whether the turn's speaker began nothing else from its end until this time.
+pub spec fn Conversation.rests_until(self, turn: Turn, ms: Int) -> Bool {
+  every next in @heard {
+    next.speaker != turn.speaker or not (turn.span.end_ms <= next.span.start_ms < ms)
+  }
+}
+
+// Returns whether the turn is known to be over, whatever is heard next: the listener has taken it,
+// or its speaker has been heard to pause for too long.
+pub spec fn Conversation.is_over(self, turn: Turn) -> Bool {
+  too_late_ms = turn.span.end_ms + @settings.longest_pause_ms + 1
+  is_taken = any reply in @heard {
+    @can_take(reply, turn) and @rests_until(turn, reply.span.start_ms)
+  }
+
+  @bears_out(turn)
+    and (is_taken or (@heard_until_ms >= too_late_ms and @rests_until(turn, too_late_ms)))
+}
+
+// Returns whether the turn wasn't cut short: if its speaker carried on within the longest pause,
+// the listener had first begun something that was more than a murmur.
+pub spec fn Conversation.is_whole(self, turn: Turn) -> Bool {
+  every next in @heard {
+    pause_ms = next.span.start_ms - turn.span.end_ms
+    if next.speaker == turn.speaker and 0 <= pause_ms <= @settings.longest_pause_ms {
+      any reply in @heard {
+        @can_take(reply, turn) and reply.span.start_ms <= next.span.start_ms
+      }
+    }
+  }
+}
+
 // Returns whether the speaker has said nothing from this time on.
 spec fn Conversation.is_done_by(self, speaker: Speaker, ms: Int) -> Bool {
   every utterance in @heard { utterance.speaker != speaker or utterance.span.end_ms <= ms }
@@ -82,6 +122,7 @@ spec fn Conversation.is_done_by(self, speaker: Speaker, ms: Int) -> Bool {
 
 // What holds between calls.
 pub spec fn Conversation.is_valid(self) -> Bool {
+  if any utterance in @heard { utterance.span.start_ms == utterance.span.end_ms } { return false }
   turn = @current else return @undecided.is_empty()
   listener = turn.speaker.other()
   @bears_out(turn)
@@ -103,12 +144,19 @@ pub fn Conversation.hear_all(edit self, utterances: [Utterance]) -> List<Turn> {
   claim @heard == old @heard + utterances
   claim @heard_until_ms == (utterances.last()?.span.start_ms else old @heard_until_ms)
   claim @is_valid() and @settings == old @settings
-  claim every turn in result { @bears_out(turn) }
+  claim every turn in result { @is_over(turn) }
+  claim every turn: Turn {
+    if (old self).is_over(turn) { @is_over(turn) }
+  }
 
   var ended = List<Turn>()
   for at, utterance in utterances {
     invariant @is_valid() and @settings == old @settings
-    invariant every turn in ended { @bears_out(turn) }
+    invariant every turn in ended { @is_over(turn) }
+    invariant every turn: Turn {
+      if (old self).is_over(turn) { @is_over(turn) }
+    }
+
     invariant @heard == old @heard + utterances[..at]
     invariant @heard_until_ms
       == if at == 0 { old @heard_until_ms } else { utterances[at - 1].span.start_ms }
@@ -124,8 +172,12 @@ pub fn Conversation.hear_all(edit self, utterances: [Utterance]) -> List<Turn> {
 pub fn Conversation.hear(edit self, utterance: Utterance, edit ended: List<Turn>) {
   proved require @heard_until_ms <= utterance.span.start_ms < utterance.span.end_ms
   proved require every earlier in @heard { utterance.follows(earlier) }
-  proved require @is_valid() and every turn in ended { @bears_out(turn) }
-  claim @is_valid() and every turn in ended { @bears_out(turn) }
+  proved require @is_valid() and every turn in ended { @is_over(turn) }
+  claim @is_valid() and every turn in ended { @is_over(turn) }
+  claim every turn: Turn {
+    if (old self).is_over(turn) { @is_over(turn) }
+  }
+
   claim @heard == old @heard + [utterance] and @heard_until_ms == utterance.span.start_ms
 
   spec limits = old @settings
@@ -188,8 +240,8 @@ fn Conversation.place(edit self, utterance: Utterance, edit ended: List<Turn>) {
 // has to have been heard.
 pub fn Conversation.wait_until(edit self, now_ms: Ms, edit ended: List<Turn>) {
   proved require now_ms >= @heard_until_ms
-  proved require @is_valid() and every turn in ended { @bears_out(turn) }
-  claim @is_valid() and every turn in ended { @bears_out(turn) }
+  proved require @is_valid() and every turn in ended { @is_over(turn) }
+  claim @is_valid() and every turn in ended { @is_over(turn) }
   claim @heard == old @heard and @heard_until_ms == now_ms and @settings == old @settings
 
   // Only the speaker's own pause counts, so a murmur can't make their turn end sooner.
@@ -204,7 +256,7 @@ pub fn Conversation.wait_until(edit self, now_ms: Ms, edit ended: List<Turn>) {
 
   @heard_until_ms = proof_only(now_ms)
   while @current is some(turn) and now_ms - turn.span.end_ms > @settings.longest_pause_ms {
-    invariant @is_valid() and every each in ended { @bears_out(each) }
+    invariant @is_valid() and every each in ended { @is_over(each) }
 
     @end_turn(edit ended)
   }
@@ -212,12 +264,12 @@ pub fn Conversation.wait_until(edit self, now_ms: Ms, edit ended: List<Turn>) {
 
 // Ends the turns that are still open when the lesson is over.
 pub fn Conversation.finish(edit self, edit ended: List<Turn>) {
-  proved require @is_valid() and every turn in ended { @bears_out(turn) }
-  claim every turn in ended { @bears_out(turn) }
+  proved require @is_valid() and every turn in ended { @is_over(turn) }
+  claim every turn in ended { @bears_out(turn) and @is_whole(turn) }
   claim @heard == old @heard and @settings == old @settings
 
   while @current is not none {
-    invariant @is_valid() and every turn in ended { @bears_out(turn) }
+    invariant @is_valid() and every turn in ended { @bears_out(turn) and @is_whole(turn) }
 
     @end_turn(edit ended)
   }
