@@ -1,5 +1,6 @@
 // Turns frames of voice into finished turns, and keeps the running totals.
 
+import ../audio/meter { frame_ms }
 import ./speech { Speech, Voices }
 import ./talk_time { TalkTime }
 import ./timeline { Ms, Speaker, total_ms }
@@ -79,6 +80,7 @@ pub fn Review.totals(self) -> Totals {
 
 // Moves on by one frame, which ends at `now_ms`, and returns the turns that are now over.
 pub fn Review.advance(edit self, now_ms: Ms, voices: Voices) -> List<Turn> {
+  proved require @speech.now_ms % frame_ms == 0 and now_ms <= @speech.now_ms + frame_ms
   proved require @is_running()
   claim @is_running() and @returned == old @returned + result
   claim @conversation.settings == old @conversation.settings and @has_whole_turns()

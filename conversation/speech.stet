@@ -1,7 +1,8 @@
 // Joins moments of voice into utterances, and counts the talk time that they make up.
 
+import ../audio/meter { frame_ms }
 import ./talk_time { TalkTime }
-import ./timeline { Ms, Span, Speaker, Utterance, empty_span, in_order }
+import ./timeline { Ms, Span, Speaker, Utterance, empty_span, in_order, said_ms }
 
 // A shorter sound is a click or a tap.
 const shortest_sound_ms = 60
@@ -41,12 +42,19 @@ fn Talker.unfinished_from_ms(self) -> Ms {
 }
 
 spec fn Talker.is_valid_at(self, now_ms: Int) -> Bool {
+  gap_ms = @sound_start_ms - @latest.end_ms
   @sound_start_ms <= now_ms
     and @latest.end_ms <= now_ms
+    and (now_ms % frame_ms != 0
+      or (@sound_start_ms % frame_ms == 0 and @latest.end_ms % frame_ms == 0))
+    and (now_ms - @sound_start_ms < shortest_sound_ms
+      or (@is_speaking and @latest.end_ms == now_ms))
     and if @is_speaking {
-      @latest.start_ms < @latest.end_ms and @latest.start_ms <= @sound_start_ms
+      @latest.start_ms < @latest.end_ms
+        and @latest.start_ms <= @sound_start_ms
+        and gap_ms <= longest_word_gap_ms
     } else {
-      @latest.end_ms <= @sound_start_ms
+      @latest == empty_span or gap_ms > longest_word_gap_ms
     }
 }
 
@@ -72,21 +80,36 @@ spec fn Speech.is_complete(self, utterance: Utterance) -> Bool {
     and utterance.span.end_ms <= @talker(utterance.speaker).unfinished_from_ms()
 }
 
-// What holds between frames, until the lesson is finished.
-pub spec fn Speech.is_running(self) -> Bool {
-  @tutor.is_valid_at(@now_ms)
-    and @student.is_valid_at(@now_ms)
-    and in_order(@released)
+// Returns whether the utterances that were released, and then those that are held, are in order.
+spec fn Speech.keeps_order(self) -> Bool {
+  in_order(@released)
     and in_order(@held)
     and (every early in @released {
       @is_complete(early) and early.span.start_ms < @released_until_ms()
     })
-    and (every late in @held {
-      @is_complete(late) and late.span.start_ms >= @released_until_ms()
-    })
+    and (every late in @held { @is_complete(late) })
     and (every early in @released {
       every late in @held { late.follows(early) }
     })
+}
+
+// How long this person has spoken for, up to where the talk time has been counted.
+spec fn Speech.due_ms(self, speaker: Speaker) -> Int {
+  Talker { latest, is_speaking, .. } = @talker(speaker)
+  under_way_ms = if is_speaking { latest.end_ms - latest.start_ms } else { 0 }
+  uncounted_ms = max(latest.end_ms - max(latest.start_ms, @talk_time.length_ms), 0)
+  said_ms(@released, speaker) + said_ms(@held, speaker) + under_way_ms - uncounted_ms
+}
+
+// What holds between frames, until the lesson is finished.
+pub spec fn Speech.is_running(self) -> Bool {
+  @tutor.is_valid_at(@now_ms)
+    and @student.is_valid_at(@now_ms)
+    and @talk_time.length_ms == max(@now_ms - counting_lag_ms, 0)
+    and @talk_time.spoken_ms(:tutor) == @due_ms(:tutor)
+    and @talk_time.spoken_ms(:student) == @due_ms(:student)
+    and @keeps_order()
+    and every late in @held { late.span.start_ms >= @released_until_ms() }
 }
 
 pub fn Speech.new() -> Speech {
@@ -102,6 +125,9 @@ pub data Voices { tutor: Bool, student: Bool }
 // order that they began.
 pub fn Speech.advance(edit self, now_ms: Ms, voices: Voices) -> List<Utterance> {
   require now_ms >= @now_ms
+
+  // Only the lesson's last step may be shorter than a frame.
+  proved require @now_ms % frame_ms == 0 and now_ms <= @now_ms + frame_ms
   proved require @is_running()
   claim @is_running()
   claim @released == old @released + result and in_order(@released)
@@ -112,13 +138,41 @@ pub fn Speech.advance(edit self, now_ms: Ms, voices: Voices) -> List<Utterance> 
       and utterance.span.start_ms < utterance.span.end_ms
   }
 
+  @listen(:tutor, now_ms, voices.tutor)
+  @listen(:student, now_ms, voices.student)
   @now_ms = now_ms
-  if @tutor.advance(now_ms, voices.tutor) is some(span) { @hold(:tutor, span) }
-  if @student.advance(now_ms, voices.student) is some(span) { @hold(:student, span) }
 
   // A talker's next utterance takes at least the lag to appear, so their last one has been counted
   // by the time that it's replaced.
   @talk_time.count_until(max(now_ms - counting_lag_ms, 0), @tutor.latest, @student.latest)
+  @release()
+}
+
+// Moves one talker on, and holds any utterance that they've completed.
+fn Speech.listen(edit self, speaker: Speaker, now_ms: Ms, is_voiced: Bool) {
+  proved require @now_ms % frame_ms == 0 and @now_ms <= now_ms <= @now_ms + frame_ms
+  proved require @talk_time.length_ms == max(@now_ms - counting_lag_ms, 0)
+  proved require @talker(speaker).is_valid_at(@now_ms) and @keeps_order()
+  claim @talker(speaker).is_valid_at(now_ms) and @keeps_order()
+  claim @due_ms(:tutor) == (old self).due_ms(:tutor)
+    and @due_ms(:student) == (old self).due_ms(:student)
+  claim @talker(speaker.other()) == (old self).talker(speaker.other())
+  claim @released_until_ms() >= old @released_until_ms()
+  claim every late in @held {
+    (old @held).has(late) or late.span.start_ms >= old @released_until_ms()
+  }
+
+  edit talker = if speaker is :tutor { @tutor } else { @student }
+  if talker.advance(now_ms, is_voiced) is some(span) { @hold(speaker, span) }
+}
+
+// Returns the held utterances that began before any that's still to be completed.
+fn Speech.release(edit self) -> List<Utterance> {
+  proved require @keeps_order()
+  claim @keeps_order() and @released == old @released + result and old @held == result + @held
+  claim @due_ms(:tutor) == (old self).due_ms(:tutor)
+    and @due_ms(:student) == (old self).due_ms(:student)
+  claim every late in @held { late.span.start_ms >= @released_until_ms() }
 
   released_ms = @released_until_ms()
   ready = @held.filter(utterance => utterance.span.start_ms < released_ms)
@@ -138,6 +192,7 @@ pub fn Speech.finish(edit self) -> List<Utterance> {
   proved require @is_running()
   claim @released == old @released + result and in_order(@released)
   claim every utterance in @released { utterance.span.end_ms <= old @now_ms }
+  claim every speaker: Speaker { @talk_time.spoken_ms(speaker) == said_ms(@released, speaker) }
   claim every utterance in result {
     old @released_until_ms() <= utterance.span.start_ms < utterance.span.end_ms
   }
@@ -158,6 +213,10 @@ fn Speech.hold(edit self, speaker: Speaker, span: Span) {
   }
 
   claim in_order(@held) and is_permutation(@held, old @held + [Utterance { speaker, span }])
+  claim every each: Speaker {
+    said_ms(@held, each)
+      == said_ms(old @held, each) + if each == speaker { span.end_ms - span.start_ms } else { 0 }
+  }
 
   @held.push(Utterance { speaker, span })
   @held.sort_by(utterance => (utterance.span.start_ms, -utterance.span.end_ms))

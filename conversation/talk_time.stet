@@ -1,6 +1,6 @@
 // Divides the lesson's time by who was speaking.
 
-import ./timeline { Ms, Span }
+import ./timeline { Ms, Span, Speaker }
 
 // How the first `length_ms` of the lesson were spent. The other four fields add up to it exactly.
 pub data TalkTime {
@@ -13,6 +13,11 @@ pub data TalkTime {
 
 pub spec fn TalkTime.adds_up(self) -> Bool {
   @tutor_only_ms + @student_only_ms + @shared_ms + @silent_ms == @length_ms
+}
+
+// How long this person spoke for, alone or not.
+pub spec fn TalkTime.spoken_ms(self, speaker: Speaker) -> Int {
+  @shared_ms + if speaker is :tutor { @tutor_only_ms } else { @student_only_ms }
 }
 
 // Counts the time from `length_ms` up to `end_ms`, in which each person spoke only during their

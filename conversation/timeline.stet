@@ -45,3 +45,11 @@ pub spec fn in_order(utterances: [Utterance]) -> Bool {
     every earlier in 0..later { utterances[later].follows(utterances[earlier]) }
   }
 }
+
+pub spec fn said_ms(utterances: [Utterance], speaker: Speaker) -> Int {
+  utterances.sum(each => if each.speaker == speaker {
+    each.span.end_ms - each.span.start_ms
+  } else {
+    0
+  })
+}
