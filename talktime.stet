@@ -60,7 +60,8 @@ pub type Lesson {
       and @detector.waiting < steady_frames
       and @review.speech.talk_time.length_ms == max(@review.speech.now_ms - counting_lag_ms, 0)
   }
-  claim @is_finished or @review.is_running()
+  // By the end, nothing that was said has been lost or counted twice.
+  claim if @is_finished { @review.is_complete() } else { @review.is_running() }
   // A brief murmur never ends a turn. That stays true of each one as more audio arrives, so none
   // was ended on a guess that its speaker would stay silent.
   claim @review.has_whole_turns()

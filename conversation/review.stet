@@ -4,7 +4,7 @@ import ../audio/meter { frame_ms }
 import ./speech { Speech, Voices }
 import ./talk_time { TalkTime }
 import ./timeline { Ms, Speaker, total_ms }
-import ./turns { Conversation, Settings, Turn }
+import ./turns { Conversation, Settings, Turn, reported_ms }
 
 // One person's totals over the turns that have ended.
 pub data SpeakerTotals {
@@ -56,6 +56,8 @@ pub spec fn Review.is_running(self) -> Bool {
     and @conversation.is_valid()
     and @conversation.heard == @speech.released
     and @conversation.heard_until_ms == @speech.released_until_ms()
+    and @conversation.missing_ms(@returned, :tutor) == 0
+    and @conversation.missing_ms(@returned, :student) == 0
     and every turn in @returned { @conversation.is_over(turn) }
 }
 
@@ -64,6 +66,13 @@ pub spec fn Review.has_whole_turns(self) -> Bool {
   opaque
   every turn in @returned {
     @conversation.bears_out(turn) and @conversation.is_whole(turn)
+  }
+}
+
+// Returns whether the turns that were returned report all that was said, and none of it twice.
+pub spec fn Review.is_complete(self) -> Bool {
+  @conversation.heard == @speech.released and every person: Speaker {
+    reported_ms(@returned, person) == @speech.talk_time.spoken_ms(person)
   }
 }
 
@@ -97,7 +106,7 @@ pub fn Review.advance(edit self, now_ms: Ms, voices: Voices) -> List<Turn> {
 // Returns the turns that were still open.
 pub fn Review.finish(edit self) -> List<Turn> {
   proved require @is_running()
-  claim @conversation.heard == @speech.released and @returned == old @returned + result
+  claim @is_complete() and @returned == old @returned + result
   claim @conversation.settings == old @conversation.settings and @has_whole_turns()
   claim every turn in result { turn.is_over_by(old @speech.now_ms) }
   claim @speech.talk_time.length_ms == old @speech.now_ms

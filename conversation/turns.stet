@@ -1,6 +1,6 @@
 // Groups utterances into turns, and tells replies from murmurs.
 
-import ./timeline { Ms, Span, Speaker, Utterance, in_order }
+import ./timeline { Ms, Span, Speaker, Utterance, in_order, said_ms, total_ms }
 
 // Where the lines are drawn between one kind of speech or pause and another.
 pub data Settings {
@@ -40,6 +40,15 @@ pub spec fn Turn.is_over_by(self, ms: Int) -> Bool {
   @span.end_ms <= ms
     and (every pause in @hesitations { pause.end_ms <= ms })
     and (every murmur in @murmurs { murmur.end_ms <= ms })
+}
+
+// How much of a person's speech these turns report, in their own turns or as murmurs.
+pub spec fn reported_ms(turns: [Turn], person: Speaker) -> Int {
+  turns.sum(turn => turn.reported_ms(person))
+}
+
+pub spec fn Turn.reported_ms(self, person: Speaker) -> Int {
+  if @speaker == person { @speech_ms } else { total_ms(@murmurs) }
 }
 
 pub type Conversation {
@@ -120,6 +129,28 @@ spec fn Conversation.is_done_by(self, speaker: Speaker, ms: Int) -> Bool {
   every utterance in @heard { utterance.speaker != speaker or utterance.span.end_ms <= ms }
 }
 
+// How much of a person's speech has been heard, and is neither still open nor in these turns.
+pub spec fn Conversation.missing_ms(self, ended: [Turn], person: Speaker) -> Int {
+  open_ms = match @current {
+    some(turn) => turn.reported_ms(person)
+      + if turn.speaker == person { 0 } else { total_ms(@undecided) }
+    none => 0
+  }
+
+  said_ms(@heard, person) - open_ms - reported_ms(ended, person)
+}
+
+// Returns whether the step from `before` neither lost any speech nor counted any twice.
+pub spec fn Conversation.balances(
+  self,
+  ended: [Turn],
+  before: Conversation,
+  earlier: [Turn],
+) -> Bool {
+  @missing_ms(ended, :tutor) == before.missing_ms(earlier, :tutor)
+    and @missing_ms(ended, :student) == before.missing_ms(earlier, :student)
+}
+
 // What holds between calls.
 pub spec fn Conversation.is_valid(self) -> Bool {
   if any utterance in @heard { utterance.span.start_ms == utterance.span.end_ms } { return false }
@@ -144,6 +175,7 @@ pub fn Conversation.hear_all(edit self, utterances: [Utterance]) -> List<Turn> {
   claim @heard == old @heard + utterances
   claim @heard_until_ms == (utterances.last()?.span.start_ms else old @heard_until_ms)
   claim @is_valid() and @settings == old @settings
+  claim @balances(result, old self, [])
   claim every turn in result { @is_over(turn) }
   claim every turn: Turn {
     if (old self).is_over(turn) { @is_over(turn) }
@@ -151,7 +183,7 @@ pub fn Conversation.hear_all(edit self, utterances: [Utterance]) -> List<Turn> {
 
   var ended = List<Turn>()
   for at, utterance in utterances {
-    invariant @is_valid() and @settings == old @settings
+    invariant @is_valid() and @settings == old @settings and @balances(ended, old self, [])
     invariant every turn in ended { @is_over(turn) }
     invariant every turn: Turn {
       if (old self).is_over(turn) { @is_over(turn) }
@@ -178,6 +210,7 @@ pub fn Conversation.hear(edit self, utterance: Utterance, edit ended: List<Turn>
     if (old self).is_over(turn) { @is_over(turn) }
   }
 
+  claim @balances(ended, old self, old ended)
   claim @heard == old @heard + [utterance] and @heard_until_ms == utterance.span.start_ms
 
   spec limits = old @settings
@@ -242,6 +275,7 @@ pub fn Conversation.wait_until(edit self, now_ms: Ms, edit ended: List<Turn>) {
   proved require now_ms >= @heard_until_ms
   proved require @is_valid() and every turn in ended { @is_over(turn) }
   claim @is_valid() and every turn in ended { @is_over(turn) }
+  claim @balances(ended, old self, old ended)
   claim @heard == old @heard and @heard_until_ms == now_ms and @settings == old @settings
 
   // Only the speaker's own pause counts, so a murmur can't make their turn end sooner.
@@ -257,6 +291,7 @@ pub fn Conversation.wait_until(edit self, now_ms: Ms, edit ended: List<Turn>) {
   @heard_until_ms = proof_only(now_ms)
   while @current is some(turn) and now_ms - turn.span.end_ms > @settings.longest_pause_ms {
     invariant @is_valid() and every each in ended { @is_over(each) }
+    invariant @balances(ended, old self, old ended)
 
     @end_turn(edit ended)
   }
@@ -266,10 +301,12 @@ pub fn Conversation.wait_until(edit self, now_ms: Ms, edit ended: List<Turn>) {
 pub fn Conversation.finish(edit self, edit ended: List<Turn>) {
   proved require @is_valid() and every turn in ended { @is_over(turn) }
   claim every turn in ended { @bears_out(turn) and @is_whole(turn) }
+  claim @current is none and @balances(ended, old self, old ended)
   claim @heard == old @heard and @settings == old @settings
 
   while @current is not none {
     invariant @is_valid() and every turn in ended { @bears_out(turn) and @is_whole(turn) }
+    invariant @balances(ended, old self, old ended)
 
     @end_turn(edit ended)
   }
@@ -278,7 +315,7 @@ pub fn Conversation.finish(edit self, edit ended: List<Turn>) {
 // Ends the current turn. If the listener has made any sounds since, those begin the next one.
 fn Conversation.end_turn(edit self, edit ended: List<Turn>) {
   proved require @is_valid()
-  claim @is_valid() and @undecided.is_empty()
+  claim @is_valid() and @undecided.is_empty() and @balances(ended, old self, old ended)
   claim @heard == old @heard and @heard_until_ms == old @heard_until_ms
   claim @settings == old @settings
   claim if old @current is some(held) {
@@ -297,6 +334,7 @@ fn Conversation.end_turn(edit self, edit ended: List<Turn>) {
     invariant if @current is some(reply) {
       reply.speaker == listener
         and reply.span.end_ms == sounds[at - 1].end_ms
+        and reply.speech_ms == total_ms(sounds[..at])
         and reply.murmurs.is_empty()
         and every pause in reply.hesitations { pause.end_ms <= reply.span.end_ms }
     }
