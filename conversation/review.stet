@@ -58,6 +58,7 @@ pub spec fn Review.is_running(self) -> Bool {
     and @conversation.heard_until_ms == @speech.released_until_ms()
     and @conversation.missing_ms(@returned, :tutor) == 0
     and @conversation.missing_ms(@returned, :student) == 0
+    and (every utterance in @conversation.heard { @conversation.has_placed(@returned, utterance) })
     and every turn in @returned { @conversation.is_over(turn) }
 }
 
@@ -71,9 +72,13 @@ pub spec fn Review.has_whole_turns(self) -> Bool {
 
 // Returns whether the turns that were returned report all that was said, and none of it twice.
 pub spec fn Review.is_complete(self) -> Bool {
-  @conversation.heard == @speech.released and every person: Speaker {
-    reported_ms(@returned, person) == @speech.talk_time.spoken_ms(person)
-  }
+  @conversation.heard == @speech.released
+    and (every utterance in @speech.released {
+      any turn in @returned { turn.holds(utterance) }
+    })
+    and every person: Speaker {
+      reported_ms(@returned, person) == @speech.talk_time.spoken_ms(person)
+    }
 }
 
 pub fn Review.new(settings: Settings) -> Review {

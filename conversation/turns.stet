@@ -51,6 +51,12 @@ pub spec fn Turn.reported_ms(self, person: Speaker) -> Int {
   if @speaker == person { @speech_ms } else { total_ms(@murmurs) }
 }
 
+// Returns whether the utterance is part of this turn, or is one of its murmurs.
+pub spec fn Turn.holds(self, utterance: Utterance) -> Bool {
+  if @speaker != utterance.speaker { return @murmurs.has(utterance.span) }
+  @span.start_ms <= utterance.span.start_ms and utterance.span.end_ms <= @span.end_ms
+}
+
 pub type Conversation {
   pub readonly settings: Settings,
   pub readonly current: Turn? = none,
@@ -140,6 +146,27 @@ pub spec fn Conversation.missing_ms(self, ended: [Turn], person: Speaker) -> Int
   said_ms(@heard, person) - open_ms - reported_ms(ended, person)
 }
 
+// Returns whether the utterance is in one of these turns, or is still open.
+pub spec fn Conversation.has_placed(self, ended: [Turn], utterance: Utterance) -> Bool {
+  if any turn in ended { turn.holds(utterance) } { return true }
+  turn = @current else return false
+  turn.holds(utterance) or (turn.speaker != utterance.speaker and @undecided.has(utterance.span))
+}
+
+// Returns whether every utterance that had a place before still has one, as does every new one.
+pub spec fn Conversation.drops_nothing(
+  self,
+  ended: [Turn],
+  before: Conversation,
+  earlier: [Turn],
+) -> Bool {
+  every at, utterance in @heard {
+    if at >= before.heard.size or before.has_placed(earlier, utterance) {
+      @has_placed(ended, utterance)
+    }
+  }
+}
+
 // Returns whether the step from `before` neither lost any speech nor counted any twice.
 pub spec fn Conversation.balances(
   self,
@@ -176,6 +203,7 @@ pub fn Conversation.hear_all(edit self, utterances: [Utterance]) -> List<Turn> {
   claim @heard_until_ms == (utterances.last()?.span.start_ms else old @heard_until_ms)
   claim @is_valid() and @settings == old @settings
   claim @balances(result, old self, [])
+  claim @drops_nothing(result, old self, [])
   claim every turn in result { @is_over(turn) }
   claim every turn: Turn {
     if (old self).is_over(turn) { @is_over(turn) }
@@ -184,6 +212,7 @@ pub fn Conversation.hear_all(edit self, utterances: [Utterance]) -> List<Turn> {
   var ended = List<Turn>()
   for at, utterance in utterances {
     invariant @is_valid() and @settings == old @settings and @balances(ended, old self, [])
+    invariant @drops_nothing(ended, old self, [])
     invariant every turn in ended { @is_over(turn) }
     invariant every turn: Turn {
       if (old self).is_over(turn) { @is_over(turn) }
@@ -211,6 +240,7 @@ pub fn Conversation.hear(edit self, utterance: Utterance, edit ended: List<Turn>
   }
 
   claim @balances(ended, old self, old ended)
+  claim @drops_nothing(ended, old self, old ended)
   claim @heard == old @heard + [utterance] and @heard_until_ms == utterance.span.start_ms
 
   spec limits = old @settings
@@ -276,6 +306,7 @@ pub fn Conversation.wait_until(edit self, now_ms: Ms, edit ended: List<Turn>) {
   proved require @is_valid() and every turn in ended { @is_over(turn) }
   claim @is_valid() and every turn in ended { @is_over(turn) }
   claim @balances(ended, old self, old ended)
+  claim @drops_nothing(ended, old self, old ended)
   claim @heard == old @heard and @heard_until_ms == now_ms and @settings == old @settings
 
   // Only the speaker's own pause counts, so a murmur can't make their turn end sooner.
@@ -292,6 +323,7 @@ pub fn Conversation.wait_until(edit self, now_ms: Ms, edit ended: List<Turn>) {
   while @current is some(turn) and now_ms - turn.span.end_ms > @settings.longest_pause_ms {
     invariant @is_valid() and every each in ended { @is_over(each) }
     invariant @balances(ended, old self, old ended)
+    invariant @drops_nothing(ended, old self, old ended)
 
     @end_turn(edit ended)
   }
@@ -302,11 +334,13 @@ pub fn Conversation.finish(edit self, edit ended: List<Turn>) {
   proved require @is_valid() and every turn in ended { @is_over(turn) }
   claim every turn in ended { @bears_out(turn) and @is_whole(turn) }
   claim @current is none and @balances(ended, old self, old ended)
+  claim @drops_nothing(ended, old self, old ended)
   claim @heard == old @heard and @settings == old @settings
 
   while @current is not none {
     invariant @is_valid() and every turn in ended { @bears_out(turn) and @is_whole(turn) }
     invariant @balances(ended, old self, old ended)
+    invariant @drops_nothing(ended, old self, old ended)
 
     @end_turn(edit ended)
   }
@@ -316,6 +350,7 @@ pub fn Conversation.finish(edit self, edit ended: List<Turn>) {
 fn Conversation.end_turn(edit self, edit ended: List<Turn>) {
   proved require @is_valid()
   claim @is_valid() and @undecided.is_empty() and @balances(ended, old self, old ended)
+  claim @drops_nothing(ended, old self, old ended)
   claim @heard == old @heard and @heard_until_ms == old @heard_until_ms
   claim @settings == old @settings
   claim if old @current is some(held) {
@@ -335,6 +370,9 @@ fn Conversation.end_turn(edit self, edit ended: List<Turn>) {
       reply.speaker == listener
         and reply.span.end_ms == sounds[at - 1].end_ms
         and reply.speech_ms == total_ms(sounds[..at])
+        and (every sound in sounds[..at] {
+          reply.span.start_ms <= sound.start_ms and sound.end_ms <= reply.span.end_ms
+        })
         and reply.murmurs.is_empty()
         and every pause in reply.hesitations { pause.end_ms <= reply.span.end_ms }
     }
