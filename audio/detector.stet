@@ -40,6 +40,15 @@ pub type Detector {
   // How many of the newest frames haven't been judged, since that depends on what follows them.
   pub readonly waiting: Size = 0,
 }
+  claim @tutor.track.is_valid() and @tutor.track.history.size == @judged + @waiting
+  claim @student.track.is_valid() and @student.track.history.size == @judged + @waiting
+
+// Returns whether these may be the voices in frame `at`: nobody is credited with their room's
+// noise.
+spec fn Detector.allows(self, voices: Voices, at: Int) -> Bool {
+  not (voices.tutor and @tutor.track.is_noise(at))
+    and not (voices.student and @student.track.is_noise(at))
+}
 
 pub fn Detector.new() -> Detector { Detector {} }
 
@@ -48,6 +57,9 @@ pub fn Detector.add(edit self, tutor: Level, student: Level) -> Voices? {
   claim (result is not none) == (old @waiting + 1 >= steady_frames)
   claim @judged == old @judged + Int(result is not none)
   claim @judged + @waiting == old (@judged + @waiting) + 1
+  claim @tutor.track.history == old @tutor.track.history + [tutor]
+  claim @student.track.history == old @student.track.history + [student]
+  claim if result is some(voices) { @allows(voices, old @judged) }
 
   @tutor.track.add(tutor)
   @student.track.add(student)
@@ -58,15 +70,28 @@ pub fn Detector.add(edit self, tutor: Level, student: Level) -> Voices? {
 // Judges the frames that are still waiting.
 pub fn Detector.finish(edit self) -> List<Voices> {
   claim result.size == old @waiting
+  claim @tutor.track.history == old @tutor.track.history
+  claim @student.track.history == old @student.track.history
+  claim every at, voices in result { @allows(voices, old @judged + at) }
 
   @tutor.track.finish()
   @student.track.finish()
   var voices = List<Voices>()
-  while @waiting > 0 { voices.push(@judge_next()) }
+  while @waiting > 0 {
+    invariant @judged == old @judged + voices.size
+    invariant every at, each in voices { @allows(each, old @judged + at) }
+
+    voices.push(@judge_next())
+  }
+
   voices
 }
 
 fn Detector.judge_next(edit self) -> Voices {
+  claim @judged == old @judged + 1 and @waiting == old @waiting - 1
+  claim identical(@tutor.track, old @tutor.track) and identical(@student.track, old @student.track)
+  claim @allows(result, old @judged)
+
   at = @tutor.track.frames.size - @waiting
   if @judged % fit_interval == 0 {
     @tutor.measure_echo(@student, at)

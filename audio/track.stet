@@ -8,6 +8,8 @@
 // Mutes and dropouts cut the signal into stretches, which may be too brief for that. So the room's
 // level is also remembered, and is the background of such a stretch unless it's now quieter.
 
+part track_rules
+
 import ./meter { Level, frames_per_second }
 import ./room { Room, is_resting }
 
@@ -43,29 +45,42 @@ pub type Track {
   room: Room = Room.new(),
   // How many of the newest frames in a row have a signal.
   stretch: Size = 0,
+  // Every level that has been added. The claims number frames by their place in this.
+  pub readonly history: ProofOnly<List<Level>> = proof_only([]),
 }
   // No more than six seconds are kept.
   claim @frames.size <= 6000 / meter.frame_ms
 
-pub fn Track.new() -> Track { Track {} }
+pub fn Track.new() -> Track {
+  claim result.is_valid() and result.history.is_empty()
+
+  Track {}
+}
 
 pub fn Track.add(edit self, level: Level) {
+  proved require @is_valid()
+  claim @is_valid() and @history == old @history + [level]
+
   if level == 0 { @end_stretch() }
   if @frames.size == kept_frames { @frames.remove(0) }
   @frames.push(Frame { level, is_muted: level == 0 and @room.level > 0 })
+  @history = proof_only(@history + [level])
   if level > 0 { @extend_stretch(level) }
-  if @frames.size >= steady_frames {
-    raise_background(edit @frames[@frames.size - steady_frames..])
-  }
+  if @frames.size >= steady_frames { @raise_background(steady_frames) }
 }
 
 // Makes every frame's background final. A lesson that's shorter than three seconds is taken whole.
 pub fn Track.finish(edit self) {
+  proved require @is_valid()
+  claim @is_valid() and @history == old @history
+
   @end_stretch()
-  if @frames.size < steady_frames { raise_background(edit @frames) }
+  if @frames.size < steady_frames { @raise_background(@frames.size) }
 }
 
 fn Track.extend_stretch(edit self, level: Level) {
+  claim @only_raises(old self)
+
   @stretch += 1
   @room.hear(level, is_unbroken: @stretch >= steady_frames)
 
@@ -77,6 +92,8 @@ fn Track.extend_stretch(edit self, level: Level) {
 }
 
 fn Track.end_stretch(edit self) {
+  claim @only_raises(old self)
+
   if 0 < @stretch < steady_frames {
     // A level that's quieter than the room, and didn't rest, may only be a dip in a word.
     level = @room_now()
@@ -100,12 +117,29 @@ fn Track.raise_stretch(edit self, level: Level) {
   raise_to(edit @frames[@frames.size - @stretch..], level)
 }
 
-fn raise_background(edit frames: [Frame]) {
-  level = steady_level(frames)
-  raise_to(edit frames, level)
+// Raises the newest frames' background to the level that they all hold.
+fn Track.raise_background(edit self, count: Size) {
+  proved require @matches_history() and count <= @frames.size
+  claim @only_raises(old self)
+  claim if count == 150 {
+    start = @history.size - count
+    every at in start..@history.size {
+      if is_steady(@history, at, start) { not @frame(at).is_audible() }
+    }
+  }
+
+  first = @frames.size - count
+  level = steady_level(@frames[first..])
+  prove @history[@history.size - count..] == @frames[first..].map(frame => frame.level)
+  raise_to(edit @frames[first..], level)
 }
 
 fn raise_to(edit frames: [Frame], level: Level) {
+  claim every at, frame in frames {
+    before = (old frames)[at]
+    frame == Frame { ..before, background: max(before.background, level) }
+  }
+
   for edit frame in frames { frame.background = max(frame.background, level) }
 }
 
@@ -113,8 +147,21 @@ fn raise_to(edit frames: [Frame], level: Level) {
 // speech. But where over a third have none, the channel is muted or its sender cuts out all but
 // speech, so the rest say nothing about the room.
 fn steady_level(frames: [Frame]) -> Level {
+  claim every frame in frames { frame.level == 0 or result <= frame.level }
+  claim if frames.size > 0 and 3 * frames.count(frame => frame.level > 0) >= 2 * frames.size {
+    result > 0 and any frame in frames { frame.level == result }
+  }
+
   var quietest: Level = 0, with_signal = 0
-  for frame in frames {
+  for at, frame in frames {
+    invariant with_signal == frames[..at].count(each => each.level > 0)
+    invariant every each in frames[..at] {
+      each.level == 0 or (with_signal > 0 and quietest <= each.level)
+    }
+
+    invariant with_signal == 0
+      or (quietest > 0 and any each in frames[..at] { each.level == quietest })
+
     if frame.level == 0 { continue }
     if with_signal == 0 or frame.level < quietest { quietest = frame.level }
     with_signal += 1

@@ -1,0 +1,44 @@
+// The terms in which the claims about noise are written. None of this is built. The numbers are
+// those in NOTES.md, and not the code's constants, so that a slip in one of those is caught.
+
+part of track
+
+// Returns whether frame `at` is within the three seconds from `start`, two of which have a signal,
+// and is less than 10 dB above all of that signal.
+pub spec fn is_steady(levels: [Level], at: Int, start: Int) -> Bool {
+  end = start + 150
+  0 <= start <= at < end <= levels.size
+    and levels[start..end].count(level => level > 0) >= 100
+    and every near in start..end { levels[near] == 0 or levels[at] < levels[near] + 10 }
+}
+
+// Returns whether frame `at` is nothing but its room's steady noise.
+pub spec fn Track.is_noise(self, at: Int) -> Bool {
+  any start in 0..=at { is_steady(@history, at, start) }
+}
+
+// The number of the oldest frame that's still kept.
+pub spec fn Track.first_kept(self) -> Int { @history.size - @frames.size }
+
+pub spec fn Track.frame(self, at: Int) -> Frame {
+  @frames.get(at - @first_kept()) else Frame { level: 0 }
+}
+
+spec fn Track.matches_history(self) -> Bool {
+  @frames.size == min(@history.size, kept_frames)
+    and every at in @first_kept()..@history.size { @frame(at).level == @history[at] }
+}
+
+// Returns whether the frames are as they were, but for backgrounds that are higher.
+spec fn Track.only_raises(self, before: Track) -> Bool {
+  @history == before.history and @frames.size == before.frames.size and every at, frame in @frames {
+    frame.level == before.frames[at].level and frame.background >= before.frames[at].background
+  }
+}
+
+// What holds between calls.
+pub spec fn Track.is_valid(self) -> Bool {
+  @matches_history() and every at in @first_kept()..@history.size {
+    if @is_noise(at) { not @frame(at).is_audible() }
+  }
+}
