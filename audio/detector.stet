@@ -88,6 +88,7 @@ pub fn Detector.finish(edit self) -> List<Voices> {
 }
 
 fn Detector.judge_next(edit self) -> Voices {
+  proved require @judged < @tutor.track.settled() and @judged < @student.track.settled()
   claim @judged == old @judged + 1 and @waiting == old @waiting - 1
   claim identical(@tutor.track, old @tutor.track) and identical(@student.track, old @student.track)
   claim @allows(result, old @judged)

@@ -47,6 +47,8 @@ pub type Track {
   stretch: Size = 0,
   // Every level that has been added. The claims number frames by their place in this.
   pub readonly history: ProofOnly<List<Level>> = proof_only([]),
+  // The room that was remembered just after each of them.
+  pub readonly rooms: ProofOnly<List<Level>> = proof_only([]),
 }
   // No more than six seconds are kept.
   claim @frames.size <= 6000 / meter.frame_ms
@@ -66,20 +68,21 @@ pub fn Track.add(edit self, level: Level) {
   @frames.push(Frame { level, is_muted: level == 0 and @room.level > 0 })
   @history = proof_only(@history + [level])
   if level > 0 { @extend_stretch(level) }
+  @rooms = proof_only(@rooms + [@room.level])
   if @frames.size >= steady_frames { @raise_background(steady_frames) }
 }
 
 // Makes every frame's background final. A lesson that's shorter than three seconds is taken whole.
 pub fn Track.finish(edit self) {
   proved require @is_valid()
-  claim @is_valid() and @history == old @history
+  claim @is_valid() and @history == old @history and @settled() == @history.size
 
   @end_stretch()
   if @frames.size < steady_frames { @raise_background(@frames.size) }
 }
 
 fn Track.extend_stretch(edit self, level: Level) {
-  claim @only_raises(old self)
+  claim @only_raises(old self) and @stretch == old @stretch + 1
 
   @stretch += 1
   @room.hear(level, is_unbroken: @stretch >= steady_frames)
@@ -92,7 +95,9 @@ fn Track.extend_stretch(edit self, level: Level) {
 }
 
 fn Track.end_stretch(edit self) {
-  claim @only_raises(old self)
+  proved require @is_valid()
+  claim @only_raises(old self) and @stretch == 0 and identical(@room, old @room)
+  claim @is_valid()
 
   if 0 < @stretch < steady_frames {
     // A level that's quieter than the room, and didn't rest, may only be a dip in a word.
@@ -105,6 +110,11 @@ fn Track.end_stretch(edit self) {
 
 // Returns the room's remembered level, or any quieter signal from the last three seconds.
 fn Track.room_now(self) -> Level {
+  spec recent = @frames.last_items(steady_frames)
+  claim result <= @room.level
+    and every frame in recent { frame.level == 0 or result <= frame.level }
+  claim result == @room.level or (result > 0 and any frame in recent { frame.level == result })
+
   var level = @room.level
   for frame in @frames.last_items(steady_frames) {
     if frame.level > 0 { level = min(level, frame.level) }
@@ -120,7 +130,7 @@ fn Track.raise_stretch(edit self, level: Level) {
 // Raises the newest frames' background to the level that they all hold.
 fn Track.raise_background(edit self, count: Size) {
   proved require @matches_history() and count <= @frames.size
-  claim @only_raises(old self)
+  claim @only_raises(old self) and @stretch == old @stretch and identical(@room, old @room)
   claim if count == 150 {
     start = @history.size - count
     every at in start..@history.size {

@@ -12,9 +12,25 @@ pub spec fn is_steady(levels: [Level], at: Int, start: Int) -> Bool {
     and every near in start..end { levels[near] == 0 or levels[at] < levels[near] + 10 }
 }
 
+// Returns whether frame `at` is less than 10 dB above a floor that no signal within three seconds
+// of it goes below, and that the remembered room stays within 6 dB of. Zeros may fall anywhere.
+pub spec fn Track.is_known_room(self, at: Int, floor: Int) -> Bool {
+  end = min(at + 150, @history.size)
+  0 <= at < end <= @rooms.size
+    and @history[at] < floor + 10
+    and (every near in max(at - 149, 0)..end { @history[near] == 0 or @history[near] >= floor })
+    and every later in at..end { floor <= @rooms[later] < floor + 6 }
+}
+
 // Returns whether frame `at` is nothing but its room's steady noise.
 pub spec fn Track.is_noise(self, at: Int) -> Bool {
-  any start in 0..=at { is_steady(@history, at, start) }
+  (any start in 0..=at { is_steady(@history, at, start) })
+    or any floor in 1..=120 { @is_known_room(at, floor) }
+}
+
+// The frames before this one aren't in a brief stretch that has yet to end.
+pub spec fn Track.settled(self) -> Int {
+  if @stretch < steady_frames { @history.size - @stretch } else { @history.size }
 }
 
 // The number of the oldest frame that's still kept.
@@ -31,14 +47,29 @@ spec fn Track.matches_history(self) -> Bool {
 
 // Returns whether the frames are as they were, but for backgrounds that are higher.
 spec fn Track.only_raises(self, before: Track) -> Bool {
-  @history == before.history and @frames.size == before.frames.size and every at, frame in @frames {
-    frame.level == before.frames[at].level and frame.background >= before.frames[at].background
-  }
+  @history == before.history
+    and @rooms == before.rooms
+    and @frames.size == before.frames.size
+    and every at, frame in @frames {
+      frame.level == before.frames[at].level and frame.background >= before.frames[at].background
+    }
 }
 
 // What holds between calls.
 pub spec fn Track.is_valid(self) -> Bool {
-  @matches_history() and every at in @first_kept()..@history.size {
-    if @is_noise(at) { not @frame(at).is_audible() }
-  }
+  @matches_history()
+    and @rooms.size == @history.size
+    and @room.level == (@rooms.last() else 0)
+    and @stretch <= @history.size
+    and (every at in @history.size - @stretch..@history.size { @history[at] > 0 })
+    and (every at in @first_kept()..@history.size {
+      every start in 0..=at {
+        if is_steady(@history, at, start) { not @frame(at).is_audible() }
+      }
+    })
+    and every at in @first_kept()..@settled() {
+      every floor in 1..=120 {
+        if @is_known_room(at, floor) { not @frame(at).is_audible() }
+      }
+    }
 }
