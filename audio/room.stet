@@ -13,7 +13,7 @@ pub type Room {
   // This is 0 until a room has been heard.
   pub readonly level: Level = 0,
   // The latest levels that had a signal, up to three seconds' worth.
-  signal: List<Level> = [],
+  pub readonly signal: List<Level> = [],
 }
   // No more than three seconds are kept.
   claim @signal.size <= 3000 / meter.frame_ms
@@ -22,6 +22,13 @@ pub fn Room.new() -> Room { Room {} }
 
 // Takes the level of a frame that has a signal, and whether all of the last three seconds had one.
 pub fn Room.hear(edit self, level: Level, is_unbroken: Bool) {
+  claim @signal == (old @signal + [level]).last_items(@signal.size) and not @signal.is_empty()
+  claim if old @level == 0 and level > 0 { @signal.size == min(old @signal.size + 1, 150) }
+
+  // The room is only ever replaced by the quietest of the latest three seconds of signal.
+  claim @level == old @level or (@signal.size == 150 and @level == @signal.min())
+  claim if is_unbroken and @signal.size == 150 { @level == @signal.min() }
+
   // A quieter room needs three seconds of its own, so that a lull doesn't replace the one we know.
   if @is_above(level) and not @signal.any(earlier => @is_above(earlier)) { @signal.clear() }
   if @signal.size == steady_frames { @signal.remove(0) }

@@ -63,6 +63,15 @@ pub fn Track.add(edit self, level: Level) {
   proved require @is_valid()
   claim @is_valid() and @history == old @history + [level]
 
+  // Zeros leave the room as it was, and after three seconds without any it has been heard.
+  claim if level == 0 {
+    @stretch == 0 and identical(@room, old @room)
+  } else {
+    @stretch == old @stretch + 1
+  }
+
+  claim if @stretch >= 150 { @room.level > 0 }
+
   if level == 0 { @end_stretch() }
   if @frames.size == kept_frames { @frames.remove(0) }
   @frames.push(Frame { level, is_muted: level == 0 and @room.level > 0 })

@@ -55,11 +55,22 @@ spec fn Track.only_raises(self, before: Track) -> Bool {
     }
 }
 
+// Returns whether each room was a level that the side really had, and none was ever forgotten.
+spec fn Track.remembers_room(self) -> Bool {
+  @rooms.size == @history.size
+    and @room.level == (@rooms.last() else 0)
+    and (@room.level > 0 or @room.signal.size >= min(@stretch, 150))
+    and (every level in @room.signal { level > 0 and @history.has(level) })
+    and (every level in @rooms { level == 0 or @history.has(level) })
+    and every later in 0..@rooms.size {
+      every at in 0..later { @rooms[at] == 0 or @rooms[later] > 0 }
+    }
+}
+
 // What holds between calls.
 pub spec fn Track.is_valid(self) -> Bool {
   @matches_history()
-    and @rooms.size == @history.size
-    and @room.level == (@rooms.last() else 0)
+    and @remembers_room()
     and @stretch <= @history.size
     and (every at in @history.size - @stretch..@history.size { @history[at] > 0 })
     and (every at in @first_kept()..@history.size {
@@ -72,4 +83,14 @@ pub spec fn Track.is_valid(self) -> Bool {
         if @is_known_room(at, floor) { not @frame(at).is_audible() }
       }
     }
+}
+
+// On a side that sends only its room's noise and zeros, every frame is noise once the room has been
+// heard.
+pub proof fn a_bare_room_is_noise(track: Track, floor: Int, at: Int) {
+  require track.is_valid() and 0 <= at < track.history.size and track.rooms[at] > 0
+  require floor > 0, every level in track.history { level == 0 or floor <= level < floor + 6 }
+  claim track.is_noise(at)
+
+  prove track.is_known_room(at, floor)
 }
