@@ -43,11 +43,19 @@ pub type Detector {
   claim @tutor.track.is_valid() and @tutor.track.history.size == @judged + @waiting
   claim @student.track.is_valid() and @student.track.history.size == @judged + @waiting
 
-// Returns whether these may be the voices in frame `at`: nobody is credited with their room's
-// noise.
+// Returns whether these may be the voices in frame `at`.
 spec fn Detector.allows(self, voices: Voices, at: Int) -> Bool {
-  not (voices.tutor and @tutor.track.is_noise(at))
-    and not (voices.student and @student.track.is_noise(at))
+  is_fair(voices.tutor, @tutor.track, @student.track, at)
+    and is_fair(voices.student, @student.track, @tutor.track, at)
+}
+
+// Nobody is credited with their room's noise. A sound that stands out is always heard, unless the
+// other side was louder between 1.5 seconds before it and 40 ms after.
+spec fn is_fair(is_voice: Bool, own: Track, other: Track, at: Int) -> Bool {
+  if is_voice { return not own.is_noise(at) }
+  not own.stands_out(at) or any near in 0..other.history.size {
+    at - 75 <= near <= at + 2 and other.history[near] > (own.history.get(at) else 0)
+  }
 }
 
 pub fn Detector.new() -> Detector { Detector {} }

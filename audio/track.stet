@@ -78,7 +78,7 @@ pub fn Track.add(edit self, level: Level) {
   @history = proof_only(@history + [level])
   if level > 0 { @extend_stretch(level) }
   @rooms = proof_only(@rooms + [@room.level])
-  if @frames.size >= steady_frames { @raise_background(steady_frames) }
+  if @frames.size >= steady_frames { @raise_background() }
 }
 
 // Makes every frame's background final. A lesson that's shorter than three seconds is taken whole.
@@ -87,7 +87,7 @@ pub fn Track.finish(edit self) {
   claim @is_valid() and @history == old @history and @settled() == @history.size
 
   @end_stretch()
-  if @frames.size < steady_frames { @raise_background(@frames.size) }
+  if @frames.size < steady_frames { @raise_background() }
 }
 
 fn Track.extend_stretch(edit self, level: Level) {
@@ -136,20 +136,20 @@ fn Track.raise_stretch(edit self, level: Level) {
   raise_to(edit @frames[@frames.size - @stretch..], level)
 }
 
-// Raises the newest frames' background to the level that they all hold.
-fn Track.raise_background(edit self, count: Size) {
-  proved require @matches_history() and count <= @frames.size
+// Raises the background of the last three seconds to the level that they hold.
+fn Track.raise_background(edit self) {
+  proved require @matches_history()
   claim @only_raises(old self) and @stretch == old @stretch and identical(@room, old @room)
-  claim if count == 150 {
-    start = @history.size - count
+  claim if @history.size >= 150 {
+    start = @history.size - 150
     every at in start..@history.size {
       if is_steady(@history, at, start) { not @frame(at).is_audible() }
     }
   }
 
-  first = @frames.size - count
+  first = max(@frames.size - steady_frames, 0)
   level = steady_level(@frames[first..])
-  prove @history[@history.size - count..] == @frames[first..].map(frame => frame.level)
+  prove @history[@first_kept() + first..] == @frames[first..].map(frame => frame.level)
   raise_to(edit @frames[first..], level)
 }
 

@@ -28,6 +28,22 @@ pub spec fn Track.is_noise(self, at: Int) -> Bool {
     or any floor in 1..=120 { @is_known_room(at, floor) }
 }
 
+// Returns whether frame `near` has a signal that's at least 10 dB below that of frame `at`.
+pub spec fn is_dip(levels: [Level], near: Int, at: Int) -> Bool {
+  0 <= near < levels.size and 0 <= at < levels.size and 0 < levels[near] <= levels[at] - 10
+}
+
+// Returns whether frame `at` is between two dips that are at most three seconds apart, as speech
+// is.
+pub spec fn is_between_dips(levels: [Level], at: Int, before: Int) -> Bool {
+  is_dip(levels, before, at) and any after in at..=before + 150 { is_dip(levels, after, at) }
+}
+
+// Returns whether frame `at` stands out from its room, and is at least -60 dBFS.
+pub spec fn Track.stands_out(self, at: Int) -> Bool {
+  any before in 0..at { is_between_dips(@history, at, before) and @history[at] >= 30 }
+}
+
 // The frames before this one aren't in a brief stretch that has yet to end.
 pub spec fn Track.settled(self) -> Int {
   if @stretch < steady_frames { @history.size - @stretch } else { @history.size }
@@ -45,13 +61,21 @@ spec fn Track.matches_history(self) -> Bool {
     and every at in @first_kept()..@history.size { @frame(at).level == @history[at] }
 }
 
-// Returns whether the frames are as they were, but for backgrounds that are higher.
+// Returns whether the frames are as they were, but for recent backgrounds that have risen no higher
+// than the quietest signal of the last three seconds.
 spec fn Track.only_raises(self, before: Track) -> Bool {
   @history == before.history
     and @rooms == before.rooms
     and @frames.size == before.frames.size
     and every at, frame in @frames {
-      frame.level == before.frames[at].level and frame.background >= before.frames[at].background
+      was = before.frames[at]
+      is_under_all = every recent in @frames.last_items(150) {
+        recent.level == 0 or frame.background <= recent.level
+      }
+
+      frame.level == was.level
+        and frame.background >= was.background
+        and (frame.background == was.background or (at >= @frames.size - 150 and is_under_all))
     }
 }
 
@@ -67,10 +91,24 @@ spec fn Track.remembers_room(self) -> Bool {
     }
 }
 
+// Returns whether no background has risen into a sound that has a dip on both sides, or that may
+// yet.
+spec fn Track.spares_speech(self) -> Bool {
+  every at in @first_kept()..@history.size {
+    every before in 0..at {
+      is_recent = is_dip(@history, before, at) and @history.size - before <= 150
+      if is_recent or is_between_dips(@history, at, before) {
+        @frame(at).background <= @history[at] - 10
+      }
+    }
+  }
+}
+
 // What holds between calls.
 pub spec fn Track.is_valid(self) -> Bool {
   @matches_history()
     and @remembers_room()
+    and @spares_speech()
     and @stretch <= @history.size
     and (every at in @history.size - @stretch..@history.size { @history[at] > 0 })
     and (every at in @first_kept()..@history.size {
