@@ -21,6 +21,12 @@ fn Side.has_own_voice(self, other: Side, at: Size) -> Bool {
   not (@echo is some(leak) and leak.explains(frame.level, other.track.frames, at))
 }
 
+// Returns whether frame `at` of the lesson is what this side's known echo predicts.
+spec fn Side.is_echo(self, other: Side, at: Int) -> Bool {
+  @echo is some(leak)
+    and leak.predicts(@track.frame(at).level, other.track.frames, at - @track.first_kept())
+}
+
 // Only the other's own voice is compared with this channel. When both sides leak, the rest of what
 // they send is an echo of this side, which would spoil the match.
 fn Side.measure_echo(edit self, other: Side, at: Size) {
@@ -100,6 +106,10 @@ fn Detector.judge_next(edit self) -> Voices {
   claim @judged == old @judged + 1 and @waiting == old @waiting - 1
   claim identical(@tutor.track, old @tutor.track) and identical(@student.track, old @student.track)
   claim @allows(result, old @judged)
+
+  // Nobody is credited with an echo that has been recognized.
+  claim not (result.tutor and @tutor.is_echo(@student, old @judged))
+  claim not (result.student and @student.is_echo(@tutor, old @judged))
 
   at = @tutor.track.frames.size - @waiting
   if @judged % fit_interval == 0 {

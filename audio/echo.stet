@@ -31,8 +31,19 @@ const margin_db = 6
 // apart when there's no delay.
 pub data Echo { delay: Size, loss_db: Int } where delay <= max_delay and loss_db > 0
 
+// Returns whether this level is what the echo would leave in frame `at`: it's quieter than an
+// audible source one delay earlier, and less than 6 dB above what's expected.
+pub spec fn Echo.predicts(self, level: Int, source: [Frame], at: Int) -> Bool {
+  source.get(at - @delay) is some(sound)
+    and sound.is_audible()
+    and level < sound.level
+    and level < sound.level - @loss_db + 6
+}
+
 // Returns whether the echo of the source could by itself be as loud as this level in frame `at`.
 pub fn Echo.explains(self, level: Level, source: [Frame], at: Size) -> Bool {
+  claim if @predicts(level, source, at) { result }
+
   // Nobody is silenced unless the other side has just been louder.
   claim if result {
     any near in 0..source.size { at - 75 <= near <= at + 2 and source[near].level > level }
