@@ -141,5 +141,6 @@ pub spec fn Conversation.is_valid(self) -> Bool {
     and @is_done_by(turn.speaker, turn.span.end_ms)
     and (every span in @undecided { @has_heard(listener, span) and @settings.is_brief(span) })
     and (every span in @undecided { span.end_ms > turn.span.end_ms })
+    and (every at in 1..@undecided.size { @undecided[at - 1].end_ms <= @undecided[at].start_ms })
     and (@undecided.is_empty() or @is_done_by(listener, @undecided[@undecided.size - 1].end_ms))
 }

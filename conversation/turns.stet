@@ -138,7 +138,7 @@ pub fn Conversation.hear(edit self, utterance: Utterance, edit ended: List<Turn>
 
 // Decides what an utterance is, once any turn that lapsed before it has been ended.
 fn Conversation.place(edit self, utterance: Utterance, edit ended: List<Turn>) {
-  proved require @is_valid()
+  proved require @is_valid() and every earlier in @heard { utterance.follows(earlier) }
 
   Utterance { speaker, span } = utterance
   edit turn = @current else return @add_speech(speaker, span)
@@ -243,6 +243,10 @@ fn Conversation.end_turn(edit self, edit ended: List<Turn>) {
 
 // Adds speech to its speaker's current turn, or begins one if nobody has the turn.
 fn Conversation.add_speech(edit self, speaker: Speaker, span: Span) {
+  proved require if @current is some(turn) {
+    turn.speaker == speaker and turn.span.end_ms <= span.start_ms
+  }
+
   edit turn = @current else {
     opening = @opening_of(speaker, span.start_ms)
     @current = Turn { speaker, span, opening, speech_ms: span.length_ms() }
