@@ -91,13 +91,7 @@ pub fn Detector.finish(edit self) -> List<Voices> {
   @tutor.track.finish()
   @student.track.finish()
   var voices = List<Voices>()
-  while @waiting > 0 {
-    invariant @judged == old @judged + voices.size
-    invariant every at, each in voices { @allows(each, old @judged + at) }
-
-    voices.push(@judge_next())
-  }
-
+  while @waiting > 0 { voices.push(@judge_next()) }
   voices
 }
 

@@ -174,10 +174,6 @@ fn steady_level(frames: [Frame]) -> Level {
   var quietest: Level = 0, with_signal = 0
   for at, frame in frames {
     invariant with_signal == frames[..at].count(each => each.level > 0)
-    invariant every each in frames[..at] {
-      each.level == 0 or (with_signal > 0 and quietest <= each.level)
-    }
-
     invariant with_signal == 0
       or (quietest > 0 and any each in frames[..at] { each.level == quietest })
 

@@ -129,6 +129,4 @@ pub proof fn a_bare_room_is_noise(track: Track, floor: Int, at: Int) {
   require track.is_valid() and 0 <= at < track.history.size and track.rooms[at] > 0
   require floor > 0, every level in track.history { level == 0 or floor <= level < floor + 6 }
   claim track.is_noise(at)
-
-  prove track.is_known_room(at, floor)
 }

@@ -126,10 +126,7 @@ fn Review.count_turns(edit self, ended: [Turn]) {
   claim @returned == old @returned + ended
   claim identical(@speech, old @speech) and identical(@conversation, old @conversation)
 
-  for at, turn in ended {
-    invariant @returned == old @returned + ended[..at]
-    invariant @speakers[0].are_of(:tutor, @returned) and @speakers[1].are_of(:student, @returned)
-
+  for turn in ended {
     count_turn(edit @speakers, turn, @returned)
     @returned = proof_only(@returned + [turn])
   }

@@ -70,21 +70,7 @@ pub fn Conversation.hear_all(edit self, utterances: [Utterance]) -> List<Turn> {
   }
 
   var ended = List<Turn>()
-  for at, utterance in utterances {
-    invariant @is_valid() and @settings == old @settings and @balances(ended, old self, [])
-    invariant @drops_nothing(ended, old self, [])
-    invariant every turn in ended { @is_over(turn) }
-    invariant every turn: Turn {
-      if (old self).is_over(turn) { @is_over(turn) }
-    }
-
-    invariant @heard == old @heard + utterances[..at]
-    invariant @heard_until_ms
-      == if at == 0 { old @heard_until_ms } else { utterances[at - 1].span.start_ms }
-
-    @hear(utterance, edit ended)
-  }
-
+  for utterance in utterances { @hear(utterance, edit ended) }
   ended
 }
 
@@ -181,10 +167,6 @@ pub fn Conversation.wait_until(edit self, now_ms: Ms, edit ended: List<Turn>) {
 
   @heard_until_ms = proof_only(now_ms)
   while @current is some(turn) and now_ms - turn.span.end_ms > @settings.longest_pause_ms {
-    invariant @is_valid() and every each in ended { @is_over(each) }
-    invariant @balances(ended, old self, old ended)
-    invariant @drops_nothing(ended, old self, old ended)
-
     @end_turn(edit ended)
   }
 }
@@ -197,13 +179,7 @@ pub fn Conversation.finish(edit self, edit ended: List<Turn>) {
   claim @drops_nothing(ended, old self, old ended)
   claim @heard == old @heard and @settings == old @settings
 
-  while @current is not none {
-    invariant @is_valid() and every turn in ended { @bears_out(turn) and @is_whole(turn) }
-    invariant @balances(ended, old self, old ended)
-    invariant @drops_nothing(ended, old self, old ended)
-
-    @end_turn(edit ended)
-  }
+  while @current is not none { @end_turn(edit ended) }
 }
 
 // Ends the current turn. If the listener has made any sounds since, those begin the next one.
