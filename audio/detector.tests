@@ -40,6 +40,14 @@ test "an echo is discounted from its first frame, in either direction" {
   expect detect(leak, voice) == heard.map(student => Voices { tutor: false, student })
 }
 
+test "an echo that rings on in the room is discounted until it has faded" {
+  voice = speech(20, 120, 200, 1, 85)
+  var leak = with_echo(List.filled(200, room), voice, 12, 6)
+  for at in 132..200 { leak[at] = max(leak[at - 1] - 2, room) }
+  expect leak[145] >= room + 10
+  expect not detect(voice, leak).any(each => each.student)
+}
+
 test "speech on top of an echo is heard" {
   tutor = speech(0, 400, 400, 1)
   voices = detect(tutor, with_echo(speech(250, 300, 400, 2), tutor, 12, 30))

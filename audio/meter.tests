@@ -34,6 +34,12 @@ test "a frame that's mostly a dropout has no signal" {
   expect levels_of(samples) == [60, 0, 60, 60]
 }
 
+test "a frame has a signal unless more than half of it is zeros" {
+  zeros = each(80, 81)
+  samples = List.filled_by(160, at => if at < zeros { i16(0) } else { 1000 })
+  expect (levels_of(samples)[0] > 0) == (zeros == 80)
+}
+
 test "frames don't drift when they aren't a whole number of samples" {
   expect levels_of(List.filled(110_250, i16(0)), 11_025).size == 500
   expect levels_of(List.filled(110_249, i16(0)), 11_025).size == 499
