@@ -58,6 +58,17 @@ spec fn Talker.is_valid_at(self, now_ms: Int) -> Bool {
     }
 }
 
+// Returns whether a step took in all of a sound that has lasted for 60 ms, and nothing without one.
+spec fn Talker.has_followed(self, before: Talker, now_ms: Int, is_voiced: Bool) -> Bool {
+  if not is_voiced {
+    return @sound_start_ms == now_ms and @latest == before.latest
+  }
+
+  if @sound_start_ms != before.sound_start_ms { return false }
+  if now_ms - @sound_start_ms < 60 { return @latest == before.latest }
+  @is_speaking and @latest.start_ms <= @sound_start_ms and @latest.end_ms == now_ms
+}
+
 pub type Speech {
   pub readonly now_ms: Ms = 0,
   pub readonly talk_time: TalkTime = TalkTime {},
@@ -129,7 +140,9 @@ pub fn Speech.advance(edit self, now_ms: Ms, voices: Voices) -> List<Utterance> 
   // Only the lesson's last step may be shorter than a frame.
   proved require @now_ms % frame_ms == 0 and now_ms <= @now_ms + frame_ms
   proved require @is_running()
-  claim @is_running()
+  claim @is_running() and @now_ms == now_ms
+  claim @tutor.has_followed(old @tutor, now_ms, voices.tutor)
+  claim @student.has_followed(old @student, now_ms, voices.student)
   claim @released == old @released + result and in_order(@released)
   claim old @released_until_ms() <= @released_until_ms() <= now_ms
   claim every utterance in @released { utterance.span.end_ms <= now_ms }
@@ -154,6 +167,7 @@ fn Speech.listen(edit self, speaker: Speaker, now_ms: Ms, is_voiced: Bool) {
   proved require @talk_time.length_ms == max(@now_ms - counting_lag_ms, 0)
   proved require @talker(speaker).is_valid_at(@now_ms) and @keeps_order()
   claim @talker(speaker).is_valid_at(now_ms) and @keeps_order()
+  claim @talker(speaker).has_followed((old self).talker(speaker), now_ms, is_voiced)
   claim @due_ms(:tutor) == (old self).due_ms(:tutor)
     and @due_ms(:student) == (old self).due_ms(:student)
   claim @talker(speaker.other()) == (old self).talker(speaker.other())
