@@ -69,14 +69,33 @@ Samples aren't stored. Each 20 ms becomes one loudness number, and the last six 
 
 ## What's proved
 
+The proofs cover calls that return. Indexes and arithmetic are checked at run time where they aren't proved.
+
+**Time and calls**
+
 - Tutor-only, student-only, shared and silent time add up exactly to the length that's reported. After finishing, that's the length of the audio that both sides pushed, rounded down to a millisecond.
-- The time totals never go past the audio that has arrived from both sides, and are less than 3.3 seconds behind it. `finish` is refused exactly when a side is short or the lesson has already finished, and a refused call changes nothing.
-- Until a speaker has paused for too long, the other's brief sound doesn't end their turn, and they carry on with the same turn afterward. Longer speech in that time gets a turn of its own. Finding where each sound begins and ends is only tested.
-- The echo test only discounts a sound if the other side was louder between 1.5 seconds before it and 40 ms after.
+- The time totals never go past the audio that has arrived from both sides, and are less than 3.3 seconds behind it. No turn, hesitation or murmur goes past it either. A push by the side that's level or ahead returns no turn and changes no total.
+- Each speaker's totals are exactly those of the turns that have been returned.
+- `shortfall` says which side is behind, and by exactly how many samples. `finish` is refused exactly when a side is short or the lesson has already finished, and says which. After either kind of finish, further pushes and finishes are refused. A refused call changes nothing.
+
+**Turns.** These hold for the whole lesson, of the utterances that were found in it. An utterance is speech with no gap longer than those between words. Finding where each begins and ends is only tested.
+
+- A murmur never ends a turn. If a speaker carries on within the longest pause and that's a new turn, then the other person had first begun something longer than a murmur, which lasted at least to the old turn's end. Audio that arrives later can't make that false of a turn that was already returned.
+- Until a speaker has paused for too long, the other's longer speech gets a turn of its own. Whatever is listed as a murmur was the listener's, and was brief.
+- By the finish, every utterance is inside one of its speaker's turns or is listed as a murmur. Each person's `speech_ms` and murmurs add up exactly to their time alone plus the shared time, which is the length of their utterances.
+
+**Voices.** These hold from each frame's loudness to the decision whether it's a voice. Measuring that loudness, and passing each side's loudness and decisions along, are only tested.
+
+- A frame is never a voice if it's less than 10 dB above the quietest signal of some three seconds around it, even if a third of them are zeros.
+- A room has been heard after three seconds without zeros, and is never forgotten. Wherever zeros fall, a frame is then never a voice if it's less than 10 dB above the quietest signal within three seconds of it, provided that the remembered room stays at that level or less than 6 dB above it. So a side that sends only zeros, and noise that varies by less than 6 dB, has no voice from then on.
+- A frame of at least -60 dBFS is always a voice if it's between two moments of signal that are 10 dB quieter and at most three seconds apart, unless the other side was louder between 1.5 seconds before it and 40 ms after. Only such a louder sound lets the echo test discount anything.
+- While an echo is known, a frame is never a voice if it's quieter than the other side's audible sound one delay earlier, and less than 6 dB above the echo expected of that. Recognizing the echo is only tested.
+
+**What's kept.** Each side keeps at most six seconds of loudness numbers, and three more for its room. Only the side that's ahead has others waiting, one for each frame of its lead, and none once the lesson is finished. That no samples are stored is plain from the types, but no claim says so, and the memory above was measured by hand.
 
 ## What's only tested
 
-Hearing speech over noise, remembering a room through zeros, recognizing echoes, which of the four totals each moment goes to, hesitations, reply delays, each speaker's totals, and that chunking makes no difference. Indexes and arithmetic are checked at run time where they aren't proved.
+Besides the jobs named above: hearing a room in pieces or following one that changes, noise in a lesson of under three seconds, an echo's ringing, how much of the talk time is shared, where a turn begins, hesitations and reply delays. That chunking makes no difference is tested on drawn lessons with echoes and mutes.
 
 **The tests use synthetic voices, and no recordings of people,** so try it on real lessons before relying on its thresholds. It goes by loudness alone, which has limits:
 
@@ -88,4 +107,4 @@ Hearing speech over noise, remembering a room through zeros, recognizing echoes,
 
 ## Layout
 
-`talktime.stet` has the calls, `audio/` decides whose voice is in each frame, and `conversation/` makes turns and totals of that. `hosts/rust/` is the caller, whose tests `test/hosts.sh` runs. NOTES.md has the open questions and the finer rules.
+`talktime.stet` has the calls, `audio/` decides whose voice is in each frame, and `conversation/` makes turns and totals of that. The two `_rules.stet` files define the terms that the claims use, and `proofs/` has saved proofs. `hosts/rust/` is the caller, whose tests `test/hosts.sh` runs. NOTES.md has the open questions and the finer rules.
