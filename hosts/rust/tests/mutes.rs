@@ -161,3 +161,18 @@ fn an_echo_that_was_recognized_before_a_mute_is_not_speech_after_it() {
     let script = [unprompted(Speaker::Tutor, 1.0..15.0), reply(Speaker::Student, 16.0..16.5, 1.0)];
     check(20.0, &[1.0..15.0], student, &script);
 }
+
+#[test]
+fn hiss_is_not_talk_when_dropouts_decode_to_a_constant() {
+    let student = |student: &mut Microphone, _: &Microphone, rng: &mut Rng| {
+        student.add_noise(0.0..30.0, -50.0, rng);
+        for second in 5..29 {
+            let start = second as f64 + rng.between(0.0, 0.3);
+            let lost = student.indexes(start..start + 0.06);
+
+            // A-law has no zero, so its silence decodes to 8.
+            student.samples[lost].fill(8.0 / 32768.0);
+        }
+    };
+    check(30.0, &[1.0..28.0], student, &[unprompted(Speaker::Tutor, 1.0..28.0)]);
+}
