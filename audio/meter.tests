@@ -40,6 +40,22 @@ test "a frame has a signal unless more than half of it is zeros" {
   expect (levels_of(samples)[0] > 0) == (zeros == 80)
 }
 
+type Offset = Int where 0 <= it <= 320
+
+test "no dropout passes for a quieter room, whatever value it holds" (
+  start: Offset,
+  length: Offset,
+  value: i16,
+) {
+  var samples = tone(1100.0, 1500.0, 8000, 800)
+  samples[start..start + length].fill(value)
+  for at, level in levels_of(samples) {
+    lost = max(min(start + length, 160 * (at + 1)) - max(start, 160 * at), 0)
+    expect level == 0 or level >= 57
+    expect level > 0 or lost >= 75
+  }
+}
+
 test "frames don't drift when they aren't a whole number of samples" {
   expect levels_of(List.filled(110_250, i16(0)), 11_025).size == 500
   expect levels_of(List.filled(110_249, i16(0)), 11_025).size == 499
