@@ -36,11 +36,29 @@ fn HighPass.drop_residue(edit self) {
 }
 
 // Sums over the part of a frame that has arrived.
-type Frame { energy: F64 = 0.0, samples: Size = 0, zeros: Size = 0 }
+type Frame {
+  energy: F64 = 0.0,
+  samples: Size = 0,
+  zeros: Size = 0,
+  // The latest sample, how many in a row have had its value, and the longest such run.
+  latest: i16 = 0,
+  run: Size = 0,
+  longest_run: Size = 0,
+}
+
+fn Frame.add(edit self, sample: i16, filtered: F64) {
+  @energy += filtered * filtered
+  @samples += 1
+  @zeros += Int(sample == 0)
+  @run = if sample == @latest { @run + 1 } else { 1 }
+  @latest = sample
+  @longest_run = max(@longest_run, @run)
+}
 
 fn Frame.level(self) -> Level {
-  // What's left of a frame that a dropout cut into would pass for a quieter room.
-  if 2 * @zeros > @samples { return 0 }
+  // What's left of a frame that a dropout cut into would pass for a quieter room. Not every
+  // dropout is zeros: A-law's silence decodes to 8, and some decoders hold their last sample.
+  if 2 * max(@zeros, @longest_run) > @samples { return 0 }
   (10.0 * (@energy / F64(@samples)).log10()).round().to_int_clamped(0, 120)
 }
 
@@ -65,10 +83,7 @@ pub fn Meter.push(edit self, samples: [i16], edit levels: Deque<Level>) {
   claim levels.size - old levels.size == @frames - old @frames
 
   for sample in samples {
-    filtered = @filters[1].apply(@filters[0].apply(F64(sample)))
-    @frame.energy += filtered * filtered
-    @frame.samples += 1
-    @frame.zeros += Int(sample == 0)
+    @frame.add(sample, filtered: @filters[1].apply(@filters[0].apply(F64(sample))))
     @received += 1
 
     // Frames are measured from the lesson's start, so they don't drift at a rate such as 11,025,
