@@ -109,6 +109,14 @@ impl Microphone {
         self.samples[indexes].fill(0.0);
     }
 
+    /// Mutes without a click, by fading out just before this time and in just after it.
+    pub fn mute_softly(&mut self, time: Range<f64>, fade_s: f64) {
+        for at in self.indexes(time.start - fade_s..time.end + fade_s) {
+            let now = at as f64 / self.rate as f64;
+            self.samples[at] *= ((time.start - now).max(now - time.end) / fade_s).clamp(0.0, 1.0);
+        }
+    }
+
     fn mix(&mut self, start: usize, sound: &[f64], level_db: f64) {
         let scale = amplitude(level_db) * (sound.len() as f64 / energy(sound)).sqrt();
         self.add_scaled(start, sound, scale);

@@ -176,3 +176,21 @@ fn hiss_is_not_talk_when_dropouts_decode_to_a_constant() {
     };
     check(30.0, &[1.0..28.0], student, &[unprompted(Speaker::Tutor, 1.0..28.0)]);
 }
+
+#[test]
+fn a_word_between_mutes_that_fade_is_timed_by_the_word() {
+    for fade_s in [0.02, 0.05, 0.1] {
+        let student = |student: &mut Microphone, _: &Microphone, rng: &mut Rng| {
+            student.add_noise(0.0..20.0, -50.0, rng);
+            student.add_speech(14.0..14.5, -28.0, rng);
+            for time in [4.0..5.51, 7.01..13.41, 15.21..19.0] {
+                student.mute_softly(time, fade_s);
+            }
+        };
+        let script = [
+            Expected { hesitations: vec![5.0..7.5], ..unprompted(Speaker::Tutor, 1.0..12.0) },
+            reply(Speaker::Student, 14.0..14.5, 2.0),
+        ];
+        check(20.0, &[1.0..5.0, 7.5..12.0], student, &script);
+    }
+}
