@@ -141,6 +141,27 @@ test "chunks make no difference to any lesson, whether or not it has echoes" (
     == review_of(sides[0], sides[1], rate)
 }
 
+// A mute that fades out and in, and how long the microphone is then open. These are in samples.
+type Fade = Int where 1 <= it <= 800
+type Stretch = Int where 320 <= it <= 12_000
+data Mute { fade_out: Fade, zeros: Stretch, fade_in: Fade, open: Stretch }
+type Mutes = List<Mute> where it.size <= 5
+
+test "a known room's hiss is never talk, however its mutes fade" (mutes: Mutes, seed: u64) {
+  var percents = List.filled(25_000, 100)
+  for Mute { fade_out, zeros, fade_in, open } in mutes {
+    percents.append(List.filled_by(fade_out, at => 100 - 100 * at / fade_out))
+    percents.grow_by(zeros, 0)
+    percents.append(List.filled_by(fade_in, at => 100 * at / fade_in))
+    percents.grow_by(open, 100)
+  }
+
+  var rng = random.new(seed)
+  hiss = percents.map(percent => i16((rng.below(601) - 300) * percent / 100))
+  time = review_of(hiss, hiss).totals.time
+  expect time.silent_ms == time.length_ms
+}
+
 test "nothing is counted while one side's audio hasn't arrived" {
   var lesson = new_lesson()
   update = lesson.push(each(Speaker.all), audio("#####" + ".".repeat(60), 1))
