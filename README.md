@@ -55,8 +55,8 @@ fn main() -> Result<(), Box<dyn std::error::Error>> {
 }
 ```
 
-- Both sides use one sample rate, from 8 to 384 kHz, and start at the same moment. For a mute or a gap that you know was silent, push zeros. A room that has been heard for three seconds is remembered through them, so its noise isn't speech when it comes back.
-- Results wait for the slower side, and trail it by about 3.3 seconds. `shortfall` says who's behind.
+- Both sides use one sample rate, from 8 to 384 kHz, and start at the same moment. For a mute or a gap that you know was silent, push zeros. A room that has been heard for three seconds is remembered through them, so its noise isn't speech when it comes back, even if the sender fades out and in around them.
+- Results wait for the slower side, and trail it by about 3.4 seconds. `shortfall` says who's behind.
 - `finish` is refused while one side is short. Push the rest, or call `finish_at_shorter` to end the lesson where that side's audio does.
 
 | Setting | Default | Meaning |
@@ -74,7 +74,7 @@ The proofs cover calls that return. Indexes and arithmetic are checked at run ti
 **Time and calls**
 
 - Tutor-only, student-only, shared and silent time add up exactly to the length that's reported. After finishing, that's the length of the audio that both sides pushed, rounded down to a millisecond.
-- The time totals never go past the audio that has arrived from both sides, and are less than 3.3 seconds behind it. No turn, hesitation or murmur goes past it either. A push by the side that's level or ahead returns no turn and changes no total.
+- The time totals never go past the audio that has arrived from both sides, and are less than 3.4 seconds behind it. No turn, hesitation or murmur goes past it either. A push by the side that's level or ahead returns no turn and changes no total.
 - Each speaker's totals are exactly those of the turns that have been returned.
 - `shortfall` says which side is behind, and by exactly how many samples. `finish` is refused exactly when a side is short or the lesson has already finished, and says which. After either kind of finish, further pushes and finishes are refused. A refused call changes nothing.
 
@@ -84,14 +84,14 @@ The proofs cover calls that return. Indexes and arithmetic are checked at run ti
 - Until a speaker has paused for too long, the other's longer speech gets a turn of its own. Whatever is listed as a murmur was the listener's, and was brief.
 - By the finish, every utterance is inside one of its speaker's turns or is listed as a murmur. Each person's `speech_ms` and murmurs add up exactly to their time alone plus the shared time, which is the length of their utterances.
 
-**Voices.** These hold from each frame's loudness to the decision whether it's a voice. Measuring that loudness, and passing each side's loudness and decisions along, are only tested.
+**Voices.** These hold from each frame's loudness to the decision whether it's a voice. Measuring that loudness, and passing each side's loudness and decisions along, are only tested. So is recognizing the fade around a mute, which counts as zeros here, but nothing as loud as the remembered room is ever taken for one.
 
 - A frame is never a voice if it's less than 10 dB above the quietest signal of some three seconds around it, even if a third of them are zeros.
 - A room has been heard after three seconds without zeros, and is never forgotten. Wherever zeros fall, a frame is then never a voice if it's less than 10 dB above the quietest signal within three seconds of it, provided that the remembered room stays at that level or less than 6 dB above it. So a side that sends only zeros, and noise that varies by less than 6 dB, has no voice from then on.
 - A frame of at least -60 dBFS is always a voice if it's between two moments of signal that are 10 dB quieter and at most three seconds apart, unless the other side was louder between 1.5 seconds before it and 40 ms after. Only such a louder sound lets the echo test discount anything.
 - While an echo is known, a frame is never a voice if it's quieter than the other side's audible sound one delay earlier, and less than 6 dB above the echo expected of that. Recognizing the echo is only tested.
 
-**What's kept.** Each side keeps at most six seconds of loudness numbers, and three more for its room. Only the side that's ahead has others waiting, one for each frame of its lead, and none once the lesson is finished. That no samples are stored is plain from the types, but no claim says so, and the memory above was measured by hand.
+**What's kept.** Each side keeps at most six seconds of loudness numbers, and three more for its room. Up to 100 ms more wait to see whether they're a fade. Only the side that's ahead has others waiting, one for each frame of its lead, and none wait once the lesson is finished. That no samples are stored is plain from the types, but no claim says so, and the memory above was measured by hand.
 
 ## What's only tested
 

@@ -4,6 +4,7 @@
 // the detector decides whose own voice is in it, and the review groups those frames into turns.
 
 import ./audio/detector { Detector }
+import ./audio/fades { Fades, fade_frames }
 import ./audio/meter { Level, Meter, SampleRate, frame_ms }
 import ./audio/track { steady_frames }
 import ./conversation/review { Review, Totals }
@@ -37,10 +38,50 @@ Refusal is Shown {
   }
 }
 
-// One side's audio, as the levels of the frames that the other side hasn't reached yet.
-type Channel { meter: Meter, levels: Deque<Level> = Deque() }
+// One side's audio, as the levels of the frames that the detector hasn't been given yet.
+type Channel { meter: Meter, levels: Deque<Level> = Deque(), fades: Fades = Fades.new() }
 
 fn Channel.push(edit self, samples: [i16]) { @meter.push(samples, edit @levels) }
+
+// Removes the oldest level and returns it, or 0 if it's part of a fade.
+fn Channel.next(edit self, room: Level) -> Level {
+  require not @levels.is_empty()
+  claim @levels.size == old @levels.size - 1 and identical(@meter, old @meter)
+
+  level = @levels[0]
+  @levels.pop_front()
+  @fades.trim(level, @levels, room)
+}
+
+// Gives the detector both sides' next frame, and returns any frame that it can now judge.
+fn detect_next(edit detector: Detector, edit tutor: Channel, edit student: Channel) -> Voices? {
+  (tutors_room, students_room) = detector.rooms()
+  detector.add(tutor.next(tutors_room), student.next(students_room))
+}
+
+// Judges every frame that both sides have left, and drops the rest of the longer side's.
+fn detect_rest(
+  edit detector: Detector,
+  edit tutor: Channel,
+  edit student: Channel,
+) -> List<Voices> {
+  claim result.size == old (detector.waiting + min(tutor.levels.size, student.levels.size))
+  claim identical(tutor.meter, old tutor.meter) and identical(student.meter, old student.meter)
+
+  // What was sent after the end mustn't decide whether the last frames were a fade.
+  frames = min(tutor.levels.size, student.levels.size)
+  while tutor.levels.size > frames { tutor.levels.pop_back() }
+  while student.levels.size > frames { student.levels.pop_back() }
+
+  var judged = List<Voices>()
+  for done in 0..frames {
+    invariant judged.size + detector.waiting == old detector.waiting + done
+
+    if detect_next(edit detector, edit tutor, edit student) is some(voices) { judged.push(voices) }
+  }
+
+  judged + detector.finish()
+}
 
 // One lesson's analysis, from its first sample until it's finished.
 pub type Lesson {
@@ -68,8 +109,8 @@ pub type Lesson {
   claim every pub method {
     @review.conversation.settings == old @review.conversation.settings
   }
-  // Levels are only kept in a channel while they wait for the other side.
-  claim @tutor.levels.is_empty() or @student.levels.is_empty()
+  // But for the last 100 ms, levels are only kept in a channel while they wait for the other side.
+  claim min(@tutor.levels.size, @student.levels.size) <= 100 / frame_ms
   claim if @is_finished { @tutor.levels.is_empty() and @student.levels.is_empty() }
 
 // How many samples this side has pushed.
@@ -105,7 +146,7 @@ export fn Lesson.new(sample_rate: SampleRate, settings: Settings) -> Lesson {
 }
 
 // Adds one side's next mono samples, of which there may be any number. For a stretch that's known
-// to be silent, such as a mute, push zeros. The totals stay about 3.3 seconds behind whichever side
+// to be silent, such as a mute, push zeros. The totals stay about 3.4 seconds behind whichever side
 // has pushed less.
 export fn Lesson.push(edit self, speaker: Speaker, samples: [i16]) -> Update fails Refusal {
   claim fails == old @is_finished
@@ -123,7 +164,7 @@ export fn Lesson.push(edit self, speaker: Speaker, samples: [i16]) -> Update fai
   // The totals add up, and keep close behind the slower side without ever passing it.
   claim if succeeds { result.totals == @totals() and result.totals.time.adds_up() }
   claim if succeeds {
-    @arrived_ms() - 3300 < result.totals.time.length_ms <= @arrived_ms()
+    @arrived_ms() - 3400 < result.totals.time.length_ms <= @arrived_ms()
   }
 
   // No turn reaches into audio that one side has yet to push, and running further ahead of the
@@ -140,7 +181,7 @@ export fn Lesson.push(edit self, speaker: Speaker, samples: [i16]) -> Update fai
   if @is_finished { fail :already_finished }
 
   prove if is_ahead {
-    (if speaker is :tutor { @student.levels } else { @tutor.levels }).is_empty()
+    (if speaker is :tutor { @student.levels } else { @tutor.levels }).size <= fade_frames
   }
 
   match speaker {
@@ -149,9 +190,9 @@ export fn Lesson.push(edit self, speaker: Speaker, samples: [i16]) -> Update fai
   }
 
   var turns = List<Turn>()
-  while @tutor.levels.first() is some(tutor) and @student.levels.first() is some(student) {
+  while min(@tutor.levels.size, @student.levels.size) > fade_frames {
     invariant if is_ahead {
-      (@tutor.levels.is_empty() or @student.levels.is_empty())
+      min(@tutor.levels.size, @student.levels.size) <= fade_frames
         and turns.is_empty()
         and identical(@review, old @review)
     }
@@ -159,9 +200,7 @@ export fn Lesson.push(edit self, speaker: Speaker, samples: [i16]) -> Update fai
     invariant @returned() == (old self).returned() + turns
     invariant every turn in turns { turn.is_over_by(@review.speech.now_ms) }
 
-    @tutor.levels.pop_front()
-    @student.levels.pop_front()
-    if @detector.add(tutor, student) is some(voices) {
+    if detect_next(edit @detector, edit @tutor, edit @student) is some(voices) {
       turns.append(@review.advance(@review.speech.now_ms + frame_ms, voices))
     }
   }
@@ -229,7 +268,7 @@ export fn Lesson.finish_at_shorter(edit self) -> Update fails Refusal {
   if @is_finished { fail :already_finished }
 
   var turns = List<Turn>()
-  judged = @detector.finish()
+  judged = detect_rest(edit @detector, edit @tutor, edit @student)
   for voices in judged {
     invariant @returned() == (old self).returned() + turns
     invariant every turn in turns { turn.is_over_by(@review.speech.now_ms) }

@@ -192,6 +192,16 @@ test "finishing at the shorter side leaves out the rest of the longer" {
   expect update.totals.time.length_ms == 2512 and update.turns[1].span.end_ms == 2512
 }
 
+test "zeros after the lesson's end don't make a fade of its last word" {
+  fan = audio("#".repeat(16), 1).map(sample => 4 * sample)
+  (longer, shorter) = (fan + audio("....##_", 2), audio(".".repeat(22), 3))
+  speaker = each(Speaker.all)
+  var lesson = new_lesson()
+  _ = lesson.push(speaker, longer)
+  _ = lesson.push(speaker.other(), shorter)
+  expect lesson.finish_at_shorter().turns.map(turn => turn.span.end_ms) == [4400]
+}
+
 test "finishing lets go of the levels that were waiting for the other side" {
   var lesson = new_lesson()
   _ = lesson.push(each(Speaker.all), audio(tutor_script, 1))

@@ -66,6 +66,11 @@ spec fn is_fair(is_voice: Bool, own: Track, other: Track, at: Int) -> Bool {
 
 pub fn Detector.new() -> Detector { Detector {} }
 
+// Returns the levels of the tutor's room and the student's, or 0 for one that hasn't been heard.
+pub fn Detector.rooms(self) -> (Level, Level) {
+  (@tutor.track.room.level, @student.track.room.level)
+}
+
 // Adds both channels' levels for one frame, and judges the oldest waiting frame if it's ready.
 pub fn Detector.add(edit self, tutor: Level, student: Level) -> Voices? {
   claim (result is not none) == (old @waiting + 1 >= steady_frames)

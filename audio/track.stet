@@ -42,7 +42,7 @@ pub fn Frame.is_audible(self) -> Bool {
 
 pub type Track {
   pub readonly frames: List<Frame> = [],
-  room: Room = Room.new(),
+  pub readonly room: Room = Room.new(),
   // How many of the newest frames in a row have a signal.
   stretch: Size = 0,
   // Every level that has been added. The claims number frames by their place in this.

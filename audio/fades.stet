@@ -1,0 +1,39 @@
+// Counts the fades around a mute or a dropout as part of its zeros.
+//
+// Many senders fade out and in so that the cut doesn't click. Those frames would pass for a quieter
+// room, which the real room's noise would then stand out from.
+
+import ./meter { Level }
+
+// A fade out is recognized from this many frames before its zeros, which is 100 ms.
+pub const fade_frames = 5
+
+pub type Fades {
+  // The latest level, if it was zeros or has been rising ever since.
+  rising_from: Level? = none,
+}
+
+pub fn Fades.new() -> Fades { Fades {} }
+
+// Takes the next level and those that follow it. Returns 0 if it's part of a fade between the room
+// and zeros, and otherwise the level itself.
+pub fn Fades.trim(edit self, level: Level, following: Deque<Level>, room: Level) -> Level {
+  // Nothing is lost that's as loud as the room, or before a room has been heard.
+  claim result == level or (result == 0 and level < room)
+
+  is_rising = @rising_from is some(before) and before < level
+  @rising_from = if level == 0 or is_rising { level } else { none }
+  if level < room and (is_rising or falls_to_zeros(level, following)) { 0 } else { level }
+}
+
+fn falls_to_zeros(level: Level, following: Deque<Level>) -> Bool {
+  var before = level
+  for at in 0..fade_frames {
+    next = following.get(at) else return false
+    if next == 0 { return true }
+    if next >= before { return false }
+    before = next
+  }
+
+  false
+}
