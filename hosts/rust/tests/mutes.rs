@@ -194,3 +194,24 @@ fn a_word_between_mutes_that_fade_is_timed_by_the_word() {
         check(20.0, &[1.0..5.0, 7.5..12.0], student, &script);
     }
 }
+
+#[test]
+fn an_echo_that_a_noise_gate_chops_up_is_not_speech() {
+    for seed in 0..10 {
+        // The first sentence's echo gets through the gate, and only the peaks of the softer ones do.
+        let mut rng = Rng::new(seed);
+        let [mut tutor, mut student] = [(); 2].map(|_| Microphone::new(RATE, 30.0));
+        tutor.add_speech(1.0..5.0, -16.0, &mut rng);
+        tutor.add_speech(6.0..28.0, -24.0, &mut rng);
+        student.add_echo(&tutor, 0.0..30.0, Leak { delay_s: 0.3, loss_db: 15.0, reverb_s: 0.3 });
+        for packet in student.samples.chunks_mut(RATE / 100) {
+            if packet.iter().all(|x| x.abs() < 0.025) {
+                packet.fill(0.0);
+            }
+        }
+
+        let review = review_of(&tutor, &student).unwrap();
+        let time = &review.totals.time;
+        assert_eq!(time.student_only_ms + time.shared_ms, 0, "seed {seed} gave\n{review}");
+    }
+}
