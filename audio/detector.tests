@@ -113,3 +113,20 @@ test "an echo is forgotten once it stops, on a sender that cuts out all but spee
   voices = detect(tutor, own.map(level => if level > room { level } else { 0 }))
   expect voices.map(each => each.student) == List.filled_by(600, at => 500 <= at < 530)
 }
+
+type Softer = Int where 0 <= it <= 25
+type Sentences = List<(Softer, Length)> where it.size <= 5
+
+test "a known echo is discounted however much of it a noise gate cuts out" (
+  sentences: Sentences,
+  seed: u64,
+) {
+  var tutor = speech(0, 120, 130, seed, 85)
+  for (softer, length) in sentences {
+    tutor.append(speech(0, 2 * length, 2 * length + 10, seed +% u64(tutor.size), 85 - softer))
+  }
+
+  leak = with_echo(List.filled(tutor.size, room), tutor, 12, 15)
+  gated: List<Level> = leak.map(level => if level >= 54 { level } else { 0 })
+  expect not detect(tutor, gated).any(each => each.student)
+}
