@@ -4,7 +4,7 @@
 - **Is a quick "Yes." a reply or a murmur?** Loudness can't tell it from "mm-hm". The spec says that a murmur never ends a turn, so a brief sound is a murmur whenever the other person carries on within the longest pause, and a reply otherwise. A beginner's first few separate words are murmurs too if the tutor speaks again that soon. Talk time is the same either way.
 - **Do murmurs count as talk time?** They do here, so "mm-hm" over the other's voice is shared time. Their length is also reported by itself.
 - **How long is a lesson whose channels end at different points?** The library doesn't guess. It refuses to finish until the caller supplies the rest, or asks to end where the shorter channel does.
-- **Do zeros show that an echo has stopped?** Not once that side's room has been heard, since they're then taken for a mute. So if such a side puts on headphones and only sends audio while they speak, their old echo may still be expected, and speech that's hardly louder than it may be missed.
+- **Do zeros show that an echo has stopped?** Not once that side's room has been heard, since they're then taken for a mute. So if such a side puts on headphones and only sends audio while they speak, their old echo may still be expected, and speech that's hardly louder than it may be missed. On a side with no room they do, but only after three seconds of nothing else, during speech as loud as that whose echo used to come through, since a noise gate may cut out most of an echo.
 - **Is there a limit to how far one side may run ahead?** Not here. Its samples aren't kept, but a loudness number for each 20 ms of its lead is, until the other side catches up or the lesson is finished. Dropping those would lose speech, or assume that the late side was silent.
 
 ## Rules that always hold

@@ -28,8 +28,9 @@ pub const longest_echo = max_delay + tail_frames
 const margin_db = 6
 
 // The delay is in frames. An echo is always quieter than its source, which is how the two are told
-// apart when there's no delay.
-pub data Echo { delay: Size, loss_db: Int } where delay <= max_delay and loss_db > 0
+// apart when there's no delay. `source_level` is the median of the sounds whose echo was heard.
+pub data Echo { delay: Size, loss_db: Int, source_level: Level }
+  where delay <= max_delay and loss_db > 0
 
 // Returns whether this level is what the echo would leave in frame `at`: it's quieter than an
 // audible source one delay earlier, and less than 6 dB above what's expected.
@@ -80,17 +81,19 @@ fn fit(sounds: [Sound], target: [Frame]) -> Echo? {
   }
 
   delay = try best
-  var losses = List<Int>()
+  var losses = List<Int>(), sources = List<Int>()
   for sound in sounds {
     if target.get(sound.at + delay) is some(heard) and heard.is_audible() {
       losses.push(sound.level - heard.level)
+      sources.push(sound.level)
     }
   }
 
-  losses.sort()
-  loss_db = try losses.get(losses.size / 2)
-  if loss_db > 0 { Echo { delay, loss_db } } else { none }
+  loss_db = try median(losses)
+  if loss_db > 0 { Echo { delay, loss_db, source_level: try median(sources) } } else { none }
 }
+
+fn median(values: [Int]) -> Int? { values.sorted().get(values.size / 2) }
 
 // Returns how surely the target follows the sounds at this delay. It's Fisher's z score of their
 // levels' correlation, so a few syllables have to match far more closely than a sentence does.
@@ -119,11 +122,16 @@ fn match_strength(sounds: [Sound], target: [Frame], delay: Size) -> F64 {
 // Returns whether echoes that should have been audible are mostly missing, as they are once someone
 // puts on headphones. Speech on top of an echo only makes it louder, so it can't cause this.
 fn Echo.is_gone(self, sounds: [Sound], target: [Frame]) -> Bool {
+  is_all_zeros = target.all(frame => frame.level == 0)
   var due = 0, missing = 0
   for sound in sounds {
     heard = target.get(sound.at + @delay) else break
     faintest = sound.level - @loss_db - margin_db
     if heard.is_muted or faintest <= heard.background { continue }
+
+    // A noise gate may cut out most of an echo that's still there. So zeros only count if nothing
+    // has come through lately, and for a sound as loud as those whose echo did.
+    if heard.level == 0 and not (is_all_zeros and sound.level >= @source_level) { continue }
     due += 1
     missing += Int(heard.level < faintest)
   }
