@@ -125,3 +125,38 @@ test "each utterance is in one of its speaker's turns, or is a brief murmur" (li
   expect utterances.sum(utterance => utterance.span.length_ms())
     == turns.sum(turn => turn.speech_ms + turn.murmurs.sum(murmur => murmur.length_ms()))
 }
+
+// The utterances that a turn is made of.
+fn parts_of(turn: Turn, utterances: [Utterance]) -> List<Span> {
+  own = utterances.filter(each => each.speaker == turn.speaker).map(each => each.span)
+  own.filter(part => turn.span.overlap(part) == part)
+}
+
+test "a turn's span, hesitations and reply delay are those of what was said" (lines: List<Line>) {
+  utterances = utterances_of(lines)
+  var before: Turn? = none
+  for turn in turns_of(utterances) {
+    parts = parts_of(turn, utterances)
+    expect turn.span == span(parts[0].start_ms, parts[parts.size - 1].end_ms)
+
+    pauses = List.filled_by(parts.size - 1, at => span(parts[at].end_ms, parts[at + 1].start_ms))
+    expect pauses.all(pause => pause.length_ms() <= 3000)
+    expect turn.hesitations == pauses.filter(pause => pause.length_ms() >= 500)
+
+    if turn.opening is :interjection {
+      expect utterances.any(other => {
+        other.speaker != turn.speaker and other.span.overlap(turn.span) == turn.span
+      })
+
+      continue
+    }
+
+    if before is some(last) and last.speaker != turn.speaker {
+      expect turn.opening == :reply(turn.span.start_ms - last.span.end_ms)
+    } else {
+      expect turn.opening == :unprompted
+    }
+
+    before = turn
+  }
+}
