@@ -215,3 +215,17 @@ fn an_echo_that_a_noise_gate_chops_up_is_not_speech() {
         assert_eq!(time.student_only_ms + time.shared_ms, 0, "seed {seed} gave\n{review}");
     }
 }
+
+#[test]
+fn a_word_that_begins_at_the_unmute_is_heard_though_a_fan_has_stopped() {
+    for level_db in (-46..=-28).step_by(3) {
+        let student = |student: &mut Microphone, _: &Microphone, rng: &mut Rng| {
+            student.add_noise(0.0..5.0, -40.0, rng);
+            student.add_noise(10.0..15.0, -68.0, rng);
+            student.add_speech(10.0..10.4, level_db as f64, rng);
+        };
+        let script =
+            [unprompted(Speaker::Tutor, 1.0..3.0), reply(Speaker::Student, 10.0..10.4, 7.0)];
+        check(15.0, &[1.0..3.0], student, &script);
+    }
+}
