@@ -21,7 +21,7 @@
 - A room has been heard after three seconds of signal. If zeros break those up, they have to end in half a second of bare room, so a sender that cuts out all but speech has no room. A room is remembered until another has been heard.
 - In a stretch of under three seconds between zeros, a voice is measured against the remembered room, or against any quieter level from the last three seconds.
 - A frame of 20 ms counts as zeros if most of its samples are, if it holds one value for over half of its length, or if it's below -90 dBFS.
-- Once a room has been heard, a fade counts as zeros too: frames below the room's level that fall steadily into zeros within 100 ms, or rise steadily out of them.
+- Once a room has been heard, a fade counts as zeros too: frames below the room's level that fall steadily into zeros, or rise steadily from zeros to the room, within 100 ms.
 - A sound shorter than 60 ms is ignored, and a gap of up to 240 ms counts as part of the speech around it. Longer pauses, including hesitations, aren't their speaker's talk time.
 - Speech is timed in steps of 20 ms. The last part of a step, at the lesson's end, continues the step before it.
 - Speech that's longer than a murmur takes the turn, unless the other person talks on past its end. Then it's an interjection, which counts as a turn and has no reply delay.

@@ -56,7 +56,8 @@ fn Channel.next(edit self, room: Level) -> Level {
 // Gives the detector both sides' next frame, and returns any frame that it can now judge.
 fn detect_next(edit detector: Detector, edit tutor: Channel, edit student: Channel) -> Voices? {
   (tutors_room, students_room) = detector.rooms()
-  detector.add(tutor.next(tutors_room), student.next(students_room))
+  (tutors_level, students_level) = (tutor.next(tutors_room), student.next(students_room))
+  detector.add(tutors_level, students_level, onsets: (tutor.fades.onset, student.fades.onset))
 }
 
 // Judges every frame that both sides have left, and drops the rest of the longer side's.

@@ -72,7 +72,13 @@ pub fn Detector.rooms(self) -> (Level, Level) {
 }
 
 // Adds both channels' levels for one frame, and judges the oldest waiting frame if it's ready.
-pub fn Detector.add(edit self, tutor: Level, student: Level) -> Voices? {
+// `onsets` has each side's first level after its latest zeros.
+pub fn Detector.add(
+  edit self,
+  tutor: Level,
+  student: Level,
+  onsets: (Level?, Level?) = (none, none),
+) -> Voices? {
   claim (result is not none) == (old @waiting + 1 >= steady_frames)
   claim @judged == old @judged + Int(result is not none)
   claim @judged + @waiting == old (@judged + @waiting) + 1
@@ -80,8 +86,8 @@ pub fn Detector.add(edit self, tutor: Level, student: Level) -> Voices? {
   claim @student.track.history == old @student.track.history + [student]
   claim if result is some(voices) { @allows(voices, old @judged) }
 
-  @tutor.track.add(tutor)
-  @student.track.add(student)
+  @tutor.track.add(tutor, onsets.0)
+  @student.track.add(student, onsets.1)
   @waiting += 1
   if @waiting < steady_frames { none } else { @judge_next() }
 }

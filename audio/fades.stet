@@ -5,12 +5,17 @@
 
 import ./meter { Level }
 
-// A fade out is recognized from this many frames before its zeros, which is 100 ms.
+// A fade takes at most this many frames, which is 100 ms.
 pub const fade_frames = 5
 
+// A fade in ends at the room's level, or this little below it.
+const waver_db = 2
+
 pub type Fades {
-  // The latest level, if it was zeros or has been rising ever since.
+  // The latest level, if it was zeros or part of a fade in.
   rising_from: Level? = none,
+  // The first level after the latest zeros. A word rises from its onset just as a fade does.
+  pub readonly onset: Level? = none,
 }
 
 pub fn Fades.new() -> Fades { Fades {} }
@@ -21,9 +26,21 @@ pub fn Fades.trim(edit self, level: Level, following: Deque<Level>, room: Level)
   // Nothing is lost that's as loud as the room, or before a room has been heard.
   claim result == level or (result == 0 and level < room)
 
-  is_rising = @rising_from is some(before) and before < level
-  @rising_from = if level == 0 or is_rising { level } else { none }
-  if level < room and (is_rising or falls_to_zeros(level, following)) { 0 } else { level }
+  if @rising_from == 0 and level > 0 { @onset = level }
+
+  top = room - waver_db
+  is_fading_in = @rising_from is some(before) and before < level < top and reaches(top, following)
+  @rising_from = if level == 0 or is_fading_in { level } else { none }
+  if is_fading_in or (level < room and falls_to_zeros(level, following)) { 0 } else { level }
+}
+
+fn reaches(top: Int, following: Deque<Level>) -> Bool {
+  for at in 0..fade_frames {
+    next = following.get(at) else return false
+    if next >= top { return true }
+  }
+
+  false
 }
 
 fn falls_to_zeros(level: Level, following: Deque<Level>) -> Bool {

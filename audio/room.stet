@@ -45,8 +45,9 @@ pub fn Room.hear(edit self, level: Level, is_unbroken: Bool) {
 pub fn Room.is_above(self, level: Level) -> Bool { level <= @level - spread_db }
 
 // Returns whether the last few of these levels are all close to the quietest, as a bare room's are.
-pub fn is_resting(levels: [Level], last: Size) -> Bool {
-  ceiling = quietest(levels) + spread_db
+// An onset that they rose from counts as one of the earlier levels.
+pub fn is_resting(levels: [Level], last: Size, onset: Level? = none) -> Bool {
+  ceiling = min(quietest(levels), onset else levels[0]) + spread_db
   levels.last_items(last).all(level => level < ceiling)
 }
 

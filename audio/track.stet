@@ -59,7 +59,8 @@ pub fn Track.new() -> Track {
   Track {}
 }
 
-pub fn Track.add(edit self, level: Level) {
+// Adds a frame. `onset` is the level that its stretch rose from, which may have counted as zeros.
+pub fn Track.add(edit self, level: Level, onset: Level? = none) {
   proved require @is_valid()
   claim @is_valid() and @history == old @history + [level]
 
@@ -76,7 +77,7 @@ pub fn Track.add(edit self, level: Level) {
   if @frames.size == kept_frames { @frames.remove(0) }
   @frames.push(Frame { level, is_muted: level == 0 and @room.level > 0 })
   @history = proof_only(@history + [level])
-  if level > 0 { @extend_stretch(level) }
+  if level > 0 { @extend_stretch(level, onset) }
   @rooms = proof_only(@rooms + [@room.level])
   if @frames.size >= steady_frames { @raise_background() }
 }
@@ -90,16 +91,17 @@ pub fn Track.finish(edit self) {
   if @frames.size < steady_frames { @raise_background() }
 }
 
-fn Track.extend_stretch(edit self, level: Level) {
+fn Track.extend_stretch(edit self, level: Level, onset: Level?) {
   claim @only_raises(old self) and @stretch == old @stretch + 1
 
   @stretch += 1
   @room.hear(level, is_unbroken: @stretch >= steady_frames)
 
-  // This can't wait for the stretch's end, since a fan may have stopped by then.
+  // This can't wait for the stretch's end, since a fan may have stopped by then. But a sound that
+  // rose from a quieter onset may be a word, so that does wait.
   if first_rest_frames <= @stretch < steady_frames {
     levels = @frames.last_items(@stretch).map(frame => frame.level)
-    if is_resting(levels, rest_frames) { @raise_stretch(@room_now()) }
+    if is_resting(levels, rest_frames, onset) { @raise_stretch(@room_now()) }
   }
 }
 

@@ -218,14 +218,21 @@ fn an_echo_that_a_noise_gate_chops_up_is_not_speech() {
 
 #[test]
 fn a_word_that_begins_at_the_unmute_is_heard_though_a_fan_has_stopped() {
-    for level_db in (-46..=-28).step_by(3) {
-        let student = |student: &mut Microphone, _: &Microphone, rng: &mut Rng| {
-            student.add_noise(0.0..5.0, -40.0, rng);
-            student.add_noise(10.0..15.0, -68.0, rng);
-            student.add_speech(10.0..10.4, level_db as f64, rng);
-        };
-        let script =
-            [unprompted(Speaker::Tutor, 1.0..3.0), reply(Speaker::Student, 10.0..10.4, 7.0)];
-        check(15.0, &[1.0..3.0], student, &script);
+    for (seed, level_db) in (0..10).flat_map(|seed| (-46..=-28).map(move |db| (seed, db))) {
+        let mut rng = Rng::new(seed);
+        let [silent, mut speaking] = [(); 2].map(|_| Microphone::new(RATE, 15.0));
+        speaking.add_noise(0.0..5.0, -40.0, &mut rng);
+        speaking.add_noise(10.0..15.0, -68.0, &mut rng);
+        speaking.add_speech(10.0..10.4, level_db as f64, &mut rng);
+
+        for review in [review_of(&silent, &speaking), review_of(&speaking, &silent)] {
+            let review = review.unwrap();
+            let context = format!("seed {seed}, at {level_db} dB, gave\n{review}");
+            let [turn] = &review.turns[..] else { panic!("{context}") };
+
+            // A word that rises to the fan's level within 100 ms begins just as a fade does.
+            assert!((10_000..=10_100).contains(&turn.span.start_ms), "{context}");
+            assert!(is_near(turn.span.end_ms, 10.4), "{context}");
+        }
     }
 }
