@@ -55,7 +55,7 @@ fn main() -> Result<(), Box<dyn std::error::Error>> {
 }
 ```
 
-- Both sides use one sample rate, from 8 to 384 kHz, and start at the same moment. For a mute or a gap that you know was silent, push zeros. A room that has been heard for three seconds is remembered through them, so its noise isn't speech when it comes back, even if the sender fades out and in around them.
+- Both sides use one sample rate, from 8 to 384 kHz, and start at the same moment. For a mute or a gap that you know was silent, push zeros, and not comfort noise. A room that has been heard for three seconds is remembered through them, so its noise isn't speech when it comes back, even if the sender fades out and in around them.
 - Results wait for the slower side, and trail it by about 3.4 seconds. `shortfall` says who's behind.
 - `finish` is refused while one side is short. Push the rest, or call `finish_at_shorter` to end the lesson where that side's audio does.
 
@@ -64,6 +64,8 @@ fn main() -> Result<(), Box<dyn std::error::Error>> {
 | `longest_murmur_ms` | 700 | Speech this short can't take the turn. It's a murmur if the other person carries on, and otherwise a reply. |
 | `shortest_hesitation_ms` | 500 | A pause this long inside a turn is a hesitation. |
 | `longest_pause_ms` | 3000 | A longer pause ends the turn. |
+
+A gap of up to 240 ms is never a pause, whatever the settings.
 
 Samples aren't stored. Each 20 ms becomes one loudness number, and the last six seconds of those are kept, along with three seconds' worth from before a mute, and any that are waiting for the other side. An hour at 48 kHz takes about 5 seconds to process, in about 3 MB.
 
@@ -80,7 +82,7 @@ The proofs cover calls that return. Indexes and arithmetic are checked at run ti
 
 **Turns.** These hold for the whole lesson, of the utterances that were found in it. An utterance is speech with no gap longer than those between words. Finding where each begins and ends is only tested.
 
-- A murmur never ends a turn. If a speaker carries on within the longest pause and that's a new turn, then the other person had first begun something longer than a murmur, which lasted at least to the old turn's end. Audio that arrives later can't make that false of a turn that was already returned.
+- A murmur never ends a turn. If a speaker carries on within the longest pause and that's a new turn, then the other person had first begun something longer than a murmur, which lasted at least to the old turn's end. Audio that arrives later can't make that false of a turn that was already returned. This protects whoever has the turn, and brief words don't win it: an answer made only of those is listed as murmurs if the asker keeps murmuring too.
 - Until a speaker has paused for too long, the other's longer speech gets a turn of its own. Whatever is listed as a murmur was the listener's, and was brief.
 - By the finish, every utterance is inside one of its speaker's turns or is listed as a murmur. Each person's `speech_ms` and murmurs add up exactly to their time alone plus the shared time, which is the length of their utterances.
 
@@ -89,7 +91,7 @@ The proofs cover calls that return. Indexes and arithmetic are checked at run ti
 - A frame is never a voice if it's less than 10 dB above the quietest signal of some three seconds around it, even if a third of them are zeros.
 - A room has been heard after three seconds without zeros, and is never forgotten. Wherever zeros fall, a frame is then never a voice if it's less than 10 dB above the quietest signal within three seconds of it, provided that the remembered room stays at that level or less than 6 dB above it. So a side that sends only zeros, and noise that varies by less than 6 dB, has no voice from then on.
 - A frame of at least -60 dBFS is always a voice if it's between two moments of signal that are 10 dB quieter and at most three seconds apart, unless the other side was louder between 1.5 seconds before it and 40 ms after. Only such a louder sound lets the echo test discount anything.
-- While an echo is known, a frame is never a voice if it's quieter than the other side's audible sound one delay earlier, and less than 6 dB above the echo expected of that. Recognizing the echo is only tested.
+- While an echo is known, a frame is never a voice if it's quieter than the other side's audible sound one delay earlier, and less than 6 dB above the echo expected of that. Recognizing the echo, and when it's forgotten, are only tested.
 
 **What's kept.** Each side keeps at most six seconds of loudness numbers, and three more for its room. Up to 100 ms more wait to see whether they're a fade. Only the side that's ahead has others waiting, one for each frame of its lead, and none wait once the lesson is finished. That no samples are stored is plain from the types, but no claim says so, and the memory above was measured by hand.
 
@@ -99,11 +101,13 @@ Besides the jobs named above: hearing a room in pieces or following one that cha
 
 **The tests use synthetic voices, and no recordings of people,** so try it on real lessons before relying on its thresholds. It goes by loudness alone, which has limits:
 
-- A cough, music or a third person counts as speech, and a steady tone counts as noise.
-- Where a room hasn't been heard yet, or got louder while muted, its noise between zeros counts as speech unless it fills two seconds of some three. That ends once the new room has been heard for three seconds in all. The same rule applies for three seconds after a known room was briefly quieter.
+- A cough, music or a third person counts as speech, and a steady tone counts as noise. A drone that throbs by 10 dB counts as speech now and then, as do the clicks of dropouts under 20 ms on a microphone with a large constant offset.
+- Where a room hasn't been heard yet, or got louder while muted, its noise between zeros counts as speech unless it fills two seconds of some three. That ends once the new room has been heard for three seconds in all. The same rule applies for three seconds after a known room was briefly quieter, as it is in a fade of over 100 ms.
 - If a room got quieter while muted, and someone speaks from the very moment that they unmute, their first half second or so may be measured against the old room.
-- An echo has to be quieter than its source and at most a second late. It takes about a sentence to recognize, so until then a lone word's echo may count as speech. So may up to two seconds of it when its delay or loudness suddenly changes.
-- Speech that's hardly louder than the echo that it overlaps is missed.
+- An echo has to be about 4 dB quieter than its source, and at most a second late. One that's as loud as its source, or later than that, counts as speech.
+- An echo takes about a sentence to recognize, so until then a lone word's echo may count as speech, or a few seconds of it if the listener talks over that sentence. So may up to two seconds of it when its delay or loudness suddenly changes. Behind a noise gate that only passes its peaks, it may never be recognized.
+- Only one echo is followed on each side. A second at another delay, a room that rings for over 0.6 seconds, and the echo of sound that was pushed as zeros can each add murmurs or brief turns.
+- Speech that's hardly louder than the echo that it overlaps is missed. A student who repeats along with the tutor, more quietly and in the same rhythm, is taken for an echo.
 
 ## Layout
 
