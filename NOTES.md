@@ -1,14 +1,7 @@
 # Notes
 
 ## Open questions
-- **Is a quick "Yes." a reply or a murmur?** Loudness can't tell it from "mm-hm". The spec says that a murmur never ends a turn, so a brief sound is a murmur whenever the other person carries on within the longest pause, and a reply otherwise. Talk time is the same either way.
-- **Who has the turn while both only make brief sounds?** Whoever had it before. So if a beginner answers in 20 separate words and the tutor says "mm-hm" every two seconds, the student gets 20 murmurs and no turn, and the tutor gets one long turn with 10 hesitations. Without the "mm-hm"s it's the student's turn. It could go to whoever says more, but then enough murmurs would end a slow speaker's turn.
-- **Can an echo be as loud as its source?** Not here. If loud speakers or unequal gains make it so, a silent student is credited with half to all of the tutor's talk. It could be discounted by its delay alone, but so would a student who repeats along with the tutor in the same rhythm. Today that student is only missed when they're the quieter one.
 - **Is noise that comes back after a lull still the room?** Only if it then lasts for three seconds, or for two before a mute. So hiss that a sender turns down and up again, rather than sending zeros, counts as speech. Taking any sound at the old room's level for noise would lose soft words after a fan stops.
-- **Do murmurs count as talk time?** They do here, so "mm-hm" over the other's voice is shared time. Their length is also reported by itself.
-- **How long is a lesson whose channels end at different points?** The library doesn't guess. It refuses to finish until the caller supplies the rest, or asks to end where the shorter channel does.
-- **Do zeros show that an echo has stopped?** Not once that side's room has been heard, since they're then taken for a mute. So if such a side puts on headphones and only sends audio while they speak, their old echo may still be expected, and speech that's hardly louder than it may be missed. On a side with no room they do, but only after three seconds of nothing else, during speech as loud as that whose echo used to come through, since a noise gate may cut out most of an echo.
-- **Is there a limit to how far one side may run ahead?** Not here. Its samples aren't kept, but a loudness number for each 20 ms of its lead is, until the other side catches up or the lesson is finished. Dropping those would lose speech, or assume that the late side was silent.
 
 ## Rules that always hold
 1. Tutor-only, student-only, shared and silent time add up exactly to the lesson's length.
@@ -26,10 +19,16 @@
 - A room that's only ever heard between fades, in pieces of under three seconds, isn't learned.
 - A frame of 20 ms counts as zeros if most of its samples are, if it holds one value for over half of its length, or if it's below -90 dBFS.
 - Once a room has been heard, a fade counts as zeros too: frames below the room's level that fall steadily into zeros, or rise steadily from zeros to the room, within 100 ms.
+- An echo that's as loud as its source counts as speech.
+- Zeros don't show that an echo has stopped, once that side's room has been heard. On a side with no room they do, but only after three seconds of nothing else, during speech as loud as that whose echo used to come through.
 - A sound shorter than 60 ms is ignored, and a gap of up to 240 ms counts as part of the speech around it. Longer pauses, including hesitations, aren't their speaker's talk time.
 - Speech is timed in steps of 20 ms. The last part of a step, at the lesson's end, continues the step before it.
+- A brief sound is a murmur if the other person carries on within the longest pause, and otherwise a reply. That's so even when both make only brief sounds, so whoever had the turn keeps it.
+- Murmurs count as talk time, so "mm-hm" over the other's voice is shared time. Their length is also reported by itself.
 - Speech that's longer than a murmur takes the turn, unless the other person talks on at least to its end. Then it's an interjection, which counts as a turn and has no reply delay.
 - A turn is returned once it's known to be over, so an interjection comes before the turn around it. Each speaker's totals only cover turns that have been returned.
 - A reply's delay runs from the end of the other's turn to the reply's first sound, however long that is. It's negative if they overlap, and then adds nothing to the total delay.
 - A pause is a hesitation even if the listener murmurs during it, and a murmur doesn't make the longest pause any longer.
+- One side may run ahead without limit. A loudness number is kept for each 20 ms of its lead, until the other catches up or the lesson is finished.
+- A lesson whose sides end at different points is refused a finish, unless the caller asks to end at the shorter.
 - A finished lesson refuses more audio and a second finish, but still gives its totals.
