@@ -162,6 +162,17 @@ test "a known room's hiss is never talk, however its mutes fade" (mutes: Mutes, 
   expect time.silent_ms == time.length_ms
 }
 
+test "the totals are less than 3.3 seconds behind after every push" {
+  sides = [audio(".".repeat(50), 1), audio(".".repeat(50), 2)]
+  var lesson = new_lesson()
+  for ms in 0..10_000 by 20 {
+    for speaker, arrived_ms in [ms, ms + 20] {
+      update = lesson.push(Speaker.all[speaker], sides[speaker][8 * ms..8 * ms + 160])
+      expect arrived_ms - update.totals.time.length_ms < 3300
+    }
+  }
+}
+
 test "nothing is counted while one side's audio hasn't arrived" {
   var lesson = new_lesson()
   update = lesson.push(each(Speaker.all), audio("#####" + ".".repeat(60), 1))
