@@ -110,8 +110,8 @@ pub type Lesson {
   claim every pub method {
     @review.conversation.settings == old @review.conversation.settings
   }
-  // But for the last 100 ms, levels are only kept in a channel while they wait for the other side.
-  claim min(@tutor.levels.size, @student.levels.size) <= 100 / frame_ms
+  // Levels are only kept in a channel while they wait for the other side.
+  claim @tutor.levels.is_empty() or @student.levels.is_empty()
   claim if @is_finished { @tutor.levels.is_empty() and @student.levels.is_empty() }
 
 // How many samples this side has pushed.
@@ -165,7 +165,7 @@ export fn Lesson.push(edit self, speaker: Speaker, samples: [i16]) -> Update fai
   // The totals add up, and keep close behind the slower side without ever passing it.
   claim if succeeds { result.totals == @totals() and result.totals.time.adds_up() }
   claim if succeeds {
-    @arrived_ms() - 3400 < result.totals.time.length_ms <= @arrived_ms()
+    @arrived_ms() - 3300 < result.totals.time.length_ms <= @arrived_ms()
   }
 
   // No turn reaches into audio that one side has yet to push, and running further ahead of the
