@@ -18,7 +18,7 @@
 - In a stretch of under three seconds between zeros, a voice is measured against the remembered room, or against any quieter level from the last three seconds.
 - A room that's only ever heard between fades, in pieces of under three seconds, isn't learned.
 - A frame of 20 ms counts as zeros if most of its samples are, if it holds one value for over half of its length, or if it's below -90 dBFS.
-- Once a room has been heard, a fade counts as zeros too: frames below the room's level that fall steadily into zeros, or rise steadily from zeros to the room, within 100 ms.
+- Once a room has been heard, a fade counts as zeros too: up to 100 ms below the room's level, just before or after zeros.
 - An echo that's as loud as its source counts as speech.
 - Zeros don't show that an echo has stopped, once that side's room has been heard. On a side with no room they do, but only after three seconds of nothing else, during speech as loud as that whose echo used to come through.
 - A sound shorter than 60 ms is ignored, and a gap of up to 240 ms counts as part of the speech around it. Longer pauses, including hesitations, aren't their speaker's talk time.

@@ -4,7 +4,6 @@
 // the detector decides whose own voice is in it, and the review groups those frames into turns.
 
 import ./audio/detector { Detector }
-import ./audio/fades { Fades, fade_frames }
 import ./audio/meter { Level, Meter, SampleRate, frame_ms }
 import ./audio/track { steady_frames }
 import ./conversation/review { Review, Totals }
@@ -38,51 +37,10 @@ Refusal is Shown {
   }
 }
 
-// One side's audio, as the levels of the frames that the detector hasn't been given yet.
-type Channel { meter: Meter, levels: Deque<Level> = Deque(), fades: Fades = Fades.new() }
+// One side's audio, as the levels of the frames that the other side hasn't reached yet.
+type Channel { meter: Meter, levels: Deque<Level> = Deque() }
 
 fn Channel.push(edit self, samples: [i16]) { @meter.push(samples, edit @levels) }
-
-// Removes the oldest level and returns it, or 0 if it's part of a fade.
-fn Channel.next(edit self, room: Level) -> Level {
-  require not @levels.is_empty()
-  claim @levels.size == old @levels.size - 1 and identical(@meter, old @meter)
-
-  level = @levels[0]
-  @levels.pop_front()
-  @fades.trim(level, @levels, room)
-}
-
-// Gives the detector both sides' next frame, and returns any frame that it can now judge.
-fn detect_next(edit detector: Detector, edit tutor: Channel, edit student: Channel) -> Voices? {
-  (tutors_room, students_room) = detector.rooms()
-  (tutors_level, students_level) = (tutor.next(tutors_room), student.next(students_room))
-  detector.add(tutors_level, students_level, onsets: (tutor.fades.onset, student.fades.onset))
-}
-
-// Judges every frame that both sides have left, and drops the rest of the longer side's.
-fn detect_rest(
-  edit detector: Detector,
-  edit tutor: Channel,
-  edit student: Channel,
-) -> List<Voices> {
-  claim result.size == old (detector.waiting + min(tutor.levels.size, student.levels.size))
-  claim identical(tutor.meter, old tutor.meter) and identical(student.meter, old student.meter)
-
-  // What was sent after the end mustn't decide whether the last frames were a fade.
-  frames = min(tutor.levels.size, student.levels.size)
-  while tutor.levels.size > frames { tutor.levels.pop_back() }
-  while student.levels.size > frames { student.levels.pop_back() }
-
-  var judged = List<Voices>()
-  for done in 0..frames {
-    invariant judged.size + detector.waiting == old detector.waiting + done
-
-    if detect_next(edit detector, edit tutor, edit student) is some(voices) { judged.push(voices) }
-  }
-
-  judged + detector.finish()
-}
 
 // One lesson's analysis, from its first sample until it's finished.
 pub type Lesson {
@@ -147,7 +105,7 @@ export fn Lesson.new(sample_rate: SampleRate, settings: Settings) -> Lesson {
 }
 
 // Adds one side's next mono samples, of which there may be any number. For a stretch that's known
-// to be silent, such as a mute, push zeros. The totals stay about 3.4 seconds behind whichever side
+// to be silent, such as a mute, push zeros. The totals stay about 3.3 seconds behind whichever side
 // has pushed less.
 export fn Lesson.push(edit self, speaker: Speaker, samples: [i16]) -> Update fails Refusal {
   claim fails == old @is_finished
@@ -182,7 +140,7 @@ export fn Lesson.push(edit self, speaker: Speaker, samples: [i16]) -> Update fai
   if @is_finished { fail :already_finished }
 
   prove if is_ahead {
-    (if speaker is :tutor { @student.levels } else { @tutor.levels }).size <= fade_frames
+    (if speaker is :tutor { @student.levels } else { @tutor.levels }).is_empty()
   }
 
   match speaker {
@@ -191,9 +149,9 @@ export fn Lesson.push(edit self, speaker: Speaker, samples: [i16]) -> Update fai
   }
 
   var turns = List<Turn>()
-  while min(@tutor.levels.size, @student.levels.size) > fade_frames {
+  while @tutor.levels.first() is some(tutor) and @student.levels.first() is some(student) {
     invariant if is_ahead {
-      min(@tutor.levels.size, @student.levels.size) <= fade_frames
+      (@tutor.levels.is_empty() or @student.levels.is_empty())
         and turns.is_empty()
         and identical(@review, old @review)
     }
@@ -201,7 +159,9 @@ export fn Lesson.push(edit self, speaker: Speaker, samples: [i16]) -> Update fai
     invariant @returned() == (old self).returned() + turns
     invariant every turn in turns { turn.is_over_by(@review.speech.now_ms) }
 
-    if detect_next(edit @detector, edit @tutor, edit @student) is some(voices) {
+    @tutor.levels.pop_front()
+    @student.levels.pop_front()
+    if @detector.add(tutor, student) is some(voices) {
       turns.append(@review.advance(@review.speech.now_ms + frame_ms, voices))
     }
   }
@@ -269,7 +229,7 @@ export fn Lesson.finish_at_shorter(edit self) -> Update fails Refusal {
   if @is_finished { fail :already_finished }
 
   var turns = List<Turn>()
-  judged = detect_rest(edit @detector, edit @tutor, edit @student)
+  judged = @detector.finish()
   for voices in judged {
     invariant @returned() == (old self).returned() + turns
     invariant every turn in turns { turn.is_over_by(@review.speech.now_ms) }

@@ -30,7 +30,9 @@ const rest_frames = 10
 const first_rest_frames = 3
 
 pub data Frame {
+  // This is 0 in a lull, whatever was measured.
   level: Level,
+  measured: Level = 0,
   background: Level = 0,
   // It has no signal though a room has been heard, so it says nothing about what was there.
   is_muted: Bool = false,
@@ -40,12 +42,18 @@ pub fn Frame.is_audible(self) -> Bool {
   @level >= max(@background + voice_margin_db, quietest_voice)
 }
 
+pub fn Frame.is_lull(self) -> Bool { @level < @measured }
+
 pub type Track {
   pub readonly frames: List<Frame> = [],
   pub readonly room: Room = Room.new(),
   // How many of the newest frames in a row have a signal.
   stretch: Size = 0,
+  // The first level after the latest zeros, or 0 until there is one. It's none after a lull.
+  onset: Level? = none,
   // Every level that has been added. The claims number frames by their place in this.
+  pub readonly measured: ProofOnly<List<Level>> = proof_only([]),
+  // The same, with zeros for the lulls.
   pub readonly history: ProofOnly<List<Level>> = proof_only([]),
   // The room that was remembered just after each of them.
   pub readonly rooms: ProofOnly<List<Level>> = proof_only([]),
@@ -59,13 +67,15 @@ pub fn Track.new() -> Track {
   Track {}
 }
 
-// Adds a frame. `onset` is the level that its stretch rose from, which may have counted as zeros.
-pub fn Track.add(edit self, level: Level, onset: Level? = none) {
+// Adds a frame. One that's part of a lull counts as zeros.
+pub fn Track.add(edit self, measured: Level, is_lull: Bool = false) {
   proved require @is_valid()
-  claim @is_valid() and @history == old @history + [level]
+  claim @is_valid() and @measured == old @measured + [measured]
+  claim @history == old @history + [if is_lull { 0 } else { measured }]
+  claim @frames.size == min(old @frames.size + 1, kept_frames)
 
   // Zeros leave the room as it was, and after three seconds without any it has been heard.
-  claim if level == 0 {
+  claim if measured == 0 or is_lull {
     @stretch == 0 and identical(@room, old @room)
   } else {
     @stretch == old @stretch + 1
@@ -73,25 +83,43 @@ pub fn Track.add(edit self, level: Level, onset: Level? = none) {
 
   claim if @stretch >= 150 { @room.level > 0 }
 
+  if measured == 0 or @onset == 0 {
+    @onset = measured
+  } else if is_lull and @stretch > 0 {
+    @onset = none
+  }
+
+  level: Level = if is_lull { 0 } else { measured }
   if level == 0 { @end_stretch() }
   if @frames.size == kept_frames { @frames.remove(0) }
-  @frames.push(Frame { level, is_muted: level == 0 and @room.level > 0 })
+  @frames.push(Frame { level, measured, is_muted: level == 0 and @room.level > 0 })
+  @measured = proof_only(@measured + [measured])
   @history = proof_only(@history + [level])
-  if level > 0 { @extend_stretch(level, onset) }
+  if level > 0 { @extend_stretch(level) }
   @rooms = proof_only(@rooms + [@room.level])
   if @frames.size >= steady_frames { @raise_background() }
+}
+
+// Lets go of all but the last three seconds, which are all that further frames depend on.
+pub fn Track.forget(edit self) {
+  proved require @is_valid()
+  claim @is_valid() and @measured == old @measured and @history == old @history
+  claim @frames.size <= 150
+
+  @frames.remove_range(0, max(@frames.size - steady_frames, 0))
 }
 
 // Makes every frame's background final. A lesson that's shorter than three seconds is taken whole.
 pub fn Track.finish(edit self) {
   proved require @is_valid()
   claim @is_valid() and @history == old @history and @settled() == @history.size
+  claim @measured == old @measured and @frames.size == old @frames.size
 
   @end_stretch()
   if @frames.size < steady_frames { @raise_background() }
 }
 
-fn Track.extend_stretch(edit self, level: Level, onset: Level?) {
+fn Track.extend_stretch(edit self, level: Level) {
   claim @only_raises(old self) and @stretch == old @stretch + 1
 
   @stretch += 1
@@ -101,7 +129,7 @@ fn Track.extend_stretch(edit self, level: Level, onset: Level?) {
   // rose from a quieter onset may be a word, so that does wait.
   if first_rest_frames <= @stretch < steady_frames {
     levels = @frames.last_items(@stretch).map(frame => frame.level)
-    if is_resting(levels, rest_frames, onset) { @raise_stretch(@room_now()) }
+    if is_resting(levels, rest_frames, @onset) { @raise_stretch(@room_now()) }
   }
 }
 

@@ -57,14 +57,19 @@ pub spec fn Track.frame(self, at: Int) -> Frame {
 }
 
 spec fn Track.matches_history(self) -> Bool {
-  @frames.size == min(@history.size, kept_frames)
-    and every at in @first_kept()..@history.size { @frame(at).level == @history[at] }
+  min(@history.size, steady_frames) <= @frames.size <= @history.size
+    and @measured.size == @history.size
+    and (every at, level in @history { level == 0 or level == @measured[at] })
+    and every at in @first_kept()..@history.size {
+      @frame(at).level == @history[at] and @frame(at).measured == @measured[at]
+    }
 }
 
 // Returns whether the frames are as they were, but for recent backgrounds that have risen no higher
 // than the quietest signal of the last three seconds.
 spec fn Track.only_raises(self, before: Track) -> Bool {
   @history == before.history
+    and @measured == before.measured
     and @rooms == before.rooms
     and @frames.size == before.frames.size
     and every at, frame in @frames {
@@ -74,6 +79,7 @@ spec fn Track.only_raises(self, before: Track) -> Bool {
       }
 
       frame.level == was.level
+        and frame.measured == was.measured
         and frame.background >= was.background
         and (frame.background == was.background or (at >= @frames.size - 150 and is_under_all))
     }
