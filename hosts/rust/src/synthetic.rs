@@ -117,6 +117,12 @@ impl Microphone {
         }
     }
 
+    /// Makes all of the sound quieter for a moment, as a lull does.
+    pub fn turn_down(&mut self, time: Range<f64>, by_db: f64) {
+        let indexes = self.indexes(time);
+        self.samples[indexes].iter_mut().for_each(|x| *x *= amplitude(-by_db));
+    }
+
     fn mix(&mut self, start: usize, sound: &[f64], level_db: f64) {
         let scale = amplitude(level_db) * (sound.len() as f64 / energy(sound)).sqrt();
         self.add_scaled(start, sound, scale);
