@@ -147,19 +147,51 @@ type Stretch = Int where 320 <= it <= 12_000
 data Mute { fade_out: Fade, zeros: Stretch, fade_in: Fade, open: Stretch }
 type Mutes = List<Mute> where it.size <= 5
 
-test "a known room's hiss is never talk, however its mutes fade" (mutes: Mutes, seed: u64) {
-  var percents = List.filled(25_000, 100)
-  for Mute { fade_out, zeros, fade_in, open } in mutes {
-    percents.append(List.filled_by(fade_out, at => 100 - 100 * at / fade_out))
-    percents.grow_by(zeros, 0)
-    percents.append(List.filled_by(fade_in, at => 100 * at / fade_in))
-    percents.grow_by(open, 100)
+// A lull turns the sound down to a percentage, for up to 200 ms.
+type LullLength = Int where 1 <= it <= 1600
+type Percent = Int where 0 <= it <= 100
+data Lull { length: LullLength, percent: Percent, open: Stretch }
+type Fault = lull(Lull) | mute(Mute)
+type Faults = List<Fault> where it.size <= 8
+
+// Makes hiss that's clean for some samples, and then has these faults.
+fn faulty_hiss(clean: Size, faults: [Fault], seed: u64) -> List<i16> {
+  var percents = List.filled(clean, 100)
+  for fault in faults {
+    match fault {
+      :lull(Lull { length, percent, open }) => {
+        percents.grow_by(length, percent)
+        percents.grow_by(open, 100)
+      }
+      :mute(Mute { fade_out, zeros, fade_in, open }) => {
+        percents.append(List.filled_by(fade_out, at => 100 - 100 * at / fade_out))
+        percents.grow_by(zeros, 0)
+        percents.append(List.filled_by(fade_in, at => 100 * at / fade_in))
+        percents.grow_by(open, 100)
+      }
+    }
   }
 
   var rng = random.new(seed)
-  hiss = percents.map(percent => i16((rng.below(601) - 300) * percent / 100))
+  percents.map(percent => i16((rng.below(601) - 300) * percent / 100))
+}
+
+fn talk_ms(hiss: [i16]) -> Int {
   time = review_of(hiss, hiss).totals.time
-  expect time.silent_ms == time.length_ms
+  time.length_ms - time.silent_ms
+}
+
+test "a known room's hiss is never talk, however its mutes fade" (mutes: Mutes, seed: u64) {
+  expect talk_ms(faulty_hiss(25_000, mutes.map(mute => Fault.mute(mute)), seed)) == 0
+}
+
+test "a known room's hiss is never talk, whatever its lulls and wherever it ends" (
+  faults: Faults,
+  cut: u16,
+  seed: u64,
+) {
+  hiss = faulty_hiss(25_000, faults + faults, seed)
+  expect talk_ms(hiss[..hiss.size - cut % (hiss.size - 24_999)]) == 0
 }
 
 test "the totals are less than 3.3 seconds behind after every push" {
