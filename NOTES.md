@@ -1,14 +1,15 @@
 # Notes
 
 ## Open questions
-- **Is noise that comes back after a lull still the room?** Only if it then lasts for three seconds, or for two before a mute. So hiss that a sender turns down and up again, rather than sending zeros, counts as speech. Taking any sound at the old room's level for noise would lose soft words after a fan stops.
+- **Does the limit on a fan that stops also cover one that stops during a mute?** It does here. Soft speech from the very moment of the unmute dips below the remembered room as lulls would, so some of it may be missed until its first pause of over 200 ms. That's usually a syllable or none, but can be most of it if the speech is quieter than the fan was.
+- **Is a lull that a mute cuts into still a lull?** It is here, as is one that the lesson's start or end cuts into, since otherwise the noise around it would be talk. Beside zeros, one of over 100 ms is a quieter room if all that was heard with it is one soft word.
 
 ## Rules that always hold
 1. Tutor-only, student-only, shared and silent time add up exactly to the lesson's length.
 2. A brief murmur never ends the other person's turn.
 3. A channel whose samples haven't arrived yet is never assumed to be silent.
 4. The same audio gives the same review, however it's cut into chunks and whichever side arrives first.
-5. Nobody is credited with their room's steady noise, or with the echo of the other's voice once it has been recognized. That holds through mutes and dropouts, once the room has been heard.
+5. Nobody is credited with their room's steady noise, or with the echo of the other's voice once it has been recognized. That holds through lulls, fades and zeros, once the room has been heard.
 6. Nothing that a person says is lost or counted twice: it's in one of their turns, or it's a murmur.
 7. No audio is kept beyond a short working window.
 
@@ -18,7 +19,8 @@
 - In a stretch of under three seconds between zeros, a voice is measured against the remembered room, or against any quieter level from the last three seconds.
 - A room that's only ever heard between fades, in pieces of under three seconds, isn't learned.
 - A frame of 20 ms counts as zeros if most of its samples are, if it holds one value for over half of its length, or if it's below -90 dBFS.
-- Once a room has been heard, a fade counts as zeros too: up to 100 ms below the room's level, just before or after zeros.
+- A lull is up to 200 ms in which a side's sound falls below its room's steady noise and comes back, whether or not it reaches zeros. It counts as zeros, as does a fade of up to 100 ms on each side of zeros. A longer lull is a quieter room.
+- A dip of up to 3 dB is the noise's own wavering, and not a lull. Within three seconds after a longer lull, a dip to that level isn't one yet.
 - An echo that's as loud as its source counts as speech.
 - Zeros don't show that an echo has stopped, once that side's room has been heard. On a side with no room they do, but only after three seconds of nothing else, during speech as loud as that whose echo used to come through.
 - A sound shorter than 60 ms is ignored, and a gap of up to 240 ms counts as part of the speech around it. Longer pauses, including hesitations, aren't their speaker's talk time.

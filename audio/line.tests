@@ -50,3 +50,38 @@ test "a fade that's still going on three seconds after an unmute doesn't make th
   opening = played([(40, 150), (0, 200), (25, 1), (40, each(140..155))])
   expect audible_runs(opening + [36, 33, 30, 25, 15] + played([(0, 200)])).is_empty()
 }
+
+test "a lull is zeros if it takes up to 200 ms, and otherwise a quieter room" {
+  expect trimmed([41, 30, 20, 30, 41]) == [41, 0, 0, 0, 41]
+  expect trimmed(played([(25, 10), (40, 1)])) == played([(0, 10), (40, 1)])
+  expect trimmed(played([(37, 1), (25, 9), (37, 1), (40, 1)])) == played([(0, 11), (40, 1)])
+
+  longer = played([(25, each(11, 12, 40)), (40, 1)])
+  expect trimmed(longer) == longer
+}
+
+test "a lull that a mute cuts into doesn't make the room audible" {
+  lull = played([(25, each(1..=10))])
+  (mute, hiss) = (played([(0, 200)]), played([(40, 30)]))
+  expect audible_runs(played([(40, 150)]) + mute + lull + hiss + lull + mute).is_empty()
+}
+
+test "a lull under long speech doesn't replace the room" {
+  sentence = played([(62, 10), (68, 10), (25, 3), (58, 10), (64, 10), (40, 3)])
+  speech = List.filled(6, sentence).join([])
+  runs = audible_runs(played([(40, 150)]) + speech + played([(0, 200), (40, 10), (0, 200)]))
+  expect runs.last() == (403, 423)
+}
+
+test "a steady sound of just under three seconds is heard from its first frame" {
+  length = each(135..150)
+  expect audible_runs(played([(40, 200), (50, length), (each(20, 40), 200)]))
+    == [(200, 200 + length)]
+}
+
+test "soft speech is heard from the first pause of over 200 ms after a fan stops" {
+  syllables = played([(36, 1), (43, 7), (36, 1), (20, 2), (40, 1), (46, 6), (40, 1), (20, 2)])
+  speech = List.filled(10, syllables).join([])
+  frames = judged_frames(played([(40, 200)]) + speech + played([(20, 9)]) + speech)
+  expect frames.last_items(speech.size).all(frame => frame.is_audible() == (frame.measured > 20))
+}

@@ -1,12 +1,18 @@
-// Finds the lulls in a side's last three seconds. So far those are the fades on each side of zeros.
+// Finds the lulls in a side's last three seconds, in which its sound briefly fell below its room's
+// steady noise. The fades on each side of zeros are lulls too.
 //
 // A lull would pass for a quieter room, which the real room's noise would then stand out from.
 
 import ./meter { Level }
+import ./noise { Noise, is_more_than_a_word, waver_db }
 import ./track { steady_frames }
 
-// A fade takes at most 100 ms.
-pub const longest_dip = 5
+// A lull takes at most 200 ms, and a fade 100 ms.
+const lull_frames = 10
+const fade_frames = 5
+
+// A lull that starts partway through a frame touches one more.
+pub const longest_dip = lull_frames + 1
 
 pub type Lulls {
   // The last three seconds, and which of those frames are known to be in a lull.
@@ -14,6 +20,7 @@ pub type Lulls {
   pub readonly found: List<Bool> = [],
   // How many of the newest frames are a lull if the sound comes back in time.
   pub readonly unfinished: Size = 0,
+  noise: Noise = Noise.new(),
 }
   // No more than three seconds are kept.
   claim @levels.size <= 3000 / meter.frame_ms
@@ -27,20 +34,73 @@ pub fn Lulls.add(edit self, level: Level, room: Level) -> Bool {
     @found.remove(0)
   }
 
-  floor = room - 2
-  start = (@levels.find_last_where(earlier => not is_dip(earlier, floor)) else -1) + 1
-  end = @levels.size
   @levels.push(level)
   @found.push(false)
   @unfinished = 0
-  if is_dip(level, floor) {
-    if end - start < longest_dip { @unfinished = end + 1 - start }
-    return @unfinished > 0
+
+  @noise.listen(@levels, room)
+
+  // The noise may be the room's, or a level that was held since.
+  lowest = @lowest_left() + waver_db
+  var has_found = lowest < room + 1 and @find_below(room + 1, room)
+  if lowest < @noise.latest and @find_below(@noise.latest, room) { has_found = true }
+
+  has_found
+}
+
+// Returns the quietest signal that isn't known to be in a lull.
+fn Lulls.lowest_left(self) -> Level {
+  var lowest: Level = 120
+  for at, level in @levels {
+    lowest = min(lowest, if level == 0 or @found[at] { 120 } else { level })
   }
 
-  is_fade = 0 < end - start <= longest_dip and (level == 0 or @levels.get(start - 1) == 0)
-  if is_fade { @found[start..end].fill(true) }
-  is_fade
+  lowest
+}
+
+// Takes the dips below this level for lulls, if it's the steady noise. Returns whether it is.
+fn Lulls.find_below(edit self, noise: Int, room: Level) -> Bool {
+  floor = noise - waver_db
+  if not (has_only_brief_dips(@levels, noise) and @noise.is_under(@levels, noise, room)) {
+    return false
+  }
+
+  // A dip at either end may be part of a longer one, unless the lesson began with it.
+  var first = @levels.find_where(level => not is_dip(level, floor)) else return false
+  if @levels.size < steady_frames { first = 0 }
+  last = @levels.find_last_where(level => not is_dip(level, floor)) else return false
+
+  for at in first..last {
+    if is_dip(@levels[at], floor) { @found[at] = true }
+  }
+
+  @unfinished = max(@unfinished, @levels.size - 1 - last)
+  true
 }
 
 fn is_dip(level: Level, floor: Int) -> Bool { 0 < level < floor }
+
+fn has_only_brief_dips(levels: [Level], noise: Int) -> Bool {
+  var end = levels.size
+  for at, level in reverse levels {
+    if is_dip(level, noise - waver_db) {
+      if end - at > longest_dip { return false }
+      continue
+    }
+
+    if end < levels.size and end - at - 1 > fade_frames {
+      // The extra frame has to be only partly in the lull.
+      is_partial = max(levels[at + 1], levels[end - 1]) >= noise - 2 * waver_db
+      if end - at - 1 > lull_frames and not is_partial { return false }
+
+      // Beside zeros, it's either a lull that a mute cut into, or a quieter room around a word.
+      if (level == 0 or levels[end] == 0) and not is_more_than_a_word(levels, noise) {
+        return false
+      }
+    }
+
+    end = at
+  }
+
+  true
+}

@@ -1,0 +1,121 @@
+// Decides which levels are a side's steady noise, so that brief dips below them are lulls.
+//
+// Fluent speech dips briefly too, between its syllables. But noise keeps to one level between its
+// dips, while syllables rise, fall and differ.
+
+import ./lulls { longest_dip }
+import ./meter { Level }
+
+// A lull is more than this far below the noise. Anything less is the noise's own wavering.
+pub const waver_db = 3
+
+// A syllable doesn't keep within 1 dB of one level for this many frames in a row.
+const hold_frames = 15
+
+// A pause has at least this many steady frames.
+const pause_steady = 8
+
+// How far above the noise its own peaks reach, and a voice, and a voice at its usual strength.
+const bare_db = 4
+const voice_db = 10
+const clear_db = 18
+
+// Two rooms are different if they're this far apart.
+const apart_db = 6
+
+pub type Noise {
+  // The level that the side last held or stayed down at, or 0.
+  pub readonly latest: Level = 0,
+}
+
+pub fn Noise.new() -> Noise { Noise {} }
+
+// Takes the last three seconds, each time that a level has been added to them.
+pub fn Noise.listen(edit self, levels: [Level], room: Level) {
+  if @latest == 0 { @latest = room }
+
+  level = levels[levels.size - 1]
+  last = levels.last_items(longest_dip + 1)
+  if level > 0 and has_hold(levels.last_items(hold_frames), level) {
+    @latest = level
+  } else if last.all(each => 0 < each < @latest - waver_db) {
+    @latest = last.min() else level
+  }
+}
+
+// Returns whether `noise` is the steady noise under these levels, whose dips below it are all
+// brief.
+pub fn Noise.is_under(self, levels: [Level], noise: Int, room: Level) -> Bool {
+  if noise >= room + apart_db { return false }
+  heard = survey(levels, noise)
+  if heard.is_bare() { return true }
+
+  // Speech since a longer dip is over a quieter room, which may not have been heard yet.
+  @latest >= noise - apart_db and heard.may_be_over_noise()
+}
+
+// Returns whether these levels have more than one soft word that happens to be as loud as `noise`.
+pub fn is_more_than_a_word(levels: [Level], noise: Int) -> Bool {
+  count_steady(levels, noise) >= pause_steady or levels.any(level => level >= noise + clear_db)
+}
+
+// What some levels are like if they're taken for a noise with lulls, which cut them into pieces.
+data Survey {
+  peak_db: Int,
+  pieces: Size,
+  piece_frames: Size = 0,
+  // The pieces that aren't the noise alone. A phrase comes to rest at it, and a syllable doesn't.
+  phrases: Size = 0,
+  syllables: Size = 0,
+}
+
+fn survey(levels: [Level], noise: Int) -> Survey {
+  // A shorter piece is all edge, and says nothing of its level.
+  pieces = levels.split_where(level => level < noise - waver_db).filter(piece => piece.size > 3)
+  var heard = Survey { peak_db: (levels.max() else 0) - noise, pieces: pieces.size }
+
+  for piece in pieces {
+    heard.piece_frames += piece.size
+
+    // The noise alone is within 1 dB of its level on average.
+    if piece.sum(level => level - noise).abs() <= piece.size { continue }
+    steady = count_steady(piece, noise)
+    if steady >= pause_steady or (steady >= 2 and piece.any(level => level >= noise + voice_db)) {
+      heard.phrases += 1
+    } else {
+      heard.syllables += 1
+    }
+  }
+
+  heard
+}
+
+fn Survey.is_bare(self) -> Bool { @peak_db <= bare_db }
+
+// Soft speech that dips below a room at every syllable, and seldom rests at it, is over a quieter
+// one. Clear speech is heard either way.
+fn Survey.may_be_over_noise(self) -> Bool {
+  @peak_db >= clear_db or @syllables <= @phrases or @piece_frames >= hold_frames * @pieces
+}
+
+fn is_near(level: Int, other: Int) -> Bool { other - 1 <= level <= other + 1 }
+
+// Counts the frames that are within 1 dB of both the noise and the frame before.
+fn count_steady(levels: [Level], noise: Int) -> Int {
+  var count = 0
+  for at, level in levels {
+    count += Int(at > 0 and is_near(level, noise) and is_near(level, levels[at - 1]))
+  }
+
+  count
+}
+
+fn has_hold(levels: [Level], noise: Int) -> Bool {
+  var run = 0
+  for at, level in levels {
+    run = if is_near(level, noise) { run + 1 } else { 0 }
+    if run == hold_frames { return true }
+  }
+
+  false
+}
