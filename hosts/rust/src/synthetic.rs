@@ -123,6 +123,23 @@ impl Microphone {
         self.samples[indexes].iter_mut().for_each(|x| *x *= amplitude(-by_db));
     }
 
+    /// Loses this share of the 20 ms packets, in bursts that average two. Through a burst the sound
+    /// holds for 10 ms, and then falls to nothing at 60 ms.
+    pub fn lose_packets(&mut self, share: f64, rng: &mut Rng) {
+        let mut lost_s = 0.0;
+        for packet in self.samples.chunks_mut(self.rate / 50) {
+            let chance = if lost_s > 0.0 { 0.5 } else { 0.5 * share / (1.0 - share) };
+            if rng.between(0.0, 1.0) >= chance {
+                lost_s = 0.0;
+                continue;
+            }
+            for sample in packet {
+                *sample *= f64::clamp((0.06 - lost_s) / 0.05, 0.0, 1.0);
+                lost_s += 1.0 / self.rate as f64;
+            }
+        }
+    }
+
     fn mix(&mut self, start: usize, sound: &[f64], level_db: f64) {
         let scale = amplitude(level_db) * (sound.len() as f64 / energy(sound)).sqrt();
         self.add_scaled(start, sound, scale);

@@ -92,3 +92,46 @@ fn fluent_speech_is_heard_from_the_first_sample() {
         check(34.0, &[], student, &[unprompted(Speaker::Student, 0.0..30.0)]);
     }
 }
+
+#[test]
+fn hiss_is_not_a_turn_when_dropouts_fade_from_the_start() {
+    let student = |student: &mut Microphone, _: &Microphone, rng: &mut Rng| {
+        student.add_noise(0.0..60.0, -50.0, rng);
+        for start in (0..60).map(|second| second as f64 + 0.5) {
+            student.mute_softly(start..start + 0.04, 0.04);
+        }
+    };
+    check(60.0, &[1.0..58.0], student, &[unprompted(Speaker::Tutor, 1.0..58.0)]);
+}
+
+#[test]
+fn a_pause_is_found_when_speech_and_lulls_begin_before_the_room_is_heard() {
+    let student = |student: &mut Microphone, _: &Microphone, rng: &mut Rng| {
+        student.add_noise(0.0..16.0, -50.0, rng);
+        student.add_speech(0.0..6.0, -28.0, rng);
+        student.add_speech(7.5..12.0, -28.0, rng);
+        for start in (0..22).map(|lull| 0.7 * lull as f64 + 0.2) {
+            student.turn_down(start..start + 0.06, 15.0);
+        }
+    };
+    let turn = Expected { hesitations: vec![6.0..7.5], ..unprompted(Speaker::Student, 0.0..12.0) };
+    check(16.0, &[], student, &[turn]);
+}
+
+#[test]
+fn talk_time_is_right_when_a_twentieth_of_the_packets_are_lost() {
+    for seed in 0..10 {
+        let mut rng = Rng::new(seed);
+        let [mut tutor, mut student] = [(); 2].map(|_| Microphone::new(RATE, 120.0));
+        tutor.add_noise(0.0..120.0, -64.0, &mut rng);
+        student.add_noise(0.0..120.0, -50.0, &mut rng);
+        for start in (0..120).step_by(20).map(f64::from) {
+            tutor.add_speech(start + 1.0..start + 13.0, -24.0, &mut rng);
+            student.add_speech(start + 14.0..start + 19.0, -28.0, &mut rng);
+        }
+
+        student.lose_packets(0.05, &mut rng);
+        let talk_s = talk_s(&student, &tutor);
+        assert!((28.5..=31.0).contains(&talk_s), "seed {seed} gave {talk_s} s");
+    }
+}
