@@ -194,6 +194,25 @@ test "a known room's hiss is never talk, whatever its lulls and wherever it ends
   expect talk_ms(hiss[..hiss.size - cut % (hiss.size - 24_999)]) == 0
 }
 
+// Returns the fault with at most 100 ms of zeros, and so much hiss after it that two thirds of any
+// three seconds are left. That's enough to be noise between plain zeros, before a room is known.
+fn with_room_to_hear(fault: Fault) -> Fault {
+  match fault {
+    :lull(lull) => :lull(Lull { ..lull, open: max(lull.open, 5000) })
+    :mute(mute) => :mute(Mute { ..mute, zeros: min(mute.zeros, 800), open: max(mute.open, 7000) })
+  }
+}
+
+test "a new room's hiss is never talk, though it has lulls and fades from the start" (
+  first: Fault,
+  others: Faults,
+  clean: Stretch,
+  seed: u64,
+) {
+  faults = List.filled(6, [first] + others).join([]).first_items(9).map(with_room_to_hear)
+  expect talk_ms(faulty_hiss(clean, faults, seed)) == 0
+}
+
 test "the totals are less than 3.3 seconds behind after every push" {
   sides = [audio(".".repeat(50), 1), audio(".".repeat(50), 2)]
   var lesson = new_lesson()

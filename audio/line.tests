@@ -85,3 +85,22 @@ test "soft speech is heard from the first pause of over 200 ms after a fan stops
   frames = judged_frames(played([(40, 200)]) + speech + played([(20, 9)]) + speech)
   expect frames.last_items(speech.size).all(frame => frame.is_audible() == (frame.measured > 20))
 }
+
+type Edge = Int where 0 <= it <= 5
+type Zeros = Int where 1 <= it <= 200
+type Open = Int where 25 <= it <= 140
+type Pieces = List<(Zeros, Edge, Open, Edge)> where it.size <= 8
+
+test "a room is heard between fades as soon as it would be between plain zeros" (pieces: Pieces) {
+  var line = Line.new(), plain = Track.new()
+  for (zeros, fade_in, open, fade_out) in pieces + pieces {
+    rise = List<Level>.filled_by(fade_in, at => 15 + 5 * at)
+    fall = List<Level>.filled_by(fade_out, at => 35 - 5 * at)
+    for level in played([(0, zeros)]) + rise + played([(40, open)]) + fall + [0] {
+      line.add(level)
+      plain.add(if level == 40 { level } else { 0 })
+    }
+
+    expect line.track.room.level == plain.room.level
+  }
+}
