@@ -86,6 +86,22 @@ test "soft speech is heard from the first pause of over 200 ms after a fan stops
   expect frames.last_items(speech.size).all(frame => frame.is_audible() == (frame.measured > 20))
 }
 
+test "shallow lulls never make a new room audible, however many there are" {
+  expect audible_runs(List.filled(20, played([(40, 10), (33, 10)])).join([])).is_empty()
+}
+
+test "a fan that starts on a line with lulls isn't speech" {
+  fan = List.filled(10, played([(45, 40), (each(10, 25, 30), 3)])).join([])
+  expect audible_runs(played([(30, 200)]) + fan).is_empty()
+}
+
+test "drawn-out sounds whose gaps come down to the known room are speech" {
+  (level, length) = each((Level(50), Size(10)), (50, 45), (65, 45))
+  sounds = List.filled(10, played([(level, length), (30, 5)])).join([])
+  frames = judged_frames(played([(30, 50)]) + sounds)
+  expect frames.all(frame => frame.is_audible() == (frame.measured == level))
+}
+
 type Edge = Int where 0 <= it <= 5
 type Zeros = Int where 1 <= it <= 200
 type Open = Int where 25 <= it <= 140

@@ -40,10 +40,14 @@ pub fn Lulls.add(edit self, level: Level, room: Level) -> Bool {
 
   @noise.listen(@levels, room)
 
-  // The noise may be the room's, or a level that was held since.
+  // The noise may be the room's, or a level that was held since, or a new one that's heard now.
   lowest = @lowest_left() + waver_db
   var has_found = lowest < room + 1 and @find_below(room + 1, room)
   if lowest < @noise.latest and @find_below(@noise.latest, room) { has_found = true }
+  if lowest < level and @noise.may_be_new(@levels, room) and @find_below(level, room) {
+    @noise.accept(level)
+    has_found = true
+  }
 
   has_found
 }

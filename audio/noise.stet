@@ -1,7 +1,8 @@
 // Decides which levels are a side's steady noise, so that brief dips below them are lulls.
 //
 // Fluent speech dips briefly too, between its syllables. But noise keeps to one level between its
-// dips, while syllables rise, fall and differ.
+// dips, while syllables rise, fall and differ. A remembered room needs little evidence of that. A
+// new one needs more, since mistaking speech for a room would silence it.
 
 import ./lulls { longest_dip }
 import ./meter { Level }
@@ -12,7 +13,10 @@ pub const waver_db = 3
 // A syllable doesn't keep within 1 dB of one level for this many frames in a row.
 const hold_frames = 15
 
-// A pause has at least this many steady frames.
+// Two syllables don't have this many steady frames between them.
+const min_steady = 22
+
+// A pause has at least this many.
 const pause_steady = 8
 
 // How far above the noise its own peaks reach, and a voice, and a voice at its usual strength.
@@ -23,9 +27,14 @@ const clear_db = 18
 // Two rooms are different if they're this far apart.
 const apart_db = 6
 
+// This is -34 dBFS. A sound that's as loud is more likely to be a voice than a room.
+const voice_level = 56
+
 pub type Noise {
   // The level that the side last held or stayed down at, or 0.
   pub readonly latest: Level = 0,
+  // The level that it last held while that was also its room's, or 0.
+  bare_room: Level = 0,
 }
 
 pub fn Noise.new() -> Noise { Noise {} }
@@ -38,20 +47,46 @@ pub fn Noise.listen(edit self, levels: [Level], room: Level) {
   last = levels.last_items(longest_dip + 1)
   if level > 0 and has_hold(levels.last_items(hold_frames), level) {
     @latest = level
+    if (room == 0 and @bare_room == 0) or (level - room).abs() < apart_db { @bare_room = level }
   } else if last.all(each => 0 < each < @latest - waver_db) {
     @latest = last.min() else level
   }
 }
 
+// Returns whether the newest level has lasted for a moment, and isn't a noise that we know.
+pub fn Noise.may_be_new(self, levels: [Level], room: Level) -> Bool {
+  level = levels[levels.size - 1]
+  level >= room + apart_db
+    and level != @latest
+    and levels.last_items(5).all(each => is_near(each, level))
+}
+
+// Remembers a level that turned out to be the noise, though it wasn't held for long.
+pub fn Noise.accept(edit self, level: Level) { @latest = level }
+
 // Returns whether `noise` is the steady noise under these levels, whose dips below it are all
 // brief.
 pub fn Noise.is_under(self, levels: [Level], noise: Int, room: Level) -> Bool {
-  if noise >= room + apart_db { return false }
   heard = survey(levels, noise)
-  if heard.is_bare() { return true }
+  if noise < room + apart_db {
+    if heard.is_bare() { return true }
 
-  // Speech since a longer dip is over a quieter room, which may not have been heard yet.
-  @latest >= noise - apart_db and heard.may_be_over_noise()
+    // Speech since a longer dip is over a quieter room, which may not have been heard yet.
+    return @latest >= noise - apart_db and heard.may_be_over_noise()
+  }
+
+  heard.shows_new_noise(noise) and not @is_voice_over_room(levels, noise, heard)
+}
+
+// Returns whether this sound only dips as far as a room that we know, as a drawn-out voice does.
+// A fan's lulls could happen to end there too, so it's believed if it's alone and not much louder.
+fn Noise.is_voice_over_room(self, levels: [Level], noise: Int, heard: Survey) -> Bool {
+  lowest = levels.filter(level => level > 0).min() else 0
+  if @bare_room == 0 or noise < @bare_room + apart_db or lowest < @bare_room - waver_db {
+    return false
+  }
+
+  not heard.is_bare() or (lowest <= @bare_room + waver_db and noise > @bare_room + clear_db)
 }
 
 // Returns whether these levels have more than one soft word that happens to be as loud as `noise`.
@@ -62,20 +97,33 @@ pub fn is_more_than_a_word(levels: [Level], noise: Int) -> Bool {
 // What some levels are like if they're taken for a noise with lulls, which cut them into pieces.
 data Survey {
   peak_db: Int,
+  is_held: Bool,
+  steady_frames: Int,
   pieces: Size,
   piece_frames: Size = 0,
   // The pieces that aren't the noise alone. A phrase comes to rest at it, and a syllable doesn't.
   phrases: Size = 0,
   syllables: Size = 0,
+  // The dips that have the noise on both sides.
+  dips_in_noise: Size = 0,
 }
 
 fn survey(levels: [Level], noise: Int) -> Survey {
   // A shorter piece is all edge, and says nothing of its level.
   pieces = levels.split_where(level => level < noise - waver_db).filter(piece => piece.size > 3)
-  var heard = Survey { peak_db: (levels.max() else 0) - noise, pieces: pieces.size }
+  var heard = Survey {
+    peak_db: (levels.max() else 0) - noise,
+    is_held: has_hold(levels, noise),
+    steady_frames: count_steady(levels, noise),
+    pieces: pieces.size,
+  }
 
-  for piece in pieces {
+  for at, piece in pieces {
     heard.piece_frames += piece.size
+    if at > 0 {
+      edges = pieces[at - 1].last_items(6) + piece.first_items(6)
+      heard.dips_in_noise += Int(edges.all(level => level < noise + waver_db))
+    }
 
     // The noise alone is within 1 dB of its level on average.
     if piece.sum(level => level - noise).abs() <= piece.size { continue }
@@ -96,6 +144,24 @@ fn Survey.is_bare(self) -> Bool { @peak_db <= bare_db }
 // one. Clear speech is heard either way.
 fn Survey.may_be_over_noise(self) -> Bool {
   @peak_db >= clear_db or @syllables <= @phrases or @piece_frames >= hold_frames * @pieces
+}
+
+fn Survey.shows_new_noise(self, noise: Int) -> Bool {
+  if noise >= voice_level {
+    return @is_held and @is_bare() and @syllables + @phrases == 0
+  }
+
+  is_steady = @steady_frames >= min_steady
+  if @peak_db < voice_db {
+    // Syllables that all have one level are still brief and rounded.
+    is_flat = @piece_frames >= 9 * @pieces or 3 * @steady_frames >= 2 * @piece_frames
+    return is_steady and is_flat and @syllables == 0 and (@phrases == 0 or @is_held)
+  }
+
+  // A line that has many lulls under speech has them in the pauses too.
+  (@is_held or (is_steady and @dips_in_noise >= 2))
+    and @pieces <= 3 + 4 * @dips_in_noise
+    and @syllables <= @phrases + 1
 }
 
 fn is_near(level: Int, other: Int) -> Bool { other - 1 <= level <= other + 1 }

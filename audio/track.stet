@@ -173,13 +173,20 @@ fn Track.raise_background(edit self) {
   claim if @history.size >= 150 {
     start = @history.size - 150
     every at in start..@history.size {
-      if is_steady(@history, at, start) { not @frame(at).is_audible() }
+      if @is_held(at, start) { not @frame(at).is_audible() }
     }
   }
 
   first = max(@frames.size - steady_frames, 0)
-  level = steady_level(@frames[first..])
+  var level = steady_level(@frames[first..], frame => frame.level)
+
+  // Many shallow lulls mustn't leave less to go on than if they hadn't been noticed.
+  if level == 0 {
+    level = steady_level(@frames[first..], frame => frame.measured)
+  }
+
   prove @history[@first_kept() + first..] == @frames[first..].map(frame => frame.level)
+  prove @measured[@first_kept() + first..] == @frames[first..].map(frame => frame.measured)
   raise_to(edit @frames[first..], level)
 }
 
@@ -195,20 +202,21 @@ fn raise_to(edit frames: [Frame], level: Level) {
 // Frames with no signal are passed over, or each lost packet would make the room's noise sound like
 // speech. But where over a third have none, the channel is muted or its sender cuts out all but
 // speech, so the rest say nothing about the room.
-fn steady_level(frames: [Frame]) -> Level {
-  claim every frame in frames { frame.level == 0 or result <= frame.level }
-  claim if frames.size > 0 and 3 * frames.count(frame => frame.level > 0) >= 2 * frames.size {
-    result > 0 and any frame in frames { frame.level == result }
+fn steady_level(frames: [Frame], level_of: pure fn(Frame) -> Level) -> Level {
+  claim every frame in frames { level_of(frame) == 0 or result <= level_of(frame) }
+  claim if frames.size > 0 and 3 * frames.count(frame => level_of(frame) > 0) >= 2 * frames.size {
+    result > 0 and any frame in frames { level_of(frame) == result }
   }
 
   var quietest: Level = 0, with_signal = 0
   for at, frame in frames {
-    invariant with_signal == frames[..at].count(each => each.level > 0)
+    invariant with_signal == frames[..at].count(each => level_of(each) > 0)
     invariant with_signal == 0
-      or (quietest > 0 and any each in frames[..at] { each.level == quietest })
+      or (quietest > 0 and any each in frames[..at] { level_of(each) == quietest })
 
-    if frame.level == 0 { continue }
-    if with_signal == 0 or frame.level < quietest { quietest = frame.level }
+    level = level_of(frame)
+    if level == 0 { continue }
+    if with_signal == 0 or level < quietest { quietest = level }
     with_signal += 1
   }
 

@@ -12,6 +12,11 @@ pub spec fn is_steady(levels: [Level], at: Int, start: Int) -> Bool {
     and every near in start..end { levels[near] == 0 or levels[at] < levels[near] + 10 }
 }
 
+// Returns whether frame `at` is steady, either as it was measured or with zeros for the lulls.
+pub spec fn Track.is_held(self, at: Int, start: Int) -> Bool {
+  is_steady(@measured, at, start) or is_steady(@history, at, start)
+}
+
 // Returns whether frame `at` is less than 10 dB above a floor that no signal within three seconds
 // of it goes below, and that the remembered room stays within 6 dB of. Zeros may fall anywhere.
 pub spec fn Track.is_known_room(self, at: Int, floor: Int) -> Bool {
@@ -24,7 +29,7 @@ pub spec fn Track.is_known_room(self, at: Int, floor: Int) -> Bool {
 
 // Returns whether frame `at` is nothing but its room's steady noise.
 pub spec fn Track.is_noise(self, at: Int) -> Bool {
-  (any start in 0..=at { is_steady(@history, at, start) })
+  (any start in 0..=at { @is_held(at, start) })
     or any floor in 1..=120 { @is_known_room(at, floor) }
 }
 
@@ -119,7 +124,7 @@ pub spec fn Track.is_valid(self) -> Bool {
     and (every at in @history.size - @stretch..@history.size { @history[at] > 0 })
     and (every at in @first_kept()..@history.size {
       every start in 0..=at {
-        if is_steady(@history, at, start) { not @frame(at).is_audible() }
+        if @is_held(at, start) { not @frame(at).is_audible() }
       }
     })
     and every at in @first_kept()..@settled() {
