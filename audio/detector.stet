@@ -51,21 +51,21 @@ pub type Detector {
   // How many of the newest frames haven't been judged, since that depends on what follows them.
   pub readonly waiting: Size = 0,
 }
-  claim @tutor.line.track.is_valid() and @tutor.line.track.history.size == @judged + @waiting
-  claim @student.line.track.is_valid() and @student.line.track.history.size == @judged + @waiting
+  claim @tutor.line.is_valid() and @tutor.line.track.measured.size == @judged + @waiting
+  claim @student.line.is_valid() and @student.line.track.measured.size == @judged + @waiting
 
 // Returns whether these may be the voices in frame `at`.
-spec fn Detector.allows(self, voices: Voices, at: Int) -> Bool {
-  is_fair(voices.tutor, @tutor.line.track, @student.line.track, at)
-    and is_fair(voices.student, @student.line.track, @tutor.line.track, at)
+spec fn Detector.allows(self, voices: Voices, at: Int, is_over: Bool) -> Bool {
+  is_fair(voices.tutor, @tutor.line, @student.line.track, at, is_over)
+    and is_fair(voices.student, @student.line, @tutor.line.track, at, is_over)
 }
 
 // Nobody is credited with their room's noise. A sound that stands out is always heard, unless the
 // other side was louder between 1.5 seconds before it and 40 ms after.
-spec fn is_fair(is_voice: Bool, own: Track, other: Track, at: Int) -> Bool {
-  if is_voice { return not own.is_noise(at) }
-  not own.stands_out(at) or any near in 0..other.history.size {
-    at - 75 <= near <= at + 2 and other.history[near] > (own.history.get(at) else 0)
+spec fn is_fair(is_voice: Bool, own: Line, other: Track, at: Int, is_over: Bool) -> Bool {
+  if is_voice { return not own.track.is_noise(at) }
+  not own.stands_out(at, is_over) or any near in 0..other.history.size {
+    at - 75 <= near <= at + 2 and other.history[near] > (own.track.measured.get(at) else 0)
   }
 }
 
@@ -73,12 +73,13 @@ pub fn Detector.new() -> Detector { Detector {} }
 
 // Adds both channels' levels for one frame, and judges the oldest waiting frame if it's ready.
 pub fn Detector.add(edit self, tutor: Level, student: Level) -> Voices? {
+  proved require @waiting < steady_frames
   claim (result is not none) == (old @waiting + 1 >= steady_frames)
   claim @judged == old @judged + Int(result is not none)
   claim @judged + @waiting == old (@judged + @waiting) + 1
   claim @tutor.line.track.measured == old @tutor.line.track.measured + [tutor]
   claim @student.line.track.measured == old @student.line.track.measured + [student]
-  claim if result is some(voices) { @allows(voices, old @judged) }
+  claim if result is some(voices) { @allows(voices, old @judged, is_over: false) }
 
   @tutor.line.add(tutor)
   @student.line.add(student)
@@ -91,7 +92,7 @@ pub fn Detector.finish(edit self) -> List<Voices> {
   claim result.size == old @waiting
   claim @tutor.line.track.measured == old @tutor.line.track.measured
   claim @student.line.track.measured == old @student.line.track.measured
-  claim every at, voices in result { @allows(voices, old @judged + at) }
+  claim every at, voices in result { @allows(voices, old @judged + at, is_over: true) }
 
   @tutor.line.finish()
   @student.line.finish()
@@ -103,9 +104,9 @@ pub fn Detector.finish(edit self) -> List<Voices> {
 fn Detector.judge_next(edit self) -> Voices {
   proved require @judged < @tutor.line.track.settled() and @judged < @student.line.track.settled()
   claim @judged == old @judged + 1 and @waiting == old @waiting - 1
-  claim identical(@tutor.line.track, old @tutor.line.track)
-    and identical(@student.line.track, old @student.line.track)
-  claim @allows(result, old @judged)
+  claim identical(@tutor.line, old @tutor.line) and identical(@student.line, old @student.line)
+  claim @allows(result, old @judged, is_over: true)
+  claim if old @waiting == 150 { @allows(result, old @judged, is_over: false) }
 
   // Nobody is credited with an echo that has been recognized.
   claim not (result.tutor and @tutor.is_echo(@student, old @judged))
@@ -117,6 +118,10 @@ fn Detector.judge_next(edit self) -> Voices {
     @student.measure_echo(@tutor, at)
   }
 
+  proof @tutor.line.keeps_speech(@judged, true)
+  proof @tutor.line.keeps_speech(@judged, false)
+  proof @student.line.keeps_speech(@judged, true)
+  proof @student.line.keeps_speech(@judged, false)
   @waiting -= 1
   @judged += 1
   Voices { tutor: @tutor.has_own_voice(@student, at), student: @student.has_own_voice(@tutor, at) }

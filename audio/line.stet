@@ -4,9 +4,11 @@
 // heard. Waiting for that would hold up the totals. So each frame is added to the track at once,
 // and the last three seconds are played again whenever one of them turns out differently.
 
+part line_rules
+
 import ./lulls { Lulls, longest_dip }
 import ./meter { Level }
-import ./track { Track, steady_frames }
+import ./track { Track, is_between_dips, is_dip, steady_frames }
 
 pub type Line {
   pub readonly track: Track = Track.new(),
@@ -17,9 +19,16 @@ pub type Line {
   // Between them, `settled` and `lulls` hold the same six seconds as the track.
   claim @settled.frames.size <= 3000 / meter.frame_ms
 
-pub fn Line.new() -> Line { Line {} }
+pub fn Line.new() -> Line {
+  claim result.is_valid() and result.track.measured.is_empty()
+
+  Line {}
+}
 
 pub fn Line.add(edit self, level: Level) {
+  proved require @is_valid()
+  claim @is_valid() and @track.measured == old @track.measured + [level]
+
   if @lulls.levels.size == steady_frames {
     oldest = @track.frames[@track.frames.size - steady_frames]
     @settled.add(oldest.measured, oldest.is_lull())
@@ -29,17 +38,28 @@ pub fn Line.add(edit self, level: Level) {
   has_found = @lulls.add(level, @track.room.level)
   size = @lulls.levels.size
   sure = size - @unfinished()
+  spec first = @lulls.first_kept()
+  prove @settled.history == @track.history[..first] and @settled.measured == @lulls.history[..first]
 
   // If nothing was found, only a lull that was unfinished can have changed.
   var from = size - 1
   frames = @track.frames.last_items(size - 1)
   unchanged = if has_found { 0 } else { max(frames.size - longest_dip, 0) }
   for at in unchanged..frames.size {
+    invariant from == 0
+      or (from == size - 1 and only_hides_lulls(@track, @lulls, first + at, first + sure))
+
     if frames[at].is_lull() != (@lulls.found[at] or at >= sure) { from = 0 }
   }
 
   if from == 0 { @track = copy @settled }
+  spec frames_before = @track.frames.size
   for at in from..size {
+    invariant @track.is_valid() and @track.measured == @lulls.history[..first + at]
+    invariant @track.frames.size == min(frames_before + at - from, 300)
+    invariant @track.history[..first] == @settled.history
+    invariant only_hides_lulls(@track, @lulls, first + at, first + sure)
+
     @track.add(@lulls.levels[at], is_lull: @lulls.found[at] or at >= sure)
   }
 }
@@ -53,4 +73,10 @@ fn Line.unfinished(self) -> Size {
 }
 
 // Makes every frame's background final. A lull that the lesson ends in stays one.
-pub fn Line.finish(edit self) { @track.finish() }
+pub fn Line.finish(edit self) {
+  proved require @is_valid()
+  claim @is_valid() and @track.measured == old @track.measured
+  claim @track.settled() == @track.history.size
+
+  @track.finish()
+}

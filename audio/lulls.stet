@@ -3,6 +3,8 @@
 //
 // A lull would pass for a quieter room, which the real room's noise would then stand out from.
 
+part lulls_rules
+
 import ./meter { Level }
 import ./noise { Noise, is_more_than_a_word, waver_db }
 import ./track { steady_frames }
@@ -21,14 +23,27 @@ pub type Lulls {
   // How many of the newest frames are a lull if the sound comes back in time.
   pub readonly unfinished: Size = 0,
   noise: Noise = Noise.new(),
+  // Every level that has been added, and the room that was remembered just before each.
+  pub readonly history: ProofOnly<List<Level>> = proof_only([]),
+  rooms: ProofOnly<List<Level>> = proof_only([]),
 }
   // No more than three seconds are kept.
   claim @levels.size <= 3000 / meter.frame_ms
 
-pub fn Lulls.new() -> Lulls { Lulls {} }
+pub fn Lulls.new() -> Lulls {
+  claim result.is_valid() and result.history.is_empty()
+
+  Lulls {}
+}
 
 // Adds the next level, and returns whether it found any more lulls, finished or not.
 pub fn Lulls.add(edit self, level: Level, room: Level) -> Bool {
+  proved require @is_valid()
+  claim @is_valid() and @history == old @history + [level]
+  claim every at in 0..old @history.size {
+    if (old self).is_lull(at) { @is_lull(at) }
+  }
+
   if @levels.size == steady_frames {
     @levels.remove(0)
     @found.remove(0)
@@ -37,13 +52,20 @@ pub fn Lulls.add(edit self, level: Level, room: Level) -> Bool {
   @levels.push(level)
   @found.push(false)
   @unfinished = 0
+  @history = proof_only(@history + [level])
+  @rooms = proof_only(@rooms + [room])
+  prove every now in 0..old @history.size { @window(now) == (old self).window(now) }
+  prove every at in 0..old @history.size {
+    if (old self).is_lull(at) { @is_lull(at) }
+  }
 
   @noise.listen(@levels, room)
 
   // The noise may be the room's, or a level that was held since, or a new one that's heard now.
   lowest = @lowest_left() + waver_db
   var has_found = lowest < room + 1 and @find_below(room + 1, room)
-  if lowest < @noise.latest and @find_below(@noise.latest, room) { has_found = true }
+  held = @noise.held(room)
+  if lowest < held and @find_below(held, room) { has_found = true }
   if lowest < level and @noise.may_be_new(@levels, room) and @find_below(level, room) {
     @noise.accept(level)
     has_found = true
@@ -64,6 +86,9 @@ fn Lulls.lowest_left(self) -> Level {
 
 // Takes the dips below this level for lulls, if it's the steady noise. Returns whether it is.
 fn Lulls.find_below(edit self, noise: Int, room: Level) -> Bool {
+  proved require @is_valid() and @rooms.last() == room and 0 <= noise <= 121
+  claim @is_valid() and @history == old @history and @rooms == old @rooms
+
   floor = noise - waver_db
   if not (has_only_brief_dips(@levels, noise) and @noise.is_under(@levels, noise, room)) {
     return false
@@ -73,8 +98,17 @@ fn Lulls.find_below(edit self, noise: Int, room: Level) -> Bool {
   var first = @levels.find_where(level => not is_dip(level, floor)) else return false
   if @levels.size < steady_frames { first = 0 }
   last = @levels.find_last_where(level => not is_dip(level, floor)) else return false
+  prove @levels.size - 1 - last <= 11
+  prove every at, each in @levels {
+    if is_dip(each, floor) and at >= first { is_lull_in(@levels, at, noise, room, at > last) }
+  }
 
+  prove @levels == @window(@history.size - 1)
   for at in first..last {
+    invariant every near, is_found in @found {
+      if is_found { @is_lull(@first_kept() + near) }
+    }
+
     if is_dip(@levels[at], floor) { @found[at] = true }
   }
 
@@ -85,8 +119,14 @@ fn Lulls.find_below(edit self, noise: Int, room: Level) -> Bool {
 fn is_dip(level: Level, floor: Int) -> Bool { 0 < level < floor }
 
 fn has_only_brief_dips(levels: [Level], noise: Int) -> Bool {
+  claim if result { has_no_long_dip(levels, noise - 3) }
+
   var end = levels.size
   for at, level in reverse levels {
+    invariant at <= end <= min(at + 11, levels.size)
+    invariant end == levels.size or not (0 < levels[end] < noise - 3)
+    invariant every start in at..levels.size - 11 { is_broken(levels, start, noise - 3) }
+
     if is_dip(level, noise - waver_db) {
       if end - at > longest_dip { return false }
       continue

@@ -32,7 +32,7 @@ const voice_level = 56
 
 pub type Noise {
   // The level that the side last held or stayed down at, or 0.
-  pub readonly latest: Level = 0,
+  latest: Level = 0,
   // The level that it last held while that was also its room's, or 0.
   bare_room: Level = 0,
 }
@@ -53,6 +53,11 @@ pub fn Noise.listen(edit self, levels: [Level], room: Level) {
   }
 }
 
+// Returns the level that was last held. If that was the same room, a lull has to be below the room.
+pub fn Noise.held(self, room: Level) -> Level {
+  if @latest < room + apart_db { min(@latest, room + waver_db) } else { @latest }
+}
+
 // Returns whether the newest level has lasted for a moment, and isn't a noise that we know.
 pub fn Noise.may_be_new(self, levels: [Level], room: Level) -> Bool {
   level = levels[levels.size - 1]
@@ -67,8 +72,10 @@ pub fn Noise.accept(edit self, level: Level) { @latest = level }
 // Returns whether `noise` is the steady noise under these levels, whose dips below it are all
 // brief.
 pub fn Noise.is_under(self, levels: [Level], noise: Int, room: Level) -> Bool {
+  claim if result { noise - 3 <= room or lulls.is_held(levels, noise) }
+
   heard = survey(levels, noise)
-  if noise < room + apart_db {
+  if noise - waver_db <= room {
     if heard.is_bare() { return true }
 
     // Speech since a longer dip is over a quieter room, which may not have been heard yet.
@@ -109,6 +116,8 @@ data Survey {
 }
 
 fn survey(levels: [Level], noise: Int) -> Survey {
+  claim if result.is_held or result.steady_frames >= min_steady { lulls.is_held(levels, noise) }
+
   // A shorter piece is all edge, and says nothing of its level.
   pieces = levels.split_where(level => level < noise - waver_db).filter(piece => piece.size > 3)
   var heard = Survey {
@@ -168,8 +177,12 @@ fn is_near(level: Int, other: Int) -> Bool { other - 1 <= level <= other + 1 }
 
 // Counts the frames that are within 1 dB of both the noise and the frame before.
 fn count_steady(levels: [Level], noise: Int) -> Int {
+  claim result == lulls.steady_before(levels, levels.size, noise)
+
   var count = 0
   for at, level in levels {
+    invariant count == lulls.steady_before(levels, at, noise)
+
     count += Int(at > 0 and is_near(level, noise) and is_near(level, levels[at - 1]))
   }
 
@@ -177,10 +190,18 @@ fn count_steady(levels: [Level], noise: Int) -> Int {
 }
 
 fn has_hold(levels: [Level], noise: Int) -> Bool {
+  claim if result { lulls.is_held(levels, noise) }
+
   var run = 0
   for at, level in levels {
+    invariant 0 <= run <= at
+      and every near in at - run..at { noise - 1 <= levels[near] <= noise + 1 }
+
     run = if is_near(level, noise) { run + 1 } else { 0 }
-    if run == hold_frames { return true }
+    if run == hold_frames {
+      prove lulls.holds_from(levels, at - 14, noise)
+      return true
+    }
   }
 
   false
