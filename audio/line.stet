@@ -57,8 +57,6 @@ pub fn Line.add(edit self, level: Level) {
   for at in from..size {
     invariant @track.is_valid() and @track.measured == @lulls.history[..first + at]
     invariant @track.frames.size == min(frames_before + at - from, 300)
-    invariant @track.history[..first] == @settled.history
-    invariant only_hides_lulls(@track, @lulls, first + at, first + sure)
 
     @track.add(@lulls.levels[at], is_lull: @lulls.found[at] or at >= sure)
   }

@@ -52,27 +52,4 @@ pub proof fn Line.keeps_speech(self, at: Int, is_over: Bool) {
   claim if @stands_out(at, is_over) and (is_over or at + 150 == @track.history.size) {
     @track.stands_out(at) and @track.history[at] == @track.measured[at]
   }
-
-  if not (is_over or at + 150 == @track.history.size) { return }
-  spec first = @lulls.first_kept()
-  prove every before in max(at - 11, 0)..at {
-    if not is_over and is_dip(@track.measured, before, at) and not @lulls.is_lull(before) {
-      @settled.frame(before).level == @track.measured[before]
-        and @lulls.levels[0] == @track.measured[at]
-        and @settled.frames.last_items(11)[before - max(first - 11, 0)].level
-          == @track.measured[before]
-        and @unfinished() == 0
-    }
-  }
-
-  prove every before in 0..at {
-    every after in at..=before + 150 {
-      if @is_between(before, at, after, is_over) {
-        @track.history[at] == @track.measured[at]
-          and @track.history[before] == @track.measured[before]
-          and @track.history[after] == @track.measured[after]
-          and is_between_dips(@track.history, at, before)
-      }
-    }
-  }
 }

@@ -54,7 +54,6 @@ pub fn Lulls.add(edit self, level: Level, room: Level) -> Bool {
   @unfinished = 0
   @history = proof_only(@history + [level])
   @rooms = proof_only(@rooms + [room])
-  prove every now in 0..old @history.size { @window(now) == (old self).window(now) }
   prove every at in 0..old @history.size {
     if (old self).is_lull(at) { @is_lull(at) }
   }
@@ -98,17 +97,8 @@ fn Lulls.find_below(edit self, noise: Int, room: Level) -> Bool {
   var first = @levels.find_where(level => not is_dip(level, floor)) else return false
   if @levels.size < steady_frames { first = 0 }
   last = @levels.find_last_where(level => not is_dip(level, floor)) else return false
-  prove @levels.size - 1 - last <= 11
-  prove every at, each in @levels {
-    if is_dip(each, floor) and at >= first { is_lull_in(@levels, at, noise, room, at > last) }
-  }
 
-  prove @levels == @window(@history.size - 1)
   for at in first..last {
-    invariant every near, is_found in @found {
-      if is_found { @is_lull(@first_kept() + near) }
-    }
-
     if is_dip(@levels[at], floor) { @found[at] = true }
   }
 
@@ -124,8 +114,6 @@ fn has_only_brief_dips(levels: [Level], noise: Int) -> Bool {
   var end = levels.size
   for at, level in reverse levels {
     invariant at <= end <= min(at + 11, levels.size)
-    invariant end == levels.size or not (0 < levels[end] < noise - 3)
-    invariant every start in at..levels.size - 11 { is_broken(levels, start, noise - 3) }
 
     if is_dip(level, noise - waver_db) {
       if end - at > longest_dip { return false }

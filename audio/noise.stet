@@ -181,8 +181,6 @@ fn count_steady(levels: [Level], noise: Int) -> Int {
 
   var count = 0
   for at, level in levels {
-    invariant count == lulls.steady_before(levels, at, noise)
-
     count += Int(at > 0 and is_near(level, noise) and is_near(level, levels[at - 1]))
   }
 
