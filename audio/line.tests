@@ -90,6 +90,12 @@ test "shallow lulls never make a new room audible, however many there are" {
   expect audible_runs(List.filled(20, played([(40, 10), (33, 10)])).join([])).is_empty()
 }
 
+test "a room that wavers by 2 dB is found before the first words, though they have a lull" {
+  hiss = List<Level>.filled_by(40, at => 38 + 2 * at % 5)
+  words = played([(62, 10), (40, 2), (68, 10), (25, 3), (58, 10), (40, 2), (64, 10)])
+  expect audible_runs(hiss + words + hiss + hiss + hiss)[0] == (40, 50)
+}
+
 test "a fan that starts on a line with lulls isn't speech" {
   fan = List.filled(10, played([(45, 40), (each(10, 25, 30), 3)])).join([])
   expect audible_runs(played([(30, 200)]) + fan).is_empty()

@@ -13,10 +13,10 @@ spec fn has_no_long_dip(levels: [Level], floor: Int) -> Bool {
   every start in 0..levels.size - 11 { is_broken(levels, start, floor) }
 }
 
-// Returns whether the 300 ms from `start` are all within 1 dB of this noise.
-pub spec fn holds_from(levels: [Level], start: Int, noise: Int) -> Bool {
-  0 <= start <= levels.size - 15
-    and every at in start..start + 15 { noise - 1 <= levels[at] <= noise + 1 }
+// Returns whether these frames from `start` are all this close to the noise.
+pub spec fn holds_from(levels: [Level], start: Int, frames: Int, noise: Int, db: Int) -> Bool {
+  0 <= start <= levels.size - frames
+    and every at in start..start + frames { noise - db <= levels[at] <= noise + db }
 }
 
 // Counts the frames before `end` that are within 1 dB of both this noise and the frame before.
@@ -27,10 +27,12 @@ pub spec fn steady_before(levels: [Level], end: Int, noise: Int) -> Int {
     + Int(noise - 1 <= level <= noise + 1 and before - 1 <= level <= before + 1)
 }
 
-// Returns whether the sound keeps to this level for 300 ms in a row, or 440 ms in all.
+// Returns whether the sound is steady at this level for 440 ms in all, or keeps within 1 dB of it
+// for 300 ms in a row, or within 2 dB for 500 ms.
 pub spec fn is_held(levels: [Level], noise: Int) -> Bool {
-  steady_before(levels, levels.size, noise) >= 22
-    or any start in 0..levels.size { holds_from(levels, start, noise) }
+  steady_before(levels, levels.size, noise) >= 22 or any start in 0..levels.size {
+    holds_from(levels, start, 15, noise, 1) or holds_from(levels, start, 25, noise, 2)
+  }
 }
 
 // Returns whether frame `at` of these three seconds is below the remembered room, or over 3 dB

@@ -10,8 +10,10 @@ import ./meter { Level }
 // A lull is more than this far below the noise. Anything less is the noise's own wavering.
 pub const waver_db = 3
 
-// A syllable doesn't keep within 1 dB of one level for this many frames in a row.
+// A syllable doesn't keep within 1 dB of one level for this many frames in a row, or within 2 dB
+// for the second number, as a noise that wavers more does.
 const hold_frames = 15
+const loose_hold_frames = 25
 
 // Two syllables don't have this many steady frames between them.
 const min_steady = 22
@@ -43,9 +45,11 @@ pub fn Noise.new() -> Noise { Noise {} }
 pub fn Noise.listen(edit self, levels: [Level], room: Level) {
   if @latest == 0 { @latest = room }
 
-  level = levels[levels.size - 1]
   last = levels.last_items(longest_dip + 1)
-  if level > 0 and has_hold(levels.last_items(hold_frames), level) {
+  level = (last.sum() + last.size / 2) / last.size
+  is_holding = holds(levels.last_items(hold_frames), level, hold_frames, 1)
+    or holds(levels.last_items(loose_hold_frames), level, loose_hold_frames, 2)
+  if level > waver_db and is_holding {
     @latest = level
     if (room == 0 and @bare_room == 0) or (level - room).abs() < apart_db { @bare_room = level }
   } else if last.all(each => 0 < each < @latest - waver_db) {
@@ -122,7 +126,7 @@ fn survey(levels: [Level], noise: Int) -> Survey {
   pieces = levels.split_where(level => level < noise - waver_db).filter(piece => piece.size > 3)
   var heard = Survey {
     peak_db: (levels.max() else 0) - noise,
-    is_held: has_hold(levels, noise),
+    is_held: holds(levels, noise, hold_frames, 1) or holds(levels, noise, loose_hold_frames, 2),
     steady_frames: count_steady(levels, noise),
     pieces: pieces.size,
   }
@@ -187,17 +191,20 @@ fn count_steady(levels: [Level], noise: Int) -> Int {
   count
 }
 
-fn has_hold(levels: [Level], noise: Int) -> Bool {
-  claim if result { lulls.is_held(levels, noise) }
+// Returns whether some of these frames in a row are all this close to the noise.
+fn holds(levels: [Level], noise: Int, frames: Size, within_db: Size) -> Bool {
+  claim if result {
+    any start in 0..levels.size { lulls.holds_from(levels, start, frames, noise, within_db) }
+  }
 
   var run = 0
   for at, level in levels {
     invariant 0 <= run <= at
-      and every near in at - run..at { noise - 1 <= levels[near] <= noise + 1 }
+      and every near in at - run..at { noise - within_db <= levels[near] <= noise + within_db }
 
-    run = if is_near(level, noise) { run + 1 } else { 0 }
-    if run == hold_frames {
-      prove lulls.holds_from(levels, at - 14, noise)
+    run = if noise - within_db <= level <= noise + within_db { run + 1 } else { 0 }
+    if run > 0 and run == frames {
+      prove lulls.holds_from(levels, at + 1 - frames, frames, noise, within_db)
       return true
     }
   }
