@@ -194,6 +194,29 @@ test "a known room's hiss is never talk, whatever its lulls and wherever it ends
   expect talk_ms(hiss[..hiss.size - cut % (hiss.size - 24_999)]) == 0
 }
 
+test "chunks make no difference on a line with lulls and fades" (
+  faults: Faults,
+  clean: u16,
+  chunks: List<(Speaker, u16)>,
+  seed: u64,
+) {
+  hiss = faulty_hiss(clean, faults, seed)
+  spoken =
+    List.filled_by(hiss.size, at => if at % 20_000 < 7000 { 10 * hiss[at] } else { hiss[at] })
+  sides = [hiss, spoken]
+  var lesson = new_lesson(), turns = List<Turn>(), sent = [0, 0]
+  for (speaker, size) in chunks {
+    chunk = sides[Int(speaker)][sent[Int(speaker)]..].first_items(size)
+    sent[Int(speaker)] += chunk.size
+    turns.append(lesson.push(speaker, chunk).turns)
+  }
+
+  turns.append(lesson.push(:student, sides[1][sent[1]..]).turns)
+  turns.append(lesson.push(:tutor, sides[0][sent[0]..]).turns)
+  last = lesson.finish()
+  expect Update { turns: turns + last.turns, totals: last.totals } == review_of(sides[0], sides[1])
+}
+
 // Returns the fault with at most 100 ms of zeros, and so much hiss after it that two thirds of any
 // three seconds are left. That's enough to be noise between plain zeros, before a room is known.
 fn with_room_to_hear(fault: Fault) -> Fault {
