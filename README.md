@@ -56,7 +56,8 @@ fn main() -> Result<(), Box<dyn std::error::Error>> {
 ```
 
 - Both sides use one sample rate, from 8 to 384 kHz, and start at the same moment. For a mute or a gap that you know was silent, push zeros, and not comfort noise. A room that has been heard for three seconds is remembered through them, so its noise isn't speech when it comes back, even if the sender fades out and in around them.
-- Results wait for the slower side, and trail it by about 3.4 seconds. `shortfall` says who's behind.
+- Push a bad line's audio as it is. A lull, in which the sound falls below its room's noise for up to 200 ms, counts as zeros, as does a fade of up to 100 ms beside zeros.
+- Results wait for the slower side, and trail it by about 3.3 seconds. `shortfall` says who's behind.
 - `finish` is refused while one side is short. Push the rest, or call `finish_at_shorter` to end the lesson where that side's audio does.
 
 | Setting | Default | Meaning |
@@ -76,7 +77,7 @@ The proofs cover calls that return. Indexes and arithmetic are checked at run ti
 **Time and calls**
 
 - Tutor-only, student-only, shared and silent time add up exactly to the length that's reported. After finishing, that's the length of the audio that both sides pushed, rounded down to a millisecond.
-- The time totals never go past the audio that has arrived from both sides, and are less than 3.4 seconds behind it. No turn, hesitation or murmur goes past it either. A push by the side that's level or ahead returns no turn and changes no total.
+- The time totals never go past the audio that has arrived from both sides, and are less than 3.3 seconds behind it. No turn, hesitation or murmur goes past it either. A push by the side that's level or ahead returns no turn and changes no total.
 - Each speaker's totals are exactly those of the turns that have been returned.
 - `shortfall` says which side is behind, and by exactly how many samples. `finish` is refused exactly when a side is short or the lesson has already finished, and says which. After either kind of finish, further pushes and finishes are refused. A refused call changes nothing.
 
@@ -86,24 +87,29 @@ The proofs cover calls that return. Indexes and arithmetic are checked at run ti
 - Until a speaker has paused for too long, the other's longer speech gets a turn of its own. Whatever is listed as a murmur was the listener's, and was brief.
 - By the finish, every utterance is inside one of its speaker's turns or is listed as a murmur. Each person's `speech_ms` and murmurs add up exactly to their time alone plus the shared time, which is the length of their utterances.
 
-**Voices.** These hold from each frame's loudness to the decision whether it's a voice. Measuring that loudness, and passing each side's loudness and decisions along, are only tested. So is recognizing the fade around a mute, which counts as zeros here, but nothing as loud as the remembered room is ever taken for one.
+**Voices.** These hold from each frame's loudness to the decision whether it's a voice. Measuring that loudness, and passing each side's loudness and decisions along, are only tested. So is finding every lull and fade. Those that were found count as zeros here.
 
-- A frame is never a voice if it's less than 10 dB above the quietest signal of some three seconds around it, even if a third of them are zeros.
-- A room has been heard after three seconds without zeros, and is never forgotten. Wherever zeros fall, a frame is then never a voice if it's less than 10 dB above the quietest signal within three seconds of it, provided that the remembered room stays at that level or less than 6 dB above it. So a side that sends only zeros, and noise that varies by less than 6 dB, has no voice from then on.
-- A frame of at least -60 dBFS is always a voice if it's between two moments of signal that are 10 dB quieter and at most three seconds apart, unless the other side was louder between 1.5 seconds before it and 40 ms after. Only such a louder sound lets the echo test discount anything.
+- Nothing is taken for a lull or a fade unless it's below the remembered room, or over 3 dB below a level that was steady for at least 300 ms of some three seconds around it, and in those seconds the signal never stays that low for more than eleven frames, which is as many as 200 ms can touch. Telling which such dips are gaps in speech is only tested.
+- A frame is never a voice if it's less than 10 dB above the quietest signal of some three seconds around it, even if a third of them are zeros. That also holds with the lulls left as they were.
+- A room has been heard after three seconds without zeros, and is never forgotten, unless some of those seconds turn out to have been a lull. Wherever zeros fall, a frame is then never a voice if it's less than 10 dB above the quietest signal within three seconds of it, provided that the remembered room stays at that level or less than 6 dB above it. So a side that sends only zeros, and noise that varies by less than 6 dB, has no voice from then on.
+- A frame of at least -60 dBFS is always a voice if it's between two moments of signal that are 10 dB quieter and at most three seconds apart, unless the other side was louder between 1.5 seconds before it and 40 ms after. This leaves out frames and moments that could be lulls, as defined above. Only such a louder sound lets the echo test discount anything.
 - While an echo is known, a frame is never a voice if it's quieter than the other side's audible sound one delay earlier, and less than 6 dB above the echo expected of that. Recognizing the echo, and when it's forgotten, are only tested.
 
-**What's kept.** Each side keeps at most six seconds of loudness numbers, and three more for its room. Up to 100 ms more wait to see whether they're a fade. Only the side that's ahead has others waiting, one for each frame of its lead, and none wait once the lesson is finished. That no samples are stored is plain from the types, but no claim says so, and the memory above was measured by hand.
+**What's kept.** Each side keeps at most six seconds of loudness numbers, and three more for its room, with a second copy of each for going back over a lull. Only the side that's ahead has others waiting, one for each frame of its lead, and none wait once the lesson is finished. That no samples are stored is plain from the types, but no claim says so, and the memory above was measured by hand.
 
 ## What's only tested
 
-Besides the jobs named above: hearing a room in pieces or following one that changes, noise in a lesson of under three seconds, an echo's ringing, how much of the talk time is shared, where a turn begins, hesitations and reply delays. That chunking makes no difference is tested on drawn lessons with echoes and mutes.
+Besides the jobs named above: hearing a room in pieces or following one that changes, noise in a lesson of under three seconds, an echo's ringing, how much of the talk time is shared, where a turn begins, hesitations and reply delays. That chunking makes no difference is tested on drawn lessons with echoes, mutes and lulls.
 
 **The tests use synthetic voices, and no recordings of people,** so try it on real lessons before relying on its thresholds. It goes by loudness alone, which has limits:
 
 - A cough, music or a third person counts as speech, and a steady tone counts as noise. A drone that throbs by 10 dB counts as speech now and then, as do the clicks of dropouts under 20 ms on a microphone with a large constant offset.
-- Where a room hasn't been heard yet, or got louder while muted, its noise between zeros counts as speech unless it fills two seconds of some three. That ends once the new room has been heard for three seconds in all. The same rule applies for three seconds after a known room was briefly quieter, as it is in a fade of over 100 ms.
-- If a room got quieter while muted, and someone speaks from the very moment that they unmute, their first half second or so may be measured against the old room.
+- Where a room hasn't been heard yet, or got louder while muted, its noise between zeros counts as speech unless it fills two seconds of some three. That ends once the new room has been heard for three seconds in all. The same rule applies for three seconds after a known room was briefly quieter.
+- A lull of over 200 ms is a quieter room, so the noise between two of them, or between one and a mute, counts as speech if it lasts under three seconds. A fade of over 100 ms may do the same, and now and then so may a shorter lull in noise that wavers by 6 dB or more.
+- If a fan stops in the middle of soft speech, that speech may be missed until its first pause of over 200 ms. So may soft speech from the very moment of an unmute, if the fan stopped during the mute.
+- A room that hasn't been heard yet has to be steady for about half a second in three before its lulls are recognized. Its noise may count as speech for longer if it only comes in pieces of under 200 ms, or under 300 ms while someone is speaking or if it's louder than -34 dBFS. So may a new fan's, until nobody has spoken for three seconds, and for good if it's over 18 dB louder than the old room and its lulls fall to just that room's level.
+- Until a room has been heard in a pause, speech below -34 dBFS can be taken for a room with lulls, and missed until its next pause, if its syllables are flat and equally loud, or it holds a flat sound for about a second. Fluent speech in a very echoing room can lose a few percent in the same way.
+- Once a room has been heard, zeros don't show that an echo has stopped. So if that side puts on headphones and only sends audio while they speak, speech that's hardly louder than their old echo may be missed.
 - An echo has to be about 4 dB quieter than its source, and at most a second late. One that's as loud as its source, or later than that, counts as speech.
 - An echo takes about a sentence to recognize, so until then a lone word's echo may count as speech, or a few seconds of it if the listener talks over that sentence. So may up to two seconds of it when its delay or loudness suddenly changes. Behind a noise gate that only passes its peaks, it may never be recognized.
 - Only one echo is followed on each side. A second at another delay, a room that rings for over 0.6 seconds, and the echo of sound that was pushed as zeros can each add murmurs or brief turns.
@@ -111,4 +117,4 @@ Besides the jobs named above: hearing a room in pieces or following one that cha
 
 ## Layout
 
-`talktime.stet` has the calls, `audio/` decides whose voice is in each frame, and `conversation/` makes turns and totals of that. The two `_rules.stet` files define the terms that the claims use, and `proofs/` has saved proofs. `hosts/rust/` is the caller, whose tests `test/hosts.sh` runs. NOTES.md has the open questions and the finer rules.
+`talktime.stet` has the calls, `audio/` decides whose voice is in each frame, and `conversation/` makes turns and totals of that. The `_rules.stet` files define the terms that the claims use, and `proofs/` has saved proofs. `hosts/rust/` is the caller, whose tests `test/hosts.sh` runs. NOTES.md has the open questions and the finer rules.
