@@ -89,10 +89,11 @@ The proofs cover calls that return. Indexes and arithmetic are checked at run ti
 
 **Voices.** These hold from each frame's loudness to the decision whether it's a voice. Measuring that loudness, and passing each side's loudness and decisions along, are only tested. So is finding every lull and fade. Those that were found count as zeros here.
 
-- Nothing is taken for a lull or a fade unless it's below the remembered room, or over 3 dB below a level that was steady for at least 300 ms of some three seconds around it, and in those seconds the signal never stays that low for more than eleven frames, which is as many as 200 ms can touch. Telling which such dips are gaps in speech is only tested.
+- Nothing is taken for a lull or a fade unless it's below the remembered room, or over 3 dB below a level that was steady for at least 300 ms of some three seconds around it, and in those seconds the signal never stays that low for more than eleven frames, which is as many as 200 ms can touch.
+- Gaps in uneven speech that only come down to a known room aren't lulls. A known room is the level that the side last held in a pause. So a steady level that's 6 dB or more above it has no lulls if those seconds never go over 3 dB below the known room, and either rise over 4 dB above the steady level, or come right down to the room from over 18 dB above. Telling other gaps from lulls is only tested.
 - A frame is never a voice if it's less than 10 dB above the quietest signal of some three seconds around it, even if a third of them are zeros. That also holds with the lulls left as they were.
 - A room has been heard after three seconds without zeros, and is never forgotten, unless some of those seconds turn out to have been a lull. Wherever zeros fall, a frame is then never a voice if it's less than 10 dB above the quietest signal within three seconds of it, provided that the remembered room stays at that level or less than 6 dB above it. So a side that sends only zeros, and noise that varies by less than 6 dB, has no voice from then on.
-- A frame of at least -60 dBFS is always a voice if it's between two moments of signal that are 10 dB quieter and at most three seconds apart, unless the other side was louder between 1.5 seconds before it and 40 ms after. This leaves out frames and moments that could be lulls, as defined above. Only such a louder sound lets the echo test discount anything.
+- A frame of at least -60 dBFS is always a voice if it's between two moments of signal that are 10 dB quieter and at most three seconds apart, unless the other side was louder between 1.5 seconds before it and 40 ms after. This leaves out frames and moments that could be lulls, as defined above, and so it covers such uneven speech. Only such a louder sound lets the echo test discount anything.
 - While an echo is known, a frame is never a voice if it's quieter than the other side's audible sound one delay earlier, and less than 6 dB above the echo expected of that. Recognizing the echo, and when it's forgotten, are only tested.
 
 **What's kept.** Each side keeps at most six seconds of loudness numbers, and three more for its room, with a second copy of each for going back over a lull. Only the side that's ahead has others waiting, one for each frame of its lead, and none wait once the lesson is finished. That no samples are stored is plain from the types, but no claim says so, and the memory above was measured by hand.

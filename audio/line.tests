@@ -108,6 +108,12 @@ test "drawn-out sounds whose gaps come down to the known room are speech" {
   expect frames.all(frame => frame.is_audible() == (frame.measured == level))
 }
 
+test "uneven speech whose gaps come down to the known room is heard, though it holds a vowel" {
+  phrase = played([(45, 40), (30, 4), (each(50, 58, 70), 6), (45, 10), (30, 4)])
+  frames = judged_frames(played([(30, 200)]) + List.filled(10, phrase).join([]))
+  expect frames.all(frame => frame.is_audible() == (frame.measured > 30))
+}
+
 type Edge = Int where 0 <= it <= 5
 type Zeros = Int where 1 <= it <= 200
 type Open = Int where 25 <= it <= 140

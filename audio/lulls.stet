@@ -86,6 +86,7 @@ fn Lulls.lowest_left(self) -> Level {
 // Takes the dips below this level for lulls, if it's the steady noise. Returns whether it is.
 fn Lulls.find_below(edit self, noise: Int, room: Level) -> Bool {
   proved require @is_valid() and @rooms.last() == room and 0 <= noise <= 121
+  proved require noise <= room + 3 or noise >= room + 6
   claim @is_valid() and @history == old @history and @rooms == old @rooms
 
   floor = noise - waver_db

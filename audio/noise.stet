@@ -36,13 +36,15 @@ pub type Noise {
   // The level that the side last held or stayed down at, or 0.
   latest: Level = 0,
   // The level that it last held while that was also its room's, or 0.
-  bare_room: Level = 0,
+  pub readonly bare_room: Level = 0,
 }
 
 pub fn Noise.new() -> Noise { Noise {} }
 
 // Takes the last three seconds, each time that a level has been added to them.
 pub fn Noise.listen(edit self, levels: [Level], room: Level) {
+  claim @bare_room == lulls.next_known_room(old @bare_room, levels, room)
+
   if @latest == 0 { @latest = room }
 
   last = levels.last_items(longest_dip + 1)
@@ -76,7 +78,9 @@ pub fn Noise.accept(edit self, level: Level) { @latest = level }
 // Returns whether `noise` is the steady noise under these levels, whose dips below it are all
 // brief.
 pub fn Noise.is_under(self, levels: [Level], noise: Int, room: Level) -> Bool {
-  claim if result { noise - 3 <= room or lulls.is_held(levels, noise) }
+  claim if result and noise - 3 > room {
+    lulls.is_held(levels, noise) and not lulls.is_speech_over(levels, noise, @bare_room)
+  }
 
   heard = survey(levels, noise)
   if noise - waver_db <= room {
@@ -121,6 +125,7 @@ data Survey {
 
 fn survey(levels: [Level], noise: Int) -> Survey {
   claim if result.is_held or result.steady_frames >= min_steady { lulls.is_held(levels, noise) }
+  claim every level in levels { level <= noise + result.peak_db }
 
   // A shorter piece is all edge, and says nothing of its level.
   pieces = levels.split_where(level => level < noise - waver_db).filter(piece => piece.size > 3)
@@ -197,8 +202,14 @@ fn holds(levels: [Level], noise: Int, frames: Size, within_db: Size) -> Bool {
     any start in 0..levels.size { lulls.holds_from(levels, start, frames, noise, within_db) }
   }
 
+  claim if frames > 0 and lulls.holds_from(levels, 0, frames, noise, within_db) { result }
+
   var run = 0
   for at, level in levels {
+    invariant if frames > 0 and lulls.holds_from(levels, 0, frames, noise, within_db) {
+      run == at < frames
+    }
+
     invariant 0 <= run <= at
       and every near in at - run..at { noise - within_db <= levels[near] <= noise + within_db }
 
