@@ -7,9 +7,14 @@ import ./audio/detector { Detector }
 import ./audio/meter { Level, Meter, SampleRate, frame_ms }
 import ./audio/track { steady_frames }
 import ./conversation/review { Review, Totals }
+import ./conversation/schedule { Mark }
 import ./conversation/speech { Voices, counting_lag_ms }
-import ./conversation/timeline { Speaker }
+import ./conversation/timeline { Ms, Speaker }
 import ./conversation/turns { Settings, Turn }
+
+// A mark may be this far behind the audio. The detector holds frames back for longer, so nothing
+// after an accepted mark has been reviewed yet.
+const mark_grace_ms = 2000
 
 // What a call found out.
 pub data Update {
@@ -26,6 +31,10 @@ pub type Refusal =
   // One side's audio is missing, so nobody knows whether they spoke.
   | missing_audio(Shortfall)
   | already_finished
+  // The mark is over two seconds behind the audio that has arrived from both sides.
+  | too_late
+  // The mark starts before the latest one.
+  | out_of_order
 
 Refusal is Shown {
   fn text(self) -> Text {
@@ -33,6 +42,8 @@ Refusal is Shown {
       :missing_audio(Shortfall { speaker, samples }) =>
         "the {speaker.name}'s audio is {samples.with_noun("sample", "samples")} short"
       :already_finished => "the lesson has already finished"
+      :too_late => "the mark is over two seconds behind the audio"
+      :out_of_order => "the mark starts before the latest one"
     }
   }
 }
@@ -171,6 +182,21 @@ export fn Lesson.push(edit self, speaker: Speaker, samples: [i16]) -> Update fai
   Update { turns, totals: @totals() }
 }
 
+// Begins an activity, which lasts until the next. The mark may be ahead of the audio, or up to two
+// seconds behind what has arrived from both sides. It replaces the latest mark if they start
+// together. Every lesson begins with a conversation at 0, whose name is empty.
+export fn Lesson.mark(edit self, mark: Mark) fails Refusal {
+  if @is_finished { fail :already_finished }
+  if mark.start_ms < @paired_ms() - mark_grace_ms { fail :too_late }
+  if mark.start_ms < @review.conversation.schedule.latest_start_ms() { fail :out_of_order }
+  @review.mark(mark)
+}
+
+// Returns the length of the audio that both sides have pushed.
+fn Lesson.paired_ms(self) -> Ms {
+  min(@tutor.meter.received, @student.meter.received) * 1000 / @tutor.meter.sample_rate
+}
+
 // Returns the totals so far. Once the lesson is finished, they cover all of it.
 export fn Lesson.totals(self) -> Totals {
   claim result.time == @review.speech.talk_time and result.time.adds_up()
@@ -238,10 +264,8 @@ export fn Lesson.finish_at_shorter(edit self) -> Update fails Refusal {
   }
 
   // What's left is less than a frame, so it's taken to continue the frame before it.
-  samples = min(@tutor.meter.received, @student.meter.received)
-  length_ms = samples * 1000 / @tutor.meter.sample_rate
   voices = judged.last() else Voices { tutor: false, student: false }
-  turns.append(@review.advance(length_ms, voices))
+  turns.append(@review.advance(@paired_ms(), voices))
 
   turns.append(@review.finish())
   @tutor.levels = Deque()

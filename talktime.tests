@@ -1,4 +1,5 @@
 import random
+import ./conversation/schedule { ActivityKind }
 import ./conversation/talk_time { TalkTime }
 
 // Makes 8 kHz audio, in which each character is 200 ms: # is loud, _ is zeros, and the rest is a
@@ -310,6 +311,45 @@ test "a finished lesson takes nothing more" {
   expect lesson.finish_at_shorter() fails :already_finished
 }
 
+fn mark_at(start_ms: Ms, name: Str = "", kind: ActivityKind = :conversation) -> Mark {
+  Mark { start_ms, name, kind }
+}
+
+test "a mark is refused once finished, else if it's too late, else if it's out of order" {
+  var lesson = new_lesson()
+  _ = lesson.push(:tutor, audio(".".repeat(100), 1))
+  _ = lesson.push(:student, audio(".".repeat(50), 2))
+  expect lesson.mark(mark_at(7999)) fails :too_late
+  lesson.mark(mark_at(8000, "A", :drill))
+  lesson.mark(mark_at(8000, "B", :break))
+  lesson.mark(mark_at(100_000, "C"))
+  expect lesson.mark(mark_at(50_000)) fails :out_of_order
+  expect lesson.mark(mark_at(7000)) fails :too_late
+
+  _ = lesson.finish_at_shorter()
+  expect lesson.mark(mark_at(each(7000, 50_000, 200_000))) fails :already_finished
+}
+
+test "a mark's lateness goes by whole milliseconds of audio" {
+  var lesson = new_lesson()
+  for speaker in Speaker.all { _ = lesson.push(speaker, List.filled(16_007, 0)) }
+  lesson.mark(mark_at(0))
+  for speaker in Speaker.all { _ = lesson.push(speaker, [0]) }
+  expect lesson.mark(mark_at(0)) fails :too_late
+  lesson.mark(mark_at(1))
+}
+
+test "each turn says which activity it began in" {
+  var lesson = new_lesson()
+  for start_ms in [2200, 2201, Int.max_value()] { lesson.mark(mark_at(start_ms)) }
+  turns = lesson.push(:tutor, audio(tutor_script, 1)).turns
+    + lesson.push(:student, audio(student_script, 2)).turns
+    + lesson.finish().turns
+  expect turns.map(turn => (turn.span.start_ms, turn.activity)) == [(400, 0), (2200, 1), (6400, 2)]
+}
+
+expect "{Refusal.too_late}" == "the mark is over two seconds behind the audio"
+expect "{Refusal.out_of_order}" == "the mark starts before the latest one"
 expect "{Refusal.already_finished}" == "the lesson has already finished"
 
 expect "{Refusal.missing_audio(Shortfall { speaker: :tutor, samples: 5 })}"

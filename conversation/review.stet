@@ -1,6 +1,7 @@
 // Turns frames of voice into finished turns, and keeps the running totals.
 
 import ../audio/meter { frame_ms }
+import ./schedule { Mark }
 import ./speech { Speech, Voices }
 import ./talk_time { TalkTime }
 import ./timeline { Ms, Speaker, total_ms }
@@ -90,6 +91,13 @@ pub fn Review.new(settings: Settings) -> Review {
 
 pub fn Review.totals(self) -> Totals {
   Totals { time: @speech.talk_time, tutor: @speakers[0], student: @speakers[1] }
+}
+
+// Begins an activity. It has to start after the frames that have been reviewed.
+pub fn Review.mark(edit self, take mark: Mark) {
+  proved require mark.start_ms >= @conversation.schedule.latest_start_ms()
+
+  @conversation.mark(mark)
 }
 
 // Moves on by one frame, which ends at `now_ms`, and returns the turns that are now over.

@@ -2,6 +2,7 @@
 
 part turn_rules
 
+import ./schedule { Mark, Schedule }
 import ./timeline { Ms, Span, Speaker, Utterance, in_order, said_ms, total_ms }
 
 // Where the lines are drawn between one kind of speech or pause and another.
@@ -29,6 +30,8 @@ pub data Turn {
   speaker: Speaker,
   span: Span,
   opening: Opening,
+  // The activity that it began in, as a position in the lesson's list of them.
+  activity: Size,
   // The length of the span, less the speaker's pauses.
   speech_ms: Ms,
   // The speaker's longer pauses.
@@ -39,6 +42,7 @@ pub data Turn {
 
 pub type Conversation {
   pub readonly settings: Settings,
+  pub readonly schedule: Schedule = Schedule.new(),
   pub readonly current: Turn? = none,
   // Brief sounds that the listener has made since the speaker fell silent. They're murmurs if the
   // speaker carries on, and otherwise they begin the listener's reply.
@@ -51,6 +55,13 @@ pub type Conversation {
 }
 
 pub fn Conversation.new(settings: Settings) -> Conversation { Conversation { settings } }
+
+// Begins an activity. It has to start after all that has been heard.
+pub fn Conversation.mark(edit self, take mark: Mark) {
+  proved require mark.start_ms >= @schedule.latest_start_ms()
+
+  @schedule.add(mark)
+}
 
 // Takes the next few utterances, and returns any turns that are now over.
 pub fn Conversation.hear_all(edit self, utterances: [Utterance]) -> List<Turn> {
@@ -138,7 +149,7 @@ fn Conversation.place(edit self, utterance: Utterance, edit ended: List<Turn>) {
   } else if is_brief {
     @undecided.push(span)
   } else if is_talked_over {
-    ended.push(Turn { speaker, span, opening: :interjection, speech_ms: span.length_ms() })
+    ended.push(new_turn(speaker, span, :interjection, @schedule))
   } else {
     @end_turn(edit ended)
     @add_speech(speaker, span)
@@ -224,8 +235,7 @@ fn Conversation.add_speech(edit self, speaker: Speaker, span: Span) {
   }
 
   edit turn = @current else {
-    opening = @opening_of(speaker, span.start_ms)
-    @current = Turn { speaker, span, opening, speech_ms: span.length_ms() }
+    @current = new_turn(speaker, span, @opening_of(speaker, span.start_ms), @schedule)
     return
   }
 
@@ -233,6 +243,11 @@ fn Conversation.add_speech(edit self, speaker: Speaker, span: Span) {
   if pause.length_ms() >= @settings.shortest_hesitation_ms { turn.hesitations.push(pause) }
   turn.span.end_ms = span.end_ms
   turn.speech_ms += span.length_ms()
+}
+
+fn new_turn(speaker: Speaker, span: Span, opening: Opening, schedule: Schedule) -> Turn {
+  activity = schedule.activity_at(span.start_ms)
+  Turn { speaker, span, opening, activity, speech_ms: span.length_ms() }
 }
 
 fn Conversation.opening_of(self, speaker: Speaker, start_ms: Ms) -> Opening {

@@ -1,0 +1,61 @@
+// The lesson's activities, as the caller has marked them.
+
+import ./timeline { Ms }
+
+pub type ActivityKind = conversation | questions | drill | break
+
+// The start of an activity, which lasts until the next one's.
+pub data Mark {
+  start_ms: Ms,
+  name: Text,
+  kind: ActivityKind,
+  // This takes the place of the lesson's setting, for pauses that begin in the activity.
+  longest_pause_ms: Ms? = none,
+}
+
+pub type Schedule { pub readonly marks: List<Mark> }
+  // Every moment is in exactly one activity.
+  claim not @marks.is_empty() and @marks[0].start_ms == 0
+  claim every later in 0..@marks.size {
+    every earlier in 0..later { @marks[earlier].start_ms < @marks[later].start_ms }
+  }
+
+pub fn Schedule.new() -> Schedule {
+  claim result.marks == [Mark { start_ms: 0, name: "", kind: :conversation }]
+
+  Schedule { marks: [Mark { start_ms: 0, name: "", kind: :conversation }] }
+}
+
+pub fn Schedule.latest_start_ms(self) -> Ms { @marks[@marks.size - 1].start_ms }
+
+// Adds a mark, which replaces the latest one if they start together.
+pub fn Schedule.add(edit self, take mark: Mark) {
+  proved require mark.start_ms >= @latest_start_ms()
+  claim @is_marked(old self, mark)
+
+  if mark.start_ms == @latest_start_ms() {
+    @marks[@marks.size - 1] = mark
+  } else {
+    @marks.push(mark)
+  }
+}
+
+// Returns the number of the activity that this moment is in.
+pub fn Schedule.activity_at(self, ms: Ms) -> Size {
+  claim @includes(result, ms)
+
+  @marks.partition_point(mark => mark.start_ms <= ms) - 1
+}
+
+// Returns whether this moment is in that activity, which includes its start and not its end.
+pub spec fn Schedule.includes(self, activity: Int, ms: Int) -> Bool {
+  0 <= activity < @marks.size
+    and @marks[activity].start_ms <= ms
+    and (activity + 1 == @marks.size or ms < @marks[activity + 1].start_ms)
+}
+
+// Returns whether this is the earlier schedule with the mark added, in place of any at its start.
+pub spec fn Schedule.is_marked(self, before: Schedule, mark: Mark) -> Bool {
+  kept = before.marks.size - Int(mark.start_ms == before.marks.last()?.start_ms)
+  @marks == before.marks[..kept] + [mark]
+}
