@@ -47,6 +47,8 @@ pub fn Schedule.activity_at(self, ms: Ms) -> Size {
   @marks.partition_point(mark => mark.start_ms <= ms) - 1
 }
 
+pub fn Schedule.mark_at(self, ms: Ms) -> read Mark { @marks[@activity_at(ms)] }
+
 // Returns whether this moment is in that activity, which includes its start and not its end.
 pub spec fn Schedule.includes(self, activity: Int, ms: Int) -> Bool {
   0 <= activity < @marks.size

@@ -28,6 +28,11 @@ pub spec fn Settings.is_brief(self, span: Span) -> Bool {
   span.end_ms - span.start_ms <= @longest_murmur_ms
 }
 
+// The longest pause of the activity in which the turn ends, or else the lesson's.
+pub spec fn Conversation.longest_pause_after(self, turn: Turn) -> Int {
+  @schedule.mark_at(turn.span.end_ms).longest_pause_ms else @settings.longest_pause_ms
+}
+
 pub spec fn Conversation.has_heard(self, speaker: Speaker, span: Span) -> Bool {
   any utterance in @heard { utterance.speaker == speaker and utterance.span == span }
 }
@@ -62,7 +67,7 @@ pub spec fn Conversation.rests_until(self, turn: Turn, ms: Int) -> Bool {
 // Returns whether the turn is known to be over, whatever is heard next: the listener has taken it,
 // or its speaker has been heard to pause for too long.
 pub spec fn Conversation.is_over(self, turn: Turn) -> Bool {
-  too_late_ms = turn.span.end_ms + @settings.longest_pause_ms + 1
+  too_late_ms = turn.span.end_ms + @longest_pause_after(turn) + 1
   is_taken = any reply in @heard {
     @can_take(reply, turn) and @rests_until(turn, reply.span.start_ms)
   }
@@ -76,7 +81,7 @@ pub spec fn Conversation.is_over(self, turn: Turn) -> Bool {
 pub spec fn Conversation.is_whole(self, turn: Turn) -> Bool {
   every next in @heard {
     pause_ms = next.span.start_ms - turn.span.end_ms
-    if next.speaker == turn.speaker and 0 <= pause_ms <= @settings.longest_pause_ms {
+    if next.speaker == turn.speaker and 0 <= pause_ms <= @longest_pause_after(turn) {
       any reply in @heard {
         @can_take(reply, turn) and reply.span.start_ms <= next.span.start_ms
       }

@@ -11,7 +11,8 @@ pub data Settings {
   longest_murmur_ms: Ms = 700,
   // A pause inside a turn is a hesitation if it's at least this long.
   shortest_hesitation_ms: Ms = 500,
-  // A turn ends when its speaker pauses for longer than this.
+  // A turn ends when its speaker pauses for longer than this, unless the activity has its own
+  // limit.
   longest_pause_ms: Ms = 3000,
 }
 
@@ -105,7 +106,7 @@ pub fn Conversation.hear(edit self, utterance: Utterance, edit ended: List<Turn>
 
   claim @settings == limits
   claim if old @current is some(held) {
-    if utterance.span.start_ms - held.span.end_ms <= limits.longest_pause_ms {
+    if utterance.span.start_ms - held.span.end_ms <= @longest_pause_after(held) {
       if utterance.speaker == held.speaker {
         // The speaker carries on with the same turn, whatever the listener has murmured meanwhile.
         ended == old ended
@@ -138,12 +139,12 @@ fn Conversation.place(edit self, utterance: Utterance, edit ended: List<Turn>) {
   proved require @is_valid() and every earlier in @heard { utterance.follows(earlier) }
 
   Utterance { speaker, span } = utterance
-  edit turn = @current else return @add_speech(speaker, span)
+  edit turn = @current else return @add_speech(speaker, span, edit ended)
   is_brief = span.length_ms() <= @settings.longest_murmur_ms
   is_talked_over = span.end_ms <= turn.span.end_ms
   if speaker == turn.speaker {
     turn.murmurs.append(replace(edit @undecided, []))
-    @add_speech(speaker, span)
+    @add_speech(speaker, span, edit ended)
   } else if is_brief and is_talked_over {
     turn.murmurs.push(span)
   } else if is_brief {
@@ -152,7 +153,7 @@ fn Conversation.place(edit self, utterance: Utterance, edit ended: List<Turn>) {
     ended.push(new_turn(speaker, span, :interjection, @schedule))
   } else {
     @end_turn(edit ended)
-    @add_speech(speaker, span)
+    @add_speech(speaker, span, edit ended)
   }
 }
 
@@ -168,7 +169,7 @@ pub fn Conversation.wait_until(edit self, now_ms: Ms, edit ended: List<Turn>) {
 
   // Only the speaker's own pause counts, so a murmur can't make their turn end sooner.
   claim if old @current is some(held) {
-    if now_ms - held.span.end_ms <= @settings.longest_pause_ms {
+    if now_ms - held.span.end_ms <= @longest_pause_after(held) {
       identical(self, Conversation { ..old self, heard_until_ms: @heard_until_ms })
         and ended == old ended
     } else {
@@ -177,9 +178,14 @@ pub fn Conversation.wait_until(edit self, now_ms: Ms, edit ended: List<Turn>) {
   }
 
   @heard_until_ms = proof_only(now_ms)
-  while @current is some(turn) and now_ms - turn.span.end_ms > @settings.longest_pause_ms {
-    @end_turn(edit ended)
-  }
+  while @has_lapsed(now_ms) { @end_turn(edit ended) }
+}
+
+// Returns whether the current turn's pause is too long by now, for the activity that it began in.
+fn Conversation.has_lapsed(self, now_ms: Ms) -> Bool {
+  turn = @current else return false
+  own_ms = @schedule.mark_at(turn.span.end_ms).longest_pause_ms
+  now_ms - turn.span.end_ms > (own_ms else @settings.longest_pause_ms)
 }
 
 // Ends the turns that are still open when the lesson is over.
@@ -206,10 +212,8 @@ fn Conversation.end_turn(edit self, edit ended: List<Turn>) {
       and (@current is none or @current?.speaker == held.speaker.other())
   }
 
-  turn = @current.take() else return
-  listener = turn.speaker.other()
-  @previous = (turn.speaker, turn.span.end_ms)
-  ended.push(turn)
+  listener = (@current else return).speaker.other()
+  @close_turn(edit ended)
   sounds = replace(edit @undecided, [])
   for at, span in sounds {
     invariant (@current is none) == (at == 0)
@@ -224,15 +228,24 @@ fn Conversation.end_turn(edit self, edit ended: List<Turn>) {
         and every pause in reply.hesitations { pause.end_ms <= reply.span.end_ms }
     }
 
-    @add_speech(listener, span)
+    @add_speech(listener, span, edit ended)
   }
 }
 
+fn Conversation.close_turn(edit self, edit ended: List<Turn>) {
+  turn = @current.take() else return
+  @previous = (turn.speaker, turn.span.end_ms)
+  ended.push(turn)
+}
+
 // Adds speech to its speaker's current turn, or begins one if nobody has the turn.
-fn Conversation.add_speech(edit self, speaker: Speaker, span: Span) {
+fn Conversation.add_speech(edit self, speaker: Speaker, span: Span, edit ended: List<Turn>) {
   proved require if @current is some(turn) {
     turn.speaker == speaker and turn.span.end_ms <= span.start_ms
   }
+
+  // Sounds that were undecided all fell within one pause, but their activity may allow less.
+  if @has_lapsed(span.start_ms) { @close_turn(edit ended) }
 
   edit turn = @current else {
     @current = new_turn(speaker, span, @opening_of(speaker, span.start_ms), @schedule)

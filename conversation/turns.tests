@@ -1,9 +1,20 @@
+import ./schedule { ActivityKind }
+
 fn span(start_ms: Ms, end_ms: Ms) -> Span { Span { start_ms, end_ms } }
 fn tutor(from: Ms, to: Ms) -> Utterance { Utterance { speaker: :tutor, span: span(from, to) } }
 fn student(from: Ms, to: Ms) -> Utterance { Utterance { speaker: :student, span: span(from, to) } }
 
-fn turns_of(utterances: [Utterance], settings: Settings = Settings {}) -> List<Turn> {
+fn mark(start_ms: Ms, kind: ActivityKind, longest_pause_ms: Ms? = none) -> Mark {
+  Mark { start_ms, name: "", kind, longest_pause_ms }
+}
+
+fn turns_of(
+  utterances: [Utterance],
+  settings: Settings = Settings {},
+  marks: [Mark] = [],
+) -> List<Turn> {
   var conversation = Conversation.new(settings), ended = List<Turn>()
+  for next in marks { conversation.mark(next) }
   for utterance in utterances { conversation.hear(utterance, edit ended) }
   conversation.finish(edit ended)
   ended
@@ -83,6 +94,32 @@ test "the settings move each line" {
   expect turns[0].hesitations == [span(1000, 1300)]
 }
 
+test "a pause is judged by the activity in which it begins" {
+  said = [student(0, 1000), student(5000, 6000), student(10_000, 11_000)]
+  expect outline(turns_of(said, marks: [
+    mark(0, :conversation, 4000),
+    mark(each(1001, 6000), :conversation),
+  ])) == "student 0-6000, student 10000-11000"
+  expect outline(turns_of(said, marks: [mark(each(1001, 6000), :conversation, Int.max_value())]))
+    == "student 0-1000, student 5000-11000"
+}
+
+test "a brief sound is a murmur if the other carries on within their own pause's limit" {
+  marks = [mark(0, :conversation, 6000), mark(1500, :conversation, 300)]
+  turns = turns_of([tutor(0, 1000), student(2000, 2300), tutor(7000, 8000)], marks: marks)
+  expect outline(turns) == "tutor 0-8000" and turns[0].murmurs == [span(2000, 2300)]
+}
+
+test "brief sounds that turn out to be a reply are split by their own activity's longest pause" {
+  marks = [mark(0, :conversation, 9000), mark(1500, :conversation, 1000)]
+  said = [tutor(0, 1000), student(2000, 2300), student(3300, 3600), student(4601, 4900)]
+  expect outline(turns_of(said, marks: marks))
+    == "tutor 0-1000, student 2000-3600, student 4601-4900"
+
+  turns = turns_of(said + [student(each(5901, 20_000), 21_000)], marks: marks)
+  expect turns.map(turn => turn.opening) == [:unprompted, :reply(1000), :unprompted, :unprompted]
+}
+
 // Times are in tenths of a second, so that ties and exact limits come up often.
 type Tenths = Int where 1 <= it <= 40
 data Line { speaker: Speaker, pause: Tenths, is_brief: Bool, length: Tenths }
@@ -159,4 +196,11 @@ test "a turn's span, hesitations and reply delay are those of what was said" (li
 
     before = turn
   }
+}
+
+test "a mark itself never ends or splits a turn" (lines: List<Line>, gaps: List<Tenths>) {
+  utterances = utterances_of(lines)
+  marks = List.filled_by(gaps.size, at => mark(100 * gaps[..at + 1].sum(), :conversation))
+  expect turns_of(utterances, marks: marks).map(turn => Turn { ..turn, activity: 0 })
+    == turns_of(utterances)
 }
