@@ -1,8 +1,16 @@
 // The lesson's activities, as the caller has marked them.
 
-import ./timeline { Ms }
+import ./timeline { Ms, Speaker }
 
 pub type ActivityKind = conversation | questions | drill | break
+
+// Returns whether this person's brief sounds can be answers, which take the turn.
+pub table has_brief_answers(kind: ActivityKind, speaker: Speaker) -> Bool {
+  :conversation or :break | _        => false
+  :questions              | :tutor   => false
+  :questions              | :student => true
+  :drill                  | _        => true
+}
 
 // The start of an activity, which lasts until the next one's.
 pub data Mark {

@@ -49,11 +49,19 @@ pub spec fn Conversation.bears_out(self, turn: Turn) -> Bool {
     })
 }
 
+// Returns whether a brief sound of the listener's is an answer. It has to begin in a drill, or be
+// the student's and begin in questions, and the turn's speaker mustn't talk on to its end.
+pub spec fn Conversation.is_answer(self, utterance: Utterance, turn: Turn) -> Bool {
+  kind = @schedule.mark_at(utterance.span.start_ms).kind
+  (kind is :drill or (kind is :questions and utterance.speaker is :student))
+    and utterance.span.end_ms > turn.span.end_ms
+}
+
 // Returns whether the utterance is the listener's, is no murmur, and lasts as long as the turn
 // does.
 pub spec fn Conversation.can_take(self, utterance: Utterance, turn: Turn) -> Bool {
   utterance.speaker != turn.speaker
-    and not @settings.is_brief(utterance.span)
+    and (not @settings.is_brief(utterance.span) or @is_answer(utterance, turn))
     and utterance.span.end_ms >= turn.span.end_ms
 }
 

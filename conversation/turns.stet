@@ -2,12 +2,13 @@
 
 part turn_rules
 
-import ./schedule { Mark, Schedule }
+import ./schedule { Mark, Schedule, has_brief_answers }
 import ./timeline { Ms, Span, Speaker, Utterance, in_order, said_ms, total_ms }
 
 // Where the lines are drawn between one kind of speech or pause and another.
 pub data Settings {
-  // Speech that's no longer than this can't take the turn from the other person.
+  // Speech that's no longer than this can't take the turn, unless it's an answer in questions or a
+  // drill.
   longest_murmur_ms: Ms = 700,
   // A pause inside a turn is a hesitation if it's at least this long.
   shortest_hesitation_ms: Ms = 500,
@@ -114,13 +115,14 @@ pub fn Conversation.hear(edit self, utterance: Utterance, edit ended: List<Turn>
           and now.speaker == held.speaker
           and now.span == Span { ..held.span, end_ms: utterance.span.end_ms }
           and now.murmurs == held.murmurs + old @undecided
-      } else if is_short {
-        // A brief sound ends no turn, and changes nothing about this one but its murmurs.
+      } else if is_short and not @is_answer(utterance, held) {
+        // Any other brief sound than an answer ends no turn, and changes nothing about this one but
+        // its murmurs.
         ended == old ended
           and @current is some(now)
           and now == Turn { ..held, murmurs: now.murmurs }
       } else {
-        // Anything longer is a real turn.
+        // An answer, or anything longer, is a real turn.
         (@current is some(now) and now.speaker == utterance.speaker)
           or (ended.last() is some(last)
             and last.speaker == utterance.speaker
@@ -147,7 +149,7 @@ fn Conversation.place(edit self, utterance: Utterance, edit ended: List<Turn>) {
     @add_speech(speaker, span, edit ended)
   } else if is_brief and is_talked_over {
     turn.murmurs.push(span)
-  } else if is_brief {
+  } else if is_brief and not has_brief_answers(@schedule.mark_at(span.start_ms).kind, speaker) {
     @undecided.push(span)
   } else if is_talked_over {
     ended.push(new_turn(speaker, span, :interjection, @schedule))

@@ -120,6 +120,57 @@ test "brief sounds that turn out to be a reply are split by their own activity's
   expect turns.map(turn => turn.opening) == [:unprompted, :reply(1000), :unprompted, :unprompted]
 }
 
+fn quick_exchange() -> List<Utterance> {
+  [
+    tutor(1000, 4000),
+    student(2000, 2400),
+    student(5000, 5500),
+    tutor(5800, 6200),
+    student(6500, 7000),
+    tutor(7300, 7700),
+    student(8000, 8500),
+    tutor(9500, 12_000),
+  ]
+}
+
+test "in questions the student's brief sound takes the turn, and the tutor's doesn't" {
+  turns = turns_of(quick_exchange(), marks: [mark(0, :questions)])
+  expect outline(turns) == "tutor 1000-4000, student 5000-8500, tutor 9500-12000"
+  expect turns.map(turn => turn.murmurs)
+    == [[span(2000, 2400)], [span(5800, 6200), span(7300, 7700)], []]
+}
+
+test "in a drill both people's brief sounds take the turn" {
+  turns = turns_of(quick_exchange(), marks: [mark(0, :drill)])
+  expect turns[0].murmurs == [span(2000, 2400)]
+  expect turns[1..].map(turn => turn.opening)
+    == [1000, 300, 300, 300, 300, 1000].map(ms => Opening.reply(ms))
+}
+
+test "a brief sound is no answer if the other talks on to its end" {
+  marks = [mark(0, each(:questions, :drill))]
+  expect outline(turns_of([tutor(0, 2000), student(1600, 2000), tutor(3000, 4000)], marks: marks))
+    == "tutor 0-4000"
+  expect outline(turns_of([tutor(0, 2000), student(1600, 2001), tutor(3000, 4000)], marks: marks))
+    == "tutor 0-2000, student 1600-2001, tutor 3000-4000"
+}
+
+test "a brief sound is judged by the activity in which it begins" {
+  said = [tutor(0, 2000), student(2500, 3000), tutor(3500, 5000)]
+  expect turns_of(said, marks: [mark(2500, :questions), mark(2501, :conversation)]).size == 3
+  expect turns_of(said, marks: [
+    mark(0, :questions),
+    mark(2500, each(:conversation, :break)),
+    mark(2501, :drill),
+  ]).size == 1
+}
+
+test "an answer's turn begins with any brief sounds that were still undecided" {
+  said = [tutor(0, 2000), student(2200, 2400), student(3000, 3300), tutor(3600, 5000)]
+  expect outline(turns_of(said, marks: [mark(2800, :questions)]))
+    == "tutor 0-2000, student 2200-3300, tutor 3600-5000"
+}
+
 // Times are in tenths of a second, so that ties and exact limits come up often.
 type Tenths = Int where 1 <= it <= 40
 data Line { speaker: Speaker, pause: Tenths, is_brief: Bool, length: Tenths }
@@ -136,20 +187,41 @@ fn utterances_of(lines: [Line]) -> List<Utterance> {
   utterances.sorted_by(utterance => utterance.span.start_ms)
 }
 
+// An activity that starts this long after the one before.
+type Gap = Int where 0 <= it <= 60
+data Change { gap: Gap, kind: ActivityKind, longest_pause: Gap? }
+
+fn marks_of(changes: [Change]) -> List<Mark> {
+  List.filled_by(changes.size, at => {
+    Change { kind, longest_pause, .. } = changes[at]
+    mark(
+      100 * changes[..at + 1].sum(change => change.gap),
+      kind,
+      longest_pause.map(tenths => 100 * tenths),
+    )
+  })
+}
+
 fn is_murmur(utterance: Utterance, turns: [Turn]) -> Bool {
   turns.any(turn => turn.speaker != utterance.speaker and turn.murmurs.has(utterance.span))
 }
 
-test "the turns would be the same if nobody had murmured" (lines: List<Line>) {
-  utterances = utterances_of(lines)
-  turns = turns_of(utterances)
-  expect turns_of(utterances.filter(utterance => not is_murmur(utterance, turns)))
+test "the turns would be the same if nobody had murmured" (
+  lines: List<Line>,
+  changes: List<Change>,
+) {
+  (utterances, marks) = (utterances_of(lines), each([], marks_of(changes)))
+  turns = turns_of(utterances, marks: marks)
+  expect turns_of(utterances.filter(utterance => not is_murmur(utterance, turns)), marks: marks)
     == turns.map(turn => Turn { ..turn, murmurs: [] })
 }
 
-test "each utterance is in one of its speaker's turns, or is a brief murmur" (lines: List<Line>) {
+test "each utterance is in one of its speaker's turns, or is a brief murmur" (
+  lines: List<Line>,
+  changes: List<Change>,
+) {
   utterances = utterances_of(lines)
-  turns = turns_of(utterances)
+  turns = turns_of(utterances, marks: each([], marks_of(changes)))
   for utterance in utterances {
     holders = turns.count(turn => {
       turn.speaker == utterance.speaker and turn.span.overlap(utterance.span) == utterance.span
