@@ -57,6 +57,13 @@ pub fn Schedule.activity_at(self, ms: Ms) -> Size {
 
 pub fn Schedule.mark_at(self, ms: Ms) -> read Mark { @marks[@activity_at(ms)] }
 
+// Returns whether a wait takes in any of a break. If it doesn't end after it starts, there's no
+// wait.
+pub fn Schedule.has_break_in(self, start_ms: Ms, end_ms: Ms) -> Bool {
+  if end_ms <= start_ms { return false }
+  @marks[@activity_at(start_ms)..@activity_at(end_ms - 1) + 1].any(mark => mark.kind is :break)
+}
+
 // Returns whether this moment is in that activity, which includes its start and not its end.
 pub spec fn Schedule.includes(self, activity: Int, ms: Int) -> Bool {
   0 <= activity < @marks.size

@@ -19,7 +19,8 @@ pub data Settings {
 
 // How a turn began.
 pub type Opening =
-  // It's the lesson's first turn, or it follows the same speaker's last turn.
+  // It's the lesson's first turn, it follows the same speaker's last turn, or the wait for it took
+  // in some of a break.
   | unprompted
   // It began this many milliseconds after the other person's turn ended. The delay is negative if
   // they hadn't finished.
@@ -36,7 +37,7 @@ pub data Turn {
   activity: Size,
   // The length of the span, less the speaker's pauses.
   speech_ms: Ms,
-  // The speaker's longer pauses.
+  // The speaker's longer pauses, but for those that take in any of a break.
   hesitations: List<Span> = [],
   // The listener's brief sounds during the turn, such as "mm-hm".
   murmurs: List<Span> = [],
@@ -255,7 +256,11 @@ fn Conversation.add_speech(edit self, speaker: Speaker, span: Span, edit ended: 
   }
 
   pause = Span { start_ms: turn.span.end_ms, end_ms: span.start_ms }
-  if pause.length_ms() >= @settings.shortest_hesitation_ms { turn.hesitations.push(pause) }
+  is_long = pause.length_ms() >= @settings.shortest_hesitation_ms
+  if is_long and not @schedule.has_break_in(pause.start_ms, pause.end_ms) {
+    turn.hesitations.push(pause)
+  }
+
   turn.span.end_ms = span.end_ms
   turn.speech_ms += span.length_ms()
 }
@@ -267,5 +272,6 @@ fn new_turn(speaker: Speaker, span: Span, opening: Opening, schedule: Schedule) 
 
 fn Conversation.opening_of(self, speaker: Speaker, start_ms: Ms) -> Opening {
   (previous_speaker, end_ms) = @previous else return :unprompted
-  if previous_speaker == speaker { :unprompted } else { :reply(start_ms - end_ms) }
+  if previous_speaker == speaker or @schedule.has_break_in(end_ms, start_ms) { return :unprompted }
+  :reply(start_ms - end_ms)
 }

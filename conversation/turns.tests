@@ -171,6 +171,23 @@ test "an answer's turn begins with any brief sounds that were still undecided" {
     == "tutor 0-2000, student 2200-3300, tutor 3600-5000"
 }
 
+test "a wait that takes in any of a break is no hesitation or reply's delay" {
+  start_ms = each(999, 1000, 1500, 1999, 2000)
+  marks = [mark(start_ms, :break), mark(start_ms + 1, :conversation)]
+  is_clear = start_ms is 999 | 2000
+
+  same = turns_of([tutor(0, 1000), tutor(2000, 3000)], marks: marks)
+  expect outline(same) == "tutor 0-3000" and same[0].hesitations.size == Int(is_clear)
+  expect turns_of([tutor(0, 1000), student(2000, 3000)], marks: marks)[1].opening
+    == if is_clear { :reply(1000) } else { :unprompted }
+}
+
+test "a turn that cuts in during a break had no wait, so it's still a reply" {
+  said = [tutor(0, 2000), student(1700, 3000), tutor(3000, 4000), student(4001, 5000)]
+  expect turns_of(said, marks: [mark(0, :break)]).map(turn => turn.opening)
+    == [:unprompted, :reply(-300), :reply(0), :unprompted]
+}
+
 // Times are in tenths of a second, so that ties and exact limits come up often.
 type Tenths = Int where 1 <= it <= 40
 data Line { speaker: Speaker, pause: Tenths, is_brief: Bool, length: Tenths }
@@ -275,4 +292,73 @@ test "a mark itself never ends or splits a turn" (lines: List<Line>, gaps: List<
   marks = List.filled_by(gaps.size, at => mark(100 * gaps[..at + 1].sum(), :conversation))
   expect turns_of(utterances, marks: marks).map(turn => Turn { ..turn, activity: 0 })
     == turns_of(utterances)
+}
+
+// A slow model of the rules. It has the whole lesson in view, so it leaves nothing undecided.
+data Model { marks: List<Mark> }
+
+fn Model.new(marks: [Mark]) -> Model { Model { marks: [mark(0, :conversation)] + marks } }
+
+fn Model.mark_at(self, ms: Ms) -> Mark { @marks.filter(each => each.start_ms <= ms).reversed()[0] }
+
+fn Model.is_in_time(self, turn: Turn, next: Utterance) -> Bool {
+  next.span.start_ms <= turn.span.end_ms + (@mark_at(turn.span.end_ms).longest_pause_ms else 3000)
+}
+
+fn Model.can_take_turn(self, said: Utterance) -> Bool {
+  kind = @mark_at(said.span.start_ms).kind
+  said.span.length_ms() > 700 or kind is :drill or (kind is :questions and said.speaker is :student)
+}
+
+fn Model.is_clear(self, from: Ms, to: Ms) -> Bool {
+  for ms in from..to by 100 {
+    if @mark_at(ms).kind is :break { return false }
+  }
+
+  true
+}
+
+fn Model.begin(self, said: Utterance, opening: Opening) -> Turn {
+  Utterance { speaker, span } = said
+  activity = Set.of(@marks.map(each => each.start_ms)).count(ms => 0 < ms <= span.start_ms)
+  Turn { speaker, span, opening, activity, speech_ms: span.length_ms() }
+}
+
+fn Model.turns_of(self, utterances: [Utterance]) -> List<Turn> {
+  var turn = @begin(utterances.first() else return [], :unprompted), ended = List<Turn>()
+  for at in 1..utterances.size {
+    said = utterances[at]
+    (end_ms, start_ms) = (turn.span.end_ms, said.span.start_ms)
+    is_own = said.speaker == turn.speaker
+    decider =
+      utterances[at..].first_where(next => next.speaker == turn.speaker or @can_take_turn(next))
+    carries_on = decider is some(next) and next.speaker == turn.speaker and @is_in_time(turn, next)
+    if is_own and carries_on {
+      if start_ms - end_ms >= 500 and @is_clear(end_ms, start_ms) {
+        turn.hesitations.push(span(end_ms, start_ms))
+      }
+
+      turn.span.end_ms = said.span.end_ms
+      turn.speech_ms += said.span.length_ms()
+    } else if said.span.end_ms <= end_ms and said.span.length_ms() > 700 {
+      ended.push(@begin(said, :interjection))
+    } else if said.span.end_ms <= end_ms or carries_on {
+      turn.murmurs.push(said.span)
+    } else {
+      is_reply = not is_own and @is_clear(end_ms, start_ms)
+      ended.push(
+        replace(
+          edit turn,
+          @begin(said, if is_reply { :reply(start_ms - end_ms) } else { :unprompted }),
+        )
+      )
+    }
+  }
+
+  ended + [turn]
+}
+
+test "agrees with a slow model, in any activities" (lines: List<Line>, changes: List<Change>) {
+  (utterances, marks) = (utterances_of(lines), marks_of(changes))
+  expect turns_of(utterances, marks: marks) == Model.new(marks).turns_of(utterances)
 }
