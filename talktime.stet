@@ -6,10 +6,11 @@
 import ./audio/detector { Detector }
 import ./audio/meter { Level, Meter, SampleRate, frame_ms }
 import ./audio/track { steady_frames }
-import ./conversation/review { Review, Totals }
+import ./conversation/review { Activity, Review }
 import ./conversation/schedule { Mark }
 import ./conversation/speech { Voices, counting_lag_ms }
 import ./conversation/timeline { Ms, Speaker }
+import ./conversation/totals { Totals }
 import ./conversation/turns { Settings, Turn }
 
 // A mark may be this far behind the audio. The detector holds frames back for longer, so nothing
@@ -204,6 +205,10 @@ export fn Lesson.totals(self) -> Totals {
 
   @review.totals()
 }
+
+// Returns every activity in order, with its totals so far. Those are all zeros for one that the
+// lesson's totals haven't reached.
+export fn Lesson.activities(self) -> List<Activity> { @review.activities() }
 
 // Returns which side is behind and by how much, or none if they're level.
 export fn Lesson.shortfall(self) -> Shortfall? {

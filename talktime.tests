@@ -327,6 +327,9 @@ test "a mark is refused once finished, else if it's too late, else if it's out o
   expect lesson.mark(mark_at(7000)) fails :too_late
 
   _ = lesson.finish_at_shorter()
+  expect lesson.activities()
+      .map(each => (each.name, each.kind, each.start_ms, each.totals.time.length_ms))
+    == [("", :conversation, 0, 8000), ("B", :break, 8000, 2000), ("C", :conversation, 100_000, 0)]
   expect lesson.mark(mark_at(each(7000, 50_000, 200_000))) fails :already_finished
 }
 

@@ -1,53 +1,25 @@
 // Turns frames of voice into finished turns, and keeps the running totals.
 
 import ../audio/meter { frame_ms }
-import ./schedule { Mark }
+import ./ledger { Ledger }
+import ./schedule { ActivityKind, Mark }
 import ./speech { Speech, Voices }
-import ./talk_time { TalkTime }
-import ./timeline { Ms, Speaker, total_ms }
+import ./timeline { Ms, Speaker }
+import ./totals { Totals }
 import ./turns { Conversation, Settings, Turn, reported_ms }
 
-// One person's totals over the turns that have ended.
-pub data SpeakerTotals {
-  turns: Size = 0,
-  hesitations: Size = 0,
-  hesitation_ms: Ms = 0,
-  // The murmurs that this person made while the other had the turn.
-  murmurs: Size = 0,
-  murmur_ms: Ms = 0,
-  replies: Size = 0,
-  // The sum of their replies' delays. An early reply adds nothing, so it can't hide a slow one.
-  reply_delay_ms: Ms = 0,
-}
-
-// The totals for the lesson so far.
-pub data Totals { time: TalkTime, tutor: SpeakerTotals, student: SpeakerTotals }
-
-// Returns whether these are the person's totals over just these turns.
-pub spec fn SpeakerTotals.are_of(self, person: Speaker, turns: [Turn]) -> Bool {
-  own = turns.filter(turn => turn.speaker == person)
-  others = turns.filter(turn => turn.speaker != person)
-  @turns == own.size
-    and @hesitations == own.sum(turn => turn.hesitations.size)
-    and @hesitation_ms == own.sum(turn => total_ms(turn.hesitations))
-    and @murmurs == others.sum(turn => turn.murmurs.size)
-    and @murmur_ms == others.sum(turn => total_ms(turn.murmurs))
-    and @replies == own.count(turn => turn.opening is :reply(_))
-    and @reply_delay_ms == own.sum(turn => if turn.opening is :reply(delay_ms) and delay_ms > 0 {
-      delay_ms
-    } else {
-      0
-    })
-}
+// One of the lesson's activities, with its totals so far.
+pub data Activity { name: Text, kind: ActivityKind, start_ms: Ms, totals: Totals }
 
 pub type Review {
   pub readonly speech: Speech,
   pub readonly conversation: Conversation,
-  speakers: [SpeakerTotals; 2] = [SpeakerTotals {}; 2],
+  ledger: Ledger = Ledger.new(),
   // Every turn that has been returned.
   pub readonly returned: ProofOnly<List<Turn>> = proof_only([]),
 }
-  claim @speakers[0].are_of(:tutor, @returned) and @speakers[1].are_of(:student, @returned)
+  claim @ledger.lesson.tutor.are_of(:tutor, @returned)
+    and @ledger.lesson.student.are_of(:student, @returned)
 
 // What holds between frames, until the lesson is finished. The conversation has heard just the
 // utterances that were released, and its clock doesn't run past any that's still to come.
@@ -89,8 +61,13 @@ pub fn Review.new(settings: Settings) -> Review {
   Review { speech: Speech.new(), conversation: Conversation.new(settings) }
 }
 
-pub fn Review.totals(self) -> Totals {
-  Totals { time: @speech.talk_time, tutor: @speakers[0], student: @speakers[1] }
+pub fn Review.totals(self) -> Totals { @ledger.lesson }
+
+pub fn Review.activities(self) -> List<Activity> {
+  List.filled_by(@ledger.activities.size, at => {
+    Mark { name, kind, start_ms, .. } = @conversation.schedule.marks[at]
+    Activity { name, kind, start_ms, totals: @ledger.activities[at] }
+  })
 }
 
 // Begins an activity. It has to start after the frames that have been reviewed.
@@ -98,6 +75,7 @@ pub fn Review.mark(edit self, take mark: Mark) {
   proved require mark.start_ms >= @conversation.schedule.latest_start_ms()
 
   @conversation.mark(mark)
+  @ledger.make_room(@conversation.schedule)
 }
 
 // Moves on by one frame, which ends at `now_ms`, and returns the turns that are now over.
@@ -112,6 +90,7 @@ pub fn Review.advance(edit self, now_ms: Ms, voices: Voices) -> List<Turn> {
 
   var ended = @conversation.hear_all(@speech.advance(now_ms, voices))
   @conversation.wait_until(@speech.released_until_ms(), edit ended)
+  @count_time()
   @count_turns(ended)
   ended
 }
@@ -126,8 +105,15 @@ pub fn Review.finish(edit self) -> List<Turn> {
 
   var ended = @conversation.hear_all(@speech.finish())
   @conversation.finish(edit ended)
+  @count_time()
   @count_turns(ended)
   ended
+}
+
+// Brings the ledger's time up to where the speech has been counted.
+fn Review.count_time(edit self) {
+  (tutor, student) = (@speech.latest(:tutor), @speech.latest(:student))
+  @ledger.count_until(@speech.talk_time.length_ms, tutor, student, @conversation.schedule)
 }
 
 fn Review.count_turns(edit self, ended: [Turn]) {
@@ -135,26 +121,7 @@ fn Review.count_turns(edit self, ended: [Turn]) {
   claim identical(@speech, old @speech) and identical(@conversation, old @conversation)
 
   for turn in ended {
-    count_turn(edit @speakers, turn, @returned)
+    @ledger.count_turn(turn, @conversation.schedule)
     @returned = proof_only(@returned + [turn])
   }
-}
-
-fn count_turn(edit speakers: [SpeakerTotals; 2], turn: Turn, earlier: ProofOnly<List<Turn>>) {
-  proved require speakers[0].are_of(:tutor, earlier) and speakers[1].are_of(:student, earlier)
-  claim speakers[0].are_of(:tutor, earlier + [turn])
-  claim speakers[1].are_of(:student, earlier + [turn])
-
-  edit speaker = speakers[Int(turn.speaker)]
-  speaker.turns += 1
-  speaker.hesitations += turn.hesitations.size
-  speaker.hesitation_ms += turn.hesitations.sum(pause => pause.length_ms())
-  if turn.opening is :reply(delay_ms) {
-    speaker.replies += 1
-    speaker.reply_delay_ms += max(delay_ms, 0)
-  }
-
-  edit listener = speakers[Int(turn.speaker.other())]
-  listener.murmurs += turn.murmurs.size
-  listener.murmur_ms += turn.murmurs.sum(murmur => murmur.length_ms())
 }

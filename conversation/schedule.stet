@@ -57,6 +57,11 @@ pub fn Schedule.activity_at(self, ms: Ms) -> Size {
 
 pub fn Schedule.mark_at(self, ms: Ms) -> read Mark { @marks[@activity_at(ms)] }
 
+// Returns this time, or the activity's end if that's sooner.
+pub fn Schedule.cut_off(self, activity: Size, ms: Ms) -> Ms {
+  if @marks.get(activity + 1) is some(next) { min(next.start_ms, ms) } else { ms }
+}
+
 // Returns whether a wait takes in any of a break. If it doesn't end after it starts, there's no
 // wait.
 pub fn Schedule.has_break_in(self, start_ms: Ms, end_ms: Ms) -> Bool {

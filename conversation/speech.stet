@@ -196,6 +196,11 @@ fn Speech.release(edit self) -> List<Utterance> {
   ready
 }
 
+// Returns this person's latest utterance so far. The last step's talk time was counted from it.
+pub fn Speech.latest(self, speaker: Speaker) -> Span {
+  if speaker is :tutor { @tutor.latest } else { @student.latest }
+}
+
 // Every utterance that began before this time has been returned.
 pub fn Speech.released_until_ms(self) -> Ms {
   min(@tutor.unfinished_from_ms(), @student.unfinished_from_ms())

@@ -2,7 +2,7 @@
 
 import ./timeline { Ms, Span, Speaker }
 
-// How the first `length_ms` of the lesson were spent. The other four fields add up to it exactly.
+// How `length_ms` of the lesson were spent. The other four fields add up to it exactly.
 pub data TalkTime {
   length_ms: Ms = 0,
   tutor_only_ms: Ms = 0,
@@ -27,14 +27,28 @@ pub fn TalkTime.count_until(edit self, end_ms: Ms, tutor: Span, student: Span) {
   claim @length_ms == end_ms
   claim if (old self).adds_up() { @adds_up() }
 
-  added = Span { start_ms: @length_ms, end_ms }
-  tutor_ms = added.overlap(tutor).length_ms()
-  student_ms = added.overlap(student).length_ms()
-  shared_ms = added.overlap(tutor).overlap(student).length_ms()
+  @add(TalkTime.during(Span { start_ms: @length_ms, end_ms }, tutor, student))
+}
 
-  @tutor_only_ms += tutor_ms - shared_ms
-  @student_only_ms += student_ms - shared_ms
-  @shared_ms += shared_ms
-  @silent_ms += added.length_ms() - (tutor_ms + student_ms - shared_ms)
-  @length_ms = end_ms
+// Returns how a stretch was spent, in which each person spoke only during their span.
+pub fn TalkTime.during(stretch: Span, tutor: Span, student: Span) -> TalkTime {
+  tutor_ms = stretch.overlap(tutor).length_ms()
+  student_ms = stretch.overlap(student).length_ms()
+  shared_ms = stretch.overlap(tutor).overlap(student).length_ms()
+
+  TalkTime {
+    length_ms: stretch.length_ms(),
+    tutor_only_ms: tutor_ms - shared_ms,
+    student_only_ms: student_ms - shared_ms,
+    shared_ms,
+    silent_ms: stretch.length_ms() - (tutor_ms + student_ms - shared_ms),
+  }
+}
+
+pub fn TalkTime.add(edit self, more: TalkTime) {
+  @length_ms += more.length_ms
+  @tutor_only_ms += more.tutor_only_ms
+  @student_only_ms += more.student_only_ms
+  @shared_ms += more.shared_ms
+  @silent_ms += more.silent_ms
 }
