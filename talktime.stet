@@ -210,6 +210,9 @@ export fn Lesson.totals(self) -> Totals {
 // lesson's totals haven't reached.
 export fn Lesson.activities(self) -> List<Activity> { @review.activities() }
 
+// Returns the totals so far of every activity but the breaks.
+export fn Lesson.teaching_totals(self) -> Totals { @review.teaching_totals() }
+
 // Returns which side is behind and by how much, or none if they're level.
 export fn Lesson.shortfall(self) -> Shortfall? {
   claim (result is none) == (@pushed(:tutor) == @pushed(:student))

@@ -1,6 +1,7 @@
 import random
 import ./conversation/schedule { ActivityKind }
 import ./conversation/talk_time { TalkTime }
+import ./conversation/totals { no_totals }
 
 // Makes 8 kHz audio, in which each character is 200 ms: # is loud, _ is zeros, and the rest is a
 // quiet room.
@@ -330,6 +331,7 @@ test "a mark is refused once finished, else if it's too late, else if it's out o
   expect lesson.activities()
       .map(each => (each.name, each.kind, each.start_ms, each.totals.time.length_ms))
     == [("", :conversation, 0, 8000), ("B", :break, 8000, 2000), ("C", :conversation, 100_000, 0)]
+  expect lesson.teaching_totals().time.length_ms == 8000
   expect lesson.mark(mark_at(each(7000, 50_000, 200_000))) fails :already_finished
 }
 
@@ -349,6 +351,64 @@ test "each turn says which activity it began in" {
     + lesson.push(:student, audio(student_script, 2)).turns
     + lesson.finish().turns
   expect turns.map(turn => (turn.span.start_ms, turn.activity)) == [(400, 0), (2200, 1), (6400, 2)]
+}
+
+test "the teaching totals leave out the breaks, and the lesson's don't" {
+  var lesson = new_lesson()
+  lesson.mark(mark_at(2000, "Tea", :break))
+  lesson.mark(mark_at(6300, "Verbs", each(:conversation, :questions, :drill)))
+  _ = lesson.push(:tutor, audio(tutor_script, 1))
+  _ = lesson.push(:student, audio(student_script, 2))
+  totals = lesson.finish().totals
+  expect totals.time == review_of(audio(tutor_script, 1), audio(student_script, 2)).totals.time
+  expect (totals.tutor.turns, totals.student.turns) == (2, 1)
+
+  teaching = lesson.teaching_totals()
+  expect teaching.time == TalkTime { length_ms: 3100, tutor_only_ms: 2200, silent_ms: 900 }
+  expect (teaching.tutor.turns, teaching.student.turns) == (2, 0)
+}
+
+// A mark that's made this far ahead of the audio, or behind it. It may well be refused.
+type Lead = Int where -2100 <= it <= 2100
+type Pause = Int where 0 <= it <= 4000
+type Call = push(Speaker, u16) | mark(Lead, ActivityKind, Pause?)
+
+test "the review is the same whenever the marks are made, and its activities always add up" (
+  parts: (Part, Part),
+  calls: List<Call>,
+  seed: u64,
+) {
+  sides = record(parts.0, parts.1, 8000, seed)
+  var lesson = new_lesson(), early = new_lesson(), turns = List<Turn>(), sent = [0, 0]
+  for call in calls + List.filled(2, Speaker.all.map(side => Call.push(side, 40_000))).join([]) {
+    match call {
+      :push(speaker, size) => {
+        chunk = sides[Int(speaker)][sent[Int(speaker)]..].first_items(size)
+        sent[Int(speaker)] += chunk.size
+        turns.append(lesson.push(speaker, chunk).turns)
+      }
+      :mark(lead_ms, kind, longest_pause_ms) => {
+        start_ms = max(min(sent[0], sent[1]) / 8 + lead_ms, 0)
+        mark = Mark { start_ms, name: "{lead_ms}", kind, longest_pause_ms }
+        lesson.mark(mark) catch _ { continue }
+        early.mark(mark)
+      }
+    }
+
+    var sum = no_totals
+    for activity in lesson.activities() { sum.add(activity.totals) }
+    expect sum == lesson.totals()
+  }
+
+  turns.append(lesson.finish().turns)
+  expect turns
+    == early.push(:tutor, sides[0]).turns
+      + early.push(:student, sides[1]).turns
+      + early.finish().turns
+  expect lesson.activities() == early.activities() and lesson.totals() == early.totals()
+
+  // Marks never change whose voice is heard.
+  expect lesson.totals().time == review_of(sides[0], sides[1]).totals.time
 }
 
 expect "{Refusal.too_late}" == "the mark is over two seconds behind the audio"

@@ -5,7 +5,7 @@ import ./ledger { Ledger }
 import ./schedule { ActivityKind, Mark }
 import ./speech { Speech, Voices }
 import ./timeline { Ms, Speaker }
-import ./totals { Totals }
+import ./totals { Totals, no_totals }
 import ./turns { Conversation, Settings, Turn, reported_ms }
 
 // One of the lesson's activities, with its totals so far.
@@ -68,6 +68,16 @@ pub fn Review.activities(self) -> List<Activity> {
     Mark { name, kind, start_ms, .. } = @conversation.schedule.marks[at]
     Activity { name, kind, start_ms, totals: @ledger.activities[at] }
   })
+}
+
+// Adds up every activity but the breaks.
+pub fn Review.teaching_totals(self) -> Totals {
+  var sum = no_totals
+  for at, mark in @conversation.schedule.marks {
+    if mark.kind is not :break { sum.add(@ledger.activities[at]) }
+  }
+
+  sum
 }
 
 // Begins an activity. It has to start after the frames that have been reviewed.
