@@ -1,6 +1,6 @@
 # Lesson Talk Time Tracker
 
-A library for Rust programs that turns a tutor's and a student's microphone samples into speaking turns, with hesitations, reply delays and running totals. It follows each side's background noise, discounts echoes of the other side, and tells a real reply from an "mm-hm".
+A library for Rust programs that turns a tutor's and a student's microphone samples into speaking turns, with hesitations, reply delays and running totals. It follows each side's background noise, discounts echoes of the other side, and tells a real reply from an "mm-hm". If the lesson's activities are marked, it reviews each by its own rules.
 
 ## Try it
 
@@ -30,6 +30,23 @@ The student did 57% of the talking.
 ```
 
 For your own audio, replace `demo` with `48000 tutor.pcm student.pcm`. The files are raw, mono, 16-bit and little-endian.
+
+To review activities, add marks after either, in order. Each is `START_MS:KIND=NAME`, or `START_MS:KIND:LONGEST_PAUSE_MS=NAME`:
+
+```sh
+cargo run --manifest-path hosts/rust/Cargo.toml -- demo \
+    "0:conversation:6000=Your weekend" 18750:break=Listening 27500:questions=Verbs
+```
+
+The review then ends with each activity's start, length and balance, and the teaching balance, which leaves out breaks:
+
+```text
+   0.00 s  Your weekend (conversation), 18.75 s: The student did 71% of the talking.
+  18.75 s  Listening (break), 8.75 s: The student did 4% of the talking.
+  27.50 s  Verbs (questions), 12.50 s: The student did 76% of the talking.
+
+Teaching, 31.25 s: The student did 73% of the talking.
+```
 
 ## Use it
 
@@ -62,13 +79,47 @@ fn main() -> Result<(), Box<dyn std::error::Error>> {
 
 | Setting | Default | Meaning |
 |-|-|-|
-| `longest_murmur_ms` | 700 | Speech this short can't take the turn. It's a murmur if the other person carries on, and otherwise a reply. |
+| `longest_murmur_ms` | 700 | Speech this short can't take the turn, unless it's an answer in questions or a drill. It's a murmur if the other person carries on, and otherwise a reply. |
 | `shortest_hesitation_ms` | 500 | A pause this long inside a turn is a hesitation. |
-| `longest_pause_ms` | 3000 | A longer pause ends the turn. |
+| `longest_pause_ms` | 3000 | A longer pause ends the turn. An activity may have its own. |
 
 A gap of up to 240 ms is never a pause, whatever the settings.
 
 Samples aren't stored. Each 20 ms becomes one loudness number, and the last six seconds of those are kept, along with three seconds' worth from before a mute, and any that are waiting for the other side. An hour at 48 kHz takes about 5 seconds to process, in about 3 MB.
+
+## Activities
+
+```rust
+use stet_talktime::{ActivityKind, Lesson, Mark, Settings, Speaker};
+
+fn main() -> Result<(), Box<dyn std::error::Error>> {
+    let mut lesson = Lesson::new(8000, &Settings::with_defaults())?;
+    let name = "Listening".to_string();
+    lesson.mark(&Mark { start_ms: 250, name, kind: ActivityKind::Break, longest_pause_ms: None })?;
+    lesson.push(Speaker::Tutor, &[0; 8000])?;
+    lesson.push(Speaker::Student, &[0; 8000])?;
+    lesson.finish()?;
+
+    // The first is the unnamed conversation that every lesson begins with.
+    let activities = lesson.activities()?;
+    assert_eq!(activities[1].totals.time.length_ms, 750);
+    assert_eq!(lesson.teaching_totals()?.time.length_ms, 250);
+    Ok(())
+}
+```
+
+| Kind | How it's reviewed |
+|-|-|
+| `Conversation` | As a lesson without marks is. |
+| `Questions` | The student's brief sound is an answer, and takes the turn. If the tutor talks on at least to its end, it's still a murmur. |
+| `Drill` | Both people's brief sounds can be answers in that way. |
+| `Break` | As conversation, but a wait that takes in any of it is no hesitation or reply's delay, so the turn after that wait is no reply. The teaching totals leave it out, and the lesson's don't. |
+
+- An activity includes its start, and lasts until the next. A mark with the same start as the latest replaces it, so one at 0 replaces the unnamed conversation.
+- A mark may be ahead of the audio, or up to two seconds behind what has arrived from both sides. It's refused with `AlreadyFinished`, else `TooLate`, else `OutOfOrder` if it starts before the latest.
+- A sound or a pause is judged by the activity in which it begins. A mark itself never ends a turn. Each turn's `activity` is the position in `activities` of the one that it began in.
+- Time is divided at each mark. A turn, hesitation or murmur counts whole in the activity where it begins, once its turn has been returned, and a reply counts with its turn.
+- `activities` and `teaching_totals` can be called at any time. An activity that the totals haven't reached has all zeros.
 
 ## What's proved
 
@@ -104,6 +155,7 @@ Besides the jobs named above: hearing a room in pieces or following one that cha
 
 **The tests use synthetic voices, and no recordings of people,** so try it on real lessons before relying on its thresholds. It goes by loudness alone, which has limits:
 
+- In questions and drills, an answer can't be told from an "mm-hm" or a cough. Those take the turn too, unless they're talked over.
 - A cough, music or a third person counts as speech, and a steady tone counts as noise. A drone that throbs by 10 dB counts as speech now and then, as do the clicks of dropouts under 20 ms on a microphone with a large constant offset.
 - Where a room hasn't been heard yet, or got louder while muted, its noise between zeros counts as speech unless it fills two seconds of some three. That ends once the new room has been heard for three seconds in all. The same rule applies for three seconds after a known room was briefly quieter.
 - A lull of over 200 ms is a quieter room, so the noise between two of them, or between one and a mute, counts as speech if it lasts under three seconds. A fade of over 100 ms may do the same, and now and then so may a shorter lull in noise that wavers by 6 dB or more.

@@ -3,7 +3,9 @@
 pub mod synthetic;
 
 use std::{error::Error, fmt, io::Read};
-use stet_talktime::{Lesson, Opening, Settings, Speaker, SpeakerTotals, Totals, Turn};
+use stet_talktime::{
+    Activity, ActivityKind, Lesson, Mark, Opening, Settings, Speaker, SpeakerTotals, Totals, Turn,
+};
 
 /// Runs the README's example as a test.
 #[cfg(doctest)]
@@ -14,15 +16,52 @@ pub struct Review {
     /// In the order that they began.
     pub turns: Vec<Turn>,
     pub totals: Totals,
+    /// This is empty if none were marked.
+    pub activities: Vec<Activity>,
+    pub teaching: Totals,
+}
+
+const KINDS: [(&str, ActivityKind); 4] = [
+    ("conversation", ActivityKind::Conversation),
+    ("questions", ActivityKind::Questions),
+    ("drill", ActivityKind::Drill),
+    ("break", ActivityKind::Break),
+];
+
+/// Reads `START_MS:KIND=NAME` or `START_MS:KIND:LONGEST_PAUSE_MS=NAME`. The name may be any text.
+pub fn parse_mark(text: &str) -> Option<Mark> {
+    let (fields, name) = text.split_once('=')?;
+    let mut fields = fields.splitn(3, ':');
+    let (start, kind) = (fields.next()?, fields.next()?);
+    Some(Mark {
+        start_ms: start.parse().ok()?,
+        name: name.to_string(),
+        kind: KINDS.into_iter().find(|(word, _)| *word == kind)?.1,
+        longest_pause_ms: fields.next().map(str::parse).transpose().ok()?,
+    })
 }
 
 /// Reviews two streams of mono, 16-bit, little-endian samples, which have to be equally long.
 pub fn review(
     sample_rate: i64,
+    tutor: impl Read,
+    student: impl Read,
+) -> Result<Review, Box<dyn Error>> {
+    review_with_marks(sample_rate, tutor, student, &[])
+}
+
+/// Does the same for a lesson whose activities begin at these marks, which have to be in order.
+pub fn review_with_marks(
+    sample_rate: i64,
     mut tutor: impl Read,
     mut student: impl Read,
+    marks: &[Mark],
 ) -> Result<Review, Box<dyn Error>> {
     let mut lesson = Lesson::new(sample_rate, &Settings::with_defaults())?;
+    for mark in marks {
+        lesson.mark(mark).map_err(|error| format!("at {} ms: {error}", mark.start_ms))?;
+    }
+
     let mut turns = Vec::new();
     loop {
         // A live call would push each packet as it arrives, and the sides needn't keep in step.
@@ -38,7 +77,8 @@ pub fn review(
     let last = lesson.finish()?;
     turns.extend(last.turns);
     turns.sort_by_key(|turn| turn.span.start_ms);
-    Ok(Review { turns, totals: last.totals })
+    let activities = if marks.is_empty() { Vec::new() } else { lesson.activities()? };
+    Ok(Review { turns, totals: last.totals, activities, teaching: lesson.teaching_totals()? })
 }
 
 fn read_chunk(stream: impl Read, samples: u64) -> Result<Vec<i16>, Box<dyn Error>> {
@@ -70,13 +110,34 @@ impl fmt::Display for Review {
 
         writeln!(out, "\nTutor    {}", describe_speaker(&self.totals.tutor))?;
         writeln!(out, "Student  {}", describe_speaker(&self.totals.student))?;
-        let student_ms = time.student_only_ms + time.shared_ms;
-        let both_ms = student_ms + time.tutor_only_ms + time.shared_ms;
-        match (100 * student_ms).checked_div(both_ms) {
-            Some(share) => writeln!(out, "The student did {share}% of the talking."),
-            None => writeln!(out, "Nobody spoke."),
+        writeln!(out, "{}", describe_balance(&self.totals))?;
+        if self.activities.is_empty() {
+            return Ok(());
         }
+
+        writeln!(out)?;
+        for activity in &self.activities {
+            writeln!(out, "{}", describe_activity(activity))?;
+        }
+        let length = seconds(self.teaching.time.length_ms);
+        writeln!(out, "\nTeaching, {length}: {}", describe_balance(&self.teaching))
     }
+}
+
+fn describe_balance(Totals { time, .. }: &Totals) -> String {
+    let student_ms = time.student_only_ms + time.shared_ms;
+    let both_ms = student_ms + time.tutor_only_ms + time.shared_ms;
+    match (100 * student_ms).checked_div(both_ms) {
+        Some(share) => format!("The student did {share}% of the talking."),
+        None => "Nobody spoke.".to_string(),
+    }
+}
+
+fn describe_activity(Activity { name, kind, start_ms, totals }: &Activity) -> String {
+    let name = if name.is_empty() { "Unnamed" } else { name };
+    let kind = format!("{kind:?}").to_lowercase();
+    let (start, length) = (seconds(*start_ms), seconds(totals.time.length_ms));
+    format!("{start:>9}  {name} ({kind}), {length}: {}", describe_balance(totals))
 }
 
 fn describe_turn(turn: &Turn) -> String {

@@ -1,0 +1,68 @@
+//! What the small caller prints, when it's run as a command.
+
+use lesson_review::parse_mark;
+use lesson_review::synthetic::{sample_lesson, Rng};
+use std::{fs, process::Command};
+use stet_talktime::{ActivityKind, Mark};
+
+const README: &str = include_str!("../../../README.md");
+const FOLDER: &str = env!("CARGO_TARGET_TMPDIR");
+
+/// Returns what the command printed, or its error.
+fn run(arguments: &[&str]) -> Result<String, String> {
+    let mut command = Command::new(env!("CARGO_BIN_EXE_lesson_review"));
+    let output = command.args(arguments).current_dir(FOLDER).output().unwrap();
+    let text = |bytes| String::from_utf8(bytes).unwrap();
+    output.status.success().then(|| text(output.stdout)).ok_or(text(output.stderr))
+}
+
+#[test]
+fn the_demo_prints_what_the_readme_shows() {
+    let plain = run(&["demo"]).unwrap();
+    assert!(README.contains(&format!("```text\n{plain}```")), "{plain}");
+
+    let marks =
+        ["0:conversation:6000=Your weekend", "18750:break=Listening", "27500:questions=Verbs"];
+    let marked = run(&[&["demo"], &marks[..]].concat()).unwrap();
+    let (_, activities) = marked.split_once("of the talking.\n\n").unwrap();
+    assert!(README.contains(&format!("```text\n{activities}```")), "{marked}");
+}
+
+#[test]
+fn two_recordings_can_have_marks() {
+    let (tutor, student) = sample_lesson(8000, &mut Rng::new(1));
+    fs::write(format!("{FOLDER}/tutor.pcm"), tutor.pcm()).unwrap();
+    fs::write(format!("{FOLDER}/student.pcm"), student.pcm()).unwrap();
+    let printed = run(&["8000", "tutor.pcm", "student.pcm", "5500:break=Tea", "50000:drill=Verbs"]);
+    let lines: Vec<_> = printed.as_ref().unwrap().lines().collect();
+    assert_eq!(
+        lines[lines.len() - 5..],
+        [
+            "   0.00 s  Unnamed (conversation), 5.50 s: The student did 0% of the talking.",
+            "   5.50 s  Tea (break), 34.50 s: The student did 64% of the talking.",
+            "  50.00 s  Verbs (drill), 0.00 s: Nobody spoke.",
+            "",
+            "Teaching, 5.50 s: The student did 0% of the talking.",
+        ]
+    );
+}
+
+#[test]
+fn a_marks_name_may_be_any_text() {
+    for name in ["", "être = to be: 1", "two\nlines"] {
+        let kind = ActivityKind::Drill;
+        let mark = Mark { start_ms: 5, name: name.into(), kind, longest_pause_ms: Some(900) };
+        assert_eq!(parse_mark(&format!("5:drill:900={name}")), Some(mark));
+    }
+}
+
+#[test]
+fn bad_marks_are_reported() {
+    for text in ["5:drill", "5=A", "1.5:drill=A", "5:chat=A", "5:drill:=A", "5:drill:9:9=A"] {
+        assert!(run(&["demo", text]).unwrap_err().starts_with(&format!("{text:?} isn't a mark\n")));
+    }
+    assert_eq!(
+        run(&["demo", "9:drill=A", "8:drill=B"]).unwrap_err(),
+        "at 8 ms: the mark starts before the latest one\n"
+    );
+}
