@@ -85,7 +85,7 @@ fn main() -> Result<(), Box<dyn std::error::Error>> {
 
 A gap of up to 240 ms is never a pause, whatever the settings.
 
-Samples aren't stored. Each 20 ms becomes one loudness number, and the last six seconds of those are kept, along with three seconds' worth from before a mute, and any that are waiting for the other side. An hour at 48 kHz takes about 5 seconds to process, in about 3 MB.
+Samples aren't stored. Each 20 ms becomes one loudness number, and the last six seconds of those are kept, along with three seconds' worth from before a mute, and any that are waiting for the other side. Each activity's mark and totals are kept too. An hour at 48 kHz takes about 5 seconds to process, in about 3 MB.
 
 ## Activities
 
@@ -132,16 +132,23 @@ The proofs cover calls that return. Indexes and arithmetic are checked at run ti
 - Each speaker's totals are exactly those of the turns that have been returned.
 - `shortfall` says which side is behind, and by exactly how many samples. `finish` is refused exactly when a side is short or the lesson has already finished, and says which. After either kind of finish, further pushes and finishes are refused. A refused call changes nothing.
 
-**Turns.** These hold for the whole lesson, of the utterances that were found in it. An utterance is speech with no gap longer than those between words. Finding where each begins and ends is only tested.
+**Activities**
 
-- A murmur never ends a turn. If a speaker carries on within the longest pause and that's a new turn, then the other person had first begun something longer than a murmur, which lasted at least to the old turn's end. Audio that arrives later can't make that false of a turn that was already returned. This protects whoever has the turn, and brief words don't win it: an answer made only of those is listed as murmurs if the asker keeps murmuring too.
-- Until a speaker has paused for too long, the other's longer speech gets a turn of its own. Whatever is listed as a murmur was the listener's, and was brief.
+- At every moment, each of the lesson's totals is exactly the sum of its activities'. Each activity's four kinds of time add up to its length, which is exactly the part of it that the lesson's totals have reached. The teaching totals are exactly the sum of all but the breaks'. Which activity gets each kind of time, turn, hesitation and murmur is only tested.
+- A mark is refused exactly when the lesson has finished, it's too late or it's out of order, and says the first of those that applies. The activities are just the accepted marks that weren't replaced, after or in place of the unnamed conversation.
+- A mark is only accepted before anything from its start on has been reviewed. Making it changes none of the lesson's totals, no returned turn, and nothing that decides whose voice is heard.
+- Each turn names the activity that it began in, and no hesitation or reply's delay takes in any of a break. Later marks can't make that false.
+
+**Turns.** These hold for the whole lesson, of the utterances that were found in it. An utterance is speech with no gap longer than those between words. Finding where each begins and ends is only tested. The longest pause is that of the activity in which the pause begins. An answer is a brief sound that begins in a drill, or is the student's and begins in questions, and that outlasts the other's speech.
+
+- A murmur never ends a turn, in any activity. If a speaker carries on within the longest pause and that's a new turn, then the other person had first begun an answer or something longer than a murmur, which lasted at least to the old turn's end. Audio that arrives later can't make that false of a turn that was already returned. This protects whoever has the turn, and other brief words don't win it: in conversation, a reply made only of those is listed as murmurs if the asker keeps murmuring too.
+- Until a speaker has paused for too long, the other's answer or longer speech gets a turn of its own. Whatever is listed as a murmur was the listener's, and was brief.
 - By the finish, every utterance is inside one of its speaker's turns or is listed as a murmur. Each person's `speech_ms` and murmurs add up exactly to their time alone plus the shared time, which is the length of their utterances.
 
 **Voices.** These hold from each frame's loudness to the decision whether it's a voice. Measuring that loudness, and passing each side's loudness and decisions along, are only tested. So is finding every lull and fade. Those that were found count as zeros here.
 
 - Nothing is taken for a lull or a fade unless it's below the remembered room, or over 3 dB below a level that was steady for at least 300 ms of some three seconds around it, and in those seconds the signal never stays that low for more than eleven frames, which is as many as 200 ms can touch.
-- Gaps in uneven speech that only come down to a known room aren't lulls. A known room is the level that the side last held in a pause. So a steady level that's 6 dB or more above it has no lulls if those seconds never go over 3 dB below the known room, and either rise over 4 dB above the steady level, or come right down to the room from over 18 dB above. Telling other gaps from lulls is only tested.
+- Gaps in uneven speech that only come down to a known room aren't lulls. A known room is the level that the side last held in a pause. If some three seconds never go over 3 dB below it, a steady level that's 6 dB or more above it makes no lulls there, provided that the sound also rises over 4 dB above that level, or comes right down to the room from over 18 dB above. Telling other gaps from lulls, such as those that go below the remembered room, is only tested.
 - A frame is never a voice if it's less than 10 dB above the quietest signal of some three seconds around it, even if a third of them are zeros. That also holds with the lulls left as they were.
 - A room has been heard after three seconds without zeros, and is never forgotten, unless some of those seconds turn out to have been a lull. Wherever zeros fall, a frame is then never a voice if it's less than 10 dB above the quietest signal within three seconds of it, provided that the remembered room stays at that level or less than 6 dB above it. So a side that sends only zeros, and noise that varies by less than 6 dB, has no voice from then on.
 - A frame of at least -60 dBFS is always a voice if it's between two moments of signal that are 10 dB quieter and at most three seconds apart, unless the other side was louder between 1.5 seconds before it and 40 ms after. This leaves out frames and moments that could be lulls, as defined above, and so it covers such uneven speech. Only such a louder sound lets the echo test discount anything.
@@ -151,7 +158,7 @@ The proofs cover calls that return. Indexes and arithmetic are checked at run ti
 
 ## What's only tested
 
-Besides the jobs named above: hearing a room in pieces or following one that changes, noise in a lesson of under three seconds, an echo's ringing, how much of the talk time is shared, where a turn begins, hesitations and reply delays. That chunking makes no difference is tested on drawn lessons with echoes, mutes and lulls.
+Besides the jobs named above: hearing a room in pieces or following one that changes, noise in a lesson of under three seconds, an echo's ringing, how much of the talk time is shared, where a turn begins, hesitations and reply delays. That chunking makes no difference is tested on drawn lessons with echoes, mutes and lulls, and so is the timing of marks on those with echoes and mutes. Turns and each activity's totals are compared with slow models, in drawn mixes of activities.
 
 **The tests use synthetic voices, and no recordings of people,** so try it on real lessons before relying on its thresholds. It goes by loudness alone, which has limits:
 

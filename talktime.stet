@@ -7,7 +7,7 @@ import ./audio/detector { Detector }
 import ./audio/meter { Level, Meter, SampleRate, frame_ms }
 import ./audio/track { steady_frames }
 import ./conversation/review { Activity, Review }
-import ./conversation/schedule { Mark }
+import ./conversation/schedule { Mark, Schedule }
 import ./conversation/speech { Voices, counting_lag_ms }
 import ./conversation/timeline { Ms, Speaker }
 import ./conversation/totals { Totals }
@@ -70,6 +70,7 @@ pub type Lesson {
       and @tutor.meter.frames == paired + @tutor.levels.size
       and @student.meter.frames == paired + @student.levels.size
       and @detector.waiting < steady_frames
+      and (@detector.judged == 0 or @detector.waiting == steady_frames - 1)
       and @review.speech.talk_time.length_ms == max(@review.speech.now_ms - counting_lag_ms, 0)
   }
   // By the end, nothing that was said has been lost or counted twice.
@@ -80,6 +81,10 @@ pub type Lesson {
   claim every pub method {
     @review.conversation.settings == old @review.conversation.settings
   }
+  // Each turn names the activity that it began in, and has no hesitation or delay in a break. Later
+  // marks never make that false.
+  claim every turn in @review.returned { turn.keeps_to(@review.conversation.schedule) }
+  claim every pub method except [mark] { @schedule() == (old self).schedule() }
   // Levels are only kept in a channel while they wait for the other side.
   claim @tutor.levels.is_empty() or @student.levels.is_empty()
   claim if @is_finished { @tutor.levels.is_empty() and @student.levels.is_empty() }
@@ -91,6 +96,9 @@ spec fn Lesson.pushed(self, speaker: Speaker) -> Int {
 
 // Every turn that its calls have returned.
 spec fn Lesson.returned(self) -> [Turn] { @review.returned }
+
+// The marks that have been accepted and not replaced.
+spec fn Lesson.schedule(self) -> Schedule { @review.conversation.schedule }
 
 // How much of the lesson has arrived from both sides, in whole milliseconds.
 spec fn Lesson.arrived_ms(self) -> Int {
@@ -107,6 +115,7 @@ export fn Lesson.new(sample_rate: SampleRate, settings: Settings) -> Lesson {
   claim result.pushed(:tutor) == 0 and result.pushed(:student) == 0
   claim result.tutor.meter.sample_rate == sample_rate and not result.is_finished
   claim result.returned().is_empty() and result.review.conversation.settings == settings
+  claim result.schedule().marks == [Mark { start_ms: 0, name: "", kind: :conversation }]
 
   Lesson {
     tutor: Channel { meter: Meter.new(sample_rate) },
@@ -187,7 +196,29 @@ export fn Lesson.push(edit self, speaker: Speaker, samples: [i16]) -> Update fai
 // seconds behind what has arrived from both sides. It replaces the latest mark if they start
 // together. Every lesson begins with a conversation at 0, whose name is empty.
 export fn Lesson.mark(edit self, mark: Mark) fails Refusal {
+  claim if old @is_finished {
+    fails Refusal.already_finished
+  } else if old @arrived_ms() - mark.start_ms > 2000 {
+    fails Refusal.too_late
+  } else if any earlier in (old self).schedule().marks { mark.start_ms < earlier.start_ms } {
+    fails Refusal.out_of_order
+  } else {
+    succeeds and @schedule().is_marked((old self).schedule(), mark)
+  }
+
+  claim if fails { identical(self, old self) }
+
+  // It has no say in whose voice is heard, and comes before anything from its start on is reviewed.
+  claim identical(self, Lesson { ..old self, review: @review })
+  claim identical(@review.speech, old @review.speech)
+  claim @returned() == (old self).returned() and @totals() == (old self).totals()
+  claim if succeeds {
+    @review.speech.now_ms == 0 or @review.speech.now_ms < mark.start_ms
+  }
+
   if @is_finished { fail :already_finished }
+  proof meter.whole_frames(@tutor.meter)
+  proof meter.whole_frames(@student.meter)
   if mark.start_ms < @paired_ms() - mark_grace_ms { fail :too_late }
   if mark.start_ms < @review.conversation.schedule.latest_start_ms() { fail :out_of_order }
   @review.mark(mark)
@@ -195,6 +226,8 @@ export fn Lesson.mark(edit self, mark: Mark) fails Refusal {
 
 // Returns the length of the audio that both sides have pushed.
 fn Lesson.paired_ms(self) -> Ms {
+  claim result == @arrived_ms()
+
   min(@tutor.meter.received, @student.meter.received) * 1000 / @tutor.meter.sample_rate
 }
 
@@ -208,10 +241,29 @@ export fn Lesson.totals(self) -> Totals {
 
 // Returns every activity in order, with its totals so far. Those are all zeros for one that the
 // lesson's totals haven't reached.
-export fn Lesson.activities(self) -> List<Activity> { @review.activities() }
+export fn Lesson.activities(self) -> List<Activity> {
+  claim @totals().is_sum_of(result.map(activity => activity.totals))
+  claim result.size == @schedule().marks.size
+  claim every at, activity in result {
+    (mark, time) = (@schedule().marks[at], activity.totals.time)
+    activity.name == mark.name
+      and activity.kind == mark.kind
+      and activity.start_ms == mark.start_ms
+      and time.adds_up()
+      and time.length_ms == @schedule().elapsed_ms(at, @totals().time.length_ms)
+  }
+
+  @review.activities()
+}
 
 // Returns the totals so far of every activity but the breaks.
-export fn Lesson.teaching_totals(self) -> Totals { @review.teaching_totals() }
+export fn Lesson.teaching_totals(self) -> Totals {
+  claim result.is_sum_of(
+    @activities().filter(each => each.kind is not :break).map(each => each.totals)
+  )
+
+  @review.teaching_totals()
+}
 
 // Returns which side is behind and by how much, or none if they're level.
 export fn Lesson.shortfall(self) -> Shortfall? {
@@ -262,6 +314,11 @@ export fn Lesson.finish_at_shorter(edit self) -> Update fails Refusal {
 
   if @is_finished { fail :already_finished }
 
+  proof meter.whole_frames(@tutor.meter)
+  proof meter.whole_frames(@student.meter)
+  length_ms = @paired_ms()
+  prove 0 <= length_ms - frame_ms * (@detector.judged + @detector.waiting) < frame_ms
+
   var turns = List<Turn>()
   judged = @detector.finish()
   for voices in judged {
@@ -273,9 +330,11 @@ export fn Lesson.finish_at_shorter(edit self) -> Update fails Refusal {
 
   // What's left is less than a frame, so it's taken to continue the frame before it.
   voices = judged.last() else Voices { tutor: false, student: false }
-  turns.append(@review.advance(@paired_ms(), voices))
+  turns.append(@review.advance(length_ms, voices))
 
+  prove every turn in turns { turn.is_over_by(length_ms) }
   turns.append(@review.finish())
+  prove every turn in turns { turn.is_over_by(length_ms) }
   @tutor.levels = Deque()
   @student.levels = Deque()
   @is_finished = true

@@ -2,10 +2,10 @@
 
 import ../audio/meter { frame_ms }
 import ./ledger { Ledger }
-import ./schedule { ActivityKind, Mark }
+import ./schedule { ActivityKind, Mark, Schedule }
 import ./speech { Speech, Voices }
 import ./timeline { Ms, Speaker }
-import ./totals { Totals, no_totals }
+import ./totals { Totals, sum_of }
 import ./turns { Conversation, Settings, Turn, reported_ms }
 
 // One of the lesson's activities, with its totals so far.
@@ -14,18 +14,20 @@ pub data Activity { name: Text, kind: ActivityKind, start_ms: Ms, totals: Totals
 pub type Review {
   pub readonly speech: Speech,
   pub readonly conversation: Conversation,
-  ledger: Ledger = Ledger.new(),
+  pub readonly ledger: Ledger = Ledger.new(),
   // Every turn that has been returned.
   pub readonly returned: ProofOnly<List<Turn>> = proof_only([]),
 }
   claim @ledger.lesson.tutor.are_of(:tutor, @returned)
     and @ledger.lesson.student.are_of(:student, @returned)
+  claim @ledger.keeps_to(@conversation.schedule)
 
 // What holds between frames, until the lesson is finished. The conversation has heard just the
 // utterances that were released, and its clock doesn't run past any that's still to come.
 pub spec fn Review.is_running(self) -> Bool {
   opaque
   @speech.is_running()
+    and @ledger.lesson.time == @speech.talk_time
     and @conversation.is_valid()
     and @conversation.heard == @speech.released
     and @conversation.heard_until_ms == @speech.released_until_ms()
@@ -46,6 +48,7 @@ pub spec fn Review.has_whole_turns(self) -> Bool {
 // Returns whether the turns that were returned report all that was said, and none of it twice.
 pub spec fn Review.is_complete(self) -> Bool {
   @conversation.heard == @speech.released
+    and @ledger.lesson.time == @speech.talk_time
     and (every utterance in @speech.released {
       any turn in @returned { turn.holds(utterance) }
     })
@@ -56,7 +59,7 @@ pub spec fn Review.is_complete(self) -> Bool {
 
 pub fn Review.new(settings: Settings) -> Review {
   claim result.is_running() and result.returned.is_empty()
-  claim result.conversation.settings == settings
+  claim result.conversation.settings == settings and result.conversation.schedule == Schedule.new()
 
   Review { speech: Speech.new(), conversation: Conversation.new(settings) }
 }
@@ -72,17 +75,17 @@ pub fn Review.activities(self) -> List<Activity> {
 
 // Adds up every activity but the breaks.
 pub fn Review.teaching_totals(self) -> Totals {
-  var sum = no_totals
-  for at, mark in @conversation.schedule.marks {
-    if mark.kind is not :break { sum.add(@ledger.activities[at]) }
-  }
-
-  sum
+  sum_of(@activities().filter(each => each.kind is not :break).map(each => each.totals))
 }
 
 // Begins an activity. It has to start after the frames that have been reviewed.
 pub fn Review.mark(edit self, take mark: Mark) {
   proved require mark.start_ms >= @conversation.schedule.latest_start_ms()
+  proved require @is_running() and (@speech.now_ms == 0 or mark.start_ms > @speech.now_ms)
+  claim @is_running() and @has_whole_turns() and @returned == old @returned
+  claim identical(@speech, old @speech) and @totals() == old @totals()
+  claim @conversation.settings == old @conversation.settings
+  claim @conversation.schedule.is_marked(old @conversation.schedule, mark)
 
   @conversation.mark(mark)
   @ledger.make_room(@conversation.schedule)
@@ -94,6 +97,7 @@ pub fn Review.advance(edit self, now_ms: Ms, voices: Voices) -> List<Turn> {
   proved require @is_running()
   claim @is_running() and @returned == old @returned + result
   claim @conversation.settings == old @conversation.settings and @has_whole_turns()
+  claim @conversation.schedule == old @conversation.schedule
   claim every turn in result { turn.is_over_by(now_ms) }
   claim @speech.now_ms == now_ms
   claim @speech.talk_time.length_ms == max(now_ms - speech.counting_lag_ms, 0)
@@ -110,6 +114,7 @@ pub fn Review.finish(edit self) -> List<Turn> {
   proved require @is_running()
   claim @is_complete() and @returned == old @returned + result
   claim @conversation.settings == old @conversation.settings and @has_whole_turns()
+  claim @conversation.schedule == old @conversation.schedule
   claim every turn in result { turn.is_over_by(old @speech.now_ms) }
   claim @speech.talk_time.length_ms == old @speech.now_ms
 
@@ -122,16 +127,18 @@ pub fn Review.finish(edit self) -> List<Turn> {
 
 // Brings the ledger's time up to where the speech has been counted.
 fn Review.count_time(edit self) {
+  proved require @ledger.lesson.time.length_ms <= @speech.talk_time.length_ms
+
   (tutor, student) = (@speech.latest(:tutor), @speech.latest(:student))
   @ledger.count_until(@speech.talk_time.length_ms, tutor, student, @conversation.schedule)
 }
 
 fn Review.count_turns(edit self, ended: [Turn]) {
-  claim @returned == old @returned + ended
+  claim @returned == old @returned + ended and @ledger.has_same_time(old @ledger)
   claim identical(@speech, old @speech) and identical(@conversation, old @conversation)
 
   for turn in ended {
-    @ledger.count_turn(turn, @conversation.schedule)
+    @ledger.count_turn(turn, @conversation.schedule, @returned)
     @returned = proof_only(@returned + [turn])
   }
 }

@@ -1,5 +1,7 @@
 // The lesson's activities, as the caller has marked them.
 
+part schedule_rules
+
 import ./timeline { Ms, Speaker }
 
 pub type ActivityKind = conversation | questions | drill | break
@@ -39,7 +41,7 @@ pub fn Schedule.latest_start_ms(self) -> Ms { @marks[@marks.size - 1].start_ms }
 // Adds a mark, which replaces the latest one if they start together.
 pub fn Schedule.add(edit self, take mark: Mark) {
   proved require mark.start_ms >= @latest_start_ms()
-  claim @is_marked(old self, mark)
+  claim @is_marked(old self, mark) and @agrees_before(old self, mark.start_ms)
 
   if mark.start_ms == @latest_start_ms() {
     @marks[@marks.size - 1] = mark
@@ -50,12 +52,16 @@ pub fn Schedule.add(edit self, take mark: Mark) {
 
 // Returns the number of the activity that this moment is in.
 pub fn Schedule.activity_at(self, ms: Ms) -> Size {
-  claim @includes(result, ms)
+  claim @includes(result, ms) and result == @activity_of(ms)
 
   @marks.partition_point(mark => mark.start_ms <= ms) - 1
 }
 
-pub fn Schedule.mark_at(self, ms: Ms) -> read Mark { @marks[@activity_at(ms)] }
+pub fn Schedule.mark_at(self, ms: Ms) -> read Mark {
+  claim result.kind == @kind_at(ms) and result.longest_pause_ms == @longest_pause_at(ms)
+
+  @marks[@activity_at(ms)]
+}
 
 // Returns this time, or the activity's end if that's sooner.
 pub fn Schedule.cut_off(self, activity: Size, ms: Ms) -> Ms {
@@ -65,19 +71,18 @@ pub fn Schedule.cut_off(self, activity: Size, ms: Ms) -> Ms {
 // Returns whether a wait takes in any of a break. If it doesn't end after it starts, there's no
 // wait.
 pub fn Schedule.has_break_in(self, start_ms: Ms, end_ms: Ms) -> Bool {
+  claim result == not @is_clear(start_ms, end_ms)
+
   if end_ms <= start_ms { return false }
-  @marks[@activity_at(start_ms)..@activity_at(end_ms - 1) + 1].any(mark => mark.kind is :break)
-}
+  (first, last) = (@activity_at(start_ms), @activity_at(end_ms - 1))
 
-// Returns whether this moment is in that activity, which includes its start and not its end.
-pub spec fn Schedule.includes(self, activity: Int, ms: Int) -> Bool {
-  0 <= activity < @marks.size
-    and @marks[activity].start_ms <= ms
-    and (activity + 1 == @marks.size or ms < @marks[activity + 1].start_ms)
-}
+  // Each of these activities has a moment in the wait.
+  prove every at in first..last + 1 {
+    ms = max(@marks[at].start_ms, start_ms)
+    ms < end_ms
+      and @activity_of(ms) == at
+      and (@marks[at].kind is not :break or not @is_clear(start_ms, end_ms))
+  }
 
-// Returns whether this is the earlier schedule with the mark added, in place of any at its start.
-pub spec fn Schedule.is_marked(self, before: Schedule, mark: Mark) -> Bool {
-  kept = before.marks.size - Int(mark.start_ms == before.marks.last()?.start_ms)
-  @marks == before.marks[..kept] + [mark]
+  @marks[first..last + 1].any(mark => mark.kind is :break)
 }

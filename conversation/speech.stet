@@ -141,6 +141,7 @@ pub fn Speech.advance(edit self, now_ms: Ms, voices: Voices) -> List<Utterance> 
   proved require @now_ms % frame_ms == 0 and now_ms <= @now_ms + frame_ms
   proved require @is_running()
   claim @is_running() and @now_ms == now_ms
+  claim @talk_time.continues(old @talk_time, @latest(:tutor), @latest(:student))
   claim @tutor.has_followed(old @tutor, now_ms, voices.tutor)
   claim @student.has_followed(old @student, now_ms, voices.student)
   claim @released == old @released + result and in_order(@released)
@@ -211,6 +212,7 @@ pub fn Speech.finish(edit self) -> List<Utterance> {
   proved require @is_running()
   claim @released == old @released + result and in_order(@released)
   claim every utterance in @released { utterance.span.end_ms <= old @now_ms }
+  claim @talk_time.continues(old @talk_time, @latest(:tutor), @latest(:student))
   claim every speaker: Speaker { @talk_time.spoken_ms(speaker) == said_ms(@released, speaker) }
   claim every utterance in result {
     old @released_until_ms() <= utterance.span.start_ms < utterance.span.end_ms

@@ -1,7 +1,7 @@
 // The figures that a review reports.
 
 import ./talk_time { TalkTime }
-import ./timeline { Ms, Speaker, total_ms }
+import ./timeline { Ms, Span, Speaker, total_ms }
 import ./turns { Turn }
 
 // One person's totals over the turns that have ended.
@@ -35,6 +35,19 @@ pub fn Totals.of(person: Speaker, own: SpeakerTotals) -> Totals {
   }
 }
 
+pub fn sum_of(parts: [Totals]) -> Totals {
+  claim result.is_sum_of(parts)
+
+  var sum = no_totals
+  for at, part in parts {
+    invariant sum.is_sum_of(parts[..at])
+
+    sum.add(part)
+  }
+
+  sum
+}
+
 pub fn Totals.add(edit self, more: Totals) {
   @time.add(more.time)
   @tutor.add(more.tutor)
@@ -66,4 +79,47 @@ pub spec fn SpeakerTotals.are_of(self, person: Speaker, turns: [Turn]) -> Bool {
     } else {
       0
     })
+}
+
+// Returns whether each of these totals is exactly the sum of the parts'.
+pub spec fn Totals.is_sum_of(self, parts: [Totals]) -> Bool {
+  @time.length_ms == parts.sum(part => part.time.length_ms)
+    and @time.tutor_only_ms == parts.sum(part => part.time.tutor_only_ms)
+    and @time.student_only_ms == parts.sum(part => part.time.student_only_ms)
+    and @time.shared_ms == parts.sum(part => part.time.shared_ms)
+    and @time.silent_ms == parts.sum(part => part.time.silent_ms)
+    and @tutor.is_sum_of(:tutor, parts)
+    and @student.is_sum_of(:student, parts)
+}
+
+spec fn SpeakerTotals.is_sum_of(self, person: Speaker, parts: [Totals]) -> Bool {
+  @turns == parts.sum(part => part.share_of(person).turns)
+    and @hesitations == parts.sum(part => part.share_of(person).hesitations)
+    and @hesitation_ms == parts.sum(part => part.share_of(person).hesitation_ms)
+    and @murmurs == parts.sum(part => part.share_of(person).murmurs)
+    and @murmur_ms == parts.sum(part => part.share_of(person).murmur_ms)
+    and @replies == parts.sum(part => part.share_of(person).replies)
+    and @reply_delay_ms == parts.sum(part => part.share_of(person).reply_delay_ms)
+}
+
+pub spec fn Totals.share_of(self, person: Speaker) -> SpeakerTotals {
+  if person is :tutor { @tutor } else { @student }
+}
+
+// Returns whether these are the earlier totals, with these hesitations more and nothing else.
+pub spec fn SpeakerTotals.has_more_hesitations(
+  self,
+  before: SpeakerTotals,
+  pauses: [Span],
+) -> Bool {
+  self == SpeakerTotals { ..before, hesitations: @hesitations, hesitation_ms: @hesitation_ms }
+    and @hesitations == before.hesitations + pauses.size
+    and @hesitation_ms == before.hesitation_ms + total_ms(pauses)
+}
+
+// Returns whether these are the earlier totals, with these murmurs more and nothing else.
+pub spec fn SpeakerTotals.has_more_murmurs(self, before: SpeakerTotals, sounds: [Span]) -> Bool {
+  self == SpeakerTotals { ..before, murmurs: @murmurs, murmur_ms: @murmur_ms }
+    and @murmurs == before.murmurs + sounds.size
+    and @murmur_ms == before.murmur_ms + total_ms(sounds)
 }

@@ -30,19 +30,29 @@ pub spec fn Settings.is_brief(self, span: Span) -> Bool {
 
 // The longest pause of the activity in which the turn ends, or else the lesson's.
 pub spec fn Conversation.longest_pause_after(self, turn: Turn) -> Int {
-  @schedule.mark_at(turn.span.end_ms).longest_pause_ms else @settings.longest_pause_ms
+  @schedule.longest_pause_at(turn.span.end_ms) else @settings.longest_pause_ms
 }
 
 pub spec fn Conversation.has_heard(self, speaker: Speaker, span: Span) -> Bool {
   any utterance in @heard { utterance.speaker == speaker and utterance.span == span }
 }
 
-// Returns whether the turn is made of what has been heard: it ends with one of its speaker's
-// utterances, and its murmurs are brief ones of the listener's.
+// Returns whether the turn names the activity that it began in, and neither its delay nor any of
+// its hesitations takes in a break.
+pub spec fn Turn.keeps_to(self, schedule: Schedule) -> Bool {
+  start_ms = @span.start_ms
+  @activity == schedule.activity_of(start_ms)
+    and (if @opening is :reply(delay_ms) { schedule.is_clear(start_ms - delay_ms, start_ms) })
+    and every pause in @hesitations { schedule.is_clear(pause.start_ms, pause.end_ms) }
+}
+
+// Returns whether the turn is made of what has been heard and marked: it ends with one of its
+// speaker's utterances, and its murmurs are brief ones of the listener's.
 pub spec fn Conversation.bears_out(self, turn: Turn) -> Bool {
   (any last in @heard {
     last.speaker == turn.speaker and last.span.end_ms == turn.span.end_ms
   })
+    and turn.keeps_to(@schedule)
     and (every pause in turn.hesitations { pause.end_ms <= turn.span.end_ms })
     and (every murmur in turn.murmurs {
       @has_heard(turn.speaker.other(), murmur) and @settings.is_brief(murmur)
@@ -52,7 +62,7 @@ pub spec fn Conversation.bears_out(self, turn: Turn) -> Bool {
 // Returns whether a brief sound of the listener's is an answer. It has to begin in a drill, or be
 // the student's and begin in questions, and the turn's speaker mustn't talk on to its end.
 pub spec fn Conversation.is_answer(self, utterance: Utterance, turn: Turn) -> Bool {
-  kind = @schedule.mark_at(utterance.span.start_ms).kind
+  kind = @schedule.kind_at(utterance.span.start_ms)
   (kind is :drill or (kind is :questions and utterance.speaker is :student))
     and utterance.span.end_ms > turn.span.end_ms
 }
@@ -100,6 +110,16 @@ pub spec fn Conversation.is_whole(self, turn: Turn) -> Bool {
 // Returns whether the speaker has said nothing from this time on.
 spec fn Conversation.is_done_by(self, speaker: Speaker, ms: Int) -> Bool {
   every utterance in @heard { utterance.speaker != speaker or utterance.span.end_ms <= ms }
+}
+
+// Returns whether the speaker began nothing else between each of these sounds and the next.
+spec fn Conversation.are_in_a_row(self, speaker: Speaker, sounds: [Span]) -> Bool {
+  every at in 1..sounds.size {
+    every other in @heard {
+      other.speaker != speaker
+        or not (sounds[at - 1].end_ms <= other.span.start_ms < sounds[at].start_ms)
+    }
+  }
 }
 
 // How much of a person's speech has been heard, and is neither still open nor in these turns.
@@ -155,5 +175,7 @@ pub spec fn Conversation.is_valid(self) -> Bool {
     and (every span in @undecided { @has_heard(listener, span) and @settings.is_brief(span) })
     and (every span in @undecided { span.end_ms > turn.span.end_ms })
     and (every at in 1..@undecided.size { @undecided[at - 1].end_ms <= @undecided[at].start_ms })
+    and (every span in @undecided { span.start_ms <= @heard_until_ms })
+    and @are_in_a_row(listener, @undecided)
     and (@undecided.is_empty() or @is_done_by(listener, @undecided[@undecided.size - 1].end_ms))
 }

@@ -62,6 +62,13 @@ pub fn Conversation.new(settings: Settings) -> Conversation { Conversation { set
 // Begins an activity. It has to start after all that has been heard.
 pub fn Conversation.mark(edit self, take mark: Mark) {
   proved require mark.start_ms >= @schedule.latest_start_ms()
+  proved require every utterance in @heard { utterance.span.end_ms < mark.start_ms }
+  claim identical(self, Conversation { ..old self, schedule: @schedule })
+  claim @schedule.is_marked(old @schedule, mark)
+  claim if (old self).is_valid() { @is_valid() }
+  claim every turn: Turn {
+    if (old self).is_over(turn) { @is_over(turn) }
+  }
 
   @schedule.add(mark)
 }
@@ -75,7 +82,7 @@ pub fn Conversation.hear_all(edit self, utterances: [Utterance]) -> List<Turn> {
 
   claim @heard == old @heard + utterances
   claim @heard_until_ms == (utterances.last()?.span.start_ms else old @heard_until_ms)
-  claim @is_valid() and @settings == old @settings
+  claim @is_valid() and @settings == old @settings and @schedule == old @schedule
   claim @balances(result, old self, [])
   claim @drops_nothing(result, old self, [])
   claim every turn in result { @is_over(turn) }
@@ -106,7 +113,7 @@ pub fn Conversation.hear(edit self, utterance: Utterance, edit ended: List<Turn>
   spec limits = old @settings
   spec is_short = utterance.span.end_ms - utterance.span.start_ms <= limits.longest_murmur_ms
 
-  claim @settings == limits
+  claim @settings == limits and @schedule == old @schedule
   claim if old @current is some(held) {
     if utterance.span.start_ms - held.span.end_ms <= @longest_pause_after(held) {
       if utterance.speaker == held.speaker {
@@ -168,7 +175,8 @@ pub fn Conversation.wait_until(edit self, now_ms: Ms, edit ended: List<Turn>) {
   claim @is_valid() and every turn in ended { @is_over(turn) }
   claim @balances(ended, old self, old ended)
   claim @drops_nothing(ended, old self, old ended)
-  claim @heard == old @heard and @heard_until_ms == now_ms and @settings == old @settings
+  claim @heard == old @heard and @heard_until_ms == now_ms
+  claim @settings == old @settings and @schedule == old @schedule
 
   // Only the speaker's own pause counts, so a murmur can't make their turn end sooner.
   claim if old @current is some(held) {
@@ -197,7 +205,7 @@ pub fn Conversation.finish(edit self, edit ended: List<Turn>) {
   claim every turn in ended { @bears_out(turn) and @is_whole(turn) }
   claim @current is none and @balances(ended, old self, old ended)
   claim @drops_nothing(ended, old self, old ended)
-  claim @heard == old @heard and @settings == old @settings
+  claim @heard == old @heard and @settings == old @settings and @schedule == old @schedule
 
   while @current is not none { @end_turn(edit ended) }
 }
@@ -208,9 +216,10 @@ fn Conversation.end_turn(edit self, edit ended: List<Turn>) {
   claim @is_valid() and @undecided.is_empty() and @balances(ended, old self, old ended)
   claim @drops_nothing(ended, old self, old ended)
   claim @heard == old @heard and @heard_until_ms == old @heard_until_ms
-  claim @settings == old @settings
+  claim @settings == old @settings and @schedule == old @schedule
   claim if old @current is some(held) {
-    ended == old ended + [held]
+    (old ended + [held]).is_prefix_of(ended)
+      and (every at in old ended.size + 1..ended.size { @is_over(ended[at]) })
       and (@current is none) == (old @undecided).is_empty()
       and (@current is none or @current?.speaker == held.speaker.other())
   }
@@ -218,16 +227,23 @@ fn Conversation.end_turn(edit self, edit ended: List<Turn>) {
   listener = (@current else return).speaker.other()
   @close_turn(edit ended)
   sounds = replace(edit @undecided, [])
+  spec earlier = ended
   for at, span in sounds {
+    invariant earlier.is_prefix_of(ended)
+      and every later in earlier.size..ended.size { @is_over(ended[later]) }
+    invariant reported_ms(ended, listener.other()) == reported_ms(earlier, listener.other())
+    invariant reported_ms(ended, listener) + (@current?.speech_ms else 0)
+      == reported_ms(earlier, listener) + total_ms(sounds[..at])
+    invariant every sound in sounds[..at] {
+      @has_placed(ended, Utterance { speaker: listener, span: sound })
+    }
+
     invariant (@current is none) == (at == 0)
     invariant if @current is some(reply) {
       reply.speaker == listener
         and reply.span.end_ms == sounds[at - 1].end_ms
-        and reply.speech_ms == total_ms(sounds[..at])
-        and (every sound in sounds[..at] {
-          reply.span.start_ms <= sound.start_ms and sound.end_ms <= reply.span.end_ms
-        })
         and reply.murmurs.is_empty()
+        and reply.keeps_to(@schedule)
         and every pause in reply.hesitations { pause.end_ms <= reply.span.end_ms }
     }
 
