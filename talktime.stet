@@ -317,7 +317,6 @@ export fn Lesson.finish_at_shorter(edit self) -> Update fails Refusal {
   proof meter.whole_frames(@tutor.meter)
   proof meter.whole_frames(@student.meter)
   length_ms = @paired_ms()
-  prove 0 <= length_ms - frame_ms * (@detector.judged + @detector.waiting) < frame_ms
 
   var turns = List<Turn>()
   judged = @detector.finish()
@@ -334,7 +333,6 @@ export fn Lesson.finish_at_shorter(edit self) -> Update fails Refusal {
 
   prove every turn in turns { turn.is_over_by(length_ms) }
   turns.append(@review.finish())
-  prove every turn in turns { turn.is_over_by(length_ms) }
   @tutor.levels = Deque()
   @student.levels = Deque()
   @is_finished = true

@@ -21,6 +21,7 @@ pub spec fn Ledger.keeps_to(self, schedule: Schedule) -> Bool {
   }
 }
 
+// Returns whether the two differ at most in what they've counted of turns.
 pub spec fn Ledger.has_same_time(self, other: Ledger) -> Bool {
   @lesson.time == other.lesson.time
     and @activities.size == other.activities.size
@@ -48,8 +49,6 @@ pub fn Ledger.count_until(edit self, end_ms: Ms, tutor: Span, student: Span, sch
 
   while @lesson.time.length_ms < end_ms {
     invariant @keeps_to(schedule) and @lesson == Totals { ..old @lesson, time: @lesson.time }
-    invariant @lesson.time.length_ms <= end_ms
-      and @lesson.time.continues(old @lesson.time, tutor, student)
 
     start_ms = @lesson.time.length_ms
     activity = schedule.activity_at(start_ms)

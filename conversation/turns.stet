@@ -229,6 +229,7 @@ fn Conversation.end_turn(edit self, edit ended: List<Turn>) {
   sounds = replace(edit @undecided, [])
   spec earlier = ended
   for at, span in sounds {
+    // Any turn that's split off here has had too long a pause, so it's known to be over.
     invariant earlier.is_prefix_of(ended)
       and every later in earlier.size..ended.size { @is_over(ended[later]) }
     invariant reported_ms(ended, listener.other()) == reported_ms(earlier, listener.other())
