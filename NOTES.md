@@ -1,8 +1,7 @@
 # Notes
 
 ## Open questions
-- **Is a turn that cuts in during a break still a reply?** It is here. If it begins before the other's turn ends, or just as it ends, there's no wait to take in any of the break. It adds no delay, and counts in the activity where it begins.
-- **Does a "known room", in the voice claim, have to have been heard in a pause?** It does here. Where a room has only been heard in the gaps of speech, the library can take flat, soft speech for a new room, as README.md's limits say. So covering that too would mean changing answers.
+None.
 
 ## Rules that always hold
 1. Tutor-only, student-only, shared and silent time add up exactly to the lesson's length.
@@ -24,7 +23,7 @@
 - A lull that's cut into by a mute, or by the lesson's start or end, is still a lull. Beside zeros, one of over 100 ms is a quieter room if all that was heard with it is one soft word.
 - A flat sound with brief dips is a room with lulls if it keeps to one level, and a voice if it rises and falls like syllables.
 - Lulls and fades count as zeros before a room has been heard too, once its noise has been steady for about half a second. A room that would be heard between plain zeros is heard between them.
-- A louder sound that only dips as far as the known room is speech, unless it's steady for three seconds and no more than 18 dB above that room. Then it's a fan with lulls. The known room is the level that the side last held in a pause.
+- A louder sound that only dips as far as the known room is speech, unless it's steady for three seconds and no more than 18 dB above that room. Then it's a fan with lulls. The known room is the level that the side last held in a pause, so a room that has only been heard in the gaps of speech isn't known.
 - A dip of up to 3 dB is the noise's own wavering, and not a lull. Within three seconds after a longer lull, a dip to that level isn't one yet.
 - An echo that's as loud as its source counts as speech.
 - Zeros don't show that an echo has stopped, once that side's room has been heard. On a side with no room they do, but only after three seconds of nothing else, during speech as loud as that whose echo used to come through.
@@ -34,6 +33,7 @@
 - The student's brief sound in questions, and either person's in a drill, is an answer. It takes the turn as longer speech would, unless the other person is already speaking and talks on at least to its end. Then it's a murmur.
 - A sound or a pause is judged by the activity in which it begins. That goes for the pauses between brief sounds that turn out to be a reply too, so one that's too long for its activity makes two turns of them.
 - A break's turns are found as in conversation, but a wait that takes in any of a break is never a hesitation or a reply's delay. A wait that ends just as a break starts, or starts just as it ends, takes in none of it.
+- A turn that cuts in during a break is a reply, since it had no wait. It adds no delay, and counts in the activity where it begins.
 - Murmurs count as talk time, so "mm-hm" over the other's voice is shared time. Their length is also reported by itself.
 - Speech that's longer than a murmur takes the turn, unless the other person talks on at least to its end. Then it's an interjection, which counts as a turn and has no reply delay.
 - A turn is returned once it's known to be over, so an interjection comes before the turn around it. Each speaker's totals only cover turns that have been returned.
