@@ -69,7 +69,8 @@ impl Microphone {
         }
     }
 
-    fn add_vowel(&mut self, time: Range<f64>, level_db: f64, rng: &mut Rng) {
+    /// Adds one syllable, which swells and fades.
+    pub fn add_vowel(&mut self, time: Range<f64>, level_db: f64, rng: &mut Rng) {
         let (indexes, rate) = (self.indexes(time), self.rate as f64);
         let (size, pitch) = (indexes.len(), rng.between(95.0, 230.0));
         let buzz: Vec<_> = (0..size).map(|at| (at as f64 * pitch / rate).fract() - 0.5).collect();
