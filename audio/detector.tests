@@ -130,3 +130,68 @@ test "a known echo is discounted however much of it a noise gate cuts out" (
   gated: List<Level> = leak.map(level => if level >= 54 { level } else { 0 })
   expect not detect(tutor, gated).any(each => each.student)
 }
+
+// The tutor says a word. The student waits, says it back more softly, and then there's a pause.
+type WordLength = Int where 10 <= it <= 60
+type Wait = Int where 0 <= it <= 30
+type Loss = Int where 1 <= it <= 12
+type Pause = Int where 15 <= it <= 200
+data Exchange { length: WordLength, wait: Wait, loss_db: Loss = 6, pause: Pause = 100 }
+type Exchanges = List<Exchange> where it.size <= 5
+
+// Returns each side's own levels for a sentence of the tutor's, and then these exchanges.
+fn drill(exchanges: [Exchange], seed: u64) -> (List<Level>, List<Level>) {
+  var tutor = speech(160, 260, 400, seed, 80), student = List.filled(400, room)
+  for at, Exchange { length, wait, loss_db, pause } in exchanges {
+    word = speech(0, length, length, seed +% u64(at + 1), 80)
+    tutor.extend(word)
+    student.grow_to(tutor.size + wait, room)
+    for level in word { student.push(level - loss_db) }
+    student.grow_by(pause, room)
+    tutor.grow_to(student.size, room)
+  }
+
+  (tutor, student)
+}
+
+// Makes the student a little later wherever they'd keep time for three words in a row.
+fn without_exact_time(exchanges: [Exchange]) -> List<Exchange> {
+  var uneven = copy exchanges
+  for at in 2..uneven.size {
+    delays = uneven[at - 2..at + 1].map(each => each.length + each.wait).sorted()
+    if delays[2] - delays[0] <= 2 {
+      uneven[at].wait += if uneven[at].wait <= 25 { 5 } else { -5 }
+    }
+  }
+
+  uneven
+}
+
+fn expect_own_voices(tutor: [Level], student: [Level], heard: [Level]) {
+  voices = List.filled_by(tutor.size, at => Voices {
+    tutor: tutor[at] > room,
+    student: student[at] > room,
+  })
+
+  expect detect(tutor, heard) == voices
+  expect detect(heard, tutor) == voices.map(v => Voices { tutor: v.student, student: v.tutor })
+}
+
+test "whatever is said back after a word has ended is heard, unless it keeps exact time" (
+  exchanges: Exchanges,
+  is_gated: Bool,
+  seed: u64,
+) {
+  (tutor, student) = drill(without_exact_time(exchanges), seed)
+  heard: List<Level> = student.map(level => if is_gated and level == room { 0 } else { level })
+  expect_own_voices(tutor, student, heard)
+}
+
+test "an echo that's still there stays known, whatever is said back after it" (
+  exchanges: Exchanges,
+  seed: u64,
+) {
+  (tutor, student) =
+    drill(exchanges.map(each => Exchange { ..each, wait: max(each.wait, 10) }), seed)
+  expect_own_voices(tutor, student, heard: with_echo(student, tutor, 5, 30))
+}
