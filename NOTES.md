@@ -13,6 +13,7 @@ None.
 7. No audio is kept beyond a short working window.
 8. At every moment, each of the lesson's totals is exactly the sum of its activities', and each activity's four kinds of time add up to its length.
 9. Marks never change whose voice is heard when, and a mark itself never ends or splits a turn.
+10. One word that's said back after it has ended is never, by itself, taken to show an echo.
 
 ## Other rules
 - A voice has to be 10 dB above its room's noise, and at least -60 dBFS. A level that's held for three seconds is noise.
@@ -26,6 +27,10 @@ None.
 - A louder sound that only dips as far as the known room is speech, unless it's steady for three seconds and no more than 18 dB above that room. Then it's a fan with lulls. The known room is the level that the side last held in a pause, so a room that has only been heard in the gaps of speech isn't known.
 - A dip of up to 3 dB is the noise's own wavering, and not a lull. Within three seconds after a longer lull, a dip to that level isn't one yet.
 - An echo that's as loud as its source counts as speech.
+- A word, in README.md's rule for late sounds, is speech with no gap of over 240 ms. It has come back if a quieter sound with much the same rise and fall begins out of quiet, at most a second after the word began. A word that doesn't come back breaks the row, however long the pauses are.
+- The third word's copy is still its speaker's own, since it began before the echo was known. The echo is as loud as the middle one of the three.
+- A copy that begins during the speaker's next word begins while they're still speaking, if that word comes back too.
+- An echo that still comes back during each word isn't replaced by late sounds, even if they keep exact time. A late echo isn't forgotten while words come back at its delay, however softly.
 - Zeros don't show that an echo has stopped, once that side's room has been heard. On a side with no room they do, but only after three seconds of nothing else, during speech as loud as that whose echo used to come through.
 - A sound shorter than 60 ms is ignored, and a gap of up to 240 ms counts as part of the speech around it. Longer pauses, including hesitations, aren't their speaker's talk time.
 - Speech is timed in steps of 20 ms. The last part of a step, at the lesson's end, continues the step before it.

@@ -74,6 +74,7 @@ fn main() -> Result<(), Box<dyn std::error::Error>> {
 
 - Both sides use one sample rate, from 8 to 384 kHz, and start at the same moment. For a mute or a gap that you know was silent, push zeros, and not comfort noise. A room that has been heard for three seconds is remembered through them, so its noise isn't speech when it comes back, even if the sender fades out and in around them.
 - Push a bad line's audio as it is. A lull, in which the sound falls below its room's noise for up to 200 ms, counts as zeros, as does a fade of up to 100 ms beside zeros.
+- A sound that begins only after the other person's word has ended is its speaker's own, unless an echo that's already known accounts for it. Such sounds show a new echo, or change a known one, only once three words in a row have come back at the same delay, within 40 ms. That goes for both people, in every activity.
 - Results wait for the slower side, and trail it by about 3.3 seconds. `shortfall` says who's behind.
 - `finish` is refused while one side is short. Push the rest, or call `finish_at_shorter` to end the lesson where that side's audio does.
 
@@ -171,7 +172,9 @@ Besides the jobs named above: hearing a room in pieces or following one that cha
 - Until a room has been heard in a pause, speech below -34 dBFS can be taken for a room with lulls, and missed until its next pause, if its syllables are flat and equally loud, or it holds a flat sound for about a second. Fluent speech in a very echoing room can lose a few percent in the same way.
 - Once a room has been heard, zeros don't show that an echo has stopped. So if that side puts on headphones and only sends audio while they speak, speech that's hardly louder than their old echo may be missed.
 - An echo has to be about 4 dB quieter than its source, and at most a second late. One that's as loud as its source, or later than that, counts as speech.
-- An echo takes about a sentence to recognize, so until then a lone word's echo may count as speech, or a few seconds of it if the listener talks over that sentence. So may up to two seconds of it when its delay or loudness suddenly changes. Behind a noise gate that only passes its peaks, it may never be recognized.
+- Loudness can't tell one word said back from its echo. So the late echo of three lone words may count as speech, and more if they're distorted or talked over.
+- For the same reason, a student who keeps exact time for three words may be taken for an echo, even with other words of the same rise and fall. Their quick answers may then be missed, in whole or in part, until one comes much earlier or later, or the tutor says a sentence.
+- An echo that begins while its source is speaking takes about a sentence to recognize, so until then a lone word's echo may count as speech, or a few seconds of it if the listener talks over that sentence. So may up to two seconds of it when its delay or loudness suddenly changes. Behind a noise gate that only passes its peaks, it may never be recognized.
 - Only one echo is followed on each side. A second at another delay, a room that rings for over 0.6 seconds, and the echo of sound that was pushed as zeros can each add murmurs or brief turns.
 - Speech that's hardly louder than the echo that it overlaps is missed. A student who repeats along with the tutor, more quietly and in the same rhythm, is taken for an echo.
 

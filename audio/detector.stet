@@ -1,10 +1,12 @@
 // Decides whose own voice is in each frame.
 
 import ../conversation/speech { Voices }
-import ./echo { Echo, Sound }
+import ./echo { Echo }
 import ./line { Line }
 import ./meter { Level }
+import ./repeats { Repeats }
 import ./track { Track, kept_frames, steady_frames }
+import ./words { Sound, words_of }
 
 // Echoes are measured once in this many frames. That takes in the frames that are still waiting, so
 // even the lesson's first sentence has its echo discounted.
@@ -14,7 +16,7 @@ const fit_interval = 10
 const fit_history = kept_frames - steady_frames - echo.longest_echo
 
 // One channel, and how the other leaks into it.
-type Side { line: Line = Line.new(), echo: Echo? = none }
+type Side { line: Line = Line.new(), echo: Echo? = none, repeats: Repeats = Repeats.new() }
 
 fn Side.has_own_voice(self, other: Side, at: Size) -> Bool {
   frame = @line.track.frames[at]
@@ -33,15 +35,19 @@ spec fn Side.is_echo(self, other: Side, at: Int) -> Bool {
 }
 
 // Only the other's own voice is compared with this channel. When both sides leak, the rest of what
-// they send is an echo of this side, which would spoil the match.
-fn Side.measure_echo(edit self, other: Side, at: Size) {
+// they send is an echo of this side, which would spoil the match. The frame that's judged next is
+// at `at` in the tracks, and is frame `now` of the lesson.
+fn Side.measure_echo(edit self, other: Side, at: Size, now: Size) {
   var sounds = List<Sound>()
   for near in max(at - fit_history, 0)..other.line.track.frames.size {
     level = other.line.track.frames[near].level
     if other.has_own_voice(self, near) { sounds.push(Sound { at: near, level }) }
   }
 
-  @echo = echo.revise(@echo, sounds, @line.track.frames, at)
+  (source, target) = (other.line.track.frames[..], @line.track.frames[..])
+  @repeats.follow(words_of(sounds), @echo, source, target, at, now)
+  if @repeats.take_shown(now) is some(late) { @echo = late }
+  @echo = echo.revise(@echo, sounds, source, target, at)
 }
 
 pub type Detector {
@@ -114,8 +120,8 @@ fn Detector.judge_next(edit self) -> Voices {
 
   at = @tutor.line.track.frames.size - @waiting
   if @judged % fit_interval == 0 {
-    @tutor.measure_echo(@student, at)
-    @student.measure_echo(@tutor, at)
+    @tutor.measure_echo(@student, at, @judged)
+    @student.measure_echo(@tutor, at, @judged)
   }
 
   proof @tutor.line.keeps_speech(@judged, true)

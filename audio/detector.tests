@@ -195,3 +195,140 @@ test "an echo that's still there stays known, whatever is said back after it" (
     drill(exchanges.map(each => Exchange { ..each, wait: max(each.wait, 10) }), seed)
   expect_own_voices(tutor, student, heard: with_echo(student, tutor, 5, 30))
 }
+
+// Returns how much of each answer is heard: # is all, . is none, and ~ is part. Each word lasts
+// half a second, and the student says it back after this wait, if there is one.
+fn answers_heard(waits: [Wait?]) -> Text {
+  var (tutor, student) = drill(waits.map(wait => Exchange { length: 25, wait: wait else 0 }), 1)
+  var answers = List<(Size, Size)>(), end = 400
+  for wait in waits {
+    start = end + 25 + (wait else 0)
+    if wait is none { student[start..start + 25].fill(room) }
+    answers.push((start, start + 25))
+    end = start + 125
+  }
+
+  voices = detect(tutor, student)
+  answers
+    .map(((from, to)) => match voices[from..to].count(each => each.student) {
+      0 => "."
+      25 => "#"
+      else => "~"
+    })
+    .join("")
+}
+
+test "three words in a row that come back within 40 ms of one delay show an echo" {
+  expect answers_heard([15, 15, 15, 15, 15]) == "###.."
+  expect answers_heard([14, 16, 15, 15]) == "###."
+  expect answers_heard([25, 25, 25, 25]) == "###."
+  expect answers_heard([5, 15, 15, 15, 15]) == "####."
+}
+
+test "they show none if they're further apart, or not in a row, or over a second late" {
+  expect answers_heard([14, 17, 15, 14, 17]) == "#####"
+  expect answers_heard([12, 14, 16, 18, 20]) == "#####"
+  expect answers_heard([15, 15, 5, 15, 15]) == "#####"
+  expect answers_heard([15, 15, none, 15, 15]) == "##.##"
+  expect answers_heard([25, 26, 28, 25]) == "####"
+}
+
+test "a student who was taken for an echo is heard again once a word doesn't come back then" {
+  expect answers_heard([5, 5, 5, 5, 30, 10]) == "###.##"
+  expect answers_heard([15, 15, 15, 15, none, 5]) == "###..#"
+}
+
+test "someone who is talking already doesn't show a late echo of the listener's murmurs" {
+  seed = u64(each(0..20))
+  (murmurs, _) = lone_words(List.filled(12, (10, 40)), seed)
+  student = speech(100, murmurs.size - 20, murmurs.size, seed + 1, 60)
+  alone = detect(List.filled(murmurs.size, room), student)
+  expect detect(murmurs, student).map(each => each.student) == alone.map(each => each.student)
+}
+
+// Returns the tutor's words, and the frame in which each begins.
+fn lone_words(words: [(WordLength, Pause)], seed: u64) -> (List<Level>, List<Size>) {
+  var levels = List.filled(160, room), starts = List<Size>()
+  for (length, pause) in words {
+    starts.push(levels.size)
+    levels.append(speech(0, length, length + pause, seed +% u64(levels.size), 80))
+  }
+
+  levels.grow_by(50, room)
+  (levels, starts)
+}
+
+type Delay = Int where 10 <= it <= 50
+type Words = List<(WordLength, Pause)> where it.size <= 3
+
+test "a late echo is known after three words, however long they are and however far apart" (
+  first: (WordLength, Pause),
+  others: Words,
+  delay: Delay,
+  seed: u64,
+) {
+  words = List.filled(5, [first] + others).join([]).first_items(5)
+  (tutor, starts) = lone_words(words.map(((length, pause)) => (min(length, delay), pause)), seed)
+  voices = detect(tutor, with_echo(List.filled(tutor.size, room), tutor, delay, 12))
+  expect not voices[starts[3] + delay..].any(each => each.student)
+}
+
+test "an echo that begins during the next word is discounted from its first frame" {
+  (tutor, _) = lone_words(List.filled(each(2, 6), (20, 15)), u64(each(0..3)))
+  voices = detect(tutor, with_echo(List.filled(tutor.size, room), tutor, 40, 12))
+  expect not voices.any(each => each.student)
+}
+
+test "a known echo is changed by three late words, and not by two" {
+  (words, starts) = lone_words(List.filled(5, (25, 125)), 1)
+  sentence = speech(20, 150, 250, 2, 80)
+  before = with_echo(List.filled(250, room), sentence, each(5, 28, 45), 24)
+  voices = detect(sentence + words, before + with_echo(List.filled(words.size, room), words, 45, 6))
+  expect starts.map(start => voices[250 + start..][..100].any(each => each.student))
+    == [true, true, true, false, false]
+}
+
+test "one word that's said back over its late echo doesn't make that echo louder" {
+  (tutor, starts) = lone_words(List.filled(7, (25, 125)), 1)
+  var student = with_echo(List.filled(tutor.size, room), tutor, 40, 36)
+  for start in [starts[3], starts[6]] {
+    for at in start..start + 25 { student[at + 40] = tutor[at] - 3 }
+  }
+
+  voices = detect(tutor, student)
+  expect starts[3..].map(start => voices[start..][..100].count(each => each.student))
+    == [25, 0, 0, 25]
+}
+
+test "a late echo isn't forgotten when a word comes back more softly" {
+  (words, _) = lone_words(List.filled(3, (25, 200)), 1)
+  sentence = speech(20, 150, 250, 2, 80)
+  leak = with_echo(List.filled(250, room), sentence, 40, 8)
+    + with_echo(List.filled(words.size, room), words, 40, 20)
+  expect not detect(sentence + words, leak).any(each => each.student)
+}
+
+test "the last word of a sentence can be said back, on a sender that cuts out all but speech" {
+  word = speech(0, 30, 30, u64(each(0..3)), 80)
+  tutor = List.filled(3, speech(160, 260, 260, 5, 80) + word + List.filled(100, room)).join([])
+  var student = List.filled(tutor.size, room)
+  for round, wait in [5, 15, 10] {
+    for at, level in word { student[390 * round + 290 + wait + at] = level - 6 }
+  }
+
+  expect_own_voices(tutor, student, student.map(level => if level == room { 0 } else { level }))
+}
+
+test "a late echo of quick words is known after three, though each fits its neighbor's echo too" {
+  (tutor, starts) = lone_words([(10, 21), (13, 21), (10, 21), (13, 21), (10, 21)], 0)
+  voices = detect(tutor, with_echo(List.filled(tutor.size, room), tutor, 44, 12))
+  expect not voices[starts[3] + 44..].any(each => each.student)
+}
+
+test "between zeros, part of an answer doesn't pass for a copy at its neighbors' delay" {
+  exchanges = [(30, 0, 2), (15, 1, 1), (10, 6, 1), (10, 0, 1)].map(
+    ((length, wait, loss_db)) => Exchange { length, wait, loss_db, pause: 15 }
+  )
+  (tutor, student) = drill(exchanges, 3)
+  expect_own_voices(tutor, student, student.map(level => if level == room { 0 } else { level }))
+}

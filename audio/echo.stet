@@ -3,19 +3,26 @@
 // Echoes reach us through codecs and loudspeakers, which change a waveform but keep the rise and
 // fall of its syllables. So this compares levels: the target channel has an echo if its level
 // follows the source's, at a fixed delay and some decibels lower.
+//
+// A word that's said back follows it just as well. So this only recognizes an echo that begins
+// while its source is still speaking, and leaves later ones to repeats.stet.
 
 import ./meter { Level, frames_per_second }
 import ./track { Frame }
+import ./words { Sound, Word, words_of }
 
 // A second covers a round trip over a slow connection.
-const max_delay = frames_per_second
+pub const max_delay = frames_per_second
 
-// A fit needs this many frames of the source's voice, and has to reach this `match_strength`.
+// A fit needs this many frames of the source's voice, and has to reach this `strength`.
 const min_evidence = 20
 const min_strength = 8.5
 
+// A word that reaches this strength has come back, though that's too little to show an echo.
+const min_word_strength = 4.5
+
 // The true delay may be this many frames away from the fitted one.
-const jitter = 2
+pub const jitter = 2
 
 // A room rings on after each sound, and fades by at least this much in each frame.
 const fade_db = 2
@@ -60,27 +67,84 @@ pub fn Echo.explains(self, level: Level, source: [Frame], at: Size) -> Bool {
   false
 }
 
-// A frame in which the source's own voice is heard.
-pub data Sound { at: Size, level: Level }
+// Returns what's known at frame `at` of the echo that these sounds of the source leave in the
+// target. A known echo is kept unless it's contradicted, since none can be measured in silence or
+// while both people talk.
+pub fn revise(known: Echo?, sounds: [Sound], source: [Frame], target: [Frame], at: Size) -> Echo? {
+  words = words_of(sounds)
+  if fit(sounds, words, known, source, target) is some(echo) { return echo }
+  echo = try known
 
-// Returns what's known at frame `at` of the echo that these sounds leave in the target. A known
-// echo is kept unless it's contradicted, since none can be measured in silence or while both people
-// talk.
-pub fn revise(known: Echo?, sounds: [Sound], target: [Frame], at: Size) -> Echo? {
-  if fit(sounds, target) is some(echo) { return echo }
-
-  // Looking ahead here would forget an echo while its last second was still to be judged.
-  if known is some(echo) and echo.is_gone(sounds, target[..at]) { none } else { known }
-}
-
-fn fit(sounds: [Sound], target: [Frame]) -> Echo? {
-  var best: Size? = none, best_strength = min_strength
-  for delay in 0..=max_delay {
-    strength = match_strength(sounds, target, delay)
-    if strength > best_strength { (best, best_strength) = (delay, strength) }
+  // A word that comes back late doesn't end the echo by being softer than it was.
+  if words.any(word => word.length() <= echo.delay and comes_back(word, target, echo.delay)) {
+    return echo
   }
 
-  delay = try best
+  // Looking ahead here would forget an echo while its last second was still to be judged.
+  if echo.is_gone(sounds, target[..at]) { none } else { echo }
+}
+
+// Returns the echo that fits best, of those that begin while their source is still speaking.
+fn fit(sounds: [Sound], words: [Word], known: Echo?, source: [Frame], target: [Frame]) -> Echo? {
+  var best: Size? = none, best_strength = min_strength
+  for delay in 0..=max_delay {
+    found = match_at(sounds, target, delay)
+    if found.frames < min_evidence or found.strength() <= best_strength { continue }
+    if overlaps(words, delay, known, source, target) {
+      (best, best_strength) = (delay, found.strength())
+    } else if known is some(echo) and echo.is_near(delay) {
+      // Late sounds can't change the known echo, but another delay has to fit better than they do.
+      (best, best_strength) = (none, found.strength())
+    }
+  }
+
+  measure(sounds, target, try best)
+}
+
+fn Echo.is_near(self, delay: Size) -> Bool { (delay - @delay).abs() <= jitter }
+
+// Returns whether a word began to come back at this delay while the source was still speaking it,
+// or speaking another that came back too.
+pub fn overlaps(
+  words: [Word],
+  delay: Size,
+  known: Echo?,
+  source: [Frame],
+  target: [Frame],
+) -> Bool {
+  for word in words {
+    back = back_from(word, delay, known, source, target) else continue
+    for spoken in words {
+      is_speaking = spoken.start() <= back < spoken.end_of_heard(target, delay)
+      if is_speaking and comes_back(spoken, target, delay) { return true }
+    }
+  }
+
+  false
+}
+
+// Returns the frame in which the word began to come back at this delay, if it did. Its known echo
+// at another delay may run on into the listener's answer, and isn't the beginning of that.
+fn back_from(word: Word, delay: Size, known: Echo?, source: [Frame], target: [Frame]) -> Size? {
+  if not comes_back(word, target, delay) { return none }
+  has_other =
+    known is some(echo) and not echo.is_near(delay) and comes_back(word, target, echo.delay)
+  other = if has_other { known } else { none }
+  for sound in word.sounds {
+    if not sound.is_heard(target, delay) { continue }
+    at = sound.at + delay
+    if not (other is some(echo) and echo.explains(target[at].level, source, at)) { return at }
+  }
+
+  none
+}
+
+fn comes_back(word: Word, target: [Frame], delay: Size) -> Bool {
+  match_at(word.sounds, target, delay).strength() > min_word_strength
+}
+
+// Returns the echo that these sounds have at this delay, or none if it's no quieter than they are.
+pub fn measure(sounds: [Sound], target: [Frame], delay: Size) -> Echo? {
   var losses = List<Int>(), sources = List<Int>()
   for sound in sounds {
     if target.get(sound.at + delay) is some(heard) and heard.is_audible() {
@@ -95,9 +159,17 @@ fn fit(sounds: [Sound], target: [Frame]) -> Echo? {
 
 fn median(values: [Int]) -> Int? { values.sorted().get(values.size / 2) }
 
-// Returns how surely the target follows the sounds at this delay. It's Fisher's z score of their
-// levels' correlation, so a few syllables have to match far more closely than a sentence does.
-fn match_strength(sounds: [Sound], target: [Frame], delay: Size) -> F64 {
+// How closely the target's levels follow the source's, and in how many frames both had a signal.
+pub data Match { correlation: F64, frames: Size }
+
+// Returns how surely they follow. It's Fisher's z score of their correlation, so a few syllables
+// have to match far more closely than a sentence does.
+pub fn Match.strength(self) -> F64 {
+  // A perfect match would score infinity, and then its length wouldn't count.
+  if @frames <= 3 { 0.0 } else { (0.999 * @correlation).atanh() * F64(@frames - 3).sqrt() }
+}
+
+pub fn match_at(sounds: [Sound], target: [Frame], delay: Size) -> Match {
   var n = 0, sum_x = 0, sum_y = 0, sum_xx = 0, sum_yy = 0, sum_xy = 0
   for sound in sounds {
     heard = target.get(sound.at + delay) else break
@@ -112,11 +184,8 @@ fn match_strength(sounds: [Sound], target: [Frame], delay: Size) -> F64 {
   }
 
   spread = F64(n * sum_xx - sum_x * sum_x) * F64(n * sum_yy - sum_y * sum_y)
-  if n < min_evidence or spread == 0.0 { return 0.0 }
-
-  // A perfect match would score infinity, and then its length wouldn't count.
-  correlation = 0.999 * F64(n * sum_xy - sum_x * sum_y) / spread.sqrt()
-  correlation.atanh() * F64(n - 3).sqrt()
+  correlation = if spread == 0.0 { 0.0 } else { F64(n * sum_xy - sum_x * sum_y) / spread.sqrt() }
+  Match { correlation, frames: n }
 }
 
 // Returns whether echoes that should have been audible are mostly missing, as they are once someone

@@ -5,10 +5,10 @@ import ./talk_time { TalkTime }
 import ./timeline { Ms, Span, Speaker, Utterance, empty_span, in_order, said_ms }
 
 // A shorter sound is a click or a tap.
-const shortest_sound_ms = 60
+pub const shortest_sound_ms = 60
 
 // A gap that's no longer than this is part of the speech around it.
-const longest_word_gap_ms = 240
+pub const longest_word_gap_ms = 240
 
 // It takes this long to be sure that a quiet moment isn't a gap between words.
 pub const counting_lag_ms = longest_word_gap_ms + shortest_sound_ms

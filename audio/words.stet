@@ -1,0 +1,48 @@
+// Groups one side's voice into words, and finds when the other side's microphone heard them back.
+
+import ../conversation/speech { longest_word_gap_ms, shortest_sound_ms }
+import ./meter { Level, frame_ms }
+import ./track { Frame }
+
+// A frame in which the source's own voice is heard.
+pub data Sound { at: Size, level: Level }
+
+// Sounds with no pause between them, so a fluent sentence is one long word.
+pub data Word { sounds: List<Sound> } where not sounds.is_empty()
+
+pub fn Word.start(self) -> Size { @sounds[0].at }
+pub fn Word.end(self) -> Int { @sounds[@sounds.size - 1].at + 1 }
+pub fn Word.length(self) -> Int { @end() - @start() }
+
+// Returns the words that these sounds make up, without any clicks.
+pub fn words_of(sounds: [Sound]) -> List<Word> {
+  var words = List<Word>(), first = 0
+  for at, sound in sounds {
+    if sounds.get(at + 1) is some(next)
+        and (next.at - sound.at - 1) * frame_ms <= longest_word_gap_ms {
+      continue
+    }
+
+    word = Word { sounds: sounds[first..at + 1] }
+    if word.sounds.size * frame_ms >= shortest_sound_ms { words.push(word) }
+    first = at + 1
+  }
+
+  words
+}
+
+// Returns whether anything is audible in the target this many frames after the sound.
+pub fn Sound.is_heard(self, target: [Frame], delay: Size) -> Bool {
+  target.get(@at + delay) is some(frame) and frame.is_audible()
+}
+
+// Returns the end of the part of the word that was heard back, which runs on to the next gap. What
+// comes after that may be another word, or an echo of the listener's answer.
+pub fn Word.end_of_heard(self, target: [Frame], delay: Size) -> Int {
+  var end = @start()
+  for sound in @sounds {
+    if sound.at == end or sound.is_heard(target, delay) { end = sound.at + 1 }
+  }
+
+  end
+}
