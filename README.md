@@ -153,13 +153,14 @@ The proofs cover calls that return. Indexes and arithmetic are checked at run ti
 - A frame is never a voice if it's less than 10 dB above the quietest signal of some three seconds around it, even if a third of them are zeros. That also holds with the lulls left as they were.
 - A room has been heard after three seconds without zeros, and is never forgotten, unless some of those seconds turn out to have been a lull. Wherever zeros fall, a frame is then never a voice if it's less than 10 dB above the quietest signal within three seconds of it, provided that the remembered room stays at that level or less than 6 dB above it. So a side that sends only zeros, and noise that varies by less than 6 dB, has no voice from then on.
 - A frame of at least -60 dBFS is always a voice if it's between two moments of signal that are 10 dB quieter and at most three seconds apart, unless the other side was louder between 1.5 seconds before it and 40 ms after. This leaves out frames and moments that could be lulls, as defined above, and so it covers such uneven speech. Only such a louder sound lets the echo test discount anything.
-- While an echo is known, a frame is never a voice if it's quieter than the other side's audible sound one delay earlier, and less than 6 dB above the echo expected of that. Recognizing the echo, and when it's forgotten, are only tested.
+- While an echo is known, a frame is never a voice if it's quieter than the other side's audible sound one delay earlier, and less than 6 dB above the echo expected of that. That a real echo does get recognized, and when it's forgotten, are only tested.
+- An echo is only ever learned or changed in two ways. Either something was audible at its delay while the other person was still speaking, counting gaps of up to 240 ms. Or three separate words in a row have finished coming back at that delay, within 40 ms of each other. So one word that's said back after it has ended, with nothing else audible, shows no echo. Finding each word and its copies is only tested, as is telling an answer from a known echo that runs on into it.
 
 **What's kept.** Each side keeps at most six seconds of loudness numbers, and three more for its room, with a second copy of each for going back over a lull. Only the side that's ahead has others waiting, one for each frame of its lead, and none wait once the lesson is finished. That no samples are stored is plain from the types, but no claim says so, and the memory above was measured by hand.
 
 ## What's only tested
 
-Besides the jobs named above: hearing a room in pieces or following one that changes, noise in a lesson of under three seconds, an echo's ringing, how much of the talk time is shared, where a turn begins, hesitations and reply delays. That chunking makes no difference is tested on drawn lessons with echoes, mutes and lulls, and so is the timing of marks on those with echoes and mutes. Turns and each activity's totals are compared with slow models, in drawn mixes of activities.
+Besides the jobs named above: hearing a room in pieces or following one that changes, noise in a lesson of under three seconds, an echo's ringing, how much of the talk time is shared, where a turn begins, hesitations and reply delays. That chunking makes no difference is tested on drawn lessons with echoes, mutes and lulls, and so is the timing of marks on those with echoes and mutes. Drawn drills test that answers are heard, and that a late echo is known by the fourth word. Turns and each activity's totals are compared with slow models, in drawn mixes of activities.
 
 **The tests use synthetic voices, and no recordings of people,** so try it on real lessons before relying on its thresholds. It goes by loudness alone, which has limits:
 

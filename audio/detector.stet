@@ -35,15 +35,31 @@ spec fn Side.is_echo(self, other: Side, at: Int) -> Bool {
 }
 
 // Only the other's own voice is compared with this channel. When both sides leak, the rest of what
-// they send is an echo of this side, which would spoil the match. The frame that's judged next is
-// at `at` in the tracks, and is frame `now` of the lesson.
-fn Side.measure_echo(edit self, other: Side, at: Size, now: Size) {
+// they send is an echo of this side, which would spoil the match.
+fn Side.sounds_of(self, other: Side, at: Size) -> List<Sound> {
+  claim every sound in result {
+    other.line.track.frames.get(sound.at) is some(frame) and frame.is_audible()
+  }
+
   var sounds = List<Sound>()
   for near in max(at - fit_history, 0)..other.line.track.frames.size {
     level = other.line.track.frames[near].level
     if other.has_own_voice(self, near) { sounds.push(Sound { at: near, level }) }
   }
 
+  sounds
+}
+
+// The frame that's judged next is at `at` in the tracks, and is frame `now` of the lesson.
+fn Side.measure_echo(edit self, other: Side, at: Size, now: Size) {
+  // One word that's said back never shows an echo, or changes one. It takes three in a row, or a
+  // sound that's heard while the other side is still speaking.
+  claim if @echo is some(leak) and leak != old @echo {
+    repeats.shows(@repeats.said, leak, now)
+      or echo.is_heard_during((old self).sounds_of(other, at), @line.track.frames, leak.delay)
+  }
+
+  sounds = @sounds_of(other, at)
   (source, target) = (other.line.track.frames[..], @line.track.frames[..])
   @repeats.follow(words_of(sounds), @echo, source, target, at, now)
   if @repeats.take_shown(now) is some(late) { @echo = late }

@@ -9,7 +9,7 @@
 
 import ./meter { Level, frames_per_second }
 import ./track { Frame }
-import ./words { Sound, Word, words_of }
+import ./words { Sound, Word, is_speaking, words_of }
 
 // A second covers a round trip over a slow connection.
 pub const max_delay = frames_per_second
@@ -67,10 +67,24 @@ pub fn Echo.explains(self, level: Level, source: [Frame], at: Size) -> Bool {
   false
 }
 
+// Returns whether one of the sounds has something audible this many frames after it, at a moment
+// when the source is still speaking.
+pub spec fn is_heard_during(sounds: [Sound], target: [Frame], delay: Int) -> Bool {
+  any sound in sounds {
+    at = sound.at + delay
+    target.get(at) is some(heard) and heard.is_audible() and is_speaking(sounds, at)
+  }
+}
+
 // Returns what's known at frame `at` of the echo that these sounds of the source leave in the
 // target. A known echo is kept unless it's contradicted, since none can be measured in silence or
 // while both people talk.
 pub fn revise(known: Echo?, sounds: [Sound], source: [Frame], target: [Frame], at: Size) -> Echo? {
+  // What's only heard after the source has stopped never shows an echo, or changes one.
+  claim if result is some(found) {
+    found == known or is_heard_during(sounds, target, found.delay)
+  }
+
   words = words_of(sounds)
   if fit(sounds, words, known, source, target) is some(echo) { return echo }
   echo = try known
@@ -86,8 +100,21 @@ pub fn revise(known: Echo?, sounds: [Sound], source: [Frame], target: [Frame], a
 
 // Returns the echo that fits best, of those that begin while their source is still speaking.
 fn fit(sounds: [Sound], words: [Word], known: Echo?, source: [Frame], target: [Frame]) -> Echo? {
+  proved require every word in words { word.is_among(sounds) }
+  claim if result is some(found) { is_heard_during(sounds, target, found.delay) }
+
+  prove every word in words {
+    every last in word.sounds {
+      every at in word.start()..=last.at { is_speaking(sounds, at) }
+    }
+  } by {
+    word.is_unbroken(sounds)
+  }
+
   var best: Size? = none, best_strength = min_strength
   for delay in 0..=max_delay {
+    invariant if best is some(chosen) { is_heard_during(sounds, target, chosen) }
+
     found = match_at(sounds, target, delay)
     if found.frames < min_evidence or found.strength() <= best_strength { continue }
     if overlaps(words, delay, known, source, target) {
@@ -112,11 +139,21 @@ pub fn overlaps(
   source: [Frame],
   target: [Frame],
 ) -> Bool {
+  claim if result {
+    any word in words {
+      any sound in word.sounds {
+        sound.is_heard(target, delay) and any spoken in words {
+          any last in spoken.sounds { spoken.start() <= sound.at + delay <= last.at }
+        }
+      }
+    }
+  }
+
   for word in words {
     back = back_from(word, delay, known, source, target) else continue
     for spoken in words {
-      is_speaking = spoken.start() <= back < spoken.end_of_heard(target, delay)
-      if is_speaking and comes_back(spoken, target, delay) { return true }
+      is_during = spoken.start() <= back < spoken.end_of_heard(target, delay)
+      if is_during and comes_back(spoken, target, delay) { return true }
     }
   }
 
@@ -126,6 +163,10 @@ pub fn overlaps(
 // Returns the frame in which the word began to come back at this delay, if it did. Its known echo
 // at another delay may run on into the listener's answer, and isn't the beginning of that.
 fn back_from(word: Word, delay: Size, known: Echo?, source: [Frame], target: [Frame]) -> Size? {
+  claim if result is some(at) {
+    any sound in word.sounds { sound.at + delay == at and sound.is_heard(target, delay) }
+  }
+
   if not comes_back(word, target, delay) { return none }
   has_other =
     known is some(echo) and not echo.is_near(delay) and comes_back(word, target, echo.delay)

@@ -20,14 +20,39 @@ const quiet_frames = 6
 // An echo that has been shown, and the frame of the lesson in which its third word is over.
 data Pending { echo: Echo, from: Int }
 
+// A word, by the frames of the lesson, and the echoes that its late copies would be. It may have
+// several, since one short word is much like the next.
+pub data Said { start: Int = 0, end: Int = 0, copies: List<Echo> = [] }
+
 pub type Repeats {
-  // For each of the last two words, the echoes that its late copies would be. It may have several,
-  // since one short word is much like the next.
-  earlier: List<Echo> = [],
-  latest: List<Echo> = [],
-  // The frame of the lesson at which the latest word ended. Each word is offered many times.
-  followed_until: Int = 0,
+  earlier: Said = Said {},
+  latest: Said = Said {},
   shown: Pending? = none,
+  // Every word that has been followed, after two empty ones.
+  pub readonly said: ProofOnly<List<Said>> = proof_only([Said {}, Said {}]),
+}
+  claim @said.size >= 2 and @said[@said.size - 2] == @earlier and @said[@said.size - 1] == @latest
+  // No word is counted twice, though each is offered many times.
+  claim every at in 1..@said.size { @said[at - 1].end <= @said[at].start }
+  claim if @shown is some(pending) { shows(@said, pending.echo, pending.from) }
+
+// Returns whether three words in a row had come back by frame `now`, within 40 ms of each other and
+// of this echo's delay.
+pub spec fn shows(said: [Said], echo: Echo, now: Int) -> Bool {
+  any at in 2..said.size {
+    said[at].end + echo.delay <= now
+      and agree(said[at - 2].copies, said[at - 1].copies, said[at].copies, echo)
+  }
+}
+
+spec fn agree(first: [Echo], second: [Echo], third: [Echo], echo: Echo) -> Bool {
+  any soonest in echo.delay - 2..=echo.delay {
+    has_delay(first, soonest) and has_delay(second, soonest) and has_delay(third, soonest)
+  }
+}
+
+spec fn has_delay(copies: [Echo], soonest: Int) -> Bool {
+  any each in copies { soonest <= each.delay <= soonest + 2 }
 }
 
 pub fn Repeats.new() -> Repeats { Repeats {} }
@@ -44,27 +69,34 @@ pub fn Repeats.follow(
   now: Size,
 ) {
   for word in words {
-    if word.end() <= at and now - at + word.start() >= @followed_until {
-      @add(late_copies(word, known, source, target), now - at + word.end(), known?.delay else 0)
+    (start, end) = (now - at + word.start(), now - at + word.end())
+    if @latest.end <= start and end <= now {
+      copies = late_copies(word, known, source, target)
+      @add(Said { start, end, copies }, usual_delay: known?.delay else 0)
     }
   }
 }
 
-// Takes the copies of the next word. In a steady rhythm, each word may also fit its neighbor's
-// echo, so the delay that's nearest to the usual one is chosen.
-fn Repeats.add(edit self, take copies: List<Echo>, end: Int, usual_delay: Size) {
-  agreed = common_echoes(@earlier, @latest, copies)
+// Takes the next word. In a steady rhythm, each word may also fit its neighbor's echo, so the delay
+// that's nearest to the usual one is chosen.
+fn Repeats.add(edit self, take word: Said, usual_delay: Size) {
+  proved require @latest.end <= word.start
+  claim @said == old @said + [word]
+
+  agreed = common_echoes(@earlier.copies, @latest.copies, word.copies)
   if @shown is none and agreed.min_by(each => (each.delay - usual_delay).abs()) is some(found) {
-    @shown = Pending { echo: found, from: end + found.delay + max_spread }
+    @shown = Pending { echo: found, from: word.end + found.delay + max_spread }
   }
 
-  @earlier = replace(edit @latest, copies)
-  @followed_until = end
+  @said = proof_only(@said + [word])
+  @earlier = replace(edit @latest, word)
 }
 
 // Returns an echo that three words have shown, once. It waits for the third to finish coming back,
 // since that began before the echo was known.
 pub fn Repeats.take_shown(edit self, now: Size) -> Echo? {
+  claim @said == old @said and if result is some(found) { shows(@said, found, now) }
+
   shown = try @shown
   if now < shown.from { return none }
   @shown = none
@@ -74,12 +106,21 @@ pub fn Repeats.take_shown(edit self, now: Size) -> Echo? {
 // Returns the echoes that three words have in common. Each is the middle of the three, so that one
 // word which the listener did say back can't make it louder.
 fn common_echoes(first: [Echo], second: [Echo], third: [Echo]) -> List<Echo> {
+  claim every found in result { agree(first, second, third, found) }
+
   var common = List<Echo>()
   for a in first {
+    invariant every found in common { agree(first, second, third, found) }
+
     for b in second {
+      invariant every found in common { agree(first, second, third, found) }
+
       for c in third {
-        spread = max(max(a.delay, b.delay), c.delay) - min(min(a.delay, b.delay), c.delay)
-        if spread > max_spread { continue }
+        invariant every found in common { agree(first, second, third, found) }
+
+        soonest = min(min(a.delay, b.delay), c.delay)
+        if max(max(a.delay, b.delay), c.delay) - soonest > max_spread { continue }
+        prove has_delay(first, soonest) and has_delay(second, soonest) and has_delay(third, soonest)
         common.push(Echo {
           delay: middle(a.delay, b.delay, c.delay),
           loss_db: middle(a.loss_db, b.loss_db, c.loss_db),
@@ -96,6 +137,10 @@ fn middle(a: Int, b: Int, c: Int) -> Int { max(min(a, b), min(max(a, b), c)) }
 
 // Returns what the word's echo would be, for each copy of it that began after it had ended.
 fn late_copies(word: Word, known: Echo?, source: [Frame], target: [Frame]) -> List<Echo> {
+  claim every found in result {
+    any sound in word.sounds { sound.is_heard(target, found.delay) }
+  }
+
   // Only one echo is followed, and one that's still there mustn't give way to a punctual student.
   if known is some(leak) and overlaps([word], leak.delay, known, source, target) { return [] }
 

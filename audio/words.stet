@@ -10,14 +10,34 @@ pub data Sound { at: Size, level: Level }
 // Sounds with no pause between them, so a fluent sentence is one long word.
 pub data Word { sounds: List<Sound> } where not sounds.is_empty()
 
+// Returns whether frame `at` is one of these sounds, or in a gap of up to 240 ms between two.
+pub spec fn is_speaking(sounds: [Sound], at: Int) -> Bool {
+  any before in sounds {
+    any after in sounds { before.at <= at <= after.at and after.at - before.at <= 13 }
+  }
+}
+
+// Returns whether this word is made of those sounds, with no gap of over 240 ms.
+pub spec fn Word.is_among(self, sounds: [Sound]) -> Bool {
+  (every sound in @sounds { sounds.has(sound) })
+    and every at in 1..@sounds.size { @sounds[at].at - @sounds[at - 1].at <= 13 }
+}
+
 pub fn Word.start(self) -> Size { @sounds[0].at }
 pub fn Word.end(self) -> Int { @sounds[@sounds.size - 1].at + 1 }
 pub fn Word.length(self) -> Int { @end() - @start() }
 
 // Returns the words that these sounds make up, without any clicks.
 pub fn words_of(sounds: [Sound]) -> List<Word> {
+  claim every word in result { word.is_among(sounds) }
+
   var words = List<Word>(), first = 0
   for at, sound in sounds {
+    invariant every word in words { word.is_among(sounds) }
+    invariant first <= at and every next in first + 1..min(at + 1, sounds.size) {
+      sounds[next].at - sounds[next - 1].at <= 13
+    }
+
     if sounds.get(at + 1) is some(next)
         and (next.at - sound.at - 1) * frame_ms <= longest_word_gap_ms {
       continue
@@ -39,10 +59,33 @@ pub fn Sound.is_heard(self, target: [Frame], delay: Size) -> Bool {
 // Returns the end of the part of the word that was heard back, which runs on to the next gap. What
 // comes after that may be another word, or an echo of the listener's answer.
 pub fn Word.end_of_heard(self, target: [Frame], delay: Size) -> Int {
+  claim result == @start() or any sound in @sounds { result == sound.at + 1 }
+
   var end = @start()
   for sound in @sounds {
     if sound.at == end or sound.is_heard(target, delay) { end = sound.at + 1 }
   }
 
   end
+}
+
+// The source is speaking from a word's start to any of its sounds.
+pub proof fn Word.is_unbroken(self, sounds: [Sound]) {
+  require @is_among(sounds)
+  claim every last in @sounds {
+    every at in @start()..=last.at { is_speaking(sounds, at) }
+  }
+
+  prove every last in 0..@sounds.size {
+    every at in @start()..=@sounds[last].at { is_speaking(sounds, at) }
+  } by {
+    @is_unbroken_until(last, sounds)
+  }
+}
+
+proof fn Word.is_unbroken_until(self, last: Int, sounds: [Sound]) {
+  require @is_among(sounds) and 0 <= last < @sounds.size
+  claim every at in @start()..=@sounds[last].at { is_speaking(sounds, at) }
+
+  if last > 0 { @is_unbroken_until(last - 1, sounds) }
 }
