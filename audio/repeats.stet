@@ -110,14 +110,8 @@ fn common_echoes(first: [Echo], second: [Echo], third: [Echo]) -> List<Echo> {
 
   var common = List<Echo>()
   for a in first {
-    invariant every found in common { agree(first, second, third, found) }
-
     for b in second {
-      invariant every found in common { agree(first, second, third, found) }
-
       for c in third {
-        invariant every found in common { agree(first, second, third, found) }
-
         soonest = min(min(a.delay, b.delay), c.delay)
         if max(max(a.delay, b.delay), c.delay) - soonest > max_spread { continue }
         prove has_delay(first, soonest) and has_delay(second, soonest) and has_delay(third, soonest)

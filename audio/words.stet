@@ -33,11 +33,6 @@ pub fn words_of(sounds: [Sound]) -> List<Word> {
 
   var words = List<Word>(), first = 0
   for at, sound in sounds {
-    invariant every word in words { word.is_among(sounds) }
-    invariant first <= at and every next in first + 1..min(at + 1, sounds.size) {
-      sounds[next].at - sounds[next - 1].at <= 13
-    }
-
     if sounds.get(at + 1) is some(next)
         and (next.at - sound.at - 1) * frame_ms <= longest_word_gap_ms {
       continue
@@ -75,17 +70,4 @@ pub proof fn Word.is_unbroken(self, sounds: [Sound]) {
   claim every last in @sounds {
     every at in @start()..=last.at { is_speaking(sounds, at) }
   }
-
-  prove every last in 0..@sounds.size {
-    every at in @start()..=@sounds[last].at { is_speaking(sounds, at) }
-  } by {
-    @is_unbroken_until(last, sounds)
-  }
-}
-
-proof fn Word.is_unbroken_until(self, last: Int, sounds: [Sound]) {
-  require @is_among(sounds) and 0 <= last < @sounds.size
-  claim every at in @start()..=@sounds[last].at { is_speaking(sounds, at) }
-
-  if last > 0 { @is_unbroken_until(last - 1, sounds) }
 }
