@@ -1,19 +1,21 @@
 # Notes
 
 ## Open questions
-None.
+1. May a time on the card leave its nearest second, so that the card adds up? The ticket prefers the nearest and doesn't mention sums, but rules 1 and 8 always hold, and 10.4 + 10.3 + 9.3 = 30 would be shown as 10 + 10 + 9 = 30. For now the sums come first, and that row is 11 + 10 + 9 = 30.
 
 ## Rules that always hold
-1. Tutor-only, student-only, shared and silent time add up exactly to the lesson's length.
+1. Tutor-only, student-only, shared and silent time add up exactly to the lesson's length, on the card too.
 2. A brief murmur never ends the other person's turn, in any activity. An answer in questions or a drill isn't a murmur.
 3. A channel whose samples haven't arrived yet is never assumed to be silent.
 4. The same audio and accepted marks give the same review, however the audio is cut into chunks, whichever side arrives first and whenever the marks were made.
 5. Nobody is credited with their room's steady noise, or with the echo of the other's voice once it has been recognized. That holds through lulls, fades and zeros, once the room has been heard.
 6. Nothing that a person says is lost or counted twice: it's in one of their turns, or it's a murmur.
 7. No audio is kept beyond a short working window.
-8. At every moment, each of the lesson's totals is exactly the sum of its activities', and each activity's four kinds of time add up to its length.
+8. At every moment, each of the lesson's totals is exactly the sum of its activities', and each activity's four kinds of time add up to its length. That goes for the card's seconds too, where the teaching is exactly the sum of all but the breaks.
 9. Marks never change whose voice is heard when, and a mark itself never ends or splits a turn.
 10. One word that's said back after it has ended is never, by itself, taken to show an echo.
+11. No time on the card is a second or more away from the exact one.
+12. Asking for the card never changes the review.
 
 ## Other rules
 - A voice has to be 10 dB above its room's noise, and at least -60 dBFS. A level that's held for three seconds is noise.
@@ -48,4 +50,7 @@ None.
 - A mark is refused if the lesson has finished, else if it's over two seconds behind the audio from both sides, else if it starts before the latest mark. One with the latest mark's start replaces it, as one at 0 does the unnamed conversation that every lesson begins with.
 - One side may run ahead without limit. A loudness number is kept for each 20 ms of its lead, until the other catches up or the lesson is finished.
 - A lesson whose sides end at different points is refused a finish, unless the caller asks to end at the shorter.
-- A finished lesson refuses more audio, marks and a second finish, but still gives its totals and activities, including any that it never reached.
+- A finished lesson refuses more audio, marks and a second finish, but still gives its totals, card and activities, including any that it never reached.
+- The card's times are settled one by one. Each gets its nearest second, with a half going up, unless the card could then no longer add up. The lesson's length comes first, then the rest of its row, the teaching's row, and the activities' times all together. Within each of those, times that are closer to a whole second come first, and ties go in the card's order.
+- Each card is rounded afresh, so a time may differ by a second from an earlier card's, even in an activity that's over.
+- On the card, the small caller prints a name's line breaks and other control characters as spaces, so that each row keeps to one line.
