@@ -1,0 +1,146 @@
+// Rounds a lesson's times to whole seconds, so that they still add up across and down.
+//
+// The times are settled one by one. Each gets its nearest second if the rest can then still be
+// rounded to add up, and otherwise the second on its other side. That can be told without a search,
+// since the table is a flow in a network, to which Hoffman's circulation theorem applies.
+
+import ./timeline { Ms }
+
+// A row is a length, followed by the four times that add up to it.
+pub type Column = Int where 0 <= it < 5
+pub type Row = [Ms; 5]
+
+pub data Part { is_break: Bool, times: Row }
+
+// The teaching is the sum of the parts that aren't breaks, and the lesson is the sum of them all.
+pub data Table { lesson: Row, teaching: Row, parts: List<Part> }
+
+type Place = lesson | teaching | part(Size)
+data Cell { place: Place, column: Column }
+
+// Returns the table with each time moved to a whole second. It has to add up.
+pub fn Table.rounded(self) -> Table {
+  var draft = Draft.new(self)
+  for cell in @cells_in_order() { draft.settle(cell) }
+  take draft.table
+}
+
+fn Table.row(self, place: Place) -> Row {
+  match place {
+    :lesson => @lesson
+    :teaching => @teaching
+    :part(at) => @parts[at].times
+  }
+}
+
+// Those that come first have the best chance of their nearest second.
+fn Table.cells_in_order(self) -> List<Cell> {
+  var cells = List<Cell>()
+  for place in [Place.lesson, Place.teaching] + List.filled_by(@parts.size, at => Place.part(at)) {
+    for column in 0..5 { cells.push(Cell { place, column }) }
+  }
+
+  cells.sorted_by(cell => {
+    ms = @row(cell.place)[cell.column]
+    (rank(cell.place, cell.column), (ms - 1000 * nearest_s(ms)).abs())
+  })
+}
+
+table rank(place: Place, column: Column) -> Int {
+  :lesson   | 0 => 0
+  :lesson   | _ => 1
+  :teaching | _ => 2
+  :part(_)  | _ => 3
+}
+
+fn floor_s(ms: Ms) -> Int { ms / 1000 }
+fn ceiling_s(ms: Ms) -> Int { ms / 1000 + Int(ms % 1000 > 0) }
+fn nearest_s(ms: Ms) -> Int { ms / 1000 + Int(ms % 1000 >= 500) }
+
+// A set of columns, with a bit for each. In a sum over such a set, the length counts as negative,
+// so a whole row that adds up comes to 0.
+type Columns = u8 where it < 32
+
+fn has(columns: Columns, column: Column) -> Bool { (columns >> column) & 1 == 1 }
+fn others(columns: Columns) -> Columns { columns ^ 31 }
+
+// The most seconds that these columns can come to, if each time may be rounded either way.
+fn highest_s(row: Row, columns: Columns) -> Int {
+  var sum = if has(columns, 0) { -floor_s(row[0]) } else { 0 }
+  for column in 1..5 {
+    if has(columns, column) { sum += ceiling_s(row[column]) }
+  }
+
+  sum
+}
+
+fn lowest_s(row: Row, columns: Columns) -> Int {
+  var sum = if has(columns, 0) { -ceiling_s(row[0]) } else { 0 }
+  for column in 1..5 {
+    if has(columns, column) { sum += floor_s(row[column]) }
+  }
+
+  sum
+}
+
+// The most that they can come to while the row adds up, since its other columns have to cancel
+// them.
+fn reach_s(row: Row, columns: Columns) -> Int {
+  min(highest_s(row, columns), -lowest_s(row, others(columns)))
+}
+
+// A table in which some times have been rounded. For each set of columns, it keeps the total reach
+// of the parts that are taught, and that of the breaks.
+type Draft { table: Table, taught_s: [Int; 32] = [0; 32], breaks_s: [Int; 32] = [0; 32] }
+
+fn Draft.new(take table: Table) -> Draft {
+  var taught_s = [0; 32], breaks_s = [0; 32]
+  for part in table.parts {
+    edit totals = if part.is_break { breaks_s } else { taught_s }
+    for columns in 0..32 { totals[columns] += reach_s(part.times, u8(columns)) }
+  }
+
+  Draft { table, taught_s, breaks_s }
+}
+
+fn Draft.settle(edit self, cell: Cell) {
+  ms = @table.row(cell.place)[cell.column]
+  if ms % 1000 == 0 { return }
+
+  @put(cell, 1000 * nearest_s(ms))
+  if not @can_add_up() {
+    @put(cell, 1000 * (floor_s(ms) + ceiling_s(ms) - nearest_s(ms)))
+  }
+}
+
+fn Draft.put(edit self, cell: Cell, ms: Ms) {
+  match cell.place {
+    :lesson => @table.lesson[cell.column] = ms
+    :teaching => @table.teaching[cell.column] = ms
+    :part(at) => {
+      Part { is_break, times } = @table.parts[at]
+      @table.parts[at].times[cell.column] = ms
+      edit totals = if is_break { @breaks_s } else { @taught_s }
+      for columns in 0..32 {
+        totals[columns] += reach_s(@table.parts[at].times, u8(columns))
+          - reach_s(times, u8(columns))
+      }
+    }
+  }
+}
+
+// Returns whether the remaining times can be rounded so that the table adds up. Each column has two
+// differences that must be 0: the taught parts less the teaching, and the teaching and the breaks
+// less the lesson. That's possible unless some of them together are bound to come to less than 0.
+fn Draft.can_add_up(self) -> Bool {
+  for second in u8(0)..32 {
+    rest_s = @breaks_s[second] + reach_s(@table.lesson, others(second))
+    for first in u8(0)..32 {
+      teaching_s = highest_s(@table.teaching, second & others(first))
+        - lowest_s(@table.teaching, first & others(second))
+      if @taught_s[first] + teaching_s + rest_s < 0 { return false }
+    }
+  }
+
+  true
+}
