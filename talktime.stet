@@ -6,6 +6,7 @@
 import ./audio/detector { Detector }
 import ./audio/meter { Level, Meter, SampleRate, frame_ms }
 import ./audio/track { steady_frames }
+import ./conversation/card { Card }
 import ./conversation/review { Activity, Review }
 import ./conversation/schedule { Mark, Schedule }
 import ./conversation/speech { Voices, counting_lag_ms }
@@ -263,6 +264,12 @@ export fn Lesson.teaching_totals(self) -> Totals {
   )
 
   @review.teaching_totals()
+}
+
+// Returns the times of the totals so far, in whole seconds that add up across and down. Each is
+// less than a second from the exact time, and is the nearest second unless the sums rule that out.
+export fn Lesson.card(self) -> Card {
+  Card.of(@activities(), @teaching_totals().time, @totals().time)
 }
 
 // Returns which side is behind and by how much, or none if they're level.

@@ -1,4 +1,5 @@
 import random
+import ./conversation/card { CardActivity, CardTime }
 import ./conversation/schedule { ActivityKind }
 import ./conversation/talk_time { TalkTime }
 import ./conversation/totals { no_totals }
@@ -409,6 +410,104 @@ test "the review is the same whenever the marks are made, and its activities alw
 
   // Marks never change whose voice is heard.
   expect lesson.totals().time == review_of(sides[0], sides[1]).totals.time
+}
+
+fn silence(length_s: Int) -> CardTime {
+  CardTime { length_s, tutor_only_s: 0, student_only_s: 0, shared_s: 0, silent_s: length_s }
+}
+
+fn unmarked_card(time: CardTime) -> Card {
+  activities = [CardActivity { name: "", kind: :conversation, time }]
+  Card { activities, teaching: time, lesson: time }
+}
+
+fn card_of_zeros(length_ms: Ms, marks: [Mark] = []) -> Card {
+  var lesson = new_lesson()
+  for mark in marks { lesson.mark(mark) }
+  for speaker in Speaker.all { _ = lesson.push(speaker, List.filled(8 * length_ms, 0)) }
+  _ = lesson.finish()
+  lesson.card()
+}
+
+test "a new lesson's card has all zeros" { expect new_lesson().card() == unmarked_card(silence(0)) }
+
+test "on the card, half a second goes up" {
+  expect card_of_zeros(2500) == unmarked_card(silence(3))
+  expect card_of_zeros(2499) == unmarked_card(silence(2))
+}
+
+test "the card lists an activity that the lesson never reached" {
+  var expected = unmarked_card(silence(10))
+  expected.activities.push(CardActivity { name: "Verbs", kind: :questions, time: silence(0) })
+  expect card_of_zeros(10_000, [mark_at(100_000, "Verbs", :questions)]) == expected
+}
+
+test "the card's activities add up to the lesson, though their nearest seconds don't" {
+  card = card_of_zeros(10_000, [mark_at(3300, "Tea", :break), mark_at(6600, "Verbs", :drill)])
+  expect card.activities.map(each => each.time) == [silence(3), silence(3), silence(4)]
+  expect (card.teaching, card.lesson) == (silence(7), silence(10))
+}
+
+fn seconds_of(time: CardTime) -> [Int; 5] {
+  [time.length_s, time.tutor_only_s, time.student_only_s, time.shared_s, time.silent_s]
+}
+
+fn expect_row(time: CardTime, exact: TalkTime) {
+  exact_ms = [
+    exact.length_ms,
+    exact.tutor_only_ms,
+    exact.student_only_ms,
+    exact.shared_ms,
+    exact.silent_ms,
+  ]
+  for column, seconds in seconds_of(time) {
+    expect (1000 * seconds - exact_ms[column]).abs() < 1000
+  }
+
+  expect seconds_of(time)[1..].sum() == time.length_s
+}
+
+fn expect_true_card(lesson: Lesson) {
+  (card, activities) = (lesson.card(), lesson.activities())
+  expect card.activities.map(row => (row.name, row.kind))
+    == activities.map(each => (each.name, each.kind))
+  for at, row in card.activities { expect_row(row.time, activities[at].totals.time) }
+  expect_row(card.teaching, lesson.teaching_totals().time)
+  expect_row(card.lesson, lesson.totals().time)
+
+  taught = card.activities.filter(row => row.kind is not :break)
+  for column in 0..5 {
+    expect card.activities.sum(row => seconds_of(row.time)[column])
+      == seconds_of(card.lesson)[column]
+    expect taught.sum(row => seconds_of(row.time)[column]) == seconds_of(card.teaching)[column]
+  }
+}
+
+test "at any moment, the card adds up and is within a second of the totals" (
+  parts: (Part, Part),
+  calls: List<Call>,
+  seed: u64,
+) {
+  sides = record(parts.0, parts.1, 8000, seed)
+  var lesson = new_lesson(), sent = [0, 0], start_ms = 0
+  for call in calls + List.filled(2, Speaker.all.map(side => Call.push(side, 39_000))).join([]) {
+    match call {
+      :push(speaker, size) => {
+        chunk = sides[Int(speaker)][sent[Int(speaker)]..].first_items(size)
+        sent[Int(speaker)] += chunk.size
+        _ = lesson.push(speaker, chunk)
+      }
+      :mark(lead_ms, kind, _) => {
+        start_ms = max(start_ms, min(sent[0], sent[1]) / 8) + lead_ms.abs()
+        lesson.mark(mark_at(start_ms, "{lead_ms}", kind))
+      }
+    }
+
+    expect_true_card(lesson)
+  }
+
+  _ = lesson.finish_at_shorter()
+  expect_true_card(lesson)
 }
 
 expect "{Refusal.too_late}" == "the mark is over two seconds behind the audio"
