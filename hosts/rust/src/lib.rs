@@ -4,7 +4,8 @@ pub mod synthetic;
 
 use std::{error::Error, fmt, io::Read};
 use stet_talktime::{
-    Activity, ActivityKind, Lesson, Mark, Opening, Settings, Speaker, SpeakerTotals, Totals, Turn,
+    Activity, ActivityKind, Card, Lesson, Mark, Opening, Settings, Speaker, SpeakerTotals, Totals,
+    Turn,
 };
 
 /// Runs the README's example as a test.
@@ -19,6 +20,7 @@ pub struct Review {
     /// This is empty if none were marked.
     pub activities: Vec<Activity>,
     pub teaching: Totals,
+    pub card: Card,
 }
 
 const KINDS: [(&str, ActivityKind); 4] = [
@@ -78,7 +80,8 @@ pub fn review_with_marks(
     turns.extend(last.turns);
     turns.sort_by_key(|turn| turn.span.start_ms);
     let activities = if marks.is_empty() { Vec::new() } else { lesson.activities()? };
-    Ok(Review { turns, totals: last.totals, activities, teaching: lesson.teaching_totals()? })
+    let (teaching, card) = (lesson.teaching_totals()?, lesson.card()?);
+    Ok(Review { turns, totals: last.totals, activities, teaching, card })
 }
 
 fn read_chunk(stream: impl Read, samples: u64) -> Result<Vec<i16>, Box<dyn Error>> {

@@ -1,38 +1,17 @@
 //! Lessons of synthetic speech whose activities are marked.
 
-use lesson_review::synthetic::{Microphone, Rng};
-use lesson_review::{review_with_marks, Review};
+mod marked;
+
+use lesson_review::synthetic::Microphone;
+use lesson_review::Review;
+use marked::{mark, record, review, Times, SEEDS};
 use std::ops::Range;
-use stet_talktime::ActivityKind::{self, Break, Conversation, Drill, Questions};
+use stet_talktime::ActivityKind::{Break, Conversation, Drill, Questions};
 use stet_talktime::Speaker::{self, Student, Tutor};
 use stet_talktime::{stet, Lesson, Mark, Opening, Refusal, Settings, Span, Totals};
 
-const SEEDS: Range<u64> = 0..5;
-
-type Times<'a> = &'a [Range<f64>];
-
 /// A turn's speaker, time, reply delay, activity, hesitations and murmurs.
 type Expected<'a> = (Speaker, Range<f64>, Option<f64>, usize, Times<'a>, Times<'a>);
-
-fn mark(start_ms: i64, name: &str, kind: ActivityKind) -> Mark {
-    Mark { start_ms, name: name.into(), kind, longest_pause_ms: None }
-}
-
-fn record(seconds: f64, tutor: Times, student: Times, seed: u64) -> [Microphone; 2] {
-    let mut rng = Rng::new(seed);
-    [(tutor, -24.0, -64.0), (student, -28.0, -58.0)].map(|(times, speech_db, hiss_db)| {
-        let mut microphone = Microphone::new(8000, seconds);
-        for time in times {
-            microphone.add_speech(time.clone(), speech_db, &mut rng);
-        }
-        microphone.add_noise(0.0..seconds, hiss_db, &mut rng);
-        microphone
-    })
-}
-
-fn review([tutor, student]: &[Microphone; 2], marks: &[Mark]) -> Review {
-    review_with_marks(8000, &tutor.pcm()[..], &student.pcm()[..], marks).unwrap()
-}
 
 /// Allows 60 ms for each stretch of speech that a time depends on.
 #[track_caller]
