@@ -133,11 +133,12 @@ fn Draft.put(edit self, cell: Cell, ms: Ms) {
 // differences that must be 0: the taught parts less the teaching, and the teaching and the breaks
 // less the lesson. That's possible unless some of them together are bound to come to less than 0.
 fn Draft.can_add_up(self) -> Bool {
+  highest = List.filled_by(32, columns => highest_s(@table.teaching, u8(columns)))
+  lowest = List.filled_by(32, columns => lowest_s(@table.teaching, u8(columns)))
   for second in u8(0)..32 {
     rest_s = @breaks_s[second] + reach_s(@table.lesson, others(second))
     for first in u8(0)..32 {
-      teaching_s = highest_s(@table.teaching, second & others(first))
-        - lowest_s(@table.teaching, first & others(second))
+      teaching_s = highest[second & others(first)] - lowest[first & others(second)]
       if @taught_s[first] + teaching_s + rest_s < 0 { return false }
     }
   }
