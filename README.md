@@ -1,6 +1,6 @@
 # Lesson Talk Time Tracker
 
-A library for Rust programs that turns a tutor's and a student's microphone samples into speaking turns, with hesitations, reply delays and running totals. It follows each side's background noise, discounts echoes of the other side, and tells a real reply from an "mm-hm". If the lesson's activities are marked, it reviews each by its own rules.
+A library for Rust programs that turns a tutor's and a student's microphone samples into speaking turns, with hesitations, reply delays and running totals. It follows each side's background noise, discounts echoes of the other side, and tells a real reply from an "mm-hm". If the lesson's activities are marked, it reviews each by its own rules. It also gives a report card in whole seconds.
 
 ## Try it
 
@@ -27,6 +27,11 @@ lesson         40.00 s
 Tutor    turns: 3, hesitations: 0, murmurs: 1, mean delay: 0.25 s
 Student  turns: 2, hesitations: 1, murmurs: 1, mean delay: 1.10 s
 The student did 57% of the talking.
+
+length  tutor only  student only  shared  silent
+  0:40        0:13          0:18    0:01    0:08  Unnamed (conversation)
+  0:40        0:13          0:18    0:01    0:08  Teaching
+  0:40        0:13          0:18    0:01    0:08  Lesson
 ```
 
 For your own audio, replace `demo` with `48000 tutor.pcm student.pcm`. The files are raw, mono, 16-bit and little-endian.
@@ -38,7 +43,7 @@ cargo run --manifest-path hosts/rust/Cargo.toml -- demo \
     "0:conversation:6000=Your weekend" 18750:break=Listening 27500:questions=Verbs
 ```
 
-The review then ends with each activity's start, length and balance, and the teaching balance, which leaves out breaks:
+The review then ends with each activity's start, length and balance, the teaching balance, which leaves out breaks, and the card:
 
 ```text
    0.00 s  Your weekend (conversation), 18.75 s: The student did 71% of the talking.
@@ -46,6 +51,13 @@ The review then ends with each activity's start, length and balance, and the tea
   27.50 s  Verbs (questions), 12.50 s: The student did 76% of the talking.
 
 Teaching, 31.25 s: The student did 73% of the talking.
+
+length  tutor only  student only  shared  silent
+  0:19        0:04          0:10    0:01    0:04  Your weekend (conversation)
+  0:09        0:07          0:00    0:00    0:02  Listening (break)
+  0:12        0:02          0:08    0:00    0:02  Verbs (questions)
+  0:31        0:06          0:18    0:01    0:06  Teaching
+  0:40        0:13          0:18    0:01    0:08  Lesson
 ```
 
 ## Use it
@@ -121,6 +133,30 @@ fn main() -> Result<(), Box<dyn std::error::Error>> {
 - A sound or a pause is judged by the activity in which it begins. A mark itself never ends a turn. Each turn's `activity` is the position in `activities` of the one that it began in.
 - Time is divided at each mark. A turn, hesitation or murmur counts whole in the activity where it begins, once its turn has been returned, and a reply counts with its turn.
 - `activities` and `teaching_totals` can be called at any time. An activity that the totals haven't reached has all zeros.
+
+## The report card
+
+```rust
+use stet_talktime::{Lesson, Settings, Speaker};
+
+fn main() -> Result<(), Box<dyn std::error::Error>> {
+    let mut lesson = Lesson::new(8000, &Settings::with_defaults())?;
+    lesson.push(Speaker::Tutor, &[0; 20_000])?;
+    lesson.push(Speaker::Student, &[0; 20_000])?;
+    lesson.finish()?;
+
+    // That was 2.5 seconds, and a half goes up.
+    let card = lesson.card()?;
+    assert_eq!(card.activities[0].time.silent_s, 3);
+    assert_eq!((card.teaching.length_s, card.lesson.length_s), (3, 3));
+    Ok(())
+}
+```
+
+- The card has a row for each activity, with its name and kind, one for the teaching and one for the lesson. Each gives `length_s`, `tutor_only_s`, `student_only_s`, `shared_s` and `silent_s`.
+- `card` can be called at any time, and covers just what the totals do. It changes nothing.
+- The card adds up across and down, as the totals do, and each time is less than a second from the exact one.
+- Each time is the nearest second, with a half going up, unless the card then wouldn't add up. Above, activities of 18.75, 8.75 and 12.5 seconds have to make 40, so Verbs gets 0:12. NOTES.md says which times give way.
 
 ## What's proved
 

@@ -4,8 +4,8 @@ pub mod synthetic;
 
 use std::{error::Error, fmt, io::Read};
 use stet_talktime::{
-    Activity, ActivityKind, Card, Lesson, Mark, Opening, Settings, Speaker, SpeakerTotals, Totals,
-    Turn,
+    Activity, ActivityKind, Card, CardActivity, CardTime, Lesson, Mark, Opening, Settings, Speaker,
+    SpeakerTotals, Totals, Turn,
 };
 
 /// Runs the README's example as a test.
@@ -114,17 +114,32 @@ impl fmt::Display for Review {
         writeln!(out, "\nTutor    {}", describe_speaker(&self.totals.tutor))?;
         writeln!(out, "Student  {}", describe_speaker(&self.totals.student))?;
         writeln!(out, "{}", describe_balance(&self.totals))?;
-        if self.activities.is_empty() {
-            return Ok(());
+        if !self.activities.is_empty() {
+            writeln!(out)?;
+            for activity in &self.activities {
+                writeln!(out, "{}", describe_activity(activity))?;
+            }
+            let length = seconds(self.teaching.time.length_ms);
+            writeln!(out, "\nTeaching, {length}: {}", describe_balance(&self.teaching))?;
         }
 
-        writeln!(out)?;
-        for activity in &self.activities {
-            writeln!(out, "{}", describe_activity(activity))?;
+        writeln!(out, "\nlength  tutor only  student only  shared  silent")?;
+        for CardActivity { name, kind, time } in &self.card.activities {
+            writeln!(out, "{}", describe_card_row(time, &title(name, *kind)))?;
         }
-        let length = seconds(self.teaching.time.length_ms);
-        writeln!(out, "\nTeaching, {length}: {}", describe_balance(&self.teaching))
+        writeln!(out, "{}", describe_card_row(&self.card.teaching, "Teaching"))?;
+        writeln!(out, "{}", describe_card_row(&self.card.lesson, "Lesson"))
     }
+}
+
+/// The title comes last, so that the times line up however wide it is.
+fn describe_card_row(time: &CardTime, title: &str) -> String {
+    let [length, tutor, student, shared, silent] =
+        [time.length_s, time.tutor_only_s, time.student_only_s, time.shared_s, time.silent_s]
+            .map(|seconds| format!("{}:{:02}", seconds / 60, seconds % 60));
+    let title =
+        title.replace(|c: char| c.is_control() || matches!(c, '\u{2028}' | '\u{2029}'), " ");
+    format!("{length:>6}  {tutor:>10}  {student:>12}  {shared:>6}  {silent:>6}  {title}")
 }
 
 fn describe_balance(Totals { time, .. }: &Totals) -> String {
@@ -137,10 +152,14 @@ fn describe_balance(Totals { time, .. }: &Totals) -> String {
 }
 
 fn describe_activity(Activity { name, kind, start_ms, totals }: &Activity) -> String {
+    let (start, length) = (seconds(*start_ms), seconds(totals.time.length_ms));
+    format!("{start:>9}  {}, {length}: {}", title(name, *kind), describe_balance(totals))
+}
+
+fn title(name: &str, kind: ActivityKind) -> String {
     let name = if name.is_empty() { "Unnamed" } else { name };
     let kind = format!("{kind:?}").to_lowercase();
-    let (start, length) = (seconds(*start_ms), seconds(totals.time.length_ms));
-    format!("{start:>9}  {name} ({kind}), {length}: {}", describe_balance(totals))
+    format!("{name} ({kind})")
 }
 
 fn describe_turn(turn: &Turn) -> String {

@@ -30,6 +30,11 @@ fn unmarked_card(row: Row) -> Card {
     card(&[("", Conversation, row)], row, row)
 }
 
+fn assert_unmarked_ending(review: &Review, times: &str) {
+    let ending = format!("\n{times}  Unnamed (conversation)\n{times}  Teaching\n{times}  Lesson\n");
+    assert!(review.to_string().ends_with(&ending), "{review}");
+}
+
 /// Checks that the card adds up across and down, and is within a second of the totals.
 fn assert_true_card(lesson: &Lesson) {
     let checked = |time: &CardTime, exact: &TalkTime| {
@@ -65,6 +70,7 @@ fn a_lesson_without_marks_has_one_unnamed_conversation() {
     for seed in SEEDS {
         let review = review(&record(40.0, &[1.0..9.2, 30.0..35.0], &[10.0..31.1], seed), &[]);
         assert_eq!(review.card, unmarked_card([40, 12, 20, 1, 7]));
+        assert_unmarked_ending(&review, "  0:40        0:12          0:20    0:01    0:07");
     }
 }
 
@@ -116,14 +122,12 @@ fn asking_for_the_card_after_every_push_changes_nothing() {
     assert_eq!(lesson.card().unwrap(), expected.card);
 }
 
-fn review_of_zeros(seconds: u64) -> Review {
-    let zeros = || io::repeat(0).take(2 * 8000 * seconds);
-    lesson_review::review(8000, zeros(), zeros()).unwrap()
-}
-
 #[test]
 fn a_lesson_may_last_over_an_hour() {
-    assert_eq!(review_of_zeros(3725).card, unmarked_card([3725, 0, 0, 0, 3725]));
+    let zeros = || io::repeat(0).take(2 * 8000 * 3725);
+    let review = lesson_review::review(8000, zeros(), zeros()).unwrap();
+    assert_eq!(review.card, unmarked_card([3725, 0, 0, 0, 3725]));
+    assert_unmarked_ending(&review, " 62:05        0:00          0:00    0:00   62:05");
 }
 
 #[test]

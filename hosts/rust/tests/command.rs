@@ -36,15 +36,30 @@ fn two_recordings_can_have_marks() {
     let printed = run(&["8000", "tutor.pcm", "student.pcm", "5500:break=Tea", "50000:drill=Verbs"]);
     let lines: Vec<_> = printed.as_ref().unwrap().lines().collect();
     assert_eq!(
-        lines[lines.len() - 5..],
+        lines[lines.len() - 12..],
         [
             "   0.00 s  Unnamed (conversation), 5.50 s: The student did 0% of the talking.",
             "   5.50 s  Tea (break), 34.50 s: The student did 64% of the talking.",
             "  50.00 s  Verbs (drill), 0.00 s: Nobody spoke.",
             "",
             "Teaching, 5.50 s: The student did 0% of the talking.",
+            "",
+            "length  tutor only  student only  shared  silent",
+            "  0:06        0:04          0:00    0:00    0:02  Unnamed (conversation)",
+            "  0:34        0:09          0:18    0:01    0:06  Tea (break)",
+            "  0:00        0:00          0:00    0:00    0:00  Verbs (drill)",
+            "  0:06        0:04          0:00    0:00    0:02  Teaching",
+            "  0:40        0:13          0:18    0:01    0:08  Lesson",
         ]
     );
+}
+
+#[test]
+fn a_row_of_the_card_keeps_to_one_line() {
+    let printed = run(&["demo", "0:drill=être\r\nto\u{2028}be"]).unwrap();
+    let row = "  0:40        0:13          0:18    0:01    0:08  être  to be (drill)";
+    assert_eq!(printed.lines().nth_back(2), Some(row));
+    assert!(printed.contains("   0.00 s  être\r\nto\u{2028}be (drill), 40.00 s: "));
 }
 
 #[test]
