@@ -4,6 +4,8 @@
 // rounded to add up, and otherwise the second on its other side. That can be told without a search,
 // since the table is a flow in a network, to which Hoffman's circulation theorem applies.
 
+part rounding_rules, rounding_proofs
+
 import ./timeline { Ms }
 
 // A row is a length, followed by the four times that add up to it.
@@ -20,8 +22,23 @@ data Cell { place: Place, column: Column }
 
 // Returns the table with each time moved to a whole second. It has to add up.
 pub fn Table.rounded(self) -> Table {
+  proved require @adds_up(false)
+  claim result.is_whole() and result.is_partly_rounded(self) and result.adds_up(false)
+  claim if @adds_up(true) { @is_within(result, true) }
+
+  proof leaves_slack(self, self, false)
   var draft = Draft.new(self)
-  for cell in @cells_in_order() { draft.settle(cell) }
+  cells = @cells_in_order()
+  for at, cell in cells {
+    invariant draft.table.has_slack() and draft.table.is_partly_rounded(self)
+    invariant if @adds_up(true) { @is_within(draft.table, true) }
+    invariant every done in cells[..at] { draft.table.is_whole_at(done) }
+
+    draft.settle(cell, proof_only(self))
+  }
+
+  proof whole_at_every_cell(draft.table)
+  proof whole_table_adds_up(draft.table)
   take draft.table
 }
 
@@ -35,15 +52,32 @@ fn Table.row(self, place: Place) -> Row {
 
 // Those that come first have the best chance of their nearest second.
 fn Table.cells_in_order(self) -> List<Cell> {
-  var cells = List<Cell>()
-  for place in [Place.lesson, Place.teaching] + List.filled_by(@parts.size, at => Place.part(at)) {
-    for column in 0..5 { cells.push(Cell { place, column }) }
+  claim every cell: Cell { result.has(cell) == @has(cell.place) }
+
+  var cells = cells_of(:lesson) + cells_of(:teaching)
+  for at in 0..@parts.size {
+    invariant every cell: Cell {
+      cells.has(cell) == if cell.place is :part(own) { own < at } else { true }
+    }
+
+    cells.append(cells_of(:part(at)))
   }
 
   cells.sorted_by(cell => {
     ms = @row(cell.place)[cell.column]
     (rank(cell.place, cell.column), (ms - 1000 * nearest_s(ms)).abs())
   })
+}
+
+fn cells_of(place: Place) -> List<Cell> {
+  claim every cell: Cell { result.has(cell) == (cell.place == place) }
+
+  cells = List.filled_by(5, column => Cell { place, column })
+  prove every cell: Cell {
+    if cell.place == place { cells[cell.column] == cell }
+  }
+
+  cells
 }
 
 table rank(place: Place, column: Column) -> Int {
@@ -91,9 +125,15 @@ fn reach_s(row: Row, columns: Columns) -> Int {
 
 // A table in which some times have been rounded. For each set of columns, it keeps the total reach
 // of the parts that are taught, and that of the breaks.
-type Draft { table: Table, taught_s: [Int; 32] = [0; 32], breaks_s: [Int; 32] = [0; 32] }
+type Draft { table: Table, taught_s: [Int; 32], breaks_s: [Int; 32] }
+  claim every columns: Columns {
+    @taught_s[columns] == total_reach_s(@table.parts, false, columns)
+      and @breaks_s[columns] == total_reach_s(@table.parts, true, columns)
+  }
 
 fn Draft.new(take table: Table) -> Draft {
+  claim result.table == old table
+
   var taught_s = [0; 32], breaks_s = [0; 32]
   for part in table.parts {
     edit totals = if part.is_break { breaks_s } else { taught_s }
@@ -103,17 +143,38 @@ fn Draft.new(take table: Table) -> Draft {
   Draft { table, taught_s, breaks_s }
 }
 
-fn Draft.settle(edit self, cell: Cell) {
+fn Draft.settle(edit self, cell: Cell, exact: ProofOnly<Table>) {
+  proved require @table.has(cell.place) and @table.has_slack() and @table.is_partly_rounded(exact)
+  claim @table.has_slack() and @table.is_partly_rounded(exact)
+  claim @table.is_whole_at(cell)
+  claim every other: Cell {
+    if (old @table).is_whole_at(other) { @table.is_whole_at(other) }
+  }
+
+  claim if exact.adds_up(true) and exact.is_within(old @table, true) {
+    exact.is_within(@table, true)
+  }
+
   ms = @table.row(cell.place)[cell.column]
   if ms % 1000 == 0 { return }
 
   @put(cell, 1000 * nearest_s(ms))
+  spec nearest = @table
+  prove nearest.is_partly_rounded(exact)
+  prove if exact.adds_up(true) and exact.is_within(old @table, true) { nearest.has_slack() } by {
+    leaves_slack(exact, nearest, true)
+  }
+
   if not @can_add_up() {
     @put(cell, 1000 * (floor_s(ms) + ceiling_s(ms) - nearest_s(ms)))
+    proof one_way_keeps_slack(old @table, nearest, @table, cell)
   }
 }
 
 fn Draft.put(edit self, cell: Cell, ms: Ms) {
+  proved require @table.has(cell.place)
+  claim @table.is_put(old @table, cell, ms)
+
   match cell.place {
     :lesson => @table.lesson[cell.column] = ms
     :teaching => @table.teaching[cell.column] = ms
@@ -133,12 +194,21 @@ fn Draft.put(edit self, cell: Cell, ms: Ms) {
 // differences that must be 0: the taught parts less the teaching, and the teaching and the breaks
 // less the lesson. That's possible unless some of them together are bound to come to less than 0.
 fn Draft.can_add_up(self) -> Bool {
+  claim result == @table.has_slack()
+
   highest = List.filled_by(32, columns => highest_s(@table.teaching, u8(columns)))
   lowest = List.filled_by(32, columns => lowest_s(@table.teaching, u8(columns)))
   for second in u8(0)..32 {
+    invariant every done in u8(0)..second {
+      every first: Columns { @table.slack_s(first, done) >= 0 }
+    }
+
     rest_s = @breaks_s[second] + reach_s(@table.lesson, others(second))
     for first in u8(0)..32 {
+      invariant every done in u8(0)..first { @table.slack_s(done, second) >= 0 }
+
       teaching_s = highest[second & others(first)] - lowest[first & others(second)]
+      prove @table.slack_s(first, second) == @taught_s[first] + teaching_s + rest_s
       if @taught_s[first] + teaching_s + rest_s < 0 { return false }
     }
   }
