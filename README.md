@@ -176,6 +176,13 @@ The proofs cover calls that return. Indexes and arithmetic are checked at run ti
 - A mark is only accepted before anything from its start on has been reviewed. Making it changes none of the lesson's totals, no returned turn, and nothing that decides whose voice is heard.
 - Each turn names the activity that it began in, and no hesitation or reply's delay takes in any of a break. Later marks can't make that false.
 
+**The card**
+
+- At every moment, it lists just the lesson's activities, in order, with their names and kinds. Each of its times is less than a second from the exact one in the totals.
+- Each row's four kinds of time add up exactly to its length. The lesson's row is exactly the sum of the activities', and the teaching's is that of all but the breaks.
+- If the nearest seconds add up in all those ways, the card has just those, with a half going up. Which times give way when they don't is only tested, against trying every rounding of up to three activities. So is that the lesson's length never does.
+- That `card` can't be refused or change the lesson is plain from its type, so no claim says so.
+
 **Turns.** These hold for the whole lesson, of the utterances that were found in it. An utterance is speech with no gap longer than those between words. Finding where each begins and ends is only tested. The longest pause is that of the activity in which the pause begins. An answer is a brief sound that begins in a drill, or is the student's and begins in questions, and that outlasts the other's speech.
 
 - A murmur never ends a turn, in any activity. If a speaker carries on within the longest pause and that's a new turn, then the other person had first begun an answer or something longer than a murmur, which lasted at least to the old turn's end. Audio that arrives later can't make that false of a turn that was already returned. This protects whoever has the turn, and other brief words don't win it: in conversation, a reply made only of those is listed as murmurs if the asker keeps murmuring too.
@@ -196,7 +203,7 @@ The proofs cover calls that return. Indexes and arithmetic are checked at run ti
 
 ## What's only tested
 
-Besides the jobs named above: hearing a room in pieces or following one that changes, noise in a lesson of under three seconds, an echo's ringing, how much of the talk time is shared, where a turn begins, hesitations and reply delays. That chunking makes no difference is tested on drawn lessons with echoes, mutes and lulls, and so is the timing of marks on those with echoes and mutes. Drawn drills test that answers are heard, and that a late echo is known by the fourth word. Turns and each activity's totals are compared with slow models, in drawn mixes of activities.
+Besides the jobs named above: hearing a room in pieces or following one that changes, noise in a lesson of under three seconds, an echo's ringing, how much of the talk time is shared, where a turn begins, hesitations, reply delays and what the small caller prints. That chunking makes no difference is tested on drawn lessons with echoes, mutes and lulls, and so is the timing of marks on those with echoes and mutes. Drawn drills test that answers are heard, and that a late echo is known by the fourth word. Turns and each activity's totals are compared with slow models, in drawn mixes of activities.
 
 **The tests use synthetic voices, and no recordings of people,** so try it on real lessons before relying on its thresholds. It goes by loudness alone, which has limits:
 
@@ -217,4 +224,4 @@ Besides the jobs named above: hearing a room in pieces or following one that cha
 
 ## Layout
 
-`talktime.stet` has the calls, `audio/` decides whose voice is in each frame, and `conversation/` makes turns and totals of that. The `_rules.stet` files define the terms that the claims use, and `proofs/` has saved proofs. `hosts/rust/` is the caller, whose tests `test/hosts.sh` runs. NOTES.md has the open questions and the finer rules.
+`talktime.stet` has the calls, `audio/` decides whose voice is in each frame, and `conversation/` makes turns, totals and the card of that. The `_rules.stet` files define the terms that the claims use, the `_proofs.stet` files have lemmas, and `proofs/` has saved proofs. `hosts/rust/` is the caller, whose tests `test/hosts.sh` runs. NOTES.md has the open questions and the finer rules.

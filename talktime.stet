@@ -269,7 +269,20 @@ export fn Lesson.teaching_totals(self) -> Totals {
 // Returns the times of the totals so far, in whole seconds that add up across and down. Each is
 // less than a second from the exact time, and is the nearest second unless the sums rule that out.
 export fn Lesson.card(self) -> Card {
-  Card.of(@activities(), @teaching_totals().time, @totals().time)
+  spec teaching = @teaching_totals().time
+  spec lesson = @totals().time
+  claim result.adds_up() and result.is_near(@activities(), teaching, lesson)
+
+  // If the nearest seconds make a card that adds up, this is that card.
+  claim every other: Card {
+    if other.adds_up()
+        and other.is_near(@activities(), teaching, lesson)
+        and other.is_nearest(@activities(), teaching, lesson) {
+      result.is_nearest(@activities(), teaching, lesson)
+    }
+  }
+
+  Card.of(@activities(), @teaching_totals(), @totals())
 }
 
 // Returns which side is behind and by how much, or none if they're level.

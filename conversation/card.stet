@@ -1,9 +1,12 @@
 // The report card, which gives the totals' times in whole seconds.
 
+part card_rules, card_proofs
+
 import ./review { Activity }
-import ./rounding { Part, Row, Table }
+import ./rounding { Column, Part, Row, Table, column_ms, taken_ms }
 import ./schedule { ActivityKind }
 import ./talk_time { TalkTime }
+import ./totals { Totals }
 
 pub type Seconds = Int where it >= 0
 
@@ -22,12 +25,28 @@ pub data CardActivity { name: Text, kind: ActivityKind, time: CardTime }
 // but the breaks.
 pub data Card { activities: List<CardActivity>, teaching: CardTime, lesson: CardTime }
 
-pub fn Card.of(activities: [Activity], teaching: TalkTime, lesson: TalkTime) -> Card {
+pub fn Card.of(activities: [Activity], teaching: Totals, lesson: Totals) -> Card {
+  proved require lesson.is_sum_of(activities.map(each => each.totals))
+  proved require teaching.is_sum_of(
+    activities.filter(each => each.kind is not :break).map(each => each.totals)
+  )
+  proved require every each in activities { each.totals.time.adds_up() }
+  claim result.adds_up() and result.is_near(activities, teaching.time, lesson.time)
+  claim every other: Card {
+    if other.is_near(activities, teaching.time, lesson.time)
+        and other.is_nearest(activities, teaching.time, lesson.time)
+        and other.adds_up() {
+      result.is_nearest(activities, teaching.time, lesson.time)
+    }
+  }
+
   parts =
     activities.map(each => Part { is_break: each.kind is :break, times: row_of(each.totals.time) })
-  table = Table { lesson: row_of(lesson), teaching: row_of(teaching), parts }.rounded()
+  exact = Table { lesson: row_of(lesson.time), teaching: row_of(teaching.time), parts }
+  proof totals_add_up(exact, activities, teaching, lesson)
+  table = exact.rounded()
 
-  Card {
+  card = Card {
     activities: List.filled_by(activities.size, at => {
       Activity { name, kind, .. } = activities[at]
       CardActivity { name, kind, time: in_seconds(table.parts[at].times) }
@@ -35,6 +54,19 @@ pub fn Card.of(activities: [Activity], teaching: TalkTime, lesson: TalkTime) -> 
     teaching: in_seconds(table.teaching),
     lesson: in_seconds(table.lesson),
   }
+
+  proof card_adds_up(card, table)
+  prove every other: Card {
+    if other.is_near(activities, teaching.time, lesson.time)
+        and other.is_nearest(activities, teaching.time, lesson.time)
+        and other.adds_up() {
+      exact.adds_up(true)
+    }
+  } by {
+    nearest_adds_up(other, exact, activities, teaching.time, lesson.time)
+  }
+
+  card
 }
 
 fn row_of(time: TalkTime) -> Row {
