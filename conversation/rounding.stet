@@ -24,15 +24,16 @@ data Cell { place: Place, column: Column }
 pub fn Table.rounded(self) -> Table {
   proved require @adds_up(false)
   claim result.is_whole() and result.is_partly_rounded(self) and result.adds_up(false)
+
+  // If the nearest seconds add up, it gets just those.
   claim if @adds_up(true) { @is_within(result, true) }
 
   proof leaves_slack(self, self, false)
   var draft = Draft.new(self)
   cells = @cells_in_order()
-  for at, cell in cells {
+  for cell in cells {
+    // What's been settled never leaves the rest without a way to add up.
     invariant draft.table.has_slack() and draft.table.is_partly_rounded(self)
-    invariant if @adds_up(true) { @is_within(draft.table, true) }
-    invariant every done in cells[..at] { draft.table.is_whole_at(done) }
 
     draft.settle(cell, proof_only(self))
   }
@@ -72,12 +73,7 @@ fn Table.cells_in_order(self) -> List<Cell> {
 fn cells_of(place: Place) -> List<Cell> {
   claim every cell: Cell { result.has(cell) == (cell.place == place) }
 
-  cells = List.filled_by(5, column => Cell { place, column })
-  prove every cell: Cell {
-    if cell.place == place { cells[cell.column] == cell }
-  }
-
-  cells
+  List.filled_by(5, column => Cell { place, column })
 }
 
 table rank(place: Place, column: Column) -> Int {

@@ -192,9 +192,6 @@ proof fn link_by_columns(row: Row, first: Columns, second: Columns) {
       + column_link_s(row, first, second, 2)
       + column_link_s(row, first, second, 3)
       + column_link_s(row, first, second, 4)
-
-  by_columns(row, second & others(first))
-  by_columns(row, first & others(second))
 }
 
 proof fn column_of_link(
@@ -317,9 +314,6 @@ proof fn whole_reach(row: Row, columns: Columns) {
   require is_whole(row)
   claim 1000 * reach_s(row, columns)
     == min(signed_ms(row, columns, false), -signed_ms(row, others(columns), false))
-
-  whole_row(row, columns)
-  whole_row(row, others(columns))
 }
 
 proof fn whole_total(parts: [Part], is_break: Bool, columns: Columns) {
@@ -342,11 +336,7 @@ proof fn whole_parts_add_up(parts: [Part], is_break: Bool) {
     every each in parts { each.is_break != is_break or row_adds_up(each.times, false) }
   }
 
-  if parts.last() is some(last) {
-    whole_parts_add_up(parts[..parts.size - 1], is_break)
-    whole_reach(last.times, 0)
-    whole_reach(last.times, 31)
-  }
+  if parts.size > 0 { whole_parts_add_up(parts[..parts.size - 1], is_break) }
 }
 
 proof fn whole_rows_add_up(table: Table) {
@@ -360,7 +350,6 @@ proof fn whole_rows_add_up(table: Table) {
 
   whole_parts_add_up(table.parts, false)
   whole_parts_add_up(table.parts, true)
-  whole_reach(table.lesson, 0)
   whole_reach(table.lesson, 31)
 }
 
@@ -384,7 +373,6 @@ proof fn whole_columns_add_up(table: Table, columns: Columns) {
   prove link_s(table.teaching, rest, 31) == highest_s(table.teaching, columns)
   whole_reach(table.lesson, 0)
   whole_reach(table.lesson, 31)
-  whole_reach(table.lesson, columns)
   whole_reach(table.lesson, rest)
   whole_total(table.parts, false, columns)
   whole_total(table.parts, false, rest)
