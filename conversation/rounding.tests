@@ -1,5 +1,3 @@
-import arrays
-
 // Makes a table that adds up, from whether each part is a break and its four times.
 fn table_of(parts: [(Bool, [Ms; 4])]) -> Table {
   var table = Table { lesson: [0; 5], teaching: [0; 5], parts: [] }
@@ -97,7 +95,11 @@ type Step = fine | tenths | quarters
 
 fn in_steps(parts: [(Bool, [Brief; 4])], step: Step) -> List<(Bool, [Ms; 4])> {
   step_ms = [1, 100, 250][Int(step)]
-  parts.map(((is_break, times)) => (is_break, arrays.map(times, ms => Ms(ms * step_ms % 3000))))
+  parts.map(((is_break, times)) => {
+    var stepped: [Ms; 4] = [0; 4]
+    for column, ms in times { stepped[column] = ms * step_ms % 3000 }
+    (is_break, stepped)
+  })
 }
 
 test "agrees with trying every rounding" (drawn: FewParts, step: Step) {
