@@ -166,7 +166,7 @@ The proofs cover calls that return. Indexes and arithmetic are checked at run ti
 
 - Tutor-only, student-only, shared and silent time add up exactly to the length that's reported. After finishing, that's the length of the audio that both sides pushed, rounded down to a millisecond.
 - The time totals never go past the audio that has arrived from both sides, and are less than 3.3 seconds behind it. No turn, hesitation or murmur goes past it either. A push by the side that's level or ahead returns no turn and changes no total.
-- Each speaker's totals are exactly those of the turns that have been returned.
+- Each speaker's totals are exactly those of the turns that have been returned. How soon a turn is returned isn't proved, so until the finish these can be much further behind than the time totals.
 - `shortfall` says which side is behind, and by exactly how many samples. `finish` is refused exactly when a side is short or the lesson has already finished, and says which. After either kind of finish, further pushes and finishes are refused. A refused call changes nothing.
 
 **Activities**
@@ -180,24 +180,31 @@ The proofs cover calls that return. Indexes and arithmetic are checked at run ti
 
 - At every moment, it lists just the lesson's activities, in order, with their names and kinds. Each of its times is less than a second from the exact one in the totals.
 - Each row's four kinds of time add up exactly to its length. The lesson's row is exactly the sum of the activities', and the teaching's is that of all but the breaks.
-- If the nearest seconds add up in all those ways, the card has just those, with a half going up. Which times give way when they don't is only tested, against trying every rounding of up to three activities. So is that the lesson's length never does.
+- If the nearest seconds add up in all those ways, the card has just those, with a half going up. Otherwise some times go to the second on their other side. It's only tested which do, on up to three activities, and that the lesson's length never does.
 - That `card` can't be refused or change the lesson is plain from its type, so no claim says so.
 
-**Turns.** These hold for the whole lesson, of the utterances that were found in it. An utterance is speech with no gap longer than those between words. Finding where each begins and ends is only tested. The longest pause is that of the activity in which the pause begins. An answer is a brief sound that begins in a drill, or is the student's and begins in questions, and that outlasts the other's speech.
+**Turns.** These hold of the utterances that were found. An utterance is speech with no gap longer than those between words, and finding where each begins and ends is only tested. An answer is a brief sound that outlasts the other's speech, and is either person's in a drill or the student's in questions. The longest pause is that of the activity in which the pause begins.
 
-- A murmur never ends a turn, in any activity. If a speaker carries on within the longest pause and that's a new turn, then the other person had first begun an answer or something longer than a murmur, which lasted at least to the old turn's end. Audio that arrives later can't make that false of a turn that was already returned. This protects whoever has the turn, and other brief words don't win it: in conversation, a reply made only of those is listed as murmurs if the asker keeps murmuring too.
-- Until a speaker has paused for too long, the other's answer or longer speech gets a turn of its own. Whatever is listed as a murmur was the listener's, and was brief.
+- A murmur never ends a turn, in any activity. A speaker who carries on within the longest pause still has the same turn, unless the other person first began an answer or something longer than a murmur, and it lasted at least to that turn's end. Later audio can't make that false of a turn that was already returned.
+- Until a speaker has paused for too long, the other's answer or longer speech gets a turn of its own. Other brief words needn't: in conversation, a reply made only of those is listed as murmurs if the asker keeps murmuring too.
+- Whatever is listed as a murmur was the listener's, and was brief.
 - By the finish, every utterance is inside one of its speaker's turns or is listed as a murmur. Each person's `speech_ms` and murmurs add up exactly to their time alone plus the shared time, which is the length of their utterances.
 
-**Voices.** These hold from each frame's loudness to the decision whether it's a voice. Measuring that loudness, and passing each side's loudness and decisions along, are only tested. So is finding every lull and fade. Those that were found count as zeros here.
+**Voices.** These are about whether a frame, which is 20 ms of one side's audio, is taken for a voice, given how loud each frame is. Measuring that loudness is only tested, as is passing each side's loudness, room and decisions from one step to the next. So is finding every lull and fade. Those that were found count as zeros here.
 
-- Nothing is taken for a lull or a fade unless it's below the remembered room, or over 3 dB below a level that was steady for at least 300 ms of some three seconds around it, and in those seconds the signal never stays that low for more than eleven frames, which is as many as 200 ms can touch.
-- Gaps in uneven speech that only come down to a known room aren't lulls. A known room is the level that the side last held in a pause. If some three seconds never go over 3 dB below it, a steady level that's 6 dB or more above it makes no lulls there, provided that the sound also rises over 4 dB above that level, or comes right down to the room from over 18 dB above. Telling other gaps from lulls, such as those that go below the remembered room, is only tested.
-- A frame is never a voice if it's less than 10 dB above the quietest signal of some three seconds around it, even if a third of them are zeros. That also holds with the lulls left as they were.
-- A room has been heard after three seconds without zeros, and is never forgotten, unless some of those seconds turn out to have been a lull. Wherever zeros fall, a frame is then never a voice if it's less than 10 dB above the quietest signal within three seconds of it, provided that the remembered room stays at that level or less than 6 dB above it. So a side that sends only zeros, and noise that varies by less than 6 dB, has no voice from then on.
-- A frame of at least -60 dBFS is always a voice if it's between two moments of signal that are 10 dB quieter and at most three seconds apart, unless the other side was louder between 1.5 seconds before it and 40 ms after. This leaves out frames and moments that could be lulls, as defined above, and so it covers such uneven speech. Only such a louder sound lets the echo test discount anything.
-- While an echo is known, a frame is never a voice if it's quieter than the other side's audible sound one delay earlier, and less than 6 dB above the echo expected of that. That a real echo does get recognized, and when it's forgotten, are only tested.
-- An echo is only ever learned or changed in two ways. Either something was audible at its delay while the other person was still speaking, counting gaps of up to 240 ms. Or three separate words in a row have finished coming back at that delay, within 40 ms of each other. So one word that's said back after it has ended, with nothing else audible, shows no echo. Finding each word and its copies is only tested, as is telling an answer from a known echo that runs on into it.
+- Steady noise isn't a voice. A frame is never one if it's less than 10 dB above the quietest sound of some three seconds around it, even if a third of them are zeros. That also holds with the lulls left as they were.
+- A room has been heard after three seconds without zeros, and is never forgotten, unless some of those seconds turn out to have been a lull.
+- Zeros don't make that room's noise a voice, wherever they fall. A frame is never one if it's less than 10 dB above the quietest sound within three seconds of it, provided that the remembered room stays at that level or less than 6 dB above it. So a side that only ever sends zeros, and noise that varies by less than 6 dB, has no voice once its room has been heard.
+- A sound that stands out is heard, unless the other side was just louder. A frame of at least -60 dBFS is always a voice if it's between two moments of sound that are 10 dB quieter and at most three seconds apart, and none of the three could be a lull. But if the other side was louder between 1.5 seconds before and 40 ms after, it may be taken for an echo. So hearing a quieter person's quick reply, or their speech over the other's, is only tested.
+- Only a brief dip below a room's noise is taken for a lull or a fade. It has to be below the remembered room, or over 3 dB below a level that was steady for at least 300 ms of some three seconds around it. And in those seconds the sound never stays that low for over eleven frames, which is as many as 200 ms can touch.
+- Gaps in uneven speech aren't lulls if they only come down to the known room, which is the level that the side last held in a pause. Three seconds count as such speech if they never go over 3 dB below that room, and any louder level that they hold is at least 6 dB above it. The sound also has to rise over 4 dB above the held level, or fall right to the room from over 18 dB above. Telling other gaps from lulls, such as those that go below the remembered room, is only tested.
+
+**Echoes.** These are about frames too, and rely on the same tested steps.
+
+- While an echo is known, a frame is never a voice if it's quieter than the other side's sound one delay earlier, and less than 6 dB above the echo expected of that. The other side's sound has to stand out from its own room, so this doesn't cover its room's noise leaking across.
+- An echo is only ever learned or changed in two ways. Either something was audible at its delay while the other side was still making sound, or three separate words in a row have finished coming back at that delay, within 40 ms of each other.
+- So only part of the rule for late sounds, under "Use it", is proved. A side counts as still making sound through any sounds up to 240 ms apart, even the clicks of typing, and one audible frame at the delay is enough. Finding each word and its copies is only tested, and so is the rule that one word said back shows no echo.
+- It's also only tested that a real echo gets recognized, how loud it's taken to be, when it's forgotten, and that an answer is told from a known echo that runs on into it.
 
 **What's kept.** Each side keeps at most six seconds of loudness numbers, and three more for its room, with a second copy of each for going back over a lull. Only the side that's ahead has others waiting, one for each frame of its lead, and none wait once the lesson is finished. That no samples are stored is plain from the types, but no claim says so, and the memory above was measured by hand.
 
