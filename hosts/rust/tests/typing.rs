@@ -1,0 +1,68 @@
+//! Lessons in which someone types.
+
+mod scene;
+
+use scene::{every, scenes, talk_s, Scene};
+use stet_talktime::ActivityKind::{Conversation, Questions};
+use stet_talktime::Speaker::{Student, Tutor};
+
+/// Expects the tutor to keep one turn, while the student types and says nothing.
+fn check_notes(type_notes: impl Fn(&mut Scene)) {
+    for mut scene in scenes(60.0) {
+        scene.speak(Tutor, 4.0..20.0);
+        scene.speak(Tutor, 22.0..40.0);
+        scene.add_hiss();
+        type_notes(&mut scene);
+
+        let review = scene.review(Conversation);
+        let tutor = &review.totals.tutor;
+        assert_eq!(talk_s(&review, Student), 0.0, "{review}");
+        assert_eq!((tutor.turns, tutor.hesitations), (1, 1), "{review}");
+        assert!((talk_s(&review, Tutor) - 34.0).abs() <= 0.06, "{review}");
+    }
+}
+
+#[test]
+fn even_typing_is_not_talk_wherever_it_begins() {
+    for first in every(0.005, 4.0, 4) {
+        check_notes(|scene| {
+            for start in every(0.2, first, 250) {
+                scene.add_noise(Student, start..start + 0.03, -35.0);
+            }
+        });
+    }
+}
+
+#[test]
+fn uneven_typing_is_not_talk() {
+    for click_s in [0.025, 0.04, 0.05] {
+        check_notes(|scene| scene.type_unevenly(Student, 4.0..58.0, click_s, -35.0));
+    }
+}
+
+#[test]
+fn typing_behind_a_noise_gate_is_not_talk() {
+    for level_db in [-45.0, -35.0] {
+        check_notes(|scene| {
+            scene.type_unevenly(Student, 4.0..58.0, 0.05, level_db);
+            scene.gate(Student);
+        });
+    }
+}
+
+#[test]
+fn an_answer_of_one_short_syllable_is_a_reply_wherever_it_begins() {
+    for level_db in [-30.0, -46.0] {
+        for mut scene in scenes(100.0) {
+            for (asked, wait) in every(4.0, 6.0, 20).zip(every(0.001, 1.0, 20)) {
+                scene.speak(Tutor, asked..asked + 1.5);
+                let start = asked + 1.5 + wait;
+                scene.student.add_vowel(start..start + 0.1, level_db, &mut scene.rng);
+            }
+            scene.add_hiss();
+
+            let review = scene.review(Questions);
+            assert_eq!(review.totals.student.replies, 20, "{review}");
+        }
+    }
+}
