@@ -239,6 +239,51 @@ test "a new room's hiss is never talk, though it has lulls and fades from the st
   expect talk_ms(faulty_hiss(clean, faults, seed)) == 0
 }
 
+// A click lasts up to 50 ms, and has at least 70 ms of quiet after it. These are in samples.
+type ClickLength = Int where 1 <= it <= 400
+type ClickGap = Int where 560 <= it <= 2400
+type Doublings = Int where 0 <= it <= 9
+type Shape = flat | fading | two_taps
+data Click { length: ClickLength, doublings: Doublings, shape: Shape, gap: ClickGap }
+type Clicks = List<Click> where it.size <= 6
+
+// Returns the peak of each sample, for a few rounds of these clicks after 70 ms of quiet.
+fn typing(clicks: [Click]) -> List<Int> {
+  var peaks = List.filled(560, 0)
+  for Click { length, doublings, shape, gap } in List.filled(4, copy clicks).join([]) {
+    peak = 60 << doublings
+    peaks.append(List.filled_by(length, at => match shape {
+      :flat => peak
+      :fading => peak * (length - at) / length
+      :two_taps => if at < 40 or at >= length - 40 { peak } else { peak / 4 }
+    }))
+
+    peaks.grow_by(gap, 0)
+  }
+
+  peaks
+}
+
+fn noise_of(peaks: [Int], hiss: Int, seed: u64) -> List<i16> {
+  var rng = random.new(seed)
+  peaks.map(peak => i16(rng.below(2 * (peak + hiss) + 1) - peak - hiss))
+}
+
+test "clicks add no talk, and a sound of 100 ms among them is heard, wherever they begin" (
+  before: Clicks,
+  after: Clicks,
+  has_room: Bool,
+  seed: u64,
+) {
+  opening = List.filled(25_000, 0) + typing(before)
+  peaks = opening + List.filled(800, 1000) + typing(after)
+  side = noise_of(peaks, hiss: if has_room { 30 } else { 0 }, seed)
+  turns = review_of(side, List.filled(side.size, 0)).turns
+  expect turns.size == 1
+  expect (turns[0].span.start_ms - opening.size / 8).abs() <= 20
+  expect (turns[0].span.end_ms - (opening.size + 800) / 8).abs() <= 21
+}
+
 test "the totals are less than 3.3 seconds behind after every push" {
   sides = [audio(".".repeat(50), 1), audio(".".repeat(50), 2)]
   var lesson = new_lesson()
