@@ -16,6 +16,7 @@
 10. One word that's said back after it has ended is never, by itself, taken to show an echo.
 11. No time on the card is a second or more away from the exact one.
 12. Asking for the card never changes the review.
+13. Clicks never give anyone talk time or a turn, and never cost the other person theirs.
 
 ## Other rules
 - A voice has to be 10 dB above its room's noise, and at least -60 dBFS. A level that's held for three seconds is noise.
@@ -34,7 +35,8 @@
 - A copy that begins during the speaker's next word begins while they're still speaking, if that word comes back too.
 - An echo that still comes back during each word isn't replaced by late sounds, even if they keep exact time. A late echo isn't forgotten while words come back at its delay, however softly.
 - Zeros don't show that an echo has stopped, once that side's room has been heard. On a side with no room they do, but only after three seconds of nothing else, during speech as loud as that whose echo used to come through.
-- A sound shorter than 60 ms is ignored, and a gap of up to 240 ms counts as part of the speech around it. Longer pauses, including hesitations, aren't their speaker's talk time.
+- A sound is taken for a click if it's audible in at most four frames in a row, and its loud part is over within 60 ms, with nothing as loud for 60 ms on either side. A known echo around it counts as quiet. Its loud part is what's within 8 dB of its peak, or within 15 dB and as far above the room.
+- A sound that's audible in under three frames in a row is never talk, even if it isn't a click. A gap of up to 240 ms counts as part of the speech around it. Longer pauses, including hesitations, aren't their speaker's talk time.
 - Speech is timed in steps of 20 ms. The last part of a step, at the lesson's end, continues the step before it.
 - A brief sound that can't be an answer is a murmur if the other person carries on within the longest pause, and otherwise a reply. That's so even when both make only brief sounds, so whoever had the turn keeps it.
 - The student's brief sound in questions, and either person's in a drill, is an answer. It takes the turn as longer speech would, unless the other person is already speaking and talks on at least to its end. Then it's a murmur.

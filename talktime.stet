@@ -4,7 +4,7 @@
 // the detector decides whose own voice is in it, and the review groups those frames into turns.
 
 import ./audio/detector { Detector }
-import ./audio/meter { Level, Meter, SampleRate, frame_ms }
+import ./audio/meter { Loudness, Meter, SampleRate, frame_ms }
 import ./audio/track { steady_frames }
 import ./conversation/card { Card }
 import ./conversation/review { Activity, Review }
@@ -51,7 +51,7 @@ Refusal is Shown {
 }
 
 // One side's audio, as the levels of the frames that the other side hasn't reached yet.
-type Channel { meter: Meter, levels: Deque<Level> = Deque() }
+type Channel { meter: Meter, levels: Deque<Loudness> = Deque() }
 
 fn Channel.push(edit self, samples: [i16]) { @meter.push(samples, edit @levels) }
 

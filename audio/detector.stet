@@ -1,9 +1,10 @@
 // Decides whose own voice is in each frame.
 
 import ../conversation/speech { Voices }
+import ./clicks
 import ./echo { Echo }
 import ./line { Line }
-import ./meter { Level }
+import ./meter { Level, Loudness, Quarters }
 import ./repeats { Repeats }
 import ./track { Track, kept_frames, steady_frames }
 import ./words { Sound, words_of }
@@ -16,12 +17,37 @@ const fit_interval = 10
 const fit_history = kept_frames - steady_frames - echo.longest_echo
 
 // One channel, and how the other leaks into it.
-type Side { line: Line = Line.new(), echo: Echo? = none, repeats: Repeats = Repeats.new() }
+type Side {
+  line: Line = Line.new(),
+  // The quarters of each of the track's frames.
+  quarters: List<Quarters> = [],
+  echo: Echo? = none,
+  repeats: Repeats = Repeats.new(),
+}
+
+fn Side.add(edit self, loudness: Loudness) {
+  @line.add(loudness.level)
+  if @quarters.size == kept_frames { @quarters.remove(0) }
+  @quarters.push(loudness.quarters)
+}
+
+fn Side.may_be_echo(self, other: Side, level: Level, at: Size) -> Bool {
+  @echo is some(leak) and leak.explains(level, other.line.track.frames, at)
+}
+
+fn Side.has_own_sound(self, other: Side, at: Size) -> Bool {
+  frame = @line.track.frames[at]
+  frame.is_audible() and not @may_be_echo(other, frame.level, at)
+}
+
+// A click may have an echo around it, as well as a bare room or zeros.
+fn Side.has_click(self, other: Side, at: Size) -> Bool {
+  frames = @line.track.frames[..]
+  clicks.is_click(frames, @quarters, at, (level, near) => @may_be_echo(other, level, near))
+}
 
 fn Side.has_own_voice(self, other: Side, at: Size) -> Bool {
-  frame = @line.track.frames[at]
-  if not frame.is_audible() { return false }
-  not (@echo is some(leak) and leak.explains(frame.level, other.line.track.frames, at))
+  @has_own_sound(other, at) and not @has_click(other, at)
 }
 
 // Returns whether frame `at` of the lesson is what this side's known echo predicts.
@@ -44,7 +70,7 @@ fn Side.sounds_of(self, other: Side, at: Size) -> List<Sound> {
   var sounds = List<Sound>()
   for near in max(at - fit_history, 0)..other.line.track.frames.size {
     level = other.line.track.frames[near].level
-    if other.has_own_voice(self, near) { sounds.push(Sound { at: near, level }) }
+    if other.has_own_sound(self, near) { sounds.push(Sound { at: near, level }) }
   }
 
   sounds
@@ -94,17 +120,17 @@ spec fn is_fair(is_voice: Bool, own: Line, other: Track, at: Int, is_over: Bool)
 pub fn Detector.new() -> Detector { Detector {} }
 
 // Adds both channels' levels for one frame, and judges the oldest waiting frame if it's ready.
-pub fn Detector.add(edit self, tutor: Level, student: Level) -> Voices? {
+pub fn Detector.add(edit self, tutor: Loudness, student: Loudness) -> Voices? {
   proved require @waiting < steady_frames
   claim (result is not none) == (old @waiting + 1 >= steady_frames)
   claim @judged == old @judged + Int(result is not none)
   claim @judged + @waiting == old (@judged + @waiting) + 1
-  claim @tutor.line.track.measured == old @tutor.line.track.measured + [tutor]
-  claim @student.line.track.measured == old @student.line.track.measured + [student]
+  claim @tutor.line.track.measured == old @tutor.line.track.measured + [tutor.level]
+  claim @student.line.track.measured == old @student.line.track.measured + [student.level]
   claim if result is some(voices) { @allows(voices, old @judged, is_over: false) }
 
-  @tutor.line.add(tutor)
-  @student.line.add(student)
+  @tutor.add(tutor)
+  @student.add(student)
   @waiting += 1
   if @waiting < steady_frames { none } else { @judge_next() }
 }

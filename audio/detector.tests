@@ -23,10 +23,12 @@ fn with_echo(own: [Level], source: [Level], delay: Size, loss_db: Int) -> List<L
   })
 }
 
+fn even(level: Level) -> Loudness { Loudness { level, quarters: [level; 4] } }
+
 fn detect(tutor: [Level], student: [Level]) -> List<Voices> {
   var detector = Detector.new(), voices = List<Voices>()
   for at, level in tutor {
-    if detector.add(level, student[at]) is some(judged) { voices.push(judged) }
+    if detector.add(even(level), even(student[at])) is some(judged) { voices.push(judged) }
   }
 
   voices + detector.finish()

@@ -6,10 +6,24 @@ fn tone(hz: F64, peak: F64, rate: SampleRate, size: Size) -> List<i16> {
   })
 }
 
-fn levels_of(samples: [i16], rate: SampleRate = 8000) -> List<Level> {
-  var meter = Meter.new(rate), levels = Deque<Level>()
+fn loudness_of(samples: [i16], rate: SampleRate = 8000) -> List<Loudness> {
+  var meter = Meter.new(rate), levels = Deque<Loudness>()
   meter.push(samples, edit levels)
   levels.into_list()
+}
+
+fn levels_of(samples: [i16], rate: SampleRate = 8000) -> List<Level> {
+  loudness_of(samples, rate).map(each => each.level)
+}
+
+test "each quarter of a frame has its own level, at any sample rate" {
+  (rate, loud) = (each(8000, 11_025, 48_000), each(0..4))
+  var samples = tone(1000.0, 1500.0, rate, rate.ceil_div(50))
+  for edit sample in samples[loud * rate / 200..(loud + 1) * rate / 200] { sample *= 10 }
+  for at, level in loudness_of(samples, rate)[0].quarters {
+    // The filter rings on into the next quarter.
+    expect (level - if at == loud { 80 } else { 60 }).abs() <= if at == loud + 1 { 6 } else { 1 }
+  }
 }
 
 test "a tone has the same level at any sample rate" {
@@ -63,7 +77,7 @@ test "frames don't drift when they aren't a whole number of samples" {
 
 test "chunks make no difference" (pattern: List<i16>, sizes: List<u8>) {
   samples = List.filled(40, pattern).join([])
-  var meter = Meter.new(8000), levels = Deque<Level>(), at = 0
+  var meter = Meter.new(8000), levels = Deque<Loudness>(), at = 0
   for size in sizes {
     end = min(at + size, samples.size)
     meter.push(samples[at..end], edit levels)
@@ -71,5 +85,5 @@ test "chunks make no difference" (pattern: List<i16>, sizes: List<u8>) {
   }
 
   meter.push(samples[at..], edit levels)
-  expect levels.into_list() == levels_of(samples)
+  expect levels.into_list() == loudness_of(samples)
 }

@@ -4,7 +4,7 @@ import ./meter { Level, frames_per_second }
 import ./track { steady_frames }
 
 // A bare room's frames are less than this far apart, even if a dropout took half of one.
-const spread_db = 6
+pub const spread_db = 6
 
 // Speech doesn't stay at its quietest for this long.
 const pause_frames = frames_per_second / 2

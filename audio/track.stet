@@ -23,7 +23,7 @@ pub const kept_frames = 2 * steady_frames
 const voice_margin_db = 10
 
 // Nothing below -60 dBFS is a voice, however clean the channel is.
-const quietest_voice = 30
+pub const quietest_voice = 30
 
 // A stretch shows its room once it has rested for this many frames, or for all of its first few.
 const rest_frames = 10

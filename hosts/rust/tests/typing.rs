@@ -51,6 +51,29 @@ fn typing_behind_a_noise_gate_is_not_talk() {
 }
 
 #[test]
+fn typing_over_a_known_echo_is_not_talk() {
+    check_notes(|scene| {
+        scene.leak(0.2, 12.0);
+        scene.type_unevenly(Student, 10.0..58.0, 0.04, -25.0);
+    });
+}
+
+#[test]
+fn speech_in_short_syllables_is_heard() {
+    for (length, step) in [(0.06, 0.101), (0.08, 0.161)] {
+        for mut scene in scenes(20.0) {
+            for start in every(step, 4.0, 60) {
+                scene.student.add_vowel(start..start + length, -30.0, &mut scene.rng);
+            }
+            scene.add_hiss();
+
+            let review = scene.review(Conversation);
+            assert!((talk_s(&review, Student) - 59.0 * step - length).abs() <= 0.06, "{review}");
+        }
+    }
+}
+
+#[test]
 fn an_answer_of_one_short_syllable_is_a_reply_wherever_it_begins() {
     for level_db in [-30.0, -46.0] {
         for mut scene in scenes(100.0) {

@@ -76,6 +76,14 @@ impl Scene {
         }
     }
 
+    /// Has all that the tutor sends come through the student's microphone.
+    pub fn leak(&mut self, delay_s: f64, loss_db: f64) {
+        let late = self.student.samples.iter_mut().skip((delay_s * RATE as f64) as usize);
+        for (heard, sample) in late.zip(&self.tutor.samples) {
+            *heard += sample * 10f64.powf(-loss_db / 20.0);
+        }
+    }
+
     /// Sets each 20 ms to zeros if it's at -50 dBFS or less, as a noise gate does.
     pub fn gate(&mut self, speaker: Speaker) {
         for packet in self.side(speaker).0.samples.chunks_mut(RATE / 50) {

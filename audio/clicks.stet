@@ -1,0 +1,80 @@
+// Tells a click, such as a keystroke, from a short syllable.
+//
+// Whole frames can't. A click of 50 ms may touch four, and a soft syllable of 100 ms may only be
+// audible in three. So a sound that's as brief as that is timed by the quarters of its frames.
+
+import ./meter { Level, Quarters, quarters_per_frame }
+import ./room { spread_db }
+import ./track { Frame, quietest_voice }
+
+// A click of 50 ms can touch this many frames or quarters, and the 70 ms beside it fill at least
+// this many. Each allows for a quarter in which the meter's filter rings on.
+const click_frames = 4
+const click_quarters = 12
+const quiet_quarters = 12
+
+// A sound is timed by its loud part, since a room's noise wavers widely in 5 ms. That's what is
+// close to its peak, or less close but also clear of the room.
+const close_db = 8
+const clear_db = 15
+
+// Returns whether the sound in frame `at` is a click. What's around it may be a bare room, zeros or
+// an echo, and `is_echo` says whether a level in some frame could be that.
+pub fn is_click(
+  frames: [Frame],
+  quarters: [Quarters],
+  at: Size,
+  is_echo: pure fn(Level, Size) -> Bool,
+) -> Bool {
+  var start = at, end = at + 1
+  while end - start <= click_frames and has_sound(frames, start - 1, is_echo) { start -= 1 }
+  while end - start <= click_frames and has_sound(frames, end, is_echo) { end += 1 }
+  if end - start > click_frames { return false }
+
+  peak = peak_of(quarters[start..end])
+  is_sharp(quarters, start, end, (level, near) => {
+    is_loud(level, peak, frames[near].background) and not is_echo(level, near)
+  })
+}
+
+fn has_sound(frames: [Frame], at: Int, is_echo: pure fn(Level, Size) -> Bool) -> Bool {
+  frames.get(at) is some(frame) and frame.is_audible() and not is_echo(frame.level, at)
+}
+
+fn peak_of(quarters: [Quarters]) -> Level {
+  var peak: Level = 0
+  for levels in quarters {
+    for level in levels { peak = max(peak, level) }
+  }
+
+  peak
+}
+
+fn is_loud(level: Level, peak: Level, background: Level) -> Bool {
+  (level > peak - close_db and level >= background + spread_db)
+    or (level > peak - clear_db and level >= max(background, quietest_voice) + clear_db)
+}
+
+// Returns whether the loud part of the sound in these frames is brief, with none like it nearby.
+fn is_sharp(
+  quarters: [Quarters],
+  start: Size,
+  end: Size,
+  counts: pure fn(Level, Size) -> Bool,
+) -> Bool {
+  // The sound's own edges may be in frames that they're too brief to make audible.
+  var own = List<Int>(), others = List<Int>()
+  reach = 1 + quiet_quarters / quarters_per_frame
+  for at in max(start - reach, 0)..min(end + reach, quarters.size) {
+    for part, level in quarters[at] {
+      if not counts(level, at) { continue }
+      quarter = at * quarters_per_frame + part
+      if start - 1 <= at <= end { own.push(quarter) } else { others.push(quarter) }
+    }
+  }
+
+  first = own.first() else return false
+  last = own[own.size - 1]
+  last - first < click_quarters
+    and not others.any(other => first - quiet_quarters <= other <= last + quiet_quarters)
+}
