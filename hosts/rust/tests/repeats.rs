@@ -62,6 +62,16 @@ impl Drill {
         self
     }
 
+    /// Adds 300 clicks, five to a second, from just after the first word begins.
+    fn with_typing(mut self, typist: Speaker, click_s: f64, level_db: f64) -> Drill {
+        let microphone = if typist == Tutor { &mut self.tutor } else { &mut self.student };
+        for click in 0..300 {
+            let start = self.script[0].1.start + 0.05 + 0.2 * click as f64;
+            microphone.add_noise(start..start + click_s, level_db, &mut self.rng);
+        }
+        self
+    }
+
     fn with_leak(mut self, into: Speaker, delay_s: f64, loss_db: f64) -> Drill {
         let (source, target) = match into {
             Tutor => (&self.student, &mut self.tutor),
@@ -110,6 +120,16 @@ impl Drill {
             for person in [&totals.tutor, &totals.student] {
                 assert_eq!((person.hesitations, person.murmurs), (0, 0), "{context}");
             }
+        }
+    }
+
+    /// Expects nothing from the student after the third word.
+    fn check_late_echo(&self, seed: u64) {
+        let [tutor, student] = self.recordings(seed);
+        let review = review(&tutor, &student);
+        for turn in &review.turns {
+            let own = (turn.speaker == Student).then_some(&turn.span);
+            assert!(turn.murmurs.iter().chain(own).all(|span| span.end_ms < 13_000), "{review}");
         }
     }
 }
@@ -172,14 +192,36 @@ fn a_student_who_waits_longer_is_heard() {
 }
 
 #[test]
+fn a_student_is_heard_though_the_tutor_types() {
+    for seed in SEEDS {
+        for (click_s, level_db) in [(0.01, -45.0), (0.04, -35.0)] {
+            let drill = Drill::new(66.0, 4.0, seed).said_back(QUICK, 0.0);
+            drill.with_typing(Tutor, click_s, level_db).check(seed);
+        }
+    }
+}
+
+#[test]
+fn a_student_is_heard_though_loud_typing_leaks_to_them() {
+    for seed in SEEDS {
+        let drill = Drill::after_a_sentence(seed).said_back([0.2, 0.4, 0.6], 0.0);
+        drill.with_typing(Tutor, 0.01, -20.0).with_leak(Student, 0.1, 12.0).check(seed);
+    }
+}
+
+#[test]
 fn a_late_echo_of_lone_words_is_known_by_the_fourth() {
     for seed in SEEDS {
-        let drill = Drill::new(66.0, 4.0, seed).with_leak(Student, 0.8, 12.0);
-        let [tutor, student] = drill.recordings(seed);
-        let review = review(&tutor, &student);
-        for turn in &review.turns {
-            let own = (turn.speaker == Student).then_some(&turn.span);
-            assert!(turn.murmurs.iter().chain(own).all(|span| span.end_ms < 13_000), "{review}");
+        Drill::new(66.0, 4.0, seed).with_leak(Student, 0.8, 12.0).check_late_echo(seed);
+    }
+}
+
+#[test]
+fn so_it_is_if_the_student_types() {
+    for seed in SEEDS {
+        for level_db in [-45.0, -35.0] {
+            let drill = Drill::new(66.0, 4.0, seed).with_leak(Student, 0.8, 12.0);
+            drill.with_typing(Student, 0.01, level_db).check_late_echo(seed);
         }
     }
 }

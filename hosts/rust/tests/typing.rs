@@ -2,11 +2,12 @@
 
 mod scene;
 
+use lesson_review::synthetic::Leak;
 use scene::{every, scenes, talk_s, Scene};
 use stet_talktime::ActivityKind::{Conversation, Questions};
 use stet_talktime::Speaker::{Student, Tutor};
 
-/// Expects the tutor to keep one turn, while the student types and says nothing.
+/// Expects the tutor to keep one turn, while someone types and the student says nothing.
 fn check_notes(type_notes: impl Fn(&mut Scene)) {
     for mut scene in scenes(60.0) {
         scene.speak(Tutor, 4.0..20.0);
@@ -55,6 +56,23 @@ fn typing_over_a_known_echo_is_not_talk() {
     check_notes(|scene| {
         scene.leak(0.2, 12.0);
         scene.type_unevenly(Student, 10.0..58.0, 0.04, -25.0);
+    });
+}
+
+#[test]
+fn loud_typing_does_not_hide_a_new_echo() {
+    check_notes(|scene| {
+        scene.leak(0.2, 20.0);
+        scene.type_unevenly(Student, 1.0..58.0, 0.04, -25.0);
+    });
+}
+
+#[test]
+fn the_ringing_echo_of_typing_is_not_talk() {
+    check_notes(|scene| {
+        scene.type_unevenly(Tutor, 41.0..58.0, 0.05, -25.0);
+        let leak = Leak { delay_s: 0.2, loss_db: 8.0, reverb_s: 0.3 };
+        scene.student.add_echo(&scene.tutor, 0.0..60.0, leak);
     });
 }
 
