@@ -334,3 +334,39 @@ test "between zeros, part of an answer doesn't pass for a copy at its neighbors'
   (tutor, student) = drill(exchanges, 3)
   expect_own_voices(tutor, student, student.map(level => if level == room { 0 } else { level }))
 }
+
+// A click, and the frames until the next.
+type ClickLength = Int where 1 <= it <= 3
+type ClickLevel = Int where 35 <= it <= 90
+type ClickGap = Int where 4 <= it <= 12
+data Click { length: ClickLength, level: ClickLevel, gap: ClickGap }
+
+// Repeats the click wherever it has 80 ms of bare room on each side.
+fn with_typing(levels: [Level], click: Click?) -> List<Level> {
+  var typed = copy levels
+  Click { length, level, gap } = click else return typed
+  for at in 4..levels.size - length - 4 by length + gap {
+    if levels[at - 4..at + length + 4].all(each => each == room) {
+      typed[at..at + length].fill(level)
+    }
+  }
+
+  typed
+}
+
+test "clicks on either side never change whose voice is heard, with or without an echo" (
+  exchanges: Exchanges,
+  leak_delay: Delay?,
+  typing: (Click?, Click?),
+  seed: u64,
+) {
+  var (tutor, student) = drill(without_exact_time(exchanges), seed)
+  if leak_delay is some(delay) {
+    // Without the opening sentence, it takes three words to know this echo.
+    tutor[..400].fill(room)
+    student = with_echo(List.filled(tutor.size, room), tutor, delay, 12)
+  }
+
+  voices = detect(with_typing(tutor, typing.0), with_typing(student, typing.1))
+  for at, untyped in detect(tutor, student) { expect voices[at] == untyped }
+}
