@@ -18,6 +18,34 @@ const quiet_quarters = 12
 const close_db = 8
 const clear_db = 15
 
+// A click on top of another sound sticks out by at least this much.
+const peak_db = 3
+
+// Returns the frames with each click muted, so that it says nothing about an echo. Whoever made one
+// may have made more on top of other sounds, so any brief peak in those is then marked.
+pub fn without_clicks(frames: [Frame], quarters: [Quarters]) -> List<Frame> {
+  var left = copy frames, is_typing = false
+  for at, frame in frames {
+    if frame.is_audible() and is_click(frames, quarters, at, (_, _) => false) {
+      left[at] = Frame { level: 0, is_muted: true }
+      is_typing = true
+    }
+  }
+
+  if is_typing {
+    for at in 0..left.size {
+      left[at].may_be_click = left[at].is_audible() and is_peak(frames, at)
+    }
+  }
+
+  left
+}
+
+// Returns whether this frame sticks out from those around it, for no longer than a click does.
+fn is_peak(frames: [Frame], at: Size) -> Bool {
+  brief_run(frames, at, near => frames[near].level > frames[at].level - peak_db) is not none
+}
+
 // Returns whether the sound in frame `at` is a click. What's around it may be a bare room, zeros or
 // an echo, and `is_echo` says whether a level in some frame could be that.
 pub fn is_click(
@@ -26,19 +54,25 @@ pub fn is_click(
   at: Size,
   is_echo: pure fn(Level, Size) -> Bool,
 ) -> Bool {
-  var start = at, end = at + 1
-  while end - start <= click_frames and has_sound(frames, start - 1, is_echo) { start -= 1 }
-  while end - start <= click_frames and has_sound(frames, end, is_echo) { end += 1 }
-  if end - start > click_frames { return false }
-
+  run = brief_run(
+    frames,
+    at,
+    near => frames[near].is_audible() and not is_echo(frames[near].level, near),
+  )
+  (start, end) = run else return false
   peak = peak_of(quarters[start..end])
   is_sharp(quarters, start, end, (level, near) => {
     is_loud(level, peak, frames[near].background) and not is_echo(level, near)
   })
 }
 
-fn has_sound(frames: [Frame], at: Int, is_echo: pure fn(Level, Size) -> Bool) -> Bool {
-  frames.get(at) is some(frame) and frame.is_audible() and not is_echo(frame.level, at)
+// Returns the start and end of the frames around `at` that pass the test, unless they're too many
+// for a click.
+fn brief_run(frames: [Frame], at: Size, passes: pure fn(Size) -> Bool) -> (Size, Size)? {
+  var start = at, end = at + 1
+  while end - start <= click_frames and start > 0 and passes(start - 1) { start -= 1 }
+  while end - start <= click_frames and end < frames.size and passes(end) { end += 1 }
+  if end - start <= click_frames { (start, end) } else { none }
 }
 
 fn peak_of(quarters: [Quarters]) -> Level {

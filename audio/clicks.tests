@@ -1,6 +1,8 @@
 // Each character is 5 ms. # is loud, + is soft, - is too soft to be a voice, and . is the room.
 // Returns whether the sound in the fifth frame is a click.
 fn sounds_like_click(script: Str) -> Bool {
+  require script.replace(" ", "").size >= 20
+
   levels: List<Level> = script.replace(" ", "").bytes.map(c => match c {
     '#' => 70
     '+' => 42

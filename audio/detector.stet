@@ -1,12 +1,12 @@
 // Decides whose own voice is in each frame.
 
 import ../conversation/speech { Voices }
-import ./clicks
+import ./clicks { is_click }
 import ./echo { Echo }
 import ./line { Line }
 import ./meter { Level, Loudness, Quarters }
 import ./repeats { Repeats }
-import ./track { Track, kept_frames, steady_frames }
+import ./track { Frame, Track, kept_frames, steady_frames }
 import ./words { Sound, words_of }
 
 // Echoes are measured once in this many frames. That takes in the frames that are still waiting, so
@@ -15,6 +15,9 @@ const fit_interval = 10
 
 // It goes back this far too. Any earlier frame could be an echo of one that's no longer kept.
 const fit_history = kept_frames - steady_frames - echo.longest_echo
+
+// A word lasts about this long.
+const word_frames = 25
 
 // One channel, and how the other leaks into it.
 type Side {
@@ -31,6 +34,8 @@ fn Side.add(edit self, loudness: Loudness) {
   @quarters.push(loudness.quarters)
 }
 
+fn Side.without_clicks(self) -> List<Frame> { clicks.without_clicks(@line.track.frames, @quarters) }
+
 fn Side.may_be_echo(self, other: Side, level: Level, at: Size) -> Bool {
   @echo is some(leak) and leak.explains(level, other.line.track.frames, at)
 }
@@ -40,14 +45,33 @@ fn Side.has_own_sound(self, other: Side, at: Size) -> Bool {
   frame.is_audible() and not @may_be_echo(other, frame.level, at)
 }
 
-// A click may have an echo around it, as well as a bare room or zeros.
-fn Side.has_click(self, other: Side, at: Size) -> Bool {
+// Returns whether the frame has a sound that's no echo, and no click on top of one either.
+fn Side.has_clear_voice(self, other: Side, at: Size) -> Bool {
+  if not @has_own_sound(other, at) { return false }
   frames = @line.track.frames[..]
-  clicks.is_click(frames, @quarters, at, (level, near) => @may_be_echo(other, level, near))
+  not is_click(frames, @quarters, at, (level, near) => @may_be_echo(other, level, near))
 }
 
 fn Side.has_own_voice(self, other: Side, at: Size) -> Bool {
-  @has_own_sound(other, at) and not @has_click(other, at)
+  if @has_own_sound(other, at) { return @has_clear_voice(other, at) }
+
+  // A click's echo may ring for as long as a syllable, so it's discounted when it's alone. But it
+  // mustn't cut pieces out of a voice.
+  frame = @line.track.frames[at]
+  frame.is_audible()
+    and (@runs_into_voice(other, at, step: -1) or @runs_into_voice(other, at, step: 1))
+    and not (@echo is some(leak) and leak.explains(frame.level, other.without_clicks(), at))
+}
+
+// Returns whether the sound in this frame goes on to a clear voice, backward or forward.
+fn Side.runs_into_voice(self, other: Side, at: Size, step: Int) -> Bool {
+  for steps in 1..=word_frames {
+    near = at + step * steps
+    if not (@line.track.frames.get(near) is some(frame) and frame.is_audible()) { break }
+    if @has_clear_voice(other, near) { return true }
+  }
+
+  false
 }
 
 // Returns whether frame `at` of the lesson is what this side's known echo predicts.
@@ -62,15 +86,15 @@ spec fn Side.is_echo(self, other: Side, at: Int) -> Bool {
 
 // Only the other's own voice is compared with this channel. When both sides leak, the rest of what
 // they send is an echo of this side, which would spoil the match.
-fn Side.sounds_of(self, other: Side, at: Size) -> List<Sound> {
-  claim every sound in result {
-    other.line.track.frames.get(sound.at) is some(frame) and frame.is_audible()
-  }
+fn Side.sounds_of(self, other: Side, source: [Frame], at: Size) -> List<Sound> {
+  claim every sound in result { source.get(sound.at) is some(frame) and frame.is_audible() }
 
   var sounds = List<Sound>()
-  for near in max(at - fit_history, 0)..other.line.track.frames.size {
-    level = other.line.track.frames[near].level
-    if other.has_own_sound(self, near) { sounds.push(Sound { at: near, level }) }
+  for near in max(at - fit_history, 0)..source.size {
+    level = source[near].level
+    if source[near].is_audible() and not other.may_be_echo(self, level, near) {
+      sounds.push(Sound { at: near, level })
+    }
   }
 
   sounds
@@ -82,11 +106,15 @@ fn Side.measure_echo(edit self, other: Side, at: Size, now: Size) {
   // sound that's heard while the other side is still speaking.
   claim if @echo is some(leak) and leak != old @echo {
     repeats.shows(@repeats.said, leak, now)
-      or echo.is_heard_during((old self).sounds_of(other, at), @line.track.frames, leak.delay)
+      or echo.is_heard_during(
+        (old self).sounds_of(other, other.without_clicks(), at),
+        (old self).without_clicks(),
+        leak.delay,
+      )
   }
 
-  sounds = @sounds_of(other, at)
-  (source, target) = (other.line.track.frames[..], @line.track.frames[..])
+  (source, target) = (other.without_clicks(), @without_clicks())
+  sounds = @sounds_of(other, source, at)
   @repeats.follow(words_of(sounds), @echo, source, target, at, now)
   if @repeats.take_shown(now) is some(late) { @echo = late }
   @echo = echo.revise(@echo, sounds, source, target, at)

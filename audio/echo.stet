@@ -210,12 +210,25 @@ pub fn Match.strength(self) -> F64 {
   if @frames <= 3 { 0.0 } else { (0.999 * @correlation).atanh() * F64(@frames - 3).sqrt() }
 }
 
+// Clicks on top of an echo would spoil its match, so this is tried without any that may be there.
 pub fn match_at(sounds: [Sound], target: [Frame], delay: Size) -> Match {
+  var has_clicks = false
+  whole = correlate(sounds, target, delay, heard => {
+    has_clicks = has_clicks or heard.may_be_click
+    heard.level > 0
+  })
+
+  if not has_clicks { return whole }
+  rest = correlate(sounds, target, delay, heard => heard.level > 0 and not heard.may_be_click)
+  if rest.strength() > whole.strength() { rest } else { whole }
+}
+
+fn correlate(sounds: [Sound], target: [Frame], delay: Size, counts: fn(Frame) -> Bool) -> Match {
   var n = 0, sum_x = 0, sum_y = 0, sum_xx = 0, sum_yy = 0, sum_xy = 0
   for sound in sounds {
     heard = target.get(sound.at + delay) else break
+    if not counts(heard) { continue }
     (x, y) = (sound.level, heard.level)
-    if y == 0 { continue }
     n += 1
     sum_x += x
     sum_y += y

@@ -165,5 +165,6 @@ fn begins_late(word: Word, target: [Frame], delay: Size) -> Bool {
   first = word.sounds.first_where(sound => sound.is_heard(target, delay)) else return false
   back = first.at + delay
   lead_in = target[..max(back - jitter, 0)].last_items(quiet_frames)
-  back >= word.end_of_heard(target, delay) and not lead_in.any(frame => frame.is_audible())
+  back >= word.end_of_heard(target, delay)
+    and not lead_in.any(frame => frame.is_audible() and not frame.may_be_click)
 }
