@@ -39,13 +39,12 @@ const margin_db = 6
 pub data Echo { delay: Size, loss_db: Int, source_level: Level }
   where delay <= max_delay and loss_db > 0
 
-// Returns whether this level is what the echo would leave in frame `at`: it's quieter than an
-// audible source one delay earlier, and less than 6 dB above what's expected.
+// Returns whether this level is what the echo would leave in frame `at`: it's quieter than the
+// source's voice or room one delay earlier, and less than 6 dB above what's expected.
 pub spec fn Echo.predicts(self, level: Int, source: [Frame], at: Int) -> Bool {
   source.get(at - @delay) is some(sound)
-    and sound.is_audible()
-    and level < sound.level
-    and level < sound.level - @loss_db + 6
+    and level < sound.measured
+    and level < sound.measured - @loss_db + 6
 }
 
 // Returns whether the echo of the source could by itself be as loud as this level in frame `at`.
