@@ -8,7 +8,7 @@
 2. A brief murmur never ends the other person's turn, in any activity. An answer in questions or a drill isn't a murmur.
 3. A channel whose samples haven't arrived yet is never assumed to be silent.
 4. The same audio and accepted marks give the same review, however the audio is cut into chunks, whichever side arrives first and whenever the marks were made.
-5. Nobody is credited with their room's steady noise, or with the echo of the other's voice once it has been recognized. That holds through lulls, fades and zeros, once the room has been heard.
+5. Nobody is credited with their room's steady noise, or with the echo of the other's voice or room once it has been recognized. That holds through lulls, fades and zeros, once the room has been heard.
 6. Nothing that a person says is lost or counted twice: it's in one of their turns, or it's a murmur.
 7. No audio is kept beyond a short working window.
 8. At every moment, each of the lesson's totals is exactly the sum of its activities', and each activity's four kinds of time add up to its length. That goes for the card's seconds too, where the teaching is exactly the sum of all but the breaks.

@@ -140,8 +140,8 @@ spec fn Detector.allows(self, voices: Voices, at: Int, is_over: Bool) -> Bool {
 // other side was louder between 1.5 seconds before it and 40 ms after.
 spec fn is_fair(is_voice: Bool, own: Line, other: Track, at: Int, is_over: Bool) -> Bool {
   if is_voice { return not own.track.is_noise(at) }
-  not own.stands_out(at, is_over) or any near in 0..other.history.size {
-    at - 75 <= near <= at + 2 and other.history[near] > (own.track.measured.get(at) else 0)
+  not own.stands_out(at, is_over) or any near in 0..other.measured.size {
+    at - 75 <= near <= at + 2 and other.measured[near] > (own.track.measured.get(at) else 0)
   }
 }
 

@@ -48,19 +48,20 @@ pub spec fn Echo.predicts(self, level: Int, source: [Frame], at: Int) -> Bool {
 }
 
 // Returns whether the echo of the source could by itself be as loud as this level in frame `at`.
+// The source's room leaks as its voice does, and isn't steady in the target if the source mutes.
 pub fn Echo.explains(self, level: Level, source: [Frame], at: Size) -> Bool {
   claim if @predicts(level, source, at) { result }
 
   // Nobody is silenced unless the other side has just been louder.
   claim if result {
-    any near in 0..source.size { at - 75 <= near <= at + 2 and source[near].level > level }
+    any near in 0..source.size { at - 75 <= near <= at + 2 and source[near].measured > level }
   }
 
   direct = at - @delay
   for earlier in max(direct - tail_frames, 0)..min(direct + jitter + 1, source.size) {
     faded_db = fade_db * max(direct - jitter - earlier, 0)
-    ceiling = source[earlier].level - faded_db - max(@loss_db - margin_db, 0)
-    if source[earlier].is_audible() and level < ceiling { return true }
+    ceiling = source[earlier].measured - faded_db - max(@loss_db - margin_db, 0)
+    if level < ceiling { return true }
   }
 
   false
