@@ -1,10 +1,10 @@
 // Decides whose own voice is in each frame.
 
-import ../conversation/speech { Voices }
+import ../conversation/speech { Voices, shortest_sound_ms }
 import ./clicks { is_click }
 import ./echo { Echo }
 import ./line { Line }
-import ./meter { Level, Loudness, Quarters }
+import ./meter { Level, Loudness, Quarters, frame_ms }
 import ./repeats { Repeats }
 import ./track { Frame, Track, kept_frames, steady_frames }
 import ./words { Sound, words_of }
@@ -53,22 +53,36 @@ fn Side.has_clear_voice(self, other: Side, at: Size) -> Bool {
 }
 
 fn Side.has_own_voice(self, other: Side, at: Size) -> Bool {
-  if @has_own_sound(other, at) { return @has_clear_voice(other, at) }
+  if @has_clear_voice(other, at) { return true }
 
-  // A click's echo may ring for as long as a syllable, so it's discounted when it's alone. But it
-  // mustn't cut pieces out of a voice.
-  frame = @line.track.frames[at]
-  frame.is_audible()
-    and (@runs_into_voice(other, at, step: -1) or @runs_into_voice(other, at, step: 1))
-    and not (@echo is some(leak) and leak.explains(frame.level, other.without_clicks(), at))
+  frames = @line.track.frames[..]
+  leak = @echo else return false
+  if not frames[at].is_audible() or is_click(frames, @quarters, at, (_, _) => false) {
+    return false
+  }
+
+  // What's discounted by itself mustn't cut pieces out of a voice. That goes for a click's echo,
+  // which may ring for as long as a syllable, and for a brief peak above an echo.
+  follows = @runs_into_voice(other, at, step: -1)
+  precedes = @runs_into_voice(other, at, step: 1)
+  (follows or precedes)
+    and not leak.explains(
+      frames[at].level,
+      other.without_clicks(),
+      at,
+      is_mid_speech: follows and precedes,
+    )
 }
 
-// Returns whether the sound in this frame goes on to a clear voice, backward or forward.
+// Returns whether the sound in this frame goes on, backward or forward, to a clear voice that's
+// long enough to be talk.
 fn Side.runs_into_voice(self, other: Side, at: Size, step: Int) -> Bool {
+  var voice_ms = 0
   for steps in 1..=word_frames {
     near = at + step * steps
     if not (@line.track.frames.get(near) is some(frame) and frame.is_audible()) { break }
-    if @has_clear_voice(other, near) { return true }
+    voice_ms = if @has_clear_voice(other, near) { voice_ms + frame_ms } else { 0 }
+    if voice_ms >= shortest_sound_ms { return true }
   }
 
   false

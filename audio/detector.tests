@@ -370,3 +370,22 @@ test "clicks on either side never change whose voice is heard, with or without a
   voices = detect(with_typing(tutor, typing.0), with_typing(student, typing.1))
   for at, untyped in detect(tutor, student) { expect voices[at] == untyped }
 }
+
+// The tutor's echo is known, and they say two syllables of 160 ms that are 80 ms apart. Returns
+// whether the student is heard in that gap, if they speak in these frames.
+fn is_heard_between_syllables(from: Size, to: Size) -> Bool {
+  syllable = List<Level>.filled(8, 70) + List.filled(4, room)
+  tutor = speech(20, 150, 500, 1) + List.filled(2, syllable).join([]) + List.filled(100, room)
+  var student = List.filled(tutor.size, room)
+  student[from..to].fill(64)
+  detect(tutor, with_echo(student, tutor, 10, 10))[518..522].all(each => each.student)
+}
+
+test "someone who talks on through an echo is heard between its syllables" {
+  expect is_heard_between_syllables(490, 570)
+}
+
+test "a sound that's as loud is taken for the echo's ringing, if they don't talk on" {
+  expect not is_heard_between_syllables(490, 530)
+  expect not is_heard_between_syllables(512, 570)
+}

@@ -34,6 +34,10 @@ pub const longest_echo = max_delay + tail_frames
 // Some sounds leak better than others, so a voice has to be this far above the expected echo.
 const margin_db = 6
 
+// Someone who is speaking just before and after a frame probably is in it too. So they need only be
+// this far above what the echo's jitter and ringing could leave there.
+const mid_speech_margin_db = 3
+
 // The delay is in frames. An echo is always quieter than its source, which is how the two are told
 // apart when there's no delay. `source_level` is the median of the sounds whose echo was heard.
 pub data Echo { delay: Size, loss_db: Int, source_level: Level }
@@ -49,7 +53,13 @@ pub spec fn Echo.predicts(self, level: Int, source: [Frame], at: Int) -> Bool {
 
 // Returns whether the echo of the source could by itself be as loud as this level in frame `at`.
 // The source's room leaks as its voice does, and isn't steady in the target if the source mutes.
-pub fn Echo.explains(self, level: Level, source: [Frame], at: Size) -> Bool {
+pub fn Echo.explains(
+  self,
+  level: Level,
+  source: [Frame],
+  at: Size,
+  is_mid_speech: Bool = false,
+) -> Bool {
   claim if @predicts(level, source, at) { result }
 
   // Nobody is silenced unless the other side has just been louder.
@@ -60,7 +70,8 @@ pub fn Echo.explains(self, level: Level, source: [Frame], at: Size) -> Bool {
   direct = at - @delay
   for earlier in max(direct - tail_frames, 0)..min(direct + jitter + 1, source.size) {
     faded_db = fade_db * max(direct - jitter - earlier, 0)
-    ceiling = source[earlier].measured - faded_db - max(@loss_db - margin_db, 0)
+    spare_db = if is_mid_speech and earlier != direct { mid_speech_margin_db } else { margin_db }
+    ceiling = source[earlier].measured - faded_db - max(@loss_db - spare_db, 0)
     if level < ceiling { return true }
   }
 
