@@ -4,7 +4,7 @@ mod scene;
 
 use lesson_review::Review;
 use scene::{every, scenes, talk_s, Scene};
-use stet_talktime::ActivityKind::Conversation;
+use stet_talktime::ActivityKind::{Conversation, Questions};
 use stet_talktime::Speaker::{Student, Tutor};
 
 /// Adds a tutor who has a fan and uses push-to-talk, and whose sound all leaks to the student.
@@ -36,5 +36,45 @@ fn a_student_is_heard_over_the_tutors_fan() {
         let review = review_with_leaking_fan(scene);
         assert_eq!(review.totals.student.turns, 1, "{review}");
         assert!((4.5..=5.5).contains(&talk_s(&review, Student)), "{review}");
+    }
+}
+
+/// Adds twenty questions, each of which the student answers with a soft word.
+fn add_soft_answers(scene: &mut Scene) {
+    for asked in every(4.0, 18.0, 20) {
+        scene.speak(Tutor, asked..asked + 1.5);
+        for (start, level_db) in [(asked + 2.5, -36.0), (asked + 2.75, -40.0)] {
+            scene.student.add_vowel(start..start + 0.25, level_db, &mut scene.rng);
+        }
+    }
+}
+
+fn check_behind_gate(mut scene: Scene, student_s: f64) {
+    scene.add_hiss();
+    scene.gate(Student);
+    let review = scene.review(Questions);
+    let (tutor, student) = (&review.totals.tutor, &review.totals.student);
+    assert_eq!((student.turns, tutor.turns, tutor.hesitations), (21, 20, 0), "{review}");
+    assert!((talk_s(&review, Student) - student_s).abs() <= 0.5, "{review}");
+}
+
+#[test]
+fn soft_answers_are_heard_behind_a_gate_after_a_fluent_sentence() {
+    for mut scene in scenes(100.0) {
+        for start in every(0.25, 6.0, 16) {
+            scene.student.add_vowel(start..start + 0.25, -24.0, &mut scene.rng);
+        }
+        add_soft_answers(&mut scene);
+        check_behind_gate(scene, 14.0);
+    }
+}
+
+#[test]
+fn so_they_are_after_one_whose_gaps_the_room_fills() {
+    for mut scene in scenes(100.0) {
+        scene.speak(Student, 4.0..12.0);
+        add_soft_answers(&mut scene);
+        scene.ring(0.3);
+        check_behind_gate(scene, 18.0);
     }
 }

@@ -4,7 +4,7 @@
 // Each test file uses only some of this.
 #![allow(dead_code)]
 
-use lesson_review::synthetic::{Microphone, Rng};
+use lesson_review::synthetic::{Leak, Microphone, Rng};
 use lesson_review::{review_with_marks, Review};
 use std::ops::Range;
 use stet_talktime::Speaker::{self, Student, Tutor};
@@ -82,6 +82,13 @@ impl Scene {
         for (heard, sample) in late.zip(&self.tutor.samples) {
             *heard += sample * 10f64.powf(-loss_db / 20.0);
         }
+    }
+
+    /// Has the student's sound so far ring in a room that takes this long to fade by 60 dB.
+    pub fn ring(&mut self, reverb_s: f64) {
+        let dry = std::mem::replace(&mut self.student, Microphone::new(RATE, self.seconds));
+        let leak = Leak { delay_s: 0.0, loss_db: 0.0, reverb_s };
+        self.student.add_echo(&dry, 0.0..self.seconds, leak);
     }
 
     /// Sets each 20 ms to zeros if it's at -50 dBFS or less, as a noise gate does.
