@@ -132,3 +132,29 @@ test "a room is heard between fades as soon as it would be between plain zeros" 
     expect line.track.room.level == plain.room.level
   }
 }
+
+// A syllable rises from its dip to its top, and falls again.
+type Dip = Int where 40 <= it <= 70
+type Rise = Int where 10 <= it <= 25
+type Top = Int where 3 <= it <= 8
+data Syllable { dip: Dip, rise: Rise, top: Top }
+type Syllables = List<Syllable> where it.size <= 4
+
+fn Syllable.levels(self) -> List<Level> {
+  edge = played([(@dip, 1), (@dip + @rise / 2, 1)])
+  edge + played([(@dip + @rise, @top)]) + edge.reversed()
+}
+
+test "behind a gate, a fluent sentence costs nothing of the words after it" (
+  first: Syllable,
+  others: Syllables,
+  zeros: Zeros,
+  word: Syllables,
+) {
+  syllables = List.filled(25, [first] + others).join([]).first_items(25)
+  sentence = played([(0, 10)]) + syllables.flat_map(each => each.levels())
+  answer = played([(0, zeros)]) + word.flat_map(each => each.levels()) + played([(0, 150)])
+  for frame in judged_frames(sentence + answer)[sentence.size..] {
+    expect frame.is_audible() == (frame.measured > 0)
+  }
+}
