@@ -9,7 +9,7 @@ import ./track { Frame, quietest_voice }
 
 // A click of 50 ms can touch this many frames or quarters, and the 70 ms beside it fill at least
 // this many. Each allows for a quarter in which the meter's filter rings on.
-const click_frames = 4
+pub const click_frames = 4
 const click_quarters = 12
 const quiet_quarters = 12
 

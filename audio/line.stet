@@ -35,7 +35,7 @@ pub fn Line.add(edit self, level: Level) {
     @settled.forget()
   }
 
-  has_found = @lulls.add(level, @track.room.level)
+  has_found = @lulls.add(level, @track.room.likely_level(@lulls.levels))
   size = @lulls.levels.size
   sure = size - @unfinished()
   spec first = @lulls.first_kept()

@@ -136,13 +136,13 @@ test "a room is heard between fades as soon as it would be between plain zeros" 
 // A syllable rises from its dip to its top, and falls again.
 type Dip = Int where 40 <= it <= 70
 type Rise = Int where 10 <= it <= 25
-type Top = Int where 3 <= it <= 8
-data Syllable { dip: Dip, rise: Rise, top: Top }
+type Steps = Int where 4 <= it <= 7
+data Syllable { dip: Dip, rise: Rise, steps: Steps }
 type Syllables = List<Syllable> where it.size <= 4
 
 fn Syllable.levels(self) -> List<Level> {
-  edge = played([(@dip, 1), (@dip + @rise / 2, 1)])
-  edge + played([(@dip + @rise, @top)]) + edge.reversed()
+  edge = List<Level>.filled_by(@steps, at => @dip + @rise * at / @steps)
+  edge + [@dip + @rise] + edge.reversed()
 }
 
 test "behind a gate, a fluent sentence costs nothing of the words after it" (
@@ -157,4 +157,10 @@ test "behind a gate, a fluent sentence costs nothing of the words after it" (
   for frame in judged_frames(sentence + answer)[sentence.size..] {
     expect frame.is_audible() == (frame.measured > 0)
   }
+}
+
+test "a room that was only heard in the gaps of speech isn't audible between fading mutes" {
+  speech = List.filled(15, played([(62, 6), (68, 6), (40, 3)])).join([])
+  opening = played([(0, 200), (25, 1), (33, 1), (40, each(10, 60)), (33, 1), (25, 1), (0, 200)])
+  expect audible_runs(speech + [33, 25] + opening).last() == (210, 222)
 }

@@ -197,7 +197,7 @@ fn count_steady(levels: [Level], noise: Int) -> Int {
 }
 
 // Returns whether some of these frames in a row are all this close to the noise.
-fn holds(levels: [Level], noise: Int, frames: Size, within_db: Size) -> Bool {
+pub fn holds(levels: [Level], noise: Int, frames: Size, within_db: Size) -> Bool {
   claim if result {
     any start in 0..levels.size { lulls.holds_from(levels, start, frames, noise, within_db) }
   }

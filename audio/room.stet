@@ -1,17 +1,23 @@
 // Remembers how loud one side's room is, through mutes and dropouts of any length.
 
+import ./fluency { is_fluent }
+import ./lulls { longest_dip }
 import ./meter { Level, frames_per_second }
-import ./track { steady_frames }
+import ./noise { holds }
+import ./track { rest_frames, steady_frames }
 
 // A bare room's frames are less than this far apart, even if a dropout took half of one.
 pub const spread_db = 6
 
 // Speech doesn't stay at its quietest for this long.
-const pause_frames = frames_per_second / 2
+pub const pause_frames = frames_per_second / 2
 
 pub type Room {
   // This is 0 until a room has been heard.
   pub readonly level: Level = 0,
+  // How low the latest unbroken, fluent speech dipped, or 0 if a room has been heard since. That
+  // may have been the room, or just the ends of syllables.
+  pub readonly gaps: Level = 0,
   // The latest levels that had a signal, up to three seconds' worth.
   pub readonly signal: List<Level> = [],
 }
@@ -34,11 +40,26 @@ pub fn Room.hear(edit self, level: Level, is_unbroken: Bool) {
   if @signal.size == steady_frames { @signal.remove(0) }
   @signal.push(level)
 
-  // Unbroken speech dips to the room's level. But zeros may be a sender cutting those dips out, so
-  // among them it takes a pause to show that there's a room at all.
-  if @signal.size == steady_frames and (is_unbroken or is_resting(@signal, pause_frames)) {
-    @level = quietest(@signal)
+  // Zeros may be a sender cutting out all but speech, so among them it takes a pause to show that
+  // there's a room at all.
+  if @signal.size < steady_frames or not (is_unbroken or is_resting(@signal, pause_frames)) {
+    return
   }
+
+  lowest = quietest(@signal)
+  if @level == 0 and is_fluent(@signal, lowest) {
+    // The newest levels may be a fade into zeros.
+    if is_unbroken { @gaps = quietest(@signal[..steady_frames - longest_dip]) }
+  } else {
+    (@level, @gaps) = (lowest, 0)
+  }
+}
+
+// Returns the room's level. Until one has been heard, that's taken to be where the gaps of speech
+// were, for as long as these recent levels have a pause just there.
+pub fn Room.likely_level(self, levels: [Level]) -> Level {
+  if @gaps == 0 { return @level }
+  if [@gaps, @gaps + 1].any(noise => holds(levels, noise, rest_frames, 1)) { @gaps } else { 0 }
 }
 
 // Returns whether the room is too loud for this level to be its noise.

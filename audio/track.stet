@@ -10,7 +10,9 @@
 
 part track_rules
 
+import ./fluency { is_fluent, pauses }
 import ./meter { Level, frames_per_second }
+import ./noise { waver_db }
 import ./room { Room, is_resting }
 
 // A frame's background is final once this many frames, including itself, have been added.
@@ -20,13 +22,13 @@ pub const steady_frames = 3 * frames_per_second
 pub const kept_frames = 2 * steady_frames
 
 // A sound has to be this far above the background to be a voice.
-const voice_margin_db = 10
+pub const voice_margin_db = 10
 
 // Nothing below -60 dBFS is a voice, however clean the channel is.
 pub const quietest_voice = 30
 
 // A stretch shows its room once it has rested for this many frames, or for all of its first few.
-const rest_frames = 10
+pub const rest_frames = 10
 const first_rest_frames = 3
 
 pub data Frame {
@@ -131,7 +133,7 @@ fn Track.extend_stretch(edit self, level: Level) {
   // rose from a quieter onset may be a word, so that does wait.
   if first_rest_frames <= @stretch < steady_frames {
     levels = @frames.last_items(@stretch).map(frame => frame.level)
-    if is_resting(levels, rest_frames, @onset) { @raise_stretch(@room_now()) }
+    if is_resting(levels, rest_frames, @onset) { @raise_stretch(@quietest_below(@room.level)) }
   }
 }
 
@@ -142,21 +144,27 @@ fn Track.end_stretch(edit self) {
 
   if 0 < @stretch < steady_frames {
     // A level that's quieter than the room, and didn't rest, may only be a dip in a word.
-    level = @room_now()
+    level = @quietest_below(@room.level)
     if not @room.is_above(level) { @raise_stretch(level) }
+
+    // The gaps of fluent speech may have been the room, if this stretch has a pause like them.
+    if @room.gaps > 0 {
+      gaps = @quietest_below(@room.gaps)
+      levels = @frames.last_items(@stretch).map(frame => frame.level)
+      if pauses(levels, rest_frames, gaps + waver_db) { @raise_stretch(gaps) }
+    }
   }
 
   @stretch = 0
 }
 
-// Returns the room's remembered level, or any quieter signal from the last three seconds.
-fn Track.room_now(self) -> Level {
+// Returns a remembered level, or any quieter signal from the last three seconds.
+fn Track.quietest_below(self, remembered: Level) -> Level {
   spec recent = @frames.last_items(steady_frames)
-  claim result <= @room.level
-    and every frame in recent { frame.level == 0 or result <= frame.level }
-  claim result == @room.level or (result > 0 and any frame in recent { frame.level == result })
+  claim result <= remembered and every frame in recent { frame.level == 0 or result <= frame.level }
+  claim result == remembered or (result > 0 and any frame in recent { frame.level == result })
 
-  var level = @room.level
+  var level = remembered
   for frame in @frames.last_items(steady_frames) {
     if frame.level > 0 { level = min(level, frame.level) }
   }
@@ -187,9 +195,18 @@ fn Track.raise_background(edit self) {
     level = steady_level(@frames[first..], frame => frame.measured)
   }
 
+  if level > @room.level and @has_only_speech(first, level) { level = @room.level }
+
   prove @history[@first_kept() + first..] == @frames[first..].map(frame => frame.level)
   prove @measured[@first_kept() + first..] == @frames[first..].map(frame => frame.measured)
   raise_to(edit @frames[first..], level)
+}
+
+// Returns whether the frames from `first` on are all speech, down to this quietest level.
+fn Track.has_only_speech(self, first: Size, quietest: Level) -> Bool {
+  levels = @frames[first..].map(frame => frame.level)
+  is_gated = levels.has(0) and not pauses(levels, rest_frames, quietest + waver_db)
+  @room.level == 0 and is_gated and is_fluent(levels, quietest)
 }
 
 fn raise_to(edit frames: [Frame], level: Level) {

@@ -1,0 +1,45 @@
+// Recognizes fluent speech, whose quietest moments needn't be its room.
+//
+// Its syllables may run together, or the room may ring on between them. Either way they rise and
+// fall without coming to rest, while a noise under them would hold steady in a pause.
+
+import ./clicks { click_frames }
+import ./meter { Level, frames_per_second }
+import ./noise { waver_db }
+import ./room { pause_frames, spread_db }
+import ./track { voice_margin_db }
+
+// Returns whether these levels are fluent speech, given the quietest that has a signal.
+pub fn is_fluent(levels: [Level], quietest: Level) -> Bool {
+  // A noise that wavers more has to hold for longer, or ringing speech would pass for it.
+  levels.any(level => level >= quietest + voice_margin_db)
+    and not pauses(levels, pause_frames, quietest + waver_db)
+    and not pauses(levels, frames_per_second, quietest + spread_db - 1)
+    and has_syllable(levels)
+}
+
+// Returns whether the signal stays at or below the ceiling for this many frames, leaving out zeros.
+pub fn pauses(levels: [Level], frames: Size, ceiling: Int) -> Bool {
+  var run = 0
+  for level in levels {
+    if level == 0 { continue }
+    run = if level <= ceiling { run + 1 } else { 0 }
+    if run >= frames { return true }
+  }
+
+  false
+}
+
+// Returns whether the sound swells for longer than a click, and then falls again. Neither typing
+// nor a fan that's speeding up does that.
+fn has_syllable(levels: [Level]) -> Bool {
+  for start in 0..levels.size - click_frames {
+    end = start + click_frames + 1
+    floor = (levels[start..end].min() else 0) - waver_db
+    if dips_below(levels[..start], floor) and dips_below(levels[end..], floor) { return true }
+  }
+
+  false
+}
+
+fn dips_below(levels: [Level], floor: Int) -> Bool { levels.any(level => 0 < level < floor) }
