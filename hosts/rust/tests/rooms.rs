@@ -78,3 +78,40 @@ fn so_they_are_after_one_whose_gaps_the_room_fills() {
         check_behind_gate(scene, 18.0);
     }
 }
+
+#[test]
+fn a_student_is_heard_in_full_in_a_room_that_rings() {
+    for reverb_s in [0.6, 0.8, 1.0] {
+        for mut scene in scenes(80.0) {
+            for start in every(15.0, 5.0, 5) {
+                scene.speak(Student, start..start + 10.0);
+            }
+            scene.ring(reverb_s);
+            scene.add_hiss();
+
+            let review = scene.review(Conversation);
+            let student = &review.totals.student;
+            assert_eq!((student.turns, student.hesitations), (5, 0), "{review}");
+            assert!((48.5..=53.0).contains(&talk_s(&review, Student)), "{review}");
+        }
+    }
+}
+
+#[test]
+fn a_fan_that_starts_there_is_noise_even_if_they_type() {
+    for is_typing in [false, true] {
+        for mut scene in scenes(60.0) {
+            scene.speak(Student, 5.0..15.0);
+            scene.ring(0.8);
+            scene.add_hiss();
+            scene.add_noise(Student, 20.0..60.0, -38.0);
+            if is_typing {
+                scene.type_unevenly(Student, 18.0..58.0, 0.05, -20.0);
+            }
+
+            let review = scene.review(Conversation);
+            assert_eq!(review.totals.student.turns, 1, "{review}");
+            assert!((9.5..=10.7).contains(&talk_s(&review, Student)), "{review}");
+        }
+    }
+}
