@@ -164,3 +164,13 @@ test "a room that was only heard in the gaps of speech isn't audible between fad
   opening = played([(0, 200), (25, 1), (33, 1), (40, each(10, 60)), (33, 1), (25, 1), (0, 200)])
   expect audible_runs(speech + [33, 25] + opening).last() == (210, 222)
 }
+
+test "over a room that has been heard, all of fluent speech is audible, however high its dips" (
+  first: Syllable,
+  others: Syllables,
+) {
+  syllables = List.filled(40, [first] + others).join([]).first_items(40)
+  speech = syllables.flat_map(each => each.levels())
+  bare_room = played([(30, 150)])
+  expect audible_runs(bare_room + speech + bare_room) == [(150, 150 + speech.size)]
+}
