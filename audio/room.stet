@@ -47,11 +47,11 @@ pub fn Room.hear(edit self, level: Level, is_unbroken: Bool) {
   }
 
   lowest = quietest(@signal)
-  if @level == 0 and is_fluent(@signal, lowest) {
-    // The newest levels may be a fade into zeros.
-    if is_unbroken { @gaps = quietest(@signal[..steady_frames - longest_dip]) }
-  } else {
+  if lowest <= @level or not is_fluent(@signal, lowest) {
     (@level, @gaps) = (lowest, 0)
+  } else if @level == 0 and is_unbroken {
+    // The newest levels may be a fade into zeros.
+    @gaps = quietest(@signal[..steady_frames - longest_dip])
   }
 }
 

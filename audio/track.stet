@@ -3,10 +3,11 @@
 // A frame's background is the highest level that the channel stays at or above for some three
 // seconds around it. Speech dips to the room's level more often than that, and steady noise
 // doesn't. Since this looks ahead as well as back, a fan that starts or stops is followed from
-// that very frame.
+// that very frame. But fluent speech may never dip that far, so it's measured against the room that
+// was last heard.
 //
 // Mutes and dropouts cut the signal into stretches, which may be too brief for that. So the room's
-// level is also remembered, and is the background of such a stretch unless it's now quieter.
+// remembered level is also the background of such a stretch unless it's now quieter.
 
 part track_rules
 
@@ -206,7 +207,7 @@ fn Track.raise_background(edit self) {
 fn Track.has_only_speech(self, first: Size, quietest: Level) -> Bool {
   levels = @frames[first..].map(frame => frame.level)
   is_gated = levels.has(0) and not pauses(levels, rest_frames, quietest + waver_db)
-  @room.level == 0 and is_gated and is_fluent(levels, quietest)
+  (@room.level > 0 or is_gated) and is_fluent(levels, quietest)
 }
 
 fn raise_to(edit frames: [Frame], level: Level) {

@@ -116,12 +116,39 @@ test "once a room has been heard, just the words are audible, wherever the zeros
 type Signal = Int where 1 <= it <= 120
 type Parts = List<(Signal, Length)> where it.size <= 6
 
+// This follows the words of NOTES.md, for levels without zeros.
+fn is_fluent_speech(levels: [Level]) -> Bool {
+  low = levels.min() else 0
+  var swells = false
+  for end in 1..=levels.size {
+    for (length, db) in [(25, 3), (50, 5)] {
+      if end >= length and levels[end - length..end].all(level => level <= low + db) {
+        return false
+      }
+    }
+
+    if end < 5 { continue }
+    sides = [levels[..end - 5].min() else 120, levels[end..].min() else 120]
+    if levels[end - 5..end].all(level => sides.all(side => level > side + 3)) { swells = true }
+  }
+
+  swells and levels.any(level => level >= low + 10)
+}
+
 test "without zeros, a background is the highest level that's held for three seconds" (
   parts: Parts,
 ) {
   levels = parts.flat_map(((level, count)) => List<Level>.filled(count, level))
   width = min(150, levels.size)
-  held = List.filled_by(levels.size - width + 1, start => levels[start..start + width].min() else 0)
+  var held = List<Int>(), heard: Int? = none
+  for start in 0..=levels.size - width {
+    // Fluent speech holds no more than the room that has been heard.
+    low = levels[start..start + width].min() else 0
+    is_speech = is_fluent_speech(levels[start..start + width])
+    heard = if is_speech { heard.map(level => min(level, low)) } else { low }
+    held.push(heard else low)
+  }
+
   for at, frame in final_frames(levels) {
     expect frame.background == held[max(at - width + 1, 0)..min(at + 1, held.size)].max()
   }
