@@ -80,6 +80,18 @@ fn so_they_are_after_one_whose_gaps_the_room_fills() {
 }
 
 #[test]
+fn so_they_are_after_even_typing() {
+    for mut scene in scenes(100.0) {
+        for start in every(0.2, 0.05, 70) {
+            scene.add_noise(Student, start..start + 0.04, -35.0);
+        }
+        scene.speak(Student, 15.0..16.0);
+        add_soft_answers(&mut scene);
+        check_behind_gate(scene, 11.0);
+    }
+}
+
+#[test]
 fn a_student_is_heard_in_full_in_a_room_that_rings() {
     for reverb_s in [0.6, 0.8, 1.0] {
         for mut scene in scenes(80.0) {
