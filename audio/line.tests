@@ -174,3 +174,19 @@ test "over a room that has been heard, all of fluent speech is audible, however 
   bare_room = played([(30, 150)])
   expect audible_runs(bare_room + speech + bare_room) == [(150, 150 + speech.size)]
 }
+
+type ClickLength = Int where 1 <= it <= 4
+type ClickGap = Int where 5 <= it <= 12
+
+test "behind a gate, typing costs nothing of the words after it" (
+  level: Dip,
+  length: ClickLength,
+  gap: ClickGap,
+  word: Syllables,
+) {
+  typing = List.filled(160 / length, played([(level, length), (0, gap)])).join([])
+  answer = word.flat_map(each => each.levels()) + played([(0, 150)])
+  for frame in judged_frames(typing + answer)[typing.size..] {
+    expect frame.is_audible() == (frame.measured > 0)
+  }
+}
