@@ -22,7 +22,7 @@
 ## Other rules
 - A voice has to be 10 dB above its room's noise, and at least -60 dBFS. A level that's held for three seconds is noise, unless those are fluent speech over a room that has been heard. That never makes the room any louder.
 - Three seconds are fluent speech if they reach 10 dB above their quietest sound, have a swell of 100 ms that's over 3 dB above something before and after it, and have no pause. A pause is half a second within 3 dB of their quietest sound, or a second within 5 dB.
-- A room has been heard after three seconds of signal that aren't fluent speech. If zeros break those up, they have to end in half a second of bare room, so a sender that cuts out all but speech has no room. A room is remembered until another has been heard.
+- A room has been heard after three seconds of signal that aren't fluent speech. If zeros break those up, they have to end in half a second of bare room, so a sender that cuts out all but speech has no room. A piece of up to 80 ms doesn't count if the zeros after it last longer, since it may be a click. A room is remembered until another has been heard.
 - In a stretch of under three seconds between zeros, a voice is measured against the remembered room, or against any quieter level from the last three seconds.
 - Until a room has been heard, the gaps of unbroken, fluent speech only stand in for it in a stretch that has 200 ms of bare room. Fluent speech that has zeros, and no such 200 ms, is all heard.
 - A frame of 20 ms counts as zeros if most of its samples are, if it holds one value for over half of its length, or if it's below -90 dBFS.

@@ -18,12 +18,11 @@ pub fn is_fluent(levels: [Level], quietest: Level) -> Bool {
     and has_syllable(levels)
 }
 
-// Returns whether the signal stays at or below the ceiling for this many frames, leaving out zeros.
+// Returns whether the signal stays at or below the ceiling for this many frames in a row.
 pub fn pauses(levels: [Level], frames: Size, ceiling: Int) -> Bool {
   var run = 0
   for level in levels {
-    if level == 0 { continue }
-    run = if level <= ceiling { run + 1 } else { 0 }
+    run = if 0 < level <= ceiling { run + 1 } else { 0 }
     if run >= frames { return true }
   }
 

@@ -11,7 +11,8 @@ test "fluent speech rises by 10 dB, for longer than a click, and falls again" {
 
 test "it has no pause of half a second, or of a second if the noise wavers" {
   expect sounds_fluent([(40, 5), (60, 5), (43, 24)])
-  expect not sounds_fluent([(40, 5), (60, 5), (43, 20), (0, 3), (43, 5)])
+  expect not sounds_fluent([(40, 5), (60, 5), (43, 25)])
+  expect sounds_fluent([(40, 5), (60, 5), (43, 20), (0, 3), (43, 5)])
   expect sounds_fluent([(40, 5), (60, 5), (45, 49)])
   expect not sounds_fluent([(40, 5), (60, 5), (45, 50)])
 }

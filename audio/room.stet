@@ -55,6 +55,9 @@ pub fn Room.hear(edit self, level: Level, is_unbroken: Bool) {
   }
 }
 
+// Takes back this many of the latest levels, which turned out not to be the room's.
+pub fn Room.take_back(edit self, frames: Size) { @signal.truncate(max(@signal.size - frames, 0)) }
+
 // Returns the room's level. Until one has been heard, that's taken to be where the gaps of speech
 // were, for as long as these recent levels have a pause just there.
 pub fn Room.likely_level(self, levels: [Level]) -> Level {

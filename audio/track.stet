@@ -11,6 +11,7 @@
 
 part track_rules
 
+import ./clicks { click_frames }
 import ./fluency { is_fluent, pauses }
 import ./meter { Level, frames_per_second }
 import ./noise { waver_db }
@@ -127,6 +128,11 @@ pub fn Track.finish(edit self) {
 fn Track.extend_stretch(edit self, level: Level) {
   claim @only_raises(old self) and @stretch == old @stretch + 1
 
+  // Behind a noise gate, even typing would pass for a room that's heard in pieces.
+  if @stretch == 0 {
+    @room.take_back(last_click(@frames[..@frames.size - 1].last_items(steady_frames)))
+  }
+
   @stretch += 1
   @room.hear(level, is_unbroken: @stretch >= steady_frames)
 
@@ -136,6 +142,14 @@ fn Track.extend_stretch(edit self, level: Level) {
     levels = @frames.last_items(@stretch).map(frame => frame.level)
     if is_resting(levels, rest_frames, @onset) { @raise_stretch(@quietest_below(@room.level)) }
   }
+}
+
+// Returns the length of the last stretch, if it's as brief as a click and more zeros follow it.
+// Otherwise it returns 0.
+fn last_click(frames: [Frame]) -> Size {
+  last = frames.find_last_where(frame => frame.level > 0) else return 0
+  length = last - (frames[..last].find_last_where(frame => frame.level == 0) else -1)
+  if length <= click_frames and length < frames.size - 1 - last { length } else { 0 }
 }
 
 fn Track.end_stretch(edit self) {
