@@ -14,8 +14,9 @@ const click_quarters = 12
 const quiet_quarters = 12
 
 // A sound is timed by its loud part, since a room's noise wavers widely in 5 ms. That's what is
-// close to its peak, or less close but also clear of the room.
+// close to its peak, or within its range and also clear of the room.
 const close_db = 8
+const range_db = 25
 const clear_db = 15
 
 // A click on top of another sound sticks out by at least this much.
@@ -86,7 +87,7 @@ fn peak_of(quarters: [Quarters]) -> Level {
 
 fn is_loud(level: Level, peak: Level, background: Level) -> Bool {
   (level > peak - close_db and level >= background + spread_db)
-    or (level > peak - clear_db and level >= max(background, quietest_voice) + clear_db)
+    or (level > peak - range_db and level >= max(background, quietest_voice) + clear_db)
 }
 
 // Returns whether the loud part of the sound in these frames is brief, with none like it nearby.

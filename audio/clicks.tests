@@ -1,10 +1,11 @@
-// Each character is 5 ms. # is loud, + is soft, - is too soft to be a voice, and . is the room.
-// Returns whether the sound in the fifth frame is a click.
+// Each character is 5 ms. # is loud, = is clear, + is soft, - is too soft to be a voice, and . is
+// the room. Returns whether the sound in the fifth frame is a click.
 fn sounds_like_click(script: Str) -> Bool {
   require script.replace(" ", "").size >= 20
 
   levels: List<Level> = script.replace(" ", "").bytes.map(c => match c {
     '#' => 70
+    '=' => 48
     '+' => 42
     '-' => 37
     else => 30
@@ -22,6 +23,7 @@ test sounds_like_click {
   ".... .... .... ...# #### #### #... .... .... ...." => true
   ".... .... .... ...# #### #### ###. .... .... ...." => true
   ".... .... .... ...# #### #### #### .... .... ...." => false
+  ".... .... .... ..== #### #### ###= =... .... ...." => false
   ".... .... .... .... ++++ ++++ ++++ .... .... ...." => true
   ".... .... .... ..-- ++++ ++++ ++++ --.. .... ...." => false
   ".... .... .... .... #### ++++ ++++ ++++ ++++ ...." => false
