@@ -24,7 +24,7 @@
 - Three seconds are fluent speech if they reach 10 dB above their quietest sound, have a swell of 100 ms that's over 3 dB above something before and after it, and have no pause. A pause is half a second within 3 dB of their quietest sound, or a second within 5 dB.
 - A room has been heard after three seconds of signal that aren't fluent speech. If zeros break those up, they have to end in half a second of bare room, so a sender that cuts out all but speech has no room. A piece of up to 80 ms doesn't count if the zeros after it last longer, since it may be a click. A room is remembered until another has been heard.
 - In a stretch of under three seconds between zeros, a voice is measured against the remembered room, or against any quieter level from the last three seconds.
-- Until a room has been heard, the gaps of unbroken, fluent speech only stand in for it in a stretch that has 200 ms of bare room. Fluent speech that has zeros, and no such 200 ms, is all heard.
+- Until a room has been heard, gaps of 60 ms in unbroken, fluent speech only stand in for it in a stretch that has 200 ms of bare room. Fluent speech that has zeros, and no such 200 ms, is all heard.
 - A frame of 20 ms counts as zeros if most of its samples are, if it holds one value for over half of its length, or if it's below -90 dBFS.
 - A lull is up to 200 ms in which a side's sound falls below its room's steady noise and comes back, whether or not it reaches zeros. It counts as zeros, as does a fade of up to 100 ms on each side of zeros. A longer lull is a quieter room.
 - A lull that's cut into by a mute, or by the lesson's start or end, is still a lull. Beside zeros, one of over 100 ms is a quieter room if all that was heard with it is one soft word.

@@ -9,6 +9,9 @@ import ./noise { waver_db }
 import ./room { pause_frames, spread_db }
 import ./track { voice_margin_db }
 
+// A room that rings doesn't fade by this much in 40 ms.
+const drop_db = 15
+
 // Returns whether these levels are fluent speech, given the quietest that has a signal.
 pub fn is_fluent(levels: [Level], quietest: Level) -> Bool {
   // A noise that wavers more has to hold for longer, or ringing speech would pass for it.
@@ -24,6 +27,17 @@ pub fn pauses(levels: [Level], frames: Size, ceiling: Int) -> Bool {
   for level in levels {
     run = if 0 < level <= ceiling { run + 1 } else { 0 }
     if run >= frames { return true }
+  }
+
+  false
+}
+
+// Returns whether a voice falls straight to this level and stays there for 60 ms, as it does onto a
+// room's noise. It doesn't where syllables run together, or ring on.
+pub fn stops_at(levels: [Level], floor: Level) -> Bool {
+  for at in 0..levels.size - 4 {
+    is_voice = levels[at] >= floor + drop_db
+    if is_voice and levels[at + 2..at + 5].all(level => level <= floor + waver_db) { return true }
   }
 
   false

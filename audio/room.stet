@@ -1,6 +1,6 @@
 // Remembers how loud one side's room is, through mutes and dropouts of any length.
 
-import ./fluency { is_fluent }
+import ./fluency { is_fluent, stops_at }
 import ./lulls { longest_dip }
 import ./meter { Level, frames_per_second }
 import ./noise { holds }
@@ -15,8 +15,8 @@ pub const pause_frames = frames_per_second / 2
 pub type Room {
   // This is 0 until a room has been heard.
   pub readonly level: Level = 0,
-  // How low the latest unbroken, fluent speech dipped, or 0 if a room has been heard since. That
-  // may have been the room, or just the ends of syllables.
+  // The level in the latest gaps of unbroken, fluent speech, or 0 once a room has been heard. That
+  // may have been the room, or just a consonant.
   pub readonly gaps: Level = 0,
   // The latest levels that had a signal, up to three seconds' worth.
   pub readonly signal: List<Level> = [],
@@ -51,7 +51,8 @@ pub fn Room.hear(edit self, level: Level, is_unbroken: Bool) {
     (@level, @gaps) = (lowest, 0)
   } else if @level == 0 and is_unbroken {
     // The newest levels may be a fade into zeros.
-    @gaps = quietest(@signal[..steady_frames - longest_dip])
+    speech = @signal[..steady_frames - longest_dip]
+    if stops_at(speech, quietest(speech)) { @gaps = quietest(speech) }
   }
 }
 

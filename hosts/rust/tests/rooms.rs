@@ -80,6 +80,21 @@ fn so_they_are_after_one_whose_gaps_the_room_fills() {
 }
 
 #[test]
+fn none_is_lost_though_the_room_rings_for_a_second() {
+    for seed in 0..20 {
+        let mut scene = Scene::new(100.0, seed);
+        scene.student.add_speech(4.0..12.0, -24.0, &mut scene.rng);
+        add_soft_answers(&mut scene);
+        scene.ring(1.0);
+        scene.add_hiss();
+        scene.gate(Student);
+
+        let review = scene.review(Questions);
+        assert_eq!(review.totals.student.replies, 20, "{review}");
+    }
+}
+
+#[test]
 fn so_they_are_after_even_typing() {
     for mut scene in scenes(100.0) {
         for start in every(0.2, 0.05, 70) {
