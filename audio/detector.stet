@@ -65,13 +65,9 @@ fn Side.has_own_voice(self, other: Side, at: Size) -> Bool {
   // which may ring for as long as a syllable, and for a brief peak above an echo.
   follows = @runs_into_voice(other, at, step: -1)
   precedes = @runs_into_voice(other, at, step: 1)
-  (follows or precedes)
-    and not leak.explains(
-      frames[at].level,
-      other.without_clicks(),
-      at,
-      is_mid_speech: follows and precedes,
-    )
+  if not (follows or precedes) { return false }
+  source = other.without_clicks()
+  not leak.explains(frames[at].level, source, at, is_mid_speech: follows and precedes)
 }
 
 // Returns whether the sound in this frame goes on, backward or forward, to a clear voice that's
@@ -114,20 +110,23 @@ fn Side.sounds_of(self, other: Side, source: [Frame], at: Size) -> List<Sound> {
   sounds
 }
 
-// The frame that's judged next is at `at` in the tracks, and is frame `now` of the lesson.
-fn Side.measure_echo(edit self, other: Side, at: Size, now: Size) {
+// The frame that's judged next is at `at` in the tracks, and is frame `now` of the lesson. The
+// source and target are the other side's frames and this side's, without their clicks.
+fn Side.measure_echo(
+  edit self,
+  other: Side,
+  source: [Frame],
+  target: [Frame],
+  at: Size,
+  now: Size,
+) {
   // One word that's said back never shows an echo, or changes one. It takes three in a row, or a
   // sound that's heard while the other side is still speaking.
   claim if @echo is some(leak) and leak != old @echo {
     repeats.shows(@repeats.said, leak, now)
-      or echo.is_heard_during(
-        (old self).sounds_of(other, other.without_clicks(), at),
-        (old self).without_clicks(),
-        leak.delay,
-      )
+      or echo.is_heard_during((old self).sounds_of(other, source, at), target, leak.delay)
   }
 
-  (source, target) = (other.without_clicks(), @without_clicks())
   sounds = @sounds_of(other, source, at)
   @repeats.follow(words_of(sounds), @echo, source, target, at, now)
   if @repeats.take_shown(now) is some(late) { @echo = late }
@@ -204,8 +203,9 @@ fn Detector.judge_next(edit self) -> Voices {
 
   at = @tutor.line.track.frames.size - @waiting
   if @judged % fit_interval == 0 {
-    @tutor.measure_echo(@student, at, @judged)
-    @student.measure_echo(@tutor, at, @judged)
+    (tutor, student) = (@tutor.without_clicks(), @student.without_clicks())
+    @tutor.measure_echo(@student, student, tutor, at, @judged)
+    @student.measure_echo(@tutor, tutor, student, at, @judged)
   }
 
   proof @tutor.line.keeps_speech(@judged, true)

@@ -12,8 +12,13 @@ import ./track { voice_margin_db }
 // A room that rings doesn't fade by this much in 40 ms.
 const drop_db = 15
 
-// Returns whether these levels are fluent speech, given the quietest that has a signal.
-pub fn is_fluent(levels: [Level], quietest: Level) -> Bool {
+// Returns whether these levels are fluent speech.
+pub fn is_fluent(levels: [Level]) -> Bool {
+  var quietest: Level = 120
+  for level in levels {
+    quietest = min(quietest, if level == 0 { 120 } else { level })
+  }
+
   // A noise that wavers more has to hold for longer, or ringing speech would pass for it.
   levels.any(level => level >= quietest + voice_margin_db)
     and not pauses(levels, pause_frames, quietest + waver_db)

@@ -1,5 +1,5 @@
 fn sounds_fluent(parts: [(Level, Size)]) -> Bool {
-  is_fluent(parts.flat_map(((level, count)) => List.filled(count, level)), 40)
+  is_fluent(parts.flat_map(((level, count)) => List.filled(count, level)))
 }
 
 test "fluent speech rises by 10 dB, for longer than a click, and falls again" {

@@ -47,7 +47,7 @@ pub fn Room.hear(edit self, level: Level, is_unbroken: Bool) {
   }
 
   lowest = quietest(@signal)
-  if lowest <= @level or not is_fluent(@signal, lowest) {
+  if lowest <= @level or not is_fluent(@signal) {
     (@level, @gaps) = (lowest, 0)
   } else if @level == 0 and is_unbroken {
     // The newest levels may be a fade into zeros.

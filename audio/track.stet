@@ -220,8 +220,10 @@ fn Track.raise_background(edit self) {
 // Returns whether the frames from `first` on are all speech, down to this quietest level.
 fn Track.has_only_speech(self, first: Size, quietest: Level) -> Bool {
   levels = @frames[first..].map(frame => frame.level)
-  is_gated = levels.has(0) and not pauses(levels, rest_frames, quietest + waver_db)
-  (@room.level > 0 or is_gated) and is_fluent(levels, quietest)
+  if @room.level > 0 { return is_fluent(levels) }
+
+  // With no room to go by, its dips may be noise unless the sender cuts out the gaps.
+  levels.has(0) and not pauses(levels, rest_frames, quietest + waver_db) and is_fluent(levels)
 }
 
 fn raise_to(edit frames: [Frame], level: Level) {
