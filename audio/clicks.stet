@@ -22,9 +22,26 @@ const clear_db = 15
 // A click on top of another sound sticks out by at least this much.
 const peak_db = 3
 
+// Returns whether frame `at` is one of at most four audible frames in a row.
+pub spec fn is_brief(frames: [Frame], at: Int) -> Bool {
+  not is_quiet(frames, at) and any before in at - 4..at {
+    any after in at + 1..=before + 5 { is_quiet(frames, before) and is_quiet(frames, after) }
+  }
+}
+
+spec fn is_quiet(frames: [Frame], at: Int) -> Bool {
+  not (frames.get(at) is some(frame) and frame.is_audible())
+}
+
 // Returns the frames with each click muted, so that it says nothing about an echo. Whoever made one
 // may have made more on top of other sounds, so any brief peak in those is then marked.
 pub fn without_clicks(frames: [Frame], quarters: [Quarters]) -> List<Frame> {
+  claim result.size == frames.size
+  claim every at, frame in result {
+    Frame { ..frame, may_be_click: frames[at].may_be_click } == frames[at]
+      or (frame.level == 0 and frame.measured == 0 and is_brief(frames, at))
+  }
+
   var left = copy frames, is_typing = false
   for at, frame in frames {
     if frame.is_audible() and is_click(frames, quarters, at, (_, _) => false) {

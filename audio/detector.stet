@@ -27,8 +27,13 @@ type Side {
   echo: Echo? = none,
   repeats: Repeats = Repeats.new(),
 }
+  // No more than six seconds are kept.
+  claim @quarters.size <= 6000 / frame_ms
 
 fn Side.add(edit self, loudness: Loudness) {
+  proved require @line.is_valid()
+  claim @line.is_valid() and @line.track.measured == old @line.track.measured + [loudness.level]
+
   @line.add(loudness.level)
   if @quarters.size == kept_frames { @quarters.remove(0) }
   @quarters.push(loudness.quarters)
@@ -47,6 +52,12 @@ fn Side.has_own_sound(self, other: Side, at: Size) -> Bool {
 
 // Returns whether the frame has a sound that's no echo, and no click on top of one either.
 fn Side.has_clear_voice(self, other: Side, at: Size) -> Bool {
+  claim if result {
+    @has_own_sound(other, at)
+  } else {
+    not @has_own_sound(other, at) or is_brief(@line.track.frames, other.line.track.frames, at)
+  }
+
   if not @has_own_sound(other, at) { return false }
   frames = @line.track.frames[..]
   not is_click(frames, @quarters, at, (level, near) => @may_be_echo(other, level, near))
@@ -84,14 +95,13 @@ fn Side.runs_into_voice(self, other: Side, at: Size, step: Int) -> Bool {
   false
 }
 
-// Returns whether frame `at` of the lesson is what this side's known echo predicts.
+// Returns whether frame `at` of the lesson is what this side's known echo predicts, of a sound
+// that's too long to be a click.
 spec fn Side.is_echo(self, other: Side, at: Int) -> Bool {
+  (source, kept_at) = (other.line.track.frames, at - @line.track.first_kept())
   @echo is some(leak)
-    and leak.predicts(
-      @line.track.frame(at).level,
-      other.line.track.frames,
-      at - @line.track.first_kept(),
-    )
+    and leak.predicts(@line.track.frame(at).level, source, kept_at)
+    and not clicks.is_brief(source, kept_at - leak.delay)
 }
 
 // Only the other's own voice is compared with this channel. When both sides leak, the rest of what
@@ -150,11 +160,32 @@ spec fn Detector.allows(self, voices: Voices, at: Int, is_over: Bool) -> Bool {
 }
 
 // Nobody is credited with their room's noise. A sound that stands out is always heard, unless the
-// other side was louder between 1.5 seconds before it and 40 ms after.
+// other side was just louder, or it's as brief as a click.
 spec fn is_fair(is_voice: Bool, own: Line, other: Track, at: Int, is_over: Bool) -> Bool {
   if is_voice { return not own.track.is_noise(at) }
-  not own.stands_out(at, is_over) or any near in 0..other.measured.size {
-    at - 75 <= near <= at + 2 and other.measured[near] > (own.track.measured.get(at) else 0)
+  not own.stands_out(at, is_over)
+    or is_outdone(own.track, other, at)
+    or is_brief(own.track.frames, other.frames, at - own.track.first_kept())
+}
+
+// Returns whether the other side was louder between 1.5 seconds before frame `at` and 40 ms after.
+spec fn is_outdone(own: Track, other: Track, at: Int) -> Bool {
+  any near in 0..other.measured.size {
+    at - 75 <= near <= at + 2 and other.measured[near] > (own.measured.get(at) else 0)
+  }
+}
+
+// Returns whether frame `at` is one of at most four between two that are quiet or may be an echo.
+spec fn is_brief(own: [Frame], other: [Frame], at: Int) -> Bool {
+  any before in at - 4..at {
+    any after in at + 1..=before + 5 { is_gap(own, other, before) and is_gap(own, other, after) }
+  }
+}
+
+spec fn is_gap(own: [Frame], other: [Frame], at: Int) -> Bool {
+  frame = own.get(at) else return true
+  not frame.is_audible() or any near in 0..other.size {
+    at - 75 <= near <= at + 2 and other[near].measured > frame.level
   }
 }
 

@@ -12,10 +12,46 @@ import ./track { voice_margin_db }
 // A room that rings doesn't fade by this much in 40 ms.
 const drop_db = 15
 
+// Returns whether these levels range over 10 dB, have a syllable and never pause. The numbers are
+// those in NOTES.md, and not the code's constants, so that a slip in one of those is caught.
+pub spec fn is_speech(levels: [Level]) -> Bool {
+  opaque
+  any low in levels {
+    low > 0
+      and (every level in levels { level == 0 or level >= low })
+      and (any level in levels { level >= low + 10 })
+      and not has_pause(levels, 25, low + 3)
+      and not has_pause(levels, 50, low + 5)
+      and any start in 0..levels.size { swells_at(levels, start) }
+  }
+}
+
+pub spec fn has_pause(levels: [Level], frames: Int, ceiling: Int) -> Bool {
+  any start in 0..levels.size { pauses_at(levels, start, frames, ceiling) }
+}
+
+spec fn pauses_at(levels: [Level], start: Int, frames: Int, ceiling: Int) -> Bool {
+  0 <= start <= levels.size - frames
+    and every at in start..start + frames { 0 < levels[at] <= ceiling }
+}
+
+// Returns whether the 100 ms from `start` are over 3 dB above an earlier signal and a later one.
+spec fn swells_at(levels: [Level], start: Int) -> Bool {
+  if start < 0 or start + 5 > levels.size { return false }
+  floor = (levels[start..start + 5].min() else 0) - 3
+  (any level in levels[..start] { 0 < level < floor })
+    and any level in levels[start + 5..] { 0 < level < floor }
+}
+
 // Returns whether these levels are fluent speech.
 pub fn is_fluent(levels: [Level]) -> Bool {
+  claim result == is_speech(levels)
+
   var quietest: Level = 120
-  for level in levels {
+  for at, level in levels {
+    invariant every each in levels[..at] { each == 0 or each >= quietest }
+    invariant quietest == 120 or (quietest > 0 and levels[..at].has(quietest))
+
     quietest = min(quietest, if level == 0 { 120 } else { level })
   }
 
@@ -28,9 +64,18 @@ pub fn is_fluent(levels: [Level]) -> Bool {
 
 // Returns whether the signal stays at or below the ceiling for this many frames in a row.
 pub fn pauses(levels: [Level], frames: Size, ceiling: Int) -> Bool {
+  claim if frames > 0 { result == has_pause(levels, frames, ceiling) }
+
   var run = 0
-  for level in levels {
+  for at, level in levels {
+    invariant 0 <= run <= at and every near in at - run..at { 0 < levels[near] <= ceiling }
+    invariant run == at or not (0 < levels[at - run - 1] <= ceiling)
+    invariant if frames > 0 {
+      every start in 0..=at - frames { not pauses_at(levels, start, frames, ceiling) }
+    }
+
     run = if 0 < level <= ceiling { run + 1 } else { 0 }
+    prove if run >= frames { pauses_at(levels, at + 1 - frames, frames, ceiling) }
     if run >= frames { return true }
   }
 
@@ -51,9 +96,15 @@ pub fn stops_at(levels: [Level], floor: Level) -> Bool {
 // Returns whether the sound swells for longer than a click, and then falls again. Neither typing
 // nor a fan that's speeding up does that.
 fn has_syllable(levels: [Level]) -> Bool {
+  claim result == any start in 0..levels.size { swells_at(levels, start) }
+
   for start in 0..levels.size - click_frames {
+    invariant every earlier in 0..start { not swells_at(levels, earlier) }
+
     end = start + click_frames + 1
     floor = (levels[start..end].min() else 0) - waver_db
+    prove swells_at(levels, start)
+      == (dips_below(levels[..start], floor) and dips_below(levels[end..], floor))
     if dips_below(levels[..start], floor) and dips_below(levels[end..], floor) { return true }
   }
 

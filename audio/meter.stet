@@ -93,6 +93,7 @@ pub type Meter {
   frame: Frame = Frame {},
 }
   claim @frames * @sample_rate <= @received * frames_per_second < (@frames + 1) * @sample_rate
+  claim 4 * @received * frames_per_second < (4 * @frames + @frame.quarter + 1) * @sample_rate
 
 pub fn Meter.new(sample_rate: SampleRate) -> Meter {
   Meter { sample_rate, filters: [HighPass.new(sample_rate); 2] }

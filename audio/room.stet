@@ -33,7 +33,13 @@ pub fn Room.hear(edit self, level: Level, is_unbroken: Bool) {
 
   // The room is only ever replaced by the quietest of the latest three seconds of signal.
   claim @level == old @level or (@signal.size == 150 and @level == @signal.min())
-  claim if is_unbroken and @signal.size == 150 { @level == @signal.min() }
+
+  // Fluent speech never shows a room, or a louder one. Any other three seconds without zeros do.
+  claim if fluency.is_speech(@signal) {
+    @level <= old @level
+  } else if is_unbroken and @signal.size == 150 {
+    @level == @signal.min()
+  }
 
   // A quieter room needs three seconds of its own, so that a lull doesn't replace the one we know.
   if @is_above(level) and not @signal.any(earlier => @is_above(earlier)) { @signal.clear() }

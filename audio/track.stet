@@ -12,7 +12,7 @@
 part track_rules
 
 import ./clicks { click_frames }
-import ./fluency { is_fluent, pauses }
+import ./fluency { is_fluent, is_speech, pauses }
 import ./meter { Level, frames_per_second }
 import ./noise { waver_db }
 import ./room { Room, is_resting }
@@ -80,14 +80,19 @@ pub fn Track.add(edit self, measured: Level, is_lull: Bool = false) {
   claim @history == old @history + [if is_lull { 0 } else { measured }]
   claim @frames.size == min(old @frames.size + 1, kept_frames)
 
-  // Zeros leave the room as it was, and after three seconds without any it has been heard.
+  // Zeros leave the room as it was.
   claim if measured == 0 or is_lull {
     @stretch == 0 and identical(@room, old @room)
   } else {
     @stretch == old @stretch + 1
   }
 
-  claim if @stretch >= 150 { @room.level > 0 }
+  // After three seconds without any it has been heard, but fluent speech never makes it louder.
+  claim if is_speech(@room.signal) {
+    @room.level <= old @room.level
+  } else if @stretch >= 150 {
+    @room.level > 0
+  }
 
   if measured == 0 or @onset == 0 {
     @onset = measured
@@ -101,9 +106,34 @@ pub fn Track.add(edit self, measured: Level, is_lull: Bool = false) {
   @frames.push(Frame { level, measured, is_muted: level == 0 and @room.level > 0 })
   @measured = proof_only(@measured + [measured])
   @history = proof_only(@history + [level])
+  prove every start in 0..@history.size - 150 {
+    @history[start..start + 150] == (old @history)[start..start + 150]
+  }
+
+  prove every start in 0..@history.size - 150 {
+    every at in start..@history.size {
+      if @is_held(at, start) { (old self).is_held(at, start) }
+    }
+  }
+
   if level > 0 { @extend_stretch(level) }
   @rooms = proof_only(@rooms + [@room.level])
+  prove every start in 0..@history.size - 150 {
+    every at in @first_kept()..@history.size {
+      if @is_held(at, start) { not @frame(at).is_audible() }
+    }
+  }
+
   if @frames.size >= steady_frames { @raise_background() }
+  prove if @stretch >= 150 {
+    every at in @history.size - 150..@history.size {
+      every floor in 1..=120 {
+        if @is_known_room(at, floor) {
+          floor <= @room.level and is_steady(@history, at, @history.size - 150)
+        }
+      }
+    }
+  }
 }
 
 // Lets go of all but the last three seconds, which are all that further frames depend on.
@@ -198,7 +228,17 @@ fn Track.raise_background(edit self) {
   claim if @history.size >= 150 {
     start = @history.size - 150
     every at in start..@history.size {
-      if @is_held(at, start) { not @frame(at).is_audible() }
+      (if @is_held(at, start) { not @frame(at).is_audible() })
+        and if is_steady(@history, at, start) and @frame(at).is_audible() {
+          @frame(at).background >= @room.level
+        }
+    }
+  }
+
+  // Fluent speech is measured against the room that has been heard, and not against itself.
+  claim if @room.level > 0 and is_speech(@history.last_items(150)) {
+    every at, frame in @frames {
+      frame.background <= max((old @frames)[at].background, @room.level)
     }
   }
 
@@ -210,10 +250,13 @@ fn Track.raise_background(edit self) {
     level = steady_level(@frames[first..], frame => frame.measured)
   }
 
-  if level > @room.level and @has_only_speech(first, level) { level = @room.level }
-
   prove @history[@first_kept() + first..] == @frames[first..].map(frame => frame.level)
   prove @measured[@first_kept() + first..] == @frames[first..].map(frame => frame.measured)
+  if level > @room.level and @has_only_speech(first, level) {
+    prove is_speech(@history[max(@history.size - 150, 0)..@history.size])
+    level = @room.level
+  }
+
   raise_to(edit @frames[first..], level)
 }
 

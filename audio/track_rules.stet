@@ -12,9 +12,12 @@ pub spec fn is_steady(levels: [Level], at: Int, start: Int) -> Bool {
     and every near in start..end { levels[near] == 0 or levels[at] < levels[near] + 10 }
 }
 
-// Returns whether frame `at` is steady, either as it was measured or with zeros for the lulls.
+// Returns whether frame `at` is steady, either as it was measured or with zeros for the lulls, in
+// three seconds that aren't fluent speech.
 pub spec fn Track.is_held(self, at: Int, start: Int) -> Bool {
-  is_steady(@measured, at, start) or is_steady(@history, at, start)
+  (is_steady(@measured, at, start) or is_steady(@history, at, start))
+    and start + 150 <= @history.size
+    and not is_speech(@history[start..start + 150])
 }
 
 // Returns whether frame `at` is less than 10 dB above a floor that no signal within three seconds
