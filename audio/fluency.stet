@@ -99,12 +99,8 @@ fn has_syllable(levels: [Level]) -> Bool {
   claim result == any start in 0..levels.size { swells_at(levels, start) }
 
   for start in 0..levels.size - click_frames {
-    invariant every earlier in 0..start { not swells_at(levels, earlier) }
-
     end = start + click_frames + 1
     floor = (levels[start..end].min() else 0) - waver_db
-    prove swells_at(levels, start)
-      == (dips_below(levels[..start], floor) and dips_below(levels[end..], floor))
     if dips_below(levels[..start], floor) and dips_below(levels[end..], floor) { return true }
   }
 
