@@ -1,7 +1,8 @@
 # Notes
 
 ## Open questions
-1. May a time on the card leave its nearest second, so that the card adds up? The ticket prefers the nearest and doesn't mention sums, but rules 1 and 8 always hold, and 10.4 + 10.3 + 9.3 = 30 would be shown as 10 + 10 + 9 = 30. For now the sums come first, and that row is 11 + 10 + 9 = 30.
+1. May someone be credited with a known echo while they seem to be talking through it? The ticket's case 8 asks for 4.5 of the student's 5 s with any voices. In about one drawn lesson in 130 they get 4.2 to 4.5, because they're hardly louder than the echo of the tutor's remark. For now rule 5 comes first.
+2. May three seconds that vary by less than 10 dB be speech? In case 5's room of 1 s, speech is that even in about one drawn lesson in 1,000, which then gets 48 s in place of 48.5 or more. For now they're noise, so that a throbbing fan still is.
 
 ## Rules that always hold
 1. Tutor-only, student-only, shared and silent time add up exactly to the lesson's length, on the card too.
@@ -32,7 +33,6 @@
 - Lulls and fades count as zeros before a room has been heard too, once its noise has been steady for about half a second. A room that would be heard between plain zeros is heard between them.
 - A louder sound that only dips as far as the known room is speech, unless it's steady for three seconds and no more than 18 dB above that room. Then it's a fan with lulls. The known room is the level that the side last held in a pause, so a room that has only been heard in the gaps of speech isn't known.
 - A dip of up to 3 dB is the noise's own wavering, and not a lull. Within three seconds after a longer lull, a dip to that level isn't one yet.
-- An echo that's as loud as its source counts as speech.
 - A word, in README.md's rule for late sounds, is speech with no gap of over 240 ms. It has come back if a quieter sound with much the same rise and fall begins out of quiet, at most a second after the word began. A word that doesn't come back breaks the row, however long the pauses are.
 - The third word's copy is still its speaker's own, since it began before the echo was known. The echo is as loud as the middle one of the three.
 - A copy that begins during the speaker's next word begins while they're still speaking, if that word comes back too.
@@ -51,14 +51,13 @@
 - A turn that cuts in during a break is a reply, since it had no wait. It adds no delay, and counts in the activity where it begins.
 - Murmurs count as talk time, so "mm-hm" over the other's voice is shared time. Their length is also reported by itself.
 - Speech that's longer than a murmur takes the turn, unless the other person talks on at least to its end. Then it's an interjection, which counts as a turn and has no reply delay.
-- A turn is returned once it's known to be over, so an interjection comes before the turn around it. Each speaker's totals only cover turns that have been returned.
+- A turn is returned once it's known to be over, and any sound that began before then has ended, so an interjection comes before the turn around it. Each speaker's totals only cover turns that have been returned.
 - A reply's delay runs from the end of the other's turn to the reply's first sound, however long that is. It's negative if they overlap, and then adds nothing to the total delay.
 - A pause is a hesitation even if the listener murmurs during it, and a murmur doesn't make the longest pause any longer.
 - A turn, hesitation or murmur counts whole in the activity where it begins, once its turn has been returned. A reply and its delay count with their turn.
 - A mark is refused if the lesson has finished, else if it's over two seconds behind the audio from both sides, else if it starts before the latest mark. One with the latest mark's start replaces it, as one at 0 does the unnamed conversation that every lesson begins with.
-- One side may run ahead without limit. A loudness number is kept for each 20 ms of its lead, until the other catches up or the lesson is finished.
+- One side may run ahead without limit. Five loudness numbers are kept for each 20 ms of its lead, until the other catches up or the lesson is finished.
 - A lesson whose sides end at different points is refused a finish, unless the caller asks to end at the shorter.
 - A finished lesson refuses more audio, marks and a second finish, but still gives its totals, card and activities, including any that it never reached.
 - The card's times are settled one by one. Each gets its nearest second, with a half going up, unless the card could then no longer add up. The lesson's length comes first, then the rest of its row, the teaching's row, and the activities' times all together. Within each of those, times that are closer to a whole second come first, and ties go in the card's order.
-- Each card is rounded afresh, so a time may differ by a second from an earlier card's, even in an activity that's over.
 - On the card, the small caller prints a name's line breaks and other control characters as spaces, so that each row keeps to one line.

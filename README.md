@@ -72,7 +72,7 @@ fn main() -> Result<(), Box<dyn std::error::Error>> {
     let mut turns = Vec::new();
 
     // Push each side's samples as they arrive, in chunks of any size. Each call returns the turns
-    // that have just ended, and the totals so far.
+    // that it has found to be over, and the totals so far.
     turns.extend(lesson.push(Speaker::Tutor, &[0; 960])?.turns);
     turns.extend(lesson.push(Speaker::Student, &[0; 400])?.turns);
     turns.extend(lesson.push(Speaker::Student, &[0; 560])?.turns);
@@ -86,8 +86,11 @@ fn main() -> Result<(), Box<dyn std::error::Error>> {
 
 - Both sides use one sample rate, from 8 to 384 kHz, and start at the same moment. For a mute or a gap that you know was silent, push zeros, and not comfort noise. A room that has been heard for three seconds is remembered through them, so its noise isn't speech when it comes back, even if the sender fades out and in around them.
 - Push a bad line's audio as it is. A lull, in which the sound falls below its room's noise for up to 200 ms, counts as zeros, as does a fade of up to 100 ms beside zeros.
+- A click is a sound of up to 50 ms, with at least 70 ms of bare room or zeros on each side. It's never talk, a murmur or a turn, and has no part in recognizing an echo. A sound of 100 ms or more isn't a click.
+- Fluent speech is measured against the room that was heard before it, so it's heard in a room that rings for up to a second. It's never remembered as a room, even behind a noise gate.
+- A known echo is discounted, whether it's of the other person's voice or of their room's noise.
 - A sound that begins only after the other person's word has ended is its speaker's own, unless an echo that's already known accounts for it. Such sounds show a new echo, or change a known one, only once three words in a row have come back at the same delay, within 40 ms. That goes for both people, in every activity.
-- Results wait for the slower side, and trail it by about 3.3 seconds. `shortfall` says who's behind.
+- Results wait for the slower side. The time totals trail it by about 3.3 seconds, and turns by more. `shortfall` says who's behind.
 - `finish` is refused while one side is short. Push the rest, or call `finish_at_shorter` to end the lesson where that side's audio does.
 
 | Setting | Default | Meaning |
@@ -98,7 +101,7 @@ fn main() -> Result<(), Box<dyn std::error::Error>> {
 
 A gap of up to 240 ms is never a pause, whatever the settings.
 
-Samples aren't stored. Each 20 ms becomes one loudness number, and the last six seconds of those are kept, along with three seconds' worth from before a mute, and any that are waiting for the other side. Each activity's mark and totals are kept too. An hour at 48 kHz takes about 5 seconds to process, in about 3 MB.
+Samples aren't stored. Each 20 ms becomes five loudness numbers, for the whole and its quarters, and the last six seconds of those are kept, along with three seconds' worth from before a mute, and any that are waiting for the other side. Each activity's mark and totals are kept too. An hour at 48 kHz takes about 5 seconds to process, in about 3 MB.
 
 ## Activities
 
@@ -156,7 +159,8 @@ fn main() -> Result<(), Box<dyn std::error::Error>> {
 - The card has a row for each activity, with its name and kind, one for the teaching and one for the lesson. Each gives `length_s`, `tutor_only_s`, `student_only_s`, `shared_s` and `silent_s`.
 - `card` can be called at any time, and covers just what the totals do. It changes nothing.
 - The card adds up across and down, as the totals do, and each time is less than a second from the exact one.
-- Each time is the nearest second, with a half going up, unless the card then wouldn't add up. Above, activities of 18.75, 8.75 and 12.5 seconds have to make 40, so Verbs gets 0:12. NOTES.md says which times give way.
+- Each time is the nearest second, with a half going up, unless the card then wouldn't add up. Above, activities of 18.75, 8.75 and 12.5 seconds have to make 40, so Verbs gets 0:12. NOTES.md says which times give way. Two equal times can therefore differ by a second on the card.
+- Each card is rounded afresh, so a finished activity's row can move by a second on a later card.
 
 ## What's proved
 
@@ -190,44 +194,61 @@ The proofs cover calls that return. Indexes and arithmetic are checked at run ti
 - Whatever is listed as a murmur was the listener's, and was brief.
 - By the finish, every utterance is inside one of its speaker's turns or is listed as a murmur. Each person's `speech_ms` and murmurs add up exactly to their time alone plus the shared time, which is the length of their utterances.
 
-**Voices.** These are about whether a frame, which is 20 ms of one side's audio, is taken for a voice, given how loud each frame is. Measuring that loudness is only tested, as is passing each side's loudness, room and decisions from one step to the next. So is finding every lull and fade. Those that were found count as zeros here.
+**Voices.** These are about whether a frame, which is 20 ms of one side's audio, is taken for a voice, given how loud each frame is. Measuring that loudness is only tested, as is passing each side's loudness, room and decisions from one step to the next. So is finding every lull and fade. Those that were found count as zeros here. Three seconds are fluent speech if they range over 10 dB, swell and fall like a syllable, and never pause near their quietest. NOTES.md has the numbers.
 
-- Steady noise isn't a voice. A frame is never one if it's less than 10 dB above the quietest sound of some three seconds around it, even if a third of them are zeros. That also holds with the lulls left as they were.
-- A room has been heard after three seconds without zeros, and is never forgotten, unless some of those seconds turn out to have been a lull.
-- Zeros don't make that room's noise a voice, wherever they fall. A frame is never one if it's less than 10 dB above the quietest sound within three seconds of it, provided that the remembered room stays at that level or less than 6 dB above it. So a side that only ever sends zeros, and noise that varies by less than 6 dB, has no voice once its room has been heard.
-- A sound that stands out is heard, unless the other side was just louder. A frame of at least -60 dBFS is always a voice if it's between two moments of sound that are 10 dB quieter and at most three seconds apart, and none of the three could be a lull. But if the other side was louder between 1.5 seconds before and 40 ms after, it may be taken for an echo. So hearing a quieter person's quick reply, or their speech over the other's, is only tested.
+- Steady noise isn't a voice. A frame is never one if it's less than 10 dB above the quietest sound of some three seconds around it, even if a third of them are zeros, unless they're fluent speech. That also holds with the lulls left as they were.
+- A room has been heard after three seconds without zeros that aren't fluent speech, and is never forgotten, unless some of those seconds turn out to have been a lull.
+- Fluent speech never makes the remembered room louder, or shows one where none was heard. Over a room that has been heard, it never raises the level that a voice is measured against above that room's. That speech in a ringing room or behind a gate is fluent in this sense is only tested, as is hearing the words after it.
+- Zeros don't make a remembered room's noise a voice, wherever they fall. A frame is never one if it's less than 10 dB above the quietest sound within three seconds of it, provided that the remembered room stays at that level or less than 6 dB above it. So a side that only ever sends zeros, and noise that varies by less than 6 dB, has no voice once its room has been heard.
+- A sound that stands out is heard, unless it's very brief or the other side was just louder. A frame of at least -60 dBFS is always a voice if it's between two moments of sound that are 10 dB quieter and at most three seconds apart, and none of the three could be a lull. But if the other side was louder between 1.5 seconds before and 40 ms after, it may be taken for an echo. So hearing a quieter person's quick reply, or their speech over the other's voice or loud room, is only tested. And a sound of at most four frames, between quiet or what may be an echo, may be taken for a click. Telling clicks from syllables as brief as that is only tested, and so is the rule that clicks are never talk.
 - Only a brief dip below a room's noise is taken for a lull or a fade. It has to be below the remembered room, or over 3 dB below a level that was steady for at least 300 ms of some three seconds around it. And in those seconds the sound never stays that low for over eleven frames, which is as many as 200 ms can touch.
 - Gaps in uneven speech aren't lulls if they only come down to the known room, which is the level that the side last held in a pause. Three seconds count as such speech if they never go over 3 dB below that room, and any louder level that they hold is at least 6 dB above it. The sound also has to rise over 4 dB above the held level, or fall right to the room from over 18 dB above. Telling other gaps from lulls, such as those that go below the remembered room, is only tested.
 
 **Echoes.** These are about frames too, and rely on the same tested steps.
 
-- While an echo is known, a frame is never a voice if it's quieter than the other side's sound one delay earlier, and less than 6 dB above the echo expected of that. The other side's sound has to stand out from its own room, so this doesn't cover its room's noise leaking across.
+- While an echo is known, a frame is never a voice if it's quieter than the other side's sound one delay earlier, and less than 6 dB above the echo expected of that. That covers their room's noise as well as their voice. For a sound of theirs that's audible for at most four frames, it's only tested.
 - An echo is only ever learned or changed in two ways. Either something was audible at its delay while the other side was still making sound, or three separate words in a row have finished coming back at that delay, within 40 ms of each other.
-- So only part of the rule for late sounds, under "Use it", is proved. A side counts as still making sound through any sounds up to 240 ms apart, even the clicks of typing, and one audible frame at the delay is enough. Finding each word and its copies is only tested, and so is the rule that one word said back shows no echo.
+- So only part of the rule for late sounds, under "Use it", is proved. A side counts as still making sound through any sounds up to 240 ms apart, and one audible frame at the delay is enough. Leaving out clicks and finding each word and its copies are only tested, and so is the rule that one word said back shows no echo.
 - It's also only tested that a real echo gets recognized, how loud it's taken to be, when it's forgotten, and that an answer is told from a known echo that runs on into it.
 
-**What's kept.** Each side keeps at most six seconds of loudness numbers, and three more for its room, with a second copy of each for going back over a lull. Only the side that's ahead has others waiting, one for each frame of its lead, and none wait once the lesson is finished. That no samples are stored is plain from the types, but no claim says so, and the memory above was measured by hand.
+**What's kept.** Each side keeps at most six seconds of loudness numbers, and three more for its room, with a second copy of each for going back over a lull. Only the side that's ahead has others waiting, one set for each frame of its lead, and none wait once the lesson is finished. That no samples are stored is plain from the types, but no claim says so, and the memory above was measured by hand.
 
 ## What's only tested
 
-Besides the jobs named above: hearing a room in pieces or following one that changes, noise in a lesson of under three seconds, an echo's ringing, how much of the talk time is shared, where a turn begins, hesitations, reply delays and what the small caller prints. That chunking makes no difference is tested on drawn lessons with echoes, mutes and lulls, and so is the timing of marks on those with echoes and mutes. Drawn drills test that answers are heard, and that a late echo is known by the fourth word. Turns and each activity's totals are compared with slow models, in drawn mixes of activities.
+Besides the jobs named above: hearing a room in pieces or following one that changes, noise in a lesson of under three seconds, an echo's ringing, how much of the talk time is shared, where a turn begins, hesitations, reply delays and what the small caller prints. That chunking makes no difference is tested on drawn lessons with echoes, mutes and lulls, and so is the timing of marks on those with echoes and mutes. Drawn drills test that answers are heard, and that a late echo is known by the fourth word. Drawn typing tests that clicks add no talk and change nobody's voice, and drawn syllables that fluent speech is heard and costs nothing later. Turns and each activity's totals are compared with slow models, in drawn mixes of activities.
 
 **The tests use synthetic voices, and no recordings of people,** so try it on real lessons before relying on its thresholds. It goes by loudness alone, which has limits:
 
 - In questions and drills, an answer can't be told from an "mm-hm" or a cough. Those take the turn too, unless they're talked over.
 - A cough, music or a third person counts as speech, and a steady tone counts as noise. A drone that throbs by 10 dB counts as speech now and then, as do the clicks of dropouts under 20 ms on a microphone with a large constant offset.
+- A sound of 50 to 100 ms is a click if its loud part is over within 60 ms. So a very short syllable with a gap on each side can be missed, as can a soft one that a noise gate cuts down to that. A keystroke that rings for longer counts as speech, and so does its ringing echo until that's known.
+- A click within 70 ms of other sound may count as part of that sound, so typing while speaking can add about a tenth of a second to each end of a word. Clicks on top of a new echo can delay recognizing it, and prevent that for lone words if they're about as loud.
+- Loudness can't always tell ringing speech from a new fan. A sound is noise if it varies by less than 10 dB for three seconds, or rests near its quietest for half a second. So very even speech in a room that rings can now and then lose a few seconds, and behind a noise gate be remembered as the room. A fan that starts during speech counts with it until the first such pause, or if it throbs by 6 dB or more, until nobody on that side has spoken for three seconds.
+- Until a room has been heard, as behind a noise gate, fluent speech may lose a quarter or more if the room rings for 0.6 seconds or longer. A room that has only been in the gaps of speech hasn't been heard, though its noise is usually recognized where it lasts for 200 ms.
 - Where a room hasn't been heard yet, or got louder while muted, its noise between zeros counts as speech unless it fills two seconds of some three. That ends once the new room has been heard for three seconds in all. The same rule applies for three seconds after a known room was briefly quieter.
 - A lull of over 200 ms is a quieter room, so the noise between two of them, or between one and a mute, counts as speech if it lasts under three seconds. A fade of over 100 ms may do the same, and now and then so may a shorter lull in noise that wavers by 6 dB or more.
 - If a fan stops in the middle of soft speech, that speech may be missed until its first pause of over 200 ms. So may soft speech from the very moment of an unmute, if the fan stopped during the mute.
-- A room that hasn't been heard yet has to be steady for about half a second in three before its lulls are recognized. Its noise may count as speech for longer if it only comes in pieces of under 200 ms, or under 300 ms while someone is speaking or if it's louder than -34 dBFS. So may a new fan's, until nobody has spoken for three seconds, and for good if it's over 18 dB louder than the old room and its lulls fall to just that room's level.
-- Until a room has been heard in a pause, speech below -34 dBFS can be taken for a room with lulls, and missed until its next pause, if its syllables are flat and equally loud, or it holds a flat sound for about a second. Fluent speech in a very echoing room can lose a few percent in the same way.
+- A room that hasn't been heard yet has to be steady for about half a second in three before its lulls are recognized. Its noise may count as speech for longer if it only comes in pieces of under 200 ms, as between keystrokes, or under 300 ms while someone is speaking or if it's louder than -34 dBFS. So may a new fan's, until nobody has spoken for three seconds, and for good if it's over 18 dB louder than the old room and its lulls fall to just that room's level.
+- Until a room has been heard in a pause, speech below -34 dBFS can be taken for a room with lulls, and missed until its next pause, if its syllables are flat and equally loud, or it holds a flat sound for about a second.
 - Once a room has been heard, zeros don't show that an echo has stopped. So if that side puts on headphones and only sends audio while they speak, speech that's hardly louder than their old echo may be missed.
-- An echo has to be about 4 dB quieter than its source, and at most a second late. One that's as loud as its source, or later than that, counts as speech.
+- An echo has to be about 4 dB quieter than its source, and at most a second late. One that's as loud as its source, later than that or 40 ms early counts as speech, with no warning.
+- A leak that's louder than its source, and at most 20 ms late, gives all of the speaker's talk to the listener.
 - Loudness can't tell one word said back from its echo. So the late echo of three lone words may count as speech, and more if they're distorted or talked over.
-- For the same reason, a student who keeps exact time for three words may be taken for an echo, even with other words of the same rise and fall. Their quick answers may then be missed, in whole or in part, until one comes much earlier or later, or the tutor says a sentence.
-- An echo that begins while its source is speaking takes about a sentence to recognize, so until then a lone word's echo may count as speech, or a few seconds of it if the listener talks over that sentence. So may up to two seconds of it when its delay or loudness suddenly changes. Behind a noise gate that only passes its peaks, it may never be recognized.
+- For the same reason, a student who keeps exact time for three words may be taken for an echo, even with other words of the same rise and fall. Their quick answers may then be missed, in whole or in part, until one comes much earlier or later, or the tutor says a sentence. That easily happens if their waits differ by only 0.1 or 0.2 seconds.
+- A word lasts as long as its speaker's own room rings, so where that's half a second, a quick answer may begin during it and be taken for an echo.
+- An echo that begins while its source is speaking takes about a sentence to recognize, so until then a lone word's echo may count as speech, or a few seconds of it if the listener talks over that sentence. So may up to two seconds of it when its delay or loudness changes in mid-sentence. Behind a noise gate that only passes its peaks, it may never be recognized.
+- Slow, short words alone may never show such an echo, or a change in a known one, so every one of them may count for the listener until there's a sentence.
+- With a loudspeaker on both sides, a voice that comes back to its own microphone can be counted twice, until the other person has spoken.
+- Behind a noise gate, murmurs during the other's long speech can now and then be taken for an echo, and lost for minutes.
 - Only one echo is followed on each side. A second at another delay, a room that rings for over 0.6 seconds, and the echo of sound that was pushed as zeros can each add murmurs or brief turns.
-- Speech that's hardly louder than the echo that it overlaps is missed. A student who repeats along with the tutor, more quietly and in the same rhythm, is taken for an echo.
+- Speech that's hardly louder than the echo that it overlaps is missed, and that includes the echo that's expected of the other's room. A student who repeats along with the tutor, more quietly and in the same rhythm, is taken for an echo.
+
+There are some other limits:
+
+- A halting student who says one brief word at a time gets murmurs and no turn if the tutor keeps murmuring too, though their talk time is right.
+- A turn that's over isn't returned while the other side's sound goes on with no gap of over 240 ms, as a played recording's may.
+- The small caller panics on a file name that isn't UTF-8.
+- The small caller hangs on two named pipes that one program fills in step.
 
 ## Layout
 
