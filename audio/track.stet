@@ -178,7 +178,8 @@ fn Track.extend_stretch(edit self, level: Level) {
 // Otherwise it returns 0.
 fn last_click(frames: [Frame]) -> Size {
   last = frames.find_last_where(frame => frame.level > 0) else return 0
-  length = last - (frames[..last].find_last_where(frame => frame.level == 0) else -1)
+  before = frames[..last].find_last_where(frame => frame.level == 0) else return 0
+  length = last - before
   if length <= click_frames and length < frames.size - 1 - last { length } else { 0 }
 }
 

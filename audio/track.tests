@@ -195,3 +195,8 @@ test "a louder room is remembered once it has been heard for three seconds in al
   pieces = List.filled(5, [(Level(0), Size(200)), (50, 50)]).flat_map(parts => parts)
   expect audible_runs([(30, 150)] + pieces) == [(350, 400), (600, 650)]
 }
+
+test "the end of a long stretch isn't a click, though the rest is over three seconds old" {
+  expect audible_runs([(40, 140), (0, each(145..=150)), (40, 10), (0, 200), (40, 20), (0, 200)])
+    .is_empty()
+}
