@@ -37,7 +37,7 @@
 - The third word's copy is still its speaker's own, since it began before the echo was known. The echo is as loud as the middle one of the three.
 - A copy that begins during the speaker's next word begins while they're still speaking, if that word comes back too.
 - An echo that still comes back during each word isn't replaced by late sounds, even if they keep exact time. A late echo isn't forgotten while words come back at its delay, however softly.
-- Zeros don't show that an echo has stopped, once that side's room has been heard. On a side with no room they do, but only after three seconds of nothing else, during speech as loud as that whose echo used to come through.
+- Zeros don't show that an echo has stopped, once that side's room has been heard, if only in the gaps of unbroken speech. On a side with no room they do, but only after three seconds of nothing else, not even a click, during speech as loud as that whose echo used to come through.
 - A sound is taken for a click if it's audible in at most four frames in a row, and its loud part is over within 60 ms, with nothing as loud for 60 ms on either side. A known echo around it counts as quiet. Its loud part is what's within 8 dB of its peak, or within 25 dB and also 15 dB above the room.
 - An echo is learned, changed and forgotten as if both sides' clicks had been muted. While a side's last six seconds have a click, an echo there may also be matched without its brief peaks, which could be more of them.
 - The known echo of a click is discounted, as is a click on top of a known echo, unless it's part of an unbroken sound that has the listener's own voice within half a second.

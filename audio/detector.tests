@@ -389,3 +389,19 @@ test "a sound that's as loud is taken for the echo's ringing, if they don't talk
   expect not is_heard_between_syllables(490, 530)
   expect not is_heard_between_syllables(512, 570)
 }
+
+test "a mute doesn't end a known echo, though that left the room bare for only a moment" {
+  tutor = speech(0, 500, 500, 0)
+  var leak = with_echo(List.filled(500, room), tutor, 12, 15)
+  leak[158..400].fill(0)
+  leak[405..].fill(0)
+  expect not detect(tutor, leak).any(each => each.student)
+}
+
+test "nor does a noise gate that only passes pieces of it as brief as clicks" {
+  tutor = speech(0, 500, 500, 0)
+  var leak = with_echo(List.filled(500, 0), tutor, 12, 15)
+  for from in 100..400 by 50 { leak[from..from + 47].fill(0) }
+  leak[405..].fill(0)
+  expect not detect(tutor, leak).any(each => each.student)
+}

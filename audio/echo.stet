@@ -256,7 +256,7 @@ fn correlate(sounds: [Sound], target: [Frame], delay: Size, counts: fn(Frame) ->
 // Returns whether echoes that should have been audible are mostly missing, as they are once someone
 // puts on headphones. Speech on top of an echo only makes it louder, so it can't cause this.
 fn Echo.is_gone(self, sounds: [Sound], target: [Frame]) -> Bool {
-  is_all_zeros = target.all(frame => frame.level == 0)
+  is_all_zeros = target.all(frame => frame.level == 0 and not frame.is_muted)
   var due = 0, missing = 0
   for sound in sounds {
     heard = target.get(sound.at + @delay) else break

@@ -1,9 +1,9 @@
 // Remembers how loud one side's room is, through mutes and dropouts of any length.
 
-import ./fluency { is_fluent, stops_at }
+import ./fluency { is_fluent, pauses, stops_at }
 import ./lulls { longest_dip }
 import ./meter { Level, frames_per_second }
-import ./noise { holds }
+import ./noise { holds, waver_db }
 import ./track { rest_frames, steady_frames }
 
 // A bare room's frames are less than this far apart, even if a dropout took half of one.
@@ -18,6 +18,8 @@ pub type Room {
   // The level in the latest gaps of unbroken, fluent speech, or 0 once a room has been heard. That
   // may have been the room, or just a consonant.
   pub readonly gaps: Level = 0,
+  // Whether the side seems to send its room, and not only speech. If so, its zeros are mutes.
+  pub readonly is_sent: Bool = false,
   // The latest levels that had a signal, up to three seconds' worth.
   pub readonly signal: List<Level> = [],
 }
@@ -54,11 +56,12 @@ pub fn Room.hear(edit self, level: Level, is_unbroken: Bool) {
 
   lowest = quietest(@signal)
   if lowest <= @level or not is_fluent(@signal) {
-    (@level, @gaps) = (lowest, 0)
+    (@level, @gaps, @is_sent) = (lowest, 0, true)
   } else if @level == 0 and is_unbroken {
     // The newest levels may be a fade into zeros.
     speech = @signal[..steady_frames - longest_dip]
     if stops_at(speech, quietest(speech)) { @gaps = quietest(speech) }
+    if @gaps > 0 or pauses(@signal, rest_frames, lowest + waver_db) { @is_sent = true }
   }
 }
 

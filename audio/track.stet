@@ -38,7 +38,7 @@ pub data Frame {
   level: Level,
   measured: Level = 0,
   background: Level = 0,
-  // It has no signal though a room has been heard, so it says nothing about what was there.
+  // It has no signal though the side sends its room, so it says nothing about what was there.
   is_muted: Bool = false,
   // It may have a click on top of its sound. Only `clicks.without_clicks` sets this.
   may_be_click: Bool = false,
@@ -103,7 +103,7 @@ pub fn Track.add(edit self, measured: Level, is_lull: Bool = false) {
   level: Level = if is_lull { 0 } else { measured }
   if level == 0 { @end_stretch() }
   if @frames.size == kept_frames { @frames.remove(0) }
-  @frames.push(Frame { level, measured, is_muted: level == 0 and @room.level > 0 })
+  @frames.push(Frame { level, measured, is_muted: level == 0 and @room.is_sent })
   @measured = proof_only(@measured + [measured])
   @history = proof_only(@history + [level])
   prove every start in 0..@history.size - 150 {
