@@ -228,7 +228,7 @@ Besides the jobs named above: hearing a room in pieces or following one that cha
 - Where a room hasn't been heard yet, or got louder while muted, its noise between zeros counts as speech unless it fills two seconds of some three. That ends once the new room has been heard for three seconds in all. The same rule applies for three seconds after a known room was briefly quieter.
 - A lull of over 200 ms is a quieter room, so the noise between two of them, or between one and a mute, counts as speech if it lasts under three seconds. A fade of over 100 ms may do the same, and now and then so may a shorter lull in noise that wavers by 6 dB or more.
 - If a fan stops in the middle of soft speech, that speech may be missed until its first pause of over 200 ms. So may soft speech from the very moment of an unmute, if the fan stopped during the mute.
-- A room that hasn't been heard yet has to be steady for about half a second in three before its lulls are recognized, and a lull of 3 to 4 dB at its very start can put that off for a few frames. Its noise may count as speech for longer if it only comes in pieces of under 200 ms, as between keystrokes, or under 300 ms while someone is speaking or if it's louder than -34 dBFS. So may a new fan's, until nobody has spoken for three seconds, and for good if it's over 18 dB louder than the old room and its lulls fall to just that room's level.
+- A room that hasn't been heard yet has to be steady for about half a second in three before its lulls are recognized. Its noise may count as speech for longer if it only comes in pieces of under 200 ms, as between keystrokes, or under 300 ms while someone is speaking or if it's louder than -34 dBFS. So may a new fan's, until nobody has spoken for three seconds, and for good if it's over 18 dB louder than the old room and its lulls fall to just that room's level.
 - Until a room has been heard in a pause, speech below -34 dBFS can be taken for a room with lulls, and missed until its next pause, if its syllables are flat and equally loud, or it holds a flat sound for about a second.
 - Once a room has been heard, even in the gaps of speech, zeros don't show that an echo has stopped. So if that side puts on headphones and only sends audio while they speak, speech that's hardly louder than their old echo may be missed.
 - An echo has to be about 4 dB quieter than its source, and at most a second late. One that's as loud as its source, later than that or 40 ms early counts as speech, with no warning.

@@ -239,6 +239,12 @@ test "a new room's hiss is never talk, though it has lulls and fades from the st
   expect talk_ms(faulty_hiss(clean, faults, seed)) == 0
 }
 
+test "a shallow lull at the very start doesn't make a new room's hiss talk" {
+  lull = Fault.lull(Lull { length: 1486, percent: 67, open: 5000 })
+  mute = Fault.mute(Mute { fade_out: 546, zeros: 800, fade_in: 299, open: 7000 })
+  expect talk_ms(faulty_hiss(328, [lull, mute, lull, mute, lull], 15)) == 0
+}
+
 // A click lasts up to 50 ms, and has at least 70 ms of quiet after it. These are in samples.
 type ClickLength = Int where 1 <= it <= 400
 type ClickGap = Int where 560 <= it <= 2400

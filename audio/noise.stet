@@ -6,6 +6,7 @@
 
 import ./lulls { longest_dip }
 import ./meter { Level }
+import ./track { steady_frames }
 
 // A lull is more than this far below the noise. Anything less is the noise's own wavering.
 pub const waver_db = 3
@@ -145,6 +146,9 @@ fn survey(levels: [Level], noise: Int) -> Survey {
 
     // The noise alone is within 1 dB of its level on average.
     if piece.sum(level => level - noise).abs() <= piece.size { continue }
+
+    // The lesson's first frames have no earlier noise to be judged by, if they sink into a lull.
+    if at == 0 and levels.size < steady_frames and sinks_from(piece, noise) { continue }
     steady = count_steady(piece, noise)
     if steady >= pause_steady or (steady >= 2 and piece.any(level => level >= noise + voice_db)) {
       heard.phrases += 1
@@ -154,6 +158,11 @@ fn survey(levels: [Level], noise: Int) -> Survey {
   }
 
   heard
+}
+
+// Returns whether the piece begins at the noise and never rises, as a syllable would.
+fn sinks_from(piece: [Level], noise: Int) -> Bool {
+  is_near(piece[0], noise) and piece.reversed().is_sorted()
 }
 
 fn Survey.is_bare(self) -> Bool { @peak_db <= bare_db }
