@@ -1,9 +1,5 @@
 # Notes
 
-## Open questions
-1. May someone be credited with a known echo while they seem to be talking through it? The ticket's case 8 asks for 4.5 of the student's 5 s with any voices. In about one drawn lesson in 130 they get 4.2 to 4.5, because they're hardly louder than the echo of the tutor's remark. For now rule 5 comes first.
-2. May three seconds that keep to one level, but for brief dips, be speech? In case 5's room of 1 s, speech is that even in about one drawn lesson in 1,000, which then gets 48 s in place of 48.5 or more. For now they're a fan with lulls, since the rules for lulls stay as they are.
-
 ## Rules that always hold
 1. Tutor-only, student-only, shared and silent time add up exactly to the lesson's length, on the card too.
 2. A brief murmur never ends the other person's turn, in any activity. An answer in questions or a drill isn't a murmur.

@@ -223,7 +223,7 @@ Besides the jobs named above: hearing a room in pieces or following one that cha
 - A cough, music or a third person counts as speech, and a steady tone counts as noise. A drone that throbs by 10 dB counts as speech now and then, as do the clicks of dropouts under 20 ms on a microphone with a large constant offset.
 - A sound of 50 to 100 ms is a click if its loud part is over within 60 ms. So a very short syllable with a gap on each side can be missed, as can a soft one that a noise gate cuts down to that. A keystroke that rings for longer counts as speech, and so does its ringing echo until that's known.
 - A click within 70 ms of other sound may count as part of that sound, so typing while speaking can add about a tenth of a second to each end of a word. Clicks on top of a new echo can delay recognizing it, and prevent that for lone words if they're about as loud.
-- Loudness can't always tell ringing speech from a new fan. A sound is noise if it varies by less than 10 dB for three seconds, apart from lulls, or rests near its quietest for half a second. So very even speech in a room that rings can now and then lose a few seconds, and behind a noise gate be remembered as the room. A fan that starts during speech counts with it until the first such pause, or if it throbs by 6 dB or more, until nobody on that side has spoken for three seconds.
+- Loudness can't always tell ringing speech from a new fan. A sound is noise if it varies by less than 10 dB for three seconds, apart from lulls, or rests near its quietest for half a second. Three even seconds with brief dips are a fan with lulls, so very even speech in a room that rings can now and then lose a few seconds, and behind a noise gate be remembered as the room. A fan that starts during speech counts with it until the first such pause, or if it throbs by 6 dB or more, until nobody on that side has spoken for three seconds.
 - Until a room has been heard, as behind a noise gate, fluent speech may lose a quarter or more if the room rings for 0.6 seconds or longer. A room that has only been in the gaps of speech hasn't been heard, though its noise is usually recognized where it lasts for 200 ms.
 - Where a room hasn't been heard yet, or got louder while muted, its noise between zeros counts as speech unless it fills two seconds of some three. That ends once the new room has been heard for three seconds in all. The same rule applies for three seconds after a known room was briefly quieter.
 - A lull of over 200 ms is a quieter room, so the noise between two of them, or between one and a mute, counts as speech if it lasts under three seconds. A fade of over 100 ms may do the same, and now and then so may a shorter lull in noise that wavers by 6 dB or more.
@@ -241,7 +241,7 @@ Besides the jobs named above: hearing a room in pieces or following one that cha
 - With a loudspeaker on both sides, a voice that comes back to its own microphone can be counted twice, until the other person has spoken.
 - Behind a noise gate, murmurs during the other's long speech can now and then be taken for an echo, and lost for minutes.
 - Only one echo is followed on each side. A second at another delay, a room that rings for over 0.6 seconds, and the echo of sound that was pushed as zeros can each add murmurs or brief turns.
-- Speech that's hardly louder than the echo that it overlaps is missed, and that includes the echo that's expected of the other's room. A student who repeats along with the tutor, more quietly and in the same rhythm, is taken for an echo.
+- A known echo is discounted even while someone talks through it. So speech that's hardly louder than the echo that it overlaps is missed, and that includes the echo that's expected of the other's room. A student who repeats along with the tutor, more quietly and in the same rhythm, is taken for an echo.
 
 There are some other limits:
 
@@ -252,4 +252,4 @@ There are some other limits:
 
 ## Layout
 
-`talktime.stet` has the calls, `audio/` decides whose voice is in each frame, and `conversation/` makes turns, totals and the card of that. The `_rules.stet` files define the terms that the claims use, the `_proofs.stet` files have lemmas, and `proofs/` has saved proofs. `hosts/rust/` is the caller, whose tests `test/hosts.sh` runs. NOTES.md has the open questions and the finer rules.
+`talktime.stet` has the calls, `audio/` decides whose voice is in each frame, and `conversation/` makes turns, totals and the card of that. The `_rules.stet` files define the terms that the claims use, the `_proofs.stet` files have lemmas, and `proofs/` has saved proofs. `hosts/rust/` is the caller, whose tests `test/hosts.sh` runs. NOTES.md has the finer rules.
