@@ -123,6 +123,24 @@ fn asking_for_the_card_after_every_push_changes_nothing() {
 }
 
 #[test]
+fn a_finished_activitys_row_can_move_by_a_second_on_a_later_card() {
+    let lengths = |lesson: &Lesson| {
+        let card = lesson.card().unwrap();
+        (card.activities.iter().map(|row| row.time.length_s).collect(), card.lesson.length_s)
+    };
+    let mut lesson = Lesson::new(8000, &Settings::with_defaults()).unwrap();
+    lesson.mark(&mark(1450, "", Drill)).unwrap();
+    for speaker in [Tutor, Student] {
+        lesson.push(speaker, &[0; 48_640]).unwrap();
+    }
+    assert_eq!(lesson.totals().unwrap().time.length_ms, 2800);
+    assert_eq!(lengths(&lesson), (vec![2, 1], 3));
+
+    lesson.finish().unwrap();
+    assert_eq!(lengths(&lesson), (vec![1, 5], 6));
+}
+
+#[test]
 fn a_lesson_may_last_over_an_hour() {
     let zeros = || io::repeat(0).take(2 * 8000 * 3725);
     let review = lesson_review::review(8000, zeros(), zeros()).unwrap();

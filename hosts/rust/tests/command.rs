@@ -8,12 +8,17 @@ use stet_talktime::{ActivityKind, Mark};
 const README: &str = include_str!("../../../README.md");
 const FOLDER: &str = env!("CARGO_TARGET_TMPDIR");
 
-/// Returns what the command printed, or its error.
+/// Returns what the command printed, or its error. After an error it has to exit with 1, and have
+/// nothing on standard output.
 fn run(arguments: &[&str]) -> Result<String, String> {
     let mut command = Command::new(env!("CARGO_BIN_EXE_lesson_review"));
     let output = command.args(arguments).current_dir(FOLDER).output().unwrap();
     let text = |bytes| String::from_utf8(bytes).unwrap();
-    output.status.success().then(|| text(output.stdout)).ok_or(text(output.stderr))
+    if output.status.success() {
+        return Ok(text(output.stdout));
+    }
+    assert_eq!((output.status.code(), &text(output.stdout)[..]), (Some(1), ""));
+    Err(text(output.stderr))
 }
 
 #[test]
@@ -80,4 +85,40 @@ fn bad_marks_are_reported() {
         run(&["demo", "9:drill=A", "8:drill=B"]).unwrap_err(),
         "at 8 ms: the mark starts before the latest one\n"
     );
+}
+
+#[test]
+fn two_empty_recordings_are_a_lesson_in_which_nobody_spoke() {
+    fs::write(format!("{FOLDER}/empty.pcm"), []).unwrap();
+    assert_eq!(
+        run(&["8000", "empty.pcm", "empty.pcm"]).unwrap(),
+        "
+tutor only      0.00 s
+student only    0.00 s
+shared          0.00 s
+silent          0.00 s
+lesson          0.00 s
+
+Tutor    turns: 0, hesitations: 0, murmurs: 0, mean delay: none
+Student  turns: 0, hesitations: 0, murmurs: 0, mean delay: none
+Nobody spoke.
+
+length  tutor only  student only  shared  silent
+  0:00        0:00          0:00    0:00    0:00  Unnamed (conversation)
+  0:00        0:00          0:00    0:00    0:00  Teaching
+  0:00        0:00          0:00    0:00    0:00  Lesson
+"
+    );
+}
+
+#[test]
+fn bad_arguments_are_reported() {
+    fs::write(format!("{FOLDER}/short.pcm"), [0; 2]).unwrap();
+    let error = |arguments: &[&str]| run(arguments).unwrap_err();
+    assert!(error(&[]).starts_with("usage: lesson_review "));
+    assert_eq!(error(&["fast", "short.pcm", "short.pcm"]), error(&[]));
+    assert!(error(&["8000", "short.pcm", "missing.pcm"]).starts_with("missing.pcm: "));
+
+    let too_slow = error(&["7999", "short.pcm", "short.pcm"]);
+    assert!(too_slow.contains("8000 <= it <= 384_000"), "{too_slow}");
 }

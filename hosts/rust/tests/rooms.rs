@@ -3,8 +3,9 @@
 mod scene;
 
 use lesson_review::Review;
-use scene::{every, scenes, talk_s, Scene};
+use scene::{every, scenes, spans, talk_s, Scene};
 use stet_talktime::ActivityKind::{Conversation, Questions};
+use stet_talktime::Opening;
 use stet_talktime::Speaker::{Student, Tutor};
 
 /// Adds a tutor who has a fan and uses push-to-talk, and whose sound all leaks to the student.
@@ -74,7 +75,7 @@ fn so_they_are_after_one_whose_gaps_the_room_fills() {
     for mut scene in scenes(100.0) {
         scene.speak(Student, 4.0..12.0);
         add_soft_answers(&mut scene);
-        scene.ring(0.3);
+        scene.ring(Student, 0.3);
         check_behind_gate(scene, 18.0);
     }
 }
@@ -85,7 +86,7 @@ fn none_is_lost_though_the_room_rings_for_a_second() {
         let mut scene = Scene::new(100.0, seed);
         scene.student.add_speech(4.0..12.0, -24.0, &mut scene.rng);
         add_soft_answers(&mut scene);
-        scene.ring(1.0);
+        scene.ring(Student, 1.0);
         scene.add_hiss();
         scene.gate(Student);
 
@@ -113,7 +114,7 @@ fn a_student_is_heard_in_full_in_a_room_that_rings() {
             for start in every(15.0, 5.0, 5) {
                 scene.speak(Student, start..start + 10.0);
             }
-            scene.ring(reverb_s);
+            scene.ring(Student, reverb_s);
             scene.add_hiss();
 
             let review = scene.review(Conversation);
@@ -129,7 +130,7 @@ fn a_fan_that_starts_there_is_noise_even_if_they_type() {
     for is_typing in [false, true] {
         for mut scene in scenes(60.0) {
             scene.speak(Student, 5.0..15.0);
-            scene.ring(0.8);
+            scene.ring(Student, 0.8);
             scene.add_hiss();
             scene.add_noise(Student, 20.0..60.0, -38.0);
             if is_typing {
@@ -140,5 +141,25 @@ fn a_fan_that_starts_there_is_noise_even_if_they_type() {
             assert_eq!(review.totals.student.turns, 1, "{review}");
             assert!((9.5..=10.7).contains(&talk_s(&review, Student)), "{review}");
         }
+    }
+}
+
+#[test]
+fn a_tutor_whose_room_rings_has_one_turn_and_gets_a_reply() {
+    for seed in 0..5 {
+        let mut scene = Scene::at_rate(48_000, 30.0, seed);
+        scene.speak(Tutor, 5.0..15.0);
+        scene.ring(Tutor, 0.8);
+        scene.speak(Student, 17.0..22.0);
+        scene.add_hiss();
+
+        let review = scene.review(Conversation);
+        let [asked, answer] = &review.turns[..] else { panic!("{review}") };
+        assert_eq!((asked.speaker, answer.speaker), (Tutor, Student), "{review}");
+        assert!(asked.hesitations.is_empty(), "{review}");
+        assert!((4940..=5060).contains(&asked.span.start_ms), "{review}");
+        assert!((15_000..=15_600).contains(&asked.span.end_ms), "{review}");
+        assert!(spans(&answer.span, 17.0..22.0), "{review}");
+        assert!(matches!(answer.opening, Opening::Reply(_)), "{review}");
     }
 }

@@ -3,7 +3,7 @@
 mod scene;
 
 use lesson_review::synthetic::Leak;
-use scene::{every, scenes, talk_s, Scene};
+use scene::{every, scenes, spans, talk_s, Scene};
 use stet_talktime::ActivityKind::{Conversation, Questions};
 use stet_talktime::Speaker::{Student, Tutor};
 
@@ -74,6 +74,24 @@ fn the_ringing_echo_of_typing_is_not_talk() {
         let leak = Leak { delay_s: 0.2, loss_db: 8.0, reverb_s: 0.3 };
         scene.student.add_echo(&scene.tutor, 0.0..60.0, leak);
     });
+}
+
+#[test]
+fn a_listeners_typing_is_no_murmur_at_high_sample_rates() {
+    for (rate, seed) in [44_100, 384_000].into_iter().flat_map(|rate| [(rate, 0), (rate, 1)]) {
+        let mut scene = Scene::at_rate(rate, 20.0, seed);
+        scene.speak(Student, 4.0..16.0);
+        for start in every(0.203, 4.0, 60) {
+            scene.add_noise(Tutor, start..start + 0.04, -35.0);
+        }
+        scene.add_hiss();
+
+        let review = scene.review(Conversation);
+        let [turn] = &review.turns[..] else { panic!("{review}") };
+        assert!(turn.speaker == Student && spans(&turn.span, 4.0..16.0), "{review}");
+        assert!(turn.murmurs.is_empty(), "{review}");
+        assert_eq!(talk_s(&review, Tutor), 0.0, "{review}");
+    }
 }
 
 #[test]

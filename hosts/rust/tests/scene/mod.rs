@@ -8,7 +8,7 @@ use lesson_review::synthetic::{Leak, Microphone, Rng};
 use lesson_review::{review_with_marks, Review};
 use std::ops::Range;
 use stet_talktime::Speaker::{self, Student, Tutor};
-use stet_talktime::{ActivityKind, Mark};
+use stet_talktime::{ActivityKind, Mark, Span};
 
 const RATE: usize = 8000;
 
@@ -35,6 +35,13 @@ pub fn talk_s(review: &Review, speaker: Speaker) -> f64 {
     (alone_ms + time.shared_ms) as f64 / 1000.0
 }
 
+/// Returns whether the span begins and ends within 60 ms of these seconds.
+pub fn spans(span: &Span, time: Range<f64>) -> bool {
+    [(span.start_ms, time.start), (span.end_ms, time.end)]
+        .iter()
+        .all(|(ms, seconds)| (*ms as f64 / 1000.0 - seconds).abs() <= 0.06)
+}
+
 fn voice_db(speaker: Speaker) -> f64 {
     match speaker {
         Tutor => -24.0,
@@ -44,7 +51,11 @@ fn voice_db(speaker: Speaker) -> f64 {
 
 impl Scene {
     pub fn new(seconds: f64, seed: u64) -> Scene {
-        let [tutor, student] = [(); 2].map(|_| Microphone::new(RATE, seconds));
+        Scene::at_rate(RATE, seconds, seed)
+    }
+
+    pub fn at_rate(rate: usize, seconds: f64, seed: u64) -> Scene {
+        let [tutor, student] = [(); 2].map(|_| Microphone::new(rate, seconds));
         Scene { tutor, student, rng: Rng::new(seed), seconds }
     }
 
@@ -78,22 +89,24 @@ impl Scene {
 
     /// Has all that the tutor sends come through the student's microphone.
     pub fn leak(&mut self, delay_s: f64, loss_db: f64) {
-        let late = self.student.samples.iter_mut().skip((delay_s * RATE as f64) as usize);
+        let late =
+            self.student.samples.iter_mut().skip((delay_s * self.tutor.rate as f64) as usize);
         for (heard, sample) in late.zip(&self.tutor.samples) {
             *heard += sample * 10f64.powf(-loss_db / 20.0);
         }
     }
 
-    /// Has the student's sound so far ring in a room that takes this long to fade by 60 dB.
-    pub fn ring(&mut self, reverb_s: f64) {
-        let dry = std::mem::replace(&mut self.student, Microphone::new(RATE, self.seconds));
-        let leak = Leak { delay_s: 0.0, loss_db: 0.0, reverb_s };
-        self.student.add_echo(&dry, 0.0..self.seconds, leak);
+    /// Has this side's sound so far ring in a room that takes this long to fade by 60 dB.
+    pub fn ring(&mut self, speaker: Speaker, reverb_s: f64) {
+        let (seconds, (microphone, _)) = (self.seconds, self.side(speaker));
+        let dry = std::mem::replace(microphone, Microphone::new(microphone.rate, seconds));
+        microphone.add_echo(&dry, 0.0..seconds, Leak { delay_s: 0.0, loss_db: 0.0, reverb_s });
     }
 
     /// Sets each 20 ms to zeros if it's at -50 dBFS or less, as a noise gate does.
     pub fn gate(&mut self, speaker: Speaker) {
-        for packet in self.side(speaker).0.samples.chunks_mut(RATE / 50) {
+        let (microphone, _) = self.side(speaker);
+        for packet in microphone.samples.chunks_mut(microphone.rate / 50) {
             if packet.iter().map(|x| x * x).sum::<f64>() <= 1e-5 * packet.len() as f64 {
                 packet.fill(0.0);
             }
@@ -103,6 +116,6 @@ impl Scene {
     pub fn review(&self, kind: ActivityKind) -> Review {
         let mark = Mark { start_ms: 0, name: String::new(), kind, longest_pause_ms: None };
         let (tutor, student) = (self.tutor.pcm(), self.student.pcm());
-        review_with_marks(RATE as i64, &tutor[..], &student[..], &[mark]).unwrap()
+        review_with_marks(self.tutor.rate as i64, &tutor[..], &student[..], &[mark]).unwrap()
     }
 }
