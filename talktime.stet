@@ -4,8 +4,8 @@
 // the detector decides whose own voice is in it, and the review groups those frames into turns.
 
 import ./audio/detector { Detector }
+import ./audio/levels { window_frames }
 import ./audio/meter { Loudness, Meter, SampleRate, frame_ms }
-import ./audio/track { steady_frames }
 import ./conversation/card { Card }
 import ./conversation/review { Activity, Review }
 import ./conversation/schedule { Mark, Schedule }
@@ -70,8 +70,8 @@ pub type Lesson {
     @review.speech.now_ms == frame_ms * @detector.judged
       and @tutor.meter.frames == paired + @tutor.levels.size
       and @student.meter.frames == paired + @student.levels.size
-      and @detector.waiting < steady_frames
-      and (@detector.judged == 0 or @detector.waiting == steady_frames - 1)
+      and @detector.waiting < window_frames
+      and (@detector.judged == 0 or @detector.waiting == window_frames - 1)
       and @review.speech.talk_time.length_ms == max(@review.speech.now_ms - counting_lag_ms, 0)
   }
   // By the end, nothing that was said has been lost or counted twice.

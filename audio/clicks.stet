@@ -3,13 +3,12 @@
 // Whole frames can't. A click of 50 ms may touch four, and a soft syllable of 100 ms may only be
 // audible in three. So a sound that's as brief as that is timed by the quarters of its frames.
 
+import ./levels { click_frames, quietest_voice, spread_db }
 import ./meter { Level, Quarters, quarters_per_frame }
-import ./room { spread_db }
-import ./track { Frame, quietest_voice }
+import ./track { Frame }
 
-// A click of 50 ms can touch this many frames or quarters, and the 70 ms beside it fill at least
-// this many. Each allows for a quarter in which the meter's filter rings on.
-pub const click_frames = 4
+// A click of 50 ms can touch this many quarters, and the 70 ms beside it fill at least this many.
+// Each allows for a quarter in which the meter's filter rings on.
 const click_quarters = 12
 const quiet_quarters = 12
 

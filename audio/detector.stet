@@ -3,10 +3,11 @@
 import ../conversation/speech { Voices, shortest_sound_ms }
 import ./clicks { is_click }
 import ./echo { Echo }
+import ./levels { window_frames }
 import ./line { Line }
 import ./meter { Level, Loudness, Quarters, frame_ms }
 import ./repeats { Repeats }
-import ./track { Frame, Track, kept_frames, steady_frames }
+import ./track { Frame, Track, kept_frames }
 import ./words { Sound, words_of }
 
 // Echoes are measured once in this many frames. That takes in the frames that are still waiting, so
@@ -14,7 +15,7 @@ import ./words { Sound, words_of }
 const fit_interval = 10
 
 // It goes back this far too. Any earlier frame could be an echo of one that's no longer kept.
-const fit_history = kept_frames - steady_frames - echo.longest_echo
+const fit_history = kept_frames - window_frames - echo.longest_echo
 
 // A word lasts about this long.
 const word_frames = 25
@@ -193,8 +194,8 @@ pub fn Detector.new() -> Detector { Detector {} }
 
 // Adds both channels' levels for one frame, and judges the oldest waiting frame if it's ready.
 pub fn Detector.add(edit self, tutor: Loudness, student: Loudness) -> Voices? {
-  proved require @waiting < steady_frames
-  claim (result is not none) == (old @waiting + 1 >= steady_frames)
+  proved require @waiting < window_frames
+  claim (result is not none) == (old @waiting + 1 >= window_frames)
   claim @judged == old @judged + Int(result is not none)
   claim @judged + @waiting == old (@judged + @waiting) + 1
   claim @tutor.line.track.measured == old @tutor.line.track.measured + [tutor.level]
@@ -204,7 +205,7 @@ pub fn Detector.add(edit self, tutor: Loudness, student: Loudness) -> Voices? {
   @tutor.add(tutor)
   @student.add(student)
   @waiting += 1
-  if @waiting < steady_frames { none } else { @judge_next() }
+  if @waiting < window_frames { none } else { @judge_next() }
 }
 
 // Judges the frames that are still waiting.

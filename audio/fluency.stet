@@ -3,11 +3,10 @@
 // Its syllables may run together, or the room may ring on between them. Either way they rise and
 // fall without coming to rest, while a noise under them would hold steady in a pause.
 
-import ./clicks { click_frames }
+import ./levels {
+  click_frames, has_pause, pause_frames, pauses, spread_db, voice_margin_db, waver_db,
+}
 import ./meter { Level, frames_per_second }
-import ./noise { waver_db }
-import ./room { pause_frames, spread_db }
-import ./track { voice_margin_db }
 
 // A room that rings doesn't fade by this much in 40 ms.
 const drop_db = 15
@@ -24,15 +23,6 @@ pub spec fn is_speech(levels: [Level]) -> Bool {
       and not has_pause(levels, 50, low + 5)
       and any start in 0..levels.size { swells_at(levels, start) }
   }
-}
-
-pub spec fn has_pause(levels: [Level], frames: Int, ceiling: Int) -> Bool {
-  any start in 0..levels.size { pauses_at(levels, start, frames, ceiling) }
-}
-
-spec fn pauses_at(levels: [Level], start: Int, frames: Int, ceiling: Int) -> Bool {
-  0 <= start <= levels.size - frames
-    and every at in start..start + frames { 0 < levels[at] <= ceiling }
 }
 
 // Returns whether the 100 ms from `start` are over 3 dB above an earlier signal and a later one.
@@ -60,26 +50,6 @@ pub fn is_fluent(levels: [Level]) -> Bool {
     and not pauses(levels, pause_frames, quietest + waver_db)
     and not pauses(levels, frames_per_second, quietest + spread_db - 1)
     and has_syllable(levels)
-}
-
-// Returns whether the signal stays at or below the ceiling for this many frames in a row.
-pub fn pauses(levels: [Level], frames: Size, ceiling: Int) -> Bool {
-  claim if frames > 0 { result == has_pause(levels, frames, ceiling) }
-
-  var run = 0
-  for at, level in levels {
-    invariant 0 <= run <= at and every near in at - run..at { 0 < levels[near] <= ceiling }
-    invariant run == at or not (0 < levels[at - run - 1] <= ceiling)
-    invariant if frames > 0 {
-      every start in 0..=at - frames { not pauses_at(levels, start, frames, ceiling) }
-    }
-
-    run = if 0 < level <= ceiling { run + 1 } else { 0 }
-    prove if run >= frames { pauses_at(levels, at + 1 - frames, frames, ceiling) }
-    if run >= frames { return true }
-  }
-
-  false
 }
 
 // Returns whether a voice falls straight to this level and stays there for 60 ms, as it does onto a

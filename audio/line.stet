@@ -6,9 +6,10 @@
 
 part line_rules
 
-import ./lulls { Lulls, longest_dip }
+import ./levels { longest_dip, voice_margin_db, window_frames }
+import ./lulls { Lulls }
 import ./meter { Level }
-import ./track { Track, is_between_dips, is_dip, steady_frames }
+import ./track { Track, is_between_dips, is_dip }
 
 pub type Line {
   pub readonly track: Track = Track.new(),
@@ -29,8 +30,8 @@ pub fn Line.add(edit self, level: Level) {
   proved require @is_valid()
   claim @is_valid() and @track.measured == old @track.measured + [level]
 
-  if @lulls.levels.size == steady_frames {
-    oldest = @track.frames[@track.frames.size - steady_frames]
+  if @lulls.levels.size == window_frames {
+    oldest = @track.frames[@track.frames.size - window_frames]
     @settled.add(oldest.measured, oldest.is_lull())
     @settled.forget()
   }
@@ -66,7 +67,8 @@ pub fn Line.add(edit self, level: Level) {
 // may have begun a sound that they end, so it gets the benefit of the doubt if it rose from a dip.
 fn Line.unfinished(self) -> Size {
   next = @lulls.levels.first() else return 0
-  has_risen = @settled.frames.last_items(longest_dip).any(frame => 0 < frame.level <= next - 10)
+  has_risen =
+    @settled.frames.last_items(longest_dip).any(frame => 0 < frame.level <= next - voice_margin_db)
   if has_risen { 0 } else { @lulls.unfinished }
 }
 

@@ -8,7 +8,7 @@ fn judged_frames(levels: [Level]) -> List<track.Frame> {
   var line = Line.new(), frames = List<track.Frame>()
   for at, level in levels {
     line.add(level)
-    if at + 1 >= steady_frames { frames.push(line.track.frames.last_items(steady_frames)[0]) }
+    if at + 1 >= window_frames { frames.push(line.track.frames.last_items(window_frames)[0]) }
   }
 
   line.finish()

@@ -5,16 +5,12 @@
 
 part lulls_rules
 
+import ./levels { longest_dip, lull_frames, waver_db, window_frames }
 import ./meter { Level }
-import ./noise { Noise, is_more_than_a_word, waver_db }
-import ./track { steady_frames }
+import ./noise { Noise, is_held, is_more_than_a_word, is_speech_over, next_known_room }
 
-// A lull takes at most 200 ms, and a fade 100 ms.
-const lull_frames = 10
+// A fade takes at most 100 ms.
 const fade_frames = 5
-
-// A lull that starts partway through a frame touches one more.
-pub const longest_dip = lull_frames + 1
 
 pub type Lulls {
   // The last three seconds, and which of those frames are known to be in a lull.
@@ -44,7 +40,7 @@ pub fn Lulls.add(edit self, level: Level, room: Level) -> Bool {
     if (old self).is_lull(at) { @is_lull(at) }
   }
 
-  if @levels.size == steady_frames {
+  if @levels.size == window_frames {
     @levels.remove(0)
     @found.remove(0)
   }
@@ -96,7 +92,7 @@ fn Lulls.find_below(edit self, noise: Int, room: Level) -> Bool {
 
   // A dip at either end may be part of a longer one, unless the lesson began with it.
   var first = @levels.find_where(level => not is_dip(level, floor)) else return false
-  if @levels.size < steady_frames { first = 0 }
+  if @levels.size < window_frames { first = 0 }
   last = @levels.find_last_where(level => not is_dip(level, floor)) else return false
 
   for at in first..last {

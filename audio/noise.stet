@@ -4,12 +4,10 @@
 // dips, while syllables rise, fall and differ. A remembered room needs little evidence of that. A
 // new one needs more, since mistaking speech for a room would silence it.
 
-import ./lulls { longest_dip }
-import ./meter { Level }
-import ./track { steady_frames }
+part noise_rules
 
-// A lull is more than this far below the noise. Anything less is the noise's own wavering.
-pub const waver_db = 3
+import ./levels { holds, holds_from, longest_dip, waver_db, window_frames }
+import ./meter { Level }
 
 // A syllable doesn't keep within 1 dB of one level for this many frames in a row, or within 2 dB
 // for the second number, as a noise that wavers more does.
@@ -44,7 +42,7 @@ pub fn Noise.new() -> Noise { Noise {} }
 
 // Takes the last three seconds, each time that a level has been added to them.
 pub fn Noise.listen(edit self, levels: [Level], room: Level) {
-  claim @bare_room == lulls.next_known_room(old @bare_room, levels, room)
+  claim @bare_room == next_known_room(old @bare_room, levels, room)
 
   if @latest == 0 { @latest = room }
 
@@ -80,7 +78,7 @@ pub fn Noise.accept(edit self, level: Level) { @latest = level }
 // brief.
 pub fn Noise.is_under(self, levels: [Level], noise: Int, room: Level) -> Bool {
   claim if result and noise - 3 > room {
-    lulls.is_held(levels, noise) and not lulls.is_speech_over(levels, noise, @bare_room)
+    is_held(levels, noise) and not is_speech_over(levels, noise, @bare_room)
   }
 
   heard = survey(levels, noise)
@@ -125,7 +123,7 @@ data Survey {
 }
 
 fn survey(levels: [Level], noise: Int) -> Survey {
-  claim if result.is_held or result.steady_frames >= min_steady { lulls.is_held(levels, noise) }
+  claim if result.is_held or result.steady_frames >= min_steady { is_held(levels, noise) }
   claim every level in levels { level <= noise + result.peak_db }
 
   // A shorter piece is all edge, and says nothing of its level.
@@ -148,7 +146,7 @@ fn survey(levels: [Level], noise: Int) -> Survey {
     if piece.sum(level => level - noise).abs() <= piece.size { continue }
 
     // The lesson's first frames have no earlier noise to be judged by, if they sink into a lull.
-    if at == 0 and levels.size < steady_frames and sinks_from(piece, noise) { continue }
+    if at == 0 and levels.size < window_frames and sinks_from(piece, noise) { continue }
     steady = count_steady(piece, noise)
     if steady >= pause_steady or (steady >= 2 and piece.any(level => level >= noise + voice_db)) {
       heard.phrases += 1
@@ -195,7 +193,7 @@ fn is_near(level: Int, other: Int) -> Bool { other - 1 <= level <= other + 1 }
 
 // Counts the frames that are within 1 dB of both the noise and the frame before.
 fn count_steady(levels: [Level], noise: Int) -> Int {
-  claim result == lulls.steady_before(levels, levels.size, noise)
+  claim result == steady_before(levels, levels.size, noise)
 
   var count = 0
   for at, level in levels {
@@ -203,31 +201,4 @@ fn count_steady(levels: [Level], noise: Int) -> Int {
   }
 
   count
-}
-
-// Returns whether some of these frames in a row are all this close to the noise.
-pub fn holds(levels: [Level], noise: Int, frames: Size, within_db: Size) -> Bool {
-  claim if result {
-    any start in 0..levels.size { lulls.holds_from(levels, start, frames, noise, within_db) }
-  }
-
-  claim if frames > 0 and lulls.holds_from(levels, 0, frames, noise, within_db) { result }
-
-  var run = 0
-  for at, level in levels {
-    invariant if frames > 0 and lulls.holds_from(levels, 0, frames, noise, within_db) {
-      run == at < frames
-    }
-
-    invariant 0 <= run <= at
-      and every near in at - run..at { noise - within_db <= levels[near] <= noise + within_db }
-
-    run = if noise - within_db <= level <= noise + within_db { run + 1 } else { 0 }
-    if run > 0 and run == frames {
-      prove lulls.holds_from(levels, at + 1 - frames, frames, noise, within_db)
-      return true
-    }
-  }
-
-  false
 }

@@ -1,16 +1,10 @@
 // Remembers how loud one side's room is, through mutes and dropouts of any length.
 
-import ./fluency { is_fluent, pauses, stops_at }
-import ./lulls { longest_dip }
-import ./meter { Level, frames_per_second }
-import ./noise { holds, waver_db }
-import ./track { rest_frames, steady_frames }
-
-// A bare room's frames are less than this far apart, even if a dropout took half of one.
-pub const spread_db = 6
-
-// Speech doesn't stay at its quietest for this long.
-pub const pause_frames = frames_per_second / 2
+import ./fluency { is_fluent, stops_at }
+import ./levels {
+  holds, longest_dip, pause_frames, pauses, rest_frames, spread_db, waver_db, window_frames,
+}
+import ./meter { Level }
 
 pub type Room {
   // This is 0 until a room has been heard.
@@ -45,12 +39,12 @@ pub fn Room.hear(edit self, level: Level, is_unbroken: Bool) {
 
   // A quieter room needs three seconds of its own, so that a lull doesn't replace the one we know.
   if @is_above(level) and not @signal.any(earlier => @is_above(earlier)) { @signal.clear() }
-  if @signal.size == steady_frames { @signal.remove(0) }
+  if @signal.size == window_frames { @signal.remove(0) }
   @signal.push(level)
 
   // Zeros may be a sender cutting out all but speech, so among them it takes a pause to show that
   // there's a room at all.
-  if @signal.size < steady_frames or not (is_unbroken or is_resting(@signal, pause_frames)) {
+  if @signal.size < window_frames or not (is_unbroken or is_resting(@signal, pause_frames)) {
     return
   }
 
@@ -59,7 +53,7 @@ pub fn Room.hear(edit self, level: Level, is_unbroken: Bool) {
     (@level, @gaps, @is_sent) = (lowest, 0, true)
   } else if @level == 0 and is_unbroken {
     // The newest levels may be a fade into zeros.
-    speech = @signal[..steady_frames - longest_dip]
+    speech = @signal[..window_frames - longest_dip]
     if stops_at(speech, quietest(speech)) { @gaps = quietest(speech) }
     if @gaps > 0 or pauses(@signal, rest_frames, lowest + waver_db) { @is_sent = true }
   }

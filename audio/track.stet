@@ -11,26 +11,18 @@
 
 part track_rules
 
-import ./clicks { click_frames }
-import ./fluency { is_fluent, is_speech, pauses }
-import ./meter { Level, frames_per_second }
-import ./noise { waver_db }
+import ./fluency { is_fluent, is_speech }
+import ./levels {
+  click_frames, pauses, quietest_voice, rest_frames, voice_margin_db, waver_db, window_frames,
+}
+import ./meter { Level }
 import ./room { Room, is_resting }
 
-// A frame's background is final once this many frames, including itself, have been added.
-pub const steady_frames = 3 * frames_per_second
+// A frame's background is final once three seconds, including itself, have been added. A track
+// keeps as much behind such a frame as ahead of it.
+pub const kept_frames = 2 * window_frames
 
-// A track remembers this many frames, which is as far behind a final frame as ahead of it.
-pub const kept_frames = 2 * steady_frames
-
-// A sound has to be this far above the background to be a voice.
-pub const voice_margin_db = 10
-
-// Nothing below -60 dBFS is a voice, however clean the channel is.
-pub const quietest_voice = 30
-
-// A stretch shows its room once it has rested for this many frames, or for all of its first few.
-pub const rest_frames = 10
+// A stretch shows its room once it has rested for `rest_frames`, or for all of its first few.
 const first_rest_frames = 3
 
 pub data Frame {
@@ -124,7 +116,7 @@ pub fn Track.add(edit self, measured: Level, is_lull: Bool = false) {
     }
   }
 
-  if @frames.size >= steady_frames { @raise_background() }
+  if @frames.size >= window_frames { @raise_background() }
   prove if @stretch >= 150 {
     every at in @history.size - 150..@history.size {
       every floor in 1..=120 {
@@ -142,7 +134,7 @@ pub fn Track.forget(edit self) {
   claim @is_valid() and @measured == old @measured and @history == old @history
   claim @frames.size <= 150
 
-  @frames.remove_range(0, max(@frames.size - steady_frames, 0))
+  @frames.remove_range(0, max(@frames.size - window_frames, 0))
 }
 
 // Makes every frame's background final. A lesson that's shorter than three seconds is taken whole.
@@ -152,7 +144,7 @@ pub fn Track.finish(edit self) {
   claim @measured == old @measured and @frames.size == old @frames.size
 
   @end_stretch()
-  if @frames.size < steady_frames { @raise_background() }
+  if @frames.size < window_frames { @raise_background() }
 }
 
 fn Track.extend_stretch(edit self, level: Level) {
@@ -160,15 +152,15 @@ fn Track.extend_stretch(edit self, level: Level) {
 
   // Behind a noise gate, even typing would pass for a room that's heard in pieces.
   if @stretch == 0 {
-    @room.take_back(last_click(@frames[..@frames.size - 1].last_items(steady_frames)))
+    @room.take_back(last_click(@frames[..@frames.size - 1].last_items(window_frames)))
   }
 
   @stretch += 1
-  @room.hear(level, is_unbroken: @stretch >= steady_frames)
+  @room.hear(level, is_unbroken: @stretch >= window_frames)
 
   // This can't wait for the stretch's end, since a fan may have stopped by then. But a sound that
   // rose from a quieter onset may be a word, so that does wait.
-  if first_rest_frames <= @stretch < steady_frames {
+  if first_rest_frames <= @stretch < window_frames {
     levels = @frames.last_items(@stretch).map(frame => frame.level)
     if is_resting(levels, rest_frames, @onset) { @raise_stretch(@quietest_below(@room.level)) }
   }
@@ -188,7 +180,7 @@ fn Track.end_stretch(edit self) {
   claim @only_raises(old self) and @stretch == 0 and identical(@room, old @room)
   claim @is_valid()
 
-  if 0 < @stretch < steady_frames {
+  if 0 < @stretch < window_frames {
     // A level that's quieter than the room, and didn't rest, may only be a dip in a word.
     level = @quietest_below(@room.level)
     if not @room.is_above(level) { @raise_stretch(level) }
@@ -206,12 +198,12 @@ fn Track.end_stretch(edit self) {
 
 // Returns a remembered level, or any quieter signal from the last three seconds.
 fn Track.quietest_below(self, remembered: Level) -> Level {
-  spec recent = @frames.last_items(steady_frames)
+  spec recent = @frames.last_items(window_frames)
   claim result <= remembered and every frame in recent { frame.level == 0 or result <= frame.level }
   claim result == remembered or (result > 0 and any frame in recent { frame.level == result })
 
   var level = remembered
-  for frame in @frames.last_items(steady_frames) {
+  for frame in @frames.last_items(window_frames) {
     if frame.level > 0 { level = min(level, frame.level) }
   }
 
@@ -243,7 +235,7 @@ fn Track.raise_background(edit self) {
     }
   }
 
-  first = max(@frames.size - steady_frames, 0)
+  first = max(@frames.size - window_frames, 0)
   var level = steady_level(@frames[first..], frame => frame.level)
 
   // Many shallow lulls mustn't leave less to go on than if they hadn't been noticed.

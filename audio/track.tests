@@ -6,7 +6,7 @@ fn final_frames(levels: [Level]) -> List<Frame> {
   for at, level in levels {
     track.add(level)
     expect track.frames.size <= 300
-    if at + 1 >= steady_frames { frames.push(track.frames[track.frames.size - steady_frames]) }
+    if at + 1 >= window_frames { frames.push(track.frames[track.frames.size - window_frames]) }
   }
 
   track.finish()

@@ -1,4 +1,4 @@
-// The terms in which the claims about noise are written. None of this is built. The numbers are
+// The terms in which the claims about a track are written. None of this is built. The numbers are
 // those in NOTES.md, and not the code's constants, so that a slip in one of those is caught.
 
 part of track
@@ -54,7 +54,7 @@ pub spec fn Track.stands_out(self, at: Int) -> Bool {
 
 // The frames before this one aren't in a brief stretch that has yet to end.
 pub spec fn Track.settled(self) -> Int {
-  if @stretch < steady_frames { @history.size - @stretch } else { @history.size }
+  if @stretch < window_frames { @history.size - @stretch } else { @history.size }
 }
 
 // The number of the oldest frame that's still kept.
@@ -65,7 +65,7 @@ pub spec fn Track.frame(self, at: Int) -> Frame {
 }
 
 spec fn Track.matches_history(self) -> Bool {
-  min(@history.size, steady_frames) <= @frames.size <= @history.size
+  min(@history.size, window_frames) <= @frames.size <= @history.size
     and @measured.size == @history.size
     and (every at, level in @history { level == 0 or level == @measured[at] })
     and every at in @first_kept()..@history.size {
