@@ -4,7 +4,8 @@
 // fall without coming to rest, while a noise under them would hold steady in a pause.
 
 import ./levels {
-  click_frames, has_pause, pause_frames, pauses, spread_db, voice_margin_db, waver_db,
+  click_frames, has_pause, pause_frames, pauses, quietest_signal, spread_db, voice_margin_db,
+  waver_db,
 }
 import ./meter { Level, frames_per_second }
 
@@ -37,13 +38,7 @@ spec fn swells_at(levels: [Level], start: Int) -> Bool {
 pub fn is_fluent(levels: [Level]) -> Bool {
   claim result == is_speech(levels)
 
-  var quietest: Level = 120
-  for at, level in levels {
-    invariant every each in levels[..at] { each == 0 or each >= quietest }
-    invariant quietest == 120 or (quietest > 0 and levels[..at].has(quietest))
-
-    quietest = min(quietest, if level == 0 { 120 } else { level })
-  }
+  quietest = quietest_signal(levels) else return false
 
   // A noise that wavers more has to hold for longer, or ringing speech would pass for it.
   levels.any(level => level >= quietest + voice_margin_db)

@@ -36,7 +36,7 @@ pub fn Line.add(edit self, level: Level) {
     @settled.forget()
   }
 
-  has_found = @lulls.add(level, @track.room.likely_level(@lulls.levels))
+  has_found = @lulls.add(level, @track.room.level_for_lulls(@lulls.levels))
   size = @lulls.levels.size
   sure = size - @unfinished()
   spec first = @lulls.first_kept()

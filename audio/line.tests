@@ -129,7 +129,7 @@ test "a room is heard between fades as soon as it would be between plain zeros" 
       plain.add(if level == 40 { level } else { 0 })
     }
 
-    expect line.track.room.level == plain.room.level
+    expect line.track.room.remembered() == plain.room.remembered()
   }
 }
 

@@ -13,7 +13,8 @@ part track_rules
 
 import ./fluency { is_fluent, is_speech }
 import ./levels {
-  click_frames, pauses, quietest_voice, rest_frames, voice_margin_db, waver_db, window_frames,
+  click_frames, pauses, quietest_by, quietest_voice, rest_frames, voice_margin_db, waver_db,
+  window_frames,
 }
 import ./meter { Level }
 import ./room { Room, is_resting }
@@ -81,9 +82,9 @@ pub fn Track.add(edit self, measured: Level, is_lull: Bool = false) {
 
   // After three seconds without any it has been heard, but fluent speech never makes it louder.
   claim if is_speech(@room.signal) {
-    @room.level <= old @room.level
+    @room.remembered() <= old @room.remembered()
   } else if @stretch >= 150 {
-    @room.level > 0
+    @room.remembered() > 0
   }
 
   if measured == 0 or @onset == 0 {
@@ -95,7 +96,7 @@ pub fn Track.add(edit self, measured: Level, is_lull: Bool = false) {
   level: Level = if is_lull { 0 } else { measured }
   if level == 0 { @end_stretch() }
   if @frames.size == kept_frames { @frames.remove(0) }
-  @frames.push(Frame { level, measured, is_muted: level == 0 and @room.is_sent })
+  @frames.push(Frame { level, measured, is_muted: level == 0 and @room.is_sent() })
   @measured = proof_only(@measured + [measured])
   @history = proof_only(@history + [level])
   prove every start in 0..@history.size - 150 {
@@ -109,7 +110,7 @@ pub fn Track.add(edit self, measured: Level, is_lull: Bool = false) {
   }
 
   if level > 0 { @extend_stretch(level) }
-  @rooms = proof_only(@rooms + [@room.level])
+  @rooms = proof_only(@rooms + [@room.remembered()])
   prove every start in 0..@history.size - 150 {
     every at in @first_kept()..@history.size {
       if @is_held(at, start) { not @frame(at).is_audible() }
@@ -121,7 +122,7 @@ pub fn Track.add(edit self, measured: Level, is_lull: Bool = false) {
     every at in @history.size - 150..@history.size {
       every floor in 1..=120 {
         if @is_known_room(at, floor) {
-          floor <= @room.level and is_steady(@history, at, @history.size - 150)
+          floor <= @room.remembered() and is_steady(@history, at, @history.size - 150)
         }
       }
     }
@@ -162,7 +163,9 @@ fn Track.extend_stretch(edit self, level: Level) {
   // rose from a quieter onset may be a word, so that does wait.
   if first_rest_frames <= @stretch < window_frames {
     levels = @frames.last_items(@stretch).map(frame => frame.level)
-    if is_resting(levels, rest_frames, @onset) { @raise_stretch(@quietest_below(@room.level)) }
+    if is_resting(levels, rest_frames, @onset) {
+      @raise_stretch(min(@room.remembered(), @quietest_recent()))
+    }
   }
 }
 
@@ -181,33 +184,20 @@ fn Track.end_stretch(edit self) {
   claim @is_valid()
 
   if 0 < @stretch < window_frames {
-    // A level that's quieter than the room, and didn't rest, may only be a dip in a word.
-    level = @quietest_below(@room.level)
-    if not @room.is_above(level) { @raise_stretch(level) }
-
-    // The gaps of fluent speech may have been the room, if this stretch has a pause like them.
-    if @room.gaps > 0 {
-      gaps = @quietest_below(@room.gaps)
-      levels = @frames.last_items(@stretch).map(frame => frame.level)
-      if pauses(levels, rest_frames, gaps + waver_db) { @raise_stretch(gaps) }
-    }
+    levels = @frames.last_items(@stretch).map(frame => frame.level)
+    if @room.level_under(levels, @quietest_recent()) is some(level) { @raise_stretch(level) }
   }
 
   @stretch = 0
 }
 
-// Returns a remembered level, or any quieter signal from the last three seconds.
-fn Track.quietest_below(self, remembered: Level) -> Level {
+// Returns the quietest signal of the last three seconds, in which a stretch has to be under way.
+fn Track.quietest_recent(self) -> Level {
   spec recent = @frames.last_items(window_frames)
-  claim result <= remembered and every frame in recent { frame.level == 0 or result <= frame.level }
-  claim result == remembered or (result > 0 and any frame in recent { frame.level == result })
+  claim every frame in recent { frame.level == 0 or result <= frame.level }
+  claim result > 0 and any frame in recent { frame.level == result }
 
-  var level = remembered
-  for frame in @frames.last_items(window_frames) {
-    if frame.level > 0 { level = min(level, frame.level) }
-  }
-
-  level
+  quietest_by(@frames.last_items(window_frames), frame => frame.level) else panic("no stretch")
 }
 
 fn Track.raise_stretch(edit self, level: Level) {
@@ -223,15 +213,15 @@ fn Track.raise_background(edit self) {
     every at in start..@history.size {
       (if @is_held(at, start) { not @frame(at).is_audible() })
         and if is_steady(@history, at, start) and @frame(at).is_audible() {
-          @frame(at).background >= @room.level
+          @frame(at).background >= @room.remembered()
         }
     }
   }
 
   // Fluent speech is measured against the room that has been heard, and not against itself.
-  claim if @room.level > 0 and is_speech(@history.last_items(150)) {
+  claim if @room.remembered() > 0 and is_speech(@history.last_items(150)) {
     every at, frame in @frames {
-      frame.background <= max((old @frames)[at].background, @room.level)
+      frame.background <= max((old @frames)[at].background, @room.remembered())
     }
   }
 
@@ -245,9 +235,9 @@ fn Track.raise_background(edit self) {
 
   prove @history[@first_kept() + first..] == @frames[first..].map(frame => frame.level)
   prove @measured[@first_kept() + first..] == @frames[first..].map(frame => frame.measured)
-  if level > @room.level and @has_only_speech(first, level) {
+  if level > @room.remembered() and @has_only_speech(first, level) {
     prove is_speech(@history[max(@history.size - 150, 0)..@history.size])
-    level = @room.level
+    level = @room.remembered()
   }
 
   raise_to(edit @frames[first..], level)
@@ -256,7 +246,7 @@ fn Track.raise_background(edit self) {
 // Returns whether the frames from `first` on are all speech, down to this quietest level.
 fn Track.has_only_speech(self, first: Size, quietest: Level) -> Bool {
   levels = @frames[first..].map(frame => frame.level)
-  if @room.level > 0 { return is_fluent(levels) }
+  if @room.remembered() > 0 { return is_fluent(levels) }
 
   // With no room to go by, its dips may be noise unless the sender cuts out the gaps.
   levels.has(0) and not pauses(levels, rest_frames, quietest + waver_db) and is_fluent(levels)
@@ -280,17 +270,6 @@ fn steady_level(frames: [Frame], level_of: pure fn(Frame) -> Level) -> Level {
     result > 0 and any frame in frames { level_of(frame) == result }
   }
 
-  var quietest: Level = 0, with_signal = 0
-  for at, frame in frames {
-    invariant with_signal == frames[..at].count(each => level_of(each) > 0)
-    invariant with_signal == 0
-      or (quietest > 0 and any each in frames[..at] { level_of(each) == quietest })
-
-    level = level_of(frame)
-    if level == 0 { continue }
-    if with_signal == 0 or level < quietest { quietest = level }
-    with_signal += 1
-  }
-
-  if 3 * with_signal >= 2 * frames.size { quietest } else { 0 }
+  if 3 * frames.count(frame => level_of(frame) > 0) < 2 * frames.size { return 0 }
+  quietest_by(frames, level_of) else 0
 }

@@ -96,8 +96,8 @@ spec fn Track.only_raises(self, before: Track) -> Bool {
 // Returns whether each room was a level that the side really had, and none was ever forgotten.
 spec fn Track.remembers_room(self) -> Bool {
   @rooms.size == @history.size
-    and @room.level == (@rooms.last() else 0)
-    and (@room.level > 0 or @room.signal.size >= min(@stretch, 150))
+    and @room.remembered() == (@rooms.last() else 0)
+    and (@room.remembered() > 0 or @room.signal.size >= min(@stretch, 150))
     and (every level in @room.signal { level > 0 and @history.has(level) })
     and (every level in @rooms { level == 0 or @history.has(level) })
     and every later in 0..@rooms.size {
