@@ -1,8 +1,8 @@
 // The lengths and margins that the rest of this folder shares, and some plain questions about a run
 // of levels. Read this first, after meter.stet.
 //
-// Each module here imports only those before it: meter, levels, fluency, room, noise, lulls, track,
-// line, clicks, words, echo, repeats and detector.
+// Each module here imports only those before it: meter, levels, fluency, room, stretch, track,
+// noise, lulls, line, clicks, words, echo, repeats and detector.
 
 import ./meter { Level, frames_per_second }
 

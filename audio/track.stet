@@ -13,18 +13,15 @@ part track_rules
 
 import ./fluency { is_fluent, is_speech }
 import ./levels {
-  click_frames, pauses, quietest_by, quietest_voice, rest_frames, voice_margin_db, waver_db,
-  window_frames,
+  pauses, quietest_by, quietest_voice, rest_frames, voice_margin_db, waver_db, window_frames,
 }
 import ./meter { Level }
-import ./room { Room, is_resting }
+import ./room { Room }
+import ./stretch { Stretch }
 
 // A frame's background is final once three seconds, including itself, have been added. A track
 // keeps as much behind such a frame as ahead of it.
 pub const kept_frames = 2 * window_frames
-
-// A stretch shows its room once it has rested for `rest_frames`, or for all of its first few.
-const first_rest_frames = 3
 
 pub data Frame {
   // This is 0 in a lull, whatever was measured.
@@ -46,10 +43,7 @@ pub fn Frame.is_lull(self) -> Bool { @level < @measured }
 pub type Track {
   pub readonly frames: List<Frame> = [],
   pub readonly room: Room = Room.new(),
-  // How many of the newest frames in a row have a signal.
-  stretch: Size = 0,
-  // The first level after the latest zeros, or 0 until there is one. It's none after a lull.
-  onset: Level? = none,
+  stretch: Stretch = Stretch.new(),
   // Every level that has been added. The claims number frames by their place in this.
   pub readonly measured: ProofOnly<List<Level>> = proof_only([]),
   // The same, with zeros for the lulls.
@@ -75,26 +69,21 @@ pub fn Track.add(edit self, measured: Level, is_lull: Bool = false) {
 
   // Zeros leave the room as it was.
   claim if measured == 0 or is_lull {
-    @stretch == 0 and identical(@room, old @room)
+    @stretch.length == 0 and identical(@room, old @room)
   } else {
-    @stretch == old @stretch + 1
+    @stretch.length == old @stretch.length + 1
   }
 
   // After three seconds without any it has been heard, but fluent speech never makes it louder.
   claim if is_speech(@room.signal) {
     @room.remembered() <= old @room.remembered()
-  } else if @stretch >= 150 {
+  } else if @stretch.length >= 150 {
     @room.remembered() > 0
   }
 
-  if measured == 0 or @onset == 0 {
-    @onset = measured
-  } else if is_lull and @stretch > 0 {
-    @onset = none
-  }
-
   level: Level = if is_lull { 0 } else { measured }
-  if level == 0 { @end_stretch() }
+  if level == 0 { @settle_stretch() }
+  @stretch.add(measured, is_lull)
   if @frames.size == kept_frames { @frames.remove(0) }
   @frames.push(Frame { level, measured, is_muted: level == 0 and @room.is_sent() })
   @measured = proof_only(@measured + [measured])
@@ -105,23 +94,23 @@ pub fn Track.add(edit self, measured: Level, is_lull: Bool = false) {
 
   prove every start in 0..@history.size - 150 {
     every at in start..@history.size {
-      if @is_held(at, start) { (old self).is_held(at, start) }
+      if @is_steady_noise(at, start) { (old self).is_steady_noise(at, start) }
     }
   }
 
-  if level > 0 { @extend_stretch(level) }
+  if level > 0 { @hear(level) }
   @rooms = proof_only(@rooms + [@room.remembered()])
   prove every start in 0..@history.size - 150 {
     every at in @first_kept()..@history.size {
-      if @is_held(at, start) { not @frame(at).is_audible() }
+      if @is_steady_noise(at, start) { not @frame(at).is_audible() }
     }
   }
 
   if @frames.size >= window_frames { @raise_background() }
-  prove if @stretch >= 150 {
+  prove if @stretch.length >= 150 {
     every at in @history.size - 150..@history.size {
       every floor in 1..=120 {
-        if @is_known_room(at, floor) {
+        if @is_remembered_room(at, floor) {
           floor <= @room.remembered() and is_steady(@history, at, @history.size - 150)
         }
       }
@@ -144,51 +133,39 @@ pub fn Track.finish(edit self) {
   claim @is_valid() and @history == old @history and @settled() == @history.size
   claim @measured == old @measured and @frames.size == old @frames.size
 
-  @end_stretch()
+  @settle_stretch()
+  @stretch.end()
   if @frames.size < window_frames { @raise_background() }
 }
 
-fn Track.extend_stretch(edit self, level: Level) {
-  claim @only_raises(old self) and @stretch == old @stretch + 1
+// Tells the room of the newest frame, which has this signal.
+fn Track.hear(edit self, level: Level) {
+  claim @only_raises(old self) and @stretch == old @stretch
 
   // Behind a noise gate, even typing would pass for a room that's heard in pieces.
-  if @stretch == 0 {
-    @room.take_back(last_click(@frames[..@frames.size - 1].last_items(window_frames)))
-  }
+  if @stretch.click_before() is some(frames) { @room.take_back(frames) }
+  @room.hear(level, is_unbroken: @stretch.length >= window_frames)
 
-  @stretch += 1
-  @room.hear(level, is_unbroken: @stretch >= window_frames)
-
-  // This can't wait for the stretch's end, since a fan may have stopped by then. But a sound that
-  // rose from a quieter onset may be a word, so that does wait.
-  if first_rest_frames <= @stretch < window_frames {
-    levels = @frames.last_items(@stretch).map(frame => frame.level)
-    if is_resting(levels, rest_frames, @onset) {
-      @raise_stretch(min(@room.remembered(), @quietest_recent()))
-    }
+  // This can't wait for the stretch's end, since a fan may have stopped by then.
+  if @stretch.is_brief() and @stretch.is_at_rest(@stretch_levels()) {
+    @raise_stretch(min(@room.remembered(), @quietest_recent()))
   }
 }
 
-// Returns the length of the last stretch, if it's as brief as a click and more zeros follow it.
-// Otherwise it returns 0.
-fn last_click(frames: [Frame]) -> Size {
-  last = frames.find_last_where(frame => frame.level > 0) else return 0
-  before = frames[..last].find_last_where(frame => frame.level == 0) else return 0
-  length = last - before
-  if length <= click_frames and length < frames.size - 1 - last { length } else { 0 }
-}
-
-fn Track.end_stretch(edit self) {
+// Gives the stretch that's about to end the room's level, if it was too brief to show its own.
+fn Track.settle_stretch(edit self) {
   proved require @is_valid()
-  claim @only_raises(old self) and @stretch == 0 and identical(@room, old @room)
-  claim @is_valid()
+  claim @only_raises(old self) and @stretch == old @stretch and identical(@room, old @room)
+  claim @is_valid() and @hides_room(@history.size)
 
-  if 0 < @stretch < window_frames {
-    levels = @frames.last_items(@stretch).map(frame => frame.level)
-    if @room.level_under(levels, @quietest_recent()) is some(level) { @raise_stretch(level) }
+  if not @stretch.is_brief() { return }
+  if @room.level_under(@stretch_levels(), @quietest_recent()) is some(level) {
+    @raise_stretch(level)
   }
+}
 
-  @stretch = 0
+fn Track.stretch_levels(self) -> List<Level> {
+  @frames.last_items(@stretch.length).map(frame => frame.level)
 }
 
 // Returns the quietest signal of the last three seconds, in which a stretch has to be under way.
@@ -201,7 +178,7 @@ fn Track.quietest_recent(self) -> Level {
 }
 
 fn Track.raise_stretch(edit self, level: Level) {
-  raise_to(edit @frames[@frames.size - @stretch..], level)
+  raise_to(edit @frames[@frames.size - @stretch.length..], level)
 }
 
 // Raises the background of the last three seconds to the level that they hold.
@@ -211,7 +188,7 @@ fn Track.raise_background(edit self) {
   claim if @history.size >= 150 {
     start = @history.size - 150
     every at in start..@history.size {
-      (if @is_held(at, start) { not @frame(at).is_audible() })
+      (if @is_steady_noise(at, start) { not @frame(at).is_audible() })
         and if is_steady(@history, at, start) and @frame(at).is_audible() {
           @frame(at).background >= @room.remembered()
         }

@@ -14,7 +14,7 @@ pub spec fn is_steady(levels: [Level], at: Int, start: Int) -> Bool {
 
 // Returns whether frame `at` is steady, either as it was measured or with zeros for the lulls, in
 // three seconds that aren't fluent speech.
-pub spec fn Track.is_held(self, at: Int, start: Int) -> Bool {
+pub spec fn Track.is_steady_noise(self, at: Int, start: Int) -> Bool {
   (is_steady(@measured, at, start) or is_steady(@history, at, start))
     and start + 150 <= @history.size
     and not is_speech(@history[start..start + 150])
@@ -22,7 +22,7 @@ pub spec fn Track.is_held(self, at: Int, start: Int) -> Bool {
 
 // Returns whether frame `at` is less than 10 dB above a floor that no signal within three seconds
 // of it goes below, and that the remembered room stays within 6 dB of. Zeros may fall anywhere.
-pub spec fn Track.is_known_room(self, at: Int, floor: Int) -> Bool {
+pub spec fn Track.is_remembered_room(self, at: Int, floor: Int) -> Bool {
   end = min(at + 150, @history.size)
   0 <= at < end <= @rooms.size
     and @history[at] < floor + 10
@@ -32,8 +32,8 @@ pub spec fn Track.is_known_room(self, at: Int, floor: Int) -> Bool {
 
 // Returns whether frame `at` is nothing but its room's steady noise.
 pub spec fn Track.is_noise(self, at: Int) -> Bool {
-  (any start in 0..=at { @is_held(at, start) })
-    or any floor in 1..=120 { @is_known_room(at, floor) }
+  (any start in 0..=at { @is_steady_noise(at, start) })
+    or any floor in 1..=120 { @is_remembered_room(at, floor) }
 }
 
 // Returns whether frame `near` has a signal that's at least 10 dB below that of frame `at`.
@@ -54,7 +54,7 @@ pub spec fn Track.stands_out(self, at: Int) -> Bool {
 
 // The frames before this one aren't in a brief stretch that has yet to end.
 pub spec fn Track.settled(self) -> Int {
-  if @stretch < window_frames { @history.size - @stretch } else { @history.size }
+  if @stretch.length < window_frames { @history.size - @stretch.length } else { @history.size }
 }
 
 // The number of the oldest frame that's still kept.
@@ -97,7 +97,7 @@ spec fn Track.only_raises(self, before: Track) -> Bool {
 spec fn Track.remembers_room(self) -> Bool {
   @rooms.size == @history.size
     and @room.remembered() == (@rooms.last() else 0)
-    and (@room.remembered() > 0 or @room.signal.size >= min(@stretch, 150))
+    and (@room.remembered() > 0 or @room.signal.size >= min(@stretch.length, 150))
     and (every level in @room.signal { level > 0 and @history.has(level) })
     and (every level in @rooms { level == 0 or @history.has(level) })
     and every later in 0..@rooms.size {
@@ -118,23 +118,28 @@ spec fn Track.spares_speech(self) -> Bool {
   }
 }
 
+// Returns whether no frame before `end` is audible if it's only the remembered room's noise.
+spec fn Track.hides_room(self, end: Int) -> Bool {
+  every at in @first_kept()..end {
+    every floor in 1..=120 {
+      if @is_remembered_room(at, floor) { not @frame(at).is_audible() }
+    }
+  }
+}
+
 // What holds between calls.
 pub spec fn Track.is_valid(self) -> Bool {
   @matches_history()
     and @remembers_room()
     and @spares_speech()
-    and @stretch <= @history.size
-    and (every at in @history.size - @stretch..@history.size { @history[at] > 0 })
+    and @stretch.length <= @history.size
+    and (every at in @history.size - @stretch.length..@history.size { @history[at] > 0 })
     and (every at in @first_kept()..@history.size {
       every start in 0..=at {
-        if @is_held(at, start) { not @frame(at).is_audible() }
+        if @is_steady_noise(at, start) { not @frame(at).is_audible() }
       }
     })
-    and every at in @first_kept()..@settled() {
-      every floor in 1..=120 {
-        if @is_known_room(at, floor) { not @frame(at).is_audible() }
-      }
-    }
+    and @hides_room(@settled())
 }
 
 // On a side that sends only its room's noise and zeros, every frame is noise once the room has been
