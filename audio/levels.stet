@@ -35,26 +35,22 @@ pub const voice_margin_db = 10
 pub const quietest_voice = 30
 
 // Returns the quietest of these levels that has a signal, or none if they're all zeros.
-pub fn quietest_signal(levels: [Level]) -> Level? { quietest_by(levels, level => level) }
-
-// Does the same for frames of any kind.
-pub fn quietest_by<Frame>(frames: [Frame], level_of: pure fn(Frame) -> Level) -> Level? {
-  claim (result is none) == every frame in frames { level_of(frame) == 0 }
+pub fn quietest_signal(levels: [Level]) -> Level? {
+  claim (result is none) == every level in levels { level == 0 }
   claim if result is some(quietest) {
     quietest > 0
-      and (every frame in frames { level_of(frame) == 0 or quietest <= level_of(frame) })
-      and any frame in frames { level_of(frame) == quietest }
+      and levels.has(quietest)
+      and every level in levels { level == 0 or level >= quietest }
   }
 
   // Zeros count as too loud to be a level, which keeps branches out of a loop that runs very often.
   too_loud = 121
   var quietest = too_loud
-  for at, frame in frames {
-    invariant every each in frames[..at] { level_of(each) == 0 or quietest <= level_of(each) }
+  for at, level in levels {
+    invariant every each in levels[..at] { each == 0 or each >= quietest }
     invariant quietest == too_loud
-      or (0 < quietest < too_loud and any each in frames[..at] { level_of(each) == quietest })
+      or (quietest > 0 and any each in levels[..at] { each == quietest })
 
-    level = level_of(frame)
     quietest = min(quietest, if level == 0 { too_loud } else { level })
   }
 

@@ -50,7 +50,7 @@ pub fn Line.add(edit self, level: Level) {
     invariant from == 0
       or (from == size - 1 and only_hides_lulls(@track, @lulls, first + at, first + sure))
 
-    if frames[at].is_lull() != (@lulls.found[at] or at >= sure) { from = 0 }
+    if frames[at].is_lull() != (@lulls.is_found(at) or at >= sure) { from = 0 }
   }
 
   if from == 0 { @track = copy @settled }
@@ -59,7 +59,7 @@ pub fn Line.add(edit self, level: Level) {
     invariant @track.is_valid() and @track.measured == @lulls.history[..first + at]
     invariant @track.frames.size == min(frames_before + at - from, 300)
 
-    @track.add(@lulls.levels[at], is_lull: @lulls.found[at] or at >= sure)
+    @track.add(@lulls.levels[at], is_lull: @lulls.is_found(at) or at >= sure)
   }
 }
 

@@ -5,7 +5,7 @@
 
 part lulls_rules
 
-import ./levels { longest_dip, lull_frames, waver_db, window_frames }
+import ./levels { longest_dip, lull_frames, quietest_signal, waver_db, window_frames }
 import ./meter { Level }
 import ./noise { Noise, is_held, is_more_than_a_word, is_speech_over, next_known_room }
 
@@ -13,9 +13,9 @@ import ./noise { Noise, is_held, is_more_than_a_word, is_speech_over, next_known
 const fade_frames = 5
 
 pub type Lulls {
-  // The last three seconds, and which of those frames are known to be in a lull.
+  // The last three seconds, and the same with zeros for the lulls that have been found.
   pub readonly levels: List<Level> = [],
-  pub readonly found: List<Bool> = [],
+  without_lulls: List<Level> = [],
   // How many of the newest frames are a lull if the sound comes back in time.
   pub readonly unfinished: Size = 0,
   noise: Noise = Noise.new(),
@@ -42,11 +42,11 @@ pub fn Lulls.add(edit self, level: Level, room: Level) -> Bool {
 
   if @levels.size == window_frames {
     @levels.remove(0)
-    @found.remove(0)
+    @without_lulls.remove(0)
   }
 
   @levels.push(level)
-  @found.push(false)
+  @without_lulls.push(level)
   @unfinished = 0
   @history = proof_only(@history + [level])
   @rooms = proof_only(@rooms + [room])
@@ -57,7 +57,7 @@ pub fn Lulls.add(edit self, level: Level, room: Level) -> Bool {
   @noise.listen(@levels, room)
 
   // The noise may be the room's, or a level that was held since, or a new one that's heard now.
-  lowest = @lowest_left() + waver_db
+  lowest = (quietest_signal(@without_lulls) else return false) + waver_db
   var has_found = lowest < room + 1 and @find_below(room + 1, room)
   held = @noise.held(room)
   if lowest < held and @find_below(held, room) { has_found = true }
@@ -69,15 +69,8 @@ pub fn Lulls.add(edit self, level: Level, room: Level) -> Bool {
   has_found
 }
 
-// Returns the quietest signal that isn't known to be in a lull.
-fn Lulls.lowest_left(self) -> Level {
-  var lowest: Level = 120
-  for at, level in @levels {
-    lowest = min(lowest, if level == 0 or @found[at] { 120 } else { level })
-  }
-
-  lowest
-}
+// Returns whether this one of `levels` has been found to be in a lull.
+pub fn Lulls.is_found(self, at: Size) -> Bool { @without_lulls[at] < @levels[at] }
 
 // Takes the dips below this level for lulls, if it's the steady noise. Returns whether it is.
 fn Lulls.find_below(edit self, noise: Int, room: Level) -> Bool {
@@ -96,7 +89,7 @@ fn Lulls.find_below(edit self, noise: Int, room: Level) -> Bool {
   last = @levels.find_last_where(level => not is_dip(level, floor)) else return false
 
   for at in first..last {
-    if is_dip(@levels[at], floor) { @found[at] = true }
+    if is_dip(@levels[at], floor) { @without_lulls[at] = 0 }
   }
 
   @unfinished = max(@unfinished, @levels.size - 1 - last)

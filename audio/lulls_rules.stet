@@ -77,13 +77,11 @@ pub spec fn Lulls.first_kept(self) -> Int { @history.size - @levels.size }
 
 // What holds between calls.
 pub spec fn Lulls.is_valid(self) -> Bool {
-  @levels.size == @found.size == min(@history.size, 150)
+  @levels.size == @without_lulls.size == min(@history.size, 150)
     and @rooms.size == @history.size
     and @levels == @history[@first_kept()..]
     and @noise.bare_room == known_room(@history, @rooms)
-    and (every at, is_found in @found {
-      if is_found { @is_lull(@first_kept() + at) }
-    })
+    and (every at, level in @without_lulls { level == @levels[at] or @is_lull(@first_kept() + at) })
     and @unfinished <= min(11, @levels.size)
     and every at in @history.size - @unfinished..@history.size { @is_cut_short(at) }
 }

@@ -6,7 +6,7 @@
 
 part noise_rules
 
-import ./levels { holds, holds_from, longest_dip, waver_db, window_frames }
+import ./levels { holds, holds_from, longest_dip, quietest_signal, waver_db, window_frames }
 import ./meter { Level }
 
 // A syllable doesn't keep within 1 dB of one level for this many frames in a row, or within 2 dB
@@ -95,7 +95,7 @@ pub fn Noise.is_under(self, levels: [Level], noise: Int, room: Level) -> Bool {
 // Returns whether this sound only dips as far as a room that we know, as a drawn-out voice does.
 // A fan's lulls could happen to end there too, so it's believed if it's alone and not much louder.
 fn Noise.is_voice_over_room(self, levels: [Level], noise: Int, heard: Survey) -> Bool {
-  lowest = levels.filter(level => level > 0).min() else 0
+  lowest = quietest_signal(levels) else return false
   if @bare_room == 0 or noise < @bare_room + apart_db or lowest < @bare_room - waver_db {
     return false
   }

@@ -13,7 +13,7 @@ part track_rules
 
 import ./fluency { is_fluent, is_speech }
 import ./levels {
-  pauses, quietest_by, quietest_voice, rest_frames, voice_margin_db, waver_db, window_frames,
+  pauses, quietest_voice, rest_frames, quietest_signal, voice_margin_db, waver_db, window_frames,
 }
 import ./meter { Level }
 import ./room { Room }
@@ -147,7 +147,7 @@ fn Track.hear(edit self, level: Level) {
   @room.hear(level, is_unbroken: @stretch.length >= window_frames)
 
   // This can't wait for the stretch's end, since a fan may have stopped by then.
-  if @stretch.is_brief() and @stretch.is_at_rest(@stretch_levels()) {
+  if @stretch.is_brief() and @stretch.is_at_rest(@last_levels(@stretch.length)) {
     @raise_stretch(min(@room.remembered(), @quietest_recent()))
   }
 }
@@ -159,13 +159,13 @@ fn Track.settle_stretch(edit self) {
   claim @is_valid() and @hides_room(@history.size)
 
   if not @stretch.is_brief() { return }
-  if @room.level_under(@stretch_levels(), @quietest_recent()) is some(level) {
+  if @room.level_under(@last_levels(@stretch.length), @quietest_recent()) is some(level) {
     @raise_stretch(level)
   }
 }
 
-fn Track.stretch_levels(self) -> List<Level> {
-  @frames.last_items(@stretch.length).map(frame => frame.level)
+fn Track.last_levels(self, count: Size) -> List<Level> {
+  @frames.last_items(count).map(frame => frame.level)
 }
 
 // Returns the quietest signal of the last three seconds, in which a stretch has to be under way.
@@ -174,7 +174,7 @@ fn Track.quietest_recent(self) -> Level {
   claim every frame in recent { frame.level == 0 or result <= frame.level }
   claim result > 0 and any frame in recent { frame.level == result }
 
-  quietest_by(@frames.last_items(window_frames), frame => frame.level) else panic("no stretch")
+  quietest_signal(@last_levels(window_frames)) else panic("no stretch is under way")
 }
 
 fn Track.raise_stretch(edit self, level: Level) {
@@ -203,16 +203,17 @@ fn Track.raise_background(edit self) {
   }
 
   first = max(@frames.size - window_frames, 0)
-  var level = steady_level(@frames[first..], frame => frame.level)
+  levels = @last_levels(window_frames)
+  var level = steady_level(levels)
 
   // Many shallow lulls mustn't leave less to go on than if they hadn't been noticed.
   if level == 0 {
-    level = steady_level(@frames[first..], frame => frame.measured)
+    level = steady_level(@frames[first..].map(frame => frame.measured))
   }
 
-  prove @history[@first_kept() + first..] == @frames[first..].map(frame => frame.level)
+  prove @history[@first_kept() + first..] == levels
   prove @measured[@first_kept() + first..] == @frames[first..].map(frame => frame.measured)
-  if level > @room.remembered() and @has_only_speech(first, level) {
+  if level > @room.remembered() and @has_only_speech(levels, level) {
     prove is_speech(@history[max(@history.size - 150, 0)..@history.size])
     level = @room.remembered()
   }
@@ -220,9 +221,8 @@ fn Track.raise_background(edit self) {
   raise_to(edit @frames[first..], level)
 }
 
-// Returns whether the frames from `first` on are all speech, down to this quietest level.
-fn Track.has_only_speech(self, first: Size, quietest: Level) -> Bool {
-  levels = @frames[first..].map(frame => frame.level)
+// Returns whether these levels are all speech, down to the quietest.
+fn Track.has_only_speech(self, levels: [Level], quietest: Level) -> Bool {
   if @room.remembered() > 0 { return is_fluent(levels) }
 
   // With no room to go by, its dips may be noise unless the sender cuts out the gaps.
@@ -241,12 +241,12 @@ fn raise_to(edit frames: [Frame], level: Level) {
 // Frames with no signal are passed over, or each lost packet would make the room's noise sound like
 // speech. But where over a third have none, the channel is muted or its sender cuts out all but
 // speech, so the rest say nothing about the room.
-fn steady_level(frames: [Frame], level_of: pure fn(Frame) -> Level) -> Level {
-  claim every frame in frames { level_of(frame) == 0 or result <= level_of(frame) }
-  claim if frames.size > 0 and 3 * frames.count(frame => level_of(frame) > 0) >= 2 * frames.size {
-    result > 0 and any frame in frames { level_of(frame) == result }
+fn steady_level(levels: [Level]) -> Level {
+  claim every level in levels { level == 0 or result <= level }
+  claim if levels.size > 0 and 3 * levels.count(level => level > 0) >= 2 * levels.size {
+    result > 0 and levels.has(result)
   }
 
-  if 3 * frames.count(frame => level_of(frame) > 0) < 2 * frames.size { return 0 }
-  quietest_by(frames, level_of) else 0
+  if 3 * levels.count(level => level > 0) < 2 * levels.size { return 0 }
+  quietest_signal(levels) else 0
 }
