@@ -25,6 +25,9 @@ pub const click_frames = 4
 // A lull is more than this far below the noise. Anything less is the noise's own wavering.
 pub const waver_db = 3
 
+// A room is known by its quietest frame, and its usual level is about this far above that.
+pub const usual_db = 1
+
 // A bare room's frames are less than this far apart, even if a dropout took half of one.
 pub const spread_db = 6
 

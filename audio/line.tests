@@ -101,14 +101,14 @@ test "a fan that starts on a line with lulls isn't speech" {
   expect audible_runs(played([(30, 200)]) + fan).is_empty()
 }
 
-test "drawn-out sounds whose gaps come down to the known room are speech" {
+test "drawn-out sounds whose gaps come down to the pause level are speech" {
   (level, length) = each((Level(50), Size(10)), (50, 45), (65, 45))
   sounds = List.filled(10, played([(level, length), (30, 5)])).join([])
   frames = judged_frames(played([(30, 50)]) + sounds)
   expect frames.all(frame => frame.is_audible() == (frame.measured == level))
 }
 
-test "uneven speech whose gaps come down to the known room is heard, though it holds a vowel" {
+test "uneven speech whose gaps come down to the pause level is heard, though it holds a vowel" {
   phrase = played([(45, 40), (30, 4), (each(50, 58, 70), 6), (45, 10), (30, 4)])
   frames = judged_frames(played([(30, 200)]) + List.filled(10, phrase).join([]))
   expect frames.all(frame => frame.is_audible() == (frame.measured > 30))

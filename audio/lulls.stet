@@ -5,9 +5,9 @@
 
 part lulls_rules
 
-import ./levels { longest_dip, lull_frames, quietest_signal, waver_db, window_frames }
+import ./levels { longest_dip, lull_frames, quietest_signal, usual_db, waver_db, window_frames }
 import ./meter { Level }
-import ./noise { Noise, is_held, is_more_than_a_word, is_speech_over, next_known_room }
+import ./noise { Noise, is_more_than_a_word, is_speech_over, is_sustained, next_pause_level }
 
 // A fade takes at most 100 ms.
 const fade_frames = 5
@@ -56,12 +56,14 @@ pub fn Lulls.add(edit self, level: Level, room: Level) -> Bool {
 
   @noise.listen(@levels, room)
 
-  // The noise may be the room's, or a level that was held since, or a new one that's heard now.
-  lowest = (quietest_signal(@without_lulls) else return false) + waver_db
-  var has_found = lowest < room + 1 and @find_below(room + 1, room)
-  held = @noise.held(room)
-  if lowest < held and @find_below(held, room) { has_found = true }
-  if lowest < level and @noise.may_be_new(@levels, room) and @find_below(level, room) {
+  // The noise may be the room's, or the recent one, or a new one that's heard now. Each is only
+  // tried if something that's not yet in a lull is far enough below it.
+  lowest = quietest_signal(@without_lulls) else return false
+  usual = room + usual_db
+  var has_found = is_below(lowest, usual) and @find_below(usual, room)
+  recent = @noise.recent_over(room)
+  if is_below(lowest, recent) and @find_below(recent, room) { has_found = true }
+  if is_below(lowest, level) and @noise.may_be_new(@levels, room) and @find_below(level, room) {
     @noise.accept(level)
     has_found = true
   }
@@ -78,25 +80,25 @@ fn Lulls.find_below(edit self, noise: Int, room: Level) -> Bool {
   proved require noise <= room + 3 or noise >= room + 6
   claim @is_valid() and @history == old @history and @rooms == old @rooms
 
-  floor = noise - waver_db
   if not (has_only_brief_dips(@levels, noise) and @noise.is_under(@levels, noise, room)) {
     return false
   }
 
   // A dip at either end may be part of a longer one, unless the lesson began with it.
-  var first = @levels.find_where(level => not is_dip(level, floor)) else return false
+  var first = @levels.find_where(level => not is_below(level, noise)) else return false
   if @levels.size < window_frames { first = 0 }
-  last = @levels.find_last_where(level => not is_dip(level, floor)) else return false
+  last = @levels.find_last_where(level => not is_below(level, noise)) else return false
 
   for at in first..last {
-    if is_dip(@levels[at], floor) { @without_lulls[at] = 0 }
+    if is_below(@levels[at], noise) { @without_lulls[at] = 0 }
   }
 
   @unfinished = max(@unfinished, @levels.size - 1 - last)
   true
 }
 
-fn is_dip(level: Level, floor: Int) -> Bool { 0 < level < floor }
+// Returns whether this is a signal that's further below the noise than its own wavering goes.
+fn is_below(level: Level, noise: Int) -> Bool { 0 < level < noise - waver_db }
 
 fn has_only_brief_dips(levels: [Level], noise: Int) -> Bool {
   claim if result { has_no_long_dip(levels, noise - 3) }
@@ -105,7 +107,7 @@ fn has_only_brief_dips(levels: [Level], noise: Int) -> Bool {
   for at, level in reverse levels {
     invariant at <= end <= min(at + 11, levels.size)
 
-    if is_dip(level, noise - waver_db) {
+    if is_below(level, noise) {
       if end - at > longest_dip { return false }
       continue
     }

@@ -13,15 +13,19 @@ spec fn has_no_long_dip(levels: [Level], floor: Int) -> Bool {
   every start in 0..levels.size - 11 { is_broken(levels, start, floor) }
 }
 
-spec fn known_room(history: [Level], rooms: [Level]) -> Int {
+spec fn last_pause_level(history: [Level], rooms: [Level]) -> Int {
   if history.is_empty() or rooms.size != history.size { return 0 }
   now = history.size - 1
-  next_known_room(known_room(history[..now], rooms[..now]), history.last_items(150), rooms[now])
+  next_pause_level(
+    last_pause_level(history[..now], rooms[..now]),
+    history.last_items(150),
+    rooms[now],
+  )
 }
 
 // Returns whether these levels may have a new and louder noise under them.
-pub spec fn is_new_noise(levels: [Level], noise: Int, room: Int, known: Int) -> Bool {
-  noise >= room + 6 and is_held(levels, noise) and not is_speech_over(levels, noise, known)
+pub spec fn is_new_noise(levels: [Level], noise: Int, room: Int, pause: Int) -> Bool {
+  noise >= room + 6 and is_sustained(levels, noise) and not is_speech_over(levels, noise, pause)
 }
 
 // Returns whether frame `at` of these three seconds is below the remembered room, or over 3 dB
@@ -32,13 +36,13 @@ spec fn is_lull_in(
   at: Int,
   noise: Int,
   room: Int,
-  known: Int,
+  pause: Int,
   is_open: Bool,
 ) -> Bool {
   floor = noise - 3
   0 <= at < levels.size
     and 0 < levels[at] < floor
-    and (floor <= room or is_new_noise(levels, noise, room, known))
+    and (floor <= room or is_new_noise(levels, noise, room, pause))
     and has_no_long_dip(levels, floor)
     and (levels.size < 150 or any before in 0..at { not (0 < levels[before] < floor) })
     and (is_open or any after in at..levels.size { not (0 < levels[after] < floor) })
@@ -49,9 +53,9 @@ spec fn Lulls.window(self, now: Int) -> [Level] {
   if 0 <= now < @history.size { @history[max(now - 149, 0)..now + 1] } else { [] }
 }
 
-spec fn Lulls.known_room_at(self, now: Int) -> Int {
+spec fn Lulls.pause_level_at(self, now: Int) -> Int {
   if 0 <= now < min(@history.size, @rooms.size) {
-    known_room(@history[..now + 1], @rooms[..now + 1])
+    last_pause_level(@history[..now + 1], @rooms[..now + 1])
   } else {
     0
   }
@@ -60,7 +64,7 @@ spec fn Lulls.known_room_at(self, now: Int) -> Int {
 spec fn Lulls.is_lull_at(self, at: Int, now: Int, is_open: Bool) -> Bool {
   room = @rooms.get(now) else 0
   any noise in 0..=121 {
-    is_lull_in(@window(now), at - max(now - 149, 0), noise, room, @known_room_at(now), is_open)
+    is_lull_in(@window(now), at - max(now - 149, 0), noise, room, @pause_level_at(now), is_open)
   }
 }
 
@@ -80,21 +84,21 @@ pub spec fn Lulls.is_valid(self) -> Bool {
   @levels.size == @without_lulls.size == min(@history.size, 150)
     and @rooms.size == @history.size
     and @levels == @history[@first_kept()..]
-    and @noise.bare_room == known_room(@history, @rooms)
+    and @noise.pause_level == last_pause_level(@history, @rooms)
     and (every at, level in @without_lulls { level == @levels[at] or @is_lull(@first_kept() + at) })
     and @unfinished <= min(11, @levels.size)
     and every at in @history.size - @unfinished..@history.size { @is_cut_short(at) }
 }
 
-// Returns whether the three seconds up to frame `now` go no lower than a known room, and rise over
-// 4 dB above any louder level that they hold, as uneven speech does.
+// Returns whether the three seconds up to frame `now` go no lower than the pause level, and rise
+// over 4 dB above any louder level that they hold, as uneven speech does.
 spec fn Lulls.is_uneven_speech(self, now: Int) -> Bool {
-  (levels, known) = (@window(now), @known_room_at(now))
-  known > 0
-    and (every level in levels { level == 0 or level >= known - 3 })
+  (levels, pause) = (@window(now), @pause_level_at(now))
+  pause > 0
+    and (every level in levels { level == 0 or level >= pause - 3 })
     and every held in (@rooms.get(now) else 0) + 6..=121 {
-      if is_held(levels, held) {
-        held >= known + 6 and any level in levels { level > held + 4 }
+      if is_sustained(levels, held) {
+        held >= pause + 6 and any level in levels { level > held + 4 }
       }
     }
 }

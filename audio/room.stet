@@ -15,7 +15,8 @@
 
 import ./fluency { is_fluent, stops_at }
 import ./levels {
-  holds, longest_dip, pause_frames, pauses, rest_frames, spread_db, waver_db, window_frames,
+  holds, longest_dip, pause_frames, pauses, rest_frames, spread_db, usual_db, waver_db,
+  window_frames,
 }
 import ./meter { Level }
 
@@ -102,7 +103,7 @@ pub fn Room.take_back(edit self, frames: Size) { @signal.truncate(max(@signal.si
 // A guess only counts for as long as they have a pause just there.
 pub fn Room.level_for_lulls(self, levels: [Level]) -> Level {
   :guessed(gaps) = @knowledge else return @remembered()
-  if [gaps, gaps + 1].any(noise => holds(levels, noise, rest_frames, 1)) { gaps } else { 0 }
+  if [gaps, gaps + usual_db].any(noise => holds(levels, noise, rest_frames, 1)) { gaps } else { 0 }
 }
 
 // Returns the room's level under a brief stretch that has ended, if that can be told. It's never
