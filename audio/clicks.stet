@@ -22,7 +22,7 @@ const clear_db = 15
 const peak_db = 3
 
 // Returns whether frame `at` is one of at most four audible frames in a row.
-pub spec fn is_brief(frames: [Frame], at: Int) -> Bool {
+pub spec fn is_click_length(frames: [Frame], at: Int) -> Bool {
   not is_quiet(frames, at) and any before in at - 4..at {
     any after in at + 1..=before + 5 { is_quiet(frames, before) and is_quiet(frames, after) }
   }
@@ -32,30 +32,35 @@ spec fn is_quiet(frames: [Frame], at: Int) -> Bool {
   not (frames.get(at) is some(frame) and frame.is_audible())
 }
 
-// Returns the frames with each click muted, so that it says nothing about an echo. Whoever made one
-// may have made more on top of other sounds, so any brief peak in those is then marked.
-pub fn without_clicks(frames: [Frame], quarters: [Quarters]) -> List<Frame> {
-  claim result.size == frames.size
-  claim every at, frame in result {
-    Frame { ..frame, may_be_click: frames[at].may_be_click } == frames[at]
-      or (frame.level == 0 and frame.measured == 0 and is_brief(frames, at))
+// A side's frames with each click muted, so that it says nothing about an echo.
+pub data ClickFree {
+  frames: List<Frame>,
+  // Whoever made a click may have made more on top of other sounds. So if there was one, this says
+  // which frames are a brief peak.
+  peaks: List<Bool>?,
+}
+
+// Returns whether frame `at` may still have a click, on top of another sound.
+pub fn ClickFree.may_be_click(self, at: Size) -> Bool { @peaks is some(peaks) and peaks[at] }
+
+pub fn without_clicks(frames: [Frame], quarters: [Quarters]) -> ClickFree {
+  claim result.frames.size == frames.size
+  claim every at, frame in result.frames {
+    frame == frames[at]
+      or (frame.level == 0 and frame.measured == 0 and is_click_length(frames, at))
   }
 
   var left = copy frames, is_typing = false
   for at, frame in frames {
-    if frame.is_audible() and is_click(frames, quarters, at, (_, _) => false) {
+    if frame.is_audible() and is_click(frames, quarters, at) {
       left[at] = Frame { level: 0, is_muted: true }
       is_typing = true
     }
   }
 
-  if is_typing {
-    for at in 0..left.size {
-      left[at].may_be_click = left[at].is_audible() and is_peak(frames, at)
-    }
-  }
-
-  left
+  if not is_typing { return ClickFree { frames: left, peaks: none } }
+  peaks = List.filled_by(left.size, at => left[at].is_audible() and is_peak(frames, at))
+  ClickFree { frames: left, peaks }
 }
 
 // Returns whether this frame sticks out from those around it, for no longer than a click does.
@@ -63,9 +68,16 @@ fn is_peak(frames: [Frame], at: Size) -> Bool {
   brief_run(frames, at, near => frames[near].level > frames[at].level - peak_db) is not none
 }
 
-// Returns whether the sound in frame `at` is a click. What's around it may be a bare room, zeros or
-// an echo, and `is_echo` says whether a level in some frame could be that.
-pub fn is_click(
+// Returns whether the sound in frame `at` is a click, with a bare room or zeros around it.
+pub fn is_click(frames: [Frame], quarters: [Quarters], at: Size) -> Bool {
+  is_click_over_echo(frames, quarters, at, no_echo)
+}
+
+fn no_echo(_level: Level, _at: Size) -> Bool { false }
+
+// Does the same where an echo may be around it too. `is_echo` says whether a level in some frame
+// could be that.
+pub fn is_click_over_echo(
   frames: [Frame],
   quarters: [Quarters],
   at: Size,

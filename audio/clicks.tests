@@ -16,7 +16,7 @@ fn sounds_like_click(script: Str) -> Bool {
   })
 
   frames = quarters.map(each => Frame { level: peak_of([each]), background: 30 })
-  is_click(frames, quarters, 4, (_, _) => false)
+  is_click(frames, quarters, 4)
 }
 
 test sounds_like_click {

@@ -1,8 +1,8 @@
 // Decides whose own voice is in each frame.
 
 import ../conversation/speech { Voices, shortest_sound_ms }
-import ./clicks { is_click }
-import ./echo { Echo }
+import ./clicks { ClickFree, is_click, is_click_length, is_click_over_echo }
+import ./echo { Echo, Path }
 import ./levels { window_frames }
 import ./line { Line }
 import ./meter { Level, Loudness, Quarters, frame_ms }
@@ -40,7 +40,7 @@ fn Side.add(edit self, loudness: Loudness) {
   @quarters.push(loudness.quarters)
 }
 
-fn Side.without_clicks(self) -> List<Frame> { clicks.without_clicks(@line.track.frames, @quarters) }
+fn Side.without_clicks(self) -> ClickFree { clicks.without_clicks(@line.track.frames, @quarters) }
 
 fn Side.may_be_echo(self, other: Side, level: Level, at: Size) -> Bool {
   @echo is some(leak) and leak.explains(level, other.line.track.frames, at)
@@ -56,12 +56,13 @@ fn Side.has_clear_voice(self, other: Side, at: Size) -> Bool {
   claim if result {
     @has_own_sound(other, at)
   } else {
-    not @has_own_sound(other, at) or is_brief(@line.track.frames, other.line.track.frames, at)
+    not @has_own_sound(other, at)
+      or is_between_gaps(@line.track.frames, other.line.track.frames, at)
   }
 
   if not @has_own_sound(other, at) { return false }
   frames = @line.track.frames[..]
-  not is_click(frames, @quarters, at, (level, near) => @may_be_echo(other, level, near))
+  not is_click_over_echo(frames, @quarters, at, (level, near) => @may_be_echo(other, level, near))
 }
 
 fn Side.has_own_voice(self, other: Side, at: Size) -> Bool {
@@ -69,16 +70,14 @@ fn Side.has_own_voice(self, other: Side, at: Size) -> Bool {
 
   frames = @line.track.frames[..]
   leak = @echo else return false
-  if not frames[at].is_audible() or is_click(frames, @quarters, at, (_, _) => false) {
-    return false
-  }
+  if not frames[at].is_audible() or is_click(frames, @quarters, at) { return false }
 
   // What's discounted by itself mustn't cut pieces out of a voice. That goes for a click's echo,
   // which may ring for as long as a syllable, and for a brief peak above an echo.
   follows = @runs_into_voice(other, at, step: -1)
   precedes = @runs_into_voice(other, at, step: 1)
   if not (follows or precedes) { return false }
-  source = other.without_clicks()
+  source = other.without_clicks().frames
   not leak.explains(frames[at].level, source, at, is_mid_speech: follows and precedes)
 }
 
@@ -102,7 +101,7 @@ spec fn Side.is_echo(self, other: Side, at: Int) -> Bool {
   (source, kept_at) = (other.line.track.frames, at - @line.track.first_kept())
   @echo is some(leak)
     and leak.predicts(@line.track.frame(at).level, source, kept_at)
-    and not clicks.is_brief(source, kept_at - leak.delay)
+    and not is_click_length(source, kept_at - leak.delay)
 }
 
 // Only the other's own voice is compared with this channel. When both sides leak, the rest of what
@@ -121,27 +120,24 @@ fn Side.sounds_of(self, other: Side, source: [Frame], at: Size) -> List<Sound> {
   sounds
 }
 
-// The frame that's judged next is at `at` in the tracks, and is frame `now` of the lesson. The
-// source and target are the other side's frames and this side's, without their clicks.
-fn Side.measure_echo(
-  edit self,
-  other: Side,
-  source: [Frame],
-  target: [Frame],
-  at: Size,
-  now: Size,
-) {
+// Revises the echo that comes along this path, from the other side to this one. The frame that's
+// judged next is at `at` in the tracks, and is frame `now` of the lesson.
+fn Side.measure_echo(edit self, other: Side, path: Path, at: Size, now: Size) {
   // One word that's said back never shows an echo, or changes one. It takes three in a row, or a
   // sound that's heard while the other side is still speaking.
   claim if @echo is some(leak) and leak != old @echo {
     repeats.shows(@repeats.said, leak, now)
-      or echo.is_heard_during((old self).sounds_of(other, source, at), target, leak.delay)
+      or echo.is_heard_during(
+        (old self).sounds_of(other, path.source.frames, at),
+        path.target.frames,
+        leak.delay,
+      )
   }
 
-  sounds = @sounds_of(other, source, at)
-  @repeats.follow(words_of(sounds), @echo, source, target, at, now)
+  sounds = @sounds_of(other, path.source.frames, at)
+  @repeats.follow(words_of(sounds), @echo, path, at, now)
   if @repeats.take_shown(now) is some(late) { @echo = late }
-  @echo = echo.revise(@echo, sounds, source, target, at)
+  @echo = echo.revise(@echo, sounds, path, at)
 }
 
 pub type Detector {
@@ -166,7 +162,7 @@ spec fn is_fair(is_voice: Bool, own: Line, other: Track, at: Int, is_over: Bool)
   if is_voice { return not own.track.is_noise(at) }
   not own.stands_out(at, is_over)
     or is_outdone(own.track, other, at)
-    or is_brief(own.track.frames, other.frames, at - own.track.first_kept())
+    or is_between_gaps(own.track.frames, other.frames, at - own.track.first_kept())
 }
 
 // Returns whether the other side was louder between 1.5 seconds before frame `at` and 40 ms after.
@@ -177,7 +173,7 @@ spec fn is_outdone(own: Track, other: Track, at: Int) -> Bool {
 }
 
 // Returns whether frame `at` is one of at most four between two that are quiet or may be an echo.
-spec fn is_brief(own: [Frame], other: [Frame], at: Int) -> Bool {
+spec fn is_between_gaps(own: [Frame], other: [Frame], at: Int) -> Bool {
   any before in at - 4..at {
     any after in at + 1..=before + 5 { is_gap(own, other, before) and is_gap(own, other, after) }
   }
@@ -235,9 +231,9 @@ fn Detector.judge_next(edit self) -> Voices {
 
   at = @tutor.line.track.frames.size - @waiting
   if @judged % fit_interval == 0 {
-    (tutor, student) = (@tutor.without_clicks(), @student.without_clicks())
-    @tutor.measure_echo(@student, student, tutor, at, @judged)
-    @student.measure_echo(@tutor, tutor, student, at, @judged)
+    into_tutor = Path { source: @student.without_clicks(), target: @tutor.without_clicks() }
+    @tutor.measure_echo(@student, into_tutor, at, @judged)
+    @student.measure_echo(@tutor, into_tutor.reversed(), at, @judged)
   }
 
   proof @tutor.line.keeps_speech(@judged, true)

@@ -7,6 +7,7 @@
 // A word that's said back follows it just as well. So this only recognizes an echo that begins
 // while its source is still speaking, and leaves later ones to repeats.stet.
 
+import ./clicks { ClickFree }
 import ./meter { Level, frames_per_second }
 import ./track { Frame }
 import ./words { Sound, Word, is_speaking, words_of }
@@ -37,6 +38,11 @@ const margin_db = 6
 // Someone who is speaking just before and after a frame probably is in it too. So they need only be
 // this far above what the echo's jitter and ringing could leave there.
 const mid_speech_margin_db = 3
+
+// One direction in which sound may leak, from the source's side into the target's microphone.
+pub data Path { source: ClickFree, target: ClickFree }
+
+pub fn Path.reversed(take self) -> Path { Path { source: take @target, target: take @source } }
 
 // The delay is in frames. An echo is always quieter than its source, which is how the two are told
 // apart when there's no delay. `source_level` is the median of the sounds whose echo was heard.
@@ -90,29 +96,29 @@ pub spec fn is_heard_during(sounds: [Sound], target: [Frame], delay: Int) -> Boo
 // Returns what's known at frame `at` of the echo that these sounds of the source leave in the
 // target. A known echo is kept unless it's contradicted, since none can be measured in silence or
 // while both people talk.
-pub fn revise(known: Echo?, sounds: [Sound], source: [Frame], target: [Frame], at: Size) -> Echo? {
+pub fn revise(known: Echo?, sounds: [Sound], path: Path, at: Size) -> Echo? {
   // What's only heard after the source has stopped never shows an echo, or changes one.
   claim if result is some(found) {
-    found == known or is_heard_during(sounds, target, found.delay)
+    found == known or is_heard_during(sounds, path.target.frames, found.delay)
   }
 
   words = words_of(sounds)
-  if fit(sounds, words, known, source, target) is some(echo) { return echo }
+  if fit(sounds, words, known, path) is some(echo) { return echo }
   echo = try known
 
   // A word that comes back late doesn't end the echo by being softer than it was.
-  if words.any(word => word.length() <= echo.delay and comes_back(word, target, echo.delay)) {
+  if words.any(word => word.length() <= echo.delay and comes_back(word, path.target, echo.delay)) {
     return echo
   }
 
   // Looking ahead here would forget an echo while its last second was still to be judged.
-  if echo.is_gone(sounds, target[..at]) { none } else { echo }
+  if echo.is_gone(sounds, path.target.frames[..at]) { none } else { echo }
 }
 
 // Returns the echo that fits best, of those that begin while their source is still speaking.
-fn fit(sounds: [Sound], words: [Word], known: Echo?, source: [Frame], target: [Frame]) -> Echo? {
+fn fit(sounds: [Sound], words: [Word], known: Echo?, path: Path) -> Echo? {
   proved require every word in words { word.is_among(sounds) }
-  claim if result is some(found) { is_heard_during(sounds, target, found.delay) }
+  claim if result is some(found) { is_heard_during(sounds, path.target.frames, found.delay) }
 
   prove every word in words {
     every last in word.sounds {
@@ -124,11 +130,11 @@ fn fit(sounds: [Sound], words: [Word], known: Echo?, source: [Frame], target: [F
 
   var best: Size? = none, best_strength = min_strength
   for delay in 0..=max_delay {
-    invariant if best is some(chosen) { is_heard_during(sounds, target, chosen) }
+    invariant if best is some(chosen) { is_heard_during(sounds, path.target.frames, chosen) }
 
-    found = match_at(sounds, target, delay)
+    found = match_at(sounds, path.target, delay)
     if found.frames < min_evidence or found.strength() <= best_strength { continue }
-    if overlaps(words, delay, known, source, target) {
+    if overlaps(words, delay, known, path) {
       (best, best_strength) = (delay, found.strength())
     } else if known is some(echo) and echo.is_near(delay) {
       // Late sounds can't change the known echo, but another delay has to fit better than they do.
@@ -136,24 +142,18 @@ fn fit(sounds: [Sound], words: [Word], known: Echo?, source: [Frame], target: [F
     }
   }
 
-  measure(sounds, target, try best)
+  measure(sounds, path.target.frames, try best)
 }
 
 fn Echo.is_near(self, delay: Size) -> Bool { (delay - @delay).abs() <= jitter }
 
 // Returns whether a word began to come back at this delay while the source was still speaking it,
 // or speaking another that came back too.
-pub fn overlaps(
-  words: [Word],
-  delay: Size,
-  known: Echo?,
-  source: [Frame],
-  target: [Frame],
-) -> Bool {
+pub fn overlaps(words: [Word], delay: Size, known: Echo?, path: Path) -> Bool {
   claim if result {
     any word in words {
       any sound in word.sounds {
-        sound.is_heard(target, delay) and any spoken in words {
+        sound.is_heard(path.target.frames, delay) and any spoken in words {
           any last in spoken.sounds { spoken.start() <= sound.at + delay <= last.at }
         }
       }
@@ -161,10 +161,10 @@ pub fn overlaps(
   }
 
   for word in words {
-    back = back_from(word, delay, known, source, target) else continue
+    back = back_from(word, delay, known, path) else continue
     for spoken in words {
-      is_during = spoken.start() <= back < spoken.end_of_heard(target, delay)
-      if is_during and comes_back(spoken, target, delay) { return true }
+      is_during = spoken.start() <= back < spoken.end_of_heard(path.target.frames, delay)
+      if is_during and comes_back(spoken, path.target, delay) { return true }
     }
   }
 
@@ -173,25 +173,29 @@ pub fn overlaps(
 
 // Returns the frame in which the word began to come back at this delay, if it did. Its known echo
 // at another delay may run on into the listener's answer, and isn't the beginning of that.
-fn back_from(word: Word, delay: Size, known: Echo?, source: [Frame], target: [Frame]) -> Size? {
+fn back_from(word: Word, delay: Size, known: Echo?, path: Path) -> Size? {
   claim if result is some(at) {
-    any sound in word.sounds { sound.at + delay == at and sound.is_heard(target, delay) }
+    any sound in word.sounds {
+      sound.at + delay == at and sound.is_heard(path.target.frames, delay)
+    }
   }
 
+  Path { source, target } = path
   if not comes_back(word, target, delay) { return none }
   has_other =
     known is some(echo) and not echo.is_near(delay) and comes_back(word, target, echo.delay)
   other = if has_other { known } else { none }
   for sound in word.sounds {
-    if not sound.is_heard(target, delay) { continue }
+    if not sound.is_heard(target.frames, delay) { continue }
     at = sound.at + delay
-    if not (other is some(echo) and echo.explains(target[at].level, source, at)) { return at }
+    level = target.frames[at].level
+    if not (other is some(echo) and echo.explains(level, source.frames, at)) { return at }
   }
 
   none
 }
 
-fn comes_back(word: Word, target: [Frame], delay: Size) -> Bool {
+fn comes_back(word: Word, target: ClickFree, delay: Size) -> Bool {
   match_at(word.sounds, target, delay).strength() > min_word_strength
 }
 
@@ -222,23 +226,24 @@ pub fn Match.strength(self) -> F64 {
 }
 
 // Clicks on top of an echo would spoil its match, so this is tried without any that may be there.
-pub fn match_at(sounds: [Sound], target: [Frame], delay: Size) -> Match {
-  var has_clicks = false
-  whole = correlate(sounds, target, delay, heard => {
-    has_clicks = has_clicks or heard.may_be_click
-    heard.level > 0
-  })
+pub fn match_at(sounds: [Sound], target: ClickFree, delay: Size) -> Match {
+  whole = correlate(sounds, target.frames, delay, skips: _ => false)
+  if target.peaks is none { return whole }
+  end = target.frames.size - delay
+  if not sounds.any(sound => sound.at < end and target.may_be_click(sound.at + delay)) {
+    return whole
+  }
 
-  if not has_clicks { return whole }
-  rest = correlate(sounds, target, delay, heard => heard.level > 0 and not heard.may_be_click)
+  rest = correlate(sounds, target.frames, delay, skips: at => target.may_be_click(at))
   if rest.strength() > whole.strength() { rest } else { whole }
 }
 
-fn correlate(sounds: [Sound], target: [Frame], delay: Size, counts: fn(Frame) -> Bool) -> Match {
+// Compares the sounds with the target's signal, but for the frames that `skips` picks out.
+fn correlate(sounds: [Sound], target: [Frame], delay: Size, skips: pure fn(Size) -> Bool) -> Match {
   var n = 0, sum_x = 0, sum_y = 0, sum_xx = 0, sum_yy = 0, sum_xy = 0
   for sound in sounds {
     heard = target.get(sound.at + delay) else break
-    if not counts(heard) { continue }
+    if heard.level == 0 or skips(sound.at + delay) { continue }
     (x, y) = (sound.level, heard.level)
     n += 1
     sum_x += x

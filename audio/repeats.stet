@@ -3,9 +3,9 @@
 // Loudness can't tell one such echo from the listener saying the word back. But an echo keeps exact
 // time, and people seldom do, so it's shown by three words in a row that come back at one delay.
 
-import ./echo { Echo, Match, jitter, match_at, max_delay, measure, overlaps }
+import ./clicks { ClickFree }
+import ./echo { Echo, Match, Path, jitter, match_at, max_delay, measure, overlaps }
 import ./meter { frame_ms }
-import ./track { Frame }
 import ./words { Word }
 
 // The three delays may be this many frames apart.
@@ -59,19 +59,11 @@ pub fn Repeats.new() -> Repeats { Repeats {} }
 
 // Looks for late copies of each new word that has ended by frame `at`, which is frame `now` of the
 // lesson.
-pub fn Repeats.follow(
-  edit self,
-  words: [Word],
-  known: Echo?,
-  source: [Frame],
-  target: [Frame],
-  at: Size,
-  now: Size,
-) {
+pub fn Repeats.follow(edit self, words: [Word], known: Echo?, path: Path, at: Size, now: Size) {
   for word in words {
     (start, end) = (now - at + word.start(), now - at + word.end())
     if @latest.end <= start and end <= now {
-      copies = late_copies(word, known, source, target)
+      copies = late_copies(word, known, path)
       @add(Said { start, end, copies }, usual_delay: known?.delay else 0)
     }
   }
@@ -130,19 +122,19 @@ fn common_echoes(first: [Echo], second: [Echo], third: [Echo]) -> List<Echo> {
 fn middle(a: Int, b: Int, c: Int) -> Int { max(min(a, b), min(max(a, b), c)) }
 
 // Returns what the word's echo would be, for each copy of it that began after it had ended.
-fn late_copies(word: Word, known: Echo?, source: [Frame], target: [Frame]) -> List<Echo> {
+fn late_copies(word: Word, known: Echo?, path: Path) -> List<Echo> {
   claim every found in result {
-    any sound in word.sounds { sound.is_heard(target, found.delay) }
+    any sound in word.sounds { sound.is_heard(path.target.frames, found.delay) }
   }
 
   // Only one echo is followed, and one that's still there mustn't give way to a punctual student.
-  if known is some(leak) and overlaps([word], leak.delay, known, source, target) { return [] }
+  if known is some(leak) and overlaps([word], leak.delay, known, path) { return [] }
 
   // One sound fits the word at many delays, and only its best counts, even if that's too late.
   reach = word.length()
   strengths = List.filled_by(max_delay + reach + 1, delay => {
     // Between zeros, any one syllable would match any other. So most of the word has to be there.
-    found = match_at(word.sounds, target, delay)
+    found = match_at(word.sounds, path.target, delay)
     if 5 * found.frames >= 3 * word.sounds.size { found.strength() } else { 0.0 }
   })
 
@@ -151,9 +143,8 @@ fn late_copies(word: Word, known: Echo?, source: [Frame], target: [Frame]) -> Li
   for delay in 0..=max_delay {
     nearby = strengths[max(delay - reach, 0)..delay + reach + 1]
     if strengths[delay] <= min_strength or nearby.any(each => each > strengths[delay]) { continue }
-    if begins_late(word, target, delay) and measure(word.sounds, target, delay) is some(found) {
-      copies.push(found)
-    }
+    if not begins_late(word, path.target, delay) { continue }
+    if measure(word.sounds, path.target.frames, delay) is some(found) { copies.push(found) }
   }
 
   copies
@@ -161,10 +152,15 @@ fn late_copies(word: Word, known: Echo?, source: [Frame], target: [Frame]) -> Li
 
 // Returns whether what's heard of the word at this delay is a sound that began after it had ended.
 // Someone who was talking already is bound to have a syllable that's like the word.
-fn begins_late(word: Word, target: [Frame], delay: Size) -> Bool {
-  first = word.sounds.first_where(sound => sound.is_heard(target, delay)) else return false
+fn begins_late(word: Word, target: ClickFree, delay: Size) -> Bool {
+  first = word.sounds.first_where(sound => sound.is_heard(target.frames, delay)) else return false
   back = first.at + delay
-  lead_in = target[..max(back - jitter, 0)].last_items(quiet_frames)
-  back >= word.end_of_heard(target, delay)
-    and not lead_in.any(frame => frame.is_audible() and not frame.may_be_click)
+  if back < word.end_of_heard(target.frames, delay) { return false }
+
+  onset = max(back - jitter, 0)
+  for at in max(onset - quiet_frames, 0)..onset {
+    if target.frames[at].is_audible() and not target.may_be_click(at) { return false }
+  }
+
+  true
 }

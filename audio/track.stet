@@ -30,8 +30,6 @@ pub data Frame {
   background: Level = 0,
   // It has no signal though the side sends its room, so it says nothing about what was there.
   is_muted: Bool = false,
-  // It may have a click on top of its sound. Only `clicks.without_clicks` sets this.
-  may_be_click: Bool = false,
 }
 
 pub fn Frame.is_audible(self) -> Bool {

@@ -27,7 +27,8 @@ pub fn Word.start(self) -> Size { @sounds[0].at }
 pub fn Word.end(self) -> Int { @sounds[@sounds.size - 1].at + 1 }
 pub fn Word.length(self) -> Int { @end() - @start() }
 
-// Returns the words that these sounds make up, without any clicks.
+// Returns the words that these sounds make up, but for any that's too short to be talk. Clicks are
+// taken out before this, by clicks.stet.
 pub fn words_of(sounds: [Sound]) -> List<Word> {
   claim every word in result { word.is_among(sounds) }
 

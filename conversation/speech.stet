@@ -4,7 +4,8 @@ import ../audio/meter { frame_ms }
 import ./talk_time { TalkTime }
 import ./timeline { Ms, Span, Speaker, Utterance, empty_span, in_order, said_ms }
 
-// A shorter sound is a click or a tap.
+// A shorter sound is never talk. Nor is a click, which may be longer, and is told by
+// audio/clicks.stet.
 pub const shortest_sound_ms = 60
 
 // A gap that's no longer than this is part of the speech around it.
