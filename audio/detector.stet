@@ -1,4 +1,10 @@
 // Decides whose own voice is in each frame.
+//
+// An audible frame is a voice by itself if it's above the known echo and isn't a click. Failing
+// that, it may still be part of a voice that it runs into. Both go by the frames as they are, while
+// the echo is measured without either side's clicks.
+
+part detector_rules
 
 import ../conversation/speech { Voices, shortest_sound_ms }
 import ./clicks { ClickFree, is_click, is_click_length, is_click_over_echo }
@@ -42,38 +48,43 @@ fn Side.add(edit self, loudness: Loudness) {
 
 fn Side.without_clicks(self) -> ClickFree { clicks.without_clicks(@line.track.frames, @quarters) }
 
+// Returns whether the known echo of the other side could leave this level in the frame.
 fn Side.may_be_echo(self, other: Side, level: Level, at: Size) -> Bool {
   @echo is some(leak) and leak.explains(level, other.line.track.frames, at)
 }
 
-fn Side.has_own_sound(self, other: Side, at: Size) -> Bool {
-  frame = @line.track.frames[at]
-  frame.is_audible() and not @may_be_echo(other, frame.level, at)
+// Returns whether this side's own voice is in the frame.
+fn Side.is_voice(self, other: Side, at: Size) -> Bool {
+  @is_voice_by_itself(other, at) or @is_part_of_voice(other, at)
 }
 
 // Returns whether the frame has a sound that's no echo, and no click on top of one either.
-fn Side.has_clear_voice(self, other: Side, at: Size) -> Bool {
+fn Side.is_voice_by_itself(self, other: Side, at: Size) -> Bool {
   claim if result {
-    @has_own_sound(other, at)
+    @is_above_echo(other, at)
   } else {
-    not @has_own_sound(other, at)
+    not @is_above_echo(other, at)
       or is_between_gaps(@line.track.frames, other.line.track.frames, at)
   }
 
-  if not @has_own_sound(other, at) { return false }
+  if not @is_above_echo(other, at) { return false }
   frames = @line.track.frames[..]
   not is_click_over_echo(frames, @quarters, at, (level, near) => @may_be_echo(other, level, near))
 }
 
-fn Side.has_own_voice(self, other: Side, at: Size) -> Bool {
-  if @has_clear_voice(other, at) { return true }
+// Returns whether the frame is audible, and louder than any known echo could make it.
+fn Side.is_above_echo(self, other: Side, at: Size) -> Bool {
+  frame = @line.track.frames[at]
+  frame.is_audible() and not @may_be_echo(other, frame.level, at)
+}
 
+// What's discounted by itself mustn't cut pieces out of a voice. That goes for a click's echo,
+// which may ring for as long as a syllable, and for a brief peak above an echo.
+fn Side.is_part_of_voice(self, other: Side, at: Size) -> Bool {
   frames = @line.track.frames[..]
   leak = @echo else return false
   if not frames[at].is_audible() or is_click(frames, @quarters, at) { return false }
 
-  // What's discounted by itself mustn't cut pieces out of a voice. That goes for a click's echo,
-  // which may ring for as long as a syllable, and for a brief peak above an echo.
   follows = @runs_into_voice(other, at, step: -1)
   precedes = @runs_into_voice(other, at, step: 1)
   if not (follows or precedes) { return false }
@@ -81,27 +92,18 @@ fn Side.has_own_voice(self, other: Side, at: Size) -> Bool {
   not leak.explains(frames[at].level, source, at, is_mid_speech: follows and precedes)
 }
 
-// Returns whether the sound in this frame goes on, backward or forward, to a clear voice that's
-// long enough to be talk.
+// Returns whether the sound in this frame goes on, backward or forward, to frames that are a voice
+// by themselves for long enough to be talk.
 fn Side.runs_into_voice(self, other: Side, at: Size, step: Int) -> Bool {
   var voice_ms = 0
   for steps in 1..=word_frames {
     near = at + step * steps
     if not (@line.track.frames.get(near) is some(frame) and frame.is_audible()) { break }
-    voice_ms = if @has_clear_voice(other, near) { voice_ms + frame_ms } else { 0 }
+    voice_ms = if @is_voice_by_itself(other, near) { voice_ms + frame_ms } else { 0 }
     if voice_ms >= shortest_sound_ms { return true }
   }
 
   false
-}
-
-// Returns whether frame `at` of the lesson is what this side's known echo predicts, of a sound
-// that's too long to be a click.
-spec fn Side.is_echo(self, other: Side, at: Int) -> Bool {
-  (source, kept_at) = (other.line.track.frames, at - @line.track.first_kept())
-  @echo is some(leak)
-    and leak.predicts(@line.track.frame(at).level, source, kept_at)
-    and not is_click_length(source, kept_at - leak.delay)
 }
 
 // Only the other's own voice is compared with this channel. When both sides leak, the rest of what
@@ -149,42 +151,6 @@ pub type Detector {
 }
   claim @tutor.line.is_valid() and @tutor.line.track.measured.size == @judged + @waiting
   claim @student.line.is_valid() and @student.line.track.measured.size == @judged + @waiting
-
-// Returns whether these may be the voices in frame `at`.
-spec fn Detector.allows(self, voices: Voices, at: Int, is_over: Bool) -> Bool {
-  is_fair(voices.tutor, @tutor.line, @student.line.track, at, is_over)
-    and is_fair(voices.student, @student.line, @tutor.line.track, at, is_over)
-}
-
-// Nobody is credited with their room's noise. A sound that stands out is always heard, unless the
-// other side was just louder, or it's as brief as a click.
-spec fn is_fair(is_voice: Bool, own: Line, other: Track, at: Int, is_over: Bool) -> Bool {
-  if is_voice { return not own.track.is_noise(at) }
-  not own.stands_out(at, is_over)
-    or is_outdone(own.track, other, at)
-    or is_between_gaps(own.track.frames, other.frames, at - own.track.first_kept())
-}
-
-// Returns whether the other side was louder between 1.5 seconds before frame `at` and 40 ms after.
-spec fn is_outdone(own: Track, other: Track, at: Int) -> Bool {
-  any near in 0..other.measured.size {
-    at - 75 <= near <= at + 2 and other.measured[near] > (own.measured.get(at) else 0)
-  }
-}
-
-// Returns whether frame `at` is one of at most four between two that are quiet or may be an echo.
-spec fn is_between_gaps(own: [Frame], other: [Frame], at: Int) -> Bool {
-  any before in at - 4..at {
-    any after in at + 1..=before + 5 { is_gap(own, other, before) and is_gap(own, other, after) }
-  }
-}
-
-spec fn is_gap(own: [Frame], other: [Frame], at: Int) -> Bool {
-  frame = own.get(at) else return true
-  not frame.is_audible() or any near in 0..other.size {
-    at - 75 <= near <= at + 2 and other[near].measured > frame.level
-  }
-}
 
 pub fn Detector.new() -> Detector { Detector {} }
 
@@ -242,5 +208,5 @@ fn Detector.judge_next(edit self) -> Voices {
   proof @student.line.keeps_speech(@judged, false)
   @waiting -= 1
   @judged += 1
-  Voices { tutor: @tutor.has_own_voice(@student, at), student: @student.has_own_voice(@tutor, at) }
+  Voices { tutor: @tutor.is_voice(@student, at), student: @student.is_voice(@tutor, at) }
 }
