@@ -200,12 +200,15 @@ fn Track.raise_background(edit self) {
     }
   }
 
+  // A side may be muted for most of a lesson, and then its levels aren't worth copying out.
   first = max(@frames.size - window_frames, 0)
+  if @frames[first..].all(frame => frame.measured == 0) { return }
+
   levels = @last_levels(window_frames)
   var level = steady_level(levels)
 
   // Many shallow lulls mustn't leave less to go on than if they hadn't been noticed.
-  if level == 0 {
+  if level == 0 and @frames[first..].any(frame => frame.is_lull()) {
     level = steady_level(@frames[first..].map(frame => frame.measured))
   }
 
@@ -216,7 +219,7 @@ fn Track.raise_background(edit self) {
     level = @room.remembered()
   }
 
-  raise_to(edit @frames[first..], level)
+  if level > 0 { raise_to(edit @frames[first..], level) }
 }
 
 // Returns whether these levels are all speech, down to the quietest.
