@@ -1,10 +1,7 @@
-// Plays each level for a number of frames.
-fn played(parts: [(Level, Size)]) -> List<Level> {
-  parts.flat_map(((level, count)) => List.filled(count, level))
-}
+import ./helpers { audible_runs, played }
 
 // Returns each frame as it is when it's judged.
-fn judged_frames(levels: [Level]) -> List<track.Frame> {
+fn judged(levels: [Level]) -> List<track.Frame> {
   var line = Line.new(), frames = List<track.Frame>()
   for at, level in levels {
     line.add(level)
@@ -17,17 +14,7 @@ fn judged_frames(levels: [Level]) -> List<track.Frame> {
 
 // Returns what these levels count as, when they follow three seconds of a room at 40.
 fn trimmed(levels: [Level]) -> List<Level> {
-  judged_frames(played([(40, 150)]) + levels)[150..].map(frame => frame.level)
-}
-
-fn audible_runs(levels: [Level]) -> List<(Int, Int)> {
-  var runs = List<(Int, Int)>()
-  for at, frame in judged_frames(levels) {
-    if not frame.is_audible() { continue }
-    if edit runs.last() is some(run) and run.1 == at { run.1 += 1 } else { runs.push((at, at + 1)) }
-  }
-
-  runs
+  judged(played([(40, 150)]) + levels)[150..].map(frame => frame.level)
 }
 
 test "a fade is zeros for as long as it's below the room's wavering" {
@@ -48,7 +35,7 @@ test "a word's rise out of a mute is only a fade if it reaches the room within 1
 
 test "a fade that's still going on three seconds after an unmute doesn't make the room audible" {
   opening = played([(40, 150), (0, 200), (25, 1), (40, each(140..155))])
-  expect audible_runs(opening + [36, 33, 30, 25, 15] + played([(0, 200)])).is_empty()
+  expect audible_runs(judged(opening + [36, 33, 30, 25, 15] + played([(0, 200)]))).is_empty()
 }
 
 test "a lull is zeros if it takes up to 200 ms, and otherwise a quieter room" {
@@ -63,54 +50,54 @@ test "a lull is zeros if it takes up to 200 ms, and otherwise a quieter room" {
 test "a lull that a mute cuts into doesn't make the room audible" {
   lull = played([(25, each(1..=10))])
   (mute, hiss) = (played([(0, 200)]), played([(40, 30)]))
-  expect audible_runs(played([(40, 150)]) + mute + lull + hiss + lull + mute).is_empty()
+  expect audible_runs(judged(played([(40, 150)]) + mute + lull + hiss + lull + mute)).is_empty()
 }
 
 test "a lull under long speech doesn't replace the room" {
   sentence = played([(62, 10), (68, 10), (25, 3), (58, 10), (64, 10), (40, 3)])
   speech = List.filled(6, sentence).join([])
-  runs = audible_runs(played([(40, 150)]) + speech + played([(0, 200), (40, 10), (0, 200)]))
+  runs = audible_runs(judged(played([(40, 150)]) + speech + played([(0, 200), (40, 10), (0, 200)])))
   expect runs.last() == (403, 423)
 }
 
 test "a steady sound of just under three seconds is heard from its first frame" {
   length = each(135..150)
-  expect audible_runs(played([(40, 200), (50, length), (each(20, 40), 200)]))
+  expect audible_runs(judged(played([(40, 200), (50, length), (each(20, 40), 200)])))
     == [(200, 200 + length)]
 }
 
 test "soft speech is heard from the first pause of over 200 ms after a fan stops" {
   syllables = played([(36, 1), (43, 7), (36, 1), (20, 2), (40, 1), (46, 6), (40, 1), (20, 2)])
   speech = List.filled(10, syllables).join([])
-  frames = judged_frames(played([(40, 200)]) + speech + played([(20, 9)]) + speech)
+  frames = judged(played([(40, 200)]) + speech + played([(20, 9)]) + speech)
   expect frames.last_items(speech.size).all(frame => frame.is_audible() == (frame.measured > 20))
 }
 
 test "shallow lulls never make a new room audible, however many there are" {
-  expect audible_runs(List.filled(20, played([(40, 10), (33, 10)])).join([])).is_empty()
+  expect audible_runs(judged(List.filled(20, played([(40, 10), (33, 10)])).join([]))).is_empty()
 }
 
 test "a room that wavers by 2 dB is found before the first words, though they have a lull" {
   hiss = List<Level>.filled_by(40, at => 38 + 2 * at % 5)
   words = played([(62, 10), (40, 2), (68, 10), (25, 3), (58, 10), (40, 2), (64, 10)])
-  expect audible_runs(hiss + words + hiss + hiss + hiss)[0] == (40, 50)
+  expect audible_runs(judged(hiss + words + hiss + hiss + hiss))[0] == (40, 50)
 }
 
 test "a fan that starts on a line with lulls isn't speech" {
   fan = List.filled(10, played([(45, 40), (each(10, 25, 30), 3)])).join([])
-  expect audible_runs(played([(30, 200)]) + fan).is_empty()
+  expect audible_runs(judged(played([(30, 200)]) + fan)).is_empty()
 }
 
 test "drawn-out sounds whose gaps come down to the pause level are speech" {
   (level, length) = each((Level(50), Size(10)), (50, 45), (65, 45))
   sounds = List.filled(10, played([(level, length), (30, 5)])).join([])
-  frames = judged_frames(played([(30, 50)]) + sounds)
+  frames = judged(played([(30, 50)]) + sounds)
   expect frames.all(frame => frame.is_audible() == (frame.measured == level))
 }
 
 test "uneven speech whose gaps come down to the pause level is heard, though it holds a vowel" {
   phrase = played([(45, 40), (30, 4), (each(50, 58, 70), 6), (45, 10), (30, 4)])
-  frames = judged_frames(played([(30, 200)]) + List.filled(10, phrase).join([]))
+  frames = judged(played([(30, 200)]) + List.filled(10, phrase).join([]))
   expect frames.all(frame => frame.is_audible() == (frame.measured > 30))
 }
 
@@ -154,7 +141,7 @@ test "behind a gate, a fluent sentence costs nothing of the words after it" (
   syllables = List.filled(25, [first] + others).join([]).first_items(25)
   sentence = played([(0, 10)]) + syllables.flat_map(each => each.levels())
   answer = played([(0, zeros)]) + word.flat_map(each => each.levels()) + played([(0, 150)])
-  for frame in judged_frames(sentence + answer)[sentence.size..] {
+  for frame in judged(sentence + answer)[sentence.size..] {
     expect frame.is_audible() == (frame.measured > 0)
   }
 }
@@ -162,7 +149,7 @@ test "behind a gate, a fluent sentence costs nothing of the words after it" (
 test "a room that was only heard in the gaps of speech isn't audible between fading mutes" {
   speech = List.filled(15, played([(62, 6), (68, 6), (40, 3)])).join([])
   opening = played([(0, 200), (25, 1), (33, 1), (40, each(10, 60)), (33, 1), (25, 1), (0, 200)])
-  expect audible_runs(speech + [33, 25] + opening).last() == (210, 222)
+  expect audible_runs(judged(speech + [33, 25] + opening)).last() == (210, 222)
 }
 
 test "over a room that has been heard, all of fluent speech is audible, however high its dips" (
@@ -172,7 +159,7 @@ test "over a room that has been heard, all of fluent speech is audible, however 
   syllables = List.filled(40, [first] + others).join([]).first_items(40)
   speech = syllables.flat_map(each => each.levels())
   bare_room = played([(30, 150)])
-  expect audible_runs(bare_room + speech + bare_room) == [(150, 150 + speech.size)]
+  expect audible_runs(judged(bare_room + speech + bare_room)) == [(150, 150 + speech.size)]
 }
 
 type ClickLength = Int where 1 <= it <= 4
@@ -186,7 +173,7 @@ test "behind a gate, typing costs nothing of the words after it" (
 ) {
   typing = List.filled(160 / length, played([(level, length), (0, gap)])).join([])
   answer = word.flat_map(each => each.levels()) + played([(0, 150)])
-  for frame in judged_frames(typing + answer)[typing.size..] {
+  for frame in judged(typing + answer)[typing.size..] {
     expect frame.is_audible() == (frame.measured > 0)
   }
 }

@@ -1,4 +1,5 @@
 import random
+import ./helpers { audible_runs, played }
 
 // Returns each frame as it is when its background is final.
 fn final_frames(levels: [Level]) -> List<Frame> {
@@ -14,48 +15,46 @@ fn final_frames(levels: [Level]) -> List<Frame> {
   frames
 }
 
-// Plays each level for a number of frames, and returns the runs of audible frames.
-fn audible_runs(parts: [(Level, Size)]) -> List<(Int, Int)> {
-  levels = parts.flat_map(((level, count)) => List.filled(count, level))
-  var runs = List<(Int, Int)>()
-  for at, frame in final_frames(levels) {
-    if not frame.is_audible() { continue }
-    if edit runs.last() is some(run) and run.1 == at { run.1 += 1 } else { runs.push((at, at + 1)) }
-  }
-
-  runs
-}
+fn tracked(parts: [(Level, Size)]) -> List<Frame> { final_frames(played(parts)) }
 
 test "steady noise is never audible, however loud or short the lesson" {
-  expect audible_runs([(each(0, 20, 50, 90), each(1, 50, 149, 150, 400))]).is_empty()
+  expect audible_runs(tracked([(each(0, 20, 50, 90), each(1, 50, 149, 150, 400))])).is_empty()
 }
 
 test "a voice has to stand out from its own room" {
-  expect audible_runs([(40, 100), (49, 20), (40, 100), (50, 20), (40, 100)]) == [(220, 240)]
-  expect audible_runs([(5, 100), (29, 20), (5, 100), (30, 20), (5, 100)]) == [(220, 240)]
+  expect audible_runs(tracked([(40, 100), (49, 20), (40, 100), (50, 20), (40, 100)]))
+    == [(220, 240)]
+  expect audible_runs(tracked([(5, 100), (29, 20), (5, 100), (30, 20), (5, 100)])) == [(220, 240)]
 }
 
 test "speech is heard from the first frame and up to the last" {
-  expect audible_runs([(65, 100), (35, 200), (65, 100)]) == [(0, 100), (300, 400)]
+  expect audible_runs(tracked([(65, 100), (35, 200), (65, 100)])) == [(0, 100), (300, 400)]
 }
 
 test "a fan that starts and stops isn't speech, and speech over it is" {
-  expect audible_runs([(20, 200), (50, 100), (65, 20), (50, 100), (20, 50), (35, 20), (20, 200)])
-    == [(300, 320), (470, 490)]
+  expect audible_runs(tracked([
+    (20, 200),
+    (50, 100),
+    (65, 20),
+    (50, 100),
+    (20, 50),
+    (35, 20),
+    (20, 200),
+  ])) == [(300, 320), (470, 490)]
 }
 
 test "a long speech doesn't become the background" {
   parts = List.filled(20, [(Level(65), Size(45)), (30, 5)]).flat_map(pair => pair)
-  expect audible_runs(parts) == List.filled_by(20, at => (50 * at, 50 * at + 45))
+  expect audible_runs(tracked(parts)) == List.filled_by(20, at => (50 * at, 50 * at + 45))
 }
 
 test "muting and lost packets don't make the room's noise audible" {
-  expect audible_runs([(45, 200), (0, 400), (45, 40), (0, 3), (45, 60), (0, 10), (45, 90)])
+  expect audible_runs(tracked([(45, 200), (0, 400), (45, 40), (0, 3), (45, 60), (0, 10), (45, 90)]))
     .is_empty()
 }
 
 test "a word is heard on a channel that's cut to zero around it" {
-  expect audible_runs([(0, 200), (60, 30), (0, 200)]) == [(200, 230)]
+  expect audible_runs(tracked([(0, 200), (60, 30), (0, 200)])) == [(200, 230)]
 }
 
 type RoomLevel = Int where 20 <= it <= 80
@@ -138,7 +137,7 @@ fn is_fluent_speech(levels: [Level]) -> Bool {
 test "without zeros, a background is the highest level that's held for three seconds" (
   parts: Parts,
 ) {
-  levels = parts.flat_map(((level, count)) => List<Level>.filled(count, level))
+  levels = played(parts.map(((level, count)) => (Level(level), Size(count))))
   width = min(150, levels.size)
   var held = List<Int>(), heard: Int? = none
   for start in 0..=levels.size - width {
@@ -156,47 +155,68 @@ test "without zeros, a background is the highest level that's held for three sec
 
 test "a quieter room is followed in a brief stretch, and doesn't replace the one that was heard" {
   quieter = [(Level(35), Size(30)), (46, 20), (35, 30)]
-  expect audible_runs([(50, 150), (0, 200)] + quieter + [(0, 200), (50, 60), (0, 200)])
+  expect audible_runs(tracked([(50, 150), (0, 200)] + quieter + [(0, 200), (50, 60), (0, 200)]))
     == [(380, 400)]
 }
 
 test "a fan that stops soon after a mute isn't speech" {
-  expect audible_runs([(50, 150), (0, 200), (50, each(3, 20, 149)), (20, each(10, 200))]).is_empty()
+  expect audible_runs(tracked([(50, 150), (0, 200), (50, each(3, 20, 149)), (20, each(10, 200))]))
+    .is_empty()
 }
 
 test "a soft word is heard from its start when a fan stopped during the mute" {
-  expect audible_runs([(50, 150), (0, 200), (36, 1), (46, 20), (36, 1), (each(0, 20), 200)])
-    == [(350, 372)]
+  expect audible_runs(tracked([
+    (50, 150),
+    (0, 200),
+    (36, 1),
+    (46, 20),
+    (36, 1),
+    (each(0, 20), 200),
+  ])) == [(350, 372)]
 }
 
 test "a room is heard under unbroken speech" {
-  expect audible_runs([(65, 70), (40, 5), (65, 75), (0, 200), (40, 20), (0, 200)])
+  expect audible_runs(tracked([(65, 70), (40, 5), (65, 75), (0, 200), (40, 20), (0, 200)]))
     == [(0, 70), (75, 150)]
 }
 
 test "a room is heard in a pause, when speech is broken by lost packets" {
-  expect audible_runs([(65, 60), (0, 2), (40, 5), (65, 60), (40, 25), (0, 200), (40, 20), (0, 200)])
-    == [(0, 60), (67, 127)]
+  expect audible_runs(tracked([
+    (65, 60),
+    (0, 2),
+    (40, 5),
+    (65, 60),
+    (40, 25),
+    (0, 200),
+    (40, 20),
+    (0, 200),
+  ])) == [(0, 60), (67, 127)]
 }
 
 test "a sender that cuts out all but speech has no room, so its soft words are heard" {
   syllables =
     List.filled(30, [(Level(45), Size(2)), (62, 8), (45, 2), (0, 2)]).flat_map(parts => parts)
-  expect audible_runs(syllables + [(0, 180), (46, 20), (0, 200)]).last() == (600, 620)
+  expect audible_runs(tracked(syllables + [(0, 180), (46, 20), (0, 200)])).last() == (600, 620)
 }
 
 test "a steady sound that's new is speech unless it fills two seconds of three" {
   before = each(Level(0), 30)
-  expect audible_runs([(before, 150), (0, 200), (50, 99), (0, 200)]) == [(350, 449)]
-  expect audible_runs([(before, 150), (0, 200), (50, 100), (0, 200)]).is_empty()
+  expect audible_runs(tracked([(before, 150), (0, 200), (50, 99), (0, 200)])) == [(350, 449)]
+  expect audible_runs(tracked([(before, 150), (0, 200), (50, 100), (0, 200)])).is_empty()
 }
 
 test "a louder room is remembered once it has been heard for three seconds in all" {
   pieces = List.filled(5, [(Level(0), Size(200)), (50, 50)]).flat_map(parts => parts)
-  expect audible_runs([(30, 150)] + pieces) == [(350, 400), (600, 650)]
+  expect audible_runs(tracked([(30, 150)] + pieces)) == [(350, 400), (600, 650)]
 }
 
 test "the end of a long stretch isn't a click, though the rest is over three seconds old" {
-  expect audible_runs([(40, 140), (0, each(145..=150)), (40, 10), (0, 200), (40, 20), (0, 200)])
-    .is_empty()
+  expect audible_runs(tracked([
+    (40, 140),
+    (0, each(145..=150)),
+    (40, 10),
+    (0, 200),
+    (40, 20),
+    (0, 200),
+  ])).is_empty()
 }
