@@ -32,6 +32,41 @@ fn review_of(tutor: [i16], student: [i16], rate: SampleRate = 8000) -> Update {
   Update { turns: turns + last.turns, totals: last.totals }
 }
 
+// The tutor's samples, and then the student's.
+type Sides = List<List<i16>>
+
+// Pushes two recordings to a lesson in chunks, and gathers the turns that it returns.
+type Feed {
+  sides: Sides,
+  lesson: Lesson = new_lesson(),
+  sent: [Int; 2] = [0, 0],
+  turns: List<Turn> = [],
+}
+
+// Pushes this many more of one side's samples, or as many as are left.
+fn Feed.push(edit self, speaker: Speaker, size: Size) {
+  side = Int(speaker)
+  chunk = @sides[side][@sent[side]..].first_items(size)
+  @sent[side] += chunk.size
+  @turns.append(@lesson.push(speaker, chunk).turns)
+}
+
+fn Feed.push_all(edit self, chunks: [(Speaker, u16)]) {
+  for (speaker, size) in chunks { @push(speaker, size) }
+}
+
+fn Feed.push_rest(edit self) {
+  for speaker in [Speaker.student, :tutor] { @push(speaker, @sides[Int(speaker)].size) }
+}
+
+fn Feed.sent_by_both(self) -> Int { min(@sent[0], @sent[1]) }
+
+// Finishes the lesson, and returns all of its turns.
+fn Feed.finish(edit self) -> Update {
+  last = @lesson.finish()
+  Update { turns: @turns + last.turns, totals: last.totals }
+}
+
 test "samples become turns and totals" {
   Update { turns, totals } = review_of(audio(tutor_script, 1), audio(student_script, 2))
   expect turns.map(turn => (turn.speaker, turn.opening))
@@ -48,16 +83,11 @@ test "samples become turns and totals" {
 }
 
 test "the size and order of chunks make no difference" (chunks: List<(Speaker, u16)>) {
-  sides = [audio(tutor_script, 1), audio(each(student_script, muting_script), 2)]
-  var lesson = new_lesson(), turns = List<Turn>(), sent = [0, 0]
-  for (speaker, size) in chunks + [(:student, 65_535), (:tutor, 65_535)] {
-    chunk = sides[Int(speaker)][sent[Int(speaker)]..].first_items(size)
-    sent[Int(speaker)] += chunk.size
-    turns.append(lesson.push(speaker, chunk).turns)
-  }
-
-  last = lesson.finish()
-  expect Update { turns: turns + last.turns, totals: last.totals } == review_of(sides[0], sides[1])
+  sides: Sides = [audio(tutor_script, 1), audio(each(student_script, muting_script), 2)]
+  var feed = Feed { sides }
+  feed.push_all(chunks)
+  feed.push_rest()
+  expect feed.finish() == review_of(sides[0], sides[1])
 }
 
 // Times are in tenths of a second.
@@ -90,8 +120,8 @@ fn peaks_of(phrases: [Phrase], edit rng: random.Rng) -> List<Int?> {
 
 // Makes both sides of a ten-second lesson. The tutor opens it with a sentence, so that any echo of
 // theirs can be recognized.
-fn record(tutor: Part, student: Part, rate: SampleRate, seed: u64) -> List<List<i16>> {
-  var rng = random.new(seed), sides = List<List<i16>>()
+fn record(tutor: Part, student: Part, rate: SampleRate, seed: u64) -> Sides {
+  var rng = random.new(seed), sides = Sides()
   opening = Phrase { pause: 2, speech: 20 }
   peaks = [peaks_of([opening] + tutor.phrases, edit rng), peaks_of(student.phrases, edit rng)]
   for side, leak in [tutor.leak, student.leak] {
@@ -124,24 +154,18 @@ test "chunks make no difference to any lesson, whether or not it has echoes" (
 ) {
   rate = if has_uneven_frames { 11_025 } else { 8000 }
   sides = record(parts.0, parts.1, rate, seed)
-  var lesson = Lesson.new(rate, Settings {}), turns = List<Turn>(), sent = [0, 0]
-  for (speaker, size) in chunks {
-    chunk = sides[Int(speaker)][sent[Int(speaker)]..].first_items(size)
-    sent[Int(speaker)] += chunk.size
-    turns.append(lesson.push(speaker, chunk).turns)
-  }
+  var feed = Feed { sides, lesson: Lesson.new(rate, Settings {}) }
+  feed.push_all(chunks)
 
   // So far it has said just what it would if the side that's ahead had waited for the other.
-  both = min(sent[0], sent[1])
+  both = feed.sent_by_both()
   var level = Lesson.new(rate, Settings {})
   _ = level.push(:tutor, sides[0][..both])
-  expect level.push(:student, sides[1][..both]) == Update { turns, totals: lesson.totals() }
+  expect level.push(:student, sides[1][..both])
+    == Update { turns: feed.turns, totals: feed.lesson.totals() }
 
-  turns.append(lesson.push(:student, sides[1][sent[1]..]).turns)
-  turns.append(lesson.push(:tutor, sides[0][sent[0]..]).turns)
-  last = lesson.finish()
-  expect Update { turns: turns + last.turns, totals: last.totals }
-    == review_of(sides[0], sides[1], rate)
+  feed.push_rest()
+  expect feed.finish() == review_of(sides[0], sides[1], rate)
 }
 
 // A mute that fades out and in, and how long the microphone is then open. These are in samples.
@@ -206,18 +230,10 @@ test "chunks make no difference on a line with lulls and fades" (
   hiss = faulty_hiss(clean, faults, seed)
   spoken =
     List.filled_by(hiss.size, at => if at % 20_000 < 7000 { 10 * hiss[at] } else { hiss[at] })
-  sides = [hiss, spoken]
-  var lesson = new_lesson(), turns = List<Turn>(), sent = [0, 0]
-  for (speaker, size) in chunks {
-    chunk = sides[Int(speaker)][sent[Int(speaker)]..].first_items(size)
-    sent[Int(speaker)] += chunk.size
-    turns.append(lesson.push(speaker, chunk).turns)
-  }
-
-  turns.append(lesson.push(:student, sides[1][sent[1]..]).turns)
-  turns.append(lesson.push(:tutor, sides[0][sent[0]..]).turns)
-  last = lesson.finish()
-  expect Update { turns: turns + last.turns, totals: last.totals } == review_of(sides[0], sides[1])
+  var feed = Feed { sides: [hiss, spoken] }
+  feed.push_all(chunks)
+  feed.push_rest()
+  expect feed.finish() == review_of(hiss, spoken)
 }
 
 // Returns the fault with at most 100 ms of zeros, and so much hiss after it that two thirds of any
@@ -431,36 +447,31 @@ test "the review is the same whenever the marks are made, and its activities alw
   seed: u64,
 ) {
   sides = record(parts.0, parts.1, 8000, seed)
-  var lesson = new_lesson(), early = new_lesson(), turns = List<Turn>(), sent = [0, 0]
+  var feed = Feed { sides }, early = new_lesson()
   for call in calls + List.filled(2, Speaker.all.map(side => Call.push(side, 40_000))).join([]) {
     match call {
-      :push(speaker, size) => {
-        chunk = sides[Int(speaker)][sent[Int(speaker)]..].first_items(size)
-        sent[Int(speaker)] += chunk.size
-        turns.append(lesson.push(speaker, chunk).turns)
-      }
+      :push(speaker, size) => feed.push(speaker, size)
       :mark(lead_ms, kind, longest_pause_ms) => {
-        start_ms = max(min(sent[0], sent[1]) / 8 + lead_ms, 0)
+        start_ms = max(feed.sent_by_both() / 8 + lead_ms, 0)
         mark = Mark { start_ms, name: "{lead_ms}", kind, longest_pause_ms }
-        lesson.mark(mark) catch _ { continue }
+        feed.lesson.mark(mark) catch _ { continue }
         early.mark(mark)
       }
     }
 
     var sum = no_totals
-    for activity in lesson.activities() { sum.add(activity.totals) }
-    expect sum == lesson.totals()
+    for activity in feed.lesson.activities() { sum.add(activity.totals) }
+    expect sum == feed.lesson.totals()
   }
 
-  turns.append(lesson.finish().turns)
-  expect turns
+  expect feed.finish().turns
     == early.push(:tutor, sides[0]).turns
       + early.push(:student, sides[1]).turns
       + early.finish().turns
-  expect lesson.activities() == early.activities() and lesson.totals() == early.totals()
+  expect feed.lesson.activities() == early.activities() and feed.lesson.totals() == early.totals()
 
   // Marks never change whose voice is heard.
-  expect lesson.totals().time == review_of(sides[0], sides[1]).totals.time
+  expect feed.lesson.totals().time == review_of(sides[0], sides[1]).totals.time
 }
 
 fn silence(length_s: Int) -> CardTime {
@@ -540,25 +551,21 @@ test "at any moment, the card adds up and is within a second of the totals" (
   seed: u64,
 ) {
   sides = record(parts.0, parts.1, 8000, seed)
-  var lesson = new_lesson(), sent = [0, 0], start_ms = 0
+  var feed = Feed { sides }, start_ms = 0
   for call in calls + List.filled(2, Speaker.all.map(side => Call.push(side, 39_000))).join([]) {
     match call {
-      :push(speaker, size) => {
-        chunk = sides[Int(speaker)][sent[Int(speaker)]..].first_items(size)
-        sent[Int(speaker)] += chunk.size
-        _ = lesson.push(speaker, chunk)
-      }
+      :push(speaker, size) => feed.push(speaker, size)
       :mark(lead_ms, kind, _) => {
-        start_ms = max(start_ms, min(sent[0], sent[1]) / 8) + lead_ms.abs()
-        lesson.mark(mark_at(start_ms, "{lead_ms}", kind))
+        start_ms = max(start_ms, feed.sent_by_both() / 8) + lead_ms.abs()
+        feed.lesson.mark(mark_at(start_ms, "{lead_ms}", kind))
       }
     }
 
-    expect_true_card(lesson)
+    expect_true_card(feed.lesson)
   }
 
-  _ = lesson.finish_at_shorter()
-  expect_true_card(lesson)
+  _ = feed.lesson.finish_at_shorter()
+  expect_true_card(feed.lesson)
 }
 
 expect "{Refusal.too_late}" == "the mark is over two seconds behind the audio"
