@@ -1,3 +1,5 @@
+// The tests are grouped by subject, and each group begins with the helpers that it brings in.
+
 import random
 
 const room: Level = 25
@@ -34,40 +36,7 @@ fn detect(tutor: [Level], student: [Level]) -> List<Voices> {
   voices + detector.finish()
 }
 
-test "an echo is discounted from its first frame, in either direction" {
-  voice = speech(20, 120, 200, 1)
-  leak = with_echo(List.filled(200, room), voice, each(0, 1, 17, 50), each(3, 15, 28))
-  heard = List.filled_by(200, at => 20 <= at < 120)
-  expect detect(voice, leak) == heard.map(tutor => Voices { tutor, student: false })
-  expect detect(leak, voice) == heard.map(student => Voices { tutor: false, student })
-}
-
-test "an echo that rings on in the room is discounted until it has faded" {
-  voice = speech(20, 120, 200, 1, 85)
-  var leak = with_echo(List.filled(200, room), voice, 12, 6)
-  for at in 132..200 { leak[at] = max(leak[at - 1] - 2, room) }
-  expect leak[145] >= room + 10
-  expect not detect(voice, leak).any(each => each.student)
-}
-
-test "speech on top of an echo is heard" {
-  tutor = speech(0, 400, 400, 1)
-  voices = detect(tutor, with_echo(speech(250, 300, 400, 2), tutor, 12, 30))
-  expect voices.map(each => each.student) == List.filled_by(400, at => 250 <= at < 300)
-}
-
-test "an echo is remembered through a long silence, for a word too short to measure it by" {
-  tutor = speech(0, 100, 500, 1) + speech(0, 12, 50, 2)
-  voices = detect(tutor, with_echo(List.filled(550, room), tutor, 12, 15))
-  expect not voices.any(each => each.student)
-}
-
-test "an echo is forgotten once it stops, so quiet speech is heard again" {
-  tutor = speech(0, 600, 600, 1)
-  leaking = with_echo(List.filled(150, room), tutor, 12, 8)
-  voices = detect(tutor, leaking + speech(350, 380, 450, 2, 62))
-  expect voices.map(each => each.student) == List.filled_by(600, at => 500 <= at < 530)
-}
+// ---- Lessons with no echo ----
 
 test "two people talking at once are both heard" {
   seed = u64(each(0..5))
@@ -85,6 +54,30 @@ test "each frame is judged once, whatever the levels" (pattern: List<(Level, Lev
   expect detect(pairs.map(pair => pair.0), pairs.map(pair => pair.1)).size == pairs.size
 }
 
+// ---- Recognizing, following and forgetting the echo of a sentence ----
+
+test "an echo is discounted from its first frame, in either direction" {
+  voice = speech(20, 120, 200, 1)
+  leak = with_echo(List.filled(200, room), voice, each(0, 1, 17, 50), each(3, 15, 28))
+  heard = List.filled_by(200, at => 20 <= at < 120)
+  expect detect(voice, leak) == heard.map(tutor => Voices { tutor, student: false })
+  expect detect(leak, voice) == heard.map(student => Voices { tutor: false, student })
+}
+
+test "an echo that rings on in the room is discounted until it has faded" {
+  voice = speech(20, 120, 200, 1, 85)
+  var leak = with_echo(List.filled(200, room), voice, 12, 6)
+  for at in 132..200 { leak[at] = max(leak[at - 1] - 2, room) }
+  expect leak[145] >= room + 10
+  expect not detect(voice, leak).any(each => each.student)
+}
+
+test "an echo is remembered through a long silence, for a word too short to measure it by" {
+  tutor = speech(0, 100, 500, 1) + speech(0, 12, 50, 2)
+  voices = detect(tutor, with_echo(List.filled(550, room), tutor, 12, 15))
+  expect not voices.any(each => each.student)
+}
+
 test "an echo that changes in mid-sentence is only mistaken for speech near the change" {
   tutor = speech(0, 600, 600, u64(each(0..3)))
   quiet = List.filled(600, room)
@@ -93,6 +86,42 @@ test "an echo that changes in mid-sentence is only mistaken for speech near the 
   voices = detect(tutor, leak)
   expect not (voices[..200] + voices[400..]).any(each => each.student)
 }
+
+test "an echo is forgotten once it stops, so quiet speech is heard again" {
+  tutor = speech(0, 600, 600, 1)
+  leaking = with_echo(List.filled(150, room), tutor, 12, 8)
+  voices = detect(tutor, leaking + speech(350, 380, 450, 2, 62))
+  expect voices.map(each => each.student) == List.filled_by(600, at => 500 <= at < 530)
+}
+
+// ---- Talking over a known echo ----
+
+test "speech on top of an echo is heard" {
+  tutor = speech(0, 400, 400, 1)
+  voices = detect(tutor, with_echo(speech(250, 300, 400, 2), tutor, 12, 30))
+  expect voices.map(each => each.student) == List.filled_by(400, at => 250 <= at < 300)
+}
+
+// The tutor's echo is known, and they say two syllables of 160 ms that are 80 ms apart. Returns
+// whether the student is heard in that gap, if they speak in these frames.
+fn is_heard_between_syllables(from: Size, to: Size) -> Bool {
+  syllable = List<Level>.filled(8, 70) + List.filled(4, room)
+  tutor = speech(20, 150, 500, 1) + List.filled(2, syllable).join([]) + List.filled(100, room)
+  var student = List.filled(tutor.size, room)
+  student[from..to].fill(64)
+  detect(tutor, with_echo(student, tutor, 10, 10))[518..522].all(each => each.student)
+}
+
+test "someone who talks on through an echo is heard between its syllables" {
+  expect is_heard_between_syllables(490, 570)
+}
+
+test "a sound that's as loud is taken for the echo's ringing, if they don't talk on" {
+  expect not is_heard_between_syllables(490, 530)
+  expect not is_heard_between_syllables(512, 570)
+}
+
+// ---- Echoes that mutes and noise gates cut up ----
 
 type Length = Int where 1 <= it <= 150
 type Mutes = List<(Length, Length)> where it.size <= 4
@@ -108,12 +137,12 @@ test "a known echo is discounted wherever the zeros fall" (mutes: Mutes, seed: u
   expect not detect(tutor, leak).any(each => each.student)
 }
 
-test "an echo is forgotten once it stops, on a sender that cuts out all but speech" {
-  tutor = speech(0, 600, 600, 1)
-  own = with_echo(List.filled(150, room), tutor[..100] + List.filled(50, room), 12, 8)
-    + speech(350, 380, 450, 2, 62)
-  voices = detect(tutor, own.map(level => if level > room { level } else { 0 }))
-  expect voices.map(each => each.student) == List.filled_by(600, at => 500 <= at < 530)
+test "a mute doesn't end a known echo, though that left the room bare for only a moment" {
+  tutor = speech(0, 500, 500, 0)
+  var leak = with_echo(List.filled(500, room), tutor, 12, 15)
+  leak[158..400].fill(0)
+  leak[405..].fill(0)
+  expect not detect(tutor, leak).any(each => each.student)
 }
 
 type Softer = Int where 0 <= it <= 25
@@ -132,6 +161,24 @@ test "a known echo is discounted however much of it a noise gate cuts out" (
   gated: List<Level> = leak.map(level => if level >= 54 { level } else { 0 })
   expect not detect(tutor, gated).any(each => each.student)
 }
+
+test "a noise gate doesn't end a known echo, though it only passes pieces as brief as clicks" {
+  tutor = speech(0, 500, 500, 0)
+  var leak = with_echo(List.filled(500, 0), tutor, 12, 15)
+  for from in 100..400 by 50 { leak[from..from + 47].fill(0) }
+  leak[405..].fill(0)
+  expect not detect(tutor, leak).any(each => each.student)
+}
+
+test "an echo is forgotten once it stops, on a sender that cuts out all but speech" {
+  tutor = speech(0, 600, 600, 1)
+  own = with_echo(List.filled(150, room), tutor[..100] + List.filled(50, room), 12, 8)
+    + speech(350, 380, 450, 2, 62)
+  voices = detect(tutor, own.map(level => if level > room { level } else { 0 }))
+  expect voices.map(each => each.student) == List.filled_by(600, at => 500 <= at < 530)
+}
+
+// ---- Words that are said back ----
 
 // The tutor says a word. The student waits, says it back more softly, and then there's a pause.
 type WordLength = Int where 10 <= it <= 60
@@ -198,6 +245,25 @@ test "an echo that's still there stays known, whatever is said back after it" (
   expect_own_voices(tutor, student, heard: with_echo(student, tutor, 5, 30))
 }
 
+test "the last word of a sentence can be said back, on a sender that cuts out all but speech" {
+  word = speech(0, 30, 30, u64(each(0..3)), 80)
+  tutor = List.filled(3, speech(160, 260, 260, 5, 80) + word + List.filled(100, room)).join([])
+  var student = List.filled(tutor.size, room)
+  for round, wait in [5, 15, 10] {
+    for at, level in word { student[390 * round + 290 + wait + at] = level - 6 }
+  }
+
+  expect_own_voices(tutor, student, student.map(level => if level == room { 0 } else { level }))
+}
+
+test "between zeros, part of an answer doesn't pass for a copy at its neighbors' delay" {
+  exchanges = [(30, 0, 2), (15, 1, 1), (10, 6, 1), (10, 0, 1)].map(
+    ((length, wait, loss_db)) => Exchange { length, wait, loss_db, pause: 15 }
+  )
+  (tutor, student) = drill(exchanges, 3)
+  expect_own_voices(tutor, student, student.map(level => if level == room { 0 } else { level }))
+}
+
 // Returns how much of each answer is heard: # is all, . is none, and ~ is part. Each word lasts
 // half a second, and the student says it back after this wait, if there is one.
 fn answers_heard(waits: [Wait?]) -> Text {
@@ -227,7 +293,7 @@ test "three words in a row that come back within 40 ms of one delay show an echo
   expect answers_heard([5, 15, 15, 15, 15]) == "####."
 }
 
-test "they show none if they're further apart, or not in a row, or over a second late" {
+test "copies show no echo if their delays differ, or they're not in a row, or over a second late" {
   expect answers_heard([14, 17, 15, 14, 17]) == "#####"
   expect answers_heard([12, 14, 16, 18, 20]) == "#####"
   expect answers_heard([15, 15, 5, 15, 15]) == "#####"
@@ -240,13 +306,7 @@ test "a student who was taken for an echo is heard again once a word doesn't com
   expect answers_heard([15, 15, 15, 15, none, 5]) == "###..#"
 }
 
-test "someone who is talking already doesn't show a late echo of the listener's murmurs" {
-  seed = u64(each(0..20))
-  (murmurs, _) = lone_words(List.filled(12, (10, 40)), seed)
-  student = speech(100, murmurs.size - 20, murmurs.size, seed + 1, 60)
-  alone = detect(List.filled(murmurs.size, room), student)
-  expect detect(murmurs, student).map(each => each.student) == alone.map(each => each.student)
-}
+// ---- Late echoes of lone words ----
 
 // Returns the tutor's words, and the frame in which each begins.
 fn lone_words(words: [(WordLength, Pause)], seed: u64) -> (List<Level>, List<Size>) {
@@ -273,6 +333,12 @@ test "a late echo is known after three words, however long they are and however 
   (tutor, starts) = lone_words(words.map(((length, pause)) => (min(length, delay), pause)), seed)
   voices = detect(tutor, with_echo(List.filled(tutor.size, room), tutor, delay, 12))
   expect not voices[starts[3] + delay..].any(each => each.student)
+}
+
+test "a late echo of quick words is known after three, though each fits its neighbor's echo too" {
+  (tutor, starts) = lone_words([(10, 21), (13, 21), (10, 21), (13, 21), (10, 21)], 0)
+  voices = detect(tutor, with_echo(List.filled(tutor.size, room), tutor, 44, 12))
+  expect not voices[starts[3] + 44..].any(each => each.student)
 }
 
 test "an echo that begins during the next word is discounted from its first frame" {
@@ -310,30 +376,15 @@ test "a late echo isn't forgotten when a word comes back more softly" {
   expect not detect(sentence + words, leak).any(each => each.student)
 }
 
-test "the last word of a sentence can be said back, on a sender that cuts out all but speech" {
-  word = speech(0, 30, 30, u64(each(0..3)), 80)
-  tutor = List.filled(3, speech(160, 260, 260, 5, 80) + word + List.filled(100, room)).join([])
-  var student = List.filled(tutor.size, room)
-  for round, wait in [5, 15, 10] {
-    for at, level in word { student[390 * round + 290 + wait + at] = level - 6 }
-  }
-
-  expect_own_voices(tutor, student, student.map(level => if level == room { 0 } else { level }))
+test "someone who is talking already doesn't show a late echo of the listener's murmurs" {
+  seed = u64(each(0..20))
+  (murmurs, _) = lone_words(List.filled(12, (10, 40)), seed)
+  student = speech(100, murmurs.size - 20, murmurs.size, seed + 1, 60)
+  alone = detect(List.filled(murmurs.size, room), student)
+  expect detect(murmurs, student).map(each => each.student) == alone.map(each => each.student)
 }
 
-test "a late echo of quick words is known after three, though each fits its neighbor's echo too" {
-  (tutor, starts) = lone_words([(10, 21), (13, 21), (10, 21), (13, 21), (10, 21)], 0)
-  voices = detect(tutor, with_echo(List.filled(tutor.size, room), tutor, 44, 12))
-  expect not voices[starts[3] + 44..].any(each => each.student)
-}
-
-test "between zeros, part of an answer doesn't pass for a copy at its neighbors' delay" {
-  exchanges = [(30, 0, 2), (15, 1, 1), (10, 6, 1), (10, 0, 1)].map(
-    ((length, wait, loss_db)) => Exchange { length, wait, loss_db, pause: 15 }
-  )
-  (tutor, student) = drill(exchanges, 3)
-  expect_own_voices(tutor, student, student.map(level => if level == room { 0 } else { level }))
-}
+// ---- Typing ----
 
 // A click, and the frames until the next.
 type ClickLength = Int where 1 <= it <= 3
@@ -369,39 +420,4 @@ test "clicks on either side never change whose voice is heard, with or without a
 
   voices = detect(with_typing(tutor, typing.0), with_typing(student, typing.1))
   for at, untyped in detect(tutor, student) { expect voices[at] == untyped }
-}
-
-// The tutor's echo is known, and they say two syllables of 160 ms that are 80 ms apart. Returns
-// whether the student is heard in that gap, if they speak in these frames.
-fn is_heard_between_syllables(from: Size, to: Size) -> Bool {
-  syllable = List<Level>.filled(8, 70) + List.filled(4, room)
-  tutor = speech(20, 150, 500, 1) + List.filled(2, syllable).join([]) + List.filled(100, room)
-  var student = List.filled(tutor.size, room)
-  student[from..to].fill(64)
-  detect(tutor, with_echo(student, tutor, 10, 10))[518..522].all(each => each.student)
-}
-
-test "someone who talks on through an echo is heard between its syllables" {
-  expect is_heard_between_syllables(490, 570)
-}
-
-test "a sound that's as loud is taken for the echo's ringing, if they don't talk on" {
-  expect not is_heard_between_syllables(490, 530)
-  expect not is_heard_between_syllables(512, 570)
-}
-
-test "a mute doesn't end a known echo, though that left the room bare for only a moment" {
-  tutor = speech(0, 500, 500, 0)
-  var leak = with_echo(List.filled(500, room), tutor, 12, 15)
-  leak[158..400].fill(0)
-  leak[405..].fill(0)
-  expect not detect(tutor, leak).any(each => each.student)
-}
-
-test "nor does a noise gate that only passes pieces of it as brief as clicks" {
-  tutor = speech(0, 500, 500, 0)
-  var leak = with_echo(List.filled(500, 0), tutor, 12, 15)
-  for from in 100..400 by 50 { leak[from..from + 47].fill(0) }
-  leak[405..].fill(0)
-  expect not detect(tutor, leak).any(each => each.student)
 }
