@@ -3,34 +3,31 @@
 mod scene;
 
 use lesson_review::synthetic::Leak;
-use scene::{every, scenes, spans, talk_s, Scene};
+use scene::expect::{assert_near, assert_span, talk_ms, TOLERANCE_S};
+use scene::{every, scenes, Scene};
 use stet_talktime::ActivityKind::{Conversation, Questions};
 use stet_talktime::Speaker::{Student, Tutor};
 
 /// Expects the tutor to keep one turn, while someone types and the student says nothing.
 fn check_notes(type_notes: impl Fn(&mut Scene)) {
-    for mut scene in scenes(60.0) {
+    for mut scene in scenes(60.0, 0..5) {
         scene.speak(Tutor, 4.0..20.0);
         scene.speak(Tutor, 22.0..40.0);
         scene.add_hiss();
         type_notes(&mut scene);
 
-        let review = scene.review(Conversation);
+        let review = scene.review_as(Conversation);
         let tutor = &review.totals.tutor;
-        assert_eq!(talk_s(&review, Student), 0.0, "{review}");
-        assert_eq!((tutor.turns, tutor.hesitations), (1, 1), "{review}");
-        assert!((talk_s(&review, Tutor) - 34.0).abs() <= 0.06, "{review}");
+        assert_eq!(talk_ms(&review, Student), 0);
+        assert_eq!((tutor.turns, tutor.hesitations), (1, 1));
+        assert_near(talk_ms(&review, Tutor), 34.0, TOLERANCE_S);
     }
 }
 
 #[test]
 fn even_typing_is_not_talk_wherever_it_begins() {
     for first in every(0.005, 4.0, 4) {
-        check_notes(|scene| {
-            for start in every(0.2, first, 250) {
-                scene.add_noise(Student, start..start + 0.03, -35.0);
-            }
-        });
+        check_notes(|scene| scene.type_at(Student, every(0.2, first, 250), 0.03, -35.0));
     }
 }
 
@@ -81,30 +78,29 @@ fn a_listeners_typing_is_no_murmur_at_high_sample_rates() {
     for (rate, seed) in [44_100, 384_000].into_iter().flat_map(|rate| [(rate, 0), (rate, 1)]) {
         let mut scene = Scene::at_rate(rate, 20.0, seed);
         scene.speak(Student, 4.0..16.0);
-        for start in every(0.203, 4.0, 60) {
-            scene.add_noise(Tutor, start..start + 0.04, -35.0);
-        }
+        scene.type_at(Tutor, every(0.203, 4.0, 60), 0.04, -35.0);
         scene.add_hiss();
 
-        let review = scene.review(Conversation);
+        let review = scene.review_as(Conversation);
         let [turn] = &review.turns[..] else { panic!("{review}") };
-        assert!(turn.speaker == Student && spans(&turn.span, 4.0..16.0), "{review}");
-        assert!(turn.murmurs.is_empty(), "{review}");
-        assert_eq!(talk_s(&review, Tutor), 0.0, "{review}");
+        assert_eq!(turn.speaker, Student);
+        assert_span(&turn.span, 4.0..16.0, TOLERANCE_S);
+        assert!(turn.murmurs.is_empty());
+        assert_eq!(talk_ms(&review, Tutor), 0);
     }
 }
 
 #[test]
 fn speech_in_short_syllables_is_heard() {
     for (length, step) in [(0.06, 0.101), (0.08, 0.161)] {
-        for mut scene in scenes(20.0) {
+        for mut scene in scenes(20.0, 0..5) {
             for start in every(step, 4.0, 60) {
-                scene.student.add_vowel(start..start + length, -30.0, &mut scene.rng);
+                scene.add_syllable(Student, start..start + length, -30.0);
             }
             scene.add_hiss();
 
-            let review = scene.review(Conversation);
-            assert!((talk_s(&review, Student) - 59.0 * step - length).abs() <= 0.06, "{review}");
+            let review = scene.review_as(Conversation);
+            assert_near(talk_ms(&review, Student), 59.0 * step + length, TOLERANCE_S);
         }
     }
 }
@@ -112,16 +108,16 @@ fn speech_in_short_syllables_is_heard() {
 #[test]
 fn an_answer_of_one_short_syllable_is_a_reply_wherever_it_begins() {
     for level_db in [-30.0, -46.0] {
-        for mut scene in scenes(100.0) {
+        for mut scene in scenes(100.0, 0..5) {
             for (asked, wait) in every(4.0, 6.0, 20).zip(every(0.001, 1.0, 20)) {
                 scene.speak(Tutor, asked..asked + 1.5);
                 let start = asked + 1.5 + wait;
-                scene.student.add_vowel(start..start + 0.1, level_db, &mut scene.rng);
+                scene.add_syllable(Student, start..start + 0.1, level_db);
             }
             scene.add_hiss();
 
-            let review = scene.review(Questions);
-            assert_eq!(review.totals.student.replies, 20, "{review}");
+            let review = scene.review_as(Questions);
+            assert_eq!(review.totals.student.replies, 20);
         }
     }
 }

@@ -1,14 +1,19 @@
-//! Builds a lesson in which the tutor speaks at -24 dBFS over a hiss of -64, and the student at -30
-//! over -58.
+//! Builds a lesson of synthetic speech, and reviews it. Start here for any test that needs audio.
+//!
+//! Times are in seconds. Unless a test says otherwise, the audio is at 8 kHz, the tutor speaks at
+//! -24 dBFS over a hiss of -64, and the student at -30 over -58. Every sound is drawn from the
+//! scene's one `rng`, so adding them in another order gives other audio.
 
 // Each test file uses only some of this.
 #![allow(dead_code)]
+
+pub mod expect;
 
 use lesson_review::synthetic::{Leak, Microphone, Rng};
 use lesson_review::{review_with_marks, Review};
 use std::ops::Range;
 use stet_talktime::Speaker::{self, Student, Tutor};
-use stet_talktime::{ActivityKind, Mark, Span};
+use stet_talktime::{ActivityKind, Mark};
 
 const RATE: usize = 8000;
 
@@ -16,12 +21,13 @@ pub struct Scene {
     pub tutor: Microphone,
     pub student: Microphone,
     pub rng: Rng,
+    seed: u64,
     seconds: f64,
 }
 
-/// Returns five silent lessons, each of which draws its own voices.
-pub fn scenes(seconds: f64) -> impl Iterator<Item = Scene> {
-    (0..5).map(move |seed| Scene::new(seconds, seed))
+/// Returns a silent lesson for each seed.
+pub fn scenes(seconds: f64, seeds: Range<u64>) -> impl Iterator<Item = Scene> {
+    seeds.map(move |seed| Scene::new(seconds, seed))
 }
 
 /// Returns `count` times, which are `step` apart.
@@ -29,17 +35,8 @@ pub fn every(step: f64, first: f64, count: usize) -> impl Iterator<Item = f64> {
     (0..count).map(move |at| first + step * at as f64)
 }
 
-pub fn talk_s(review: &Review, speaker: Speaker) -> f64 {
-    let time = &review.totals.time;
-    let alone_ms = if speaker == Tutor { time.tutor_only_ms } else { time.student_only_ms };
-    (alone_ms + time.shared_ms) as f64 / 1000.0
-}
-
-/// Returns whether the span begins and ends within 60 ms of these seconds.
-pub fn spans(span: &Span, time: Range<f64>) -> bool {
-    [(span.start_ms, time.start), (span.end_ms, time.end)]
-        .iter()
-        .all(|(ms, seconds)| (*ms as f64 / 1000.0 - seconds).abs() <= 0.06)
+pub fn mark(start_ms: i64, name: &str, kind: ActivityKind) -> Mark {
+    Mark { start_ms, name: name.into(), kind, longest_pause_ms: None }
 }
 
 fn voice_db(speaker: Speaker) -> f64 {
@@ -56,7 +53,7 @@ impl Scene {
 
     pub fn at_rate(rate: usize, seconds: f64, seed: u64) -> Scene {
         let [tutor, student] = [(); 2].map(|_| Microphone::new(rate, seconds));
-        Scene { tutor, student, rng: Rng::new(seed), seconds }
+        Scene { tutor, student, rng: Rng::new(seed), seed, seconds }
     }
 
     fn side(&mut self, speaker: Speaker) -> (&mut Microphone, &mut Rng) {
@@ -64,8 +61,17 @@ impl Scene {
     }
 
     pub fn speak(&mut self, speaker: Speaker, time: Range<f64>) {
+        self.speak_at(speaker, time, voice_db(speaker));
+    }
+
+    pub fn speak_at(&mut self, speaker: Speaker, time: Range<f64>, level_db: f64) {
         let (microphone, rng) = self.side(speaker);
-        microphone.add_speech(time, voice_db(speaker), rng);
+        microphone.add_speech(time, level_db, rng);
+    }
+
+    pub fn add_syllable(&mut self, speaker: Speaker, time: Range<f64>, level_db: f64) {
+        let (microphone, rng) = self.side(speaker);
+        microphone.add_vowel(time, level_db, rng);
     }
 
     pub fn add_noise(&mut self, speaker: Speaker, time: Range<f64>, level_db: f64) {
@@ -76,6 +82,19 @@ impl Scene {
     pub fn add_hiss(&mut self) {
         self.add_noise(Tutor, 0.0..self.seconds, -64.0);
         self.add_noise(Student, 0.0..self.seconds, -58.0);
+    }
+
+    /// Adds a click at each of these times.
+    pub fn type_at(
+        &mut self,
+        speaker: Speaker,
+        starts: impl Iterator<Item = f64>,
+        click_s: f64,
+        level_db: f64,
+    ) {
+        for start in starts {
+            self.add_noise(speaker, start..start + click_s, level_db);
+        }
     }
 
     /// Adds clicks that begin 0.12 to 0.25 seconds apart.
@@ -113,9 +132,16 @@ impl Scene {
         }
     }
 
-    pub fn review(&self, kind: ActivityKind) -> Review {
-        let mark = Mark { start_ms: 0, name: String::new(), kind, longest_pause_ms: None };
-        let (tutor, student) = (self.tutor.pcm(), self.student.pcm());
-        review_with_marks(self.tutor.rate as i64, &tutor[..], &student[..], &[mark]).unwrap()
+    /// Also prints the seed and the review, so a test that fails ends with those that it failed on.
+    pub fn review(&self, marks: &[Mark]) -> Review {
+        let (rate, tutor, student) = (self.tutor.rate as i64, self.tutor.pcm(), self.student.pcm());
+        let review = review_with_marks(rate, &tutor[..], &student[..], marks).unwrap();
+        println!("Seed {} at {rate} Hz gave:\n{review}", self.seed);
+        review
+    }
+
+    /// Reviews the whole lesson as one activity of this kind.
+    pub fn review_as(&self, kind: ActivityKind) -> Review {
+        self.review(&[mark(0, "", kind)])
     }
 }
