@@ -2,9 +2,8 @@
 
 mod scene;
 
-use lesson_review::synthetic::Leak;
 use scene::expect::{assert_near, assert_span, talk_ms, TOLERANCE_S};
-use scene::{every, scenes, Scene};
+use scene::{every, loudspeaker, scenes, Scene};
 use stet_talktime::ActivityKind::{Conversation, Questions};
 use stet_talktime::Speaker::{Student, Tutor};
 
@@ -68,8 +67,7 @@ fn loud_typing_does_not_hide_a_new_echo() {
 fn the_ringing_echo_of_typing_is_not_talk() {
     check_notes(|scene| {
         scene.type_unevenly(Tutor, 41.0..58.0, 0.05, -25.0);
-        let leak = Leak { delay_s: 0.2, loss_db: 8.0, reverb_s: 0.3 };
-        scene.student.add_echo(&scene.tutor, 0.0..60.0, leak);
+        scene.student.add_echo(&scene.tutor, 0.0..60.0, loudspeaker(0.2, 8.0));
     });
 }
 

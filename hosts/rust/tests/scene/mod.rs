@@ -39,10 +39,22 @@ pub fn mark(start_ms: i64, name: &str, kind: ActivityKind) -> Mark {
     Mark { start_ms, name: name.into(), kind, longest_pause_ms: None }
 }
 
+/// Returns the leak of a loudspeaker in an ordinary room, for `Microphone::add_echo`.
+pub fn loudspeaker(delay_s: f64, loss_db: f64) -> Leak {
+    Leak { delay_s, loss_db, reverb_s: 0.3 }
+}
+
 fn voice_db(speaker: Speaker) -> f64 {
     match speaker {
         Tutor => -24.0,
         Student => -30.0,
+    }
+}
+
+fn hiss_db(speaker: Speaker) -> f64 {
+    match speaker {
+        Tutor => -64.0,
+        Student => -58.0,
     }
 }
 
@@ -79,9 +91,19 @@ impl Scene {
         microphone.add_noise(time, level_db, rng);
     }
 
+    /// Adds each side's usual hiss.
     pub fn add_hiss(&mut self) {
-        self.add_noise(Tutor, 0.0..self.seconds, -64.0);
-        self.add_noise(Student, 0.0..self.seconds, -58.0);
+        for speaker in [Tutor, Student] {
+            self.add_noise(speaker, 0.0..self.seconds, hiss_db(speaker));
+        }
+    }
+
+    /// Adds speech at these times and then the usual hiss, to just this side.
+    pub fn speak_over_hiss(&mut self, speaker: Speaker, times: &[Range<f64>]) {
+        for time in times {
+            self.speak(speaker, time.clone());
+        }
+        self.add_noise(speaker, 0.0..self.seconds, hiss_db(speaker));
     }
 
     /// Adds a click at each of these times.
@@ -130,6 +152,22 @@ impl Scene {
                 packet.fill(0.0);
             }
         }
+    }
+
+    /// Sets each 10 ms to zeros if no sample reaches this share of full scale.
+    pub fn gate_by_peak(&mut self, speaker: Speaker, peak: f64) {
+        let (microphone, _) = self.side(speaker);
+        for packet in microphone.samples.chunks_mut(microphone.rate / 100) {
+            if packet.iter().all(|x| x.abs() < peak) {
+                packet.fill(0.0);
+            }
+        }
+    }
+
+    /// Returns the same lesson with each person at the other's microphone.
+    pub fn swapped(&self) -> Scene {
+        let (tutor, student) = (self.student.clone(), self.tutor.clone());
+        Scene { tutor, student, rng: Rng::new(self.seed), ..*self }
     }
 
     /// Also prints the seed and the review, so a test that fails ends with those that it failed on.
