@@ -1,47 +1,17 @@
 //! Lessons of synthetic speech whose activities are marked.
 
-mod marked;
+mod scene;
 
-use lesson_review::synthetic::Microphone;
 use lesson_review::Review;
-use marked::{mark, record, review, Times, SEEDS};
-use std::ops::Range;
+use scene::expect::{assert_near, assert_turns, reply, unprompted, TOLERANCE_S};
+use scene::{mark, Scene};
 use stet_talktime::ActivityKind::{Break, Conversation, Drill, Questions};
-use stet_talktime::Speaker::{self, Student, Tutor};
-use stet_talktime::{stet, Lesson, Mark, Opening, Refusal, Settings, Span, Totals};
+use stet_talktime::Speaker::{Student, Tutor};
+use stet_talktime::{stet, Lesson, Mark, Refusal, Settings, Totals};
 
-/// A turn's speaker, time, reply delay, activity, hesitations and murmurs.
-type Expected<'a> = (Speaker, Range<f64>, Option<f64>, usize, Times<'a>, Times<'a>);
-
-/// Allows 60 ms for each stretch of speech that a time depends on.
-#[track_caller]
-fn assert_near(ms: i64, seconds: f64, stretches: i64) {
-    let expected_ms = (1000.0 * seconds).round() as i64;
-    assert!((ms - expected_ms).abs() <= 60 * stretches, "{ms} ms isn't near {seconds} s");
-}
-
-fn assert_spans(spans: &[Span], times: Times) {
-    assert_eq!(spans.len(), times.len());
-    for (span, time) in spans.iter().zip(times) {
-        assert_near(span.start_ms, time.start, 1);
-        assert_near(span.end_ms, time.end, 1);
-    }
-}
-
-fn assert_turns(review: &Review, script: &[Expected]) {
-    println!("{review}");
-    assert_eq!(review.turns.len(), script.len());
-    for (turn, expected) in review.turns.iter().zip(script) {
-        let (speaker, time, delay_s, activity, hesitations, murmurs) = expected.clone();
-        assert_eq!((turn.speaker, turn.activity), (speaker, activity));
-        match (&turn.opening, delay_s) {
-            (Opening::Reply(ms), Some(delay_s)) => assert_near(*ms, delay_s, 2),
-            (opening, delay_s) => assert_eq!((opening, delay_s), (&Opening::Unprompted, None)),
-        }
-        assert_spans(&[turn.span.clone()], &[time]);
-        assert_spans(&turn.hesitations, hesitations);
-        assert_spans(&turn.murmurs, murmurs);
-    }
+/// Returns the tolerance for a time that depends on this many stretches of speech.
+fn stretches(count: u32) -> f64 {
+    TOLERANCE_S * f64::from(count)
 }
 
 fn lengths(review: &Review) -> Vec<i64> {
@@ -53,21 +23,25 @@ fn twenty_one_word_answers_are_twenty_replies() {
     let starts = (0..20).map(|at| 1.0 + 4.2 * at as f64);
     let (asked, answered): (Vec<_>, Vec<_>) =
         starts.map(|s| (s..s + 2.0, s + 3.0..s + 3.6)).unzip();
-    let mut script: Vec<Expected> = Vec::new();
-    for (at, (question, answer)) in asked.iter().zip(&answered).enumerate() {
-        script.push((Tutor, question.clone(), (at > 0).then_some(0.6), 0, &[], &[]));
-        script.push((Student, answer.clone(), Some(1.0), 0, &[], &[]));
+    let mut script = Vec::new();
+    for (at, (question, answer)) in asked.iter().cloned().zip(&answered).enumerate() {
+        script.push(if at == 0 {
+            unprompted(Tutor, question)
+        } else {
+            reply(Tutor, question, 0.6)
+        });
+        script.push(reply(Student, answer.clone(), 1.0));
     }
 
-    for seed in SEEDS {
-        let sides = record(90.0, &asked, &answered, seed);
-        let marked = review(&sides, &[mark(0, "Verbs", Questions)]);
-        assert_turns(&marked, &script);
+    for seed in 0..5 {
+        let scene = Scene::new(90.0, seed).with_dialogue(&asked, &answered);
+        let marked = scene.review(&[mark(0, "Verbs", Questions)]);
+        assert_turns(&marked, &script, stretches(1), stretches(2));
         assert_eq!(lengths(&marked), [90_000]);
         let Totals { tutor, student, .. } = &marked.activities[0].totals;
         assert_eq!((student.turns, student.replies, tutor.turns, tutor.replies), (20, 20, 20, 19));
 
-        let Totals { tutor, student, .. } = review(&sides, &[]).totals;
+        let Totals { tutor, student, .. } = scene.review(&[]).totals;
         assert_eq!(
             (student.turns, student.murmurs, tutor.turns, tutor.hesitations),
             (1, 19, 1, 19)
@@ -75,63 +49,65 @@ fn twenty_one_word_answers_are_twenty_replies() {
     }
 }
 
-fn quick_exchange(seed: u64) -> [Microphone; 2] {
+fn quick_exchange(seed: u64) -> Scene {
     let tutor = [1.0..4.0, 5.8..6.2, 7.3..7.7, 9.5..12.0];
-    record(14.0, &tutor, &[2.0..2.4, 5.0..5.5, 6.5..7.0, 8.0..8.5], seed)
+    Scene::new(14.0, seed).with_dialogue(&tutor, &[2.0..2.4, 5.0..5.5, 6.5..7.0, 8.0..8.5])
 }
 
 #[test]
 fn in_questions_the_tutors_brief_sounds_are_still_murmurs() {
-    for seed in SEEDS {
+    for seed in 0..5 {
+        let script = [
+            unprompted(Tutor, 1.0..4.0).with_murmurs(&[2.0..2.4]),
+            reply(Student, 5.0..8.5, 1.0)
+                .with_hesitations(&[5.5..6.5, 7.0..8.0])
+                .with_murmurs(&[5.8..6.2, 7.3..7.7]),
+            reply(Tutor, 9.5..12.0, 1.0),
+        ];
         assert_turns(
-            &review(&quick_exchange(seed), &[mark(0, "", Questions)]),
-            &[
-                (Tutor, 1.0..4.0, None, 0, &[], &[2.0..2.4]),
-                (Student, 5.0..8.5, Some(1.0), 0, &[5.5..6.5, 7.0..8.0], &[5.8..6.2, 7.3..7.7]),
-                (Tutor, 9.5..12.0, Some(1.0), 0, &[], &[]),
-            ],
+            &quick_exchange(seed).review_as(Questions),
+            &script,
+            stretches(1),
+            stretches(2),
         );
     }
 }
 
 #[test]
 fn in_a_drill_single_words_go_by_turns() {
-    for seed in SEEDS {
-        assert_turns(
-            &review(&quick_exchange(seed), &[mark(0, "", Drill)]),
-            &[
-                (Tutor, 1.0..4.0, None, 0, &[], &[2.0..2.4]),
-                (Student, 5.0..5.5, Some(1.0), 0, &[], &[]),
-                (Tutor, 5.8..6.2, Some(0.3), 0, &[], &[]),
-                (Student, 6.5..7.0, Some(0.3), 0, &[], &[]),
-                (Tutor, 7.3..7.7, Some(0.3), 0, &[], &[]),
-                (Student, 8.0..8.5, Some(0.3), 0, &[], &[]),
-                (Tutor, 9.5..12.0, Some(1.0), 0, &[], &[]),
-            ],
-        );
+    for seed in 0..5 {
+        let script = [
+            unprompted(Tutor, 1.0..4.0).with_murmurs(&[2.0..2.4]),
+            reply(Student, 5.0..5.5, 1.0),
+            reply(Tutor, 5.8..6.2, 0.3),
+            reply(Student, 6.5..7.0, 0.3),
+            reply(Tutor, 7.3..7.7, 0.3),
+            reply(Student, 8.0..8.5, 0.3),
+            reply(Tutor, 9.5..12.0, 1.0),
+        ];
+        assert_turns(&quick_exchange(seed).review_as(Drill), &script, stretches(1), stretches(2));
     }
 }
 
 #[test]
 fn a_story_allows_longer_pauses_even_into_the_next_activity() {
     let story = Mark { longest_pause_ms: Some(6000), ..mark(0, "Story", Conversation) };
-    for seed in SEEDS {
-        let sides = record(30.0, &[1.0..3.0], &[3.5..6.0, 9.5..16.0, 20.0..22.0, 26.0..28.0], seed);
-        let review = review(&sides, &[story.clone(), mark(17_000, "Chat", Conversation)]);
-        assert_turns(
-            &review,
-            &[
-                (Tutor, 1.0..3.0, None, 0, &[], &[]),
-                (Student, 3.5..22.0, Some(0.5), 0, &[6.0..9.5, 16.0..20.0], &[]),
-                (Student, 26.0..28.0, None, 1, &[], &[]),
-            ],
-        );
+    for seed in 0..5 {
+        let scene = Scene::new(30.0, seed)
+            .with_dialogue(&[1.0..3.0], &[3.5..6.0, 9.5..16.0, 20.0..22.0, 26.0..28.0]);
+        let review = scene.review(&[story.clone(), mark(17_000, "Chat", Conversation)]);
+        let script = [
+            unprompted(Tutor, 1.0..3.0),
+            reply(Student, 3.5..22.0, 0.5).with_hesitations(&[6.0..9.5, 16.0..20.0]),
+            unprompted(Student, 26.0..28.0).in_activity(1),
+        ];
+        assert_turns(&review, &script, stretches(1), stretches(2));
 
         let [story, chat] = [0, 1].map(|at| &review.activities[at].totals);
         assert_eq!(lengths(&review), [17_000, 13_000]);
-        assert_near(story.time.student_only_ms, 9.0, 2);
-        assert_near(story.student.hesitation_ms, 7.5, 3);
-        assert_near(chat.time.student_only_ms, 4.0, 2);
+        assert_near(story.time.student_only_ms, 9.0, stretches(2));
+        assert_near(story.student.hesitation_ms, 7.5, stretches(3));
+        assert_near(chat.time.student_only_ms, 4.0, stretches(2));
         assert_eq!(
             (story.student.hesitations, chat.student.hesitations, chat.student.turns),
             (2, 0, 1)
@@ -141,61 +117,58 @@ fn a_story_allows_longer_pauses_even_into_the_next_activity() {
 
 #[test]
 fn a_recording_in_a_break_is_left_out_of_the_teaching() {
-    for seed in SEEDS {
+    for seed in 0..5 {
         let tutor = [1.0..5.0, 15.0..24.0, 25.0..35.0, 47.0..50.0];
-        let sides = record(60.0, &tutor, &[6.0..9.0, 42.0..46.0], seed);
+        let scene = Scene::new(60.0, seed).with_dialogue(&tutor, &[6.0..9.0, 42.0..46.0]);
         let marks = [mark(10_000, "Listening", Break), mark(40_000, "Chat", Conversation)];
-        let review = review(&sides, &marks);
-        assert_turns(
-            &review,
-            &[
-                (Tutor, 1.0..5.0, None, 0, &[], &[]),
-                (Student, 6.0..9.0, Some(1.0), 0, &[], &[]),
-                (Tutor, 15.0..35.0, None, 1, &[], &[]),
-                (Student, 42.0..46.0, None, 2, &[], &[]),
-                (Tutor, 47.0..50.0, Some(1.0), 2, &[], &[]),
-            ],
-        );
+        let review = scene.review(&marks);
+        let script = [
+            unprompted(Tutor, 1.0..5.0),
+            reply(Student, 6.0..9.0, 1.0),
+            unprompted(Tutor, 15.0..35.0).in_activity(1),
+            unprompted(Student, 42.0..46.0).in_activity(2),
+            reply(Tutor, 47.0..50.0, 1.0).in_activity(2),
+        ];
+        assert_turns(&review, &script, stretches(1), stretches(2));
         assert_eq!(lengths(&review), [10_000, 30_000, 20_000]);
 
         let Totals { time, tutor, student } = &review.teaching;
         assert_eq!((time.length_ms, review.totals.time.length_ms), (30_000, 60_000));
-        assert_near(time.tutor_only_ms, 7.0, 2);
-        assert_near(time.student_only_ms, 7.0, 2);
-        assert_near(time.silent_ms, 16.0, 4);
-        assert_near(review.totals.time.tutor_only_ms, 26.0, 4);
+        assert_near(time.tutor_only_ms, 7.0, stretches(2));
+        assert_near(time.student_only_ms, 7.0, stretches(2));
+        assert_near(time.silent_ms, 16.0, stretches(4));
+        assert_near(review.totals.time.tutor_only_ms, 26.0, stretches(4));
         for person in [tutor, student] {
             assert_eq!((person.turns, person.replies), (2, 1));
-            assert_near(person.reply_delay_ms, 1.0, 2);
+            assert_near(person.reply_delay_ms, 1.0, stretches(2));
         }
     }
 }
 
-fn marked_in_mid_speech(seed: u64) -> ([Microphone; 2], [Mark; 3]) {
-    let sides = record(14.0, &[1.0..6.0, 7.5..9.0, 11.0..13.0], &[6.5..7.0, 9.5..10.0], seed);
-    (sides, [mark(2013, "", Conversation), mark(4500, "", Conversation), mark(6700, "", Questions)])
+fn marked_in_mid_speech(seed: u64) -> (Scene, [Mark; 3]) {
+    let scene = Scene::new(14.0, seed)
+        .with_dialogue(&[1.0..6.0, 7.5..9.0, 11.0..13.0], &[6.5..7.0, 9.5..10.0]);
+    (scene, [mark(2013, "", Conversation), mark(4500, "", Conversation), mark(6700, "", Questions)])
 }
 
 #[test]
 fn marks_divide_the_time_and_not_the_turns() {
-    for seed in SEEDS {
-        let (sides, marks) = marked_in_mid_speech(seed);
-        let review = review(&sides, &marks);
-        assert_turns(
-            &review,
-            &[
-                (Tutor, 1.0..9.0, None, 0, &[6.0..7.5], &[6.5..7.0]),
-                (Student, 9.5..10.0, Some(0.5), 3, &[], &[]),
-                (Tutor, 11.0..13.0, Some(1.0), 3, &[], &[]),
-            ],
-        );
+    for seed in 0..5 {
+        let (scene, marks) = marked_in_mid_speech(seed);
+        let review = scene.review(&marks);
+        let script = [
+            unprompted(Tutor, 1.0..9.0).with_hesitations(&[6.0..7.5]).with_murmurs(&[6.5..7.0]),
+            reply(Student, 9.5..10.0, 0.5).in_activity(3),
+            reply(Tutor, 11.0..13.0, 1.0).in_activity(3),
+        ];
+        assert_turns(&review, &script, stretches(1), stretches(2));
 
         let [second, third, fourth] = [1, 2, 3].map(|at| &review.activities[at].totals);
         assert_eq!((second.time.length_ms, second.time.tutor_only_ms), (2487, 2487));
         assert_eq!((second.tutor.turns, second.student.turns), (0, 0));
         assert_eq!((third.tutor.hesitations, third.student.murmurs), (1, 1));
-        assert_near(third.time.student_only_ms, 0.2, 1);
-        assert_near(fourth.time.student_only_ms, 0.8, 2);
+        assert_near(third.time.student_only_ms, 0.2, stretches(1));
+        assert_near(fourth.time.student_only_ms, 0.8, stretches(2));
     }
 }
 
@@ -205,7 +178,7 @@ fn a_refused_mark_says_why() {
         Err(stet::Error::Failed(refusal)) => refusal,
         other => panic!("{other:?}"),
     };
-    let [tutor, student] = record(20.0, &[], &[], 0).map(|side| side.quantized());
+    let [tutor, student] = Scene::new(20.0, 0).with_dialogue(&[], &[]).samples();
     let mut lesson = Lesson::new(8000, &Settings::with_defaults()).unwrap();
     lesson.push(Tutor, &tutor).unwrap();
     lesson.push(Student, &student[..80_000]).unwrap();
@@ -253,8 +226,8 @@ fn assert_adds_up(lesson: &Lesson) {
 
 #[test]
 fn marks_at_the_last_moment_give_the_same_review() {
-    let (sides, marks) = marked_in_mid_speech(0);
-    let samples = sides.each_ref().map(Microphone::quantized);
+    let (scene, marks) = marked_in_mid_speech(0);
+    let samples = scene.samples();
     let mut lesson = Lesson::new(8000, &Settings::with_defaults()).unwrap();
     let mut turns = Vec::new();
     for ms in 1..=14_000 {
@@ -270,7 +243,7 @@ fn marks_at_the_last_moment_give_the_same_review() {
 
     let last = lesson.finish().unwrap();
     assert_adds_up(&lesson);
-    let expected = review(&sides, &marks);
+    let expected = scene.review(&marks);
     assert_eq!([turns, last.turns].concat(), expected.turns);
     assert_eq!(last.totals, expected.totals);
     assert_eq!(lesson.activities().unwrap(), expected.activities);
@@ -284,7 +257,7 @@ fn an_hour_with_a_mark_in_every_frame() {
         lesson.mark(&mark(20 * at + 7, "", [Drill, Break][at as usize % 2])).unwrap();
     }
 
-    let samples = record(10.0, &[1.0..4.0], &[5.0..8.0], 0).map(|side| side.quantized());
+    let samples = Scene::new(10.0, 0).with_dialogue(&[1.0..4.0], &[5.0..8.0]).samples();
     for at in (0..3600 * 8000).step_by(160) {
         for (speaker, side) in [Tutor, Student].into_iter().zip(&samples) {
             lesson.push(speaker, &side[at % 80_000..][..160]).unwrap();

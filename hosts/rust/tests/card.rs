@@ -1,10 +1,9 @@
 //! The report card, on lessons of synthetic speech.
 
-mod marked;
+mod scene;
 
-use lesson_review::synthetic::Microphone;
 use lesson_review::Review;
-use marked::{mark, record, review, SEEDS};
+use scene::{mark, Scene};
 use std::io::{self, Read};
 use stet_talktime::ActivityKind::{self, Break, Conversation, Drill, Questions};
 use stet_talktime::Speaker::{Student, Tutor};
@@ -67,21 +66,23 @@ fn assert_true_card(lesson: &Lesson) {
 
 #[test]
 fn a_lesson_without_marks_has_one_unnamed_conversation() {
-    for seed in SEEDS {
-        let review = review(&record(40.0, &[1.0..9.2, 30.0..35.0], &[10.0..31.1], seed), &[]);
+    for seed in 0..5 {
+        let scene = Scene::new(40.0, seed).with_dialogue(&[1.0..9.2, 30.0..35.0], &[10.0..31.1]);
+        let review = scene.review(&[]);
         assert_eq!(review.card, unmarked_card([40, 12, 20, 1, 7]));
         assert_unmarked_ending(&review, "  0:40        0:12          0:20    0:01    0:07");
     }
 }
 
-fn three_activities(seed: u64) -> ([Microphone; 2], [Mark; 3]) {
-    let sides = record(60.0, &[1.0..5.2, 22.0..41.8, 51.0..53.0], &[6.0..17.9, 54.0..58.1], seed);
+fn three_activities(seed: u64) -> (Scene, [Mark; 3]) {
+    let scene = Scene::new(60.0, seed)
+        .with_dialogue(&[1.0..5.2, 22.0..41.8, 51.0..53.0], &[6.0..17.9, 54.0..58.1]);
     let marks = [
         mark(0, "Weekend", Conversation),
         mark(20_000, "Listening", Break),
         mark(50_000, "Verbs", Questions),
     ];
-    (sides, marks)
+    (scene, marks)
 }
 
 #[test]
@@ -91,17 +92,17 @@ fn each_activity_has_a_row_and_the_teaching_leaves_out_breaks() {
         ("Listening", Break, [30, 20, 0, 0, 10]),
         ("Verbs", Questions, [10, 2, 4, 0, 4]),
     ];
-    for seed in SEEDS {
-        let (sides, marks) = three_activities(seed);
+    for seed in 0..5 {
+        let (scene, marks) = three_activities(seed);
         let expected = card(&activities, [30, 6, 16, 0, 8], [60, 26, 16, 0, 18]);
-        assert_eq!(review(&sides, &marks).card, expected);
+        assert_eq!(scene.review(&marks).card, expected);
     }
 }
 
 #[test]
 fn asking_for_the_card_after_every_push_changes_nothing() {
-    let (sides, marks) = three_activities(0);
-    let samples = sides.each_ref().map(Microphone::quantized);
+    let (scene, marks) = three_activities(0);
+    let samples = scene.samples();
     let mut lesson = Lesson::new(8000, &Settings::with_defaults()).unwrap();
     for mark in &marks {
         lesson.mark(mark).unwrap();
@@ -115,7 +116,7 @@ fn asking_for_the_card_after_every_push_changes_nothing() {
         }
     }
 
-    let (last, expected) = (lesson.finish().unwrap(), review(&sides, &marks));
+    let (last, expected) = (lesson.finish().unwrap(), scene.review(&marks));
     assert_eq!([turns, last.turns].concat(), expected.turns);
     assert_eq!(last.totals, expected.totals);
     assert_eq!(lesson.activities().unwrap(), expected.activities);
@@ -155,7 +156,7 @@ fn an_hour_of_activities_that_each_round_to_nothing_still_adds_up() {
         lesson.mark(&mark(20 * at + 7, "", [Drill, Break][at as usize % 2])).unwrap();
     }
 
-    let samples = record(10.0, &[1.0..4.3], &[3.6..8.0], 0).map(|side| side.quantized());
+    let samples = Scene::new(10.0, 0).with_dialogue(&[1.0..4.3], &[3.6..8.0]).samples();
     for _ in 0..360 {
         lesson.push(Tutor, &samples[0]).unwrap();
         lesson.push(Student, &samples[1]).unwrap();

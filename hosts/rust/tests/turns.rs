@@ -11,8 +11,9 @@ use stet_talktime::{Lesson, Opening, Settings, Turn};
 /// Returns the turns in the order that the library gives them, which the small caller doesn't keep.
 fn returned_turns(scene: &Scene, settings: &Settings) -> Vec<Turn> {
     let mut lesson = Lesson::new(8000, settings).unwrap();
-    let first = lesson.push(Tutor, &scene.tutor.quantized()).unwrap();
-    let second = lesson.push(Student, &scene.student.quantized()).unwrap();
+    let [tutor, student] = scene.samples();
+    let first = lesson.push(Tutor, &tutor).unwrap();
+    let second = lesson.push(Student, &student).unwrap();
     [first.turns, second.turns, lesson.finish().unwrap().turns].concat()
 }
 

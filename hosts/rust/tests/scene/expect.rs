@@ -15,11 +15,13 @@ pub struct Expected {
     speaker: Speaker,
     time: Range<f64>,
     delay_s: Option<f64>,
+    activity: usize,
     hesitations: Vec<Range<f64>>,
+    murmurs: Vec<Range<f64>>,
 }
 
 pub fn unprompted(speaker: Speaker, time: Range<f64>) -> Expected {
-    Expected { speaker, time, delay_s: None, hesitations: vec![] }
+    Expected { speaker, time, delay_s: None, activity: 0, hesitations: vec![], murmurs: vec![] }
 }
 
 pub fn reply(speaker: Speaker, time: Range<f64>, delay_s: f64) -> Expected {
@@ -29,6 +31,14 @@ pub fn reply(speaker: Speaker, time: Range<f64>, delay_s: f64) -> Expected {
 impl Expected {
     pub fn with_hesitations(self, times: &[Range<f64>]) -> Expected {
         Expected { hesitations: times.to_vec(), ..self }
+    }
+
+    pub fn with_murmurs(self, times: &[Range<f64>]) -> Expected {
+        Expected { murmurs: times.to_vec(), ..self }
+    }
+
+    pub fn in_activity(self, activity: usize) -> Expected {
+        Expected { activity, ..self }
     }
 
     fn swapped(&self) -> Expected {
@@ -72,14 +82,14 @@ pub fn assert_turns(
 ) {
     assert_eq!(review.turns.len(), script.len(), "the number of turns");
     for (turn, expected) in review.turns.iter().zip(script) {
-        assert_eq!(turn.speaker, expected.speaker);
+        assert_eq!((turn.speaker, turn.activity), (expected.speaker, expected.activity));
         match (&turn.opening, expected.delay_s) {
             (Opening::Reply(ms), Some(delay_s)) => assert_near(*ms, delay_s, delay_tolerance_s),
             (opening, delay_s) => assert_eq!((opening, delay_s), (&Opening::Unprompted, None)),
         }
         assert_span(&turn.span, expected.time.clone(), tolerance_s);
         assert_spans(&turn.hesitations, &expected.hesitations, tolerance_s);
-        assert_eq!(turn.murmurs, []);
+        assert_spans(&turn.murmurs, &expected.murmurs, tolerance_s);
     }
 }
 

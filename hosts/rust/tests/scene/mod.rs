@@ -106,6 +106,16 @@ impl Scene {
         self.add_noise(speaker, 0.0..self.seconds, hiss_db(speaker));
     }
 
+    /// Adds all of a clean lesson, in which the student is a little louder, at -28 dBFS.
+    pub fn with_dialogue(mut self, tutor: &[Range<f64>], student: &[Range<f64>]) -> Scene {
+        self.speak_over_hiss(Tutor, tutor);
+        for time in student {
+            self.speak_at(Student, time.clone(), -28.0);
+        }
+        self.add_noise(Student, 0.0..self.seconds, hiss_db(Student));
+        self
+    }
+
     /// Adds a click at each of these times.
     pub fn type_at(
         &mut self,
@@ -168,6 +178,11 @@ impl Scene {
     pub fn swapped(&self) -> Scene {
         let (tutor, student) = (self.student.clone(), self.tutor.clone());
         Scene { tutor, student, rng: Rng::new(self.seed), ..*self }
+    }
+
+    /// Returns the tutor's samples and the student's, for a test that pushes them itself.
+    pub fn samples(&self) -> [Vec<i16>; 2] {
+        [self.tutor.quantized(), self.student.quantized()]
     }
 
     /// Also prints the seed and the review, so a test that fails ends with those that it failed on.
