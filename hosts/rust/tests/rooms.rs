@@ -18,7 +18,7 @@ fn review_with_leaking_fan(mut scene: Scene) -> Review {
         scene.speak(Tutor, start + 0.8..start + 1.4);
     }
     scene.add_noise(Student, 0.0..80.0, -64.0);
-    scene.leak(0.2, 10.0);
+    scene.leak(Student, 0.2, 10.0);
     scene.review_as(Conversation)
 }
 

@@ -50,7 +50,7 @@ fn typing_behind_a_noise_gate_is_not_talk() {
 #[test]
 fn typing_over_a_known_echo_is_not_talk() {
     check_notes(|scene| {
-        scene.leak(0.2, 12.0);
+        scene.leak(Student, 0.2, 12.0);
         scene.type_unevenly(Student, 10.0..58.0, 0.04, -25.0);
     });
 }
@@ -58,7 +58,7 @@ fn typing_over_a_known_echo_is_not_talk() {
 #[test]
 fn loud_typing_does_not_hide_a_new_echo() {
     check_notes(|scene| {
-        scene.leak(0.2, 20.0);
+        scene.leak(Student, 0.2, 20.0);
         scene.type_unevenly(Student, 1.0..58.0, 0.04, -25.0);
     });
 }

@@ -21,7 +21,7 @@ pub struct Scene {
     pub tutor: Microphone,
     pub student: Microphone,
     pub rng: Rng,
-    seed: u64,
+    pub seed: u64,
     seconds: f64,
 }
 
@@ -44,7 +44,7 @@ pub fn loudspeaker(delay_s: f64, loss_db: f64) -> Leak {
     Leak { delay_s, loss_db, reverb_s: 0.3 }
 }
 
-fn voice_db(speaker: Speaker) -> f64 {
+pub fn voice_db(speaker: Speaker) -> f64 {
     match speaker {
         Tutor => -24.0,
         Student => -30.0,
@@ -138,11 +138,15 @@ impl Scene {
         }
     }
 
-    /// Has all that the tutor sends come through the student's microphone.
-    pub fn leak(&mut self, delay_s: f64, loss_db: f64) {
-        let late =
-            self.student.samples.iter_mut().skip((delay_s * self.tutor.rate as f64) as usize);
-        for (heard, sample) in late.zip(&self.tutor.samples) {
+    /// Has all that the other side sends so far come through this one's microphone, unchanged but
+    /// for being later and quieter. `loudspeaker` gives a leak that rings too.
+    pub fn leak(&mut self, into: Speaker, delay_s: f64, loss_db: f64) {
+        let (source, target) = match into {
+            Tutor => (&self.student, &mut self.tutor),
+            Student => (&self.tutor, &mut self.student),
+        };
+        let late = target.samples.iter_mut().skip((delay_s * source.rate as f64) as usize);
+        for (heard, sample) in late.zip(&source.samples) {
             *heard += sample * 10f64.powf(-loss_db / 20.0);
         }
     }
