@@ -1,8 +1,7 @@
 //! Makes speech-like audio from a script, for the demo and the tests. A voice is a run of syllables
 //! with random pitches, vowels and consonants, so that no two stretches are alike.
 
-use crate::{review, Review};
-use std::{error::Error, f64::consts::TAU, ops::Range};
+use std::{f64::consts::TAU, ops::Range};
 
 pub struct Rng(u64);
 
@@ -195,8 +194,4 @@ pub fn sample_lesson(rate: usize, rng: &mut Rng) -> (Microphone, Microphone) {
     tutor.add_noise(0.0..40.0, -66.0, rng);
     student.add_noise(0.0..40.0, -58.0, rng);
     (tutor, student)
-}
-
-pub fn review_of(tutor: &Microphone, student: &Microphone) -> Result<Review, Box<dyn Error>> {
-    review(tutor.rate as i64, &tutor.pcm()[..], &student.pcm()[..])
 }

@@ -1,7 +1,9 @@
 //! What the small caller prints, when it's run as a command.
 
+mod scene;
+
 use lesson_review::parse_mark;
-use lesson_review::synthetic::{sample_lesson, Rng};
+use scene::Scene;
 use std::{fs, process::Command};
 use stet_talktime::{ActivityKind, Mark};
 
@@ -35,7 +37,7 @@ fn the_demo_prints_what_the_readme_shows() {
 
 #[test]
 fn two_recordings_can_have_marks() {
-    let (tutor, student) = sample_lesson(8000, &mut Rng::new(1));
+    let Scene { tutor, student, .. } = Scene::sample_lesson(8000, 1);
     fs::write(format!("{FOLDER}/tutor.pcm"), tutor.pcm()).unwrap();
     fs::write(format!("{FOLDER}/student.pcm"), student.pcm()).unwrap();
     let printed = run(&["8000", "tutor.pcm", "student.pcm", "5500:break=Tea", "50000:drill=Verbs"]);

@@ -9,7 +9,7 @@
 
 pub mod expect;
 
-use lesson_review::synthetic::{Leak, Microphone, Rng};
+use lesson_review::synthetic::{sample_lesson, Leak, Microphone, Rng};
 use lesson_review::{review_with_marks, Review};
 use std::ops::Range;
 use stet_talktime::Speaker::{self, Student, Tutor};
@@ -66,6 +66,13 @@ impl Scene {
     pub fn at_rate(rate: usize, seconds: f64, seed: u64) -> Scene {
         let [tutor, student] = [(); 2].map(|_| Microphone::new(rate, seconds));
         Scene { tutor, student, rng: Rng::new(seed), seed, seconds }
+    }
+
+    /// Returns the demo's forty seconds, without its echo.
+    pub fn sample_lesson(rate: usize, seed: u64) -> Scene {
+        let mut rng = Rng::new(seed);
+        let (tutor, student) = sample_lesson(rate, &mut rng);
+        Scene { tutor, student, rng, seed, seconds: 40.0 }
     }
 
     fn side(&mut self, speaker: Speaker) -> (&mut Microphone, &mut Rng) {
