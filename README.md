@@ -215,40 +215,66 @@ The proofs cover calls that return. Indexes and arithmetic are checked at run ti
 
 ## What's only tested
 
-Besides the jobs named above: hearing a room in pieces or following one that changes, noise in a lesson of under three seconds, an echo's ringing, how much of the talk time is shared, where a turn begins, hesitations, reply delays and what the small caller prints. That chunking makes no difference is tested on drawn lessons with echoes, mutes and lulls, and so is the timing of marks on those with echoes and mutes. Drawn drills test that answers are heard, and that a late echo is known by the fourth word. Drawn typing tests that clicks add no talk and change nobody's voice, and drawn syllables that fluent speech is heard and costs nothing later. Turns and each activity's totals are compared with slow models, in drawn mixes of activities.
+**The tests use synthetic voices, and no recordings of people,** so try the library on real lessons before relying on its thresholds.
 
-**The tests use synthetic voices, and no recordings of people,** so try it on real lessons before relying on its thresholds. It goes by loudness alone, which has limits:
+Besides the jobs named above, these are only tested:
+
+- Where a turn begins, its hesitations and reply delay, and how much talk is shared aren't proved. Turns and each activity's totals are compared with slow models, on random lessons.
+- Random lessons with echoes and mutes test that chunk sizes and the timing of marks make no difference. Chunk sizes are tested with lulls too.
+- Random drills, typing and syllables test that answers and fluent speech are heard, that a late echo is known by the fourth word, and that clicks change nobody's talk.
+- Other tests cover a room that changes or is heard in pieces, noise in a lesson of under three seconds, an echo's ringing, and what the small caller prints.
+
+## Limits
+
+The library goes by loudness alone, which causes most of these. The groups, and the limits in each, begin with those that we think a real lesson is likeliest to meet.
+
+### Turns aren't what you'd expect
 
 - In questions and drills, an answer can't be told from an "mm-hm" or a cough. Those take the turn too, unless they're talked over.
-- A cough, music or a third person counts as speech, and a steady tone counts as noise. A drone that throbs by 10 dB counts as speech now and then, as do the clicks of dropouts under 20 ms on a microphone with a large constant offset.
-- A sound of 50 to 100 ms is a click if its loud part is over within 60 ms. So a very short syllable with a gap on each side can be missed, as can a soft one that a noise gate cuts down to that. A keystroke that rings for longer counts as speech, and so does its ringing echo until that's known.
-- A click within 70 ms of other sound may count as part of that sound, so typing while speaking can add about a tenth of a second to each end of a word. Clicks on top of a new echo can delay recognizing it, and prevent that for lone words if they're about as loud.
-- Loudness can't always tell ringing speech from a new fan. A sound is noise if it varies by less than 10 dB for three seconds, apart from lulls, or rests near its quietest for half a second. Three even seconds with brief dips are a fan with lulls, so very even speech in a room that rings can now and then lose a few seconds, and behind a noise gate be remembered as the room. A fan that starts during speech counts with it until the first such pause, or if it throbs by 6 dB or more, until nobody on that side has spoken for three seconds.
-- Until a room has been heard, as behind a noise gate, fluent speech may lose a quarter or more if the room rings for 0.6 seconds or longer. A room that has only been in the gaps of speech hasn't been heard, though its noise is usually recognized where it lasts for 200 ms.
-- Where a room hasn't been heard yet, or got louder while muted, its noise between zeros counts as speech unless it fills two seconds of some three. That ends once the new room has been heard for three seconds in all. The same rule applies for three seconds after a known room was briefly quieter.
-- A lull of over 200 ms is a quieter room, so the noise between two of them, or between one and a mute, counts as speech if it lasts under three seconds. A fade of over 100 ms may do the same, and now and then so may a shorter lull in noise that wavers by 6 dB or more.
-- If a fan stops in the middle of soft speech, that speech may be missed until its first pause of over 200 ms. So may soft speech from the very moment of an unmute, if the fan stopped during the mute.
+- A halting student who says one brief word at a time gets murmurs and no turn if the tutor keeps murmuring too, though their talk time is right.
+- A turn that's over isn't returned while the other side's sound goes on with no gap of over 240 ms, as a played recording's may. The final review isn't affected.
+
+### Noise counts as talk
+
+- A cough, music or a third person counts as speech, though a steady tone counts as noise. A drone that throbs by 10 dB counts as speech now and then, as do the pops of dropouts under 20 ms on a microphone with a large constant offset.
+- A keystroke within 70 ms of other sound isn't a click, and may count as part of that sound. So typing while speaking can add about a tenth of a second to each end of a word.
+- A keystroke that stays loud for over 60 ms counts as speech, and so does its ringing echo until that's known.
+- A fan that starts during speech counts with it until the first pause of half a second. If it throbs by 6 dB or more, it counts until nobody on that side has spoken for three seconds.
+- A dip of over 200 ms is a quieter room and not a lull. So the noise between two of them, or between one and a mute, counts as speech if it lasts under three seconds. A fade of over 100 ms may do the same, and now and then so may a lull in noise that wavers by 6 dB or more.
+- Where a room hasn't been heard yet, or got louder while muted, its noise between zeros counts as speech unless it fills two seconds of some three. That ends once the new room has been heard for three seconds in all. The same rule applies for three seconds after a remembered room was briefly quieter.
 - A room that hasn't been heard yet has to be steady for about half a second in three before its lulls are recognized. Its noise may count as speech for longer if it only comes in pieces of under 200 ms, as between keystrokes, or under 300 ms while someone is speaking or if it's louder than -34 dBFS. So may a new fan's, until nobody has spoken for three seconds, and for good if it's over 18 dB louder than the old room and its lulls fall to just that room's level.
-- Until a room has been heard in a pause, speech below -34 dBFS can be taken for a room with lulls, and missed until its next pause, if its syllables are flat and equally loud, or it holds a flat sound for about a second.
-- Once a room has been heard, even in the gaps of speech, zeros don't show that an echo has stopped. So if that side puts on headphones and only sends audio while they speak, speech that's hardly louder than their old echo may be missed.
-- An echo has to be about 4 dB quieter than its source, and at most a second late. One that's as loud as its source, later than that or 40 ms early counts as speech, with no warning.
-- A leak that's louder than its source, and at most 20 ms late, gives all of the speaker's talk to the listener.
-- Loudness can't tell one word said back from its echo. So the late echo of three lone words may count as speech, and more if they're distorted or talked over.
-- For the same reason, a student who keeps exact time for three words may be taken for an echo, even with other words of the same rise and fall. Their quick answers may then be missed, in whole or in part, until one comes much earlier or later, or the tutor says a sentence. That easily happens if their waits differ by only 0.1 or 0.2 seconds.
-- A word lasts as long as its speaker's own room rings, so where that's half a second, a quick answer may begin during it and be taken for an echo.
-- An echo that begins while its source is speaking takes about a sentence to recognize, so until then a lone word's echo may count as speech, or a few seconds of it if the listener talks over that sentence. So may up to two seconds of it when its delay or loudness changes in mid-sentence. Behind a noise gate that only passes its peaks, it may never be recognized.
+
+### An echo counts as talk
+
+- An echo that begins while its source is speaking takes about a sentence to recognize. Until then a lone word's echo may count as speech, or a few seconds of it if the listener talks over that sentence. So may up to two seconds of it when its delay or loudness changes in mid-sentence. Behind a noise gate that only passes its peaks, it may never be recognized.
 - Slow, short words alone may never show such an echo, or a change in a known one, so every one of them may count for the listener until there's a sentence.
 - With a loudspeaker on both sides, a voice that comes back to its own microphone can be counted twice, until the other person has spoken.
-- Behind a noise gate, murmurs during the other's long speech can now and then be taken for an echo, and lost for minutes.
+- One word said back can't be told from its echo. So the late echo of three lone words may count as speech, and more if they're distorted or talked over.
 - Only one echo is followed on each side. A second at another delay, a room that rings for over 0.6 seconds, and the echo of sound that was pushed as zeros can each add murmurs or brief turns.
+- Typing on top of a new echo can delay recognizing it, and prevent that for lone words if it's about as loud.
+- An echo has to be about 4 dB quieter than its source, and at most a second late. One that's as loud as its source or later than that counts as speech, with no warning. So does one that's 40 ms early, as it may be if the two sides don't start together.
+- A leak that's louder than its source, and at most 20 ms late, gives all of the speaker's talk to the listener.
+
+### Speech is taken for an echo
+
 - A known echo is discounted even while someone talks through it. So speech that's hardly louder than the echo that it overlaps is missed, and that includes the echo that's expected of the other's room. A student who repeats along with the tutor, more quietly and in the same rhythm, is taken for an echo.
+- A student who keeps exact time for three words may be taken for an echo, even with other words of the same rise and fall. That easily happens if their waits differ by only 0.1 or 0.2 seconds. Their quick answers may then be missed, in whole or in part, until one comes much earlier or later, or the tutor says a sentence.
+- A word lasts as long as its speaker's own room rings, so where that's half a second, a quick answer may begin during it and be taken for an echo.
+- Behind a noise gate, murmurs during the other's long speech can now and then be taken for an echo, and lost for minutes.
+- Once a room has been heard, even in the gaps of speech, zeros don't show that an echo has stopped. So if that side puts on headphones and only sends audio while they speak, speech that's hardly louder than their old echo may be missed.
 
-There are some other limits:
+### Speech is taken for noise
 
-- A halting student who says one brief word at a time gets murmurs and no turn if the tutor keeps murmuring too, though their talk time is right.
-- A turn that's over isn't returned while the other side's sound goes on with no gap of over 240 ms, as a played recording's may.
-- The small caller panics on a file name that isn't UTF-8.
-- The small caller hangs on two named pipes that one program fills in step.
+- A sound of 50 to 100 ms is taken for a click if its loud part is over within 60 ms. So a very short syllable with a gap on each side can be missed, as can a soft one that a noise gate cuts down to that.
+- Until a room has been heard, as behind a noise gate, fluent speech may lose a quarter or more if the room rings for 0.6 seconds or longer. A room that has only been in the gaps of speech hasn't been heard, though its noise is usually recognized where it lasts for 200 ms.
+- Ringing speech can't always be told from a new fan. A sound is noise if it varies by less than 10 dB for three seconds, apart from lulls, or rests near its quietest for half a second. Three even seconds with brief dips are a fan with lulls, so very even speech in a room that rings can now and then lose a few seconds, and behind a noise gate be remembered as the room.
+- If a fan stops in the middle of soft speech, that speech may be missed until its first pause of over 200 ms. So may soft speech from the very moment of an unmute, if the fan stopped during the mute.
+- Until a room has been heard in a pause, speech below -34 dBFS can be taken for a room with lulls, and missed until its next pause. That happens if its syllables are flat and equally loud, or it holds a flat sound for about a second.
+
+### The small caller stops
+
+- It hangs on two named pipes that one program fills in step.
+- It panics on a file name that isn't UTF-8.
 
 ## Layout
 
