@@ -1,8 +1,16 @@
 # Lesson Talk Time Tracker
 
-A library for Rust programs that turns a tutor's and a student's microphone samples into speaking turns, with hesitations, reply delays and running totals. It follows each side's background noise, discounts echoes of the other side, and tells a real reply from an "mm-hm". If the lesson's activities are marked, it reviews each by its own rules. It also gives a report card in whole seconds.
+This library shows an online language tutor who did the talking in a lesson. A Rust program pushes it the samples from the tutor's microphone and the student's. It returns their speaking turns, with running totals of the time in which only the tutor spoke, only the student, both or neither. Background noise, typing and each person's echo in the other's microphone are left out.
+
+- A **turn** is one person's go at speaking. It ends when they pause for too long, or the other person takes over.
+- A **murmur** is a brief sound from the listener, such as "mm-hm". It counts as talk time, but never ends the speaker's turn.
+- A **hesitation** is a noticeable pause inside a turn.
+- A **reply** is a turn that follows the other person's, and its **delay** is the wait between them.
+- An **interjection** is longer than a murmur, but the other person talks on to its end. It counts as a turn, and doesn't end theirs.
 
 ## Try it
+
+Build the library, and run the small caller that comes with it:
 
 ```sh
 stet build --lib rust talktime.stet -o dist/rust   # `stet release` in place of `build`, to ship
@@ -84,26 +92,28 @@ fn main() -> Result<(), Box<dyn std::error::Error>> {
 }
 ```
 
-- Both sides use one sample rate, from 8 to 384 kHz, and start at the same moment. For a mute or a gap that you know was silent, push zeros, and not comfort noise. A room that has been heard for three seconds is remembered through them, so its noise isn't speech when it comes back, even if the sender fades out and in around them.
-- Push a bad line's audio as it is. A lull, in which the sound falls below its room's noise for up to 200 ms, counts as zeros, as does a fade of up to 100 ms beside zeros.
-- A click is a sound of up to 50 ms, with at least 70 ms of bare room or zeros on each side. It's never talk, a murmur or a turn, and has no part in recognizing an echo. A sound of 100 ms or more isn't a click.
-- Fluent speech is measured against the room that was heard before it, so it's heard in a room that rings for up to a second. It's never remembered as a room, even behind a noise gate.
-- A known echo is discounted, whether it's of the other person's voice or of their room's noise.
-- A sound that begins only after the other person's word has ended is its speaker's own, unless an echo that's already known accounts for it. Such sounds show a new echo, or change a known one, only once three words in a row have come back at the same delay, within 40 ms. That goes for both people, in every activity.
+- Both sides use one sample rate, from 8 to 384 kHz, and start at the same moment.
+- For a mute or a gap that you know was silent, push zeros, and not comfort noise. Push a bad line's audio as it is.
 - Results wait for the slower side. The time totals trail it by about 3.3 seconds, and turns by more. `shortfall` says who's behind.
-- `finish` is refused while one side is short. Push the rest, or call `finish_at_shorter` to end the lesson where that side's audio does.
+- `finish` is refused while one side is short. Push the rest, or call `finish_at_shorter` to end the lesson where that side's audio does. A finished lesson refuses more audio, marks and finishes, but still gives its results.
 
 | Setting | Default | Meaning |
 |-|-|-|
-| `longest_murmur_ms` | 700 | Speech this short can't take the turn, unless it's an answer in questions or a drill. It's a murmur if the other person carries on, and otherwise a reply. |
+| `longest_murmur_ms` | 700 | Speech this short can't take the turn, unless it's an answer in questions or a drill. It's a murmur if the other person carries on within the longest pause, and otherwise a reply. |
 | `shortest_hesitation_ms` | 500 | A pause this long inside a turn is a hesitation. |
 | `longest_pause_ms` | 3000 | A longer pause ends the turn. An activity may have its own. |
 
-A gap of up to 240 ms is never a pause, whatever the settings.
+A gap of up to 240 ms is part of the speech around it, whatever the settings.
 
-Samples aren't stored. Each 20 ms becomes five loudness numbers, for the whole and its quarters, and the last six seconds of those are kept, along with three seconds' worth from before a mute, and any that are waiting for the other side. Each activity's mark and totals are kept too. An hour at 48 kHz takes about 5 seconds to process, in about 3 MB.
+### Time and memory
+
+An hour at 48 kHz takes about 5 seconds to process. While the sides keep in step, a lesson takes under 0.5 MB however long it is, and the whole small caller about 4 MB. Samples aren't stored, only a few seconds of their loudness, and each activity's mark and totals.
+
+One side may run ahead without limit, and the loudness of its lead is kept until the other catches up. That takes about 4 KB for each second of lead, or 15 MB for an hour. These figures were measured by hand.
 
 ## Activities
+
+A **mark** begins an activity, such as a drill or a break. Each activity is reviewed by its own rules, and has its own totals.
 
 ```rust
 use stet_talktime::{ActivityKind, Lesson, Mark, Settings, Speaker};
@@ -127,7 +137,7 @@ fn main() -> Result<(), Box<dyn std::error::Error>> {
 | Kind | How it's reviewed |
 |-|-|
 | `Conversation` | As a lesson without marks is. |
-| `Questions` | The student's brief sound is an answer, and takes the turn. If the tutor talks on at least to its end, it's still a murmur. |
+| `Questions` | The student's brief sound is an **answer**, and takes the turn. If the tutor talks on at least to its end, it's still a murmur. |
 | `Drill` | Both people's brief sounds can be answers in that way. |
 | `Break` | As conversation, but a wait that takes in any of it is no hesitation or reply's delay, so the turn after that wait is no reply. The teaching totals leave it out, and the lesson's don't. |
 
@@ -138,6 +148,8 @@ fn main() -> Result<(), Box<dyn std::error::Error>> {
 - `activities` and `teaching_totals` can be called at any time. An activity that the totals haven't reached has all zeros.
 
 ## The report card
+
+The card gives the totals' times in whole seconds, for the tutor and the student to look at together.
 
 ```rust
 use stet_talktime::{Lesson, Settings, Speaker};
@@ -158,60 +170,59 @@ fn main() -> Result<(), Box<dyn std::error::Error>> {
 
 - The card has a row for each activity, with its name and kind, one for the teaching and one for the lesson. Each gives `length_s`, `tutor_only_s`, `student_only_s`, `shared_s` and `silent_s`.
 - `card` can be called at any time, and covers just what the totals do. It changes nothing.
-- The card adds up across and down, as the totals do, and each time is less than a second from the exact one.
-- Each time is the nearest second, with a half going up, unless the card then wouldn't add up. Above, activities of 18.75, 8.75 and 12.5 seconds have to make 40, so Verbs gets 0:12. NOTES.md says which times give way. Two equal times can therefore differ by a second on the card.
+- Each time is the nearest second, with a half going up, unless the card then wouldn't add up across and down. In the demo, activities of 18.75, 8.75 and 12.5 seconds have to make 40, so Verbs gets 0:12. NOTES.md says which times give way. Two equal times can therefore differ by a second on the card.
 - Each card is rounded afresh, so a finished activity's row can move by a second on a later card.
+
+## How it hears a voice
+
+You only need this to follow the proofs and the limits below. The library measures the loudness of each **frame**, which is 20 ms of one side's audio, and takes it for a voice if it stands out from that side's noise and echo.
+
+- A side's **room** is its steady background noise. Once that has been heard for three seconds, it's remembered through mutes. A **noise gate**, which sends zeros in place of all but speech, may keep it from ever being heard.
+- **Fluent speech** rises and falls in syllables for three seconds without a pause. It's measured against the room that was heard before it, so it's heard even where sound rings on for up to a second.
+- A **lull** is up to 200 ms in which the sound falls below its room's noise, as on a bad line. It counts as zeros, as does a **fade** of up to 100 ms on each side of zeros.
+- A **click** is a sound of up to 50 ms, with at least 70 ms of bare room or zeros on each side. It's never talk. A sound of 100 ms or more isn't a click.
+- An **echo** is the other side's voice or room, coming back later and quieter. It's discounted once it's known. A sound that begins only after the other's word has ended may be that word said back. So it only shows a new echo, or changes a known one, once three words in a row have come back at the same delay, within 40 ms.
 
 ## What's proved
 
 The proofs cover calls that return. Indexes and arithmetic are checked at run time where they aren't proved.
 
-**Time and calls**
+### Time and calls
 
-- Tutor-only, student-only, shared and silent time add up exactly to the length that's reported. After finishing, that's the length of the audio that both sides pushed, rounded down to a millisecond.
-- The time totals never go past the audio that has arrived from both sides, and are less than 3.3 seconds behind it. No turn, hesitation or murmur goes past it either. A push by the side that's level or ahead returns no turn and changes no total.
-- Each speaker's totals are exactly those of the turns that have been returned. How soon a turn is returned isn't proved, so until the finish these can be much further behind than the time totals.
-- `shortfall` says which side is behind, and by exactly how many samples. `finish` is refused exactly when a side is short or the lesson has already finished, and says which. After either kind of finish, further pushes and finishes are refused. A refused call changes nothing.
+- Tutor-only, student-only, shared and silent time add up exactly to the reported length. After finishing, that's the length of the audio that both sides pushed, rounded down to a millisecond.
+- No time total, turn, hesitation or murmur goes past the audio that has arrived from both sides, and the time totals are less than 3.3 seconds behind it. A push by the side that's level or ahead returns no turn and changes no total.
+- Each speaker's totals are exactly those of the turns that have been returned. How soon a turn is returned isn't proved.
+- `shortfall` is exact. Pushes, marks and finishes are refused just when this page says, and a refused call changes nothing.
+- Each side keeps at most six seconds of loudness and three more for its room, with a second copy of each. Only the side that's ahead has more waiting, just its lead, and nothing waits after the finish. That no samples are stored is plain from the types, so no claim says so.
 
-**Activities**
+### Activities and the card
 
-- At every moment, each of the lesson's totals is exactly the sum of its activities'. Each activity's four kinds of time add up to its length, which is exactly the part of it that the lesson's totals have reached. The teaching totals are exactly the sum of all but the breaks'. Which activity gets each kind of time, turn, hesitation and murmur is only tested.
-- A mark is refused exactly when the lesson has finished, it's too late or it's out of order, and says the first of those that applies. The activities are just the accepted marks that weren't replaced, after or in place of the unnamed conversation.
-- A mark is only accepted before anything from its start on has been reviewed. Making it changes none of the lesson's totals, no returned turn, and nothing that decides whose voice is heard.
+- The activities are just the accepted marks that weren't replaced, after or in place of the unnamed conversation. The card lists the same ones.
+- At every moment, the lesson's totals are exactly the sum of its activities', and the teaching's are that of all but the breaks. Each activity's four kinds of time add up to the part of it that has been reached. Which activity gets each kind of time, turn, hesitation and murmur is only tested.
+- Making a mark changes none of the lesson's totals, no returned turn, and nothing that decides whose voice is heard.
 - Each turn names the activity that it began in, and no hesitation or reply's delay takes in any of a break. Later marks can't make that false.
+- The card adds up across and down, and each of its times is less than a second from the exact one. If the nearest seconds add up, it has just those. Otherwise it's only tested which times give way, on up to three activities, and that the lesson's length never does.
 
-**The card**
+### Turns
 
-- At every moment, it lists just the lesson's activities, in order, with their names and kinds. Each of its times is less than a second from the exact one in the totals.
-- Each row's four kinds of time add up exactly to its length. The lesson's row is exactly the sum of the activities', and the teaching's is that of all but the breaks.
-- If the nearest seconds add up in all those ways, the card has just those, with a half going up. Otherwise some times go to the second on their other side. It's only tested which do, on up to three activities, and that the lesson's length never does.
-- That `card` can't be refused or change the lesson is plain from its type, so no claim says so.
+These hold of the utterances that were found. An utterance is speech with no gap longer than those between words, and finding where each begins and ends is only tested.
 
-**Turns.** These hold of the utterances that were found. An utterance is speech with no gap longer than those between words, and finding where each begins and ends is only tested. An answer is a brief sound that outlasts the other's speech, and is either person's in a drill or the student's in questions. The longest pause is that of the activity in which the pause begins.
-
-- A murmur never ends a turn, in any activity. A speaker who carries on within the longest pause still has the same turn, unless the other person first began an answer or something longer than a murmur, and it lasted at least to that turn's end. Later audio can't make that false of a turn that was already returned.
-- Until a speaker has paused for too long, the other's answer or longer speech gets a turn of its own. Other brief words needn't: in conversation, a reply made only of those is listed as murmurs if the asker keeps murmuring too.
+- A murmur never ends a turn. A speaker who carries on within the longest pause keeps their turn, unless the other person first began an answer or something longer than a murmur, which lasted at least to that turn's end.
+- Until a speaker has paused for too long, the other's answer or longer speech gets a turn of its own.
 - Whatever is listed as a murmur was the listener's, and was brief.
-- By the finish, every utterance is inside one of its speaker's turns or is listed as a murmur. Each person's `speech_ms` and murmurs add up exactly to their time alone plus the shared time, which is the length of their utterances.
+- By the finish, every utterance is in one of its speaker's turns or is a murmur. Each person's `speech_ms` and murmurs add up exactly to their time alone plus the shared time.
 
-**Voices.** These are about whether a frame, which is 20 ms of one side's audio, is taken for a voice, given how loud each frame is. Measuring that loudness is only tested, as is passing each side's loudness, room and decisions from one step to the next. So is finding every lull and fade. Those that were found count as zeros here. Three seconds are fluent speech if they range over 10 dB, swell and fall like a syllable, and never pause near their quietest. NOTES.md has the numbers.
+### Voices and echoes
 
-- Steady noise isn't a voice. A frame is never one if it's less than 10 dB above the quietest sound of some three seconds around it, even if a third of them are zeros, unless they're fluent speech. That also holds with the lulls left as they were.
-- A room has been heard after three seconds without zeros that aren't fluent speech, and is never forgotten, unless some of those seconds turn out to have been a lull.
-- Fluent speech never makes the remembered room louder, or shows one where none was heard. Over a room that has been heard, it never raises the level that a voice is measured against above that room's. That speech in a ringing room or behind a gate is fluent in this sense is only tested, as is hearing the words after it.
-- Zeros don't make a remembered room's noise a voice, wherever they fall. A frame is never one if it's less than 10 dB above the quietest sound within three seconds of it, provided that the remembered room stays at that level or less than 6 dB above it. So a side that only ever sends zeros, and noise that varies by less than 6 dB, has no voice once its room has been heard.
-- A sound that stands out is heard, unless it's very brief or the other side was just louder. A frame of at least -60 dBFS is always a voice if it's between two moments of sound that are 10 dB quieter and at most three seconds apart, and none of the three could be a lull. But if the other side was louder between 1.5 seconds before and 40 ms after, it may be taken for an echo. So hearing a quieter person's quick reply, or their speech over the other's voice or loud room, is only tested. And a sound of at most four frames, between quiet or what may be an echo, may be taken for a click. Telling clicks from syllables as brief as that is only tested, and so is the rule that clicks are never talk.
-- Only a brief dip below a room's noise is taken for a lull or a fade. It has to be below the remembered room, or over 3 dB below a level that was steady for at least 300 ms of some three seconds around it. And in those seconds the sound never stays that low for over eleven frames, which is as many as 200 ms can touch.
-- Gaps in uneven speech aren't lulls if they only come down to the known room, which is the level that the side last held in a pause. Three seconds count as such speech if they never go over 3 dB below that room, and any louder level that they hold is at least 6 dB above it. The sound also has to rise over 4 dB above the held level, or fall right to the room from over 18 dB above. Telling other gaps from lulls, such as those that go below the remembered room, is only tested.
+These say whether a frame is taken for a voice, given how loud each frame is. Measuring that loudness, passing it and what's decided from one step to the next, and finding every lull and fade are only tested. NOTES.md defines fluent and uneven speech, a held level and a pause's level in numbers.
 
-**Echoes.** These are about frames too, and rely on the same tested steps.
-
-- While an echo is known, a frame is never a voice if it's quieter than the other side's sound one delay earlier, and less than 6 dB above the echo expected of that. That covers their room's noise as well as their voice. For a sound of theirs that's audible for at most four frames, it's only tested.
-- An echo is only ever learned or changed in two ways. Either something was audible at its delay while the other side was still making sound, or three separate words in a row have finished coming back at that delay, within 40 ms of each other.
-- So only part of the rule for late sounds, under "Use it", is proved. A side counts as still making sound through any sounds up to 240 ms apart, and one audible frame at the delay is enough. Leaving out clicks and finding each word and its copies are only tested, and so is the rule that one word said back shows no echo.
-- It's also only tested that a real echo gets recognized, how loud it's taken to be, when it's forgotten, and that an answer is told from a known echo that runs on into it.
-
-**What's kept.** Each side keeps at most six seconds of loudness numbers, and three more for its room, with a second copy of each for going back over a lull. Only the side that's ahead has others waiting, one set for each frame of its lead, and none wait once the lesson is finished. That no samples are stored is plain from the types, but no claim says so, and the memory above was measured by hand.
+- Steady noise isn't a voice. A frame is never one if it's less than 10 dB above the quietest sound of some three seconds around it, even if a third of them are zeros, unless they're fluent speech.
+- Three seconds without zeros show a room, unless they're fluent speech. It's never forgotten, unless some of them turn out to have been a lull. From then on, a side that only ever sends zeros, and noise that varies by less than 6 dB, has no voice.
+- Fluent speech never shows a room or makes one louder, and over a remembered room it never raises what a voice is measured against above that room. That speech in a ringing room or behind a gate counts as fluent is only tested, as is hearing the words after it.
+- A frame of at least -60 dBFS is a voice if it's between two sounds that are 10 dB quieter and at most three seconds apart, and none of the three could be a lull. There are two exceptions. It may be taken for an echo if the other side was louder between 1.5 seconds before and 40 ms after, or for a click if it's one of at most four frames between quiet or what may be an echo. So hearing a quieter person's quick reply or overlapping speech is only tested, as are telling clicks from syllables and the rule that clicks are never talk.
+- Only a dip of at most eleven frames, as many as 200 ms can touch, is taken for a lull or a fade. It has to be below the remembered room, or over 3 dB below a held level. The gaps of uneven speech aren't lulls if they go no lower than the remembered room or that side's last pause, and any louder level that it holds is at least 6 dB above that pause. Telling other gaps from lulls is only tested.
+- While an echo is known, a frame is never a voice if it's quieter than the other side's sound one delay earlier, and less than 6 dB above the echo expected of that. For a sound of theirs that's audible for at most four frames, this is only tested.
+- An echo is only learned or changed if something was audible at its delay while the other side was still making sounds up to 240 ms apart, or three words in a row came back at that delay. One audible frame is enough for the first, and finding words and their copies isn't proved, so it's only tested that one word said back shows no echo. It's also only tested that a real echo is recognized, how loud it's taken to be, when it's forgotten, and that an answer is told from an echo that runs into it.
 
 ## What's only tested
 
@@ -278,4 +289,10 @@ The library goes by loudness alone, which causes most of these. The groups, and 
 
 ## Layout
 
-`talktime.stet` has the calls, `audio/` decides whose voice is in each frame, and `conversation/` makes turns, totals and the card of that. The `_rules.stet` files define the terms that the claims use, the `_proofs.stet` files have lemmas, and `proofs/` has saved proofs. `hosts/rust/` is the caller, whose tests `test/hosts.sh` runs. NOTES.md has the finer rules.
+- `talktime.stet` has the calls, and NOTES.md has the finer rules.
+- `audio/` decides whose voice is in each frame. `audio/levels.stet` gives the order to read it in.
+- `conversation/` makes turns, totals and the card of that.
+- The `_rules.stet` files define the terms that the claims use, the `_proofs.stet` files have lemmas, and `proofs/` has saved proofs.
+- `hosts/rust/` is the small caller. Its tests build their lessons with `tests/scene/`.
+
+`stet prove` checks the claims, and `stet test --scripts` runs the Stet tests and the Rust ones, including this page's examples.

@@ -1,5 +1,5 @@
 // The terms in which the claims about a track are written. None of this is built. The numbers are
-// those in NOTES.md, and not the code's constants, so that a slip in one of those is caught.
+// those in README.md and NOTES.md, and not the code's constants, so that a slip in one is caught.
 
 part of track
 
