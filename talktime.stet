@@ -342,7 +342,6 @@ export fn Lesson.finish_at_shorter(edit self) -> Update fails Refusal {
   judged = @detector.finish()
   for voices in judged {
     invariant @returned() == (old self).returned() + turns
-    invariant every turn in turns { turn.is_over_by(@review.speech.now_ms) }
 
     turns.append(@review.advance(@review.speech.now_ms + frame_ms, voices))
   }

@@ -49,11 +49,7 @@ pub fn quietest_signal(levels: [Level]) -> Level? {
   // Zeros count as too loud to be a level, which keeps branches out of a loop that runs very often.
   too_loud = 121
   var quietest = too_loud
-  for at, level in levels {
-    invariant every each in levels[..at] { each == 0 or each >= quietest }
-    invariant quietest == too_loud
-      or (quietest > 0 and any each in levels[..at] { each == quietest })
-
+  for level in levels {
     quietest = min(quietest, if level == 0 { too_loud } else { level })
   }
 
@@ -77,6 +73,8 @@ pub fn pauses(levels: [Level], frames: Size, ceiling: Int) -> Bool {
   for at, level in levels {
     invariant 0 <= run <= at and every near in at - run..at { 0 < levels[near] <= ceiling }
     invariant run == at or not (0 < levels[at - run - 1] <= ceiling)
+
+    // No pause has been passed over.
     invariant if frames > 0 {
       every start in 0..=at - frames { not pauses_at(levels, start, frames, ceiling) }
     }

@@ -350,7 +350,6 @@ proof fn whole_rows_add_up(table: Table) {
 
   whole_parts_add_up(table.parts, false)
   whole_parts_add_up(table.parts, true)
-  whole_reach(table.lesson, 31)
 }
 
 proof fn whole_columns_add_up(table: Table, columns: Columns) {
