@@ -227,35 +227,47 @@ pub fn Match.strength(self) -> F64 {
 
 // Clicks on top of an echo would spoil its match, so this is tried without any that may be there.
 pub fn match_at(sounds: [Sound], target: ClickFree, delay: Size) -> Match {
-  whole = correlate(sounds, target.frames, delay, skips: _ => false)
-  if target.peaks is none { return whole }
-  end = target.frames.size - delay
-  if not sounds.any(sound => sound.at < end and target.may_be_click(sound.at + delay)) {
-    return whole
-  }
+  all = sums_of(sounds, target.frames, delay, counts: _ => true)
+  whole = all.to_match()
+  peaks = target.peaks else return whole
 
-  rest = correlate(sounds, target.frames, delay, skips: at => target.may_be_click(at))
+  // This slice is all of the frames, and only saves checking each index twice.
+  of_peaks = sums_of(sounds, target.frames[..peaks.size], delay, counts: at => peaks[at])
+  if of_peaks.n == 0 { return whole }
+
+  rest = all.minus(of_peaks).to_match()
   if rest.strength() > whole.strength() { rest } else { whole }
 }
 
-// Compares the sounds with the target's signal, but for the frames that `skips` picks out.
-fn correlate(sounds: [Sound], target: [Frame], delay: Size, skips: pure fn(Size) -> Bool) -> Match {
-  var n = 0, sum_x = 0, sum_y = 0, sum_xx = 0, sum_yy = 0, sum_xy = 0
+// What it takes to correlate n levels of the source, x, with those of the target, y.
+type Sums { n: Int, x: Int, y: Int, xx: Int, yy: Int, xy: Int }
+
+// Pairs the sounds with the target's signal, in the frames that count.
+fn sums_of(sounds: [Sound], target: [Frame], delay: Size, counts: pure fn(Size) -> Bool) -> Sums {
+  var n = 0, x = 0, y = 0, xx = 0, yy = 0, xy = 0
   for sound in sounds {
     heard = target.get(sound.at + delay) else break
-    if heard.level == 0 or skips(sound.at + delay) { continue }
-    (x, y) = (sound.level, heard.level)
+    if not counts(sound.at + delay) or heard.level == 0 { continue }
     n += 1
-    sum_x += x
-    sum_y += y
-    sum_xx += x * x
-    sum_yy += y * y
-    sum_xy += x * y
+    x += sound.level
+    y += heard.level
+    xx += sound.level * sound.level
+    yy += heard.level * heard.level
+    xy += sound.level * heard.level
   }
 
-  spread = F64(n * sum_xx - sum_x * sum_x) * F64(n * sum_yy - sum_y * sum_y)
-  correlation = if spread == 0.0 { 0.0 } else { F64(n * sum_xy - sum_x * sum_y) / spread.sqrt() }
-  Match { correlation, frames: n }
+  Sums { n, x, y, xx, yy, xy }
+}
+
+fn Sums.minus(self, part: Sums) -> Sums {
+  Sums { n, x, y, xx, yy, xy } = part
+  Sums { n: @n - n, x: @x - x, y: @y - y, xx: @xx - xx, yy: @yy - yy, xy: @xy - xy }
+}
+
+fn Sums.to_match(self) -> Match {
+  spread = F64(@n * @xx - @x * @x) * F64(@n * @yy - @y * @y)
+  correlation = if spread == 0.0 { 0.0 } else { F64(@n * @xy - @x * @y) / spread.sqrt() }
+  Match { correlation, frames: @n }
 }
 
 // Returns whether echoes that should have been audible are mostly missing, as they are once someone

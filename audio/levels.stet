@@ -46,10 +46,23 @@ pub fn quietest_signal(levels: [Level]) -> Level? {
       and every level in levels { level == 0 or level >= quietest }
   }
 
+  quietest_signal_of(levels, level => level)
+}
+
+// Does the same for anything that has a level, which saves copying the levels out.
+pub fn quietest_signal_of<T>(items: [T], level_of: pure fn(T) -> Level) -> Level? {
+  claim (result is none) == every item in items { level_of(item) == 0 }
+  claim if result is some(quietest) {
+    quietest > 0
+      and (any item in items { level_of(item) == quietest })
+      and every item in items { level_of(item) == 0 or level_of(item) >= quietest }
+  }
+
   // Zeros count as too loud to be a level, which keeps branches out of a loop that runs very often.
   too_loud = 121
   var quietest = too_loud
-  for level in levels {
+  for item in items {
+    level = level_of(item)
     quietest = min(quietest, if level == 0 { too_loud } else { level })
   }
 

@@ -13,7 +13,7 @@ part track_rules
 
 import ./fluency { is_fluent, is_speech }
 import ./levels {
-  pauses, quietest_voice, rest_frames, quietest_signal, voice_margin_db, waver_db, window_frames,
+  pauses, quietest_signal_of, quietest_voice, rest_frames, voice_margin_db, waver_db, window_frames,
 }
 import ./meter { Level }
 import ./room { Room }
@@ -172,7 +172,8 @@ fn Track.quietest_recent(self) -> Level {
   claim every frame in recent { frame.level == 0 or result <= frame.level }
   claim result > 0 and any frame in recent { frame.level == result }
 
-  quietest_signal(@last_levels(window_frames)) else panic("no stretch is under way")
+  quietest_signal_of(@frames.last_items(window_frames), frame => frame.level)
+    else panic("no stretch is under way")
 }
 
 fn Track.raise_stretch(edit self, level: Level) {
@@ -200,21 +201,17 @@ fn Track.raise_background(edit self) {
     }
   }
 
-  // A side may be muted for most of a lesson, and then its levels aren't worth copying out.
   first = max(@frames.size - window_frames, 0)
-  if @frames[first..].all(frame => frame.measured == 0) { return }
-
-  levels = @last_levels(window_frames)
-  var level = steady_level(levels)
+  var level = steady_level(@frames[first..], frame => frame.level)
 
   // Many shallow lulls mustn't leave less to go on than if they hadn't been noticed.
-  if level == 0 and @frames[first..].any(frame => frame.is_lull()) {
-    level = steady_level(@frames[first..].map(frame => frame.measured))
+  if level == 0 {
+    level = steady_level(@frames[first..], frame => frame.measured)
   }
 
-  prove @history[@first_kept() + first..] == levels
+  prove @history[@first_kept() + first..] == @frames[first..].map(frame => frame.level)
   prove @measured[@first_kept() + first..] == @frames[first..].map(frame => frame.measured)
-  if level > @room.remembered() and @has_only_speech(levels, level) {
+  if level > @room.remembered() and @has_only_speech(@last_levels(window_frames), level) {
     prove is_speech(@history[max(@history.size - 150, 0)..@history.size])
     level = @room.remembered()
   }
@@ -242,12 +239,12 @@ fn raise_to(edit frames: [Frame], level: Level) {
 // Frames with no signal are passed over, or each lost packet would make the room's noise sound like
 // speech. But where over a third have none, the channel is muted or its sender cuts out all but
 // speech, so the rest say nothing about the room.
-fn steady_level(levels: [Level]) -> Level {
-  claim every level in levels { level == 0 or result <= level }
-  claim if levels.size > 0 and 3 * levels.count(level => level > 0) >= 2 * levels.size {
-    result > 0 and levels.has(result)
+fn steady_level(frames: [Frame], level_of: pure fn(Frame) -> Level) -> Level {
+  claim every frame in frames { level_of(frame) == 0 or result <= level_of(frame) }
+  claim if frames.size > 0 and 3 * frames.count(frame => level_of(frame) > 0) >= 2 * frames.size {
+    result > 0 and any frame in frames { level_of(frame) == result }
   }
 
-  if 3 * levels.count(level => level > 0) < 2 * levels.size { return 0 }
-  quietest_signal(levels) else 0
+  if 3 * frames.count(frame => level_of(frame) > 0) < 2 * frames.size { return 0 }
+  quietest_signal_of(frames, level_of) else 0
 }
